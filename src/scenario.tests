@@ -1,0 +1,52 @@
+import ./samples
+
+// Returns why the small sample is refused after one edit.
+fn refusal(from: Str, to: Str) -> Text {
+  _ = read(samples.small.replace(from, to)) catch e { return e.reason }
+  "accepted"
+}
+
+test "fares are put cheapest first, in exact cents" {
+  small = read(samples.small)
+  expect small.prices() == [9999, 30001]
+  expect small.find_fare("Full") == 1
+  expect small.periods() == 2
+}
+
+test "a shock covers its first and last seasons" {
+  shock = Shock { from_season: 2, to_season: 3, demand_percent: 0, customer: none }
+  expect [0, 1, 2, 3].map(season => shock.covers(season)) == [false, true, true, false]
+}
+
+test "a value that's out of range is refused by its name" {
+  expect refusal(`"seats": 12`, `"seats": 0`).contains("seats")
+  expect refusal(`"seats": 12`, `"seats": 65536`).contains("seats")
+  expect refusal("99.99", "99.995").contains("fares[1].price")
+  expect refusal("99.99", "0").contains("fares[1].price")
+  expect refusal("[10, 4]", "[10, -4]").contains("customers[0].travelers[1]")
+  expect refusal("[10, 4]", `[10, "NaN"]`).contains("customers[0].travelers[1]")
+  expect refusal(`"memory"`, `"memroy"`).contains("memroy")
+  expect refusal(`"raw"`, `"r\u001bw"`).contains("control characters")
+}
+
+test "parts that don't fit together are refused" {
+  expect refusal("99.99", "300.01") == "two fares cost 300.01"
+  expect refusal(`"aware"`, `"raw"`) == "two methods are named raw"
+  expect refusal("[8, 3]", "[]") == "fare Saver: opening_forecast can't be empty"
+  expect refusal("[1, 4]", "[1]").starts_with("fare Full: opening_forecast needs one number")
+  expect refusal("[1, 3]", "[1, 3, 5]").starts_with("customer work: travelers needs one number")
+  expect refusal(`fare": "Full"`, `fare": "Flex"`) == "customer work: no fare is named Flex"
+  expect refusal(`"holiday"}`, `"tour"}`) == "shocks: no customer is named tour"
+  expect refusal(`"to_season": 2`, `"to_season": 5`).contains("past the last season")
+  expect refusal(`"to_season": 2`, `"to_season": 1`).contains("from_season is after to_season")
+  expect refusal("350", "50").contains("pays_from is above pays_up_to")
+  expect refusal(`, "sell_up_percent": 20`, "").contains("sell_up_percent goes with")
+  expect refusal(`"memory"`, `"sell_up_percent"`).contains("sell_up_percent goes with")
+}
+
+test "a damaged file is read or refused, without a panic" (position: u16, new_byte: u8?) {
+  var source = copy samples.small.bytes
+  at = Int(position) % source.size
+  if new_byte is some(byte) { source[at] = byte } else { source.truncate(at) }
+  _ = read(source) catch _ { return }
+}
