@@ -1,0 +1,142 @@
+// The travelers. This is the only module that knows what people would pay.
+//
+// Who comes in a moment depends only on the seed, the lane, the departure and the moment. So every
+// method meets the same people, and a lane doesn't need the lanes before it.
+import ./cabin { Traveler, nobody }
+import ./scenario { Customer, Invalid, Scenario }
+
+// A moment's draw is an even chance of each number below this.
+const draws = 1 << 31
+
+// A moment brings the traveler of the first band that its draw is below, or else nobody. People who
+// can't afford any fare that they accept have no band, since they could never buy.
+data Band { below: u32, traveler: Traveler }
+
+// The chances of each kind of traveler during one season.
+pub type Demand {
+  moments: Size,
+  periods: List<List<Band>>,
+  pub readonly high_payers: F64,  // How many per departure would pay more than the cheapest fare.
+}
+
+pub type Market {
+  pub readonly calm: Frozen<Demand>,           // With no shock.
+  pub readonly seasons: List<Frozen<Demand>>,  // With each season's shocks.
+}
+
+pub fn Market.new(scenario: Scenario) -> Market {
+  calm = Frozen.of(Demand.of(scenario, none))
+  var seasons = List<Frozen<Demand>>(), current = calm
+  for season in 0..scenario.seasons {
+    if scenario.shocks.any(shock => shock.covers(season) != shock.covers(season - 1)) {
+      current = Frozen.of(Demand.of(scenario, season))
+    }
+
+    seasons.push(current)
+  }
+
+  Market { calm, seasons }
+}
+
+// With no season, this leaves out the shocks.
+fn Demand.of(scenario: Scenario, season: Int?) -> Demand {
+  moments = F64(scenario.moments_per_period)
+  var periods = List<List<Band>>(), high_payers = 0.0
+  for period in 0..scenario.periods() {
+    var kinds = Map<Traveler, F64>(), crowd = 0.0
+    for customer in scenario.customers {
+      count = expected_count(scenario, customer, period, season)
+      crowd += count
+      for (traveler, share) in split_by_reach(scenario, customer) {
+        kinds.get_or_insert(traveler, 0.0) += count * share
+      }
+    }
+
+    if not (crowd <= moments) { fail too_crowded(crowd, period, season) }
+
+    var bands = List<Band>(), so_far = 0.0
+    for traveler, count in kinds {
+      so_far += count
+      below = (so_far / moments * F64(draws)).round().to_int(0, draws)
+        else panic("the crowd fits in the period")
+      bands.push(Band { below: u32(below), traveler })
+      if traveler.reach > 1 { high_payers += count }
+    }
+
+    periods.push(bands)
+  }
+
+  Demand { moments: scenario.moments_per_period, periods, high_payers }
+}
+
+fn too_crowded(crowd: F64, period: Int, season: Int?) -> Invalid {
+  when = if season is some(at) { " of season {at + 1}" } else { "" }
+  reason = "booking period {period + 1}{when} has more travelers than moments: "
+    + "raise moments_per_period well above {crowd.to_fixed(0)}"
+  Invalid { reason }
+}
+
+fn expected_count(scenario: Scenario, customer: Customer, period: Int, season: Int?) -> F64 {
+  var count: F64 = customer.travelers[period]
+  at = season else return count
+  for shock in scenario.shocks {
+    if shock.covers(at) and (shock.customer is none or shock.customer == customer.name) {
+      count = count * F64(shock.demand_percent) / 100.0
+    }
+  }
+
+  count
+}
+
+// Splits a type of customer by the dearest fare that they can afford, and gives each part's share.
+fn split_by_reach(scenario: Scenario, customer: Customer) -> List<(Traveler, F64)> {
+  cheapest = if customer.cheapest_fare is some(name) {
+    scenario.find_fare(name) else panic("the scenario's names were checked")
+  } else {
+    0
+  }
+
+  prices = scenario.prices()
+  (low, end) = (customer.pays_from.units, customer.pays_up_to.units + 1)
+  var parts = List<(Traveler, F64)>()
+  for fare in cheapest..prices.size {
+    next_price = if fare + 1 < prices.size { Int(prices[fare + 1]) } else { end }
+    budgets = min(next_price, end) - max(Int(prices[fare]), low)
+    if budgets > 0 {
+      traveler = Traveler { cheapest: u8(cheapest), reach: u8(fare + 1) }
+      parts.push((traveler, F64(budgets) / F64(end - low)))
+    }
+  }
+
+  parts
+}
+
+// The draws of one departure in one lane. Each has its own stride, so two that happen to share a
+// counter don't go on to share a run of travelers.
+pub type Stream { counter: u32, stride: u32 }
+
+pub fn Stream.new(seed: u64, lane: u32, departure: u32) -> Stream {
+  key = mix64(mix64(seed) +% ((u64(lane) << 32) | departure) *% 0x9e37_79b9_7f4a_7c15)
+  Stream { counter: u32.wrap(key), stride: u32(key >> 32) | 1 }
+}
+
+// SplitMix64's finalizer.
+inline fn mix64(n: u64) -> u64 {
+  a = (n ^ (n >> 30)) *% 0xbf58_476d_1ce4_e5b9
+  b = (a ^ (a >> 27)) *% 0x94d0_49bb_1331_11eb
+  b ^ (b >> 31)
+}
+
+// The hash known as lowbias32, which needs only 32-bit lanes. Its last step is left out, since that
+// only mixes the low bits.
+inline fn draw_at(counter: u32) -> u32 {
+  a = (counter ^ (counter >> 16)) *% 0x7feb_352d
+  ((a ^ (a >> 15)) *% 0x846c_a68b) >> 1
+}
+
+// Returns who comes in the stream's next moment.
+pub fn Demand.next_traveler(self, period: Size, edit stream: Stream) -> Traveler {
+  stream.counter = stream.counter +% stream.stride
+  draw = draw_at(stream.counter)
+  @periods[period].first_where(band => draw < band.below)?.traveler else nobody
+}

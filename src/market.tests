@@ -1,0 +1,81 @@
+import ./samples
+
+fn market_after(from: Str, to: Str) -> Market {
+  Market(samples.read(samples.small.replace(from, to)))
+}
+
+fn first_period(demand: Demand, seed: u64, lane: u32, departure: u32) -> List<Traveler> {
+  var stream = Stream(seed, lane, departure), travelers = List<Traveler>()
+  for _ in 0..demand.moments { travelers.push(demand.next_traveler(0, edit stream)) }
+  travelers
+}
+
+test "travelers come as often as the scenario says" {
+  market = Market(samples.read(samples.small))
+  var counts = Map<Traveler, Int>()
+  for departure in 0..2000 {
+    for traveler in first_period(market.calm, 1, 0, u32(departure)) { counts.increment(traveler) }
+  }
+
+  // A fifth of the 10 on holiday would pay the full fare. Each margin is four standard errors.
+  mean = [(0, 1), (0, 2), (1, 2)].map(((cheapest, reach)) => {
+    F64(counts.get(Traveler { cheapest: u8(cheapest), reach: u8(reach) }) else 0) / 2000.0
+  })
+
+  expect mean[0].is_near(8.0, 0.2) and mean[1].is_near(2.0, 0.12) and mean[2].is_near(1.0, 0.09)
+  expect counts.size == 4
+}
+
+test "the size of the crowd varies as it would for independent moments" {
+  market = Market(samples.read(samples.small))
+  var squares = 0
+  for lane in 0..2000 {
+    crowd = first_period(market.calm, 1, u32(lane), 0).count(traveler => traveler != nobody)
+    squares += (crowd - 11) * (crowd - 11)
+  }
+
+  expect (F64(squares) / 2000.0).is_near(20.0 * 0.55 * 0.45, 0.6)
+}
+
+test "the seed, the lane and the departure each change who comes" {
+  market = Market(samples.read(samples.small))
+  (seed, lane, departure) = each((2, 0, 0), (1, 1, 0), (1, 0, 1))
+  expect first_period(market.calm, u64(seed), u32(lane), u32(departure))
+    != first_period(market.calm, 1, 0, 0)
+}
+
+test "a budget that equals a price buys it, and one cent less doesn't" {
+  small = samples.read(samples.small)
+  (budget, reaches) = each(("99.98", 0), ("99.99", 1), ("300.00", 1), ("300.01", 2))
+  cents = scenario.Money.read(budget) else panic("that's an amount")
+  customer = Customer { ..small.customers[0], pays_from: cents, pays_up_to: cents }
+  parts = split_by_reach(small, customer)
+  expect parts.map(part => Int(part.0.reach)) == if reaches == 0 { [] } else { [reaches] }
+  expect parts.all(part => part.1 == 1.0)
+}
+
+test "a shock changes only its own seasons and customers, and overlapping shocks multiply" {
+  market = market_after(
+    `"shocks": [`,
+    `"shocks": [{"from_season": 2, "to_season": 3, "demand_percent": 150}, `,
+  )
+
+  expect market.seasons.map(demand => demand.high_payers.to_fixed(1))
+    == ["6.8", "8.1", "10.2", "6.8"]
+  expect market.seasons[3].periods == market.calm.periods
+}
+
+test "a shock can start in the first season" {
+  market = market_after(`"from_season": 2`, `"from_season": 1`)
+  expect market.seasons.map(demand => demand.high_payers.to_fixed(1))
+    == ["5.4", "5.4", "6.8", "6.8"]
+}
+
+test "a period can be full, but no more" {
+  full = market_after("[10, 4]", "[19, 4]")
+  expect not first_period(full.calm, 1, 0, 0).has(nobody)
+  expect market_after("[10, 4]", "[19.5, 4]") fails Invalid { .. }
+  expect market_after(`"demand_percent": 50`, `"demand_percent": 300`) fails Invalid {
+    reason: "booking period 1 of season 2 has more travelers than moments: raise moments_per_period well above 31",
+  }
+}
