@@ -1,6 +1,9 @@
 // A forecast of demand, and the fare limits that follow from it. Each value here is a row, with one
 // item for each of `n` lanes. Lanes never mix, so a lane's answers don't depend on `n`.
-import ./scenario { Fare }
+part learning
+
+import ./sales { FareSales, Sales }
+import ./scenario { Fare, Method }
 
 // The seats that are kept back from each fare, by period and then by fare.
 pub data Holds<n> { periods: List<List<[u16; n]>> }

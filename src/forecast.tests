@@ -1,4 +1,4 @@
-import ./scenario { Money }
+import ./scenario { Money, Rule }
 
 // Each fare is its price in dollars, and its opening forecast.
 fn opening(fares: [(Int, List<F64>)]) -> Forecast<1> {
@@ -70,4 +70,56 @@ test "a fare that loses money doesn't close a cheaper one that pays" {
   var forecast = opening([(100, [108.0]), (190, [36.0]), (200, [36.0])])
   for fare in 1..3 { forecast.periods[0][fare].loyal = [0.0] }
   expect forecast.kept(100, 0) == [40, 100, 0]
+}
+
+// A period of 64 moments. The cheap fare sold 20 in the first half, beside 2 at the dear fare. The
+// dear fare then sold 6 alone, and the cabin was full for the last quarter.
+fn busy_departure() -> Sales<1> {
+  cheap = FareSales<1> { moments_cheapest: [32], as_cheapest: [20], over_cheaper: [0] }
+  dear = FareSales<1> { moments_cheapest: [16], as_cheapest: [6], over_cheaper: [2] }
+  Sales<1> { moments: 64, periods: [[cheap, dear]] }
+}
+
+fn method(rule: Rule, memory: scenario.Count) -> Method {
+  Method {
+    name: "m",
+    forecast: rule,
+    memory,
+    sell_up_percent: if rule is :sell_up { 50 } else { none },
+  }
+}
+
+// Returns the cheap fare's buyers, the dear fare's, and how many of those are loyal.
+fn after_busy_departures(rule: Rule, count: Int) -> [F32; 3] {
+  var forecast = opening([(100, [32.0]), (200, [16.0])])
+  for _ in 0..count { forecast.learn(method(rule, 2), busy_departure()) }
+  beliefs = forecast.periods[0]
+  [beliefs[0].buyers[0], beliefs[1].buyers[0], beliefs[1].loyal[0]]
+}
+
+test "each method's first step matches one worked by hand" {
+  expect after_busy_departures(:fixed, 1) == [32.0, 16.0, 16.0]
+  expect after_busy_departures(:sales, 1) == [26.0, 12.0, 12.0]
+  expect after_busy_departures(:unconstrained, 1) == [34.0, 14.0, 14.0]
+  expect after_busy_departures(:measured, 1) == [34.0, 17.0, 13.0]
+  expect after_busy_departures(:sell_up, 1) == [33.375, 23.1875, 13.0]
+}
+
+test "each method settles where its own assumptions explain the sales" {
+  (rule, settled) = each(
+    (Rule.sales, [F32(20), 8.0, 8.0]),
+    (Rule.unconstrained, [F32(40), 10.667, 10.667]),
+    (Rule.measured, [F32(40), 24.0, 4.0]),
+    (Rule.sell_up, [F32(40), 24.0, 4.0]),
+  )
+
+  for at, belief in after_busy_departures(rule, 200) { expect belief.is_near(settled[at], 0.001) }
+}
+
+test "with no buyers, a forecast fades to exactly nothing" {
+  rule = each(Rule.sales, Rule.unconstrained)
+  var forecast = opening([(100, [32.0]), (200, [16.0])]), empty = Sales.new<1>(1, 2, 64)
+  empty.periods[0][0].moments_cheapest = [64]
+  for _ in 0..40 { forecast.learn(method(rule, 2), empty) }
+  expect forecast.high_payers(0) == 0.0 and forecast.kept(100, 0) == [0, 0]
 }
