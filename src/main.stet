@@ -2,21 +2,65 @@
 import cli
 import io
 import system
-import ./scenario
+import ./market { Market }
+import ./replay
+import ./scenario { Count, Invalid, Scenario }
 
 // Simulates seasons of airline demand forecasting, to show which methods spiral down.
-data Options { file: cli.File }
+type Command =
+  | replay(scenario: cli.File, method: Text, Replay)  // live through one lane alone
 
-Options is cli.Cli { file as "SCENARIO" }
+data Replay {
+  lane: u32,       // which lane, counting from 0
+  seed: u64 = 1,   // the seed of the run that it was in
+  season: Count?,  // show each departure of this season
+}
+
+Command is cli.Cli
+Replay is cli.Cli { lane as "LANE" }
+
+// An argument that doesn't fit the scenario.
+data Misuse { reason: Text }
+
+fn replay_lane(scenario: Scenario, method_name: Str, options: Replay) -> Text {
+  market = Market(scenario)
+  method = scenario.methods.first_where(each => each.name == method_name) else {
+    names = scenario.methods.map(each => each.name).join(", ")
+    fail Misuse { reason: "no method is named {method_name}. The scenario has: {names}" }
+  }
+
+  lane = replay.Lane { seed: options.seed, number: options.lane, method }
+  title = "Lane {lane.number} of {method.name}, with seed {lane.seed}"
+  season = options.season else return "{title}\n{replay.seasons_text(scenario, market, lane)}"
+  if season > scenario.seasons {
+    fail Misuse { reason: "the last season is {scenario.seasons}" }
+  }
+
+  "{title}, in season {season}\n{replay.departures_text(scenario, market, lane, season - 1)}"
+}
+
+fn load(file: cli.File) -> Scenario { scenario.read(io.read(file.path())) }
+
+fn output_of(command: Command) -> Text {
+  match command {
+    :replay(file, method, options) => replay_lane(load(file), method, options)
+  }
+}
 
 fn complain(exit_code: u8, message: Str) -> u8 {
   io.report(exit_code, "spiral: {system.unquoted_line(message)}")
 }
 
 fn main() -> u8 {
-  options = cli.read<Options>("spiral") catch e { return cli.report(e) }
-  source = io.read(options.file.path()) catch e { return complain(2, "{e}") }
-  study = scenario.read(source) catch e { return complain(1, e.reason) }
-  Console.print("{study.seats} seats, {study.fares.size} fares, {study.methods.size} methods")
+  command = cli.read<Command>("spiral") catch e { return cli.report(e) }
+  output = output_of(command) catch e {
+    return match e {
+      Invalid(invalid) => complain(1, invalid.reason)
+      Misuse(misuse) => complain(2, misuse.reason)
+      io.Error(error) => complain(2, "{error}")
+    }
+  }
+
+  io.with_stdout(print => print(output)) catch e { return complain(3, "output was lost: {e}") }
   0
 }

@@ -21,6 +21,20 @@ pub const small = `
   }
   `
 
+// Ten travelers come to every departure, and all would pay the full fare.
+pub const certain = `
+  {
+    "seats": 10, "seasons": 4, "departures_per_season": 1, "moments_per_period": 10,
+    "fares": [
+      {"name": "Saver", "price": 100, "opening_forecast": [2]},
+      {"name": "Full", "price": 200, "opening_forecast": [8]}
+    ],
+    "customers": [{"name": "rich", "travelers": [10], "pays_from": 500, "pays_up_to": 500}],
+    "shocks": [{"from_season": 2, "to_season": 2, "demand_percent": 0}],
+    "methods": [{"name": "raw", "forecast": "sales", "memory": 2}]
+  }
+  `
+
 pub fn read(text: Str) -> Scenario {
   scenario.read(text) catch e { panic("{e.reason}") }
 }

@@ -80,6 +80,11 @@ pub fn Scenario.prices(self) -> List<u32> { @fares.map(fare => u32(fare.price.un
 
 pub fn Scenario.find_fare(self, name: Str) -> Int? { @fares.find_where(fare => fare.name == name) }
 
+// Numbers the departures of all seasons from 0.
+pub fn Scenario.departure_number(self, season: Int, departure: Int) -> u32 {
+  u32(season * @departures_per_season + departure)
+}
+
 // The file counts seasons from 1, and the code from 0.
 pub fn Shock.covers(self, season: Int) -> Bool { @from_season - 1 <= season < @to_season }
 

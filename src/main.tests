@@ -1,0 +1,62 @@
+// These tests run the real main on a simulated machine.
+import server/scenarios { CommandResult, run_command }
+import ./samples
+
+fn with_tool(scene: fn()) {
+  files = [("small", samples.small), ("certain", samples.certain), ("broken", `{"seats": 0}`)]
+  scenarios.run(
+    main,
+    autostart: false,
+    files: files.map(((name, text)) => (name, text.bytes)),
+    scene,
+  )
+}
+
+test "replay prints a lane's seasons" with scenarios {
+  with_tool(() => {
+    expect run_command("replay certain raw 7").stdout == """
+      Lane 7 of raw, with seed 1
+      Seats sold at each fare
+
+      Season  Saver  Full  High payers expected    Revenue
+           1      2     8                   8.0  $1,800.00
+           2      0     0                   4.0      $0.00
+           3      6     4                   4.0  $1,400.00
+           4      6     4                   4.0  $1,400.00
+
+      Total revenue: $4,600.00
+
+      """
+  })
+}
+
+test "replay prints one season's limits" with scenarios {
+  with_tool(() => {
+    expect run_command("replay certain raw 7 --season 3 --seed 9").stdout == """
+      Lane 7 of raw, with seed 9, in season 3
+      Seats sold at each fare, and in brackets how many passengers close it
+
+      Departure  Period  Saver    Full    Revenue
+              1       1  6 (6)  4 (10)  $1,400.00
+
+      Season's revenue: $1,400.00
+
+      """
+  })
+}
+
+test "each mistake has its message and exit code" with scenarios {
+  with_tool(() => {
+    expect run_command("replay broken raw 0")
+      == CommandResult { exit_code: 1, stderr: "spiral: \"seats\": must be 1 to 65535\n" }
+    expect run_command("replay x raw 0")
+      == CommandResult { exit_code: 2, stderr: "spiral: \"x\": no such file or folder\n" }
+    expect run_command("replay small best 0") == CommandResult {
+      exit_code: 2,
+      stderr: "spiral: no method is named best. The scenario has: raw, aware\n",
+    }
+
+    expect run_command("replay small raw 0 --season 5")
+      == CommandResult { exit_code: 2, stderr: "spiral: the last season is 4\n" }
+  })
+}

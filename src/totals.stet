@@ -1,0 +1,8 @@
+// What one method did in one season, added up over any number of lanes.
+pub data Totals {
+  revenue: i128 = 0,       // In cents.
+  sold: List<Int>,         // By fare.
+  high_payers: F64 = 0.0,  // How many the forecasts expected of a departure, as the season ended.
+}
+
+pub fn Totals.new(fares: Size) -> Totals { Totals { sold: List.filled(fares, 0) } }
