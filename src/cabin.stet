@@ -4,8 +4,8 @@
 // open while more seats than that are left, and whenever a cheaper fare is open.
 
 // A traveler accepts the conditions of fare `cheapest` and those above it, and can afford the fares
-// below `reach`.
-pub data Traveler { cheapest: u8, reach: u8 }
+// below `reach`. At least one fare suits every traveler but `nobody`.
+pub data Traveler { cheapest: u8, reach: u8 } where cheapest < reach or cheapest == 0
 
 pub const nobody = Traveler { cheapest: 0, reach: 0 }
 

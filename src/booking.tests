@@ -1,0 +1,72 @@
+import random
+import ./cabin { Cabin, Traveler, nobody }
+
+data Shape { seats: u16, fares: Size, periods: Size, moments: u16, busy_percent: Int }
+
+// Sells random travelers under random limits, which needn't be in order, and compares each lane
+// with a Cabin.
+fn compare_with_cabins(shape: Shape, seed: u64) {
+  var rng = random.new(seed), arrivals = List<Arrival>()
+  for _ in 0..shape.periods * shape.moments {
+    var arrival = Arrival { cheapest: [0; lanes], reach: [0; lanes] }
+    for k in 0..lanes {
+      if rng.below(100) >= shape.busy_percent { continue }
+      reach = if k % 4 == 0 { shape.fares } else { 1 + rng.below(shape.fares) }
+      arrival.reach[k] = u8(reach)
+      arrival.cheapest[k] = u8(rng.below(reach) * rng.below(2))
+    }
+
+    arrivals.push(arrival)
+  }
+
+  var holds = Holds<lanes> {
+    periods: List.filled(shape.periods, List.filled(shape.fares, [0; lanes])),
+  }
+
+  for edit rows in holds.periods {
+    for edit row in rows {
+      for k in 1..lanes { row[k] = u16(rng.below(Int(shape.seats) + 1)) }
+    }
+  }
+
+  var fast = Sales.new<lanes>(shape.periods, shape.fares, shape.moments), plain = copy fast
+  for _ in 0..2 { sell(shape.seats, holds, arrivals, edit fast) }  // The second replaces the first.
+
+  for k in 0..lanes {
+    var cabin = Cabin(shape.seats, List.filled(shape.fares, 1))
+    for period, rows in holds.periods {
+      kept = rows.map(row => row[k])
+      for arrival in arrivals[period * shape.moments..(period + 1) * shape.moments] {
+        traveler = Traveler { cheapest: arrival.cheapest[k], reach: arrival.reach[k] }
+        plain.record(k, period, cabin.serve(kept, traveler))
+      }
+    }
+  }
+
+  expect fast == plain
+}
+
+test "each lane sells what a cabin would" (seats: u8, fares: u8, moments: u8, busy: u8, seed: u64) {
+  shape = Shape {
+    seats: u16(seats % 40),
+    fares: 1 + fares % 6,
+    periods: Int(1 + seed % 3),
+    moments: u16(1 + moments % 30),
+    busy_percent: 100 - busy % 100,
+  }
+
+  compare_with_cabins(shape, seed)
+}
+
+test "counts that fill a byte, or pass it, are exact" {
+  seats: u16 = each(254, 255, 256, 700, 65_535)
+  moments: u16 = each(255, 256, 511)
+  compare_with_cabins(Shape { seats, fares: 3, periods: 2, moments, busy_percent: 100 }, 1)
+}
+
+test "the most fares that a scenario can have are sold" {
+  compare_with_cabins(
+    Shape { seats: 90, fares: 255, periods: 1, moments: 120, busy_percent: 90 },
+    1,
+  )
+}
