@@ -2,6 +2,7 @@
 //
 // Who comes in a moment depends only on the seed, the lane, the departure and the moment. So every
 // method meets the same people, and a lane doesn't need the lanes before it.
+import ./booking { Arrival, lanes }
 import ./cabin { Traveler, nobody }
 import ./scenario { Customer, Invalid, Scenario }
 
@@ -139,4 +140,42 @@ pub fn Demand.next_traveler(self, period: Size, edit stream: Stream) -> Traveler
   stream.counter = stream.counter +% stream.stride
   draw = draw_at(stream.counter)
   @periods[period].first_where(band => draw < band.below)?.traveler else nobody
+}
+
+// Fills `arrivals` with one departure's travelers, for the lanes that start at `first_lane`.
+pub simd fn Demand.fill_arrivals(
+  self,
+  seed: u64,
+  first_lane: u32,
+  departure: u32,
+  edit arrivals: [Arrival],
+) {
+  var counters = [u32(0); lanes], strides = [u32(0); lanes]
+  for k in 0..lanes {
+    stream = Stream(seed, first_lane + u32(k), departure)
+    (counters[k], strides[k]) = (stream.counter, stream.stride)
+  }
+
+  for period, bands in @periods {
+    for edit arrival in arrivals[period * @moments..(period + 1) * @moments] {
+      var drawn = [u32(0); lanes], codes = [u32(0); lanes]
+      for k in 0..lanes {
+        counters[k] = counters[k] +% strides[k]
+        drawn[k] = draw_at(counters[k])
+      }
+
+      // The first band that matches is written last.
+      for band in reverse bands {
+        code = (u32(band.traveler.cheapest) << 8) | band.traveler.reach
+        for k in 0..lanes {
+          codes[k] = if drawn[k] < band.below { code } else { codes[k] }
+        }
+      }
+
+      for k in 0..lanes {
+        arrival.cheapest[k] = u8.wrap(codes[k] >> 8)
+        arrival.reach[k] = u8.wrap(codes[k])
+      }
+    }
+  }
 }

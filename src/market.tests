@@ -79,3 +79,21 @@ test "a period can be full, but no more" {
     reason: "booking period 1 of season 2 has more travelers than moments: raise moments_per_period well above 31",
   }
 }
+
+test "each of 64 lanes meets the travelers that it would alone" (
+  seed: u64,
+  block: u32,
+  departure: u32,
+) {
+  market = Market(samples.read(samples.small))
+  first_lane = block - block % lanes
+  var arrivals = List.filled(40, Arrival { cheapest: [9; lanes], reach: [9; lanes] })
+  market.calm.fill_arrivals(seed, first_lane, departure, edit arrivals)
+  for k in 0..lanes {
+    var stream = Stream(seed, first_lane + u32(k), departure)
+    for moment, arrival in arrivals {
+      alone = market.calm.next_traveler(moment / 20, edit stream)
+      expect (arrival.cheapest[k], arrival.reach[k]) == (alone.cheapest, alone.reach)
+    }
+  }
+}
