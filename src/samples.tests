@@ -1,5 +1,6 @@
 // Scenarios that several modules' tests share.
-import ./scenario { Scenario }
+import random
+import ./scenario { Customer, Fare, Method, Money, People, Rule, Scenario, Shock }
 
 pub const small = `
   {
@@ -37,4 +38,62 @@ pub const certain = `
 
 pub fn read(text: Str) -> Scenario {
   scenario.read(text) catch e { panic("{e.reason}") }
+}
+
+// A small random scenario, with every kind of forecast.
+pub fn generated(seed: u64) -> Scenario {
+  var rng = random.new(seed), fares = List<Fare>(), customers = List<Customer>(), cents = 0
+  periods = 1 + rng.below(3)
+  for at in 0..1 + rng.below(4) {
+    cents += 1 + rng.below(2) * rng.below(20_000)
+    opening_forecast = counts(edit rng, periods)
+    fares.push(Fare { name: "f{at}", price: Money.units(cents), opening_forecast })
+  }
+
+  for at in 0..1 + rng.below(3) {
+    low = rng.below(cents + 1)
+    customers.push(Customer {
+      name: "c{at}",
+      travelers: counts(edit rng, periods),
+      pays_from: Money.units(low),
+      pays_up_to: Money.units(low + rng.below(cents + 1)),
+      cheapest_fare: if rng.below(2) == 0 { none } else { fares[rng.below(fares.size)].name },
+    })
+  }
+
+  season = 1 + rng.below(3)
+  shock = Shock {
+    from_season: season,
+    to_season: season,
+    demand_percent: rng.below(130),
+    customer: none,
+  }
+
+  var methods = List<Method>()
+  for rule in Rule.all {
+    sell_up_percent = if rule is :sell_up { some(rng.below(101)) } else { none }
+    methods.push(Method {
+      name: rule.name,
+      forecast: rule,
+      memory: 1 + rng.below(3),
+      sell_up_percent,
+    })
+  }
+
+  Scenario {
+    seats: 1 + rng.below(15),
+    seasons: 3,
+    departures_per_season: 2,
+    moments_per_period: 12,
+    fares,
+    customers,
+    shocks: [shock],
+    methods,
+  }
+}
+
+fn counts(edit rng: random.Rng, periods: Size) -> List<People> {
+  var list = List<People>()
+  for _ in 0..periods { list.push(F64(rng.below(7)) / 2.0) }
+  list
 }

@@ -9,7 +9,7 @@ pub type Price = Money where 0 < it <= 10_000_000
 pub const max_fares = 255
 
 type Budget = Money where 0 <= it <= 10_000_000
-type People = F64 where 0.0 <= it <= 65_535.0
+pub type People = F64 where 0.0 <= it <= 65_535.0
 type Percent = Int where 0 <= it <= 100
 
 type Name = Text
@@ -84,6 +84,8 @@ pub fn Scenario.find_fare(self, name: Str) -> Int? { @fares.find_where(fare => f
 pub fn Scenario.departure_number(self, season: Int, departure: Int) -> u32 {
   u32(season * @departures_per_season + departure)
 }
+
+pub fn Scenario.has_shock(self, season: Int) -> Bool { @shocks.any(shock => shock.covers(season)) }
 
 // The file counts seasons from 1, and the code from 0.
 pub fn Shock.covers(self, season: Int) -> Bool { @from_season - 1 <= season < @to_season }

@@ -6,3 +6,9 @@ pub data Totals {
 }
 
 pub fn Totals.new(fares: Size) -> Totals { Totals { sold: List.filled(fares, 0) } }
+
+pub fn Totals.add(edit self, other: Totals) {
+  @revenue += other.revenue
+  for fare, count in other.sold { @sold[fare] += count }
+  @high_payers += other.high_payers
+}
