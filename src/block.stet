@@ -27,6 +27,8 @@ pub fn Block.fly_season(
   season: Int,
   edit airlines: [Airline],
 ) -> List<Season> {
+  if airlines.is_empty() { return [] }
+
   (seats, fares, moments) = (u16(scenario.seats), scenario.fares.size, scenario.moments_per_period)
   empty = Arrival { cheapest: [0; lanes], reach: [0; lanes] }
   var arrivals = List.filled(scenario.periods() * moments, empty)

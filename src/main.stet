@@ -2,13 +2,21 @@
 import cli
 import io
 import system
+import ./export
 import ./market { Market }
 import ./replay
 import ./scenario { Count, Invalid, Scenario }
+import ./study { LaneCount }
 
 // Simulates seasons of airline demand forecasting, to show which methods spiral down.
 type Command =
+  | csv(scenario: cli.File, Run)                      // print each method's seasons as CSV
   | replay(scenario: cli.File, method: Text, Replay)  // live through one lane alone
+
+data Run {
+  lanes: LaneCount = 1024,  // how many separate histories to simulate
+  seed: u64 = 1,            // chooses the travelers
+}
 
 data Replay {
   lane: u32,       // which lane, counting from 0
@@ -21,6 +29,10 @@ Replay is cli.Cli { lane as "LANE" }
 
 // An argument that doesn't fit the scenario.
 data Misuse { reason: Text }
+
+fn export_study(scenario: Scenario, options: Run) -> Text {
+  export.csv_text(scenario, study.run(scenario, Market(scenario), options.seed, options.lanes))
+}
 
 fn replay_lane(scenario: Scenario, method_name: Str, options: Replay) -> Text {
   market = Market(scenario)
@@ -43,6 +55,7 @@ fn load(file: cli.File) -> Scenario { scenario.read(io.read(file.path())) }
 
 fn output_of(command: Command) -> Text {
   match command {
+    :csv(file, options) => export_study(load(file), options)
     :replay(file, method, options) => replay_lane(load(file), method, options)
   }
 }

@@ -45,6 +45,18 @@ test "replay prints one season's limits" with scenarios {
   })
 }
 
+test "csv prints each season's totals over all lanes" with scenarios {
+  with_tool(() => {
+    expect run_command("csv certain --lanes 100").stdout.lines()[1..] == [
+      "raw,1,100,18000000,18000000,8.00,200,800",
+      "raw,2,100,0,18000000,4.00,0,0",
+      "raw,3,100,14000000,18000000,4.00,600,400",
+      "raw,4,100,14000000,18000000,4.00,600,400",
+    ]
+    expect run_command("csv certain --lanes 0").exit_code == 2
+  })
+}
+
 test "each mistake has its message and exit code" with scenarios {
   with_tool(() => {
     expect run_command("replay broken raw 0")

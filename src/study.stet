@@ -49,12 +49,8 @@ fn Study.add_block(edit self, scenario: Scenario, market: Market, block: Block) 
   for season, demand in market.seasons {
     if twins.is_empty() and scenario.has_shock(season) { twins = copy airlines }
     flown = block.fly_season(scenario, demand, season, edit airlines)
-    calm = if twins.is_empty() {
-      flown
-    } else {
-      block.fly_season(scenario, market.calm, season, edit twins)
-    }
-
+    twinned = block.fly_season(scenario, market.calm, season, edit twins)
+    calm = if twins.is_empty() { flown[..] } else { twinned[..] }
     for at, edit outcome in @outcomes {
       outcome.seasons[season].add(flown[at].totals)
       outcome.calm_seasons[season].add(calm[at].totals)
