@@ -31,6 +31,7 @@ pub fn Block.fly_season(
 
   (seats, fares, moments) = (u16(scenario.seats), scenario.fares.size, scenario.moments_per_period)
   empty = Arrival { cheapest: [0; lanes], reach: [0; lanes] }
+  floors = demand.floors()
   var arrivals = List.filled(scenario.periods() * moments, empty)
   var sales = Sales.new<lanes>(scenario.periods(), fares, u16(moments))
   var sold = List.filled(airlines.size, List.filled(fares, [u32(0); lanes]))
@@ -39,7 +40,7 @@ pub fn Block.fly_season(
     number = scenario.departure_number(season, departure)
     demand.fill_arrivals(@seed, @first_lane, number, edit arrivals)
     for at, edit airline in airlines {
-      booking.sell(seats, airline.forecast.holds(seats), arrivals, edit sales)
+      booking.sell(seats, airline.forecast.holds(seats), arrivals, floors, edit sales)
       board(seats, sales, edit sold[at])
       airline.forecast.learn(airline.method, sales)
     }

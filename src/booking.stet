@@ -8,14 +8,22 @@ import ./sales { FareSales, Sales }
 
 pub const lanes = 64
 const max_stretch = 255
+const moments_per_look = 32  // How often a pass looks whether its fare has closed in every lane.
 
 type Bytes = [u8; lanes]
 
 // The traveler of one moment in each lane, as in `cabin.Traveler`.
 pub data Arrival { cheapest: Bytes, reach: Bytes }
 
-// Replaces `sales` with the record of this departure. `arrivals` has each period's moments in turn.
-pub simd fn sell(seats: u16, holds: Holds<lanes>, arrivals: [Arrival], edit sales: Sales<lanes>) {
+// Replaces `sales` with the record of this departure. `arrivals` has each period's moments in turn,
+// and `floors` lists each fare that's the cheapest that one of those travelers accepts.
+pub simd fn sell(
+  seats: u16,
+  holds: Holds<lanes>,
+  arrivals: [Arrival],
+  floors: [u8],
+  edit sales: Sales<lanes>,
+) {
   moments = Int(sales.moments)
   var left = [seats; lanes]
   for period, edit fares in sales.periods {
@@ -23,13 +31,14 @@ pub simd fn sell(seats: u16, holds: Holds<lanes>, arrivals: [Arrival], edit sale
     end = (period + 1) * moments
     for at in period * moments..end by max_stretch {
       stretch = arrivals[at..min(at + max_stretch, end)]
-      sell_stretch(stretch, holds.periods[period], edit left, edit fares)
+      sell_stretch(stretch, floors, holds.periods[period], edit left, edit fares)
     }
   }
 }
 
 inline fn sell_stretch(
   arrivals: [Arrival],
+  floors: [u8],
   holds: [[u16; lanes]],
   edit left: [u16; lanes],
   edit fares: [FareSales<lanes>],
@@ -54,7 +63,8 @@ inline fn sell_stretch(
       last = max(last, start[k])
     }
 
-    over_cheaper = count_over_cheaper(arrivals[..last], fare, start)
+    undercut = arrivals[..if floors.has(fare) { last } else { 0 }]
+    over_cheaper = count_over_cheaper(undercut, fare, start)
     pass = pass_as_cheapest(arrivals, first, fare, start, room, taken)
     for k in 0..lanes {
       record.moments_cheapest[k] += pass.moments[k]
@@ -73,12 +83,12 @@ inline fn sell_stretch(
 inline fn count_over_cheaper(arrivals: [Arrival], fare: u8, start: Bytes) -> Bytes {
   require arrivals.size <= max_stretch
 
-  var sold = [u8(0); lanes]
-  for at, arrival in arrivals {
-    now = u8(at)
+  var sold = [u8(0); lanes], now = [u8(0); lanes]
+  for arrival in arrivals {
     for k in 0..lanes {
-      buys = (now < start[k]) & (arrival.cheapest[k] == fare)
+      buys = (now[k] < start[k]) & (arrival.cheapest[k] == fare)
       sold[k] = if buys { sold[k] +% 1 } else { sold[k] }
+      now[k] = now[k] +% 1
     }
   }
 
@@ -101,17 +111,24 @@ inline fn pass_as_cheapest(
 ) -> Pass {
   require arrivals.size <= max_stretch
 
-  var moments = [u8(0); lanes], sold = [u8(0); lanes], asked = copy taken
-  for at in Int(first)..arrivals.size {
-    (now, arrival) = (u8(at), arrivals[at])
-    for k in 0..lanes {
-      has_started = now >= start[k]
-      is_open = has_started & (asked[k] < room[k])
-      asks = has_started & (arrival.reach[k] > fare)
-      moments[k] = if is_open { moments[k] +% 1 } else { moments[k] }
-      sold[k] = if is_open & asks & (arrival.cheapest[k] <= fare) { sold[k] +% 1 } else { sold[k] }
-      asked[k] = if asks { asked[k] +% 1 } else { asked[k] }
+  var moments = [u8(0); lanes], sold = [u8(0); lanes], asked = copy taken, now = [first; lanes]
+  for at in Int(first)..arrivals.size by moments_per_look {
+    for arrival in arrivals[at..min(at + moments_per_look, arrivals.size)] {
+      for k in 0..lanes {
+        has_started = now[k] >= start[k]
+        is_open = has_started & (asked[k] < room[k])
+        asks = has_started & (arrival.reach[k] > fare)
+        buys = is_open & (arrival.reach[k] > fare) & (arrival.cheapest[k] <= fare)
+        moments[k] = if is_open { moments[k] +% 1 } else { moments[k] }
+        sold[k] = if buys { sold[k] +% 1 } else { sold[k] }
+        asked[k] = if asks { asked[k] +% 1 } else { asked[k] }
+        now[k] = now[k] +% 1
+      }
     }
+
+    var most_room: u8 = 0
+    for k in 0..lanes { most_room = max(most_room, room[k].saturating_sub(asked[k])) }
+    if most_room == 0 { break }
   }
 
   Pass { moments, sold, asked }

@@ -29,8 +29,11 @@ fn compare_with_cabins(shape: Shape, seed: u64) {
     }
   }
 
+  floors = Set.of(arrivals.flat_map(arrival => arrival.cheapest.map(fare => fare))).keys()
   var fast = Sales.new<lanes>(shape.periods, shape.fares, shape.moments), plain = copy fast
-  for _ in 0..2 { sell(shape.seats, holds, arrivals, edit fast) }  // The second replaces the first.
+
+  // The second replaces the first.
+  for _ in 0..2 { sell(shape.seats, holds, arrivals, floors, edit fast) }
 
   for k in 0..lanes {
     var cabin = Cabin(shape.seats, List.filled(shape.fares, 1))

@@ -2,6 +2,7 @@
 //
 // Who comes in a moment depends only on the seed, the lane, the departure and the moment. So every
 // method meets the same people, and a lane doesn't need the lanes before it.
+import cpu/simd512
 import ./booking { Arrival, lanes }
 import ./cabin { Traveler, nobody }
 import ./scenario { Customer, Invalid, Scenario }
@@ -142,8 +143,13 @@ pub fn Demand.next_traveler(self, period: Size, edit stream: Stream) -> Traveler
   @periods[period].first_where(band => draw < band.below)?.traveler else nobody
 }
 
+// Returns each fare that's the cheapest that some traveler accepts.
+pub fn Demand.floors(self) -> List<u8> {
+  Set.of(@periods.flat_map(bands => bands.map(band => band.traveler.cheapest))).keys()
+}
+
 // Fills `arrivals` with one departure's travelers, for the lanes that start at `first_lane`.
-pub simd fn Demand.fill_arrivals(
+pub fn Demand.fill_arrivals(
   self,
   seed: u64,
   first_lane: u32,
@@ -157,25 +163,36 @@ pub simd fn Demand.fill_arrivals(
   }
 
   for period, bands in @periods {
-    for edit arrival in arrivals[period * @moments..(period + 1) * @moments] {
-      var drawn = [u32(0); lanes], codes = [u32(0); lanes]
-      for k in 0..lanes {
-        counters[k] = counters[k] +% strides[k]
-        drawn[k] = draw_at(counters[k])
-      }
+    fill_period(bands, edit counters, strides, edit arrivals[period * @moments..][..@moments])
+  }
+}
 
-      // The first band that matches is written last.
-      for band in reverse bands {
-        code = (u32(band.traveler.cheapest) << 8) | band.traveler.reach
-        for k in 0..lanes {
-          codes[k] = if drawn[k] < band.below { code } else { codes[k] }
-        }
-      }
+simd fn fill_period(
+  bands: [Band],
+  edit counters: [u32; lanes],
+  strides: [u32; lanes],
+  edit arrivals: [Arrival],
+) {
+  simd512.enable()
 
+  for edit arrival in arrivals {
+    var drawn = [u32(0); lanes], codes = [u32(0); lanes]
+    for k in 0..lanes {
+      counters[k] = counters[k] +% strides[k]
+      drawn[k] = draw_at(counters[k])
+    }
+
+    // The first band that matches is written last.
+    for band in reverse bands {
+      code = (u32(band.traveler.cheapest) << 8) | band.traveler.reach
       for k in 0..lanes {
-        arrival.cheapest[k] = u8.wrap(codes[k] >> 8)
-        arrival.reach[k] = u8.wrap(codes[k])
+        codes[k] = if drawn[k] < band.below { code } else { codes[k] }
       }
+    }
+
+    for k in 0..lanes {
+      arrival.cheapest[k] = u8.wrap(codes[k] >> 8)
+      arrival.reach[k] = u8.wrap(codes[k])
     }
   }
 }
