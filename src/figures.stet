@@ -14,3 +14,17 @@ fn with_commas(n: i128) -> Text {
 expect money(5) == "$0.05"
 expect money(100_001_050) == "$1,000,010.50"
 expect money(i128(1) << 70) == "$11,805,916,207,174,113,034.24"
+
+// Writes an average to the nearest dollar, such as $1,235.
+pub fn dollars(cents: F64) -> Text {
+  whole = (cents / 100.0).round().to_int(low: 0) else panic("an average is a fair amount")
+  "${whole.with_commas()}"
+}
+
+// Writes an average to the nearest cent.
+pub fn rounded_money(cents: F64) -> Text {
+  money(cents.round().to_int(low: 0) else panic("an average is a fair amount"))
+}
+
+expect dollars(123_450.0) == "$1,235"
+expect rounded_money(123_449.6) == "$1,234.50"

@@ -5,11 +5,13 @@ import system
 import ./export
 import ./market { Market }
 import ./replay
+import ./report
 import ./scenario { Count, Invalid, Scenario }
 import ./study { LaneCount }
 
 // Simulates seasons of airline demand forecasting, to show which methods spiral down.
 type Command =
+  | run(scenario: cli.File, Run)                      // chart, judge and rank the methods
   | csv(scenario: cli.File, Run)                      // print each method's seasons as CSV
   | replay(scenario: cli.File, method: Text, Replay)  // live through one lane alone
 
@@ -29,6 +31,10 @@ Replay is cli.Cli { lane as "LANE" }
 
 // An argument that doesn't fit the scenario.
 data Misuse { reason: Text }
+
+fn report_study(scenario: Scenario, options: Run) -> Text {
+  report.text(scenario, study.run(scenario, Market(scenario), options.seed, options.lanes))
+}
 
 fn export_study(scenario: Scenario, options: Run) -> Text {
   export.csv_text(scenario, study.run(scenario, Market(scenario), options.seed, options.lanes))
@@ -55,6 +61,7 @@ fn load(file: cli.File) -> Scenario { scenario.read(io.read(file.path())) }
 
 fn output_of(command: Command) -> Text {
   match command {
+    :run(file, options) => report_study(load(file), options)
     :csv(file, options) => export_study(load(file), options)
     :replay(file, method, options) => replay_lane(load(file), method, options)
   }

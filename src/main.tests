@@ -2,8 +2,15 @@
 import server/scenarios { CommandResult, run_command }
 import ./samples
 
+const rivals: Text = samples.certain.replace("2}]", `2}, {"name": "still", "forecast": "fixed"}]`)
+
 fn with_tool(scene: fn()) {
-  files = [("small", samples.small), ("certain", samples.certain), ("broken", `{"seats": 0}`)]
+  files = [
+    ("small", samples.small),
+    ("certain", samples.certain),
+    ("rivals", rivals),
+    ("broken", `{"seats": 0}`),
+  ]
   scenarios.run(
     main,
     autostart: false,
@@ -42,6 +49,16 @@ test "replay prints one season's limits" with scenarios {
       Season's revenue: $1,400.00
 
       """
+  })
+}
+
+test "run ranks the methods by exact revenue" with scenarios {
+  with_tool(() => {
+    expect run_command("run rivals --lanes 100").stdout.contains("""
+      Method    Total revenue  Per departure   Behind next up  Worst lane
+      1. still    $540,000.00         $1,350                            0
+      2. raw      $460,000.00         $1,150  $200.00 ± $0.00           0
+      """)
   })
 }
 

@@ -2,6 +2,7 @@
 import parallel
 import ./block { Airline, Block }
 import ./booking { lanes }
+import ./gap { Gap }
 import ./market { Market }
 import ./scenario { Scenario }
 import ./totals { Totals }
@@ -11,10 +12,15 @@ const max_parts = 64
 
 pub type LaneCount = Int where 1 <= it <= 1 << 32
 
+// A lane's revenue over all of its seasons.
+pub data LaneRevenue { cents: i128, number: u32 }
+
 // What one method did.
 pub data Outcome {
   seasons: List<Totals>,
   calm_seasons: List<Totals>,  // What the same lanes would have done with no shocks.
+  leads: List<Gap>,            // How far it's ahead of each method, over all seasons.
+  worst: LaneRevenue,          // The lane that earned least, or the first of them.
 }
 
 pub data Study {
@@ -25,7 +31,13 @@ pub data Study {
 
 pub fn run(scenario: Scenario, market: Market, seed: u64, lane_count: LaneCount) -> Study {
   seasons = List.filled(scenario.seasons, Totals(scenario.fares.size))
-  outcome = Outcome { seasons, calm_seasons: seasons }
+  outcome = Outcome {
+    seasons,
+    calm_seasons: seasons,
+    leads: List.filled(scenario.methods.size, Gap()),
+    worst: LaneRevenue { cents: i128.max_value(), number: 0 },
+  }
+
   empty = Study { seed, lane_count, outcomes: List.filled(scenario.methods.size, outcome) }
 
   blocks = lane_count.ceil_div(lanes)
@@ -43,6 +55,7 @@ pub fn run(scenario: Scenario, market: Market, seed: u64, lane_count: LaneCount)
 
 fn Study.add_block(edit self, scenario: Scenario, market: Market, block: Block) {
   var airlines = scenario.methods.map(method => Airline(scenario, method))
+  var earned = List.filled(airlines.size, List.filled(block.size, i128(0)))
 
   // Each airline's twin is spared the shocks. It only has to fly once the first one has begun.
   var twins = List<Airline>()
@@ -54,8 +67,20 @@ fn Study.add_block(edit self, scenario: Scenario, market: Market, block: Block) 
     for at, edit outcome in @outcomes {
       outcome.seasons[season].add(flown[at].totals)
       outcome.calm_seasons[season].add(calm[at].totals)
+      for lane, cents in flown[at].lane_revenues { earned[at][lane] += cents }
     }
   }
+
+  for at, edit outcome in @outcomes {
+    for lane, cents in earned[at] {
+      outcome.keep_if_worst(LaneRevenue { cents, number: block.first_lane + u32(lane) })
+      for rival, edit lead in outcome.leads { lead.add_lane(cents - earned[rival][lane]) }
+    }
+  }
+}
+
+fn Outcome.keep_if_worst(edit self, lane: LaneRevenue) {
+  if (lane.cents, lane.number) < (@worst.cents, @worst.number) { @worst = lane }
 }
 
 fn Study.merge(edit self, part: Study) {
@@ -65,4 +90,24 @@ fn Study.merge(edit self, part: Study) {
 fn Outcome.merge(edit self, part: Outcome) {
   for season, totals in part.seasons { @seasons[season].add(totals) }
   for season, totals in part.calm_seasons { @calm_seasons[season].add(totals) }
+  for rival, lead in part.leads { @leads[rival].merge(lead) }
+  @keep_if_worst(part.worst)
+}
+
+pub fn Outcome.revenue(self) -> i128 {
+  var cents: i128 = 0
+  for totals in @seasons { cents += totals.revenue }
+  cents
+}
+
+// Returns the methods' positions in the scenario, with the one that earned most first.
+pub fn Study.ranking(self) -> List<Int> {
+  revenues = @outcomes.map(outcome => outcome.revenue())
+  List.filled_by(revenues.size, at => at).sorted_by(at => -revenues[at])
+}
+
+// Methods that earned exactly the same share a rank.
+pub fn Study.rank(self, method: Size) -> Int {
+  revenue = @outcomes[method].revenue()
+  1 + @outcomes.count(outcome => outcome.revenue() > revenue)
 }

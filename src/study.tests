@@ -48,3 +48,29 @@ test "the twins do what the scenario would without its shocks" (seed: u64) {
     == study_of(Scenario { ..shocked, shocks: [] }, seed, 3).outcomes
       .map(outcome => outcome.seasons)
 }
+
+test "the worst lane and the leads agree with the lanes replayed alone" {
+  scenario = samples.read(samples.small)
+  study = study_of(scenario, 3, 150)
+  earned = [0, 1].map(method => {
+    List.filled_by(150, number => {
+      replayed(scenario, method, 3, number).sum(totals => Int(totals.revenue))
+    })
+  })
+
+  for method, outcome in study.outcomes {
+    expect earned[method].min() == Int(outcome.worst.cents)
+    expect earned[method].find(Int(outcome.worst.cents)) == Int(outcome.worst.number)
+  }
+
+  var lead = Gap()
+  for number, cents in earned[0] { lead.add_lane(cents - earned[1][number]) }
+  expect study.outcomes[0].leads[1] == lead
+}
+
+test "two copies of a method tie to the cent in every lane" {
+  small = samples.read(samples.small)
+  study = study_of(Scenario { ..small, methods: small.methods + [small.methods[0]] }, 1, 70)
+  expect study.rank(0) == study.rank(2) and study.rank(0) != study.rank(1)
+  expect study.outcomes[0].leads[2].margin() == 0.0
+}

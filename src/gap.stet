@@ -1,0 +1,35 @@
+// The difference in revenue between two policies that met the same travelers, over many lanes.
+// Pairing them lane by lane cancels most of the luck.
+pub type Gap { lanes: Int = 0, cents: i128 = 0, squares: F64 = 0.0 }
+
+pub fn Gap.new() -> Gap { Gap {} }
+
+pub fn Gap.add_lane(edit self, cents: i128) {
+  @merge(Gap { lanes: 1, cents, squares: F64(cents) * F64(cents) })
+}
+
+pub fn Gap.merge(edit self, other: Gap) {
+  @lanes += other.lanes
+  @cents += other.cents
+  @squares += other.squares
+}
+
+// The average gap in a lane, in cents.
+pub fn Gap.mean(self) -> F64 { F64(@cents) / F64(@lanes) }
+
+// Two standard errors of the mean, which one lane can't give.
+pub fn Gap.margin(self) -> F64? {
+  if @lanes < 2 { return none }
+
+  // Rounding can take this just below zero when every lane has the same gap.
+  spread = max(@squares - F64(@cents) * @mean(), 0.0)
+  2.0 * (spread / F64(@lanes - 1) / F64(@lanes)).sqrt()
+}
+
+test "a gap's mean and margin" {
+  var gap = Gap()
+  gap.add_lane(-700)
+  expect gap.mean() == -700.0 and gap.margin() is none
+  gap.add_lane(-300)
+  expect gap.mean() == -500.0 and gap.margin() == 400.0
+}
