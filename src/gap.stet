@@ -1,6 +1,6 @@
 // The difference in revenue between two policies that met the same travelers, over many lanes.
 // Pairing them lane by lane cancels most of the luck.
-pub type Gap { lanes: Int = 0, cents: i128 = 0, squares: F64 = 0.0 }
+pub type Gap { pub readonly lanes: Int = 0, cents: i128 = 0, squares: F64 = 0.0 }
 
 pub fn Gap.new() -> Gap { Gap {} }
 

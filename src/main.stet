@@ -33,7 +33,8 @@ Replay is cli.Cli { lane as "LANE" }
 data Misuse { reason: Text }
 
 fn report_study(scenario: Scenario, options: Run) -> Text {
-  report.text(scenario, study.run(scenario, Market(scenario), options.seed, options.lanes))
+  market = Market(scenario)
+  report.text(scenario, market, study.run(scenario, market, options.seed, options.lanes))
 }
 
 fn export_study(scenario: Scenario, options: Run) -> Text {

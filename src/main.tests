@@ -4,11 +4,17 @@ import ./samples
 
 const rivals: Text = samples.certain.replace("2}]", `2}, {"name": "still", "forecast": "fixed"}]`)
 
+// With the saver fare this close to the full one, each forecast keeps fewer seats than it expects
+// to sell: 6 for 8, then 4, 2 and 1.
+const doubting: Text =
+  rivals.replace(`"price": 100`, `"price": 160`).replace(`"memory": 2`, `"memory": 1`)
+
 fn with_tool(scene: fn()) {
   files = [
     ("small", samples.small),
     ("certain", samples.certain),
     ("rivals", rivals),
+    ("doubting", doubting),
     ("broken", `{"seats": 0}`),
   ]
   scenarios.run(
@@ -59,6 +65,19 @@ test "run ranks the methods by exact revenue" with scenarios {
       1. still    $540,000.00         $1,350                            0
       2. raw      $460,000.00         $1,150  $200.00 ± $0.00           0
       """)
+  })
+}
+
+test "run shows a forecast that talks itself down" with scenarios {
+  with_tool(() => {
+    report = run_command("run doubting --lanes 2").stdout
+    expect report.contains("""
+      Method            Verdict       Revenue  Cheapest fare  High payers
+      (opening limits)                                   40%          8.0
+      still             holds steady    +0.0%            40%          8.0
+      raw               spirals down   -10.9%            90%          1.0
+      """)
+    expect report.contains("There are really 10.0.")
   })
 }
 

@@ -1,11 +1,14 @@
 // A study, as text for a terminal.
-import ./figures { dollars, money, rounded_money }
+import ./figures { change, dollars, money, rounded_money }
+import ./market { Market }
 import ./scenario { Scenario }
 import ./study { Study }
 import ./tables
+import ./totals { Totals }
+import ./verdict
 
-pub fn text(scenario: Scenario, study: Study) -> Text {
-  [heading(scenario, study), ranking(scenario, study)].join("\n")
+pub fn text(scenario: Scenario, market: Market, study: Study) -> Text {
+  [heading(scenario, study), drifts(scenario, market, study), ranking(scenario, study)].join("\n")
 }
 
 fn heading(scenario: Scenario, study: Study) -> Text {
@@ -13,6 +16,36 @@ fn heading(scenario: Scenario, study: Study) -> Text {
   seasons = scenario.seasons.with_noun("season", "seasons")
   departures = scenario.departures_per_season.with_noun("departure", "departures")
   "{lanes}, each with {seasons} of {departures}. Seed {study.seed}.\n"
+}
+
+fn drifts(scenario: Scenario, market: Market, study: Study) -> Text {
+  var rows: List<List<Text>> = [
+    ["Method", "Verdict", "Revenue", "Cheapest fare", "High payers"],
+    ["(opening limits)", "", ""] + symptoms(study, study.opening),
+  ]
+  for at in study.ranking() {
+    outcome = study.outcomes[at]
+    last = outcome.calm_seasons[scenario.seasons - 1]
+    drift = verdict.drift(last, study.opening, outcome.drift)
+    revenue = change(last.revenue, study.opening.revenue)
+    rows.push([scenario.methods[at].name, drift.text, revenue] + symptoms(study, last))
+  }
+
+  """
+    SPIRALS: the last season with no shocks, against the opening limits
+    {tables.layout(rows, word_columns: 2)}
+    "Cheapest fare" is the share of passengers who paid it. "High payers" is how
+    many travelers the forecast expects to pay more. There are really {market.calm.high_payers.to_fixed(1)}.
+
+    """
+}
+
+// The two signs of a spiral: more cheap seats sold, and fewer high payers expected.
+fn symptoms(study: Study, totals: Totals) -> List<Text> {
+  [
+    figures.share(totals.sold[0], totals.passengers()),
+    (totals.high_payers / F64(study.lane_count)).to_fixed(1),
+  ]
 }
 
 fn ranking(scenario: Scenario, study: Study) -> Text {
@@ -40,5 +73,5 @@ fn ranking(scenario: Scenario, study: Study) -> Text {
     above = at
   }
 
-  "RANKING, on identical travelers (± is two standard errors)\n{tables.layout(rows, word_columns: 1)}"
+  "RANKING: all seasons, on identical travelers (± is two standard errors)\n{tables.layout(rows, word_columns: 1)}"
 }

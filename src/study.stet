@@ -1,14 +1,16 @@
 // Runs every method in every lane, on all cores, and adds up what happened.
 import parallel
-import ./block { Airline, Block }
+import ./block { Airline, Block, Season }
 import ./booking { lanes }
 import ./gap { Gap }
 import ./market { Market }
-import ./scenario { Scenario }
+import ./scenario { Method, Scenario }
 import ./totals { Totals }
 
 // The work is split the same way on any machine, so that sums of floats come out the same.
 const max_parts = 64
+
+const opening_limits = Method { name: "opening limits", forecast: :fixed, sell_up_percent: none }
 
 pub type LaneCount = Int where 1 <= it <= 1 << 32
 
@@ -20,6 +22,7 @@ pub data Outcome {
   seasons: List<Totals>,
   calm_seasons: List<Totals>,  // What the same lanes would have done with no shocks.
   leads: List<Gap>,            // How far it's ahead of each method, over all seasons.
+  drift: Gap,                  // How far its last calm season is ahead of the opening limits.
   worst: LaneRevenue,          // The lane that earned least, or the first of them.
 }
 
@@ -27,6 +30,7 @@ pub data Study {
   seed: u64,
   lane_count: LaneCount,
   outcomes: List<Outcome>,  // In the order of the scenario's methods.
+  opening: Totals,          // What the opening limits would do in the last season, with no shocks.
 }
 
 pub fn run(scenario: Scenario, market: Market, seed: u64, lane_count: LaneCount) -> Study {
@@ -35,10 +39,12 @@ pub fn run(scenario: Scenario, market: Market, seed: u64, lane_count: LaneCount)
     seasons,
     calm_seasons: seasons,
     leads: List.filled(scenario.methods.size, Gap()),
+    drift: Gap(),
     worst: LaneRevenue { cents: i128.max_value(), number: 0 },
   }
 
-  empty = Study { seed, lane_count, outcomes: List.filled(scenario.methods.size, outcome) }
+  outcomes = List.filled(scenario.methods.size, outcome)
+  empty = Study { seed, lane_count, outcomes, opening: Totals(scenario.fares.size) }
 
   blocks = lane_count.ceil_div(lanes)
   parallel.fold(
@@ -69,8 +75,26 @@ fn Study.add_block(edit self, scenario: Scenario, market: Market, block: Block) 
       outcome.calm_seasons[season].add(calm[at].totals)
       for lane, cents in flown[at].lane_revenues { earned[at][lane] += cents }
     }
+
+    if season == scenario.seasons - 1 { @add_drift(scenario, market, block, calm) }
   }
 
+  @add_lanes(block, earned)
+}
+
+fn Study.add_drift(edit self, scenario: Scenario, market: Market, block: Block, last: [Season]) {
+  var control = [Airline(scenario, opening_limits)]
+  opening = block.fly_season(scenario, market.calm, scenario.seasons - 1, edit control)[0]
+  @opening.add(opening.totals)
+  for at, edit outcome in @outcomes {
+    for lane, cents in last[at].lane_revenues {
+      outcome.drift.add_lane(cents - opening.lane_revenues[lane])
+    }
+  }
+}
+
+// `earned` has the revenue of each method, in each of the block's lanes.
+fn Study.add_lanes(edit self, block: Block, earned: [List<i128>]) {
   for at, edit outcome in @outcomes {
     for lane, cents in earned[at] {
       outcome.keep_if_worst(LaneRevenue { cents, number: block.first_lane + u32(lane) })
@@ -85,12 +109,14 @@ fn Outcome.keep_if_worst(edit self, lane: LaneRevenue) {
 
 fn Study.merge(edit self, part: Study) {
   for at, edit outcome in @outcomes { outcome.merge(part.outcomes[at]) }
+  @opening.add(part.opening)
 }
 
 fn Outcome.merge(edit self, part: Outcome) {
   for season, totals in part.seasons { @seasons[season].add(totals) }
   for season, totals in part.calm_seasons { @calm_seasons[season].add(totals) }
   for rival, lead in part.leads { @leads[rival].merge(lead) }
+  @drift.merge(part.drift)
   @keep_if_worst(part.worst)
 }
 

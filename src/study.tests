@@ -74,3 +74,11 @@ test "two copies of a method tie to the cent in every lane" {
   expect study.rank(0) == study.rank(2) and study.rank(0) != study.rank(1)
   expect study.outcomes[0].leads[2].margin() == 0.0
 }
+
+test "the opening limits meet the same travelers as a method that never learns" (seed: u64) {
+  scenario = samples.generated(seed)
+  study = study_of(scenario, seed, 3)
+  expect scenario.methods[0].forecast is :fixed
+  expect study.outcomes[0].calm_seasons.last() == study.opening
+  expect study.outcomes[0].drift.mean() == 0.0 and study.outcomes[0].drift.margin() == 0.0
+}

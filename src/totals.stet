@@ -12,3 +12,5 @@ pub fn Totals.add(edit self, other: Totals) {
   for fare, count in other.sold { @sold[fare] += count }
   @high_payers += other.high_payers
 }
+
+pub fn Totals.passengers(self) -> Int { @sold.sum() }

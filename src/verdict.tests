@@ -1,0 +1,27 @@
+// The opening limits earned 10,000 from 100 passengers in each lane.
+fn drift_of(lane_revenues: [Int], passengers: Int) -> Drift {
+  var gap = Gap()
+  for cents in lane_revenues { gap.add_lane(cents - 10_000) }
+  lanes = lane_revenues.size
+  last = Totals { revenue: lane_revenues.sum(), sold: [passengers * lanes] }
+  drift(last, Totals { revenue: 10_000 * lanes, sold: [100 * lanes] }, gap)
+}
+
+test "a change has to pass 2% to count" {
+  expect drift_of([9800, 9800], 100) == :steady
+  expect drift_of([9800, 9799], 100) == :spirals
+  expect drift_of([10_200, 10_200], 100) == :steady
+  expect drift_of([10_200, 10_201], 100) == :improves
+}
+
+test "losing money on empty seats isn't a spiral" {
+  expect drift_of([9000, 9000], 60) == :overprotects
+  expect drift_of([0, 0], 0) == :overprotects
+}
+
+test "luck isn't taken for a verdict" {
+  expect drift_of([5000], 100) == :unclear
+  expect drift_of([7000, 11_000], 100) == :unclear
+  expect drift_of([9000, 11_000], 100) == :unclear
+  expect drift_of([5000, 6000], 100) == :spirals
+}
