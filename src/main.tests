@@ -1,5 +1,5 @@
 // These tests run the real main on a simulated machine.
-import server/scenarios { CommandResult, run_command }
+import server/scenarios { CommandResult, run_command, write_file }
 import ./samples
 
 const rivals: Text = samples.certain.replace("2}]", `2}, {"name": "still", "forecast": "fixed"}]`)
@@ -78,6 +78,20 @@ test "run shows a forecast that talks itself down" with scenarios {
       raw               spirals down   -10.9%            90%          1.0
       """)
     expect report.contains("There are really 10.0.")
+  })
+}
+
+test "run says who recovers from each shock" with scenarios {
+  with_tool(() => {
+    expect run_command("run rivals --lanes 2").stdout.contains("""
+      SHOCK in season 2: revenue afterward, against the same method with no shocks
+      Method  Verdict           Season 3  Season 4
+      still   recovers at once     +0.0%     +0.0%
+      raw     doesn't recover     -22.2%    -22.2%
+      """)
+
+    write_file("endless", rivals.replace(`"to_season": 2`, `"to_season": 4`))
+    expect run_command("run endless --lanes 2").stdout.contains("2 to 4: no season follows it")
   })
 }
 

@@ -5,10 +5,14 @@ import ./scenario { Scenario }
 import ./study { Study }
 import ./tables
 import ./totals { Totals }
-import ./verdict
+import ./verdict { Episode }
 
 pub fn text(scenario: Scenario, market: Market, study: Study) -> Text {
-  [heading(scenario, study), drifts(scenario, market, study), ranking(scenario, study)].join("\n")
+  shocked = List.filled_by(scenario.seasons, season => scenario.has_shock(season))
+  var sections: List<Text> = [heading(scenario, study), drifts(scenario, market, study)]
+  for episode in verdict.episodes(shocked) { sections.push(recoveries(scenario, study, episode)) }
+  sections.push(ranking(scenario, study))
+  sections.join("\n")
 }
 
 fn heading(scenario: Scenario, study: Study) -> Text {
@@ -46,6 +50,36 @@ fn symptoms(study: Study, totals: Totals) -> List<Text> {
     figures.share(totals.sold[0], totals.passengers()),
     (totals.high_payers / F64(study.lane_count)).to_fixed(1),
   ]
+}
+
+fn recoveries(scenario: Scenario, study: Study, episode: Episode) -> Text {
+  Episode { start, end, next } = episode
+  seasons = if end == start + 1 { "season {end}" } else { "seasons {start + 1} to {end}" }
+  if end == next {
+    return "SHOCK in {seasons}: no season follows it, so there's no recovery to judge\n"
+  }
+
+  var rows: List<List<Text>> = [["Method", "Verdict", "Season {end + 1}"]]
+  if next > end + 1 { rows[0].push("Season {next}") }
+  for at in study.ranking() {
+    actual = study.outcomes[at].seasons[end..next].map(totals => totals.revenue)
+    calm = study.outcomes[at].calm_seasons[end..next].map(totals => totals.revenue)
+    recovery = match verdict.seasons_to_recover(actual, calm) {
+      some(0) => "recovers at once"
+      some(count) => "recovers after {count.with_noun("season", "seasons")}"
+      none => "doesn't recover"
+    }
+
+    var row: List<Text> = [scenario.methods[at].name, recovery, change(actual[0], calm[0])]
+    if next > end + 1 {
+      row.push(change(actual[actual.size - 1], calm[calm.size - 1]))
+    }
+
+    rows.push(row)
+  }
+
+  title = "SHOCK in {seasons}: revenue afterward, against the same method with no shocks"
+  "{title}\n{tables.layout(rows, word_columns: 2)}"
 }
 
 fn ranking(scenario: Scenario, study: Study) -> Text {

@@ -1,4 +1,4 @@
-// Judges whether a method spirals down.
+// Judges whether a method spirals down, and whether it recovers after a shock.
 import ./gap { Gap }
 import ./totals { Totals }
 
@@ -28,4 +28,36 @@ pub fn drift(last: Totals, opening: Totals, gap: Gap) -> Drift {
   is_cheaper =
     F64(last.revenue) * F64(opening.passengers()) < F64(opening.revenue) * F64(last.passengers())
   if is_cheaper { :spirals } else { :overprotects }
+}
+
+// A method has recovered once it stays within this much of its twin.
+pub const recovery_percent = 1
+
+// The seasons `start..end` all have a shock, and the seasons `end..next` have none.
+pub data Episode { start: Size, end: Size, next: Size }
+
+pub fn episodes(shocked: [Bool]) -> List<Episode> {
+  var found = List<Episode>(), at: Size = 0
+  while shocked[at..].find(true) is some(wait) {
+    start = at + wait
+    end = start + (shocked[start..].find(false) else shocked.size - start)
+    at = end + (shocked[end..].find(true) else shocked.size - end)
+    found.push(Episode { start, end, next: at })
+  }
+
+  found
+}
+
+// Takes the revenue of each season since a shock ended, and what the method's twin earned without
+// shocks. Returns how many seasons it took to recover for good, or none if it hadn't by the last.
+pub fn seasons_to_recover(actual: [i128], calm: [i128]) -> Size? {
+  require actual.size == calm.size, actual.size > 0
+
+  for season in reverse 0..actual.size {
+    if actual[season] * 100 < calm[season] * (100 - recovery_percent) {
+      return if season == actual.size - 1 { none } else { season + 1 }
+    }
+  }
+
+  0
 }

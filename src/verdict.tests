@@ -25,3 +25,20 @@ test "luck isn't taken for a verdict" {
   expect drift_of([9000, 11_000], 100) == :unclear
   expect drift_of([5000, 6000], 100) == :spirals
 }
+
+test "shocks that touch are one episode, which is followed until the next" {
+  expect episodes([false, false]) == []
+  expect episodes([true, true, false, false, true, false, true]) == [
+    Episode { start: 0, end: 2, next: 4 },
+    Episode { start: 4, end: 5, next: 6 },
+    Episode { start: 6, end: 7, next: 7 },
+  ]
+}
+
+test "a recovery counts only if it lasts" {
+  calm = [i128(1000); 4]
+  expect seasons_to_recover([990, 1000, 1200, 990], calm) == 0
+  expect seasons_to_recover([800, 989, 990, 1000], calm) == 2
+  expect seasons_to_recover([800, 1000, 800, 1000], calm) == 3
+  expect seasons_to_recover([1000, 1000, 1000, 989], calm) is none
+}
