@@ -1,4 +1,5 @@
 // A study, as text for a terminal.
+import ./chart { Panel }
 import ./figures { change, dollars, money, rounded_money }
 import ./market { Market }
 import ./scenario { Scenario }
@@ -9,7 +10,11 @@ import ./verdict { Episode }
 
 pub fn text(scenario: Scenario, market: Market, study: Study) -> Text {
   shocked = List.filled_by(scenario.seasons, season => scenario.has_shock(season))
-  var sections: List<Text> = [heading(scenario, study), drifts(scenario, market, study)]
+  var sections: List<Text> = [
+    heading(scenario, study),
+    charts(scenario, study, shocked),
+    drifts(scenario, market, study),
+  ]
   for episode in verdict.episodes(shocked) { sections.push(recoveries(scenario, study, episode)) }
   sections.push(ranking(scenario, study))
   sections.join("\n")
@@ -20,6 +25,21 @@ fn heading(scenario: Scenario, study: Study) -> Text {
   seasons = scenario.seasons.with_noun("season", "seasons")
   departures = scenario.departures_per_season.with_noun("departure", "departures")
   "{lanes}, each with {seasons} of {departures}. Seed {study.seed}.\n"
+}
+
+fn charts(scenario: Scenario, study: Study, shocked: [Bool]) -> Text {
+  departures = F64(study.lane_count * scenario.departures_per_season)
+  panels = study.ranking().map(at => {
+    outcome = study.outcomes[at]
+    Panel {
+      title: scenario.methods[at].name,
+      values: outcome.seasons.map(totals => F64(totals.revenue) / departures),
+      shadow: outcome.calm_seasons.map(totals => F64(totals.revenue) / departures),
+    }
+  })
+
+  legend = if shocked.has(true) { " (╧ marks a shock, and ░ the revenue that it cost)" } else { "" }
+  "REVENUE per departure{legend}\n{chart.draw(panels, shocked, dollars)}"
 }
 
 fn drifts(scenario: Scenario, market: Market, study: Study) -> Text {
