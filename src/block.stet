@@ -40,7 +40,19 @@ pub fn Block.fly_season(
     number = scenario.departure_number(season, departure)
     demand.fill_arrivals(@seed, @first_lane, number, edit arrivals)
     for at, edit airline in airlines {
-      booking.sell(seats, airline.forecast.holds(seats), arrivals, floors, edit sales)
+      plan = airline.forecast.plan()
+      var left = [seats; lanes]
+      for period, edit record in sales.periods {
+        holds = plan.holds(period, left)
+        booking.sell_period(
+          arrivals[period * moments..][..moments],
+          floors,
+          holds,
+          edit left,
+          edit record,
+        )
+      }
+
       board(seats, sales, edit sold[at])
       airline.forecast.learn(airline.method, sales)
     }

@@ -3,8 +3,7 @@
 // Seats only run down, so within a period the cheapest open fare only rises. That lets each fare
 // take one pass over the moments, starting in each lane where the fare below it closed. A pass
 // covers at most 255 moments, so that every count in it is a byte.
-import ./forecast { Holds }
-import ./sales { FareSales, Sales }
+import ./sales { FareSales }
 
 pub const lanes = 64
 const max_stretch = 255
@@ -15,24 +14,18 @@ type Bytes = [u8; lanes]
 // The traveler of one moment in each lane, as in `cabin.Traveler`.
 pub data Arrival { cheapest: Bytes, reach: Bytes }
 
-// Replaces `sales` with the record of this departure. `arrivals` has each period's moments in turn,
-// and `floors` lists each fare that's the cheapest that one of those travelers accepts.
-pub simd fn sell(
-  seats: u16,
-  holds: Holds<lanes>,
+// Sells one period from the seats that are `left`, and replaces `fares` with its record. `floors`
+// lists each fare that's the cheapest that one of the travelers accepts.
+pub simd fn sell_period(
   arrivals: [Arrival],
   floors: [u8],
-  edit sales: Sales<lanes>,
+  holds: [[u16; lanes]],
+  edit left: [u16; lanes],
+  edit fares: [FareSales<lanes>],
 ) {
-  moments = Int(sales.moments)
-  var left = [seats; lanes]
-  for period, edit fares in sales.periods {
-    fares.fill(FareSales.empty<lanes>())
-    end = (period + 1) * moments
-    for at in period * moments..end by max_stretch {
-      stretch = arrivals[at..min(at + max_stretch, end)]
-      sell_stretch(stretch, floors, holds.periods[period], edit left, edit fares)
-    }
+  fares.fill(FareSales.empty<lanes>())
+  for stretch in arrivals.chunks(max_stretch) {
+    sell_stretch(stretch, floors, holds, edit left, edit fares)
   }
 }
 

@@ -1,5 +1,6 @@
 import random
-import ./cabin { Cabin, Traveler, nobody }
+import ./cabin { Cabin, Traveler }
+import ./sales { Sales }
 
 data Shape { seats: u16, fares: Size, periods: Size, moments: u16, busy_percent: Int }
 
@@ -19,11 +20,8 @@ fn compare_with_cabins(shape: Shape, seed: u64) {
     arrivals.push(arrival)
   }
 
-  var holds = Holds<lanes> {
-    periods: List.filled(shape.periods, List.filled(shape.fares, [0; lanes])),
-  }
-
-  for edit rows in holds.periods {
+  var holds = List.filled(shape.periods, List.filled(shape.fares, [u16(0); lanes]))
+  for edit rows in holds {
     for edit row in rows {
       for k in 1..lanes { row[k] = u16(rng.below(Int(shape.seats) + 1)) }
     }
@@ -33,11 +31,16 @@ fn compare_with_cabins(shape: Shape, seed: u64) {
   var fast = Sales.new<lanes>(shape.periods, shape.fares, shape.moments), plain = copy fast
 
   // The second replaces the first.
-  for _ in 0..2 { sell(shape.seats, holds, arrivals, floors, edit fast) }
+  for _ in 0..2 {
+    var left = [shape.seats; lanes]
+    for period, moments in arrivals.chunks(shape.moments) {
+      sell_period(moments, floors, holds[period], edit left, edit fast.periods[period])
+    }
+  }
 
   for k in 0..lanes {
     var cabin = Cabin(shape.seats, List.filled(shape.fares, 1))
-    for period, rows in holds.periods {
+    for period, rows in holds {
       kept = rows.map(row => row[k])
       for arrival in arrivals[period * shape.moments..(period + 1) * shape.moments] {
         traveler = Traveler { cheapest: arrival.cheapest[k], reach: arrival.reach[k] }

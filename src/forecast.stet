@@ -1,12 +1,9 @@
 // A forecast of demand, and the fare limits that follow from it. Each value here is a row, with one
 // item for each of `n` lanes. Lanes never mix, so a lane's answers don't depend on `n`.
-part learning
+part learning, pacing
 
 import ./sales { FareSales, Sales }
 import ./scenario { Fare, Method }
-
-// The seats that are kept back from each fare, by period and then by fare.
-pub data Holds<n> { periods: List<List<[u16; n]>> }
 
 // What's expected of one fare in one booking period. The gap between the two is buy-down: people
 // who would pay this fare, but take a cheaper one when it's open.
@@ -16,6 +13,16 @@ data Belief<n> {
 }
 
 pub type Forecast<n> { prices: List<F32>, periods: List<List<Belief<n>>> }
+
+// What a forecast advises for one fare, as one booking period starts.
+data Target<n> {
+  keep: [F32; n],    // The seats to keep back from it. That's infinite if it loses money.
+  dearer: [F32; n],  // The period's passengers if it's closed.
+  extra: [F32; n],   // How many more the period has if it's open.
+}
+
+// One departure's targets, by period and then by fare. The dearest fare has none.
+pub type Plan<n> { periods: List<List<Target<n>>> }
 
 // The opening forecast expects no buy-down.
 pub fn Forecast.new<n>(fares: [Fare]) -> Forecast<n> {
@@ -41,17 +48,19 @@ pub fn Forecast.high_payers(self, lane: Size) -> F64 {
   total
 }
 
-// Sets a departure's limits by EMSR-b. In each period, a fare is weighed against the dearer demand
-// that's still to come. Nothing is ever kept back from the dearest fare.
-pub simd fn Forecast.holds(self, seats: u16) -> Holds<n> {
+// Plans a departure by EMSR-b. In each period, a fare is weighed against the dearer demand that's
+// still to come.
+pub simd fn Forecast.plan(self) -> Plan<n> {
   fares = @prices.size
   zeros = [F32(0); n]
-  var holds = Holds<n> { periods: List.filled(@periods.size, List.filled(fares, [u16(0); n])) }
+  blank = Target<n> { keep: zeros, dearer: zeros, extra: zeros }
+  var plan = Plan<n> { periods: List.filled(@periods.size, List.filled(fares - 1, blank)) }
   var to_come = List.filled(fares, Belief<n> { buyers: zeros, loyal: zeros })
 
   for period, beliefs in reverse @periods {
-    // The loyal demand to come for the fares above `fare + 1`, and its revenue.
-    var loyal = [F32(0); n], loyal_revenue = [F32(0); n]
+    // The loyal demand for the fares above `fare + 1`: all that's to come, its revenue, and this
+    // period's part.
+    var loyal = [F32(0); n], loyal_revenue = [F32(0); n], loyal_now = [F32(0); n]
 
     // What opening `fare` adds to the nearest dearer fare that's worth opening.
     var extra = [F32(0); n], extra_revenue = [F32(0); n]
@@ -61,7 +70,7 @@ pub simd fn Forecast.holds(self, seats: u16) -> Holds<n> {
       here = beliefs[fare]
       next = beliefs[fare + 1]
       edit ahead = to_come[fare + 1]
-      edit hold = holds.periods[period][fare]
+      edit target = plan.periods[period][fare]
       for k in 0..n {
         ahead.buyers[k] += next.buyers[k]
         ahead.loyal[k] += next.loyal[k]
@@ -71,18 +80,22 @@ pub simd fn Forecast.holds(self, seats: u16) -> Holds<n> {
         loyal_revenue[k] += ahead.loyal[k] * next_price
 
         buy_down = at_least(next.buyers[k] - next.loyal[k], 0.0)
-        extra[k] += here.buyers[k] - buy_down
+        target.dearer[k] = next.buyers[k] + loyal_now[k]
+        target.extra[k] = here.buyers[k] - buy_down
+        loyal_now[k] += next.loyal[k]
+
+        extra[k] += target.extra[k]
         extra_revenue[k] += here.buyers[k] * price - buy_down * next_price
         worth = seat_worth(extra[k], extra_revenue[k], price)
-        kept = if worth > 0.0 { seats_to_keep(worth, demand, revenue) } else { F32(seats) }
-        hold[k] = u16(at_most(kept + 0.5, F32(seats)).to_int_clamped(0, 65_535))
+        keep = seats_to_keep(worth, demand, revenue)
+        target.keep[k] = if worth > 0.0 { keep } else { F32.infinity() }
         extra[k] = if worth > 0.0 { 0.0 } else { extra[k] }
         extra_revenue[k] = if worth > 0.0 { 0.0 } else { extra_revenue[k] }
       }
     }
   }
 
-  holds
+  plan
 }
 
 // What each extra passenger brings in when a fare is opened, after the loss from buy-down. A fare
@@ -108,8 +121,4 @@ inline fn normal_quantile(chance: F32) -> F32 {
 
 inline fn at_least(x: F32, low: F32) -> F32 {
   if x > low { x } else { low }
-}
-
-inline fn at_most(x: F32, high: F32) -> F32 {
-  if x < high { x } else { high }
 }

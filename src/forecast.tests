@@ -7,8 +7,13 @@ fn opening(fares: [(Int, List<F64>)]) -> Forecast<1> {
   }))
 }
 
+// The seats that the plan keeps from each fare as a period starts, out of `seats`.
 fn Forecast.kept(self, seats: u16, period: Size) -> List<Int> {
-  @holds(seats).periods[period].map(row => Int(row[0]))
+  @plan().periods[period].map(target => target.keep[0].round().to_int_clamped(0, seats)) + [0]
+}
+
+fn Forecast.holds(self, period: Size, left: u16) -> List<Int> {
+  @plan().holds(period, [left; n]).map(row => Int(row[0]))
 }
 
 fn normal_chance_below(z: F64) -> F64 { 0.5 * (1.0 + (z / F64(2).sqrt()).erf()) }
@@ -70,6 +75,27 @@ test "a fare that loses money doesn't close a cheaper one that pays" {
   var forecast = opening([(100, [108.0]), (190, [36.0]), (200, [36.0])])
   for fare in 1..3 { forecast.periods[0][fare].loyal = [0.0] }
   expect forecast.kept(100, 0) == [40, 100, 0]
+}
+
+test "no seat is kept for a high payer who will already have boarded" {
+  // With 76 seats, the cheap fare closes halfway: 40 + 18 have boarded, and 18 are still to come.
+  forecast = opening([(100, [80.0]), (200, [36.0])])
+  expect forecast.holds(0, 76) == [18, 0]
+  expect forecast.holds(0, 30) == [36, 0]
+  expect forecast.holds(0, 500) == [0, 0]
+}
+
+test "each fare's hold allows for the time that the cheaper ones took" {
+  // Half the period sells 58 of the 70 seats. Then 8 more go in a quarter, which leaves 4.
+  target = Target<1> { keep: [28.0], dearer: [32.0], extra: [84.0] }
+  plan = Plan<1> { periods: [[target, Target<1> { keep: [16.0], dearer: [16.0], extra: [16.0] }]] }
+  expect plan.holds(0, [70]) == [[12], [4], [0]]
+}
+
+test "a fare that loses money stays closed in the largest empty cabin" {
+  var forecast = opening([(100, [30.0]), (200, [36.0])])
+  forecast.periods[0][1].loyal = [0.0]
+  expect forecast.holds(0, 65_535) == [65_535, 0]
 }
 
 // A period of 64 moments. The cheap fare sold 20 in the first half, beside 2 at the dear fare. The

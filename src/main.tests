@@ -50,7 +50,8 @@ test "replay prints one season's limits" with scenarios {
       Seats sold at each fare, and in brackets how many passengers close it
 
       Departure  Period  Saver    Full    Revenue
-              1       1  6 (6)  4 (10)  $1,400.00
+              1       1  6 (6)  0 (10)
+                      2  0 (6)  4 (10)  $1,400.00
 
       Season's revenue: $1,400.00
 

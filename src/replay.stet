@@ -1,7 +1,7 @@
 // Lives through one lane alone, a traveler at a time.
 import ./cabin { Cabin }
 import ./figures { money }
-import ./forecast { Forecast, Holds }
+import ./forecast { Forecast, Plan }
 import ./market { Demand, Market, Stream }
 import ./sales { Sales }
 import ./scenario { Method, Scenario }
@@ -10,25 +10,30 @@ import ./totals { Totals }
 
 pub data Lane { seed: u64, number: u32, method: Method }
 
-pub data Departure { season: Int, holds: Holds<1>, sales: Sales<1>, revenue: Int }
+// `holds` has the seats that were kept back, by period and then by fare.
+pub data Departure { holds: List<List<u16>>, sales: Sales<1>, revenue: Int }
 
-// Returns each season's totals, and passes each departure to `watch`.
-pub fn run(scenario: Scenario, market: Market, lane: Lane, watch: fn(Departure)) -> List<Totals> {
+// Returns each season's totals, and passes each departure to `watch`, after its season.
+pub fn run(
+  scenario: Scenario,
+  market: Market,
+  lane: Lane,
+  watch: fn(Int, Departure),
+) -> List<Totals> {
   var forecast = Forecast.new<1>(scenario.fares), seasons = List<Totals>()
   for season, demand in market.seasons {
     var totals = Totals(scenario.fares.size)
-    for departure in 0..scenario.departures_per_season {
-      holds = forecast.holds(u16(scenario.seats))
-      var stream = Stream(lane.seed, lane.number, scenario.departure_number(season, departure))
-      (sales, revenue) = sell(scenario, demand, edit stream, holds)
-      forecast.learn(lane.method, sales)
+    for at in 0..scenario.departures_per_season {
+      var stream = Stream(lane.seed, lane.number, scenario.departure_number(season, at))
+      departure = sell(scenario, demand, edit stream, forecast.plan())
+      forecast.learn(lane.method, departure.sales)
 
-      totals.revenue += revenue
-      for fares in sales.periods {
+      totals.revenue += departure.revenue
+      for fares in departure.sales.periods {
         for fare, record in fares { totals.sold[fare] += record.sold(0) }
       }
 
-      watch(Departure { season, holds, sales, revenue })
+      watch(season, departure)
     }
 
     totals.high_payers = forecast.high_payers(0)
@@ -38,24 +43,21 @@ pub fn run(scenario: Scenario, market: Market, lane: Lane, watch: fn(Departure))
   seasons
 }
 
-fn sell(
-  scenario: Scenario,
-  demand: Demand,
-  edit stream: Stream,
-  holds: Holds<1>,
-) -> (Sales<1>, Int) {
-  var cabin = Cabin(u16(scenario.seats), scenario.prices())
-  var sales =
-    Sales.new<1>(scenario.periods(), scenario.fares.size, u16(scenario.moments_per_period))
-  for period, rows in holds.periods {
-    kept = rows.map(row => row[0])
-    for _ in 0..scenario.moments_per_period {
+fn sell(scenario: Scenario, demand: Demand, edit stream: Stream, plan: Plan<1>) -> Departure {
+  moments = u16(scenario.moments_per_period)
+  var cabin = Cabin(u16(scenario.seats), scenario.prices()), holds = List<List<u16>>()
+  var sales = Sales.new<1>(scenario.periods(), scenario.fares.size, moments)
+  for period in 0..scenario.periods() {
+    kept = plan.holds(period, [u16(cabin.seats - cabin.tickets.size)]).map(row => row[0])
+    for _ in 0..moments {
       traveler = demand.next_traveler(period, edit stream)
       sales.record(0, period, cabin.serve(kept, traveler))
     }
+
+    holds.push(kept)
   }
 
-  (sales, cabin.revenue)
+  Departure { holds, sales, revenue: cabin.revenue }
 }
 
 // A table with a row for each of the lane's seasons.
@@ -64,7 +66,7 @@ pub fn seasons_text(scenario: Scenario, market: Market, lane: Lane) -> Text {
     ["Season"] + fare_names(scenario) + ["High payers expected", "Revenue"],
   ]
   var revenue: i128 = 0
-  for season, totals in run(scenario, market, lane, _ => {}) {
+  for season, totals in run(scenario, market, lane, (_, _) => {}) {
     sold = totals.sold.map(count => count.with_commas())
     rows.push(["{season + 1}"] + sold + [totals.high_payers.to_fixed(1), money(totals.revenue)])
     revenue += totals.revenue
@@ -77,8 +79,8 @@ pub fn seasons_text(scenario: Scenario, market: Market, lane: Lane) -> Text {
 pub fn departures_text(scenario: Scenario, market: Market, lane: Lane, season: Int) -> Text {
   var rows: List<List<Text>> = [["Departure", "Period"] + fare_names(scenario) + ["Revenue"]]
   var number = 0
-  seasons = run(scenario, market, lane, departure => {
-    if departure.season != season { return }
+  seasons = run(scenario, market, lane, (at, departure) => {
+    if at != season { return }
     number += 1
     for period in 0..scenario.periods() {
       label = if period == 0 { "{number}" } else { "" }
@@ -100,7 +102,7 @@ pub fn departures_text(scenario: Scenario, market: Market, lane: Lane, season: I
 fn period_cells(seats: Int, departure: Departure, period: Size) -> List<Text> {
   var cells = List<Text>(), limit = 0
   for fare, record in departure.sales.periods[period] {
-    limit = max(limit, seats - departure.holds.periods[period][fare][0])
+    limit = max(limit, seats - departure.holds[period][fare])
     cells.push("{record.sold(0)} ({limit})")
   }
 

@@ -22,15 +22,19 @@ pub const small = `
   }
   `
 
-// Ten travelers come to every departure, and all would pay the full fare.
+// Ten travelers always come early for the saver fare, and ten come late for the full one.
 pub const certain = `
   {
     "seats": 10, "seasons": 4, "departures_per_season": 1, "moments_per_period": 10,
     "fares": [
-      {"name": "Saver", "price": 100, "opening_forecast": [2]},
-      {"name": "Full", "price": 200, "opening_forecast": [8]}
+      {"name": "Saver", "price": 100, "opening_forecast": [2, 0]},
+      {"name": "Full", "price": 200, "opening_forecast": [0, 8]}
     ],
-    "customers": [{"name": "rich", "travelers": [10], "pays_from": 500, "pays_up_to": 500}],
+    "customers": [
+      {"name": "work", "travelers": [0, 10], "pays_from": 500, "pays_up_to": 500,
+        "cheapest_fare": "Full"},
+      {"name": "holiday", "travelers": [10, 0], "pays_from": 180, "pays_up_to": 180}
+    ],
     "shocks": [{"from_season": 2, "to_season": 2, "demand_percent": 0}],
     "methods": [{"name": "raw", "forecast": "sales", "memory": 2}]
   }

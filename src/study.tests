@@ -7,7 +7,7 @@ fn study_of(scenario: Scenario, seed: u64, lane_count: LaneCount) -> Study {
 
 fn replayed(scenario: Scenario, method: Size, seed: u64, number: Int) -> List<Totals> {
   lane = replay.Lane { seed, number: u32(number), method: scenario.methods[method] }
-  replay.run(scenario, Market(scenario), lane, _ => {})
+  replay.run(scenario, Market(scenario), lane, (_, _) => {})
 }
 
 fn expect_sum_of_replays(scenario: Scenario, seed: u64, lane_count: LaneCount) {

@@ -1,0 +1,32 @@
+// Turns a plan into one booking period's limits.
+part of forecast
+
+// Returns the seats to keep back from each fare, in a period that starts with `left` seats.
+//
+// Some of the dearer demand boards while a cheaper fare is still open, and needs no seat kept after
+// that. So this follows the period as it's forecast, and finds when the seats that are left will
+// fall to what's still needed. Nothing is ever kept back from the dearest fare.
+pub simd fn Plan.holds(self, period: Size, left: [u16; n]) -> List<[u16; n]> {
+  targets = @periods[period]
+  var holds = List.filled(targets.size + 1, [u16(0); n])
+
+  // The seats that are expected to be left, and the share of the period that has passed.
+  var seats = [F32(0); n], passed = [F32(0); n]
+  for k in 0..n { seats[k] = F32(left[k]) }
+
+  for fare, target in targets {
+    edit hold = holds[fare]
+    for k in 0..n {
+      surplus = seats[k] - (target.keep[k] - passed[k] * target.dearer[k])
+      rest = 1.0 - passed[k]
+      lasts = if surplus < rest * target.extra[k] { surplus / target.extra[k] } else { rest }
+      open_for = if surplus > 0.0 { lasts } else { 0.0 }
+      passed[k] += open_for
+      seats[k] -= open_for * (target.dearer[k] + target.extra[k])
+      needed = target.keep[k] - passed[k] * target.dearer[k]
+      hold[k] = u16((needed + 0.5).to_int_clamped(0, 65_535))
+    }
+  }
+
+  holds
+}
