@@ -32,14 +32,8 @@ expect rounded_money(123_449.6) == "$1,234.50"
 // Writes how far `cents` is from `base`, such as -5.2%.
 pub fn change(cents: i128, base: i128) -> Text {
   if base == 0 { return "n/a" }
-  sign = if cents < base { "-" } else { "+" }
-  "{sign}{(100.0 * F64((cents - base).abs()) / F64(base)).to_fixed(1)}%"
+  percent = (100.0 * F64((cents - base).abs()) / F64(base)).to_fixed(1)
+  if cents < base and percent != "0.0" { "-{percent}%" } else { "+{percent}%" }
 }
 
-expect change(948, 1000) == "-5.2%" and change(7, 7) == "+0.0%" and change(7, 0) == "n/a"
-
-pub fn share(part: Int, whole: Int) -> Text {
-  if whole == 0 { "n/a" } else { "{(100.0 * F64(part) / F64(whole)).to_fixed(0)}%" }
-}
-
-expect share(1, 3) == "33%" and share(0, 0) == "n/a"
+expect change(948, 1000) == "-5.2%" and change(9999, 10_000) == "+0.0%" and change(7, 0) == "n/a"

@@ -62,7 +62,7 @@ test "replay prints one season's limits" with scenarios {
 test "run ranks the methods by exact revenue" with scenarios {
   with_tool(() => {
     expect run_command("run rivals --lanes 100").stdout.contains("""
-      Method    Total revenue  Per departure   Behind next up  Worst lane
+      Method    Total revenue  Per departure     Gap to above  Worst lane
       1. still    $540,000.00         $1,350                            0
       2. raw      $460,000.00         $1,150  $200.00 ± $0.00           0
       """)
@@ -73,10 +73,10 @@ test "run shows a forecast that talks itself down" with scenarios {
   with_tool(() => {
     report = run_command("run doubting --lanes 2").stdout
     expect report.contains("""
-      Method            Verdict       Revenue  Cheapest fare  High payers
-      (opening limits)                                   40%          8.0
-      still             holds steady    +0.0%            40%          8.0
-      raw               spirals down   -10.9%            90%          1.0
+      Method            Verdict       Revenue  Average fare  High payers
+      (opening limits)                              $184.00          8.0
+      still             holds steady    +0.0%       $184.00          8.0
+      raw               spirals down   -10.9%       $164.00          1.0
       """)
     expect report.contains("There are really 10.0.")
   })
@@ -85,14 +85,40 @@ test "run shows a forecast that talks itself down" with scenarios {
 test "run says who recovers from each shock" with scenarios {
   with_tool(() => {
     expect run_command("run rivals --lanes 2").stdout.contains("""
-      SHOCK in season 2: revenue afterward, against the same method with no shocks
+      SHOCK in season 2: revenue after it, against the same run with no shocks
       Method  Verdict           Season 3  Season 4
       still   recovers at once     +0.0%     +0.0%
-      raw     doesn't recover     -22.2%    -22.2%
+      raw     hasn't recovered    -22.2%    -22.2%
       """)
 
     write_file("endless", rivals.replace(`"to_season": 2`, `"to_season": 4`))
     expect run_command("run endless --lanes 2").stdout.contains("2 to 4: no season follows it")
+  })
+}
+
+test "a method that was already at the bottom isn't said to recover" with scenarios {
+  with_tool(() => {
+    write_file(
+      "late",
+      doubting.replace(`"seasons": 4`, `"seasons": 9`).replace(`_season": 2`, `_season": 7`),
+    )
+    expect run_command("run late --lanes 2").stdout.contains("raw     rejoins its spiral at once")
+  })
+}
+
+test "a market with no travelers, one fare and one season still gets a report" with scenarios {
+  with_tool(() => {
+    write_file(
+      "empty",
+      `
+        {"seats": 1, "seasons": 1, "departures_per_season": 1, "moments_per_period": 1,
+          "fares": [{"name": "Y", "price": 0.01, "opening_forecast": [0]}],
+          "customers": [{"name": "c", "travelers": [0], "pays_from": 0, "pays_up_to": 0}],
+          "methods": [{"name": "m", "forecast": "measured"}]}
+        `,
+    )
+    expect run_command("run empty --lanes 1").stdout.contains("needs more lanes      n/a")
+    expect run_command("run empty --lanes 2").stdout.contains("holds steady      n/a")
   })
 }
 

@@ -6,7 +6,7 @@ import ./scenario { Scenario }
 import ./study { Study }
 import ./tables
 import ./totals { Totals }
-import ./verdict { Episode }
+import ./verdict { Drift, Episode }
 
 pub fn text(scenario: Scenario, market: Market, study: Study) -> Text {
   shocked = List.filled_by(scenario.seasons, season => scenario.has_shock(season))
@@ -44,13 +44,12 @@ fn charts(scenario: Scenario, study: Study, shocked: [Bool]) -> Text {
 
 fn drifts(scenario: Scenario, market: Market, study: Study) -> Text {
   var rows: List<List<Text>> = [
-    ["Method", "Verdict", "Revenue", "Cheapest fare", "High payers"],
+    ["Method", "Verdict", "Revenue", "Average fare", "High payers"],
     ["(opening limits)", "", ""] + symptoms(study, study.opening),
   ]
   for at in study.ranking() {
-    outcome = study.outcomes[at]
-    last = outcome.calm_seasons[scenario.seasons - 1]
-    drift = verdict.drift(last, study.opening, outcome.drift)
+    last = study.outcomes[at].calm_seasons[scenario.seasons - 1]
+    drift = drift_of(study, at)
     revenue = change(last.revenue, study.opening.revenue)
     rows.push([scenario.methods[at].name, drift.text, revenue] + symptoms(study, last))
   }
@@ -58,18 +57,22 @@ fn drifts(scenario: Scenario, market: Market, study: Study) -> Text {
   """
     SPIRALS: the last season with no shocks, against the opening limits
     {tables.layout(rows, word_columns: 2)}
-    "Cheapest fare" is the share of passengers who paid it. "High payers" is how
-    many travelers the forecast expects to pay more. There are really {market.calm.high_payers.to_fixed(1)}.
+    "High payers" is how many travelers the forecast thinks would pay more than the
+    cheapest fare. There are really {market.calm.high_payers.to_fixed(1)}.
 
     """
 }
 
-// The two signs of a spiral: more cheap seats sold, and fewer high payers expected.
+fn drift_of(study: Study, method: Size) -> Drift {
+  outcome = study.outcomes[method]
+  verdict.drift(outcome.calm_seasons[outcome.calm_seasons.size - 1], study.opening, outcome.drift)
+}
+
+// The two signs of a spiral: cheaper seats sold, and fewer high payers expected.
 fn symptoms(study: Study, totals: Totals) -> List<Text> {
-  [
-    figures.share(totals.sold[0], totals.passengers()),
-    (totals.high_payers / F64(study.lane_count)).to_fixed(1),
-  ]
+  passengers = totals.passengers()
+  fare = if passengers == 0 { "n/a" } else { rounded_money(F64(totals.revenue) / F64(passengers)) }
+  [fare, (totals.high_payers / F64(study.lane_count)).to_fixed(1)]
 }
 
 fn recoveries(scenario: Scenario, study: Study, episode: Episode) -> Text {
@@ -84,12 +87,7 @@ fn recoveries(scenario: Scenario, study: Study, episode: Episode) -> Text {
   for at in study.ranking() {
     actual = study.outcomes[at].seasons[end..next].map(totals => totals.revenue)
     calm = study.outcomes[at].calm_seasons[end..next].map(totals => totals.revenue)
-    recovery = match verdict.seasons_to_recover(actual, calm) {
-      some(0) => "recovers at once"
-      some(count) => "recovers after {count.with_noun("season", "seasons")}"
-      none => "doesn't recover"
-    }
-
+    recovery = recovery_text(verdict.seasons_to_recover(actual, calm), drift_of(study, at))
     var row: List<Text> = [scenario.methods[at].name, recovery, change(actual[0], calm[0])]
     if next > end + 1 {
       row.push(change(actual[actual.size - 1], calm[calm.size - 1]))
@@ -98,14 +96,21 @@ fn recoveries(scenario: Scenario, study: Study, episode: Episode) -> Text {
     rows.push(row)
   }
 
-  title = "SHOCK in {seasons}: revenue afterward, against the same method with no shocks"
+  title = "SHOCK in {seasons}: revenue after it, against the same run with no shocks"
   "{title}\n{tables.layout(rows, word_columns: 2)}"
+}
+
+// Catching up with a twin that has spiraled down is no recovery.
+fn recovery_text(seasons: Size?, drift: Drift) -> Text {
+  count = seasons else return "hasn't recovered"
+  when = if count == 0 { "at once" } else { "after {count.with_noun("season", "seasons")}" }
+  if drift is :spirals { "rejoins its spiral {when}" } else { "recovers {when}" }
 }
 
 fn ranking(scenario: Scenario, study: Study) -> Text {
   departures = F64(scenario.seasons * scenario.departures_per_season)
   var rows: List<List<Text>> = [
-    ["Method", "Total revenue", "Per departure", "Behind next up", "Worst lane"],
+    ["Method", "Total revenue", "Per departure", "Gap to above", "Worst lane"],
   ]
   var above: Size? = none
   for at in study.ranking() {
@@ -127,5 +132,6 @@ fn ranking(scenario: Scenario, study: Study) -> Text {
     above = at
   }
 
-  "RANKING: all seasons, on identical travelers (± is two standard errors)\n{tables.layout(rows, word_columns: 1)}"
+  title = "RANKING: all seasons, on identical travelers (± is two standard errors)"
+  "{title}\n{tables.layout(rows, word_columns: 1)}"
 }
