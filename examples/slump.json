@@ -21,7 +21,7 @@
     {"name": "raw-sales", "forecast": "sales", "memory": 20},
     {"name": "raw-sales-fast", "forecast": "sales", "memory": 5},
     {"name": "unconstrained", "forecast": "unconstrained", "memory": 20},
-    {"name": "sell-up-35", "forecast": "sell_up", "memory": 20, "sell_up_percent": 35},
+    {"name": "sell-up", "forecast": "sell_up", "memory": 20, "sell_up_percent": [35, 42, 52, 60]},
     {"name": "measured", "forecast": "measured", "memory": 20}
   ]
 }

@@ -13,7 +13,7 @@
   "methods": [
     {"name": "raw-sales", "forecast": "sales", "memory": 4},
     {"name": "unconstrained", "forecast": "unconstrained", "memory": 4},
-    {"name": "sell-up-40", "forecast": "sell_up", "memory": 4, "sell_up_percent": 40},
+    {"name": "sell-up", "forecast": "sell_up", "memory": 4, "sell_up_percent": [40]},
     {"name": "measured", "forecast": "measured", "memory": 4}
   ]
 }

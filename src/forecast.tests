@@ -111,7 +111,7 @@ fn method(rule: Rule, memory: scenario.Count) -> Method {
     name: "m",
     forecast: rule,
     memory,
-    sell_up_percent: if rule is :sell_up { 50 } else { none },
+    sell_up_percent: if rule is :sell_up { [50] } else { [] },
   }
 }
 
@@ -140,6 +140,13 @@ test "each method settles where its own assumptions explain the sales" {
   )
 
   for at, belief in after_busy_departures(rule, 200) { expect belief.is_near(settled[at], 0.001) }
+}
+
+test "each period has its own sell-up" {
+  var forecast = opening([(100, [32.0, 32.0]), (200, [16.0, 16.0])]), sales = busy_departure()
+  sales.periods.push(sales.periods[0])
+  forecast.learn(Method { ..method(:sell_up, 2), sell_up_percent: [0, 50] }, sales)
+  expect forecast.periods.map(beliefs => beliefs[1].buyers[0]) == [14.5, 23.1875]
 }
 
 test "with no buyers, a forecast fades to exactly nothing" {

@@ -11,8 +11,8 @@ pub simd fn Forecast.learn(edit self, method: Method, sales: Sales<n>) {
       :unconstrained => learn_unconstrained(edit beliefs, seen, pace)
       :measured => learn_measured(edit beliefs, seen, pace)
       :sell_up => {
-        percent = method.sell_up_percent else panic("a sell_up method has its percent")
-        learn_sell_up(edit beliefs, seen, pace, F32(percent) / 100.0)
+        sell_up = F32(method.sell_up_percent[period]) / 100.0
+        learn_sell_up(edit beliefs, seen, pace, sell_up)
       }
     }
   }

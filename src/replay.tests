@@ -18,7 +18,7 @@ test "a crowd that's turned away teaches no method anything" {
   // So much full-fare demand is expected that the saver fare stays closed.
   crowded = certain.replace("[0, 8]", "[0, 900]")
   closed = crowded.replace("[10, 0]", "[0, 0]")
-  rule = each(`"sales"`, `"unconstrained"`, `"measured"`, `"sell_up", "sell_up_percent": 60`)
+  rule = each(`"sales"`, `"unconstrained"`, `"measured"`, `"sell_up", "sell_up_percent": [60, 60]`)
   expect first_lane(crowded.replace(`"sales"`, rule)) == first_lane(closed.replace(`"sales"`, rule))
 }
 

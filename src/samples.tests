@@ -1,6 +1,6 @@
 // Scenarios that several modules' tests share.
 import random
-import ./scenario { Customer, Fare, Method, Money, People, Rule, Scenario, Shock }
+import ./scenario { Customer, Fare, Method, Money, People, Percent, Rule, Scenario, Shock }
 
 pub const small = `
   {
@@ -17,7 +17,7 @@ pub const small = `
     "shocks": [{"from_season": 2, "to_season": 2, "demand_percent": 50, "customer": "holiday"}],
     "methods": [
       {"name": "raw", "forecast": "sales", "memory": 2},
-      {"name": "aware", "forecast": "sell_up", "sell_up_percent": 20}
+      {"name": "aware", "forecast": "sell_up", "sell_up_percent": [20, 60]}
     ]
   }
   `
@@ -75,7 +75,11 @@ pub fn generated(seed: u64) -> Scenario {
 
   var methods = List<Method>()
   for rule in Rule.all {
-    sell_up_percent = if rule is :sell_up { some(rng.below(101)) } else { none }
+    var sell_up_percent = List<Percent>()
+    if rule is :sell_up {
+      for _ in 0..periods { sell_up_percent.push(rng.below(101)) }
+    }
+
     methods.push(Method {
       name: rule.name,
       forecast: rule,

@@ -10,7 +10,7 @@ pub const max_fares = 255
 
 type Budget = Money where 0 <= it <= 10_000_000
 pub type People = F64 where 0.0 <= it <= 65_535.0
-type Percent = Int where 0 <= it <= 100
+pub type Percent = Int where 0 <= it <= 100
 
 type Name = Text
   where not it.is_blank(), "can't be blank",
@@ -43,9 +43,9 @@ pub data Method {
   name: Name,
   forecast: Rule,
   memory: Count = 20,  // Each departure moves the forecast 1/memory of the way to what it showed.
-  sell_up_percent: Percent?,
+  sell_up_percent: List<Percent> = [],  // One for each booking period.
 }
-  where (forecast is :sell_up) == (sell_up_percent is not none),
+  where (forecast is :sell_up) == (sell_up_percent.size > 0),
     "sell_up_percent goes with the sell_up forecast, which needs it"
 
 pub data Scenario {
@@ -69,7 +69,7 @@ pub fn read(source: [u8]) -> Scenario {
   scenario.check_fares()
   scenario.check_customers()
   scenario.check_shocks()
-  check_names("methods", scenario.methods.map(method => method.name))
+  scenario.check_methods()
   scenario
 }
 
@@ -120,6 +120,15 @@ fn Scenario.check_customers(self) {
     @check_periods("customer {customer.name}: travelers", customer.travelers.size)
     if customer.cheapest_fare is some(name) {
       check(@find_fare(name) is not none, "customer {customer.name}: no fare is named {name}")
+    }
+  }
+}
+
+fn Scenario.check_methods(self) {
+  check_names("methods", @methods.map(method => method.name))
+  for method in @methods {
+    if method.forecast is :sell_up {
+      @check_periods("method {method.name}: sell_up_percent", method.sell_up_percent.size)
     }
   }
 }

@@ -39,9 +39,10 @@ test "parts that don't fit together are refused" {
   expect refusal(`"holiday"}`, `"tour"}`) == "shocks: no customer is named tour"
   expect refusal(`"to_season": 2`, `"to_season": 5`).contains("past the last season")
   expect refusal(`"to_season": 2`, `"to_season": 1`).contains("from_season is after to_season")
+  expect refusal("[20, 60]", "[20]").starts_with("method aware: sell_up_percent needs one number")
   expect refusal("350", "50").contains("pays_from is above pays_up_to")
-  expect refusal(`, "sell_up_percent": 20`, "").contains("sell_up_percent goes with")
-  expect refusal(`"memory"`, `"sell_up_percent"`).contains("sell_up_percent goes with")
+  expect refusal(`, "sell_up_percent": [20, 60]`, "").contains("sell_up_percent goes with")
+  expect refusal(`"memory": 2`, `"sell_up_percent": [1, 2]`).contains("sell_up_percent goes with")
 }
 
 test "a damaged file is read or refused, without a panic" (position: u16, new_byte: u8?) {

@@ -10,7 +10,7 @@ import ./totals { Totals }
 // The work is split the same way on any machine, so that sums of floats come out the same.
 const max_parts = 64
 
-const opening_limits = Method { name: "opening limits", forecast: :fixed, sell_up_percent: none }
+const opening_limits = Method { name: "opening limits", forecast: :fixed }
 
 pub type LaneCount = Int where 1 <= it <= 1 << 32
 
