@@ -7,9 +7,6 @@ import ./market { Market }
 import ./scenario { Method, Scenario }
 import ./totals { Totals }
 
-// The work is split the same way on any machine, so that sums of floats come out the same.
-const max_parts = 64
-
 const opening_limits = Method { name: "opening limits", forecast: :fixed }
 
 pub type LaneCount = Int where 1 <= it <= 1 << 32
@@ -49,7 +46,7 @@ pub fn run(scenario: Scenario, market: Market, seed: u64, lane_count: LaneCount)
   blocks = lane_count.ceil_div(lanes)
   parallel.fold(
     blocks,
-    min(blocks, max_parts),
+    min(blocks, max_parts(scenario)),
     empty,
     (edit study, at) => {
       size = min(lanes, lane_count - at * lanes)
@@ -57,6 +54,12 @@ pub fn run(scenario: Scenario, market: Market, seed: u64, lane_count: LaneCount)
     },
     (edit study, take part) => study.merge(part),
   )
+}
+
+// The work is split the same way on any machine, so that sums of floats come out the same. Each
+// part holds totals for every method and season, so a very long run gets fewer of them.
+fn max_parts(scenario: Scenario) -> Int {
+  if scenario.seasons * scenario.methods.size <= 50_000 { 64 } else { 8 }
 }
 
 fn Study.add_block(edit self, scenario: Scenario, market: Market, block: Block) {
