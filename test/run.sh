@@ -1,5 +1,31 @@
 #!/bin/sh
-# Tests the built program, $PROGRAM. It runs in an empty folder.
-set -e
+# Runs the examples through the built program, $PROGRAM, whose lanes are real vector instructions.
+set -eu
+examples=$(dirname "$0")/../examples
 
-"$PROGRAM" --help | grep -q usage
+"$PROGRAM" run "$examples/two-fares.json" --lanes 128 > report
+grep -q '^1\. measured' report
+grep -q '^raw-sales  *spirals down' report
+grep -q '^unconstrained  *spirals down' report
+grep -q '^sell-up  *holds steady' report
+
+"$PROGRAM" run "$examples/slump.json" --lanes 128 > report
+grep -q '^raw-sales  *spirals down' report
+grep -q '^sell-up  *recovers after' report
+
+# A seed gives the same output every time, and another seed doesn't.
+"$PROGRAM" run "$examples/slump.json" --lanes 128 | cmp - report
+"$PROGRAM" run "$examples/slump.json" --lanes 128 --seed 2 > other
+[ "$(tail -n 1 other)" != "$(tail -n 1 report)" ]
+
+# Each method's total is, to the cent, the sum of its lanes replayed alone.
+"$PROGRAM" csv "$examples/slump.json" --lanes 66 --seed 7 > seasons.csv
+for method in $(tail -n +2 seasons.csv | cut -d, -f1 | uniq); do
+  together=$(awk -F, -v m="$method" '$1 == m { sum += $4 } END { printf "%.0f", sum }' seasons.csv)
+  alone=0
+  for lane in $(seq 0 65); do
+    cents=$("$PROGRAM" replay "$examples/slump.json" "$method" "$lane" --seed 7 | tail -n 1 | tr -dc 0-9)
+    alone=$((alone + cents))
+  done
+  [ "$alone" = "$together" ] || { echo "$method: $together together, but $alone alone"; exit 1; }
+done

@@ -1,0 +1,31 @@
+#!/bin/sh
+# Takes the scenario's numbers to their limits, in the built program, $PROGRAM.
+set -eu
+
+# Arguments: seats, seasons, departures, moments and the list of fares. Every moment has a traveler.
+scenario() {
+  cat <<END
+{"seats": $1, "seasons": $2, "departures_per_season": $3, "moments_per_period": $4, "fares": [$5],
+ "customers": [{"name": "rich", "travelers": [$4], "pays_from": 10000000, "pays_up_to": 10000000}],
+ "methods": [{"name": "m", "forecast": "sell_up", "sell_up_percent": [50]}]}
+END
+}
+
+top='{"name": "top", "price": 9999999.99, "opening_forecast": [65535]}'
+
+# The largest cabin fills at the highest price. slow/huge_total.sh takes this much further.
+scenario 65535 1 10 65535 "$top" > cabin.json
+"$PROGRAM" run cabin.json --lanes 128 | grep -qF '$838,847,999,161,152.00'
+
+scenario 2 65535 1 3 "$top" > seasons.json
+"$PROGRAM" run seasons.json --lanes 128 | grep -qF '$167,769,599,832,230.40'
+"$PROGRAM" replay seasons.json m 4294967295 | grep -qF 'Total revenue: $1,310,699,998,689.30'
+
+scenario 2 1 65535 3 "$top" > departures.json
+"$PROGRAM" run departures.json --lanes 128 | grep -qF '$167,769,599,832,230.40'
+
+# With the most fares, lane 0 still earns the same in a vector as it does alone.
+fares=$(for n in $(seq 254); do printf '{"name": "f%s", "price": %s, "opening_forecast": [1]},' "$n" "$n"; done)
+scenario 400 3 20 600 "$fares $top" > fares.json
+alone=$("$PROGRAM" replay fares.json m 0 | tail -n 1 | cut -d' ' -f3)
+"$PROGRAM" run fares.json --lanes 1 | grep -qF "$alone"
