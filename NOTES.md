@@ -3,9 +3,12 @@
 ## Open questions
 - SPEC.md doesn't say what counts as a spiral or a recovery. We compare each method with controls
   that meet the same travelers: the opening limits for a spiral, and the same method without the
-  shocks for a recovery.
+  shocks for a recovery. The thresholds of 2% and 1% are ours. If the opening limits already give
+  every seat away, there's nowhere to fall, and a method that stays there holds steady.
 - SPEC.md doesn't say what a forecast knows before its first departure. Working that out from the
   customer types would show it what people would pay, so the analyst supplies an opening forecast.
+- SPEC.md doesn't say what a shock is. Here it's a change in how many travelers come, and never in
+  their budgets or in the fares.
 
 ## Rules that must always hold
 1. A forecast never sees who was turned away, or what anyone would have paid.
@@ -14,3 +17,23 @@
 4. A traveler buys the cheapest open fare that they accept, and never pays more than they would.
 5. Every method meets the same travelers, so adding or reordering methods changes nobody's revenue.
 6. A lane that's replayed alone does exactly what it did in the full run.
+
+## Other rules
+- A forecast sees, for each period and fare, how long it was the cheapest one open, and what it sold
+  with and without a cheaper one open. It learns after every departure.
+- Nobody cancels, fails to show up, or comes back after being turned away.
+- The dearest fare is open while any seat is left. A closed fare can reopen when a period starts.
+- Overlapping shocks multiply. Shocks that touch or overlap get one verdict, which looks only at the
+  seasons before the next shock.
+- A recovery is judged on the lanes' total with no margin for luck, so with few lanes it's noisy.
+- The ranking is by revenue over all seasons, shocks included. Exact ties share a rank.
+- Totals are exact. Averages are rounded only for display.
+- Lanes count from 0, and seasons from 1. A lane's travelers don't depend on how many lanes there are.
+- The lanes' widths set these limits: 65,535 each of seats, seasons, departures in a season and
+  moments in a period, 255 fares, a price or budget of $10,000,000, and 2^32 lanes.
+- A scenario is refused if it has an unknown field, a repeated name or price, or a period that
+  expects more travelers than it has moments.
+- A chart has at most 32 columns, and averages the seasons that share one. Its scale needn't start at
+  zero.
+- The exit code is 1 for a mistake in the scenario, 2 for a wrong argument or a file that can't be
+  read, and 3 if output was lost.

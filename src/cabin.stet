@@ -65,7 +65,7 @@ pub fn Cabin.serve(edit self, holds: [u16], traveler: Traveler) -> Sighting {
 }
 
 // Two travelers who buy the same fare, or who both buy nothing, look the same to the airline. That
-// includes `nobody`, so a traveler who's turned away leaves no trace.
+// includes `nobody`, so a traveler who's turned away leaves no trace. This is here for its claim.
 pub fn shows_only_the_purchase(cabin: Cabin, holds: [u16], a: Traveler, b: Traveler) -> Bool {
   require holds.size == cabin.prices.size, a.reach <= holds.size, b.reach <= holds.size
   claim result
