@@ -44,17 +44,26 @@ pub fn read(text: Str) -> Scenario {
   scenario.read(text) catch e { panic("{e.reason}") }
 }
 
-// A small random scenario, with every kind of forecast.
-pub fn generated(seed: u64) -> Scenario {
+// The most that a generated scenario has of each thing, and the length of its periods.
+pub data Limits {
+  periods: Size = 3,
+  fares: Size = 4,
+  customers: Size = 3,
+  seats: Size = 15,
+  moments: scenario.Count = 12,  // It has to be at least four for each type of customer.
+}
+
+// A random scenario, with every kind of forecast.
+pub fn generated(seed: u64, limits: Limits = Limits {}) -> Scenario {
   var rng = random.new(seed), fares = List<Fare>(), customers = List<Customer>(), cents = 0
-  periods = 1 + rng.below(3)
-  for at in 0..1 + rng.below(4) {
+  periods = 1 + rng.below(limits.periods)
+  for at in 0..1 + rng.below(limits.fares) {
     cents += 1 + rng.below(2) * rng.below(20_000)
     opening_forecast = counts(edit rng, periods)
     fares.push(Fare { name: "f{at}", price: Money.units(cents), opening_forecast })
   }
 
-  for at in 0..1 + rng.below(3) {
+  for at in 0..1 + rng.below(limits.customers) {
     low = rng.below(cents + 1)
     customers.push(Customer {
       name: "c{at}",
@@ -89,10 +98,10 @@ pub fn generated(seed: u64) -> Scenario {
   }
 
   Scenario {
-    seats: 1 + rng.below(15),
+    seats: 1 + rng.below(limits.seats),
     seasons: 3,
     departures_per_season: 2,
-    moments_per_period: 12,
+    moments_per_period: limits.moments,
     fares,
     customers,
     shocks: [shock],

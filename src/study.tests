@@ -35,6 +35,16 @@ test "so is a run of any scenario" (seed: u64) {
   expect_sum_of_replays(samples.generated(seed), seed, 3)
 }
 
+test "so is one with a long ladder of fares, or with long periods" {
+  limits = each(
+    samples.Limits { periods: 9, fares: 14, customers: 8, seats: 60, moments: 33 },
+    samples.Limits { periods: 2, fares: 6, customers: 20, seats: 50, moments: 250 },
+  )
+
+  seed = u64(each(1..=4))
+  expect_sum_of_replays(samples.generated(seed, limits), seed, 3)
+}
+
 test "a method's results don't depend on the other methods" (seed: u64) {
   all = samples.generated(seed)
   at = Int(seed % u64(all.methods.size))

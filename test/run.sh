@@ -19,13 +19,19 @@ grep -q '^sell-up  *recovers after' report
 [ "$(tail -n 1 other)" != "$(tail -n 1 report)" ]
 
 # Each method's total is, to the cent, the sum of its lanes replayed alone.
-"$PROGRAM" csv "$examples/slump.json" --lanes 66 --seed 7 > seasons.csv
-for method in $(tail -n +2 seasons.csv | cut -d, -f1 | uniq); do
-  together=$(awk -F, -v m="$method" '$1 == m { sum += $4 } END { printf "%.0f", sum }' seasons.csv)
-  alone=0
-  for lane in $(seq 0 65); do
-    cents=$("$PROGRAM" replay "$examples/slump.json" "$method" "$lane" --seed 7 | tail -n 1 | tr -dc 0-9)
-    alone=$((alone + cents))
+# Arguments: a scenario and the number of lanes.
+compare_with_replays() {
+  "$PROGRAM" csv "$1" --lanes "$2" --seed 7 > seasons.csv
+  for method in $(tail -n +2 seasons.csv | cut -d, -f1 | uniq); do
+    together=$(awk -F, -v m="$method" '$1 == m { sum += $4 } END { printf "%.0f", sum }' seasons.csv)
+    alone=0
+    for lane in $(seq 0 $(($2 - 1))); do
+      cents=$("$PROGRAM" replay "$1" "$method" "$lane" --seed 7 | tail -n 1 | tr -dc 0-9)
+      alone=$((alone + cents))
+    done
+    [ "$alone" = "$together" ] || { echo "$method: $together together, but $alone alone"; exit 1; }
   done
-  [ "$alone" = "$together" ] || { echo "$method: $together together, but $alone alone"; exit 1; }
-done
+}
+
+compare_with_replays "$examples/slump.json" 66
+compare_with_replays "$examples/ladder.json" 5
