@@ -1,8 +1,9 @@
 // Flies 64 lanes through a season, under several methods at once.
-import ./booking { Arrival, lanes }
+import ./booking
 import ./forecast { Forecast }
-import ./market { Demand }
-import ./sales { Sales }
+import ./market { Demand, Streams }
+import ./marks { Marks, lanes }
+import ./sales { FareSales, Sales }
 import ./scenario { Method, Scenario }
 import ./totals { Totals }
 
@@ -30,27 +31,26 @@ pub fn Block.fly_season(
   if airlines.is_empty() { return [] }
 
   (seats, fares, moments) = (u16(scenario.seats), scenario.fares.size, scenario.moments_per_period)
-  empty = Arrival { cheapest: [0; lanes], reach: [0; lanes] }
-  floors = demand.floors()
-  var arrivals = List.filled(scenario.periods() * moments, empty)
+  (spans, sets) = (demand.spans(), demand.sets())
+  var marks = List.filled(spans.size * sets, Marks.empty())
   var sales = Sales.new<lanes>(scenario.periods(), fares, u16(moments))
   var sold = List.filled(airlines.size, List.filled(fares, [u32(0); lanes]))
 
   for departure in 0..scenario.departures_per_season {
-    number = scenario.departure_number(season, departure)
-    demand.fill_arrivals(@seed, @first_lane, number, edit arrivals)
+    streams = Streams(@seed, @first_lane, scenario.departure_number(season, departure))
+    for at, span in spans { demand.draw(streams, span, edit marks.chunk(at, sets)) }
     for at, edit airline in airlines {
       plan = airline.forecast.plan()
-      var left = [seats; lanes]
-      for period, edit record in sales.periods {
-        holds = plan.holds(period, left)
-        booking.sell_period(
-          arrivals[period * moments..][..moments],
-          floors,
-          holds,
-          edit left,
-          edit record,
-        )
+      var left = [seats; lanes], holds = List<[u16; lanes]>()
+      for number, span in spans {
+        edit record = sales.periods[span.period]
+        if span.first == 0 {
+          holds = plan.holds(span.period, left)
+          record.fill(FareSales.empty<lanes>())
+        }
+
+        stretch = demand.stretch(span, marks.chunk(number, sets))
+        booking.sell_stretch(stretch, holds, edit left, edit record)
       }
 
       board(seats, sales, edit sold[at])

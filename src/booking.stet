@@ -1,128 +1,115 @@
 // Sells a departure in 64 lanes at once. It follows the same rules as cabin.stet.
 //
-// Seats only run down, so within a period the cheapest open fare only rises. That lets each fare
-// take one pass over the moments, starting in each lane where the fare below it closed. A pass
-// covers at most 255 moments, so that every count in it is a byte.
+// Seats only run down, so within a period the cheapest open fare only rises. That lets the fares
+// take turns, each starting in a lane where the one below it closed. A turn doesn't visit its
+// moments, since it only has to count marks between two of them.
+import masks
+import ./marks { Bytes, Marks, lanes }
 import ./sales { FareSales }
 
-pub const lanes = 64
-const max_stretch = 255
-const moments_per_look = 32  // How often a pass looks whether its fare has closed in every lane.
+// The travelers of some moments in a row, all in one period.
+pub data Stretch {
+  moments: u8,
+  floors: [u8],  // In order, each fare above the first that's the cheapest that somebody accepts.
+  affords: [Marks],  // For each fare, who could afford it.
+  insists: [Marks],  // For each floor, who accepts no fare below it.
+}
 
-type Bytes = [u8; lanes]
-
-// The traveler of one moment in each lane, as in `cabin.Traveler`.
-pub data Arrival { cheapest: Bytes, reach: Bytes }
-
-// Sells one period from the seats that are `left`, and replaces `fares` with its record. `floors`
-// lists each fare that's the cheapest that one of the travelers accepts.
-pub simd fn sell_period(
-  arrivals: [Arrival],
-  floors: [u8],
+// Sells a stretch from the seats that are `left`, and adds its sales to `fares`.
+pub simd fn sell_stretch(
+  stretch: Stretch,
   holds: [[u16; lanes]],
   edit left: [u16; lanes],
   edit fares: [FareSales<lanes>],
 ) {
-  fares.fill(FareSales.empty<lanes>())
-  for stretch in arrivals.chunks(max_stretch) {
-    sell_stretch(stretch, floors, holds, edit left, edit fares)
+  var till = Till { now: [0; lanes], insisted: [0; lanes], floor: 0, is_split: false }
+  for fare, edit record in fares {
+    if till.floor < stretch.floors.size and stretch.floors[till.floor] == fare {
+      till.pass_floor(stretch, edit record)
+    }
+
+    till.take_turn(stretch, fare, holds[fare], edit left, edit record)
   }
 }
 
-inline fn sell_stretch(
-  arrivals: [Arrival],
-  floors: [u8],
-  holds: [[u16; lanes]],
+// How far the sale of a stretch has come.
+data Till {
+  now: Bytes,       // The moment at which the last fare closed.
+  floor: Size,      // The first floor that's above the fare whose turn it is.
+  insisted: Bytes,  // How many have come before `now` who insist on that floor.
+  is_split: Bool,   // Unless this is true, each lane is at the stretch's start or at its end.
+}
+
+inline fn Till.count_so_far(self, marks: Marks) -> Bytes {
+  if @is_split { return marks.count_before(@now) }
+
+  var counts = [u8(0); lanes]
+  for k in 0..lanes {
+    counts[k] = if @now[k] == 0 { 0 } else { marks.total(k) }
+  }
+
+  counts
+}
+
+inline fn Till.count_insisting(self, stretch: Stretch) -> Bytes {
+  if @floor < stretch.floors.size { @count_so_far(stretch.insists[@floor]) } else { [0; lanes] }
+}
+
+// Records who has bought the next floor's fare because they wouldn't accept the cheaper ones. Their
+// seats were already taken in those fares' turns.
+inline fn Till.pass_floor(edit self, stretch: Stretch, edit record: FareSales<lanes>) {
+  @floor += 1
+  higher = @count_insisting(stretch)
+  for k in 0..lanes { record.over_cheaper[k] += @insisted[k] - higher[k] }
+  @insisted = higher
+}
+
+// Sells the moments in which `fare` is the cheapest one open.
+inline fn Till.take_turn(
+  edit self,
+  stretch: Stretch,
+  fare: Size,
+  hold: [u16; lanes],
   edit left: [u16; lanes],
-  edit fares: [FareSales<lanes>],
+  edit record: FareSales<lanes>,
 ) {
-  require arrivals.size <= max_stretch
-
-  // The seats that this stretch has sold, and the moment at which the last fare closed.
-  var taken = [u8(0); lanes], start = [u8(0); lanes]
-  for at, edit record in fares {
-    fare = u8(at)
-    hold = holds[at]
-
-    // The fare is open while `taken` is below `room`.
-    var room = [u8(0); lanes]
-    for k in 0..lanes {
-      room[k] = u8(min(left[k].saturating_sub(hold[k]), max_stretch))
-    }
-
-    var first = u8(arrivals.size), last: u8 = 0
-    for k in 0..lanes {
-      first = min(first, if taken[k] < room[k] { start[k] } else { max_stretch })
-      last = max(last, start[k])
-    }
-
-    undercut = arrivals[..if floors.has(fare) { last } else { 0 }]
-    over_cheaper = count_over_cheaper(undercut, fare, start)
-    pass = pass_as_cheapest(arrivals, first, fare, start, room, taken)
-    for k in 0..lanes {
-      record.moments_cheapest[k] += pass.moments[k]
-      record.as_cheapest[k] += pass.sold[k]
-      record.over_cheaper[k] += over_cheaper[k]
-      start[k] += pass.moments[k]
-      taken[k] = max(taken[k], min(pass.asked[k], room[k]))
-    }
+  // The passengers that it takes to close the fare. A stretch never has as many as 127.
+  var room = [u8(0); lanes]
+  for k in 0..lanes { room[k] = u8(min(left[k].saturating_sub(hold[k]), 127)) }
+  for k in 0..lanes {
+    room[k] = if @now[k] < stretch.moments { room[k] } else { 0 }
   }
 
-  for k in 0..lanes { left[k] -= taken[k] }
-}
+  if masks.bitmask_x64(k => room[k] != 0) == 0 { return }
 
-// Counts who bought `fare` before `start`, because they wouldn't accept the cheaper ones. Their
-// seats were already counted in those fares' passes.
-inline fn count_over_cheaper(arrivals: [Arrival], fare: u8, start: Bytes) -> Bytes {
-  require arrivals.size <= max_stretch
-
-  var sold = [u8(0); lanes], now = [u8(0); lanes]
-  for arrival in arrivals {
+  affords = stretch.affords[fare]
+  asked = @count_so_far(affords)
+  var to_come = [u8(0); lanes], end = [stretch.moments; lanes]
+  for k in 0..lanes { to_come[k] = affords.total(k) - asked[k] }
+  if masks.bitmask_x64(k => (room[k] != 0) & (room[k] <= to_come[k])) != 0 {
+    var last_in = [u8(0); lanes]
+    for k in 0..lanes { last_in[k] = asked[k] + room[k] }
+    closed = affords.moments_to_reach(last_in)
     for k in 0..lanes {
-      buys = (now[k] < start[k]) & (arrival.cheapest[k] == fare)
-      sold[k] = if buys { sold[k] +% 1 } else { sold[k] }
-      now[k] = now[k] +% 1
-    }
-  }
-
-  sold
-}
-
-data Pass { moments: Bytes, sold: Bytes, asked: Bytes }
-
-// Runs the moments in which `fare` is the cheapest one open. No lane opens it before `first`.
-//
-// `asked` counts on after the fare closes, so that a moment needn't wait for the last one's test.
-// No count can wrap, since each grows by at most one in a moment.
-inline fn pass_as_cheapest(
-  arrivals: [Arrival],
-  first: u8,
-  fare: u8,
-  start: Bytes,
-  room: Bytes,
-  taken: Bytes,
-) -> Pass {
-  require arrivals.size <= max_stretch
-
-  var moments = [u8(0); lanes], sold = [u8(0); lanes], asked = copy taken, now = [first; lanes]
-  for at in Int(first)..arrivals.size by moments_per_look {
-    for arrival in arrivals[at..min(at + moments_per_look, arrivals.size)] {
-      for k in 0..lanes {
-        has_started = now[k] >= start[k]
-        is_open = has_started & (asked[k] < room[k])
-        asks = has_started & (arrival.reach[k] > fare)
-        buys = is_open & (arrival.reach[k] > fare) & (arrival.cheapest[k] <= fare)
-        moments[k] = if is_open { moments[k] +% 1 } else { moments[k] }
-        sold[k] = if buys { sold[k] +% 1 } else { sold[k] }
-        asked[k] = if asks { asked[k] +% 1 } else { asked[k] }
-        now[k] = now[k] +% 1
-      }
+      end[k] = if room[k] <= to_come[k] { closed[k] } else { end[k] }
     }
 
-    var most_room: u8 = 0
-    for k in 0..lanes { most_room = max(most_room, room[k].saturating_sub(asked[k])) }
-    if most_room == 0 { break }
+    @is_split = true
   }
 
-  Pass { moments, sold, asked }
+  var lasted = [u8(0); lanes], boarded = [u8(0); lanes]
+  for k in 0..lanes {
+    lasted[k] = if room[k] != 0 { end[k] - @now[k] } else { 0 }
+    boarded[k] = min(room[k], to_come[k])
+    @now[k] += lasted[k]
+  }
+
+  insisted = @count_insisting(stretch)
+  for k in 0..lanes {
+    record.moments_cheapest[k] += lasted[k]
+    record.as_cheapest[k] += boarded[k] - (insisted[k] - @insisted[k])
+    left[k] -= boarded[k]
+  }
+
+  @insisted = insisted
 }

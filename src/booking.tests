@@ -1,6 +1,38 @@
 import random
 import ./cabin { Cabin, Traveler }
+import ./marks { max_moments }
 import ./sales { Sales }
+
+// The traveler of one moment in each lane, as in `cabin.Traveler`.
+data Arrival { cheapest: Bytes, reach: Bytes }
+
+fn marks_where(arrivals: [Arrival], is_marked: fn(Arrival, Int) -> Bool) -> Marks {
+  var set = Marks.empty()
+  for moment, arrival in arrivals {
+    for k in 0..lanes {
+      set.bits[moment / 8][k] |= u8(is_marked(arrival, k)) << (moment % 8)
+    }
+  }
+
+  set.recount()
+  set
+}
+
+fn sell_period(
+  period: [Arrival],
+  floors: [u8],
+  holds: [[u16; lanes]],
+  edit left: [u16; lanes],
+  edit fares: [FareSales<lanes>],
+) {
+  fares.fill(FareSales.empty<lanes>())
+  for arrivals in period.chunks(max_moments) {
+    affords = List.filled_by(fares.size, fare => marks_where(arrivals, (a, k) => a.reach[k] > fare))
+    insists = floors.map(floor => marks_where(arrivals, (a, k) => a.cheapest[k] >= floor))
+    stretch = Stretch { moments: u8(arrivals.size), floors, affords, insists }
+    sell_stretch(stretch, holds, edit left, edit fares)
+  }
+}
 
 data Shape { seats: u16, fares: Size, periods: Size, moments: u16, busy_percent: Int }
 
@@ -27,7 +59,10 @@ fn compare_with_cabins(shape: Shape, seed: u64) {
     }
   }
 
-  floors = Set.of(arrivals.flat_map(arrival => arrival.cheapest.map(fare => fare))).keys()
+  floors = Set.of(arrivals.flat_map(arrival => arrival.cheapest.map(fare => fare)))
+    .keys()
+    .filter(fare => fare > 0)
+    .sorted()
   var fast = Sales.new<lanes>(shape.periods, shape.fares, shape.moments), plain = copy fast
 
   // The second replaces the first.
@@ -66,7 +101,7 @@ test "each lane sells what a cabin would" (seats: u8, fares: u8, moments: u8, bu
 
 test "counts that fill a byte, or pass it, are exact" {
   seats: u16 = each(254, 255, 256, 700, 65_535)
-  moments: u16 = each(255, 256, 511)
+  moments: u16 = each(120, 121, 255, 256, 511)
   compare_with_cabins(Shape { seats, fares: 3, periods: 2, moments, busy_percent: 100 }, 1)
 }
 

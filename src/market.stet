@@ -2,9 +2,12 @@
 //
 // Who comes in a moment depends only on the seed, the lane, the departure and the moment. So every
 // method meets the same people, and a lane doesn't need the lanes before it.
+part crowd
+
 import cpu/simd512
-import ./booking { Arrival, lanes }
+import ./booking { Stretch }
 import ./cabin { Traveler, nobody }
+import ./marks { Marks, lanes, max_moments }
 import ./scenario { Customer, Invalid, Scenario }
 
 // A moment's draw is an even chance of each number below this.
@@ -17,7 +20,9 @@ data Band { below: u32, traveler: Traveler }
 // The chances of each kind of traveler during one season.
 pub type Demand {
   moments: Size,
+  fares: Size,
   periods: List<List<Band>>,
+  floors: List<List<u8>>,         // By period, as in a `Stretch`.
   pub readonly high_payers: F64,  // How many per departure would pay more than the cheapest fare.
 }
 
@@ -68,7 +73,13 @@ fn Demand.of(scenario: Scenario, season: Int?) -> Demand {
     periods.push(bands)
   }
 
-  Demand { moments: scenario.moments_per_period, periods, high_payers }
+  Demand {
+    moments: scenario.moments_per_period,
+    fares: scenario.fares.size,
+    periods,
+    floors: periods.map(bands => floors_of(bands)),
+    high_payers,
+  }
 }
 
 fn too_crowded(crowd: F64, period: Int, season: Int?) -> Invalid {
@@ -141,58 +152,4 @@ pub fn Demand.next_traveler(self, period: Size, edit stream: Stream) -> Traveler
   stream.counter = stream.counter +% stream.stride
   draw = draw_at(stream.counter)
   @periods[period].first_where(band => draw < band.below)?.traveler else nobody
-}
-
-// Returns each fare that's the cheapest that some traveler accepts.
-pub fn Demand.floors(self) -> List<u8> {
-  Set.of(@periods.flat_map(bands => bands.map(band => band.traveler.cheapest))).keys()
-}
-
-// Fills `arrivals` with one departure's travelers, for the lanes that start at `first_lane`.
-pub fn Demand.fill_arrivals(
-  self,
-  seed: u64,
-  first_lane: u32,
-  departure: u32,
-  edit arrivals: [Arrival],
-) {
-  var counters = [u32(0); lanes], strides = [u32(0); lanes]
-  for k in 0..lanes {
-    stream = Stream(seed, first_lane + u32(k), departure)
-    (counters[k], strides[k]) = (stream.counter, stream.stride)
-  }
-
-  for period, bands in @periods {
-    fill_period(bands, edit counters, strides, edit arrivals[period * @moments..][..@moments])
-  }
-}
-
-simd fn fill_period(
-  bands: [Band],
-  edit counters: [u32; lanes],
-  strides: [u32; lanes],
-  edit arrivals: [Arrival],
-) {
-  simd512.enable()
-
-  for edit arrival in arrivals {
-    var drawn = [u32(0); lanes], codes = [u32(0); lanes]
-    for k in 0..lanes {
-      counters[k] = counters[k] +% strides[k]
-      drawn[k] = draw_at(counters[k])
-    }
-
-    // The first band that matches is written last.
-    for band in reverse bands {
-      code = (u32(band.traveler.cheapest) << 8) | band.traveler.reach
-      for k in 0..lanes {
-        codes[k] = if drawn[k] < band.below { code } else { codes[k] }
-      }
-    }
-
-    for k in 0..lanes {
-      arrival.cheapest[k] = u8.wrap(codes[k] >> 8)
-      arrival.reach[k] = u8.wrap(codes[k])
-    }
-  }
 }

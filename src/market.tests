@@ -80,20 +80,48 @@ test "a period can be full, but no more" {
   }
 }
 
+fn expect_same_as_alone(demand: Demand, seed: u64, block: u32, departure: u32) {
+  first_lane = block - block % lanes
+  streams = Streams(seed, first_lane, departure)
+  var alone = List.filled_by(lanes, k => Stream(seed, first_lane + u32(k), departure))
+
+  // Whatever was there before has to be replaced.
+  stale = Marks { through: [[9; lanes]; 4], bits: [[9; lanes]; marks.rows] }
+  var drawn = List.filled(demand.sets(), stale)
+  for span in demand.spans() {
+    demand.draw(streams, span, edit drawn)
+    stretch = demand.stretch(span, drawn)
+    var affords = List.filled(demand.fares, Marks.empty())
+    var insists = List.filled(stretch.floors.size, Marks.empty())
+    for k, edit stream in alone {
+      for moment in 0..Int(span.moments) {
+        traveler = demand.next_traveler(span.period, edit stream)
+        bit = u8(1) << (moment % 8)
+        for edit set in affords[..traveler.reach] { set.bits[moment / 8][k] |= bit }
+        for at, floor in stretch.floors {
+          if traveler.cheapest >= floor { insists[at].bits[moment / 8][k] |= bit }
+        }
+
+        expect traveler.cheapest == 0 or stretch.floors.has(traveler.cheapest)
+      }
+    }
+
+    for edit set in affords { set.recount() }
+    for edit set in insists { set.recount() }
+    expect stretch.affords == affords and stretch.insists[..insists.size] == insists
+  }
+}
+
 test "each of 64 lanes meets the travelers that it would alone" (
   seed: u64,
   block: u32,
   departure: u32,
 ) {
-  market = Market(samples.read(samples.small))
-  first_lane = block - block % lanes
-  var arrivals = List.filled(40, Arrival { cheapest: [9; lanes], reach: [9; lanes] })
-  market.calm.fill_arrivals(seed, first_lane, departure, edit arrivals)
-  for k in 0..lanes {
-    var stream = Stream(seed, first_lane + u32(k), departure)
-    for moment, arrival in arrivals {
-      alone = market.calm.next_traveler(moment / 20, edit stream)
-      expect (arrival.cheapest[k], arrival.reach[k]) == (alone.cheapest, alone.reach)
-    }
-  }
+  expect_same_as_alone(Market(samples.read(samples.small)).calm, seed, block, departure)
+}
+
+test "so does each in a market with many kinds of traveler, and long periods" {
+  seed = u64(each(1..=12))
+  limits = samples.Limits { periods: 2, fares: 40, customers: 30, moments: 131 }
+  expect_same_as_alone(Market(samples.generated(seed, limits)).calm, seed, u32.max_value(), 0)
 }

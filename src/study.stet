@@ -1,9 +1,9 @@
 // Runs every method in every lane, on all cores, and adds up what happened.
 import parallel
 import ./block { Airline, Block, Season }
-import ./booking { lanes }
 import ./gap { Gap }
 import ./market { Market }
+import ./marks { lanes }
 import ./scenario { Method, Scenario }
 import ./totals { Totals }
 
