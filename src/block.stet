@@ -1,7 +1,7 @@
 // Flies 64 lanes through a season, under several methods at once.
 import ./booking
 import ./forecast { Forecast }
-import ./market { Demand, Streams }
+import ./market { Demand, Draws, Streams }
 import ./marks { Marks, lanes }
 import ./sales { FareSales, Sales }
 import ./scenario { Method, Scenario }
@@ -32,13 +32,16 @@ pub fn Block.fly_season(
 
   (seats, fares, moments) = (u16(scenario.seats), scenario.fares.size, scenario.moments_per_period)
   (spans, sets) = (demand.spans(), demand.sets())
-  var marks = List.filled(spans.size * sets, Marks.empty())
+  var marks = List.filled(spans.size * sets, Marks.empty()), space = Draws()
   var sales = Sales.new<lanes>(scenario.periods(), fares, u16(moments))
   var sold = List.filled(airlines.size, List.filled(fares, [u32(0); lanes]))
 
   for departure in 0..scenario.departures_per_season {
     streams = Streams(@seed, @first_lane, scenario.departure_number(season, departure))
-    for at, span in spans { demand.draw(streams, span, edit marks.chunk(at, sets)) }
+    for at, span in spans {
+      demand.draw(streams, span, edit space, edit marks.chunk(at, sets))
+    }
+
     for at, edit airline in airlines {
       plan = airline.forecast.plan()
       var left = [seats; lanes], holds = List<[u16; lanes]>()

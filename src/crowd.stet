@@ -1,17 +1,74 @@
 // Draws the travelers of 64 lanes at once, a stretch of moments at a time.
 part of market
 
-// One departure's stream in each lane.
-pub type Streams { counters: [u32; lanes], strides: [u32; lanes] }
+// One departure's stream in each lane. Row i has lanes i, i + 4, i + 8 and so on, which is the
+// order that's cheapest to pack into bytes.
+pub type Streams { counters: [[u32; 16]; 4], strides: [[u32; 16]; 4] }
 
 pub simd fn Streams.new(seed: u64, first_lane: u32, departure: u32) -> Streams {
-  var streams = Streams { counters: [0; lanes], strides: [0; lanes] }
-  for k in 0..lanes {
-    stream = Stream(seed, first_lane + u32(k), departure)
-    (streams.counters[k], streams.strides[k]) = (stream.counter, stream.stride)
+  require first_lane <= (1 << 32) - lanes
+
+  var streams = Streams { counters: [[0; 16]; 4], strides: [[0; 16]; 4] }
+  for row in 0..4 {
+    for k in 0..16 {
+      stream = Stream(seed, first_lane + u32(4 * k + row), departure)
+      (streams.counters[row][k], streams.strides[row][k]) = (stream.counter, stream.stride)
+    }
   }
 
   streams
+}
+
+inline fn Streams.after(self, moments: u32) -> Streams {
+  var later = copy self
+  for row in 0..4 {
+    for k in 0..16 {
+      later.counters[row][k] = @counters[row][k] +% @strides[row][k] *% moments
+    }
+  }
+
+  later
+}
+
+// Fills `keys` from the next moments' draws.
+simd fn Streams.fill_keys(self, edit keys: [Keys]) {
+  simd512.enable()
+
+  var counters = copy @counters
+  for edit key in keys {
+    var hashes = [[u32(0); 16]; 4], evens = [u16(0); 32], odds = [u16(0); 32]
+    for row in 0..4 {
+      for k in 0..16 {
+        counters[row][k] = counters[row][k] +% @strides[row][k]
+        hashes[row][k] = hash(counters[row][k])
+      }
+    }
+
+    for k in 0..16 {
+      (evens[2 * k], evens[2 * k + 1]) = (u16(hashes[0][k] >> 16), u16(hashes[2][k] >> 16))
+    }
+
+    for k in 0..16 {
+      (odds[2 * k], odds[2 * k + 1]) = (u16(hashes[1][k] >> 16), u16(hashes[3][k] >> 16))
+    }
+
+    var first = [u8(0); lanes], second = [u8(0); lanes]
+    for k in 0..32 {
+      (first[2 * k], first[2 * k + 1]) = (u8(evens[k] >> 8), u8(odds[k] >> 8))
+    }
+
+    for k in 0..32 {
+      (second[2 * k], second[2 * k + 1]) = (u8.wrap(evens[k]), u8.wrap(odds[k]))
+    }
+
+    key.first = first
+    for k in 0..lanes { key.second[k] = second_byte(second[k]) }
+  }
+}
+
+// A lane's draw in one of the next moments, counting from 0.
+fn Streams.draw(self, lane: Size, moment: u32) -> u32 {
+  draw_at(@counters[lane % 4][lane / 4] +% @strides[lane % 4][lane / 4] *% (moment +% 1))
 }
 
 // Where a stretch lies in a departure. It starts `first` moments into its period.
@@ -46,46 +103,45 @@ fn floors_of(bands: [Band]) -> List<u8> {
   Set.of(bands.map(band => band.traveler.cheapest)).keys().filter(fare => fare > 0).sorted()
 }
 
+// The space in which a stretch is drawn.
+pub type Draws { keys: [Keys; max_moments], slots: [Bytes; max_moments] }
+
+pub fn Draws.new() -> Draws {
+  Draws {
+    keys: [Keys { first: [0; lanes], second: [0; lanes] }; max_moments],
+    slots: [[0; lanes]; max_moments],
+  }
+}
+
 // Fills `marks` with the travelers of one stretch.
-pub simd fn Demand.draw(self, streams: Streams, span: Span, edit marks: [Marks]) {
+pub simd fn Demand.draw(
+  self,
+  streams: Streams,
+  span: Span,
+  edit space: Draws,
+  edit marks: [Marks],
+) {
   simd512.enable()
 
-  marks.fill(Marks.empty())
-  for moment in 0..Int(span.moments) {
-    steps = u32.wrap(span.period * @moments + span.first + moment + 1)
-    var drawn = [u32(0); lanes], codes = [u32(0); lanes]
-    for k in 0..lanes {
-      drawn[k] = draw_at(streams.counters[k] +% streams.strides[k] *% steps)
-    }
+  moments = Int(span.moments)
+  edit sets = marks[..@fares + @floors[span.period].size]
+  coming = streams.after(u32.wrap(span.period * @moments + span.first))  // A counter wraps.
+  coming.fill_keys(edit space.keys[..moments])
+  for at, sorter in @sorters[span.period] {
+    sorter.sort(coming, space.keys[..moments], edit space.slots[..moments])
 
-    // The first band that matches is written last.
-    for band in reverse @periods[span.period] {
-      code = (u32(band.traveler.cheapest) << 8) | band.traveler.reach
-      for k in 0..lanes {
-        codes[k] = if drawn[k] < band.below { code } else { codes[k] }
-      }
-    }
-
-    var cheapest = [u8(0); lanes], reach = [u8(0); lanes]
-    for k in 0..lanes {
-      (cheapest[k], reach[k]) = (u8.wrap(codes[k] >> 8), u8.wrap(codes[k]))
-    }
-
-    bit = u8(1) << (moment % 8)
-    for fare in 0..u8(@fares) {
-      edit row = marks[fare].bits[moment / 8]
-      for k in 0..lanes {
-        row[k] |= if reach[k] > fare { bit } else { 0 }
-      }
-    }
-
-    for at, floor in @floors[span.period] {
-      edit row = marks[@fares + at].bits[moment / 8]
-      for k in 0..lanes {
-        row[k] |= if cheapest[k] >= floor { bit } else { 0 }
+    // Nobody comes after the stretch's end, as nobody does after a sorter's last slot.
+    space.slots[moments..].fill([u8(sorter.last_draws.size); lanes])
+    for number, lookup in sorter.lookups {
+      edit group = sets.chunk_up_to(number, sets_per_lookup)
+      match group.size {
+        1 => lookup.write<1>(space.slots, at > 0, edit group)
+        2 => lookup.write<2>(space.slots, at > 0, edit group)
+        3 => lookup.write<3>(space.slots, at > 0, edit group)
+        else => lookup.write<4>(space.slots, at > 0, edit group)
       }
     }
   }
 
-  for edit set in marks { set.recount() }
+  for edit set in sets { set.recount() }
 }

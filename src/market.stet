@@ -2,12 +2,13 @@
 //
 // Who comes in a moment depends only on the seed, the lane, the departure and the moment. So every
 // method meets the same people, and a lane doesn't need the lanes before it.
-part crowd
+part crowd, sorter
 
+import masks
 import cpu/simd512
 import ./booking { Stretch }
 import ./cabin { Traveler, nobody }
-import ./marks { Marks, lanes, max_moments }
+import ./marks { Bytes, Marks, lanes, max_moments, rows }
 import ./scenario { Customer, Invalid, Scenario }
 
 // A moment's draw is an even chance of each number below this.
@@ -22,6 +23,7 @@ pub type Demand {
   moments: Size,
   fares: Size,
   periods: List<List<Band>>,
+  sorters: List<List<Sorter>>,    // By period.
   floors: List<List<u8>>,         // By period, as in a `Stretch`.
   pub readonly high_payers: F64,  // How many per departure would pay more than the cheapest fare.
 }
@@ -73,13 +75,10 @@ fn Demand.of(scenario: Scenario, season: Int?) -> Demand {
     periods.push(bands)
   }
 
-  Demand {
-    moments: scenario.moments_per_period,
-    fares: scenario.fares.size,
-    periods,
-    floors: periods.map(bands => floors_of(bands)),
-    high_payers,
-  }
+  fares = scenario.fares.size
+  floors = periods.map(bands => floors_of(bands))
+  sorters = List.filled_by(periods.size, at => sorters_of(periods[at], fares, floors[at]))
+  Demand { moments: scenario.moments_per_period, fares, periods, sorters, floors, high_payers }
 }
 
 fn too_crowded(crowd: F64, period: Int, season: Int?) -> Invalid {
@@ -142,10 +141,12 @@ inline fn mix64(n: u64) -> u64 {
 
 // The hash known as lowbias32, which needs only 32-bit lanes. Its last step is left out, since that
 // only mixes the low bits.
-inline fn draw_at(counter: u32) -> u32 {
+inline fn hash(counter: u32) -> u32 {
   a = (counter ^ (counter >> 16)) *% 0x7feb_352d
-  ((a ^ (a >> 15)) *% 0x846c_a68b) >> 1
+  (a ^ (a >> 15)) *% 0x846c_a68b
 }
+
+inline fn draw_at(counter: u32) -> u32 { hash(counter) >> 1 }
 
 // Returns who comes in the stream's next moment.
 pub fn Demand.next_traveler(self, period: Size, edit stream: Stream) -> Traveler {

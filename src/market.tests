@@ -86,10 +86,10 @@ fn expect_same_as_alone(demand: Demand, seed: u64, block: u32, departure: u32) {
   var alone = List.filled_by(lanes, k => Stream(seed, first_lane + u32(k), departure))
 
   // Whatever was there before has to be replaced.
-  stale = Marks { through: [[9; lanes]; 4], bits: [[9; lanes]; marks.rows] }
-  var drawn = List.filled(demand.sets(), stale)
+  stale = Marks { through: [[9; lanes]; 4], bits: [[9; lanes]; rows] }
+  var drawn = List.filled(demand.sets(), stale), space = Draws()
   for span in demand.spans() {
-    demand.draw(streams, span, edit drawn)
+    demand.draw(streams, span, edit space, edit drawn)
     stretch = demand.stretch(span, drawn)
     var affords = List.filled(demand.fares, Marks.empty())
     var insists = List.filled(stretch.floors.size, Marks.empty())
@@ -124,4 +124,34 @@ test "so does each in a market with many kinds of traveler, and long periods" {
   seed = u64(each(1..=12))
   limits = samples.Limits { periods: 2, fares: 40, customers: 30, moments: 131 }
   expect_same_as_alone(Market(samples.generated(seed, limits)).calm, seed, u32.max_value(), 0)
+}
+
+test "a draw at the very edge of a band is placed exactly" {
+  var stream = Stream(1, 0, 0), edges: List<u32> = [0, 0, 1, 1 << 23, (1 << 23) + 1]
+  (count, width, is_full) = (each(1, 9, 70), each(1, 3, 12, 100), each(false, true))
+  for _ in 0..count {
+    stream.counter = stream.counter +% stream.stride
+    draw = draw_at(stream.counter) / if is_full { 1 } else { 3 }
+    if edges.size < 200 { edges.extend(List.filled_by(width, at => draw + u32(at))) }
+  }
+
+  if is_full { edges.push(draws) }
+  bands = List.filled_by(edges.size, at => {
+    Band {
+      below: edges.sorted()[at],
+      traveler: Traveler { cheapest: u8(at % 2), reach: u8(2 + at % 5) },
+    }
+  })
+
+  floors = floors_of(bands)
+  demand = Demand {
+    moments: 75,
+    fares: 6,
+    periods: [bands],
+    sorters: [sorters_of(bands, 6, floors)],
+    floors: [floors],
+    high_payers: 0.0,
+  }
+
+  expect_same_as_alone(demand, 1, 0, 0)
 }

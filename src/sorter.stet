@@ -1,0 +1,219 @@
+// Finds which band each lane's draw is in, by looking up its top two bytes in tables.
+//
+// The first byte picks one of 256 *buckets*. A bucket in which bands end has a *slot* for each of
+// them, and one more for the rest, which also serves the buckets after it in which none ends. A
+// search on the second byte then picks the slot. That leaves a few draws in 65,536 that tie with
+// the end of a band, and those are placed one at a time.
+part of market
+
+// A sorter's tables each fill one vector. A period that needs more slots gets several sorters.
+const max_slots = 64
+
+// It looks up this many sets of marks at once.
+const sets_per_lookup = 4
+
+// No key's second byte is this high, so a pivot that is stops a search and never ties.
+const no_pivot: u8 = 255
+
+// The top two bytes of a moment's draw, in each lane.
+data Keys { first: Bytes, second: Bytes }
+
+type Sorter {
+  first_slots: [[u8; 128]; 2],  // By bucket, in two halves.
+  last_draws: List<u32>,        // By slot.
+  rounds: Size,
+  pivots: [[u8; max_slots]; 6],  // Above `pivots[round][slot]`, a search moves up 2^round slots.
+  lookups: List<Lookup>,
+}
+
+// By slot, a bit for each of four sets that its travelers are in. `late` has the same bits as
+// `early`, in the high half of the byte.
+data Lookup { early: [u8; max_slots], late: [u8; max_slots] }
+
+fn bucket_of(draw: u32) -> Int { draw >> 23 }
+
+inline fn second_byte(byte: u8) -> u8 { min(byte, no_pivot - 1) }
+
+// The draws up to `last_draw` that no earlier slot has. The rest of a bucket doesn't end a band.
+data Slot { last_draw: u32, traveler: Traveler, ends_band: Bool }
+
+fn sorters_of(bands: [Band], fares: Size, floors: [u8]) -> List<Sorter> {
+  var sorters = List<Sorter>(), slots = List<Slot>(), start: u32 = 0
+  for band in bands {
+    if band.below == start { continue }
+
+    // A later sorter has nobody below its first band, and an earlier one has nobody after its last.
+    if slots.size + 3 > max_slots {
+      sorters.push(Sorter(slots, fares, floors))
+      slots.clear()
+      add_band(edit slots, Band { below: start, traveler: nobody })
+    }
+
+    add_band(edit slots, band)
+    start = band.below
+  }
+
+  sorters.push(Sorter(slots, fares, floors))
+  sorters
+}
+
+fn add_band(edit slots: List<Slot>, band: Band) {
+  slot = Slot { last_draw: band.below - 1, traveler: band.traveler, ends_band: true }
+  bucket = bucket_of(slot.last_draw)
+  if bucket > bucket_of(slots.last()?.last_draw else 0) {
+    slots.push(Slot { ..slot, last_draw: u32((bucket << 23) - 1), ends_band: false })
+  }
+
+  slots.push(slot)
+}
+
+// The slot after `slots` has nobody.
+fn Sorter.new(slots: [Slot], fares: Size, floors: [u8]) -> Sorter {
+  no_sets = Lookup { early: [0; max_slots], late: [0; max_slots] }
+  var sorter = Sorter {
+    first_slots: [[0; 128]; 2],
+    last_draws: slots.map(slot => slot.last_draw),
+    rounds: 1,
+    pivots: [[no_pivot; max_slots]; 6],
+    lookups: List.filled((fares + floors.size).ceil_div(sets_per_lookup), no_sets),
+  }
+
+  for bucket in 0..256 {
+    sorter.first_slots[bucket / 128][bucket % 128] = sorter.exact_slot(u32(bucket << 23))
+  }
+
+  for at, slot in slots {
+    for fare in 0..Int(slot.traveler.reach) { sorter.mark(at, fare) }
+    for number, floor in floors {
+      if slot.traveler.cheapest >= floor { sorter.mark(at, fares + number) }
+    }
+
+    if not slot.ends_band { continue }
+    earlier = at - sorter.exact_slot(u32(bucket_of(slot.last_draw) << 23))
+    sorter.rounds = max(sorter.rounds, (earlier + 1).bit_width())
+    for round in 0..(earlier + 1).bit_width() {
+      sorter.pivots[round][at + 1 - (1 << round)] = second_byte(u8.wrap(slot.last_draw >> 15))
+    }
+  }
+
+  sorter
+}
+
+fn Sorter.mark(edit self, slot: Size, set: Size) {
+  edit lookup = @lookups[set / sets_per_lookup]
+  lookup.early[slot] |= u8(1) << (set % sets_per_lookup)
+  lookup.late[slot] |= u8(16) << (set % sets_per_lookup)
+}
+
+fn Sorter.exact_slot(self, draw: u32) -> u8 { u8(@last_draws.partition_point(last => last < draw)) }
+
+// Fills `slots` for the moments of `keys`, which are the next ones in `streams`.
+inline fn Sorter.sort(self, streams: Streams, keys: [Keys], edit slots: [Bytes]) {
+  var ties = [u64(0); 128]
+  is_sparse = @first_slots[1][0] == @last_draws.size
+  match (@rounds, is_sparse) {
+    (1, true) => @search<1, 128>(keys, edit slots, edit ties)
+    (1, false) => @search<1, 256>(keys, edit slots, edit ties)
+    (2, true) => @search<2, 128>(keys, edit slots, edit ties)
+    (2, false) => @search<2, 256>(keys, edit slots, edit ties)
+    (3, true) => @search<3, 128>(keys, edit slots, edit ties)
+    (3 | 4, _) => @search<4, 256>(keys, edit slots, edit ties)
+    else => @search<6, 256>(keys, edit slots, edit ties)
+  }
+
+  for first in 0..ties.size by 64 {
+    var moments = masks.bitmask_x64(k => ties[first + k] != 0)
+    while moments != 0 {
+      moment = first + masks.first_set_bit(moments)
+      while ties[moment] != 0 {
+        lane = masks.first_set_bit(ties[moment])
+        slots[moment][lane] = @exact_slot(streams.draw(lane, u32(moment)))
+        ties[moment] = masks.clear_first_set_bit(ties[moment])
+      }
+
+      moments = masks.clear_first_set_bit(moments)
+    }
+  }
+}
+
+// It needs at least the sorter's own `rounds`, and enough `buckets` for the last to have nobody.
+simd fn Sorter.search<rounds, buckets>(
+  self,
+  keys: [Keys],
+  edit slots: [Bytes],
+  edit ties: [u64; 128],
+) {
+  require keys.size == slots.size, keys.size <= max_moments
+
+  simd512.enable()
+  for moment, key in keys {
+    var slot = [u8(0); lanes]
+    for k in 0..lanes {
+      at = Int(key.first[k] & 127)
+      high = if buckets > 128 { @first_slots[1][at] } else { @first_slots[1][0] }
+      slot[k] = if key.first[k] < 128 { @first_slots[0][at] } else { high }
+    }
+
+    var pivot = [u8(0); lanes]
+    for round in reverse 0..rounds {
+      for k in 0..lanes {
+        pivot[k] = @pivots[round][Int(slot[k] & 63)]
+        slot[k] = if key.second[k] > pivot[k] { slot[k] +% (u8(1) << round) } else { slot[k] }
+      }
+    }
+
+    // Only the pivot just above a draw's slot can tie with it.
+    if rounds > 1 {
+      for k in 0..lanes { pivot[k] = @pivots[0][Int(slot[k] & 63)] }
+    }
+
+    ties[moment] = masks.bitmask_x64(k => key.second[k] == pivot[k])
+    slots[moment] = slot
+  }
+}
+
+// Writes the first `count` of the lookup's sets, or with `adds`, adds to what's in them.
+simd fn Lookup.write<count>(self, slots: [Bytes; max_moments], adds: Bool, edit sets: [Marks]) {
+  require sets.size == count, count <= sets_per_lookup
+
+  simd512.enable()
+  for first in 0..max_moments by 8 {
+    bits = @rows(slots[first..first + 8])
+    for set in 0..count {
+      edit into = sets[set].bits[first / 8]
+      for k in 0..lanes {
+        into[k] = if adds { into[k] | bits[set][k] } else { bits[set][k] }
+      }
+    }
+  }
+}
+
+// Turns eight moments' slots into a row of bits for each of the lookup's sets.
+inline fn Lookup.rows(self, slots: [Bytes]) -> [Bytes; sets_per_lookup] {
+  require slots.size == 8
+
+  // Row i starts with moments i and i + 4, by set, and each half of a byte is then transposed.
+  var bits = [[u8(0); lanes]; 4]
+  for i in 0..4 {
+    for k in 0..lanes {
+      bits[i][k] = @early[Int(slots[i][k] & 63)] | @late[Int(slots[i + 4][k] & 63)]
+    }
+  }
+
+  (a, c) = exchange(bits[0], bits[2], 2, 0x33)
+  (b, d) = exchange(bits[1], bits[3], 2, 0x33)
+  (first, second) = exchange(a, b, 1, 0x55)
+  (third, fourth) = exchange(c, d, 1, 0x55)
+  [first, second, third, fourth]
+}
+
+// Swaps the bits of `b` that are in `low` with the bits of `a` that are `shift` above those.
+inline fn exchange(a: Bytes, b: Bytes, shift: Int, low: u8) -> (Bytes, Bytes) {
+  var new_a = [u8(0); lanes], new_b = [u8(0); lanes]
+  for k in 0..lanes {
+    new_a[k] = (a[k] & low) | ((b[k] <<% shift) & ~low)
+    new_b[k] = ((a[k] >> shift) & low) | (b[k] & ~low)
+  }
+
+  (new_a, new_b)
+}
