@@ -1,24 +1,37 @@
 // Flies 64 lanes through a season, under several methods at once.
+import masks
 import ./booking
-import ./forecast { Forecast }
-import ./market { Demand, Draws, Streams }
+import ./ledger { Ledger }
+import ./market { Demand, Draws, Span, Streams }
 import ./marks { Marks, lanes }
-import ./sales { FareSales, Sales }
-import ./scenario { Method, Scenario }
+import ./outlook { Limits, Outlook }
+import ./scenario { Scenario }
 import ./totals { Totals }
 
 // The last block of a run may use only its first `size` lanes.
 pub data Block { seed: u64, first_lane: u32, size: Size } where size <= lanes
 
-// One method, and what it has come to believe in each lane.
-pub type Airline { method: Method, forecast: Forecast<lanes> }
-
-pub fn Airline.new(scenario: Scenario, take method: Method) -> Airline {
-  Airline { method, forecast: Forecast.new<lanes>(scenario.fares) }
-}
-
 // One airline's season.
 pub data Season { totals: Totals, lane_revenues: List<Int> }
+
+// The space in which an airline sells a departure.
+type Desk {
+  seats: u16,
+  limits: Limits,
+  ledger: Ledger,
+  left: [u16; lanes],
+  sold: List<[u16; lanes]>,  // By fare.
+}
+
+fn Desk.new(scenario: Scenario) -> Desk {
+  Desk {
+    seats: u16(scenario.seats),
+    limits: Limits(scenario),
+    ledger: Ledger(scenario.fares.size, u16(scenario.moments_per_period)),
+    left: [0; lanes],
+    sold: List.filled(scenario.fares.size, [u16(0); lanes]),
+  }
+}
 
 // Each departure's travelers are drawn once, and every airline sells to them.
 pub fn Block.fly_season(
@@ -26,15 +39,13 @@ pub fn Block.fly_season(
   scenario: Scenario,
   demand: Demand,
   season: Int,
-  edit airlines: [Airline],
+  edit airlines: [Outlook],
 ) -> List<Season> {
   if airlines.is_empty() { return [] }
 
-  (seats, fares, moments) = (u16(scenario.seats), scenario.fares.size, scenario.moments_per_period)
   (spans, sets) = (demand.spans(), demand.sets())
-  var marks = List.filled(spans.size * sets, Marks.empty()), space = Draws()
-  var sales = Sales.new<lanes>(scenario.periods(), fares, u16(moments))
-  var sold = List.filled(airlines.size, List.filled(fares, [u32(0); lanes]))
+  var marks = List.filled(spans.size * sets, Marks.empty()), space = Draws(), desk = Desk(scenario)
+  var sold = List.filled(airlines.size, List.filled(scenario.fares.size, [u32(0); lanes]))
 
   for departure in 0..scenario.departures_per_season {
     streams = Streams(@seed, @first_lane, scenario.departure_number(season, departure))
@@ -43,53 +54,62 @@ pub fn Block.fly_season(
     }
 
     for at, edit airline in airlines {
-      plan = airline.forecast.plan()
-      var left = [seats; lanes], holds = List<[u16; lanes]>()
-      for number, span in spans {
-        edit record = sales.periods[span.period]
-        if span.first == 0 {
-          holds = plan.holds(span.period, left)
-          record.fill(FareSales.empty<lanes>())
-        }
-
-        stretch = demand.stretch(span, marks.chunk(number, sets))
-        booking.sell_stretch(stretch, holds, edit left, edit record)
-      }
-
-      board(seats, sales, edit sold[at])
-      airline.forecast.learn(airline.method, sales)
+      desk.sell(edit airline, demand, spans, marks)
+      desk.board(edit sold[at])
     }
   }
 
   prices = scenario.prices()
-  List.filled_by(airlines.size, at => @close_books(prices, sold[at], airlines[at].forecast))
+  List.filled_by(airlines.size, at => @close_books(prices, sold[at], airlines[at]))
+}
+
+// Sells a departure, and learns from each period as it ends. No later period's limits depend on
+// what was expected of an earlier one.
+simd fn Desk.sell(edit self, edit outlook: Outlook, demand: Demand, spans: [Span], marks: [Marks]) {
+  sets = marks.size / spans.size
+  @left = [@seats; lanes]
+  @limits.start_departure(outlook)
+  for at, span in spans {
+    if has_seats(@left) {
+      if span.first == 0 { @limits.start_period(outlook, span.period, @left) }
+      stretch = demand.stretch(span, marks.chunk(at, sets))
+      booking.sell_stretch(stretch, edit @left, edit @ledger, fare => @limits.hold(outlook, fare))
+    }
+
+    if span.first + span.moments == @ledger.moments {
+      outlook.learn(span.period, edit @ledger)
+      @ledger.post(edit @sold)
+    }
+  }
+
+  outlook.end_departure()
+}
+
+inline fn has_seats(left: [u16; lanes]) -> Bool {
+  masks.bitmask_x32(k => left[k] | left[k + 32] != 0) != 0
 }
 
 // Adds a departure's passengers to the season's count for each fare, and checks that they fit.
-simd fn board(seats: u16, sales: Sales<lanes>, edit sold: [[u32; lanes]]) {
+simd fn Desk.board(edit self, edit season: [[u32; lanes]]) {
   var aboard = [u32(0); lanes]
-  for fares in sales.periods {
-    for fare, record in fares {
-      edit count = sold[fare]
-      for k in 0..lanes {
-        aboard[k] += record.sold(k)
-        count[k] += record.sold(k)
-      }
+  for fare, edit sold in @sold {
+    edit count = season[fare]
+    for k in 0..lanes {
+      aboard[k] += sold[k]
+      count[k] += sold[k]
     }
+
+    sold = [0; lanes]
   }
 
   var fullest: u32 = 0
   for k in 0..lanes { fullest = max(fullest, aboard[k]) }
-  if fullest > seats { panic("a departure has more passengers than seats") }
+  if fullest > @seats { panic("a departure has more passengers than seats") }
 }
 
-fn Block.close_books(
-  self,
-  prices: [u32],
-  sold: [[u32; lanes]],
-  forecast: Forecast<lanes>,
-) -> Season {
+fn Block.close_books(self, prices: [u32], sold: [[u32; lanes]], outlook: Outlook) -> Season {
   var totals = Totals(prices.size), lane_revenues = List.filled(@size, 0)
+  high_payers = outlook.high_payers()
   for lane, edit revenue in lane_revenues {
     for fare, price in prices {
       revenue += Int(price) * sold[fare][lane]
@@ -97,7 +117,7 @@ fn Block.close_books(
     }
 
     totals.revenue += revenue
-    totals.high_payers += forecast.high_payers(lane)
+    totals.high_payers += high_payers[lane]
   }
 
   Season { totals, lane_revenues }

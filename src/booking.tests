@@ -1,7 +1,7 @@
 import random
 import ./cabin { Cabin, Traveler }
 import ./marks { max_moments }
-import ./sales { Sales }
+import ./sales { FareSales, Sales }
 
 // The traveler of one moment in each lane, as in `cabin.Traveler`.
 data Arrival { cheapest: Bytes, reach: Bytes }
@@ -25,12 +25,23 @@ fn sell_period(
   edit left: [u16; lanes],
   edit fares: [FareSales<lanes>],
 ) {
-  fares.fill(FareSales.empty<lanes>())
+  var ledger = Ledger(fares.size, u16(period.size))
   for arrivals in period.chunks(max_moments) {
     affords = List.filled_by(fares.size, fare => marks_where(arrivals, (a, k) => a.reach[k] > fare))
     insists = floors.map(floor => marks_where(arrivals, (a, k) => a.cheapest[k] >= floor))
     stretch = Stretch { moments: u8(arrivals.size), floors, affords, insists }
-    sell_stretch(stretch, holds, edit left, edit fares)
+    sell_stretch(stretch, edit left, edit ledger, fare => holds[fare])
+  }
+
+  // This keeps only what the entries say that a reader has to look at.
+  fares.fill(FareSales.empty<lanes>())
+  for fare in ledger.first..fares.size {
+    (entry, sales) = (ledger.entries[fare], ledger.fares[fare])
+    if entry.was_cheapest {
+      fares[fare] = FareSales<lanes> { ..sales, over_cheaper: [0; lanes] }
+    }
+
+    if entry.was_undercut { fares[fare].over_cheaper = sales.over_cheaper }
   }
 }
 

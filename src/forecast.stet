@@ -15,14 +15,14 @@ data Belief<n> {
 pub type Forecast<n> { prices: List<F32>, periods: List<List<Belief<n>>> }
 
 // What a forecast advises for one fare, as one booking period starts.
-data Target<n> {
+pub data Target<n> {
   keep: [F32; n],    // The seats to keep back from it. That's infinite if it loses money.
   dearer: [F32; n],  // The period's passengers if it's closed.
   extra: [F32; n],   // How many more the period has if it's open.
 }
 
 // One departure's targets, by period and then by fare. The dearest fare has none.
-pub type Plan<n> { periods: List<List<Target<n>>> }
+pub type Plan<n> { pub readonly periods: List<List<Target<n>>> }
 
 // The opening forecast expects no buy-down.
 pub fn Forecast.new<n>(fares: [Fare]) -> Forecast<n> {

@@ -1,9 +1,10 @@
 // Runs every method in every lane, on all cores, and adds up what happened.
 import parallel
-import ./block { Airline, Block, Season }
+import ./block { Block, Season }
 import ./gap { Gap }
 import ./market { Market }
 import ./marks { lanes }
+import ./outlook { Outlook }
 import ./scenario { Method, Scenario }
 import ./totals { Totals }
 
@@ -63,11 +64,11 @@ fn max_parts(scenario: Scenario) -> Int {
 }
 
 fn Study.add_block(edit self, scenario: Scenario, market: Market, block: Block) {
-  var airlines = scenario.methods.map(method => Airline(scenario, method))
+  var airlines = scenario.methods.map(method => Outlook(scenario, method))
   var earned = List.filled(airlines.size, List.filled(block.size, i128(0)))
 
   // Each airline's twin is spared the shocks. It only has to fly once the first one has begun.
-  var twins = List<Airline>()
+  var twins = List<Outlook>()
   for season, demand in market.seasons {
     if twins.is_empty() and scenario.has_shock(season) { twins = copy airlines }
     flown = block.fly_season(scenario, demand, season, edit airlines)
@@ -86,7 +87,7 @@ fn Study.add_block(edit self, scenario: Scenario, market: Market, block: Block) 
 }
 
 fn Study.add_drift(edit self, scenario: Scenario, market: Market, block: Block, last: [Season]) {
-  var control = [Airline(scenario, opening_limits)]
+  var control = [Outlook(scenario, opening_limits)]
   opening = block.fly_season(scenario, market.calm, scenario.seasons - 1, edit control)[0]
   @opening.add(opening.totals)
   for at, edit outcome in @outcomes {

@@ -92,3 +92,14 @@ test "the opening limits meet the same travelers as a method that never learns" 
   expect study.outcomes[0].calm_seasons.last() == study.opening
   expect study.outcomes[0].drift.mean() == 0.0 and study.outcomes[0].drift.margin() == 0.0
 }
+
+test "an opening forecast can be as small as a float can be" {
+  var scenario = samples.generated(u64(each(1..=6)), samples.Limits { fares: 6, seats: 40 })
+  for at, edit fare in scenario.fares {
+    for period, edit expected in fare.opening_forecast {
+      expected = [1e-44, 0.000_001, 65_535.0, 0.0, 1e-30][(at + 2 * period) % 5]
+    }
+  }
+
+  expect_sum_of_replays(scenario, 1, 3)
+}

@@ -1,0 +1,49 @@
+// The forecasts of 64 lanes, and the limits that follow from them.
+//
+// It gives exactly the answers of forecast.stet, which explains the methods, but skips the work
+// that can't change them. Floats are computed in the same order here as there.
+part updating, limits
+
+import ./forecast { Forecast, Plan }
+import ./ledger { Ledger }
+import ./marks { lanes }
+import ./sales { FareSales }
+import ./scenario { Method, Scenario }
+
+type Row = [F32; lanes]
+
+pub type Outlook {
+  method: Method,
+  fares: Size,
+  buyers: List<Row>,  // By period, and then by fare.
+  loyal: List<Row>,   // The same. It's empty if the method takes all buyers to be loyal.
+  has_learned: Bool = false,
+}
+
+pub fn Outlook.new(scenario: Scenario, take method: Method) -> Outlook {
+  fares = scenario.fares.size
+  buyers = List.filled_by(scenario.periods() * fares, at => {
+    [F32(scenario.fares[at % fares].opening_forecast[at / fares]); lanes]
+  })
+
+  loyal = if method.forecast is :measured | :sell_up { copy buyers } else { List<Row>() }
+  Outlook { method, fares, buyers, loyal }
+}
+
+// Returns how many travelers a departure is expected to have who'd pay more than the cheapest fare.
+pub simd fn Outlook.high_payers(self) -> [F64; lanes] {
+  loyal = if @loyal.is_empty() { @buyers[..] } else { @loyal[..] }
+  var totals = [0.0; lanes]
+  for first in 0..@buyers.size by @fares {
+    for fare in 1..@fares {
+      row = if fare == 1 { @buyers[first + fare] } else { loyal[first + fare] }
+      for k in 0..lanes { totals[k] += F64(row[k]) }
+    }
+  }
+
+  totals
+}
+
+inline fn at_least(x: F32, low: F32) -> F32 {
+  if x > low { x } else { low }
+}
