@@ -33,6 +33,13 @@ fn Desk.new(scenario: Scenario) -> Desk {
   }
 }
 
+// The space in which a block's seasons are flown.
+pub type Workspace { desk: Desk, draws: Draws, marks: List<Marks> = [] }
+
+pub fn Workspace.new(scenario: Scenario) -> Workspace {
+  Workspace { desk: Desk(scenario), draws: Draws() }
+}
+
 // Each departure's travelers are drawn once, and every airline sells to them.
 pub fn Block.fly_season(
   self,
@@ -40,22 +47,22 @@ pub fn Block.fly_season(
   demand: Demand,
   season: Int,
   edit airlines: [Outlook],
+  edit space: Workspace,
 ) -> List<Season> {
-  if airlines.is_empty() { return [] }
-
   (spans, sets) = (demand.spans(), demand.sets())
-  var marks = List.filled(spans.size * sets, Marks.empty()), space = Draws(), desk = Desk(scenario)
+  space.marks.grow_to(spans.size * sets, Marks.empty())
+  edit marks = space.marks[..spans.size * sets]
   var sold = List.filled(airlines.size, List.filled(scenario.fares.size, [u32(0); lanes]))
 
   for departure in 0..scenario.departures_per_season {
     streams = Streams(@seed, @first_lane, scenario.departure_number(season, departure))
     for at, span in spans {
-      demand.draw(streams, span, edit space, edit marks.chunk(at, sets))
+      demand.draw(streams, span, edit space.draws, edit marks.chunk(at, sets))
     }
 
     for at, edit airline in airlines {
-      desk.sell(edit airline, demand, spans, marks)
-      desk.board(edit sold[at])
+      space.desk.sell(edit airline, demand, spans, marks)
+      space.desk.board(edit sold[at])
     }
   }
 
@@ -107,18 +114,15 @@ simd fn Desk.board(edit self, edit season: [[u32; lanes]]) {
   if fullest > @seats { panic("a departure has more passengers than seats") }
 }
 
-fn Block.close_books(self, prices: [u32], sold: [[u32; lanes]], outlook: Outlook) -> Season {
-  var totals = Totals(prices.size), lane_revenues = List.filled(@size, 0)
-  high_payers = outlook.high_payers()
-  for lane, edit revenue in lane_revenues {
-    for fare, price in prices {
-      revenue += Int(price) * sold[fare][lane]
-      totals.sold[fare] += sold[fare][lane]
-    }
-
-    totals.revenue += revenue
-    totals.high_payers += high_payers[lane]
+simd fn Block.close_books(self, prices: [u32], sold: [[u32; lanes]], outlook: Outlook) -> Season {
+  var totals = Totals(prices.size), revenues = [0; lanes]
+  for fare, price in prices {
+    counts = sold[fare]
+    for k in 0..lanes { revenues[k] += Int(price) * counts[k] }
+    for count in counts[..@size] { totals.sold[fare] += count }
+    totals.revenue += i128(price) * totals.sold[fare]
   }
 
-  Season { totals, lane_revenues }
+  for expected in outlook.high_payers()[..@size] { totals.high_payers += expected }
+  Season { totals, lane_revenues: copy revenues[..@size] }
 }

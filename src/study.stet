@@ -1,14 +1,12 @@
 // Runs every method in every lane, on all cores, and adds up what happened.
 import parallel
 import ./block { Block, Season }
+import ./fleet { Fleet, Flown }
 import ./gap { Gap }
 import ./market { Market }
 import ./marks { lanes }
-import ./outlook { Outlook }
-import ./scenario { Method, Scenario }
+import ./scenario { Scenario }
 import ./totals { Totals }
-
-const opening_limits = Method { name: "opening limits", forecast: :fixed }
 
 pub type LaneCount = Int where 1 <= it <= 1 << 32
 
@@ -64,34 +62,26 @@ fn max_parts(scenario: Scenario) -> Int {
 }
 
 fn Study.add_block(edit self, scenario: Scenario, market: Market, block: Block) {
-  var airlines = scenario.methods.map(method => Outlook(scenario, method))
-  var earned = List.filled(airlines.size, List.filled(block.size, i128(0)))
-
-  // Each airline's twin is spared the shocks. It only has to fly once the first one has begun.
-  var twins = List<Outlook>()
-  for season, demand in market.seasons {
-    if twins.is_empty() and scenario.has_shock(season) { twins = copy airlines }
-    flown = block.fly_season(scenario, demand, season, edit airlines)
-    twinned = block.fly_season(scenario, market.calm, season, edit twins)
-    calm = if twins.is_empty() { flown[..] } else { twinned[..] }
+  var fleet = Fleet(scenario)
+  var earned = List.filled(scenario.methods.size, List.filled(block.size, i128(0)))
+  for season in 0..scenario.seasons {
+    flown = fleet.fly(scenario, market, block, season)
     for at, edit outcome in @outcomes {
-      outcome.seasons[season].add(flown[at].totals)
-      outcome.calm_seasons[season].add(calm[at].totals)
-      for lane, cents in flown[at].lane_revenues { earned[at][lane] += cents }
+      outcome.seasons[season].add(flown.actual(at).totals)
+      outcome.calm_seasons[season].add(flown.calm(at).totals)
+      for lane, cents in flown.actual(at).lane_revenues { earned[at][lane] += cents }
     }
 
-    if season == scenario.seasons - 1 { @add_drift(scenario, market, block, calm) }
+    if flown.opening is some(opening) { @add_drift(flown, opening) }
   }
 
   @add_lanes(block, earned)
 }
 
-fn Study.add_drift(edit self, scenario: Scenario, market: Market, block: Block, last: [Season]) {
-  var control = [Outlook(scenario, opening_limits)]
-  opening = block.fly_season(scenario, market.calm, scenario.seasons - 1, edit control)[0]
+fn Study.add_drift(edit self, last: Flown, opening: Season) {
   @opening.add(opening.totals)
   for at, edit outcome in @outcomes {
-    for lane, cents in last[at].lane_revenues {
+    for lane, cents in last.calm(at).lane_revenues {
       outcome.drift.add_lane(cents - opening.lane_revenues[lane])
     }
   }

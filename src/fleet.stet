@@ -1,0 +1,82 @@
+// The airlines that a block flies: one for each method, and the controls that they're judged by.
+//
+// A method's *twin* is spared the shocks. It only has to fly while it could differ from the
+// method's own airline, which is from the start of a shock until the two believe exactly the same
+// again.
+import ./block { Block, Season, Workspace }
+import ./market { Market }
+import ./outlook { Outlook }
+import ./scenario { Method, Scenario }
+
+const opening_limits = Method { name: "opening limits", forecast: :fixed }
+
+pub type Fleet {
+  airlines: List<Outlook>,   // The methods' own, and then the twins.
+  twinned: List<Size> = [],  // Each twin's method.
+  space: Workspace,
+}
+
+pub fn Fleet.new(scenario: Scenario) -> Fleet {
+  Fleet {
+    airlines: scenario.methods.map(method => Outlook(scenario, method)),
+    space: Workspace(scenario),
+  }
+}
+
+// What the airlines did in one season.
+pub type Flown {
+  seasons: List<Season>,
+  calm_airlines: List<Size>,      // By method, the airline that met no shocks.
+  pub readonly opening: Season?,  // In the last season, what the opening limits did with no shocks.
+}
+
+pub fn Flown.actual(self, method: Size) -> read Season { @seasons[method] }
+
+pub fn Flown.calm(self, method: Size) -> read Season { @seasons[@calm_airlines[method]] }
+
+// Call this for each season in turn.
+pub fn Fleet.fly(
+  edit self,
+  scenario: Scenario,
+  market: Market,
+  block: Block,
+  season: Size,
+) -> Flown {
+  (methods, has_shock) = (scenario.methods.size, scenario.has_shock(season))
+  if has_shock { @add_twins(methods) } else { @drop_needless_twins(methods) }
+  is_last = season == scenario.seasons - 1
+  if is_last { @airlines.push(Outlook(scenario, opening_limits)) }
+
+  // In a season with no shock, they can all share one draw of the travelers.
+  var seasons = List<Season>()
+  if has_shock {
+    demand = market.seasons[season]
+    seasons = block.fly_season(scenario, demand, season, edit @airlines[..methods], edit @space)
+  }
+
+  edit calm = @airlines[seasons.size..]
+  seasons.append(block.fly_season(scenario, market.calm, season, edit calm, edit @space))
+
+  var calm_airlines = List.filled_by(methods, method => Size(method))
+  for twin, method in @twinned { calm_airlines[method] = methods + twin }
+  opening = if is_last { seasons.pop() } else { none }
+  Flown { seasons, calm_airlines, opening }
+}
+
+fn Fleet.add_twins(edit self, methods: Size) {
+  for method in 0..methods {
+    if not @twinned.has(method) {
+      @airlines.push(@airlines[method])
+      @twinned.push(method)
+    }
+  }
+}
+
+fn Fleet.drop_needless_twins(edit self, methods: Size) {
+  for twin in reverse 0..@twinned.size {
+    if @airlines[methods + twin] == @airlines[@twinned[twin]] {
+      _ = @airlines.swap_remove(methods + twin)
+      _ = @twinned.swap_remove(twin)
+    }
+  }
+}
