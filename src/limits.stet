@@ -12,13 +12,20 @@ data Weighing {
   revenue: Row,  // What that would pay.
   dearer: Row,   // The period's passengers if the fare is closed.
   extra: Row,    // How many more it has if the fare is open.
-  gain: Row,     // A seat at this fare is worth `gain / passengers`.
-  passengers: Row,
+  worth: Row,    // What each of those brings in.
+}
+
+// A fare's price, the floats on either side of it, and half the way to the one above.
+data Price { cents: F32, below: F32, above: F32, half_step: F32 }
+
+fn Price.new(cents: F32) -> Price {
+  above = cents.nextafter(F32.infinity())
+  Price { cents, below: cents.nextafter(0.0), above, half_step: (above - cents) / 2.0 }
 }
 
 // The space in which a departure's limits are worked out.
 pub type Limits {
-  prices: List<F32>,
+  prices: List<Price>,
   opening: Plan<1>,         // Every lane has this plan until it has learned something.
   later_buyers: List<Row>,  // By group and then by fare, the sum over all later groups.
   later_loyal: List<Row>,
@@ -26,25 +33,18 @@ pub type Limits {
   holds: List<[u16; lanes]>,
   period: Size = 0,
   known: Size = 0,  // How many of the period's holds have been worked out.
-  seats: Row,       // The seats that are expected to be left when the last of those fares closes.
-  passed: Row,      // The share of the period that will have passed by then.
+  all_closed: Bool = true,  // Whether those fares are closed in every lane.
+  seats: Row,  // The seats that are expected to be left when the last of those fares closes.
+  passed: Row,  // The share of the period that will have passed by then.
 }
 
 pub fn Limits.new(scenario: Scenario) -> Limits {
   fares = scenario.fares.size
   zeros = [F32(0); lanes]
   sums = List.filled(scenario.periods().ceil_div(group_size) * fares, zeros)
-  blank = Weighing {
-    demand: zeros,
-    revenue: zeros,
-    dearer: zeros,
-    extra: zeros,
-    gain: zeros,
-    passengers: zeros,
-  }
-
+  blank = Weighing { demand: zeros, revenue: zeros, dearer: zeros, extra: zeros, worth: zeros }
   Limits {
-    prices: scenario.fares.map(fare => F32(fare.price.units)),
+    prices: scenario.fares.map(fare => Price(F32(fare.price.units))),
     opening: Forecast.new<1>(scenario.fares).plan(),
     later_buyers: sums,
     later_loyal: sums,
@@ -64,11 +64,12 @@ pub inline fn Limits.start_departure(edit self, outlook: Outlook) {
 // The last group's sums stay at zero.
 simd fn add_up_groups(beliefs: [Row], fares: Size, edit later: [Row]) {
   for group in reverse 1..beliefs.size.ceil_div(group_size * fares) {
-    periods = beliefs.chunk_up_to(group, group_size * fares)
+    from = group * fares
     for fare in 1..fares {
-      var sum = copy later[group * fares + fare]
-      add_periods(periods, fares, fare, edit sum)
-      later[(group - 1) * fares + fare] = sum
+      var sum = [F32(0); lanes]
+      for k in 0..lanes { sum[k] = later[from + fare][k] }
+      add_periods(beliefs.chunk_up_to(group, group_size * fares), fares, fare, edit sum)
+      for k in 0..lanes { later[from - fares + fare][k] = sum[k] }
     }
   }
 }
@@ -86,7 +87,7 @@ inline fn add_periods(periods: [Row], fares: Size, fare: Size, edit sum: Row) {
 // Starts a period that has `left` seats. An outlook mustn't yet have learned from it, or from any
 // later period of the departure.
 pub inline fn Limits.start_period(edit self, outlook: Outlook, period: Size, left: [u16; lanes]) {
-  (@period, @known, @passed) = (period, 0, [0.0; lanes])
+  (@period, @known, @all_closed, @passed) = (period, 0, true, [0.0; lanes])
   for k in 0..lanes { @seats[k] = F32(left[k]) }
   if not outlook.has_learned { return }
 
@@ -104,11 +105,12 @@ pub inline fn Limits.start_period(edit self, outlook: Outlook, period: Size, lef
 // The beliefs of the present period and the rest of its group, and the sums of the later groups.
 data Ahead { periods: [Row], later: [Row] }
 
-simd fn weigh_loyal_buyers(prices: [F32], buyers: Ahead, edit weighings: [Weighing]) {
+simd fn weigh_loyal_buyers(prices: [Price], buyers: Ahead, edit weighings: [Weighing]) {
   var demand = [F32(0); lanes], revenue = [F32(0); lanes], dearer = [F32(0); lanes]
   for fare, edit weighing in reverse weighings {
-    (next, next_price) = (buyers.periods[fare + 1], prices[fare + 1])
-    var ahead = copy buyers.later[fare + 1]
+    (next, next_price) = (buyers.periods[fare + 1], prices[fare + 1].cents)
+    var ahead = [F32(0); lanes]
+    for k in 0..lanes { ahead[k] = buyers.later[fare + 1][k] }
     add_periods(buyers.periods, prices.size, fare + 1, edit ahead)
     for k in 0..lanes {
       demand[k] += ahead[k]
@@ -123,29 +125,30 @@ simd fn weigh_loyal_buyers(prices: [F32], buyers: Ahead, edit weighings: [Weighi
 }
 
 simd fn weigh_with_buy_down(
-  prices: [F32],
+  prices: [Price],
   buyers: Ahead,
   loyal: Ahead,
   edit weighings: [Weighing],
 ) {
-  // This takes two passes, since one would have more sums than there are registers.
   var demand = [F32(0); lanes], revenue = [F32(0); lanes]
-  for fare, edit weighing in reverse weighings {
-    next_price = prices[fare + 1]
-    var all_buyers = copy buyers.later[fare + 1], all_loyal = copy loyal.later[fare + 1]
-    add_periods(buyers.periods, prices.size, fare + 1, edit all_buyers)
-    add_periods(loyal.periods, prices.size, fare + 1, edit all_loyal)
-    for k in 0..lanes {
-      weighing.demand[k] = all_buyers[k] + demand[k]
-      weighing.revenue[k] = all_buyers[k] * next_price + revenue[k]
-      demand[k] += all_loyal[k]
-      revenue[k] += all_loyal[k] * next_price
-    }
-  }
-
   var loyal_now = [F32(0); lanes], passengers = [F32(0); lanes], gain = [F32(0); lanes]
   for fare, edit weighing in reverse weighings {
-    (price, next_price) = (prices[fare], prices[fare + 1])
+    (price, next_price) = (prices[fare].cents, prices[fare + 1].cents)
+    var ahead = [F32(0); lanes]
+    for k in 0..lanes { ahead[k] = buyers.later[fare + 1][k] }
+    add_periods(buyers.periods, prices.size, fare + 1, edit ahead)
+    for k in 0..lanes {
+      weighing.demand[k] = ahead[k] + demand[k]
+      weighing.revenue[k] = ahead[k] * next_price + revenue[k]
+    }
+
+    for k in 0..lanes { ahead[k] = loyal.later[fare + 1][k] }
+    add_periods(loyal.periods, prices.size, fare + 1, edit ahead)
+    for k in 0..lanes {
+      demand[k] += ahead[k]
+      revenue[k] += ahead[k] * next_price
+    }
+
     here = buyers.periods[fare]
     next = buyers.periods[fare + 1]
     next_loyal = loyal.periods[fare + 1]
@@ -158,13 +161,10 @@ simd fn weigh_with_buy_down(
 
       more = passengers[k] + extra
       gained = gain[k] + (here[k] * price - buy_down * next_price)
-      weighing.passengers[k] = more
-      weighing.gain[k] = gained
-
-      // Beliefs are never small enough for a positive gain to be worth 0 a seat.
-      is_worth_opening = if more > 0.0 { gained > 0.0 } else { gained == 0.0 }
-      passengers[k] = if is_worth_opening { 0.0 } else { more }
-      gain[k] = if is_worth_opening { 0.0 } else { gained }
+      worth = if more > 0.0 { gained / more } else if gained == 0.0 { price } else { 0.0 }
+      weighing.worth[k] = worth
+      passengers[k] = if worth > 0.0 { 0.0 } else { more }
+      gain[k] = if worth > 0.0 { 0.0 } else { gained }
     }
   }
 }
@@ -184,54 +184,88 @@ simd fn Limits.add_hold(edit self, outlook: Outlook) {
   }
 
   weighing = @weighings[fare]
-  var worth = [F32(0); lanes]
   if outlook.loyal.is_empty() {
     buyers = outlook.buyers[@period * outlook.fares + fare]
-    for k in 0..lanes {
-      worth[k] = if buyers[k] > 0.0 { buyers[k] * price / buyers[k] } else { price }
-    }
-
-    @pace(seats_to_keep(worth, weighing), weighing.dearer, buyers)
+    var worth = [F32(0); lanes]
+    for k in 0..lanes { worth[k] = average_price(buyers[k], price) }
+    @add_weighed_hold(worth, buyers, false)
   } else {
-    for k in 0..lanes {
-      (gain, passengers) = (weighing.gain[k], weighing.passengers[k])
-      worth[k] = if passengers > 0.0 {
-        gain / passengers
-      } else if gain == 0.0 {
-        price
-      } else {
-        0.0
+    @add_weighed_hold(weighing.worth, weighing.extra, true)
+  }
+}
+
+// Returns `buyers * price / buyers`, or the price if there are none, without dividing. Rounding the
+// product can only move the quotient to the next float on either side.
+inline fn average_price(buyers: F32, price: Price) -> F32 {
+  error = (-buyers).mul_add(price.cents, buyers * price.cents)
+  is_moved = error.abs() > buyers * price.half_step
+  moved = if error > 0.0 { price.above } else { price.below }
+  if is_moved { moved } else { price.cents }
+}
+
+inline fn Limits.add_weighed_hold(edit self, worth: Row, extra: Row, can_lose: Bool) {
+  (demand, revenue) = (@weighings[@known].demand, @weighings[@known].revenue)
+
+  // With no demand this is NaN, which isn't above 0.
+  var unsold = [F32(0); lanes]
+  for k in 0..lanes { unsold[k] = 1.0 - worth[k] * demand[k] / revenue[k] }
+
+  if @all_closed {
+    var open = [u32(0); 16]
+    for row in 0..4 {
+      for k in 0..16 {
+        lane = 16 * row + k
+        is_closed = (can_lose & (worth[lane] <= 0.0))
+          | (@seats[lane] == 0.0)
+          | surely_keeps(@seats[lane], demand[lane], unsold[lane])
+        open[k] = if is_closed { open[k] } else { 1 }
       }
     }
 
-    var keep = seats_to_keep(worth, weighing)
-    for k in 0..lanes {
-      keep[k] = if worth[k] > 0.0 { keep[k] } else { F32.infinity() }
+    @all_closed = masks.bitmask_x16(k => open[k] != 0) == 0
+    if @all_closed {
+      @holds[@known] = [u16.max_value(); lanes]
+      @known += 1
+      return
     }
-
-    @pace(keep, weighing.dearer, weighing.extra)
   }
+
+  var keep = [F32(0); lanes]
+  for k in 0..lanes { keep[k] = demand[k].sqrt() }
+  for k in 0..lanes {
+    kept = demand[k] + keep[k] * normal_quantile(unsold[k])
+    keep[k] = if unsold[k] > 0.0 { kept } else { 0.0 }
+    keep[k] = if can_lose & (worth[k] <= 0.0) { F32.infinity() } else { keep[k] }
+  }
+
+  @pace(keep, @weighings[@known].dearer, extra)
 }
 
-inline fn seats_to_keep(worth: Row, weighing: Weighing) -> Row {
-  var chance = [F32(0); lanes], spread = [F32(0); lanes], keep = [F32(0); lanes]
-  for k in 0..lanes {
-    chance[k] = 1.0 - worth[k] * weighing.demand[k] / weighing.revenue[k]
-  }
-
-  for k in 0..lanes { spread[k] = weighing.demand[k].sqrt() }
-  for k in 0..lanes {
-    // With no demand, the chance is NaN.
-    kept = weighing.demand[k] + spread[k] * normal_quantile(chance[k])
-    keep[k] = if chance[k] > 0.0 { kept } else { 0.0 }
-  }
-
-  keep
+// Whether a fare would have all the `seats` kept back from it, by a bound that needs no root or
+// division. `normal_quantile` is `q` times a number from 1.298 to 2.642, and both sides of the test
+// are squared with their signs kept.
+inline fn surely_keeps(seats: F32, demand: F32, unsold: F32) -> Bool {
+  q = unsold.mul_add(2.0, -1.0)
+  shortfall = seats - demand
+  (unsold > 0.0)
+    & (q * q * demand * (if q > 0.0 { 1.68 } else { -7.0 }) >= shortfall * shortfall.abs())
 }
 
+// The divider is the busiest unit here, so this finds the quotient by Newton's method. It's the
+// very float that dividing gives, for each of the 2^24 chances that it can be given.
 inline fn normal_quantile(chance: F32) -> F32 {
-  q = 2.0 * chance - 1.0
-  q * (1.298_22 - 0.896_74 * q * q) / (1.0 - 0.848 * q * q)
+  q = chance.mul_add(2.0, -1.0)
+  (top, bottom) = (q * (1.298_22 - 0.896_74 * q * q), 1.0 - 0.848 * q * q)
+  guess = bottom.mul_add(8.82, -15.24).mul_add(bottom, 7.6)
+  inverse = better_inverse(bottom, better_inverse(bottom, guess))
+  quotient = top * inverse
+  (-bottom).mul_add(quotient, top).mul_add(inverse, quotient)
+}
+
+// Cubes the error in a guess at 1 / x.
+inline fn better_inverse(x: F32, guess: F32) -> F32 {
+  error = (-x).mul_add(guess, 1.0)
+  error.mul_add(error, error).mul_add(guess, guess)
 }
 
 // Follows the period, as pacing.stet does, until the next fare is expected to close.
