@@ -30,40 +30,48 @@ inline fn Streams.after(self, moments: u32) -> Streams {
   later
 }
 
-// Fills `keys` from the next moments' draws.
-simd fn Streams.fill_keys(self, edit keys: [Keys]) {
-  simd512.enable()
-
-  var counters = copy @counters
-  for edit key in keys {
-    var hashes = [[u32(0); 16]; 4], evens = [u16(0); 32], odds = [u16(0); 32]
-    for row in 0..4 {
-      for k in 0..16 {
-        counters[row][k] = counters[row][k] +% @strides[row][k]
-        hashes[row][k] = hash(counters[row][k])
-      }
-    }
-
+// Moves on a moment, and returns the first half of each lane's hash.
+inline fn Streams.start_hashes(edit self) -> [[u32; 16]; 4] {
+  var started = [[u32(0); 16]; 4]
+  for row in 0..4 {
     for k in 0..16 {
-      (evens[2 * k], evens[2 * k + 1]) = (u16(hashes[0][k] >> 16), u16(hashes[2][k] >> 16))
+      @counters[row][k] = @counters[row][k] +% @strides[row][k]
+      started[row][k] = start_hash(@counters[row][k])
     }
-
-    for k in 0..16 {
-      (odds[2 * k], odds[2 * k + 1]) = (u16(hashes[1][k] >> 16), u16(hashes[3][k] >> 16))
-    }
-
-    var first = [u8(0); lanes], second = [u8(0); lanes]
-    for k in 0..32 {
-      (first[2 * k], first[2 * k + 1]) = (u8(evens[k] >> 8), u8(odds[k] >> 8))
-    }
-
-    for k in 0..32 {
-      (second[2 * k], second[2 * k + 1]) = (u8.wrap(evens[k]), u8.wrap(odds[k]))
-    }
-
-    key.first = first
-    for k in 0..lanes { key.second[k] = second_byte(second[k]) }
   }
+
+  started
+}
+
+// The top two bytes of a moment's draw, in each lane.
+data Keys { first: Bytes, second: Bytes }
+
+inline fn Keys.of(started: [[u32; 16]; 4]) -> Keys {
+  var evens = [u16(0); 32], odds = [u16(0); 32]
+  var hashes = [[u32(0); 16]; 4]
+  for row in 0..4 {
+    for k in 0..16 { hashes[row][k] = finish_hash(started[row][k]) }
+  }
+
+  for k in 0..16 {
+    (evens[2 * k], evens[2 * k + 1]) = (u16(hashes[0][k] >> 16), u16(hashes[2][k] >> 16))
+  }
+
+  for k in 0..16 {
+    (odds[2 * k], odds[2 * k + 1]) = (u16(hashes[1][k] >> 16), u16(hashes[3][k] >> 16))
+  }
+
+  var first = [u8(0); lanes], second = [u8(0); lanes]
+  for k in 0..32 {
+    (first[2 * k], first[2 * k + 1]) = (u8(evens[k] >> 8), u8(odds[k] >> 8))
+  }
+
+  for k in 0..32 {
+    (second[2 * k], second[2 * k + 1]) = (u8.wrap(evens[k]), u8.wrap(odds[k]))
+  }
+
+  for k in 0..lanes { second[k] = second_byte(second[k]) }
+  Keys { first, second }
 }
 
 // A lane's draw in one of the next moments, counting from 0.
@@ -104,14 +112,9 @@ fn floors_of(bands: [Band]) -> List<u8> {
 }
 
 // The space in which a stretch is drawn.
-pub type Draws { keys: [Keys; max_moments], slots: [Bytes; max_moments] }
+pub type Draws { slots: [Bytes; max_moments] }
 
-pub fn Draws.new() -> Draws {
-  Draws {
-    keys: [Keys { first: [0; lanes], second: [0; lanes] }; max_moments],
-    slots: [[0; lanes]; max_moments],
-  }
-}
+pub fn Draws.new() -> Draws { Draws { slots: [[0; lanes]; max_moments] } }
 
 // Fills `marks` with the travelers of one stretch.
 pub simd fn Demand.draw(
@@ -126,9 +129,8 @@ pub simd fn Demand.draw(
   moments = Int(span.moments)
   edit sets = marks[..@fares + @floors[span.period].size]
   coming = streams.after(u32.wrap(span.period * @moments + span.first))  // A counter wraps.
-  coming.fill_keys(edit space.keys[..moments])
   for at, sorter in @sorters[span.period] {
-    sorter.sort(coming, space.keys[..moments], edit space.slots[..moments])
+    sorter.sort(coming, edit space.slots[..moments])
 
     // Nobody comes after the stretch's end, as nobody does after a sorter's last slot.
     space.slots[moments..].fill([u8(sorter.last_draws.size); lanes])

@@ -141,12 +141,11 @@ inline fn mix64(n: u64) -> u64 {
 
 // The hash known as lowbias32, which needs only 32-bit lanes. Its last step is left out, since that
 // only mixes the low bits.
-inline fn hash(counter: u32) -> u32 {
-  a = (counter ^ (counter >> 16)) *% 0x7feb_352d
-  (a ^ (a >> 15)) *% 0x846c_a68b
-}
+inline fn draw_at(counter: u32) -> u32 { finish_hash(start_hash(counter)) >> 1 }
 
-inline fn draw_at(counter: u32) -> u32 { hash(counter) >> 1 }
+inline fn start_hash(n: u32) -> u32 { (n ^ (n >> 16)) *% 0x7feb_352d }
+
+inline fn finish_hash(n: u32) -> u32 { (n ^ (n >> 15)) *% 0x846c_a68b }
 
 // Returns who comes in the stream's next moment.
 pub fn Demand.next_traveler(self, period: Size, edit stream: Stream) -> Traveler {

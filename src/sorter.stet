@@ -15,9 +15,6 @@ const sets_per_lookup = 4
 // No key's second byte is this high, so a pivot that is stops a search and never ties.
 const no_pivot: u8 = 255
 
-// The top two bytes of a moment's draw, in each lane.
-data Keys { first: Bytes, second: Bytes }
-
 type Sorter {
   first_slots: [[u8; 128]; 2],  // By bucket, in two halves.
   last_draws: List<u32>,        // By slot.
@@ -107,18 +104,18 @@ fn Sorter.mark(edit self, slot: Size, set: Size) {
 
 fn Sorter.exact_slot(self, draw: u32) -> u8 { u8(@last_draws.partition_point(last => last < draw)) }
 
-// Fills `slots` for the moments of `keys`, which are the next ones in `streams`.
-inline fn Sorter.sort(self, streams: Streams, keys: [Keys], edit slots: [Bytes]) {
+// Fills `slots` from the next moments of `streams`.
+inline fn Sorter.sort(self, streams: Streams, edit slots: [Bytes]) {
   var ties = [u64(0); 128]
   is_sparse = @first_slots[1][0] == @last_draws.size
   match (@rounds, is_sparse) {
-    (1, true) => @search<1, 128>(keys, edit slots, edit ties)
-    (1, false) => @search<1, 256>(keys, edit slots, edit ties)
-    (2, true) => @search<2, 128>(keys, edit slots, edit ties)
-    (2, false) => @search<2, 256>(keys, edit slots, edit ties)
-    (3, true) => @search<3, 128>(keys, edit slots, edit ties)
-    (3 | 4, _) => @search<4, 256>(keys, edit slots, edit ties)
-    else => @search<6, 256>(keys, edit slots, edit ties)
+    (1, true) => @search<1, 128>(streams, edit slots, edit ties)
+    (1, false) => @search<1, 256>(streams, edit slots, edit ties)
+    (2, true) => @search<2, 128>(streams, edit slots, edit ties)
+    (2, false) => @search<2, 256>(streams, edit slots, edit ties)
+    (3, true) => @search<3, 128>(streams, edit slots, edit ties)
+    (3 | 4, _) => @search<4, 256>(streams, edit slots, edit ties)
+    else => @search<6, 256>(streams, edit slots, edit ties)
   }
 
   for first in 0..ties.size by 64 {
@@ -139,14 +136,23 @@ inline fn Sorter.sort(self, streams: Streams, keys: [Keys], edit slots: [Bytes])
 // It needs at least the sorter's own `rounds`, and enough `buckets` for the last to have nobody.
 simd fn Sorter.search<rounds, buckets>(
   self,
-  keys: [Keys],
+  streams: Streams,
   edit slots: [Bytes],
   edit ties: [u64; 128],
 ) {
-  require keys.size == slots.size, keys.size <= max_moments
+  require slots.size <= max_moments
 
   simd512.enable()
-  for moment, key in keys {
+
+  // Each pass works on three moments, since each step of one has to wait for the step before.
+  var moving = copy streams
+  var coming = Keys.of(moving.start_hashes())
+  var started = moving.start_hashes()
+  for moment in 0..slots.size {
+    key = copy coming
+    coming = Keys.of(started)
+    started = moving.start_hashes()
+
     var slot = [u8(0); lanes]
     for k in 0..lanes {
       at = Int(key.first[k] & 127)
