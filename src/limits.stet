@@ -34,6 +34,8 @@ pub type Limits {
   period: Size = 0,
   known: Size = 0,  // How many of the period's holds have been worked out.
   all_closed: Bool = true,  // Whether those fares are closed in every lane.
+  unsold: Row,  // For the next fare, the chance that the last seat worth keeping goes unsold.
+  spread: Row,  // The root of its demand. It isn't worked out while `all_closed`.
   seats: Row,  // The seats that are expected to be left when the last of those fares closes.
   passed: Row,  // The share of the period that will have passed by then.
 }
@@ -50,6 +52,8 @@ pub fn Limits.new(scenario: Scenario) -> Limits {
     later_loyal: sums,
     weighings: List.filled(fares - 1, blank),
     holds: List.filled(fares, [u16(0); lanes]),
+    unsold: zeros,
+    spread: zeros,
     seats: zeros,
     passed: zeros,
   }
@@ -96,9 +100,11 @@ pub inline fn Limits.start_period(edit self, outlook: Outlook, period: Size, lef
   buyers = Ahead { periods: outlook.buyers[from..to], later: @later_buyers.chunk(group, fares) }
   if outlook.loyal.is_empty() {
     weigh_loyal_buyers(@prices, buyers, edit @weighings)
+    @look_ahead(outlook, 0, false)
   } else {
     loyal = Ahead { periods: outlook.loyal[from..to], later: @later_loyal.chunk(group, fares) }
     weigh_with_buy_down(@prices, buyers, loyal, edit @weighings)
+    @look_ahead(outlook, 0, true)
   }
 }
 
@@ -176,21 +182,33 @@ pub inline fn Limits.hold(edit self, outlook: Outlook, fare: Size) -> [u16; lane
 }
 
 simd fn Limits.add_hold(edit self, outlook: Outlook) {
-  (fare, price) = (@known, @prices[@known])
+  hint.no_inline()
+  fare = @known
+  @known += 1
   if not outlook.has_learned {
     target = @opening.periods[@period][fare]
-    @pace([target.keep[0]; lanes], [target.dearer[0]; lanes], [target.extra[0]; lanes])
-    return
-  }
-
-  weighing = @weighings[fare]
-  if outlook.loyal.is_empty() {
-    buyers = outlook.buyers[@period * outlook.fares + fare]
-    var worth = [F32(0); lanes]
-    for k in 0..lanes { worth[k] = average_price(buyers[k], price) }
-    @add_weighed_hold(worth, buyers, false)
+    @pace(fare, [target.keep[0]; lanes], [target.dearer[0]; lanes], [target.extra[0]; lanes])
+  } else if outlook.loyal.is_empty() {
+    @add_weighed_hold(outlook, fare, false)
   } else {
-    @add_weighed_hold(weighing.worth, weighing.extra, true)
+    @add_weighed_hold(outlook, fare, true)
+  }
+}
+
+// Works out a fare's `unsold`, if there is such a fare. That's done a fare ahead, so that the
+// divider has work while the fare below is sold.
+inline fn Limits.look_ahead(edit self, outlook: Outlook, fare: Size, has_buy_down: Bool) {
+  if fare >= @weighings.size { return }
+  weighing = @weighings[fare]
+  if has_buy_down {
+    for k in 0..lanes {
+      @unsold[k] = 1.0 - weighing.worth[k] * weighing.demand[k] / weighing.revenue[k]
+    }
+  } else {
+    (buyers, price) = (outlook.buyers[@period * outlook.fares + fare], @prices[fare])
+    for k in 0..lanes {
+      @unsold[k] = 1.0 - average_price(buyers[k], price) * weighing.demand[k] / weighing.revenue[k]
+    }
   }
 }
 
@@ -203,42 +221,54 @@ inline fn average_price(buyers: F32, price: Price) -> F32 {
   if is_moved { moved } else { price.cents }
 }
 
-inline fn Limits.add_weighed_hold(edit self, worth: Row, extra: Row, can_lose: Bool) {
-  (demand, revenue) = (@weighings[@known].demand, @weighings[@known].revenue)
-
-  // With no demand this is NaN, which isn't above 0.
-  var unsold = [F32(0); lanes]
-  for k in 0..lanes { unsold[k] = 1.0 - worth[k] * demand[k] / revenue[k] }
-
+inline fn Limits.add_weighed_hold(edit self, outlook: Outlook, fare: Size, has_buy_down: Bool) {
   if @all_closed {
-    var open = [u32(0); 16]
-    for row in 0..4 {
-      for k in 0..16 {
-        lane = 16 * row + k
-        is_closed = (can_lose & (worth[lane] <= 0.0))
-          | (@seats[lane] == 0.0)
-          | surely_keeps(@seats[lane], demand[lane], unsold[lane])
-        open[k] = if is_closed { open[k] } else { 1 }
-      }
-    }
-
-    @all_closed = masks.bitmask_x16(k => open[k] != 0) == 0
+    @all_closed = @is_surely_closed(@weighings[fare], has_buy_down)
     if @all_closed {
-      @holds[@known] = [u16.max_value(); lanes]
-      @known += 1
+      @holds[fare] = [u16.max_value(); lanes]
+      @look_ahead(outlook, fare + 1, has_buy_down)
       return
     }
+
+    for k in 0..lanes { @spread[k] = @weighings[fare].demand[k].sqrt() }
   }
 
   var keep = [F32(0); lanes]
-  for k in 0..lanes { keep[k] = demand[k].sqrt() }
+  weighing = @weighings[fare]
   for k in 0..lanes {
-    kept = demand[k] + keep[k] * normal_quantile(unsold[k])
-    keep[k] = if unsold[k] > 0.0 { kept } else { 0.0 }
-    keep[k] = if can_lose & (worth[k] <= 0.0) { F32.infinity() } else { keep[k] }
+    kept = weighing.demand[k] + @spread[k] * normal_quantile(@unsold[k])
+    keep[k] = if @unsold[k] > 0.0 { kept } else { 0.0 }
+    keep[k] = if has_buy_down & (weighing.worth[k] <= 0.0) { F32.infinity() } else { keep[k] }
   }
 
-  @pace(keep, @weighings[@known].dearer, extra)
+  if has_buy_down {
+    @pace(fare, keep, @weighings[fare].dearer, @weighings[fare].extra)
+  } else {
+    @pace(fare, keep, @weighings[fare].dearer, outlook.buyers[@period * outlook.fares + fare])
+  }
+
+  if fare + 1 < @weighings.size {
+    @look_ahead(outlook, fare + 1, has_buy_down)
+    for k in 0..lanes { @spread[k] = @weighings[fare + 1].demand[k].sqrt() }
+  }
+}
+
+inline fn Limits.is_surely_closed(self, weighing: Weighing, has_buy_down: Bool) -> Bool {
+  var open = [u32(0); 16]
+  for row in 0..4 {
+    for k in 0..16 {
+      lane = 16 * row + k
+      is_closed = (has_buy_down & (weighing.worth[lane] <= 0.0))
+        | (@seats[lane] == 0.0)
+        | surely_keeps(@seats[lane], weighing.demand[lane], @unsold[lane])
+      open[k] = if is_closed { open[k] } else { 1 }
+    }
+
+    // A fare that's open in some lane usually is in one of the first.
+    if (row == 0 or row == 3) and masks.bitmask_x16(k => open[k] != 0) != 0 { return false }
+  }
+
+  true
 }
 
 // Whether a fare would have all the `seats` kept back from it, by a bound that needs no root or
@@ -251,26 +281,14 @@ inline fn surely_keeps(seats: F32, demand: F32, unsold: F32) -> Bool {
     & (q * q * demand * (if q > 0.0 { 1.68 } else { -7.0 }) >= shortfall * shortfall.abs())
 }
 
-// The divider is the busiest unit here, so this finds the quotient by Newton's method. It's the
-// very float that dividing gives, for each of the 2^24 chances that it can be given.
 inline fn normal_quantile(chance: F32) -> F32 {
-  q = chance.mul_add(2.0, -1.0)
-  (top, bottom) = (q * (1.298_22 - 0.896_74 * q * q), 1.0 - 0.848 * q * q)
-  guess = bottom.mul_add(8.82, -15.24).mul_add(bottom, 7.6)
-  inverse = better_inverse(bottom, better_inverse(bottom, guess))
-  quotient = top * inverse
-  (-bottom).mul_add(quotient, top).mul_add(inverse, quotient)
-}
-
-// Cubes the error in a guess at 1 / x.
-inline fn better_inverse(x: F32, guess: F32) -> F32 {
-  error = (-x).mul_add(guess, 1.0)
-  error.mul_add(error, error).mul_add(guess, guess)
+  q = 2.0 * chance - 1.0
+  q * (1.298_22 - 0.896_74 * q * q) / (1.0 - 0.848 * q * q)
 }
 
 // Follows the period, as pacing.stet does, until the next fare is expected to close.
-inline fn Limits.pace(edit self, keep: Row, dearer: Row, extra: Row) {
-  edit hold = @holds[@known]
+inline fn Limits.pace(edit self, fare: Size, keep: Row, dearer: Row, extra: Row) {
+  edit hold = @holds[fare]
   for k in 0..lanes {
     surplus = @seats[k] - (keep[k] - @passed[k] * dearer[k])
     rest = 1.0 - @passed[k]
@@ -281,6 +299,4 @@ inline fn Limits.pace(edit self, keep: Row, dearer: Row, extra: Row) {
     needed = keep[k] - @passed[k] * dearer[k]
     hold[k] = u16((needed + 0.5).to_int_clamped(0, 65_535))
   }
-
-  @known += 1
 }

@@ -3,23 +3,6 @@ import ./ledger { Entry }
 import ./sales { Sales }
 import ./samples
 
-fn plain_quantile(chance: F32) -> F32 {
-  q = 2.0 * chance - 1.0
-  q * (1.298_22 - 0.896_74 * q * q) / (1.0 - 0.848 * q * q)
-}
-
-// A chance is 1 less a float from 0 to 1, so it's a multiple of 2^-24.
-test "the quantile is the one that dividing gives, for every chance" {
-  set_time_limit(120s)
-  var wrong = 0
-  for step in 1..=1 << 24 {
-    chance = F32(step) / F32(1 << 24)
-    wrong += Int(normal_quantile(chance) != plain_quantile(chance))
-  }
-
-  expect wrong == 0
-}
-
 test "an average price is the one that dividing gives" (seed: u64) {
   var rng = random.new(seed)
   for _ in 0..2000 {
@@ -37,7 +20,7 @@ test "a fare is only taken to be closed if its limit closes it" (seed: u64) {
     demand = F32(1.0 + rng.float()).ldexp(rng.below(20) - 4)
     edge = [1, 1 << 23, (1 << 24) - 20][rng.below(3)] + rng.below(20)
     unsold = F32(if rng.below(2) == 0 { edge } else { 1 + rng.below(1 << 24) }) / F32(1 << 24)
-    keep = demand + demand.sqrt() * plain_quantile(unsold)
+    keep = demand + demand.sqrt() * normal_quantile(unsold)
     expect not surely_keeps(keep.floor() + 1.0, demand, unsold)
     closed += Int(surely_keeps(keep.floor() - 1.0, demand, unsold))
   }
