@@ -15,13 +15,7 @@ pub data Block { seed: u64, first_lane: u32, size: Size } where size <= lanes
 pub data Season { totals: Totals, lane_revenues: List<Int> }
 
 // The space in which an airline sells a departure.
-type Desk {
-  seats: u16,
-  limits: Limits,
-  ledger: Ledger,
-  left: [u16; lanes],
-  sold: List<[u16; lanes]>,  // By fare.
-}
+type Desk { seats: u16, limits: Limits, ledger: Ledger, left: [u16; lanes] }
 
 fn Desk.new(scenario: Scenario) -> Desk {
   Desk {
@@ -29,7 +23,6 @@ fn Desk.new(scenario: Scenario) -> Desk {
     limits: Limits(scenario),
     ledger: Ledger(scenario.fares.size, u16(scenario.moments_per_period)),
     left: [0; lanes],
-    sold: List.filled(scenario.fares.size, [u16(0); lanes]),
   }
 }
 
@@ -61,8 +54,7 @@ pub fn Block.fly_season(
     }
 
     for at, edit airline in airlines {
-      space.desk.sell(edit airline, demand, spans, marks)
-      space.desk.board(edit sold[at])
+      space.desk.sell(edit airline, demand, spans, marks, edit sold[at])
     }
   }
 
@@ -72,7 +64,14 @@ pub fn Block.fly_season(
 
 // Sells a departure, and learns from each period as it ends. No later period's limits depend on
 // what was expected of an earlier one.
-simd fn Desk.sell(edit self, edit outlook: Outlook, demand: Demand, spans: [Span], marks: [Marks]) {
+simd fn Desk.sell(
+  edit self,
+  edit outlook: Outlook,
+  demand: Demand,
+  spans: [Span],
+  marks: [Marks],
+  edit sold: [[u32; lanes]],
+) {
   sets = marks.size / spans.size
   @left = [@seats; lanes]
   @limits.start_departure(outlook)
@@ -85,33 +84,16 @@ simd fn Desk.sell(edit self, edit outlook: Outlook, demand: Demand, spans: [Span
 
     if span.first + span.moments == @ledger.moments {
       outlook.learn(span.period, edit @ledger)
-      @ledger.post(edit @sold)
+      @ledger.end_period()
     }
   }
 
   outlook.end_departure()
+  @ledger.end_departure(@seats, edit sold)
 }
 
 inline fn has_seats(left: [u16; lanes]) -> Bool {
   masks.bitmask_x32(k => left[k] | left[k + 32] != 0) != 0
-}
-
-// Adds a departure's passengers to the season's count for each fare, and checks that they fit.
-simd fn Desk.board(edit self, edit season: [[u32; lanes]]) {
-  var aboard = [u32(0); lanes]
-  for fare, edit sold in @sold {
-    edit count = season[fare]
-    for k in 0..lanes {
-      aboard[k] += sold[k]
-      count[k] += sold[k]
-    }
-
-    sold = [0; lanes]
-  }
-
-  var fullest: u32 = 0
-  for k in 0..lanes { fullest = max(fullest, aboard[k]) }
-  if fullest > @seats { panic("a departure has more passengers than seats") }
 }
 
 simd fn Block.close_books(self, prices: [u32], sold: [[u32; lanes]], outlook: Outlook) -> Season {

@@ -23,30 +23,49 @@ pub inline fn sell_stretch(
   edit ledger: Ledger,
   hold_of: fn(Size) -> [u16; lanes],
 ) {
-  var till = Till { now: [0; lanes], insisted: [0; lanes], floor: 0, is_split: false }
+  zeros = [u8(0); lanes]
+  var till = Till { now: zeros, taken: zeros, insisted: zeros, floor: 0, is_split: false }
+  seats = seats_above(left, [0; lanes])
   for fare in 0..ledger.fares.size {
-    if stretch.floors.get(till.floor) == u8(fare) { till.pass_floor(stretch, edit ledger) }
-    if till.take_turn(stretch, fare, hold_of(fare), edit left, edit ledger)
-        and till.is_over(stretch, left) {
+    if till.floor < stretch.floors.size and stretch.floors[till.floor] == fare {
+      till.pass_floor(stretch, edit ledger)
+    }
+
+    // The passengers that it takes to close the fare.
+    var room = seats_above(left, hold_of(fare))
+    for k in 0..lanes {
+      room[k] = if till.now[k] < stretch.moments {
+        room[k].saturating_sub(till.taken[k])
+      } else {
+        0
+      }
+    }
+
+    if masks.bitmask_x64(k => room[k] != 0) == 0 { continue }
+    till.take_turn(stretch, fare, room, edit ledger)
+    if masks.bitmask_x64(k => (till.now[k] < stretch.moments) & (till.taken[k] < seats[k])) == 0 {
       break
     }
   }
 
   while till.floor < stretch.floors.size { till.pass_floor(stretch, edit ledger) }
+  for k in 0..lanes { left[k] -= till.taken[k] }
+}
+
+// The seats that are left beyond a hold. A stretch can't sell 255, so that stands for any more.
+inline fn seats_above(left: [u16; lanes], hold: [u16; lanes]) -> Bytes {
+  var seats = [u8(0); lanes]
+  for k in 0..lanes { seats[k] = u8(min(left[k].saturating_sub(hold[k]), 255)) }
+  seats
 }
 
 // How far the sale of a stretch has come.
 data Till {
   now: Bytes,       // The moment at which the last fare closed.
+  taken: Bytes,     // The seats that were sold before it.
   floor: Size,      // The first floor that's above the fare whose turn it is.
   insisted: Bytes,  // How many have come before `now` who insist on that floor.
   is_split: Bool,   // Unless this is true, each lane is at the stretch's start or at its end.
-}
-
-inline fn Till.is_over(self, stretch: Stretch, left: [u16; lanes]) -> Bool {
-  var seats = [u8(0); lanes]
-  for k in 0..lanes { seats[k] = u8(min(left[k], 1)) }
-  masks.bitmask_x64(k => (@now[k] < stretch.moments) & (seats[k] != 0)) == 0
 }
 
 inline fn Till.count_so_far(self, marks: Marks) -> Bytes {
@@ -71,63 +90,48 @@ inline fn Till.pass_floor(edit self, stretch: Stretch, edit ledger: Ledger) {
   @floor += 1
   if ledger.first >= fare { return }  // No cheaper fare has been open.
 
-  ledger.entries[fare].was_undercut = true
-  edit record = ledger.fares[fare]
   higher = @count_insisting(stretch)
-  for k in 0..lanes { record.over_cheaper[k] += @insisted[k] - higher[k] }
+  ledger.add_over_cheaper(fare, difference(@insisted, higher))
   @insisted = higher
 }
 
-// Sells the moments in which `fare` is the cheapest one open. Returns false if there are none.
+// Sells the moments in which `fare` is the cheapest one open, until its `room` is used up.
 inline fn Till.take_turn(
   edit self,
   stretch: Stretch,
   fare: Size,
-  hold: [u16; lanes],
-  edit left: [u16; lanes],
+  room: Bytes,
   edit ledger: Ledger,
-) -> Bool {
-  // The passengers that it takes to close the fare. A stretch never has as many as 127.
-  var room = [u8(0); lanes]
-  for k in 0..lanes { room[k] = u8(min(left[k].saturating_sub(hold[k]), 127)) }
-  for k in 0..lanes {
-    room[k] = if @now[k] < stretch.moments { room[k] } else { 0 }
-  }
-
-  if masks.bitmask_x64(k => room[k] != 0) == 0 { return false }
-
+) {
   affords = stretch.affords[fare]
   asked = @count_so_far(affords)
-  var to_come = [u8(0); lanes], end = [stretch.moments; lanes]
-  for k in 0..lanes { to_come[k] = affords.total(k) - asked[k] }
-  if masks.bitmask_x64(k => (room[k] != 0) & (room[k] <= to_come[k])) != 0 {
-    var last_in = [u8(0); lanes]
-    for k in 0..lanes { last_in[k] = asked[k] + room[k] }
+  var last_in = [u8(0); lanes], end = [stretch.moments; lanes]
+  for k in 0..lanes { last_in[k] = asked[k].saturating_add(room[k]) }
+  if masks.bitmask_x64(k => (room[k] != 0) & (last_in[k] <= affords.total(k))) != 0 {
     closed = affords.moments_to_reach(last_in)
     for k in 0..lanes {
-      end[k] = if room[k] <= to_come[k] { closed[k] } else { end[k] }
+      end[k] = if last_in[k] <= affords.total(k) { closed[k] } else { end[k] }
     }
 
     @is_split = true
   }
 
-  var lasted = [u8(0); lanes], boarded = [u8(0); lanes]
   for k in 0..lanes {
-    lasted[k] = if room[k] != 0 { end[k] - @now[k] } else { 0 }
-    boarded[k] = min(room[k], to_come[k])
-    @now[k] += lasted[k]
+    end[k] = if room[k] != 0 { end[k] } else { @now[k] }
+    last_in[k] = min(last_in[k], affords.total(k))
   }
 
-  ledger.entries[fare].was_cheapest = true
-  ledger.first = min(ledger.first, fare)
-  edit record = ledger.fares[fare]
+  (lasted, boarded) = (difference(end, @now), difference(last_in, asked))
+  for k in 0..lanes { @taken[k] += boarded[k] }
+  @now = end
+
   insisted = @count_insisting(stretch)
-  for k in 0..lanes {
-    record.moments_cheapest[k] += lasted[k]
-    record.as_cheapest[k] += boarded[k] - (insisted[k] - @insisted[k])
-    left[k] -= boarded[k]
-  }
-
+  ledger.add_as_cheapest(fare, lasted, difference(boarded, difference(insisted, @insisted)))
   @insisted = insisted
-  true
+}
+
+inline fn difference(a: Bytes, b: Bytes) -> Bytes {
+  var rest = [u8(0); lanes]
+  for k in 0..lanes { rest[k] = a[k] - b[k] }
+  rest
 }

@@ -34,11 +34,10 @@ pub inline fn Marks.count_before(self, moments: Bytes) -> Bytes {
   for k in 0..lanes {
     word = @word(k, moments[k] & 64 != 0, moments[k] & 32 != 0)
     at = Int(moments[k] & 63)
-    counts[k] = word.before
-      + ones(word.bytes[0] & earlier[0][at])
+    in_word = ones(word.bytes[0] & earlier[0][at])
       + ones(word.bytes[1] & earlier[1][at])
-      + ones(word.bytes[2] & earlier[2][at])
-      + ones(word.bytes[3] & earlier[3][at])
+      + (ones(word.bytes[2] & earlier[2][at]) + ones(word.bytes[3] & earlier[3][at]))
+    counts[k] = word.before + in_word
   }
 
   counts

@@ -1,5 +1,4 @@
 import random
-import ./ledger { Entry }
 import ./sales { Sales }
 import ./samples
 
@@ -35,7 +34,7 @@ test "each lane has the plain forecast's limits and high payers" (seed: u64) {
   method = scenario.methods[Int(seed % 5)]
   (periods, fares) = (scenario.periods(), scenario.fares.size)
   var rng = random.new(seed), plain = Forecast.new<lanes>(scenario.fares)
-  var outlook = Outlook(scenario, method), limits = Limits(scenario)
+  var outlook = Outlook(scenario, method), limits = Limits(scenario), ledger = Ledger(fares, 60)
   for _ in 0..3 {
     plan = plain.plan()
     var sales = Sales.new<lanes>(periods, fares, 60)
@@ -50,9 +49,9 @@ test "each lane has the plain forecast's limits and high payers" (seed: u64) {
         for k in 0..lanes { expect min(hold[k], left[k]) == min(expected[k], left[k]) }
       }
 
-      var ledger = random_ledger(edit rng, fares)
-      sales.periods[period] = ledger.fares
+      add_random_sales(edit rng, edit ledger, edit sales.periods[period])
       outlook.learn(period, edit ledger)
+      ledger.end_period()
     }
 
     outlook.end_departure()
@@ -61,25 +60,23 @@ test "each lane has the plain forecast's limits and high payers" (seed: u64) {
   }
 }
 
-fn random_ledger(edit rng: random.Rng, fares: Size) -> Ledger {
-  var ledger = Ledger(fares, 60)
-  for fare, edit sales in ledger.fares {
-    entry = Entry {
-      was_cheapest: rng.below(2) == 0,
-      was_undercut: ledger.first < fare and rng.below(2) == 0,
+// Writes the same sales to a ledger and to a plain record.
+fn add_random_sales(edit rng: random.Rng, edit ledger: Ledger, edit plain: [FareSales<lanes>]) {
+  for fare, edit sales in plain {
+    var moments = [u8(0); lanes], bought = [u8(0); lanes]
+    if ledger.first < fare and rng.below(2) == 0 {
+      for k in 0..lanes { bought[k] = u8(rng.below(3)) }
+      ledger.add_over_cheaper(fare, bought)
+      for k in 0..lanes { sales.over_cheaper[k] = bought[k] }
     }
 
-    ledger.entries[fare] = entry
-    if entry.was_cheapest { ledger.first = min(ledger.first, fare) }
+    if rng.below(2) == 0 { continue }
     for k in 0..lanes {
-      if entry.was_cheapest {
-        sales.moments_cheapest[k] = u16(rng.below(11))
-        sales.as_cheapest[k] = u16(rng.below(Int(sales.moments_cheapest[k]) + 1))
-      }
-
-      if entry.was_undercut { sales.over_cheaper[k] = u16(rng.below(3)) }
+      moments[k] = u8(rng.below(11))
+      bought[k] = u8(rng.below(Int(moments[k]) + 1))
+      (sales.moments_cheapest[k], sales.as_cheapest[k]) = (moments[k], bought[k])
     }
-  }
 
-  ledger
+    ledger.add_as_cheapest(fare, moments, bought)
+  }
 }
