@@ -97,14 +97,19 @@ inline fn has_seats(left: [u16; lanes]) -> Bool {
 }
 
 simd fn Block.close_books(self, prices: [u32], sold: [[u32; lanes]], outlook: Outlook) -> Season {
-  var totals = Totals(prices.size), revenues = [0; lanes]
+  var totals = Totals(prices.size), revenues = [u64(0); lanes]
   for fare, price in prices {
     counts = sold[fare]
-    for k in 0..lanes { revenues[k] += Int(price) * counts[k] }
-    for count in counts[..@size] { totals.sold[fare] += count }
+    for k in 0..lanes { revenues[k] += u64(price) * counts[k] }
+    var count = 0
+    for k in 0..lanes {
+      count += if k < @size { counts[k] } else { 0 }
+    }
+
+    totals.sold[fare] = count
     totals.revenue += i128(price) * totals.sold[fare]
   }
 
   for expected in outlook.high_payers()[..@size] { totals.high_payers += expected }
-  Season { totals, lane_revenues: copy revenues[..@size] }
+  Season { totals, lane_revenues: revenues[..@size].map(cents => Int(cents)) }
 }

@@ -6,13 +6,12 @@ part of outlook
 // rest of a group's is added as it's needed. Saving it for every period would overflow the cache.
 const group_size = 4
 
-// What EMSR-b weighs for one fare. A method with no buy-down only fills in the first three.
+// What EMSR-b weighs for one fare. A method with no buy-down leaves out `worth`.
 data Weighing {
   demand: Row,   // The dearer demand that's still to come.
   revenue: Row,  // What that would pay.
   dearer: Row,   // The period's passengers if the fare is closed.
-  extra: Row,    // How many more it has if the fare is open.
-  worth: Row,    // What each of those brings in.
+  worth: Row,    // What each extra passenger brings in if it's open.
 }
 
 // A fare's price, the floats on either side of it, and half the way to the one above.
@@ -44,7 +43,7 @@ pub fn Limits.new(scenario: Scenario) -> Limits {
   fares = scenario.fares.size
   zeros = [F32(0); lanes]
   sums = List.filled(scenario.periods().ceil_div(group_size) * fares, zeros)
-  blank = Weighing { demand: zeros, revenue: zeros, dearer: zeros, extra: zeros, worth: zeros }
+  blank = Weighing { demand: zeros, revenue: zeros, dearer: zeros, worth: zeros }
   Limits {
     prices: scenario.fares.map(fare => Price(F32(fare.price.units))),
     opening: Forecast.new<1>(scenario.fares).plan(),
@@ -140,6 +139,23 @@ simd fn weigh_with_buy_down(
   var loyal_now = [F32(0); lanes], passengers = [F32(0); lanes], gain = [F32(0); lanes]
   for fare, edit weighing in reverse weighings {
     (price, next_price) = (prices[fare].cents, prices[fare + 1].cents)
+    here = buyers.periods[fare]
+    next = buyers.periods[fare + 1]
+    next_loyal = loyal.periods[fare + 1]
+    for k in 0..lanes {
+      buy_down = at_least(next[k] - next_loyal[k], 0.0)
+      extra = here[k] - buy_down
+      weighing.dearer[k] = next[k] + loyal_now[k]
+      loyal_now[k] += next_loyal[k]
+
+      more = passengers[k] + extra
+      gained = gain[k] + (here[k] * price - buy_down * next_price)
+      worth = if more > 0.0 { gained / more } else if gained == 0.0 { price } else { 0.0 }
+      weighing.worth[k] = worth
+      passengers[k] = if worth > 0.0 { 0.0 } else { more }
+      gain[k] = if worth > 0.0 { 0.0 } else { gained }
+    }
+
     var ahead = [F32(0); lanes]
     for k in 0..lanes { ahead[k] = buyers.later[fare + 1][k] }
     add_periods(buyers.periods, prices.size, fare + 1, edit ahead)
@@ -153,24 +169,6 @@ simd fn weigh_with_buy_down(
     for k in 0..lanes {
       demand[k] += ahead[k]
       revenue[k] += ahead[k] * next_price
-    }
-
-    here = buyers.periods[fare]
-    next = buyers.periods[fare + 1]
-    next_loyal = loyal.periods[fare + 1]
-    for k in 0..lanes {
-      buy_down = at_least(next[k] - next_loyal[k], 0.0)
-      extra = here[k] - buy_down
-      weighing.dearer[k] = next[k] + loyal_now[k]
-      weighing.extra[k] = extra
-      loyal_now[k] += next_loyal[k]
-
-      more = passengers[k] + extra
-      gained = gain[k] + (here[k] * price - buy_down * next_price)
-      worth = if more > 0.0 { gained / more } else if gained == 0.0 { price } else { 0.0 }
-      weighing.worth[k] = worth
-      passengers[k] = if worth > 0.0 { 0.0 } else { more }
-      gain[k] = if worth > 0.0 { 0.0 } else { gained }
     }
   }
 }
@@ -242,7 +240,11 @@ inline fn Limits.add_weighed_hold(edit self, outlook: Outlook, fare: Size, has_b
   }
 
   if has_buy_down {
-    @pace(fare, keep, @weighings[fare].dearer, @weighings[fare].extra)
+    at = @period * outlook.fares + fare
+    (here, next, next_loyal) = (outlook.buyers[at], outlook.buyers[at + 1], outlook.loyal[at + 1])
+    var extra = [F32(0); lanes]
+    for k in 0..lanes { extra[k] = here[k] - at_least(next[k] - next_loyal[k], 0.0) }
+    @pace(fare, keep, @weighings[fare].dearer, extra)
   } else {
     @pace(fare, keep, @weighings[fare].dearer, outlook.buyers[@period * outlook.fares + fare])
   }

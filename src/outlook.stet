@@ -16,6 +16,7 @@ type Row = [F32; lanes]
 
 pub type Outlook {
   method: Method,
+  pace: Pace,
   fares: Size,
   buyers: List<Row>,  // By period, and then by fare.
   loyal: List<Row>,   // The same. It's empty if the method takes all buyers to be loyal.
@@ -29,7 +30,8 @@ pub fn Outlook.new(scenario: Scenario, take method: Method) -> Outlook {
   })
 
   loyal = if method.forecast is :measured | :sell_up { copy buyers } else { List<Row>() }
-  Outlook { method, fares, buyers, loyal }
+  pace = Pace { gain: 1.0 / F32(method.memory), per_moment: 1.0 / F32(scenario.moments_per_period) }
+  Outlook { method, pace, fares, buyers, loyal }
 }
 
 // Returns how many travelers a departure is expected to have who'd pay more than the cheapest fare.

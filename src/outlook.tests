@@ -30,7 +30,7 @@ test "a fare is only taken to be closed if its limit closes it" (seed: u64) {
 // Each lane learns from random sales, which leave some fares blank, and starts each period with a
 // random number of seats. Limits that are no lower than those seats all mean the same.
 test "each lane has the plain forecast's limits and high payers" (seed: u64) {
-  scenario = samples.generated(seed, samples.Limits { periods: 7, fares: 6 })
+  scenario = samples.generated(seed, samples.Limits { periods: 7, fares: 6, moments: 60 })
   method = scenario.methods[Int(seed % 5)]
   (periods, fares) = (scenario.periods(), scenario.fares.size)
   var rng = random.new(seed), plain = Forecast.new<lanes>(scenario.fares)

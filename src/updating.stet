@@ -9,7 +9,7 @@ pub inline fn Outlook.learn(edit self, period: Size, edit ledger: Ledger) {
   // Only an opening forecast can be so small that it goes to zero with nothing to correct it.
   if not @has_learned { ledger.show_all() }
 
-  pace = Pace { gain: 1.0 / F32(@method.memory), per_moment: 1.0 / F32(ledger.moments) }
+  pace = @pace
   edit buyers = @buyers.chunk(period, @fares)
   match @method.forecast {
     :fixed => {}
