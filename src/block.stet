@@ -21,17 +21,22 @@ fn Desk.new(scenario: Scenario) -> Desk {
   Desk {
     seats: u16(scenario.seats),
     limits: Limits(scenario),
-    ledger: Ledger(scenario.fares.size, u16(scenario.moments_per_period)),
+    ledger: Ledger(scenario.fares.size),
     left: [0; lanes],
   }
 }
 
 // The space in which a block's seasons are flown.
-pub type Workspace { desk: Desk, draws: Draws, marks: List<Marks> = [] }
+pub type Workspace { max_sets: Size, desks: List<Desk> = [], draws: Draws, marks: List<Marks> = [] }
 
+// A departure whose marks would be more than `max_sets` is drawn and sold a *leg* at a time. Each
+// airline then needs a desk of its own, which is about as large as two sets for each fare.
 pub fn Workspace.new(scenario: Scenario) -> Workspace {
-  Workspace { desk: Desk(scenario), draws: Draws() }
+  Workspace { max_sets: max(2 * scenario.methods.size * scenario.fares.size, 1024), draws: Draws() }
 }
+
+// Some of a departure's stretches, in a row, and their travelers.
+data Leg { spans: [Span], marks: [Marks], is_first: Bool, is_last: Bool }
 
 // Each departure's travelers are drawn once, and every airline sells to them.
 pub fn Block.fly_season(
@@ -43,18 +48,30 @@ pub fn Block.fly_season(
   edit space: Workspace,
 ) -> List<Season> {
   (spans, sets) = (demand.spans(), demand.sets())
-  space.marks.grow_to(spans.size * sets, Marks.empty())
-  edit marks = space.marks[..spans.size * sets]
+  leg_size = (space.max_sets / sets).clamp(1, spans.size)
+  desks = if leg_size == spans.size { 1 } else { airlines.size }
+  while space.desks.size < desks { space.desks.push(Desk(scenario)) }
+  space.marks.grow_to(leg_size * sets, Marks.empty())
   var sold = List.filled(airlines.size, List.filled(scenario.fares.size, [u32(0); lanes]))
 
   for departure in 0..scenario.departures_per_season {
     streams = Streams(@seed, @first_lane, scenario.departure_number(season, departure))
-    for at, span in spans {
-      demand.draw(streams, span, edit space.draws, edit marks.chunk(at, sets))
-    }
+    for from in 0..spans.size by leg_size {
+      to = min(from + leg_size, spans.size)
+      for at, span in spans[from..to] {
+        demand.draw(streams, span, edit space.draws, edit space.marks.chunk(at, sets))
+      }
 
-    for at, edit airline in airlines {
-      space.desk.sell(edit airline, demand, spans, marks, edit sold[at])
+      leg = Leg {
+        spans: spans[from..to],
+        marks: space.marks[..(to - from) * sets],
+        is_first: from == 0,
+        is_last: to == spans.size,
+      }
+
+      for at, edit airline in airlines {
+        space.desks[min(at, desks - 1)].sell(edit airline, demand, leg, edit sold[at])
+      }
     }
   }
 
@@ -62,34 +79,38 @@ pub fn Block.fly_season(
   List.filled_by(airlines.size, at => @close_books(prices, sold[at], airlines[at]))
 }
 
-// Sells a departure, and learns from each period as it ends. No later period's limits depend on
-// what was expected of an earlier one.
+// Sells a leg, and learns from each period as it ends. That can't change the departure's later
+// limits, which don't depend on what was expected of an earlier period.
 simd fn Desk.sell(
   edit self,
   edit outlook: Outlook,
   demand: Demand,
-  spans: [Span],
-  marks: [Marks],
+  leg: Leg,
   edit sold: [[u32; lanes]],
 ) {
-  sets = marks.size / spans.size
-  @left = [@seats; lanes]
-  @limits.start_departure(outlook)
-  for at, span in spans {
+  if leg.is_first {
+    @left = [@seats; lanes]
+    @limits.start_departure(outlook)
+  }
+
+  sets = leg.marks.size / leg.spans.size
+  for at, span in leg.spans {
     if has_seats(@left) {
       if span.first == 0 { @limits.start_period(outlook, span.period, @left) }
-      stretch = demand.stretch(span, marks.chunk(at, sets))
+      stretch = demand.stretch(span, leg.marks.chunk(at, sets))
       booking.sell_stretch(stretch, edit @left, edit @ledger, fare => @limits.hold(outlook, fare))
     }
 
-    if span.first + span.moments == @ledger.moments {
+    if span.ends_period {
       outlook.learn(span.period, edit @ledger)
       @ledger.end_period()
     }
   }
 
-  outlook.end_departure()
-  @ledger.end_departure(@seats, edit sold)
+  if leg.is_last {
+    outlook.end_departure()
+    @ledger.end_departure(@seats, edit sold)
+  }
 }
 
 inline fn has_seats(left: [u16; lanes]) -> Bool {

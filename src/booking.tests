@@ -25,7 +25,7 @@ fn sell_period(
   edit left: [u16; lanes],
   edit fares: [FareSales<lanes>],
 ) {
-  var ledger = Ledger(fares.size, u16(period.size))
+  var ledger = Ledger(fares.size)
   for arrivals in period.chunks(max_moments) {
     affords = List.filled_by(fares.size, fare => marks_where(arrivals, (a, k) => a.reach[k] > fare))
     insists = floors.map(floor => marks_where(arrivals, (a, k) => a.cheapest[k] >= floor))

@@ -80,14 +80,15 @@ fn Streams.draw(self, lane: Size, moment: u32) -> u32 {
 }
 
 // Where a stretch lies in a departure. It starts `first` moments into its period.
-pub data Span { period: Size, first: Size, moments: u8 }
+pub data Span { period: Size, first: Size, moments: u8, ends_period: Bool }
 
 // Cuts a departure into stretches.
 pub fn Demand.spans(self) -> List<Span> {
   var spans = List<Span>()
   for period in 0..@periods.size {
     for first in 0..@moments by max_moments {
-      spans.push(Span { period, first, moments: u8(min(max_moments, @moments - first)) })
+      moments = u8(min(max_moments, @moments - first))
+      spans.push(Span { period, first, moments, ends_period: first + moments == @moments })
     }
   }
 

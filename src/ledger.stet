@@ -12,16 +12,14 @@ pub data Entry {
 pub inline fn Entry.is_blank(self) -> Bool { not (@was_cheapest | @was_undercut) }
 
 pub type Ledger {
-  pub readonly moments: u16,  // The length of a period.
   pub readonly entries: List<Entry>,
   pub readonly first: Size,                    // The entries before this one are blank.
   pub readonly fares: List<FareSales<lanes>>,  // A blank entry's counts are left from before.
   sold: List<[u16; lanes]>,                    // By fare, the whole departure's passengers.
 }
 
-pub fn Ledger.new(fares: Size, moments: u16) -> Ledger {
+pub fn Ledger.new(fares: Size) -> Ledger {
   Ledger {
-    moments,
     entries: List.filled(fares, Entry {}),
     first: fares,
     fares: List.filled(fares, FareSales.empty<lanes>()),

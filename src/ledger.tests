@@ -1,5 +1,5 @@
 test "a ledger adds up stretches, forgets a period, and counts the departure's passengers" {
-  var ledger = Ledger(3, 600), season = List.filled(3, [u32(1); lanes])
+  var ledger = Ledger(3), season = List.filled(3, [u32(1); lanes])
   for _ in 0..3 {
     ledger.add_as_cheapest(1, [120; lanes], [100; lanes])
     ledger.add_over_cheaper(2, [7; lanes])

@@ -1,0 +1,19 @@
+import ./market { Market }
+import ./samples
+
+test "a departure that's sold in legs comes out as it does whole" {
+  seed = u64(each(1..=3))
+  scenario =
+    samples.generated(seed, samples.Limits { periods: 5, customers: 9, seats: 60, moments: 250 })
+  demand = Market(scenario).calm
+  block = Block { seed, first_lane: 0, size: lanes }
+  var whole = scenario.methods.map(method => Outlook(scenario, method)), cut = copy whole
+  var roomy = Workspace(scenario)
+  var cramped = Workspace { ..roomy, max_sets: each(0, 2 * demand.sets()) }
+  for season in 0..2 {
+    expected = block.fly_season(scenario, demand, season, edit whole, edit roomy)
+    expect block.fly_season(scenario, demand, season, edit cut, edit cramped) == expected
+  }
+
+  expect cut == whole and roomy.desks.size == 1 and cramped.desks.size == cut.size
+}
