@@ -30,35 +30,68 @@ pub data Study {
 }
 
 pub fn run(scenario: Scenario, market: Market, seed: u64, lane_count: LaneCount) -> Study {
-  seasons = List.filled(scenario.seasons, Totals(scenario.fares.size))
-  outcome = Outcome {
-    seasons,
-    calm_seasons: seasons,
-    leads: List.filled(scenario.methods.size, Gap()),
-    drift: Gap(),
-    worst: LaneRevenue { cents: i128.max_value(), number: 0 },
-  }
-
-  outcomes = List.filled(scenario.methods.size, outcome)
-  empty = Study { seed, lane_count, outcomes, opening: Totals(scenario.fares.size) }
-
   blocks = lane_count.ceil_div(lanes)
-  parallel.fold(
-    blocks,
-    min(blocks, max_parts(scenario)),
-    empty,
-    (edit study, at) => {
-      size = min(lanes, lane_count - at * lanes)
-      study.add_block(scenario, market, Block { seed, first_lane: u32(at * lanes), size })
+  part_size = blocks.ceil_div(max_parts(scenario))
+  parts = blocks.ceil_div(part_size)
+  finished = parallel.work_through(
+    Parts { count: parts },
+    at_once: parts,
+    next: (edit all) => all.start_next(),
+    run: (take number) => {
+      var study = Study.empty(scenario, seed, lane_count)
+      for at in number * part_size..min((number + 1) * part_size, blocks) {
+        size = min(lanes, lane_count - at * lanes)
+        study.add_block(scenario, market, Block { seed, first_lane: u32(at * lanes), size })
+      }
+
+      (number, study)
     },
-    (edit study, take part) => study.merge(part),
+    finish: (edit all, take part) => all.finish(part.0, take part.1),
   )
+
+  (take finished.total) else panic("a run has a lane")
 }
 
 // The work is split the same way on any machine, so that sums of floats come out the same. Each
 // part holds totals for every method and season, so a very long run gets fewer of them.
 fn max_parts(scenario: Scenario) -> Int {
   if scenario.seasons * scenario.methods.size <= 50_000 { 64 } else { 8 }
+}
+
+// The parts of a run. Each is added to the total as soon as those before it have been, so only a
+// few are held at once, and the order in which they finish changes nothing.
+type Parts {
+  count: Int,
+  started: Int = 0,
+  added: Int = 0,
+  waiting: Map<Int, Study> = Map(),
+  total: Study? = none,
+}
+
+fn Parts.start_next(edit self) -> Int? {
+  if @started == @count { return none }
+  @started += 1
+  @started - 1
+}
+
+fn Parts.finish(edit self, number: Int, take part: Study) {
+  @waiting[number] = part
+  while @waiting.swap_remove(@added) is some(next) {
+    if edit @total is some(total) { total.merge(next) } else { @total = next }
+    @added += 1
+  }
+}
+
+fn Study.empty(scenario: Scenario, seed: u64, lane_count: LaneCount) -> Study {
+  outcomes = scenario.methods.map(_ => Outcome {
+    seasons: List.filled(scenario.seasons, Totals(scenario.fares.size)),
+    calm_seasons: List.filled(scenario.seasons, Totals(scenario.fares.size)),
+    leads: List.filled(scenario.methods.size, Gap()),
+    drift: Gap(),
+    worst: LaneRevenue { cents: i128.max_value(), number: 0 },
+  })
+
+  Study { seed, lane_count, outcomes, opening: Totals(scenario.fares.size) }
 }
 
 fn Study.add_block(edit self, scenario: Scenario, market: Market, block: Block) {

@@ -103,3 +103,24 @@ test "an opening forecast can be as small as a float can be" {
 
   expect_sum_of_replays(scenario, 1, 3)
 }
+
+test "parts add up the same in whatever order they finish" {
+  scenario = samples.read(samples.small)
+  var parts = Parts { count: 3 }
+  while parts.start_next() is not none {}
+  for number in each([0, 1, 2], [0, 2, 1], [1, 0, 2], [1, 2, 0], [2, 0, 1], [2, 1, 0]) {
+    var part = Study.empty(scenario, 1, 3 * lanes)
+    part.add_block(scenario, Market(scenario), Block {
+      seed: 1,
+      first_lane: u32(number * lanes),
+      size: lanes,
+    })
+
+    part.opening.high_payers = [1.0, 1e100, -1e100][number]
+    parts.finish(number, part)
+  }
+
+  var expected = study_of(scenario, 1, 3 * lanes)
+  expected.opening.high_payers = 0.0  // Adding the last two first would give 1.
+  expect parts.total == expected and parts.waiting.is_empty()
+}
