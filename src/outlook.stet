@@ -18,24 +18,29 @@ pub type Outlook {
   method: Method,
   pace: Pace,
   fares: Size,
-  buyers: List<Row>,  // By period, and then by fare.
+  buyers: List<Row>,  // By period, and then by fare. It's empty if the method never learns.
   loyal: List<Row>,   // The same. It's empty if the method takes all buyers to be loyal.
+  opening_high_payers: F64,
   has_learned: Bool = false,
 }
 
 pub fn Outlook.new(scenario: Scenario, take method: Method) -> Outlook {
   fares = scenario.fares.size
-  buyers = List.filled_by(scenario.periods() * fares, at => {
+  rows = if method.forecast is :fixed { 0 } else { scenario.periods() * fares }
+  buyers = List.filled_by(rows, at => {
     [F32(scenario.fares[at % fares].opening_forecast[at / fares]); lanes]
   })
 
   loyal = if method.forecast is :measured | :sell_up { copy buyers } else { List<Row>() }
   pace = Pace { gain: 1.0 / F32(method.memory), per_moment: 1.0 / F32(scenario.moments_per_period) }
-  Outlook { method, pace, fares, buyers, loyal }
+  opening_high_payers = Forecast.new<1>(scenario.fares).high_payers(0)
+  Outlook { method, pace, fares, buyers, loyal, opening_high_payers }
 }
 
 // Returns how many travelers a departure is expected to have who'd pay more than the cheapest fare.
 pub simd fn Outlook.high_payers(self) -> [F64; lanes] {
+  if not @has_learned { return [@opening_high_payers; lanes] }
+
   loyal = if @loyal.is_empty() { @buyers[..] } else { @loyal[..] }
   var totals = [0.0; lanes]
   for first in 0..@buyers.size by @fares {

@@ -15,9 +15,11 @@ const sets_per_lookup = 4
 // No key's second byte is this high, so a pivot that is stops a search and never ties.
 const no_pivot: u8 = 255
 
+type SlotNumber = u8 where it < max_slots
+
 type Sorter {
-  first_slots: [[u8; 128]; 2],  // By bucket, in two halves.
-  last_draws: List<u32>,        // By slot.
+  first_slots: [[SlotNumber; 128]; 2],  // By bucket, in two halves.
+  last_draws: List<u32>,                // By slot.
   rounds: Size,
   pivots: [[u8; max_slots]; 6],  // Above `pivots[round][slot]`, a search moves up 2^round slots.
   lookups: List<Lookup>,
@@ -164,7 +166,7 @@ simd fn Sorter.search<rounds, buckets>(
     for round in reverse 0..rounds {
       for k in 0..lanes {
         pivot[k] = @pivots[round][Int(slot[k] & 63)]
-        slot[k] = if key.second[k] > pivot[k] { slot[k] +% (u8(1) << round) } else { slot[k] }
+        slot[k] = if key.second[k] > pivot[k] { slot[k] + (u8(1) << round) } else { slot[k] }
       }
     }
 
