@@ -1,5 +1,7 @@
 // A forecast of demand, and the fare limits that follow from it. Each value here is a row, with one
 // item for each of `n` lanes. Lanes never mix, so a lane's answers don't depend on `n`.
+//
+// This is the plain version, which `replay` uses. outlook.stet has to give the same answers.
 part learning, pacing
 
 import ./sales { FareSales, Sales }

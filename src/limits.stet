@@ -31,7 +31,9 @@ pub type Limits {
   weighings: List<Weighing>,
   holds: List<[u16; lanes]>,
   period: Size = 0,
-  known: Size = 0,  // How many of the period's holds have been worked out.
+
+  // How far the period has been worked out.
+  known: Size = 0,  // How many fares have their holds.
   all_closed: Bool = true,  // Whether those fares are closed in every lane.
   unsold: Row,  // For the next fare, the chance that the last seat worth keeping goes unsold.
   spread: Row,  // The root of its demand. It isn't worked out while `all_closed`.
@@ -110,6 +112,7 @@ pub inline fn Limits.start_period(edit self, outlook: Outlook, period: Size, lef
 // The beliefs of the present period and the rest of its group, and the sums of the later groups.
 data Ahead { periods: [Row], later: [Row] }
 
+// With no buy-down, every fare is worth opening, and its seats are worth its price.
 simd fn weigh_loyal_buyers(prices: [Price], buyers: Ahead, edit weighings: [Weighing]) {
   var demand = [F32(0); lanes], revenue = [F32(0); lanes], dearer = [F32(0); lanes]
   for fare, edit weighing in reverse weighings {
@@ -129,6 +132,8 @@ simd fn weigh_loyal_buyers(prices: [Price], buyers: Ahead, edit weighings: [Weig
   }
 }
 
+// This is one period of `Forecast.plan`, as far as it has to go from the dearest fare down. It's
+// faster as one loop than as two, since the sums load while the divider works.
 simd fn weigh_with_buy_down(
   prices: [Price],
   buyers: Ahead,
@@ -173,7 +178,8 @@ simd fn weigh_with_buy_down(
   }
 }
 
-// Returns the seats to keep back from a fare. The fares below it have to have been asked for.
+// Returns the seats to keep back from a fare. The fares below it have to have been asked for. A
+// hold that closes its fare for the whole period may be any number that does so.
 pub inline fn Limits.hold(edit self, outlook: Outlook, fare: Size) -> [u16; lanes] {
   if fare == @known and fare < @weighings.size { @add_hold(outlook) }
   @holds[fare]
@@ -211,7 +217,8 @@ inline fn Limits.look_ahead(edit self, outlook: Outlook, fare: Size, has_buy_dow
 }
 
 // Returns `buyers * price / buyers`, or the price if there are none, without dividing. Rounding the
-// product can only move the quotient to the next float on either side.
+// product can only move the quotient to the next float on either side. `buyers` has to be a belief
+// that was learned, so that nothing underflows.
 inline fn average_price(buyers: F32, price: Price) -> F32 {
   error = (-buyers).mul_add(price.cents, buyers * price.cents)
   is_moved = error.abs() > buyers * price.half_step
@@ -219,6 +226,8 @@ inline fn average_price(buyers: F32, price: Price) -> F32 {
   if is_moved { moved } else { price.cents }
 }
 
+// Fares that are closed from the start, in every lane, take no time and no seats. So they need no
+// exact hold.
 inline fn Limits.add_weighed_hold(edit self, outlook: Outlook, fare: Size, has_buy_down: Bool) {
   if @all_closed {
     @all_closed = @is_surely_closed(@weighings[fare], has_buy_down)
@@ -234,6 +243,7 @@ inline fn Limits.add_weighed_hold(edit self, outlook: Outlook, fare: Size, has_b
   var keep = [F32(0); lanes]
   weighing = @weighings[fare]
   for k in 0..lanes {
+    // With no demand, `unsold` is NaN, which isn't above 0.
     kept = weighing.demand[k] + @spread[k] * normal_quantile(@unsold[k])
     keep[k] = if @unsold[k] > 0.0 { kept } else { 0.0 }
     keep[k] = if has_buy_down & (weighing.worth[k] <= 0.0) { F32.infinity() } else { keep[k] }
