@@ -186,7 +186,6 @@ pub inline fn Limits.hold(edit self, outlook: Outlook, fare: Size) -> [u16; lane
 }
 
 simd fn Limits.add_hold(edit self, outlook: Outlook) {
-  hint.no_inline()
   fare = @known
   @known += 1
   if not outlook.has_learned {

@@ -4,7 +4,6 @@
 // that can't change them. Floats are computed in the same order here as there.
 part updating, limits
 
-import hint
 import masks
 import ./forecast { Forecast, Plan }
 import ./ledger { Ledger }
