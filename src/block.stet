@@ -20,10 +20,16 @@ type Desk { seats: u16, limits: Limits, ledger: Ledger, left: [u16; lanes] }
 fn Desk.new(scenario: Scenario) -> Desk {
   Desk {
     seats: u16(scenario.seats),
-    limits: Limits(scenario),
+    limits: Limits(scenario.fares),
     ledger: Ledger(scenario.fares.size),
     left: [0; lanes],
   }
+}
+
+// An airline's first limits owe nothing to the customers or the shocks.
+pub proof fn a_new_desk_knows_no_customers(a: Scenario, b: Scenario) {
+  require a.seats == b.seats, identical(a.fares, b.fares)
+  claim identical(Desk(a), Desk(b))
 }
 
 // The space in which a block's seasons are flown.

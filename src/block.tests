@@ -7,7 +7,7 @@ test "a departure that's sold in legs comes out as it does whole" {
     samples.generated(seed, samples.Limits { periods: 5, customers: 9, seats: 60, moments: 250 })
   demand = Market(scenario).calm
   block = Block { seed, first_lane: 0, size: lanes }
-  var whole = scenario.methods.map(method => Outlook(scenario, method)), cut = copy whole
+  var whole = scenario.methods.map(method => Outlook(scenario.fares, 250, method)), cut = copy whole
   var roomy = Workspace(scenario)
   var cramped = Workspace { ..roomy, max_sets: each(0, 2 * demand.sets()) }
   for season in 0..2 {

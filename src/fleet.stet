@@ -18,9 +18,19 @@ pub type Fleet {
 
 pub fn Fleet.new(scenario: Scenario) -> Fleet {
   Fleet {
-    airlines: scenario.methods.map(method => Outlook(scenario, method)),
+    airlines: scenario.methods.map(method => new_airline(scenario, method)),
     space: Workspace(scenario),
   }
+}
+
+fn new_airline(scenario: Scenario, method: Method) -> Outlook {
+  Outlook(scenario.fares, scenario.moments_per_period, method)
+}
+
+// An airline's first forecast owes nothing to the customers, the shocks or the other methods.
+pub proof fn a_new_airline_knows_no_customers(a: Scenario, b: Scenario, method: Method) {
+  require a.moments_per_period == b.moments_per_period, identical(a.fares, b.fares)
+  claim identical(new_airline(a, method), new_airline(b, method))
 }
 
 // What the airlines did in one season.
@@ -45,7 +55,7 @@ pub fn Fleet.fly(
   (methods, has_shock) = (scenario.methods.size, scenario.has_shock(season))
   if has_shock { @add_twins(methods) } else { @drop_needless_twins(methods) }
   is_last = season == scenario.seasons - 1
-  if is_last { @airlines.push(Outlook(scenario, opening_limits)) }
+  if is_last { @airlines.push(new_airline(scenario, opening_limits)) }
 
   // In a season with no shock, they can all share one draw of the travelers.
   var seasons = List<Season>()

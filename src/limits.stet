@@ -41,18 +41,17 @@ pub type Limits {
   passed: Row,  // The share of the period that will have passed by then.
 }
 
-pub fn Limits.new(scenario: Scenario) -> Limits {
-  fares = scenario.fares.size
+pub fn Limits.new(fares: [Fare]) -> Limits {
   zeros = [F32(0); lanes]
-  sums = List.filled(scenario.periods().ceil_div(group_size) * fares, zeros)
+  sums = List.filled(fares[0].opening_forecast.size.ceil_div(group_size) * fares.size, zeros)
   blank = Weighing { demand: zeros, revenue: zeros, dearer: zeros, worth: zeros }
   Limits {
-    prices: scenario.fares.map(fare => Price(F32(fare.price.units))),
-    opening: Forecast.new<1>(scenario.fares).plan(),
+    prices: fares.map(fare => Price(F32(fare.price.units))),
+    opening: Forecast.new<1>(fares).plan(),
     later_buyers: sums,
     later_loyal: sums,
-    weighings: List.filled(fares - 1, blank),
-    holds: List.filled(fares, [u16(0); lanes]),
+    weighings: List.filled(fares.size - 1, blank),
+    holds: List.filled(fares.size, [u16(0); lanes]),
     unsold: zeros,
     spread: zeros,
     seats: zeros,

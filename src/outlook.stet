@@ -9,7 +9,7 @@ import ./forecast { Forecast, Plan }
 import ./ledger { Ledger }
 import ./marks { lanes }
 import ./sales { FareSales }
-import ./scenario { Method, Scenario }
+import ./scenario { Count, Fare, Method }
 
 type Row = [F32; lanes]
 
@@ -23,17 +23,17 @@ pub type Outlook {
   has_learned: Bool = false,
 }
 
-pub fn Outlook.new(scenario: Scenario, take method: Method) -> Outlook {
-  fares = scenario.fares.size
-  rows = if method.forecast is :fixed { 0 } else { scenario.periods() * fares }
+// Don't give this the whole scenario, which says what the customers would pay.
+pub fn Outlook.new(fares: [Fare], moments_per_period: Count, take method: Method) -> Outlook {
+  rows = if method.forecast is :fixed { 0 } else { fares[0].opening_forecast.size * fares.size }
   buyers = List.filled_by(rows, at => {
-    [F32(scenario.fares[at % fares].opening_forecast[at / fares]); lanes]
+    [F32(fares[at % fares.size].opening_forecast[at / fares.size]); lanes]
   })
 
   loyal = if method.forecast is :measured | :sell_up { copy buyers } else { List<Row>() }
-  pace = Pace { gain: 1.0 / F32(method.memory), per_moment: 1.0 / F32(scenario.moments_per_period) }
-  opening_high_payers = Forecast.new<1>(scenario.fares).high_payers(0)
-  Outlook { method, pace, fares, buyers, loyal, opening_high_payers }
+  pace = Pace { gain: 1.0 / F32(method.memory), per_moment: 1.0 / F32(moments_per_period) }
+  opening_high_payers = Forecast.new<1>(fares).high_payers(0)
+  Outlook { method, pace, fares: fares.size, buyers, loyal, opening_high_payers }
 }
 
 // Returns how many travelers a departure is expected to have who'd pay more than the cheapest fare.

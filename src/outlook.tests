@@ -34,7 +34,8 @@ test "each lane has the plain forecast's limits and high payers" (seed: u64) {
   method = scenario.methods[Int(seed % 5)]
   (periods, fares) = (scenario.periods(), scenario.fares.size)
   var rng = random.new(seed), plain = Forecast.new<lanes>(scenario.fares)
-  var outlook = Outlook(scenario, method), limits = Limits(scenario), ledger = Ledger(fares)
+  var outlook = Outlook(scenario.fares, 60, method), limits = Limits(scenario.fares)
+  var ledger = Ledger(fares)
   for _ in 0..3 {
     plan = plain.plan()
     var sales = Sales.new<lanes>(periods, fares, 60)
