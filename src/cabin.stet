@@ -2,6 +2,7 @@
 //
 // A fare's *hold* is the number of seats that are kept back from it for dearer fares. A fare is
 // open while more seats than that are left, and whenever a cheaper fare is open.
+import ./model
 
 // A traveler accepts the conditions of fare `cheapest` and those above it, and can afford the fares
 // below `reach`. At least one fare suits every traveler but `nobody`.
@@ -49,6 +50,11 @@ pub fn Cabin.serve(edit self, holds: [u16], traveler: Traveler) -> Sighting {
       result.bought is some(bought) and bought <= fare
     }
   }
+
+  // The airline sees the cheapest open fare, whoever comes.
+  claim (result.cheapest_open else holds.size)
+    == model.cheapest_open(holds, @seats - (old @tickets).size)
+  claim if result.cheapest_open is some(fare) { fare < holds.size }
 
   claim if result.bought is none { @tickets == old @tickets }
   claim @seats == old @seats and @prices == old @prices

@@ -147,8 +147,15 @@ inline fn start_hash(n: u32) -> u32 { (n ^ (n >> 16)) *% 0x7feb_352d }
 
 inline fn finish_hash(n: u32) -> u32 { (n ^ (n >> 15)) *% 0x846c_a68b }
 
+// Returns who comes in each moment of a period. Call this for each of a departure's in turn.
+pub fn Demand.travelers(self, period: Size, edit stream: Stream) -> List<Traveler> {
+  var travelers = List<Traveler>()
+  for _ in 0..@moments { travelers.push(@next_traveler(period, edit stream)) }
+  travelers
+}
+
 // Returns who comes in the stream's next moment.
-pub fn Demand.next_traveler(self, period: Size, edit stream: Stream) -> Traveler {
+fn Demand.next_traveler(self, period: Size, edit stream: Stream) -> Traveler {
   stream.counter = stream.counter +% stream.stride
   draw = draw_at(stream.counter)
   @periods[period].first_where(band => draw < band.below)?.traveler else nobody

@@ -1,8 +1,9 @@
 // Lives through one lane alone, a traveler at a time.
-import ./cabin { Cabin }
+import ./cabin { Cabin, Traveler }
 import ./figures { money }
 import ./forecast { Forecast, Plan }
 import ./market { Demand, Market, Stream }
+import ./model { Sale }
 import ./sales { Sales }
 import ./scenario { Method, Scenario }
 import ./tables
@@ -11,7 +12,7 @@ import ./totals { Totals }
 pub data Lane { seed: u64, number: u32, method: Method }
 
 // `holds` has the seats that were kept back, by period and then by fare.
-pub data Departure { holds: List<List<u16>>, sales: Sales<1>, revenue: Int }
+pub data Departure { cabin: Cabin, holds: List<List<u16>>, sales: Sales<1> }
 
 // Returns each season's totals, and passes each departure to `watch`, after its season.
 pub fn run(
@@ -28,7 +29,7 @@ pub fn run(
       departure = sell(scenario, demand, edit stream, forecast.plan())
       forecast.learn(lane.method, departure.sales)
 
-      totals.revenue += departure.revenue
+      totals.revenue += departure.cabin.revenue
       for fares in departure.sales.periods {
         for fare, record in fares { totals.sold[fare] += record.sold(0) }
       }
@@ -45,19 +46,89 @@ pub fn run(
 
 fn sell(scenario: Scenario, demand: Demand, edit stream: Stream, plan: Plan<1>) -> Departure {
   moments = u16(scenario.moments_per_period)
-  var cabin = Cabin(u16(scenario.seats), scenario.prices()), holds = List<List<u16>>()
-  var sales = Sales.new<1>(scenario.periods(), scenario.fares.size, moments)
-  for period in 0..scenario.periods() {
-    kept = plan.holds(period, [u16(cabin.seats - cabin.tickets.size)]).map(row => row[0])
-    for _ in 0..moments {
-      traveler = demand.next_traveler(period, edit stream)
-      sales.record(0, period, cabin.serve(kept, traveler))
-    }
-
-    holds.push(kept)
+  var departure = Departure {
+    cabin: Cabin(u16(scenario.seats), scenario.prices()),
+    holds: [],
+    sales: Sales.new<1>(scenario.periods(), scenario.fares.size, moments),
   }
 
-  Departure { holds, sales, revenue: cabin.revenue }
+  for period in 0..scenario.periods() {
+    holds = departure.holds_of(plan, period)
+    departure.sell_period(period, holds, demand.travelers(period, edit stream))
+  }
+
+  departure
+}
+
+fn Departure.holds_of(self, plan: Plan<1>, period: Size) -> List<u16> {
+  plan.holds(period, [u16(@cabin.seats - @cabin.tickets.size)]).map(row => row[0])
+}
+
+spec fn Departure.sale(self, holds: [u16], travelers: [Traveler]) -> Sale {
+  Sale { holds, seats: @cabin.seats - @cabin.tickets.size, travelers }
+}
+
+// Whether this is what `before` becomes, by the model, in the first `moments` of a period's sale.
+spec fn Departure.follows(self, before: Departure, period: Int, sale: Sale, moments: Int) -> Bool {
+  (periods, earlier) = (@sales.periods, before.sales.periods)
+  @cabin.seats == before.cabin.seats
+    and @cabin.prices == before.cabin.prices
+    and @cabin.tickets == before.cabin.tickets + sale.tickets(@cabin.prices, moments)
+    and @cabin.seats - @cabin.tickets.size == sale.left(moments)
+    and @sales.moments == before.sales.moments
+    and 0 <= period < periods.size
+    and periods == earlier.with_item_at(period, periods[period])
+    and periods[period].size == earlier[period].size
+    and every fare, sales in periods[period] {
+      sales.record(0) == earlier[period][fare].record(0).plus(sale.record(fare, moments))
+    }
+}
+
+fn Departure.sell_period(edit self, period: Size, holds: [u16], travelers: [Traveler]) {
+  require period < @sales.periods.size, holds.size == @sales.periods[period].size
+  claim @follows(old self, period, (old self).sale(holds, travelers), travelers.size)
+  claim @holds == old @holds + [holds]
+
+  spec sale = @sale(holds, travelers)
+  for moment, traveler in travelers {
+    invariant @follows(old self, period, sale, moment)
+
+    sighting = @cabin.serve(holds, traveler)
+    prove sighting.bought == sale.bought(moment)
+    @sales.record(0, period, sighting)
+  }
+
+  @holds.push(holds)
+}
+
+// Sells a departure to two different crowds. If they buy the same tickets in the same moments, the
+// airline ends with the same record, and so learns the same. This is here for its claim.
+pub fn shows_only_the_purchases(
+  start: Departure,
+  plan: Plan<1>,
+  crowds: [(List<Traveler>, List<Traveler>)],
+) -> ProofOnly<Bool> {
+  claim result
+
+  var a = copy start, b = copy start
+  spec var buy_alike = true
+  for period, crowd in crowds {
+    invariant if buy_alike { a == b }
+
+    (holds_a, holds_b) = (a.holds_of(plan, period), b.holds_of(plan, period))
+    spec sale_a = a.sale(holds_a, crowd.0)
+    spec sale_b = b.sale(holds_b, crowd.1)
+    spec buy_alike = buy_alike and sale_a.has_purchases_of(sale_b)
+    a.sell_period(period, holds_a, crowd.0)
+    b.sell_period(period, holds_b, crowd.1)
+    prove if buy_alike { a == b } by {
+      model.only_purchases_are_recorded(sale_a, sale_b, crowd.0.size)
+      prove every fare, sales in a.sales.periods[period] { sales == b.sales.periods[period][fare] }
+      prove a.sales.periods[period] == b.sales.periods[period]
+    }
+  }
+
+  proof_only(if buy_alike { a == b })
 }
 
 // A table with a row for each of the lane's seasons.
@@ -84,7 +155,7 @@ pub fn departures_text(scenario: Scenario, market: Market, lane: Lane, season: I
     number += 1
     for period in 0..scenario.periods() {
       label = if period == 0 { "{number}" } else { "" }
-      revenue = if period == scenario.periods() - 1 { money(departure.revenue) } else { "" }
+      revenue = if period == scenario.periods() - 1 { money(departure.cabin.revenue) } else { "" }
       cells = period_cells(scenario.seats, departure, period)
       rows.push([label, "{period + 1}"] + cells + [revenue])
     }

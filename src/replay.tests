@@ -1,3 +1,4 @@
+import random
 import ./samples { certain }
 
 fn first_lane(text: Str) -> List<Totals> {
@@ -22,12 +23,51 @@ test "a crowd that's turned away teaches no method anything" {
   expect first_lane(crowded.replace(`"sales"`, rule)) == first_lane(closed.replace(`"sales"`, rule))
 }
 
+fn sold_to(seats: u16, holds: [u16], travelers: [Traveler]) -> Departure {
+  var departure = Departure {
+    cabin: Cabin(seats, List.filled_by(holds.size, fare => u32(100 * (fare + 1)))),
+    holds: [],
+    sales: Sales.new<1>(1, holds.size, u16(travelers.size)),
+  }
+
+  departure.sell_period(0, holds, travelers)
+  departure
+}
+
+test "a fare that closes midway and a full cabin hide who was turned away, and what buyers had" {
+  (none_came, low) = (cabin.nobody, Traveler { cheapest: 0, reach: 1 })
+  (high, strict) = (Traveler { cheapest: 0, reach: 2 }, Traveler { cheapest: 1, reach: 2 })
+  quiet = sold_to(4, [1, 0], [low, strict, low, none_came, none_came, strict, none_came, none_came])
+  busy = sold_to(4, [1, 0], [high, strict, high, low, low, high, high, strict])
+  expect busy == quiet and busy.cabin.tickets == [100, 200, 100, 200]
+
+  counts = busy.sales.periods[0].map(fare => {
+    [fare.moments_cheapest[0], fare.as_cheapest[0], fare.over_cheaper[0]]
+  })
+
+  expect counts == [[3, 2, 0], [3, 1, 1]]
+}
+
+test "any two crowds that buy the same tickets leave the same record" (seed: u64) {
+  var rng = random.new(seed), holds = List<u16>(), crowd = List<Traveler>()
+  (seats, fares) = (u16(1 + rng.below(20)), 1 + rng.below(5))
+  for _ in 0..fares { holds.push(u16(rng.below(Int(seats) + 1))) }
+  for _ in 0..40 { crowd.push(samples.any_traveler(edit rng, fares)) }
+
+  var watched = Cabin(seats, List.filled(fares, 1)), others = List<Traveler>()
+  for traveler in crowd {
+    others.push(samples.lookalike(edit rng, watched.serve(holds, traveler), fares))
+  }
+
+  expect sold_to(seats, holds, others) == sold_to(seats, holds, crowd)
+}
+
 test "a departure's record adds up to its revenue, and fits the cabin" (seed: u64, number: u32) {
   scenario = samples.read(samples.small)
   lane = Lane { seed, number, method: scenario.methods[Int(number % 2)] }
   _ = run(scenario, Market(scenario), lane, (_, departure) => {
     sold = [0, 1].map(fare => departure.sales.periods.sum(fares => Int(fares[fare].sold(0))))
-    expect departure.revenue == 9999 * sold[0] + 30_001 * sold[1]
+    expect departure.cabin.revenue == 9999 * sold[0] + 30_001 * sold[1]
     expect sold.sum() <= 12
   })
 }

@@ -1,6 +1,7 @@
 // The airline's record of one departure, in each of `n` lanes. It's all that a forecast learns
 // from.
 import ./cabin { Sighting }
+import ./model { Record }
 
 // One fare in one booking period.
 pub data FareSales<n> {
@@ -23,6 +24,16 @@ pub fn Sales.new<n>(periods: Size, fares: Size, moments: u16) -> Sales<n> {
 }
 
 pub inline fn FareSales.sold(self, lane: Size) -> u16 { @as_cheapest[lane] + @over_cheaper[lane] }
+
+pub spec fn FareSales.record(self, lane: Int) -> Record {
+  require 0 <= lane < n
+
+  Record {
+    moments_cheapest: @moments_cheapest[lane],
+    as_cheapest: @as_cheapest[lane],
+    over_cheaper: @over_cheaper[lane],
+  }
+}
 
 // Adds one moment to a lane's record.
 pub fn Sales.record(edit self, lane: Size, period: Size, sighting: Sighting) {

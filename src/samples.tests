@@ -1,5 +1,6 @@
 // Scenarios that several modules' tests share.
 import random
+import ./cabin { Sighting, Traveler, nobody }
 import ./scenario { Customer, Fare, Method, Money, People, Percent, Rule, Scenario, Shock }
 
 pub const small = `
@@ -113,4 +114,18 @@ fn counts(edit rng: random.Rng, periods: Size) -> List<People> {
   var list = List<People>()
   for _ in 0..periods { list.push(F64(rng.below(7)) / 2.0) }
   list
+}
+
+pub fn any_traveler(edit rng: random.Rng, fares: Size) -> Traveler {
+  reach = rng.below(fares + 1)
+  if reach == 0 { return nobody }
+  Traveler { cheapest: u8(rng.below(reach) * rng.below(2)), reach: u8(reach) }
+}
+
+// Any of the travelers who'd have bought the same in that moment, or would also have gone without.
+pub fn lookalike(edit rng: random.Rng, seen: Sighting, fares: Size) -> Traveler {
+  open = seen.cheapest_open else return any_traveler(edit rng, fares)
+  fare = seen.bought else return any_traveler(edit rng, open)
+  cheapest = if fare == open { rng.below(fare + 1) } else { fare }
+  Traveler { cheapest: u8(cheapest), reach: u8(fare + 1 + rng.below(fares - fare)) }
 }

@@ -52,6 +52,14 @@ test "a method's results don't depend on the other methods" (seed: u64) {
   expect study_of(alone, seed, 3).outcomes[0].seasons == study_of(all, seed, 3).outcomes[at].seasons
 }
 
+test "budgets that buy the same tickets teach every method the same" {
+  // Holidaymakers meet a fare that closes midway, and work travelers a cabin that fills.
+  rule = each(`"sales"`, `"unconstrained"`, `"measured"`, `"sell_up", "sell_up_percent": [60, 60]`)
+  poorer = samples.certain.replace(`"sales"`, rule)
+  richer = poorer.replace("180", "199.99").replace("500", "9000")
+  expect study_of(samples.read(richer), 1, 3) == study_of(samples.read(poorer), 1, 3)
+}
+
 test "the twins do what the scenario would without its shocks" (seed: u64) {
   shocked = samples.generated(seed)
   expect study_of(shocked, seed, 3).outcomes.map(outcome => outcome.calm_seasons)
