@@ -29,7 +29,7 @@ fn Desk.new(scenario: Scenario) -> Desk {
 // An airline's first limits owe nothing to the customers or the shocks.
 pub proof fn a_new_desk_knows_no_customers(a: Scenario, b: Scenario) {
   require a.seats == b.seats, identical(a.fares, b.fares)
-  claim identical(Desk(a), Desk(b))
+  claim if Desk(a) returns first and Desk(b) returns second { identical(first, second) }
 }
 
 // The space in which a block's seasons are flown.

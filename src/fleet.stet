@@ -30,7 +30,9 @@ fn new_airline(scenario: Scenario, method: Method) -> Outlook {
 // An airline's first forecast owes nothing to the customers, the shocks or the other methods.
 pub proof fn a_new_airline_knows_no_customers(a: Scenario, b: Scenario, method: Method) {
   require a.moments_per_period == b.moments_per_period, identical(a.fares, b.fares)
-  claim identical(new_airline(a, method), new_airline(b, method))
+  claim if new_airline(a, method) returns first and new_airline(b, method) returns second {
+    identical(first, second)
+  }
 }
 
 // What the airlines did in one season.
