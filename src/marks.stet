@@ -2,6 +2,8 @@
 //
 // It answers two questions without a pass over the moments: how many marks come before a moment,
 // and when a given number of them have come.
+part proofs/marks
+
 pub const lanes = 64
 
 // The most moments that a set has. It's the default length of a period, and a count fits in a byte.
@@ -17,12 +19,61 @@ pub data Marks { through: [Bytes; 4], bits: [Bytes; rows] }
 
 pub fn Marks.empty() -> Marks { Marks { through: [[0; lanes]; 4], bits: [[0; lanes]; rows] } }
 
+pub spec fn Marks.has(self, lane: Int, moment: Int) -> Bool {
+  0 <= lane < lanes and 0 <= moment < max_moments and has_bit(@bits[moment / 8][lane], moment % 8)
+}
+
+// How many of a lane's first `moments` are marked.
+pub spec fn Marks.count(self, lane: Int, moments: Int) -> Int {
+  decreases moments
+  claim 0 <= result <= max(moments, 0)
+
+  if moments <= 0 { 0 } else { @count(lane, moments - 1) + Int(@has(lane, moments - 1)) }
+}
+
+// Whether `through` is up to date in a lane.
+pub spec fn Marks.is_counted(self, lane: Int) -> Bool {
+  0 <= lane < lanes
+    and @through[0][lane] == @count(lane, 32)
+    and @through[1][lane] == @count(lane, 64)
+    and @through[2][lane] == @count(lane, 96)
+    and @through[3][lane] == @count(lane, max_moments)
+}
+
+// Whether it takes exactly these `moments` for a lane to have `count` marks.
+pub spec fn Marks.reaches(self, lane: Int, count: Int, moments: Int) -> Bool {
+  1 <= moments <= max_moments and @count(lane, moments) == count and @has(lane, moments - 1)
+}
+
 // Brings `through` up to date with `bits`.
 pub inline fn Marks.recount(edit self) {
+  claim @bits == old @bits
+  claim every k in 0..lanes { @is_counted(k) }
+
   var count = [u8(0); lanes]
   for row in 0..rows {
+    invariant @bits == old @bits
+    invariant every k in 0..lanes { count[k] == (old self).count(k, 8 * row) }
+    invariant every word in 0..4 {
+      every k in 0..lanes {
+        if word < row / 4 or row == rows {
+          @through[word][k] == (old self).count(k, min(32 * word + 32, max_moments))
+        }
+      }
+    }
+
+    prove every k in 0..lanes {
+      (old self).count(k, 8 * row + 8) == (old self).count(k, 8 * row) + ones(@bits[row][k])
+    } by {
+      counts_a_row(old self, k, row)
+    }
+
     for k in 0..lanes { count[k] += ones(@bits[row][k]) }
     if row % 4 == 3 or row == rows - 1 { @through[row / 4] = count }
+  }
+
+  prove every k in 0..lanes {
+    every moments in 0..=max_moments { @count(k, moments) == (old self).count(k, moments) }
   }
 }
 
@@ -30,37 +81,50 @@ pub inline fn Marks.total(self, lane: Lane) -> u8 { @through[3][lane] }
 
 // Counts each lane's marks before its moment, which is at most `max_moments`.
 pub inline fn Marks.count_before(self, moments: Bytes) -> Bytes {
-  var counts = [u8(0); lanes]
-  for k in 0..lanes {
-    word = @word(k, moments[k] & 64 != 0, moments[k] & 32 != 0)
-    at = Int(moments[k] & 63)
-    in_word = ones(word.bytes[0] & earlier[0][at])
-      + ones(word.bytes[1] & earlier[1][at])
-      + (ones(word.bytes[2] & earlier[2][at]) + ones(word.bytes[3] & earlier[3][at]))
-    counts[k] = word.before + in_word
+  claim every k in 0..lanes {
+    if @is_counted(k) and moments[k] <= max_moments { result[k] == @count(k, moments[k]) }
   }
 
+  var counts = [u8(0); lanes]
+  for k in 0..lanes { counts[k] = @count_in_lane(k, moments[k]) }
   counts
+}
+
+inline fn Marks.count_in_lane(self, k: Lane, moment: u8) -> u8 {
+  claim if @is_counted(k) and moment <= max_moments { result == @count(k, moment) }
+
+  word = @word(k, moment & 64 != 0, moment & 32 != 0)
+  proof counts_in_a_word(self, k, moment & 64 != 0, moment & 32 != 0, moment % 32)
+  word.before + word.count_before(moment)
 }
 
 // Returns how many moments it takes each lane to reach its count of marks. The answer means nothing
 // in a lane whose count is 0, or is above its total.
 pub inline fn Marks.moments_to_reach(self, counts: Bytes) -> Bytes {
-  var moments = [u8(0); lanes]
-  for k in 0..lanes {
-    // Each step halves the moments that are left to search.
-    is_late = @through[1][k] < counts[k]
-    is_odd = (if is_late { @through[2][k] } else { @through[0][k] }) < counts[k]
-    word = @word(k, is_late, is_odd)
-    var search = Search { skipped: if is_late { 64 } else { 0 }, wanted: counts[k] - word.before }
-    search.skipped = if is_odd { search.skipped + 32 } else { search.skipped }
+  claim every k in 0..lanes {
+    if @is_counted(k) and 0 < counts[k] <= @total(k) { @reaches(k, counts[k], result[k]) }
+  }
 
-    is_high = search.skips(16, ones(word.bytes[0]) + ones(word.bytes[1]))
-    first = if is_high { word.bytes[2] } else { word.bytes[0] }
-    second = if is_high { word.bytes[3] } else { word.bytes[1] }
-    byte = if search.skips(8, ones(first)) { second } else { first }
-    nibble = if search.skips(4, ones(byte & 15)) { byte >> 4 } else { byte & 15 }
-    moments[k] = search.skipped + nibble_moments[Int(((nibble << 2) | (search.wanted & 3)) & 63)]
+  var moments = [u8(0); lanes]
+  for k in 0..lanes { moments[k] = @reach_in_lane(k, counts[k]) }
+  moments
+}
+
+// Each step halves the moments that are left to search.
+inline fn Marks.reach_in_lane(self, k: Lane, count: u8) -> u8 {
+  claim if @is_counted(k) and 0 < count <= @total(k) { @reaches(k, count, result) }
+
+  is_late = @through[1][k] < count
+  is_odd = (if is_late { @through[2][k] } else { @through[0][k] }) < count
+  word = @word(k, is_late, is_odd)
+  var search = Search { skipped: if is_late { 64 } else { 0 }, wanted: count - word.before }
+  search.skipped = if is_odd { search.skipped + 32 } else { search.skipped }
+
+  moments = word.finish(search)
+  proof counts_in_a_word(self, k, is_late, is_odd, 32)
+  prove if @is_counted(k) and 0 < count <= @total(k) { @reaches(k, count, moments) } by {
+    counts_in_a_word(self, k, is_late, is_odd, moments - search.skipped)
+    counts_in_a_word(self, k, is_late, is_odd, moments - search.skipped - 1)
   }
 
   moments
@@ -83,6 +147,49 @@ inline fn Marks.word(self, k: Lane, is_late: Bool, is_odd: Bool) -> Word {
   }
 }
 
+// Counts the word's marks before a moment that's in it.
+inline fn Word.count_before(self, moment: u8) -> u8 {
+  claim result == @count(moment % 32)
+
+  at = Int(moment & 63)
+  proof masks_a_byte(@bytes[0], 0, at)
+  proof masks_a_byte(@bytes[1], 1, at)
+  proof masks_a_byte(@bytes[2], 2, at)
+  proof masks_a_byte(@bytes[3], 3, at)
+  prove at % 32 == moment % 32
+  ones(@bytes[0] & earlier[0][at])
+    + ones(@bytes[1] & earlier[1][at])
+    + (ones(@bytes[2] & earlier[2][at]) + ones(@bytes[3] & earlier[3][at]))
+}
+
+// Finishes a search that has come to the word's start.
+inline fn Word.finish(self, start: Search) -> u8 {
+  claim if 0 < start.wanted <= @count(32) {
+    0 < result - start.skipped <= 32
+      and @count(result - start.skipped) == start.wanted
+      and @count(result - start.skipped - 1) == start.wanted - 1
+  }
+
+  var search = copy start
+  is_high = search.skips(16, ones(@bytes[0]) + ones(@bytes[1]))
+  first = if is_high { @bytes[2] } else { @bytes[0] }
+  second = if is_high { @bytes[3] } else { @bytes[1] }
+  byte = if search.skips(8, ones(first)) { second } else { first }
+  finish_in_byte(byte, search)
+}
+
+inline fn finish_in_byte(byte: u8, start: Search) -> u8 {
+  claim if 0 < start.wanted <= ones(byte) {
+    0 < result - start.skipped <= 8
+      and low_ones(byte, result - start.skipped) == start.wanted
+      and low_ones(byte, result - start.skipped - 1) == start.wanted - 1
+  }
+
+  var search = copy start
+  nibble = if search.skips(4, ones(byte & 15)) { byte >> 4 } else { byte & 15 }
+  search.skipped + nibble_moments[Int(((nibble << 2) | (search.wanted & 3)) & 63)]
+}
+
 inline fn choose(is_late: Bool, is_odd: Bool, a: u8, b: u8, c: u8, d: u8) -> u8 {
   early = if is_odd { b } else { a }
   late = if is_odd { d } else { c }
@@ -100,7 +207,11 @@ inline fn Search.skips(edit self, moments: u8, marks: u8) -> Bool {
   is_beyond
 }
 
-inline fn ones(byte: u8) -> u8 { u8(byte.count_ones()) }
+inline fn ones(byte: u8) -> u8 {
+  claim result == low_ones(byte, 8)
+
+  u8(byte.count_ones())
+}
 
 // `earlier[byte][moment % 64]` has the bits of a word's byte that come before the moment.
 const earlier: [[u8; 64]; 4] = earlier_bits()
