@@ -1,6 +1,7 @@
 // The airline's record of a booking period in 64 lanes. It's all that an outlook learns from.
 import masks
 import ./marks { Bytes, lanes }
+import ./model { Record }
 import ./sales { FareSales }
 
 // Which of a fare's counts might not be zero, in some lane.
@@ -17,8 +18,45 @@ pub type Ledger {
   pub readonly fares: List<FareSales<lanes>>,  // A blank entry's counts are left from before.
   sold: List<[u16; lanes]>,                    // By fare, the whole departure's passengers.
 }
+  claim @entries.size == @fares.size == @sold.size
+  claim every fare, entry in @entries { fare >= @first or entry.is_blank() }
+
+  // An entry that isn't blank has no counts left from before.
+  claim every fare, entry in @entries {
+    every k in 0..lanes { entry.is_blank() or is_clean(entry, @fares[fare].record(k)) }
+  }
+
+spec fn is_clean(entry: Entry, record: Record) -> Bool {
+  (entry.was_cheapest or record.moments_cheapest == 0 and record.as_cheapest == 0)
+    and (entry.was_undercut or record.over_cheaper == 0)
+}
+
+// What the period's record says of a fare in one lane.
+pub spec fn Ledger.record(self, fare: Int, lane: Int) -> Record {
+  is_written = 0 <= fare < @fares.size and 0 <= lane < lanes and not @entries[fare].is_blank()
+  if is_written { @fares[fare].record(lane) } else { Record.blank() }
+}
+
+// The departure's passengers so far in one lane, at one fare and at all of them.
+pub spec fn Ledger.passengers(self, fare: Int, lane: Int) -> Int {
+  if 0 <= fare < @sold.size and 0 <= lane < lanes { @sold[fare][lane] } else { 0 }
+}
+
+pub spec fn Ledger.aboard(self, lane: Int) -> Int {
+  if 0 <= lane < lanes { @sold.sum(row => Int(row[lane])) } else { 0 }
+}
+
+// Whether just `more` has been written for a fare and a lane, since the ledger was `before`.
+pub spec fn Ledger.has_added(self, before: Ledger, fare: Int, lane: Int, more: Record) -> Bool {
+  @record(fare, lane) == before.record(fare, lane).plus(more)
+    and @passengers(fare, lane)
+      == before.passengers(fare, lane) + more.as_cheapest + more.over_cheaper
+}
 
 pub fn Ledger.new(fares: Size) -> Ledger {
+  claim result.fares.size == fares and result.first == fares
+  claim every k in 0..lanes { result.aboard(k) == 0 }
+
   Ledger {
     entries: List.filled(fares, Entry {}),
     first: fares,
@@ -29,6 +67,15 @@ pub fn Ledger.new(fares: Size) -> Ledger {
 
 // Adds some `moments` in which a fare was the cheapest one open, and what it sold in them.
 pub inline fn Ledger.add_as_cheapest(edit self, fare: Size, moments: Bytes, bought: Bytes) {
+  claim @fares.size == (old @fares).size and @first == min(old @first, fare)
+  claim every k in 0..lanes { @aboard(k) == (old self).aboard(k) + bought[k] }
+  claim every other in 0..@fares.size {
+    every k in 0..lanes {
+      more = Record { moments_cheapest: moments[k], as_cheapest: bought[k], over_cheaper: 0 }
+      @has_added(old self, other, k, if other == fare { more } else { Record.blank() })
+    }
+  }
+
   edit entry = @entries[fare]
   edit sales = @fares[fare]
   if entry.was_cheapest {
@@ -48,6 +95,14 @@ pub inline fn Ledger.add_as_cheapest(edit self, fare: Size, moments: Bytes, boug
 // Adds what a fare sold while a cheaper one was open.
 pub inline fn Ledger.add_over_cheaper(edit self, fare: Size, bought: Bytes) {
   require @first < fare
+  claim @fares.size == (old @fares).size and @first == old @first
+  claim every k in 0..lanes { @aboard(k) == (old self).aboard(k) + bought[k] }
+  claim every other in 0..@fares.size {
+    every k in 0..lanes {
+      more = Record { moments_cheapest: 0, as_cheapest: 0, over_cheaper: bought[k] }
+      @has_added(old self, other, k, if other == fare { more } else { Record.blank() })
+    }
+  }
 
   edit entry = @entries[fare]
   edit sales = @fares[fare]
@@ -65,15 +120,24 @@ pub inline fn Ledger.add_over_cheaper(edit self, fare: Size, bought: Bytes) {
 }
 
 inline fn add_to(edit counts: [u16; lanes], more: Bytes) {
+  claim every k in 0..lanes { counts[k] == (old counts)[k] + more[k] }
+
   for k in 0..lanes { counts[k] += more[k] }
 }
 
 inline fn widen_into(edit counts: [u16; lanes], bytes: Bytes) {
+  claim every k in 0..lanes { counts[k] == bytes[k] }
+
   for k in 0..lanes { counts[k] = bytes[k] }
 }
 
 // Makes readers look at every count.
 pub fn Ledger.show_all(edit self) {
+  claim @sold == old @sold
+  claim every fare in 0..@fares.size {
+    every k in 0..lanes { @record(fare, k) == (old self).record(fare, k) }
+  }
+
   for fare, edit entry in @entries {
     if entry.is_blank() { @fares[fare] = FareSales.empty<lanes>() }
     entry = Entry { was_cheapest: true, was_undercut: true }
@@ -83,14 +147,26 @@ pub fn Ledger.show_all(edit self) {
 }
 
 pub inline fn Ledger.end_period(edit self) {
+  claim @sold == old @sold
+  claim every entry in @entries { entry.is_blank() }
+
   @entries.fill(Entry {})
   @first = @entries.size
 }
 
 // Adds the departure's passengers to a season's count for each fare, and checks that they fit.
 pub inline fn Ledger.end_departure(edit self, seats: u16, edit season: [[u32; lanes]]) {
+  claim every k in 0..lanes { (old self).aboard(k) <= seats and @aboard(k) == 0 }
+  claim every fare in 0..@fares.size {
+    every k in 0..lanes {
+      season[fare][k] == (old season)[fare][k] + (old self).passengers(fare, k)
+    }
+  }
+
   var aboard = [u16(0); lanes]
   for fare, edit sold in @sold {
+    invariant every k in 0..lanes { aboard[k] == (old @sold)[..fare].sum(row => Int(row[k])) }
+
     edit count = season[fare]
     for k in 0..lanes { aboard[k] += sold[k] }
     for k in 0..lanes { count[k] += sold[k] }

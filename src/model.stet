@@ -55,6 +55,10 @@ pub spec fn Sale.tickets(self, prices: [u32], moments: Int) -> [u32] {
 // The airline's record of one fare, as in `sales.FareSales`.
 pub spec data Record { moments_cheapest: Int, as_cheapest: Int, over_cheaper: Int }
 
+pub spec fn Record.blank() -> Record {
+  Record { moments_cheapest: 0, as_cheapest: 0, over_cheaper: 0 }
+}
+
 pub spec fn Record.plus(self, other: Record) -> Record {
   Record {
     moments_cheapest: @moments_cheapest + other.moments_cheapest,
@@ -67,9 +71,7 @@ pub spec fn Record.plus(self, other: Record) -> Record {
 pub spec fn Sale.record(self, fare: Int, moments: Int) -> Record {
   decreases moments
 
-  if moments <= 0 {
-    return Record { moments_cheapest: 0, as_cheapest: 0, over_cheaper: 0 }
-  }
+  if moments <= 0 { return Record.blank() }
 
   (is_cheapest, is_bought) = (@open(moments - 1) == fare, @bought(moments - 1) == fare)
   @record(fare, moments - 1).plus(Record {
