@@ -1,7 +1,7 @@
 // Flies 64 lanes through a season, under several methods at once.
 import masks
 import ./booking
-import ./ledger { Ledger }
+import ./ledger { Ledger, flown }
 import ./market { Demand, Draws, Span, Streams }
 import ./marks { Marks, lanes }
 import ./outlook { Limits, Outlook }
@@ -16,13 +16,17 @@ pub data Season { totals: Totals, lane_revenues: List<Int> }
 
 // The space in which an airline sells a departure.
 type Desk { seats: u16, limits: Limits, ledger: Ledger, left: [u16; lanes] }
+  // No lane ever has more passengers than seats.
+  claim every k in 0..lanes { @ledger.aboard(k) + @left[k] == @seats }
 
 fn Desk.new(scenario: Scenario) -> Desk {
+  claim result.seats == scenario.seats
+
   Desk {
     seats: u16(scenario.seats),
     limits: Limits(scenario.fares),
     ledger: Ledger(scenario.fares.size),
-    left: [0; lanes],
+    left: [u16(scenario.seats); lanes],
   }
 }
 
@@ -94,13 +98,17 @@ simd fn Desk.sell(
   leg: Leg,
   edit sold: [[u32; lanes]],
 ) {
-  if leg.is_first {
-    @left = [@seats; lanes]
-    @limits.start_departure(outlook)
+  claim @seats == old @seats
+  claim every k in 0..lanes {
+    flown(sold, k) <= flown(old sold, k) + if leg.is_last { @seats } else { 0 }
   }
+
+  if leg.is_first { @limits.start_departure(outlook) }
 
   sets = leg.marks.size / leg.spans.size
   for at, span in leg.spans {
+    invariant every k in 0..lanes { @ledger.aboard(k) + @left[k] == @seats }
+
     if has_seats(@left) {
       if span.first == 0 { @limits.start_period(outlook, span.period, @left) }
       stretch = demand.stretch(span, leg.marks.chunk(at, sets))
@@ -116,6 +124,7 @@ simd fn Desk.sell(
   if leg.is_last {
     outlook.end_departure()
     @ledger.end_departure(@seats, edit sold)
+    @left = [@seats; lanes]
   }
 }
 

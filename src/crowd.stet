@@ -109,6 +109,8 @@ pub inline fn Demand.stretch(self, span: Span, marks: [Marks]) -> Stretch {
 }
 
 fn floors_of(bands: [Band]) -> List<u8> {
+  claim booking.are_in_order(result)
+
   Set.of(bands.map(band => band.traveler.cheapest)).keys().filter(fare => fare > 0).sorted()
 }
 

@@ -46,6 +46,13 @@ pub spec fn Ledger.aboard(self, lane: Int) -> Int {
   if 0 <= lane < lanes { @sold.sum(row => Int(row[lane])) } else { 0 }
 }
 
+pub spec fn Ledger.has_passengers_of(self, other: Ledger) -> Bool { @sold == other.sold }
+
+// A lane's passengers in a season, which has a count for each fare.
+pub spec fn flown(season: [[u32; lanes]], lane: Int) -> Int {
+  if 0 <= lane < lanes { season.sum(counts => Int(counts[lane])) } else { 0 }
+}
+
 // Whether just `more` has been written for a fare and a lane, since the ledger was `before`.
 pub spec fn Ledger.has_added(self, before: Ledger, fare: Int, lane: Int, more: Record) -> Bool {
   @record(fare, lane) == before.record(fare, lane).plus(more)
@@ -133,7 +140,7 @@ inline fn widen_into(edit counts: [u16; lanes], bytes: Bytes) {
 
 // Makes readers look at every count.
 pub fn Ledger.show_all(edit self) {
-  claim @sold == old @sold
+  claim @has_passengers_of(old self)
   claim every fare in 0..@fares.size {
     every k in 0..lanes { @record(fare, k) == (old self).record(fare, k) }
   }
@@ -147,7 +154,7 @@ pub fn Ledger.show_all(edit self) {
 }
 
 pub inline fn Ledger.end_period(edit self) {
-  claim @sold == old @sold
+  claim @has_passengers_of(old self)
   claim every entry in @entries { entry.is_blank() }
 
   @entries.fill(Entry {})
@@ -157,6 +164,10 @@ pub inline fn Ledger.end_period(edit self) {
 // Adds the departure's passengers to a season's count for each fare, and checks that they fit.
 pub inline fn Ledger.end_departure(edit self, seats: u16, edit season: [[u32; lanes]]) {
   claim every k in 0..lanes { (old self).aboard(k) <= seats and @aboard(k) == 0 }
+  claim every k in 0..lanes {
+    flown(season, k) == flown(old season, k) + (old self).aboard(k)
+  }
+
   claim every fare in 0..@fares.size {
     every k in 0..lanes {
       season[fare][k] == (old season)[fare][k] + (old self).passengers(fare, k)
@@ -166,6 +177,8 @@ pub inline fn Ledger.end_departure(edit self, seats: u16, edit season: [[u32; la
   var aboard = [u16(0); lanes]
   for fare, edit sold in @sold {
     invariant every k in 0..lanes { aboard[k] == (old @sold)[..fare].sum(row => Int(row[k])) }
+
+    invariant every k in 0..lanes { flown(season, k) == flown(old season, k) + aboard[k] }
 
     edit count = season[fare]
     for k in 0..lanes { aboard[k] += sold[k] }

@@ -27,6 +27,7 @@ pub type Demand {
   floors: List<List<u8>>,         // By period, as in a `Stretch`.
   pub readonly high_payers: F64,  // How many per departure would pay more than the cheapest fare.
 }
+  claim every floors in @floors { booking.are_in_order(floors) }
 
 pub type Market {
   pub readonly calm: Frozen<Demand>,           // With no shock.

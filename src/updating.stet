@@ -4,6 +4,8 @@ part of outlook
 
 // Call this for each period in turn, and then `end_departure`.
 pub inline fn Outlook.learn(edit self, period: Size, edit ledger: Ledger) {
+  claim ledger.has_passengers_of(old ledger)
+
   if @method.forecast is :fixed { return }
 
   // Only an opening forecast can be so small that it goes to zero with nothing to correct it.
