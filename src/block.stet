@@ -112,7 +112,12 @@ simd fn Desk.sell(
     if has_seats(@left) {
       if span.first == 0 { @limits.start_period(outlook, span.period, @left) }
       stretch = demand.stretch(span, leg.marks.chunk(at, sets))
-      booking.sell_stretch(stretch, edit @left, edit @ledger, fare => @limits.hold(outlook, fare))
+      _ = booking.sell_stretch(
+        stretch,
+        edit @left,
+        edit @ledger,
+        fare => @limits.hold(outlook, fare),
+      )
     }
 
     if span.ends_period {

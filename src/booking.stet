@@ -3,9 +3,13 @@
 // Seats only run down, so within a period the cheapest open fare only rises. That lets the fares
 // take turns, each starting in a lane where the one below it closed. A turn doesn't visit its
 // moments, since it only has to count marks between two of them.
+part proofs/turns, proofs/till
+
 import masks
+import ./cabin { Traveler }
 import ./ledger { Ledger }
-import ./marks { Bytes, Marks, lanes }
+import ./marks { Bytes, Marks, lanes, max_moments }
+import ./model { Record, Sale }
 
 // The travelers of some moments in a row, all in one period.
 pub data Stretch {
@@ -21,15 +25,65 @@ pub spec fn are_in_order(floors: [u8]) -> Bool {
   }
 }
 
+// Whether a lane's marks stand for just these travelers, one in each moment.
+pub spec fn Stretch.shows(self, lane: Int, travelers: [Traveler]) -> Bool {
+  travelers.size == @moments
+    and @moments <= max_moments
+    and @affords.size <= 255
+    and @insists.size >= @floors.size
+    and (every traveler in travelers {
+      traveler.reach <= @affords.size and (traveler.cheapest == 0 or @floors.has(traveler.cheapest))
+    })
+    and (every fare, marks in @affords {
+      marks.is_counted(lane) and every at in 0..max_moments {
+        marks.has(lane, at) == (at < travelers.size and travelers[at].reach > fare)
+      }
+    })
+    and (every number, floor in @floors {
+      @insists[number].is_counted(lane) and every at in 0..max_moments {
+        @insists[number].has(lane, at) == (at < travelers.size and travelers[at].cheapest >= floor)
+      }
+    })
+}
+
+// Whether a sale has a lane's travelers, its seats, and each of its holds that was `asked` for.
+pub spec fn Stretch.is_sale(
+  self,
+  lane: Int,
+  left: [u16; lanes],
+  asked: [[u16; lanes]],
+  sale: Sale,
+) -> Bool {
+  0 <= lane < lanes
+    and @shows(lane, sale.travelers)
+    and sale.seats == left[lane]
+    and asked.size <= sale.holds.size == @affords.size
+    and every fare, holds in asked { sale.holds[fare] == holds[lane] }
+}
+
 // Sells a stretch from the seats that are `left`, and adds its sales to the ledger. It asks for the
-// fares' holds in order, and stops once every lane has run out of moments or of seats.
+// fares' holds in order, and stops once every lane has run out of moments or of seats. For its
+// claims, it returns the holds that it was given.
 pub inline fn sell_stretch(
   stretch: Stretch,
   edit left: [u16; lanes],
   edit ledger: Ledger,
   hold_of: fn(Size) -> [u16; lanes],
-) {
+) -> ProofOnly<List<[u16; lanes]>> {
+  require stretch.affords.size == ledger.fares.size
   proved require are_in_order(stretch.floors)
+
+  // Each lane sells and records just what the model does, whatever the holds that weren't asked
+  // for.
+  claim every k in 0..lanes {
+    every sale: Sale {
+      if stretch.is_sale(k, old left, result, sale) {
+        left[k] == sale.left(stretch.moments) and every fare in 0..ledger.fares.size {
+          ledger.has_added(old ledger, fare, k, sale.record(fare, stretch.moments))
+        }
+      }
+    }
+  }
 
   // Each passenger that's written down takes one of the seats that were left.
   claim every k in 0..lanes {
@@ -38,49 +92,40 @@ pub inline fn sell_stretch(
 
   claim ledger.fares.size == (old ledger).fares.size
 
-  zeros = [u8(0); lanes]
-  var till = Till { now: zeros, taken: zeros, insisted: zeros, floor: 0, is_split: false }
+  var till = Till(stretch, left, ledger)
   seats = seats_above(left, [0; lanes])
   for fare in 0..ledger.fares.size {
-    invariant till.is_sound(stretch, ledger) and ledger.fares.size == (old ledger).fares.size
-    invariant fare <= till.next_floor(stretch) or till.floor == stretch.floors.size
-    invariant every k in 0..lanes {
-      till.earlier(ledger, k) == (old ledger).aboard(k) and till.taken[k] <= left[k]
-    }
+    invariant till.is_sound(stretch, ledger) and till.follows_the_model(stretch, ledger)
+    invariant till.start == old ledger and till.left == left and till.asked.size == fare
+    invariant till.has_passed_floors(stretch, fare) and till.has_had_turns(stretch, fare)
 
     if till.floor < stretch.floors.size and stretch.floors[till.floor] == fare {
       till.pass_floor(stretch, edit ledger)
     }
 
-    // The passengers that it takes to close the fare.
-    var room = seats_above(left, hold_of(fare))
-    for k in 0..lanes {
-      room[k] = if till.now[k] < stretch.moments {
-        room[k].saturating_sub(till.taken[k])
-      } else {
-        0
-      }
+    room = till.room_for(stretch, fare, left, hold_of(fare))
+    if masks.bitmask_x64(k => room[k] != 0) == 0 {
+      proof a_turn_is_skipped(till, stretch, ledger, fare, room)
+      continue
     }
 
-    if masks.bitmask_x64(k => room[k] != 0) == 0 { continue }
     till.take_turn(stretch, fare, room, edit ledger)
     if masks.bitmask_x64(k => (till.now[k] < stretch.moments) & (till.taken[k] < seats[k])) == 0 {
+      proof the_seats_run_out(till, stretch, ledger)
       break
     }
   }
 
   while till.floor < stretch.floors.size {
-    invariant till.is_sound(stretch, ledger) and ledger.fares.size == (old ledger).fares.size
-    invariant every k in 0..lanes {
-      till.earlier(ledger, k) == (old ledger).aboard(k) and till.taken[k] <= left[k]
-    }
+    invariant till.is_sound(stretch, ledger) and till.follows_the_model(stretch, ledger)
+    invariant till.start == old ledger and till.left == left and till.is_done(stretch)
 
     till.pass_floor(stretch, edit ledger)
   }
 
-  // So no lane sells a seat that it hasn't got, even without the guard on this subtraction.
-  prove every k in 0..lanes { till.taken[k] <= left[k] }
+  proof a_sale_ends(till, stretch, ledger)
   for k in 0..lanes { left[k] -= till.taken[k] }
+  till.asked
 }
 
 // The seats that are left beyond a hold. A stretch can't sell 255, so that stands for any more.
@@ -99,33 +144,57 @@ data Till {
   floor: Size,      // The first floor that's above the fare whose turn it is.
   insisted: Bytes,  // How many have come before `now` who insist on that floor.
   is_split: Bool,   // Unless this is true, each lane is at the stretch's start or at its end.
+
+  // For proofs: the ledger and the seats as the stretch began, and the holds so far.
+  start: ProofOnly<Ledger>,
+  left: ProofOnly<[u16; lanes]>,
+  asked: ProofOnly<List<[u16; lanes]>>,
 }
 
-// Nobody insists on a fare this high.
-const no_floor = 256
+inline fn Till.new(stretch: Stretch, left: [u16; lanes], ledger: Ledger) -> Till {
+  proved require are_in_order(stretch.floors), stretch.affords.size == ledger.fares.size
+  claim result.is_sound(stretch, ledger) and result.follows_the_model(stretch, ledger)
+  claim result.start == ledger and result.left == left and result.asked.is_empty()
+  claim result.floor == 0 and result.has_had_turns(stretch, 0)
 
-spec fn Till.next_floor(self, stretch: Stretch) -> Int {
-  if @floor < stretch.floors.size { stretch.floors[@floor] } else { no_floor }
+  Till {
+    now: [0; lanes],
+    taken: [0; lanes],
+    floor: 0,
+    insisted: [0; lanes],
+    is_split: false,
+    start: proof_only(ledger),
+    left: proof_only(left),
+    asked: proof_only([]),
+  }
 }
 
-// Only those who insist on a later floor have still to be written down, and only after some turn.
-spec fn Till.is_sound(self, stretch: Stretch, ledger: Ledger) -> Bool {
-  are_in_order(stretch.floors)
-    and @floor <= stretch.floors.size
-    and (@floor < stretch.floors.size or every k in 0..lanes { @insisted[k] == 0 })
-    and (@floor == stretch.floors.size
-      or ledger.first < @next_floor(stretch)
-      or every k in 0..lanes { @now[k] == 0 and @insisted[k] == 0 })
-}
+// Returns the passengers that it takes to close a fare.
+inline fn Till.room_for(
+  edit self,
+  stretch: Stretch,
+  fare: Size,
+  left: [u16; lanes],
+  hold: [u16; lanes],
+) -> Bytes {
+  proved require @left == left, @asked.size == fare
+  claim self == Till { ..old self, asked: proof_only(old @asked + [hold]) }
+  claim @has_room(stretch, fare, result)
 
-// A lane's passengers from before the stretch. Nothing changes this.
-spec fn Till.earlier(self, ledger: Ledger, lane: Int) -> Int {
-  require 0 <= lane < lanes
+  @asked = proof_only(@asked + [hold])
+  var room = seats_above(left, hold)
+  for k in 0..lanes {
+    room[k] = if @now[k] < stretch.moments { room[k].saturating_sub(@taken[k]) } else { 0 }
+  }
 
-  ledger.aboard(lane) + @insisted[lane] - @taken[lane]
+  room
 }
 
 inline fn Till.count_so_far(self, marks: Marks) -> Bytes {
+  claim every k in 0..lanes {
+    if @can_count(marks, k) { result[k] == marks.count(k, @now[k]) }
+  }
+
   if @is_split { return marks.count_before(@now) }
 
   var counts = [u8(0); lanes]
@@ -137,24 +206,33 @@ inline fn Till.count_so_far(self, marks: Marks) -> Bytes {
 }
 
 inline fn Till.count_insisting(self, stretch: Stretch) -> Bytes {
+  claim every k in 0..lanes { @counts_insisting(stretch, k, result[k]) }
+
   if @floor < stretch.floors.size { @count_so_far(stretch.insists[@floor]) } else { [0; lanes] }
 }
 
 // Records who has bought the next floor's fare because they wouldn't accept the cheaper ones. Their
 // seats were already taken in those fares' turns.
 inline fn Till.pass_floor(edit self, stretch: Stretch, edit ledger: Ledger) {
-  proved require @is_sound(stretch, ledger)
-  claim @is_sound(stretch, ledger) and ledger.fares.size == (old ledger).fares.size
-  claim @floor == old @floor + 1 and @now == old @now and @taken == old @taken
-  claim every k in 0..lanes { @earlier(ledger, k) == (old self).earlier(old ledger, k) }
+  proved require @is_sound(stretch, ledger), @follows_the_model(stretch, ledger)
+  claim @is_sound(stretch, ledger) and @follows_the_model(stretch, ledger)
+  claim self == Till { ..old self, floor: old @floor + 1, insisted: @insisted }
 
   fare = stretch.floors[@floor]
   @floor += 1
-  if ledger.first >= fare { return }  // No cheaper fare has been open.
+  if ledger.first < fare {  // Otherwise no cheaper fare has been open.
+    higher = @count_insisting(stretch)
+    ledger.add_over_cheaper(fare, difference(@insisted, higher))
+    @insisted = higher
+  }
 
-  higher = @count_insisting(stretch)
-  ledger.add_over_cheaper(fare, difference(@insisted, higher))
-  @insisted = higher
+  prove every k in 0..lanes {
+    every sale: Sale {
+      if @is_sale(stretch, k, sale) { @follows(stretch, ledger, k, sale) }
+    }
+  } by {
+    a_floor_is_passed(old self, self, stretch, old ledger, ledger, k, sale)
+  }
 }
 
 // Sells the moments in which `fare` is the cheapest one open, until its `room` is used up.
@@ -165,16 +243,51 @@ inline fn Till.take_turn(
   room: Bytes,
   edit ledger: Ledger,
 ) {
-  proved require @is_sound(stretch, ledger),
-    fare < @next_floor(stretch) or @floor == stretch.floors.size
-  claim @is_sound(stretch, ledger) and ledger.fares.size == (old ledger).fares.size
+  proved require @is_sound(stretch, ledger), @follows_the_model(stretch, ledger)
+  proved require @has_passed_floors(stretch, fare + 1), @has_had_turns(stretch, fare)
+  proved require @has_room(stretch, fare, room)
+  claim @is_sound(stretch, ledger) and @follows_the_model(stretch, ledger)
+  claim @has_had_turns(stretch, fare + 1)
   claim @floor == old @floor
-  claim every k in 0..lanes { @earlier(ledger, k) == (old self).earlier(old ledger, k) }
-  claim every k in 0..lanes { @taken[k] <= (old @taken)[k] + room[k] }
+    and @start == old @start
+    and @left == old @left
+    and @asked == old @asked
 
-  affords = stretch.affords[fare]
+  (end, boarded) = @fill(stretch.affords[fare], stretch.moments, room)
+  lasted = difference(end, @now)
+  for k in 0..lanes { @taken[k] += boarded[k] }
+  @now = end
+
+  insisted = @count_insisting(stretch)
+  ledger.add_as_cheapest(fare, lasted, difference(boarded, difference(insisted, @insisted)))
+  @insisted = insisted
+
+  prove every k in 0..lanes {
+    every sale: Sale {
+      if @is_sale(stretch, k, sale) {
+        @follows(stretch, ledger, k, sale) and is_turn(sale, fare + 1, @now[k])
+      }
+    }
+  } by {
+    a_turn_is_taken(old self, self, stretch, old ledger, ledger, fare, room[k], k, sale)
+  }
+}
+
+// Returns the moment at which each lane's `room` is used up, or else the stretch's end, and how
+// many have boarded by then.
+inline fn Till.fill(edit self, affords: Marks, moments: u8, room: Bytes) -> (Bytes, Bytes) {
+  claim self == Till { ..old self, is_split: @is_split }
+  claim every k in 0..lanes {
+    (end, boarded) = (result.0[k], result.1[k])
+    boarded <= room[k]
+      and (@is_split or not old @is_split and (end == @now[k] or end == moments))
+      and if (old self).can_count(affords, k) {
+        fills(affords, k, moments, @now[k], room[k], end, boarded)
+      }
+  }
+
   asked = @count_so_far(affords)
-  var last_in = [u8(0); lanes], end = [stretch.moments; lanes]
+  var last_in = [u8(0); lanes], end = [moments; lanes]
   for k in 0..lanes { last_in[k] = asked[k].saturating_add(room[k]) }
   if masks.bitmask_x64(k => (room[k] != 0) & (last_in[k] <= affords.total(k))) != 0 {
     closed = affords.moments_to_reach(last_in)
@@ -190,13 +303,7 @@ inline fn Till.take_turn(
     last_in[k] = min(last_in[k], affords.total(k))
   }
 
-  (lasted, boarded) = (difference(end, @now), difference(last_in, asked))
-  for k in 0..lanes { @taken[k] += boarded[k] }
-  @now = end
-
-  insisted = @count_insisting(stretch)
-  ledger.add_as_cheapest(fare, lasted, difference(boarded, difference(insisted, @insisted)))
-  @insisted = insisted
+  (end, difference(last_in, asked))
 }
 
 inline fn difference(a: Bytes, b: Bytes) -> Bytes {

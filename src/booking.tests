@@ -30,7 +30,7 @@ fn sell_period(
     affords = List.filled_by(fares.size, fare => marks_where(arrivals, (a, k) => a.reach[k] > fare))
     insists = floors.map(floor => marks_where(arrivals, (a, k) => a.cheapest[k] >= floor))
     stretch = Stretch { moments: u8(arrivals.size), floors, affords, insists }
-    sell_stretch(stretch, edit left, edit ledger, fare => holds[fare])
+    _ = sell_stretch(stretch, edit left, edit ledger, fare => holds[fare])
   }
 
   // This keeps only what the entries say that a reader has to look at.
