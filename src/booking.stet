@@ -128,6 +128,52 @@ pub inline fn sell_stretch(
   till.asked
 }
 
+// Sells two stretches from the same start. In a lane where they have the same holds and sell the
+// same tickets, they leave the same seats and the same record. This is here for its claim.
+pub fn shows_only_the_purchases(
+  a: Stretch,
+  b: Stretch,
+  left: [u16; lanes],
+  ledger: Ledger,
+  holds: [[u16; lanes]],
+) -> ProofOnly<Bool> {
+  proved require are_in_order(a.floors), are_in_order(b.floors)
+  claim result
+
+  var left_a = copy left, left_b = copy left, ledger_a = copy ledger, ledger_b = copy ledger
+  asked_a = sell_stretch(a, edit left_a, edit ledger_a, fare => holds[fare])
+  asked_b = sell_stretch(b, edit left_b, edit ledger_b, fare => holds[fare])
+  prove every sale_a: Sale {
+    every sale_b: Sale {
+      if sale_a.holds == sale_b.holds
+          and sale_a.seats == sale_b.seats
+          and sale_a.has_purchases_of(sale_b) {
+        sale_a.ends_like(sale_b, sale_a.travelers.size)
+      }
+    }
+  } by {
+    model.only_purchases_are_recorded(sale_a, sale_b, sale_a.travelers.size)
+  }
+
+  proof_only(
+    every k in 0..lanes {
+      every sale_a: Sale {
+        every sale_b: Sale {
+          if a.is_sale(k, left, asked_a, sale_a)
+              and b.is_sale(k, left, asked_b, sale_b)
+              and sale_a.holds == sale_b.holds
+              and sale_a.has_purchases_of(sale_b) {
+            left_a[k] == left_b[k] and every fare in 0..ledger.fares.size {
+              ledger_a.record(fare, k) == ledger_b.record(fare, k)
+                and ledger_a.passengers(fare, k) == ledger_b.passengers(fare, k)
+            }
+          }
+        }
+      }
+    }
+  )
+}
+
 // The seats that are left beyond a hold. A stretch can't sell 255, so that stands for any more.
 inline fn seats_above(left: [u16; lanes], hold: [u16; lanes]) -> Bytes {
   claim every k in 0..lanes { result[k] == min(max(Int(left[k]) - hold[k], 0), 255) }

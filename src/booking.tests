@@ -1,7 +1,10 @@
 import random
 import ./cabin { Cabin, Traveler }
 import ./marks { max_moments }
+import ./outlook { Outlook }
 import ./sales { FareSales, Sales }
+import ./samples
+import ./scenario { Scenario }
 
 // The traveler of one moment in each lane, as in `cabin.Traveler`.
 data Arrival { cheapest: Bytes, reach: Bytes }
@@ -18,6 +21,30 @@ fn marks_where(arrivals: [Arrival], is_marked: fn(Arrival, Int) -> Bool) -> Mark
   set
 }
 
+fn floors_in(arrivals: [Arrival]) -> List<u8> {
+  Set.of(arrivals.flat_map(arrival => arrival.cheapest.map(fare => fare)))
+    .keys()
+    .filter(fare => fare > 0)
+    .sorted()
+}
+
+fn ledger_of(
+  period: [Arrival],
+  floors: [u8],
+  holds: [[u16; lanes]],
+  edit left: [u16; lanes],
+) -> Ledger {
+  var ledger = Ledger(holds.size)
+  for arrivals in period.chunks(max_moments) {
+    affords = List.filled_by(holds.size, fare => marks_where(arrivals, (a, k) => a.reach[k] > fare))
+    insists = floors.map(floor => marks_where(arrivals, (a, k) => a.cheapest[k] >= floor))
+    stretch = Stretch { moments: u8(arrivals.size), floors, affords, insists }
+    _ = sell_stretch(stretch, edit left, edit ledger, fare => holds[fare])
+  }
+
+  ledger
+}
+
 fn sell_period(
   period: [Arrival],
   floors: [u8],
@@ -25,13 +52,7 @@ fn sell_period(
   edit left: [u16; lanes],
   edit fares: [FareSales<lanes>],
 ) {
-  var ledger = Ledger(fares.size)
-  for arrivals in period.chunks(max_moments) {
-    affords = List.filled_by(fares.size, fare => marks_where(arrivals, (a, k) => a.reach[k] > fare))
-    insists = floors.map(floor => marks_where(arrivals, (a, k) => a.cheapest[k] >= floor))
-    stretch = Stretch { moments: u8(arrivals.size), floors, affords, insists }
-    _ = sell_stretch(stretch, edit left, edit ledger, fare => holds[fare])
-  }
+  ledger = ledger_of(period, floors, holds, edit left)
 
   // This keeps only what the entries say that a reader has to look at.
   fares.fill(FareSales.empty<lanes>())
@@ -70,10 +91,7 @@ fn compare_with_cabins(shape: Shape, seed: u64) {
     }
   }
 
-  floors = Set.of(arrivals.flat_map(arrival => arrival.cheapest.map(fare => fare)))
-    .keys()
-    .filter(fare => fare > 0)
-    .sorted()
+  floors = floors_in(arrivals)
   var fast = Sales.new<lanes>(shape.periods, shape.fares, shape.moments), plain = copy fast
 
   // The second replaces the first.
@@ -121,4 +139,51 @@ test "the most fares that a scenario can have are sold" {
     Shape { seats: 90, fares: 255, periods: 1, moments: 120, busy_percent: 90 },
     1,
   )
+}
+
+// Returns what a method believes after two departures that start with this period.
+fn lesson(scenario: Scenario, method: Size, ledger: Ledger) -> Outlook {
+  var outlook = Outlook(scenario.fares, scenario.moments_per_period, scenario.methods[method])
+  for _ in 0..2 {
+    var seen = copy ledger
+    outlook.learn(0, edit seen)
+    outlook.end_departure()
+  }
+
+  outlook
+}
+
+// The cabin fills in some lanes, and fares close midway in most. The second crowd's floors include
+// every fare, as if some customers who never buy insisted on each.
+test "two crowds that buy the same tickets teach every method the same" (seed: u64) {
+  scenario =
+    samples.generated(seed, samples.Limits { periods: 1, fares: 6, seats: 30, moments: 40 })
+  (seats, fares) = (u16(scenario.seats), scenario.fares.size)
+  var rng = random.new(seed), holds = List.filled(fares, [u16(0); lanes])
+  var crowd = List.filled(40, Arrival { cheapest: [0; lanes], reach: [0; lanes] })
+  var others = copy crowd
+  is_flexible = rng.below(2) == 0
+  for k in 0..lanes {
+    for edit row in holds[..fares - 1] { row[k] = u16(rng.below(Int(seats) + 1)) }
+    var cabin = Cabin(seats, List.filled(fares, 1))
+    for moment in 0..40 {
+      var first = samples.any_traveler(edit rng, fares)
+      if is_flexible { first = Traveler { ..first, cheapest: 0 } }
+      second = samples.lookalike(edit rng, cabin.serve(holds.map(row => row[k]), first), fares)
+      (crowd[moment].cheapest[k], crowd[moment].reach[k]) = (first.cheapest, first.reach)
+      (others[moment].cheapest[k], others[moment].reach[k]) = (second.cheapest, second.reach)
+    }
+  }
+
+  var left = [seats; lanes], others_left = [seats; lanes]
+  var seen = ledger_of(crowd, floors_in(crowd), holds, edit left)
+  var others_seen =
+    ledger_of(others, List.filled_by(fares - 1, at => u8(at + 1)), holds, edit others_left)
+  for method in 0..scenario.methods.size {
+    expect lesson(scenario, method, others_seen) == lesson(scenario, method, seen)
+  }
+
+  seen.show_all()
+  others_seen.show_all()
+  expect others_seen == seen and others_left == left
 }

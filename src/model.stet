@@ -88,12 +88,16 @@ pub spec fn Sale.has_purchases_of(self, other: Sale) -> Bool {
     and every moment in 0..@travelers.size { @bought(moment) == other.bought(moment) }
 }
 
+pub spec fn Sale.ends_like(self, other: Sale, moments: Int) -> Bool {
+  @left(moments) == other.left(moments)
+    and every fare in 0..@holds.size { @record(fare, moments) == other.record(fare, moments) }
+}
+
 // Nothing about the travelers reaches the record, except the tickets that they bought.
 pub proof fn only_purchases_are_recorded(a: Sale, b: Sale, moments: Int) {
   require a.holds == b.holds, a.seats == b.seats, a.has_purchases_of(b)
   require 0 <= moments <= a.travelers.size
-  claim a.left(moments) == b.left(moments)
-  claim every fare in 0..a.holds.size { a.record(fare, moments) == b.record(fare, moments) }
+  claim a.ends_like(b, moments)
   claim every prices: List<u32> { a.tickets(prices, moments) == b.tickets(prices, moments) }
   decreases moments
 
