@@ -6,13 +6,18 @@ import ./market { Demand, Draws, Span, Streams }
 import ./marks { Marks, lanes }
 import ./outlook { Limits, Outlook }
 import ./scenario { Scenario }
-import ./totals { Totals }
+import ./totals { Totals, worth }
 
 // The last block of a run may use only its first `size` lanes.
 pub data Block { seed: u64, first_lane: u32, size: Size } where size <= lanes
 
 // One airline's season.
 pub data Season { totals: Totals, lane_revenues: List<Int> }
+
+// Whether its revenue is the sum of its tickets, and also the sum of its lanes' revenues.
+pub spec fn Season.is_exact(self, prices: [u32]) -> Bool {
+  @totals.is_exact(prices) and @totals.revenue == @lane_revenues.sum()
+}
 
 // The space in which an airline sells a departure.
 type Desk { seats: u16, limits: Limits, ledger: Ledger, left: [u16; lanes] }
@@ -57,6 +62,11 @@ pub fn Block.fly_season(
   edit airlines: [Outlook],
   edit space: Workspace,
 ) -> List<Season> {
+  claim result.size == airlines.size
+  claim every books in result {
+    books.is_exact(scenario.prices()) and books.lane_revenues.size == @size
+  }
+
   (spans, sets) = (demand.spans(), demand.sets())
   leg_size = (space.max_sets / sets).clamp(1, spans.size)
   desks = if leg_size == spans.size { 1 } else { airlines.size }
@@ -137,13 +147,40 @@ inline fn has_seats(left: [u16; lanes]) -> Bool {
   masks.bitmask_x32(k => left[k] | left[k + 32] != 0) != 0
 }
 
+// By fare, what one lane sold, and what the first `count` lanes sold together.
+spec fn sold_in(sold: [[u32; lanes]], lane: Int) -> [Int] {
+  sold.map(counts => Int(counts.get(lane) else 0))
+}
+
+spec fn sold_by(sold: [[u32; lanes]], count: Int) -> [Int] {
+  sold.map(counts => counts[..count.clamp(0, lanes)].sum())
+}
+
 simd fn Block.close_books(self, prices: [u32], sold: [[u32; lanes]], outlook: Outlook) -> Season {
+  require sold.size == prices.size
+
+  // Each lane earns just what its own tickets are worth, and the spare lanes count for nothing.
+  claim result.lane_revenues.size == @size
+  claim every k, cents in result.lane_revenues {
+    cents == worth(prices, sold_in(sold, k), prices.size)
+  }
+
+  claim result.totals.sold == sold_by(sold, @size)
+  claim result.is_exact(prices)
+
   var totals = Totals(prices.size), revenues = [u64(0); lanes]
   for fare, price in prices {
+    invariant totals.sold.size == prices.size
+    invariant every below in 0..fare { totals.sold[below] == sold_by(sold, @size)[below] }
+    invariant totals.revenue == worth(prices, sold_by(sold, @size), fare)
+    invariant every k in 0..lanes { revenues[k] == worth(prices, sold_in(sold, k), fare) }
+
     counts = sold[fare]
     for k in 0..lanes { revenues[k] += u64(price) * counts[k] }
     var count = 0
     for k in 0..lanes {
+      invariant count == counts[..min(k, @size)].sum()
+
       count += if k < @size { counts[k] } else { 0 }
     }
 
@@ -151,6 +188,30 @@ simd fn Block.close_books(self, prices: [u32], sold: [[u32; lanes]], outlook: Ou
     totals.revenue += i128(price) * totals.sold[fare]
   }
 
+  prove totals.sold == sold_by(sold, @size)
   for expected in outlook.high_payers()[..@size] { totals.high_payers += expected }
-  Season { totals, lane_revenues: revenues[..@size].map(cents => Int(cents)) }
+  lane_revenues = revenues[..@size].map(cents => Int(cents))
+  proof lanes_add_up(prices, sold, lane_revenues, @size)
+  Season { totals, lane_revenues }
+}
+
+// Adding up the lanes' revenues gives the same as pricing each fare's total.
+proof fn lanes_add_up(prices: [u32], sold: [[u32; lanes]], revenues: [Int], count: Int) {
+  require sold.size == prices.size, 0 <= count <= revenues.size <= lanes
+  require every k, cents in revenues { cents == worth(prices, sold_in(sold, k), prices.size) }
+  claim revenues[..count].sum() == worth(prices, sold_by(sold, count), prices.size)
+  decreases count
+
+  if count > 0 {
+    lanes_add_up(prices, sold, revenues, count - 1)
+    totals.worth_adds_up(
+      prices,
+      sold_by(sold, count - 1),
+      sold_in(sold, count - 1),
+      sold_by(sold, count),
+      prices.size,
+    )
+  } else {
+    totals.worth_adds_up(prices, sold_by(sold, 0), sold_by(sold, 0), sold_by(sold, 0), prices.size)
+  }
 }
