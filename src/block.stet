@@ -1,4 +1,6 @@
 // Flies 64 lanes through a season, under several methods at once.
+part proofs/block
+
 import masks
 import ./booking
 import ./ledger { Ledger, flown }
@@ -62,7 +64,12 @@ pub fn Block.fly_season(
   edit airlines: [Outlook],
   edit space: Workspace,
 ) -> List<Season> {
+  require space.desks.all(desk => desk.seats == scenario.seats)
   claim result.size == airlines.size
+  claim every books in result {
+    books.totals.sold.sum() <= scenario.seats * scenario.departures_per_season * @size
+  }
+
   claim every books in result {
     books.is_exact(scenario.prices()) and books.lane_revenues.size == @size
   }
@@ -75,8 +82,19 @@ pub fn Block.fly_season(
   var sold = List.filled(airlines.size, List.filled(scenario.fares.size, [u32(0); lanes]))
 
   for departure in 0..scenario.departures_per_season {
+    invariant every desk in space.desks { desk.seats == scenario.seats }
+    invariant every counts in sold { fits(counts, scenario.seats * departure) }
+
     streams = Streams(@seed, @first_lane, scenario.departure_number(season, departure))
     for from in 0..spans.size by leg_size {
+      invariant every desk in space.desks { desk.seats == scenario.seats }
+      invariant every counts in sold {
+        fits(
+          counts,
+          scenario.seats * departure + if from < spans.size { 0 } else { scenario.seats },
+        )
+      }
+
       to = min(from + leg_size, spans.size)
       for at, span in spans[from..to] {
         demand.draw(streams, span, edit space.draws, edit space.marks.chunk(at, sets))
@@ -90,13 +108,32 @@ pub fn Block.fly_season(
       }
 
       for at, edit airline in airlines {
+        invariant every desk in space.desks { desk.seats == scenario.seats }
+        invariant every other, counts in sold {
+          fits(
+            counts,
+            scenario.seats * departure
+              + if leg.is_last and other < at { scenario.seats } else { 0 },
+          )
+        }
+
         space.desks[min(at, desks - 1)].sell(edit airline, demand, leg, edit sold[at])
       }
     }
   }
 
+  prove every counts in sold {
+    sold_by(counts, @size).sum() <= scenario.seats * scenario.departures_per_season * @size
+  } by {
+    lanes_fit(counts, scenario.seats * scenario.departures_per_season, @size)
+  }
+
   prices = scenario.prices()
   List.filled_by(airlines.size, at => @close_books(prices, sold[at], airlines[at]))
+}
+
+spec fn fits(sold: [[u32; lanes]], seats: Int) -> Bool {
+  every k in 0..lanes { flown(sold, k) <= seats }
 }
 
 // Sells a leg, and learns from each period as it ends. That can't change the departure's later
@@ -193,25 +230,4 @@ simd fn Block.close_books(self, prices: [u32], sold: [[u32; lanes]], outlook: Ou
   lane_revenues = revenues[..@size].map(cents => Int(cents))
   proof lanes_add_up(prices, sold, lane_revenues, @size)
   Season { totals, lane_revenues }
-}
-
-// Adding up the lanes' revenues gives the same as pricing each fare's total.
-proof fn lanes_add_up(prices: [u32], sold: [[u32; lanes]], revenues: [Int], count: Int) {
-  require sold.size == prices.size, 0 <= count <= revenues.size <= lanes
-  require every k, cents in revenues { cents == worth(prices, sold_in(sold, k), prices.size) }
-  claim revenues[..count].sum() == worth(prices, sold_by(sold, count), prices.size)
-  decreases count
-
-  if count > 0 {
-    lanes_add_up(prices, sold, revenues, count - 1)
-    totals.worth_adds_up(
-      prices,
-      sold_by(sold, count - 1),
-      sold_in(sold, count - 1),
-      sold_by(sold, count),
-      prices.size,
-    )
-  } else {
-    totals.worth_adds_up(prices, sold_by(sold, 0), sold_by(sold, 0), sold_by(sold, 0), prices.size)
-  }
 }
