@@ -42,6 +42,11 @@ pub type Flown {
   pub readonly opening: Season?,  // In the last season, what the opening limits did with no shocks.
 }
 
+pub spec fn Flown.is_exact(self, prices: [u32]) -> Bool {
+  (every season in @seasons { season.is_exact(prices) })
+    and if @opening is some(season) { season.is_exact(prices) } else { true }
+}
+
 pub fn Flown.actual(self, method: Size) -> read Season { @seasons[method] }
 
 pub fn Flown.calm(self, method: Size) -> read Season { @seasons[@calm_airlines[method]] }
@@ -54,6 +59,8 @@ pub fn Fleet.fly(
   block: Block,
   season: Size,
 ) -> Flown {
+  claim result.is_exact(scenario.prices())
+
   (methods, has_shock) = (scenario.methods.size, scenario.has_shock(season))
   if has_shock { @add_twins(methods) } else { @drop_needless_twins(methods) }
   is_last = season == scenario.seasons - 1

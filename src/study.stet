@@ -22,26 +22,32 @@ pub data Outcome {
   worst: LaneRevenue,          // The lane that earned least, or the first of them.
 }
 
-pub data Study {
-  seed: u64,
-  lane_count: LaneCount,
-  outcomes: List<Outcome>,  // In the order of the scenario's methods.
-  opening: Totals,          // What the opening limits would do in the last season, with no shocks.
+pub type Study {
+  pub readonly seed: u64,
+  pub readonly lane_count: LaneCount,
+  pub readonly outcomes: List<Outcome>,  // In the order of the scenario's methods.
+  // What the opening limits would do in the last season, with no shocks.
+  pub readonly opening: Totals,
+  prices: List<u32>,
+}
+  // Every revenue in it is exactly the sum of its tickets.
+  claim @opening.is_exact(@prices) and every outcome in @outcomes { outcome.is_exact(@prices) }
+
+spec fn Outcome.is_exact(self, prices: [u32]) -> Bool {
+  (every totals in @seasons { totals.is_exact(prices) })
+    and every totals in @calm_seasons { totals.is_exact(prices) }
 }
 
 pub fn run(scenario: Scenario, market: Market, seed: u64, lane_count: LaneCount) -> Study {
-  blocks = lane_count.ceil_div(lanes)
-  part_size = blocks.ceil_div(max_parts(scenario))
-  parts = blocks.ceil_div(part_size)
+  split = Split(lane_count, max_parts(scenario))
   finished = parallel.work_through(
-    Parts { count: parts },
-    at_once: parts,
+    Parts { count: split.parts },
+    at_once: split.parts,
     next: (edit all) => all.start_next(),
     run: (take number) => {
       var study = Study.empty(scenario, seed, lane_count)
-      for at in number * part_size..min((number + 1) * part_size, blocks) {
-        size = min(lanes, lane_count - at * lanes)
-        study.add_block(scenario, market, Block { seed, first_lane: u32(at * lanes), size })
+      for at in split.first_block(number)..split.first_block(number + 1) {
+        study.add_block(scenario, market, split.block(seed, at))
       }
 
       (number, study)
@@ -49,7 +55,49 @@ pub fn run(scenario: Scenario, market: Market, seed: u64, lane_count: LaneCount)
     finish: (edit all, take part) => all.finish(part.0, take part.1),
   )
 
-  (take finished.total) else panic("a run has a lane")
+  total = (take finished.total) else panic("a run has a lane")
+  if total.outcomes.any(outcome => outcome.drift.lanes != lane_count) {
+    panic("a run's total doesn't have its number of lanes")
+  }
+
+  total
+}
+
+// How a run's lanes are cut into blocks, and those are shared among parts.
+data Split { lane_count: LaneCount, blocks: Size, part_size: Size, parts: Size }
+
+fn Split.new(lane_count: LaneCount, most_parts: Int) -> Split {
+  blocks = lane_count.ceil_div(lanes)
+  part_size = blocks.ceil_div(most_parts)
+  Split { lane_count, blocks, part_size, parts: blocks.ceil_div(part_size) }
+}
+
+fn Split.first_block(self, part: Int) -> Int { min(part * @part_size, @blocks) }
+
+fn Split.block(self, seed: u64, at: Int) -> Block {
+  Block { seed, first_lane: u32(at * lanes), size: min(lanes, @lane_count - at * lanes) }
+}
+
+// The parts run on from the first block to the last, and the blocks from the first lane to the
+// last.
+pub proof fn each_lane_is_in_one_block(lane_count: LaneCount, most_parts: Int, seed: u64) {
+  require 1 <= most_parts <= 64
+  claim if Split(lane_count, most_parts) returns split {
+    split.first_block(0) == 0
+      and split.first_block(split.parts) == split.blocks
+      and (every part in 0..split.parts { split.first_block(part) < split.first_block(part + 1) })
+      and split.block(seed, 0).first_lane == 0
+      and every at in 0..split.blocks {
+        block = split.block(seed, at)
+        next = if at + 1 < split.blocks {
+          Int(split.block(seed, at + 1).first_lane)
+        } else {
+          lane_count
+        }
+
+        block.size > 0 and block.first_lane + block.size == next
+      }
+  }
 }
 
 // The work is split the same way on any machine, so that sums of floats come out the same. Each
@@ -83,6 +131,8 @@ fn Parts.finish(edit self, number: Int, take part: Study) {
 }
 
 fn Study.empty(scenario: Scenario, seed: u64, lane_count: LaneCount) -> Study {
+  claim result.prices == scenario.prices()
+
   outcomes = scenario.methods.map(_ => Outcome {
     seasons: List.filled(scenario.seasons, Totals(scenario.fares.size)),
     calm_seasons: List.filled(scenario.seasons, Totals(scenario.fares.size)),
@@ -91,10 +141,18 @@ fn Study.empty(scenario: Scenario, seed: u64, lane_count: LaneCount) -> Study {
     worst: LaneRevenue { cents: i128.max_value(), number: 0 },
   })
 
-  Study { seed, lane_count, outcomes, opening: Totals(scenario.fares.size) }
+  Study {
+    seed,
+    lane_count,
+    outcomes,
+    opening: Totals(scenario.fares.size),
+    prices: scenario.prices(),
+  }
 }
 
 fn Study.add_block(edit self, scenario: Scenario, market: Market, block: Block) {
+  require @prices == scenario.prices()
+
   var fleet = Fleet(scenario)
   var earned = List.filled(scenario.methods.size, List.filled(block.size, i128(0)))
   for season in 0..scenario.seasons {
@@ -112,6 +170,8 @@ fn Study.add_block(edit self, scenario: Scenario, market: Market, block: Block) 
 }
 
 fn Study.add_drift(edit self, last: Flown, opening: Season) {
+  proved require opening.is_exact(@prices)
+
   @opening.add(opening.totals)
   for at, edit outcome in @outcomes {
     for lane, cents in last.calm(at).lane_revenues {
@@ -135,11 +195,32 @@ fn Outcome.keep_if_worst(edit self, lane: LaneRevenue) {
 }
 
 fn Study.merge(edit self, part: Study) {
+  require part.prices == @prices, part.outcomes.size == @outcomes.size
+  claim @opening.is_sum_of(old @opening, part.opening)
+  claim @outcomes.size == part.outcomes.size
+    and every at, outcome in @outcomes { outcome.is_sum_of((old @outcomes)[at], part.outcomes[at]) }
+
   for at, edit outcome in @outcomes { outcome.merge(part.outcomes[at]) }
   @opening.add(part.opening)
 }
 
+spec fn are_sums(sums: [Totals], a: [Totals], b: [Totals]) -> Bool {
+  sums.size == a.size == b.size
+    and every season, sum in sums { sum.is_sum_of(a[season], b[season]) }
+}
+
+spec fn Outcome.is_sum_of(self, a: Outcome, b: Outcome) -> Bool {
+  are_sums(@seasons, a.seasons, b.seasons)
+    and are_sums(@calm_seasons, a.calm_seasons, b.calm_seasons)
+}
+
 fn Outcome.merge(edit self, part: Outcome) {
+  require part.seasons.size == @seasons.size, part.calm_seasons.size == @calm_seasons.size
+  claim @is_sum_of(old self, part)
+  claim every prices: List<u32> {
+    if (old self).is_exact(prices) and part.is_exact(prices) { @is_exact(prices) }
+  }
+
   for season, totals in part.seasons { @seasons[season].add(totals) }
   for season, totals in part.calm_seasons { @calm_seasons[season].add(totals) }
   for rival, lead in part.leads { @leads[rival].merge(lead) }
@@ -148,6 +229,8 @@ fn Outcome.merge(edit self, part: Outcome) {
 }
 
 pub fn Outcome.revenue(self) -> i128 {
+  claim result == @seasons.sum(totals => totals.revenue)
+
   var cents: i128 = 0
   for totals in @seasons { cents += totals.revenue }
   cents
@@ -155,6 +238,11 @@ pub fn Outcome.revenue(self) -> i128 {
 
 // Returns the methods' positions in the scenario, with the one that earned most first.
 pub fn Study.ranking(self) -> List<Int> {
+  claim is_permutation(result, range_list(0, @outcomes.size))
+  claim every at in 1..result.size {
+    @outcomes[result[at - 1]].revenue() >= @outcomes[result[at]].revenue()
+  }
+
   revenues = @outcomes.map(outcome => outcome.revenue())
   List.filled_by(revenues.size, at => at).sorted_by(at => -revenues[at])
 }
