@@ -122,9 +122,36 @@ fn Parts.start_next(edit self) -> Int? {
   @started - 1
 }
 
+spec fn Study.cents(self, method: Int, season: Int) -> Int {
+  outcome = @outcomes.get(method) else return 0
+  if outcome.seasons.get(season) is some(totals) { totals.revenue } else { 0 }
+}
+
+// A method's revenue in a season, over the parts that have finished.
+spec fn Parts.cents(self, method: Int, season: Int) -> Int {
+  added = if @total is some(total) { total.cents(method, season) } else { 0 }
+  added + @waiting.values().sum(part => part.cents(method, season))
+}
+
 fn Parts.finish(edit self, number: Int, take part: Study) {
+  require number >= @added, not @waiting.has(number)
+
+  // No cent is lost or counted twice, in whatever order the parts finish.
+  claim every method: Size {
+    every season: Size {
+      @cents(method, season) == (old self).cents(method, season) + (old part).cents(method, season)
+    }
+  }
+
   @waiting[number] = part
   while @waiting.swap_remove(@added) is some(next) {
+    invariant every method: Size {
+      every season: Size {
+        @cents(method, season)
+          == (old self).cents(method, season) + (old part).cents(method, season)
+      }
+    }
+
     if edit @total is some(total) { total.merge(next) } else { @total = next }
     @added += 1
   }
@@ -157,16 +184,36 @@ fn Study.add_block(edit self, scenario: Scenario, market: Market, block: Block) 
   var earned = List.filled(scenario.methods.size, List.filled(block.size, i128(0)))
   for season in 0..scenario.seasons {
     flown = fleet.fly(scenario, market, block, season)
-    for at, edit outcome in @outcomes {
-      outcome.seasons[season].add(flown.actual(at).totals)
-      outcome.calm_seasons[season].add(flown.calm(at).totals)
-      for lane, cents in flown.actual(at).lane_revenues { earned[at][lane] += cents }
+    @add_season(season, flown)
+    for at, edit revenues in earned {
+      for lane, cents in flown.actual(at).lane_revenues { revenues[lane] += cents }
     }
 
     if flown.opening is some(opening) { @add_drift(flown, opening) }
   }
 
   @add_lanes(block, earned)
+}
+
+fn Study.add_season(edit self, season: Size, flown: Flown) {
+  proved require flown.is_exact(@prices)
+  claim @outcomes.size == (old @outcomes).size and every at, outcome in @outcomes {
+    before = (old @outcomes)[at]
+    has_gained(outcome.seasons, before.seasons, season, flown.actual(at).totals)
+      and has_gained(outcome.calm_seasons, before.calm_seasons, season, flown.calm(at).totals)
+  }
+
+  for at, edit outcome in @outcomes {
+    outcome.seasons[season].add(flown.actual(at).totals)
+    outcome.calm_seasons[season].add(flown.calm(at).totals)
+  }
+}
+
+// Whether just one season has changed, by gaining `more`.
+spec fn has_gained(seasons: [Totals], before: [Totals], season: Int, more: Totals) -> Bool {
+  seasons.size == before.size and every at, totals in seasons {
+    if at == season { totals.is_sum_of(before[at], more) } else { identical(totals, before[at]) }
+  }
 }
 
 fn Study.add_drift(edit self, last: Flown, opening: Season) {

@@ -45,6 +45,13 @@ test "so is one with a long ladder of fares, or with long periods" {
   expect_sum_of_replays(samples.generated(seed, limits), seed, 3)
 }
 
+test "every lane counts once, when a part has several blocks and the last has fewer" {
+  lane_count = each(64 * lanes, 64 * lanes + 1, 130 * lanes - 5)
+  outcome = study_of(samples.read(samples.certain), 1, lane_count).outcomes[0]
+  expect outcome.seasons.map(totals => Int(totals.revenue))
+    == [180_000, 0, 140_000, 140_000].map(cents => cents * lane_count)
+}
+
 test "a method's results don't depend on the other methods" (seed: u64) {
   all = samples.generated(seed)
   at = Int(seed % u64(all.methods.size))
