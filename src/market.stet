@@ -109,19 +109,59 @@ fn split_by_reach(scenario: Scenario, customer: Customer) -> List<(Traveler, F64
     0
   }
 
-  prices = scenario.prices()
-  (low, end) = (customer.pays_from.units, customer.pays_up_to.units + 1)
-  var parts = List<(Traveler, F64)>()
-  for fare in cheapest..prices.size {
-    next_price = if fare + 1 < prices.size { Int(prices[fare + 1]) } else { end }
-    budgets = min(next_price, end) - max(Int(prices[fare]), low)
-    if budgets > 0 {
-      traveler = Traveler { cheapest: u8(cheapest), reach: u8(fare + 1) }
-      parts.push((traveler, F64(budgets) / F64(end - low)))
+  budgets = Budgets { from: customer.pays_from.units, end: customer.pays_up_to.units + 1 }
+  group_budgets(scenario.prices(), u8(cheapest), budgets).map(group => {
+    (group.traveler, F64(group.budgets.size()) / F64(budgets.size()))
+  })
+}
+
+// The budgets `from..end`, in cents.
+data Budgets { from: Int, end: Int }
+
+fn Budgets.size(self) -> Int { @end - @from }
+
+spec fn Budgets.has(self, cents: Int) -> Bool { @from <= cents < @end }
+
+// Some budgets that all afford the same fares.
+data Group { traveler: Traveler, budgets: Budgets }
+
+// Leaves out the budgets that can't afford the `cheapest` fare that their owners accept.
+fn group_budgets(prices: [u32], cheapest: u8, budgets: Budgets) -> List<Group> {
+  require cheapest < prices.size, prices.is_sorted()
+
+  // A traveler can reach a fare if its price is within their budget, and not otherwise.
+  claim every group in result {
+    group.traveler.cheapest == cheapest
+      and group.traveler.reach <= prices.size
+      and every cents in group.budgets.from..group.budgets.end {
+        every fare, price in prices { (fare < group.traveler.reach) == (price <= cents) }
+      }
+  }
+
+  // Each budget that could buy is in one group, and no other is in any.
+  claim every cents: Int {
+    result.count(group => group.budgets.has(cents))
+      == Int(budgets.has(cents) and prices[cheapest] <= cents)
+  }
+
+  var groups = List<Group>()
+  for fare in Int(cheapest)..prices.size {
+    invariant every cents: Int {
+      groups.count(group => group.budgets.has(cents)) == Int(
+        budgets.has(cents)
+          and prices[cheapest] <= cents
+          and (fare == prices.size or cents < prices[fare])
+      )
+    }
+
+    next_price = if fare + 1 < prices.size { Int(prices[fare + 1]) } else { budgets.end }
+    part = Budgets { from: max(Int(prices[fare]), budgets.from), end: min(next_price, budgets.end) }
+    if part.size() > 0 {
+      groups.push(Group { traveler: Traveler { cheapest, reach: u8(fare + 1) }, budgets: part })
     }
   }
 
-  parts
+  groups
 }
 
 // The draws of one departure in one lane. Each has its own stride, so two that happen to share a

@@ -54,6 +54,25 @@ test "a budget that equals a price buys it, and one cent less doesn't" {
   expect parts.all(part => part.1 == 1.0)
 }
 
+test "each reach has the share of budgets that a count of them gives" (seed: u64) {
+  scenario = samples.generated(seed)
+  prices = scenario.prices()
+  for customer in scenario.customers {
+    (low, high) = (customer.pays_from.units, customer.pays_up_to.units)
+    cheapest = scenario.fares.find_where(fare => customer.cheapest_fare == fare.name) else 0
+    var counts = Map<Traveler, Int>()
+    for cents in low..=high {
+      reach = prices.count(price => price <= cents)
+      if reach > cheapest {
+        counts.increment(Traveler { cheapest: u8(cheapest), reach: u8(reach) })
+      }
+    }
+
+    expect split_by_reach(scenario, customer)
+      == counts.map((traveler, count) => (traveler, F64(count) / F64(high + 1 - low)))
+  }
+}
+
 test "a shock changes only its own seasons and customers, and overlapping shocks multiply" {
   market = market_after(
     `"shocks": [`,

@@ -64,6 +64,11 @@ Scenario is Json
 pub data Invalid { reason: Text }
 
 pub fn read(source: [u8]) -> Scenario {
+  // Everything else takes a later fare to be a dearer one.
+  claim if succeeds {
+    every at in 1..result.fares.size { result.fares[at - 1].price < result.fares[at].price }
+  }
+
   var scenario = json.decode_strict<Scenario>(source) catch e { fail Invalid { reason: "{e}" } }
   scenario.fares.sort_by(fare => fare.price.units)
   scenario.check_fares()
@@ -76,7 +81,11 @@ pub fn read(source: [u8]) -> Scenario {
 pub fn Scenario.periods(self) -> Size { @fares[0].opening_forecast.size }
 
 // Returns the fares' prices in cents.
-pub fn Scenario.prices(self) -> List<u32> { @fares.map(fare => u32(fare.price.units)) }
+pub fn Scenario.prices(self) -> List<u32> {
+  claim result.size == @fares.size and every at, fare in @fares { result[at] == fare.price.units }
+
+  @fares.map(fare => u32(fare.price.units))
+}
 
 pub fn Scenario.find_fare(self, name: Str) -> Int? { @fares.find_where(fare => fare.name == name) }
 
