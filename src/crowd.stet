@@ -5,8 +5,16 @@ part of market
 // order that's cheapest to pack into bytes.
 pub type Streams { counters: [[u32; 16]; 4], strides: [[u32; 16]; 4] }
 
+pub spec fn Streams.lane(self, k: Int) -> Stream {
+  at = k.clamp(0, lanes - 1)
+  Stream { counter: @counters[at % 4][at / 4], stride: @strides[at % 4][at / 4] }
+}
+
 pub simd fn Streams.new(seed: u64, first_lane: u32, departure: u32) -> Streams {
   require first_lane <= (1 << 32) - lanes
+  claim every k in 0..lanes {
+    result.lane(k) == Stream(seed, u32(first_lane + k), departure)
+  }
 
   var streams = Streams { counters: [[0; 16]; 4], strides: [[0; 16]; 4] }
   for row in 0..4 {
@@ -19,11 +27,15 @@ pub simd fn Streams.new(seed: u64, first_lane: u32, departure: u32) -> Streams {
   streams
 }
 
-inline fn Streams.after(self, moments: u32) -> Streams {
+inline fn Streams.after(self, moments: Size) -> Streams {
+  claim every k in 0..lanes { result.lane(k) == @lane(k).after(moments) } by {
+    a_counter_wraps(@lane(k), moments)
+  }
+
   var later = copy self
   for row in 0..4 {
     for k in 0..16 {
-      later.counters[row][k] = @counters[row][k] +% @strides[row][k] *% moments
+      later.counters[row][k] = @counters[row][k] +% @strides[row][k] *% u32.wrap(moments)
     }
   }
 
@@ -32,6 +44,12 @@ inline fn Streams.after(self, moments: u32) -> Streams {
 
 // Moves on a moment, and returns the first half of each lane's hash.
 inline fn Streams.start_hashes(edit self) -> [[u32; 16]; 4] {
+  claim every k in 0..lanes { @lane(k) == (old self).lane(k).after(1) } by {
+    a_counter_wraps((old self).lane(k), 1)
+  }
+
+  claim every k in 0..lanes { result[k % 4][k / 4] == start_hash(@lane(k).counter) }
+
   var started = [[u32(0); 16]; 4]
   for row in 0..4 {
     for k in 0..16 {
@@ -46,7 +64,13 @@ inline fn Streams.start_hashes(edit self) -> [[u32; 16]; 4] {
 // The top two bytes of a moment's draw, in each lane.
 data Keys { first: Bytes, second: Bytes }
 
+spec fn Keys.are_of(self, k: Int, draw: u32) -> Bool {
+  0 <= k < lanes and @first[k] == bucket_of(draw) and @second[k] == second_byte(u8.wrap(draw >> 15))
+}
+
 inline fn Keys.of(started: [[u32; 16]; 4]) -> Keys {
+  claim every k in 0..lanes { result.are_of(k, finish_hash(started[k % 4][k / 4]) >> 1) }
+
   var evens = [u16(0); 32], odds = [u16(0); 32]
   var hashes = [[u32(0); 16]; 4]
   for row in 0..4 {
@@ -75,8 +99,11 @@ inline fn Keys.of(started: [[u32; 16]; 4]) -> Keys {
 }
 
 // A lane's draw in one of the next moments, counting from 0.
-fn Streams.draw(self, lane: Size, moment: u32) -> u32 {
-  draw_at(@counters[lane % 4][lane / 4] +% @strides[lane % 4][lane / 4] *% (moment +% 1))
+fn Streams.draw(self, lane: Size, moment: Size) -> u32 {
+  claim result == @lane(lane).draw(moment)
+
+  (row, k) = (lane % 4, lane / 4)
+  Stream { counter: @counters[row][k], stride: @strides[row][k] }.draw_in(moment)
 }
 
 // Where a stretch lies in a departure. It starts `first` moments into its period.
@@ -131,7 +158,7 @@ pub simd fn Demand.draw(
 
   moments = Int(span.moments)
   edit sets = marks[..@fares + @floors[span.period].size]
-  coming = streams.after(u32.wrap(span.period * @moments + span.first))  // A counter wraps.
+  coming = streams.after(span.period * @moments + span.first)
   for at, sorter in @sorters[span.period] {
     sorter.sort(coming, edit space.slots[..moments])
 

@@ -2,7 +2,7 @@
 //
 // Who comes in a moment depends only on the seed, the lane, the departure and the moment. So every
 // method meets the same people, and a lane doesn't need the lanes before it.
-part crowd, sorter
+part crowd, sorter, proofs/streams
 
 import masks
 import cpu/simd512
@@ -20,7 +20,7 @@ data Band { below: u32, traveler: Traveler }
 
 // The chances of each kind of traveler during one season.
 pub type Demand {
-  moments: Size,
+  pub readonly moments: Size,
   fares: Size,
   periods: List<List<Band>>,
   sorters: List<List<Sorter>>,    // By period.
@@ -188,16 +188,50 @@ inline fn start_hash(n: u32) -> u32 { (n ^ (n >> 16)) *% 0x7feb_352d }
 
 inline fn finish_hash(n: u32) -> u32 { (n ^ (n >> 15)) *% 0x846c_a68b }
 
-// Returns who comes in each moment of a period. Call this for each of a departure's in turn.
-pub fn Demand.travelers(self, period: Size, edit stream: Stream) -> List<Traveler> {
-  var travelers = List<Traveler>()
-  for _ in 0..@moments { travelers.push(@next_traveler(period, edit stream)) }
-  travelers
+// The stream once some moments have passed.
+pub spec fn Stream.after(self, moments: Int) -> Stream {
+  opaque
+
+  Stream {
+    counter: u32((Int(@counter) + Int(@stride) * max(moments, 0)) % (1 << 32)),
+    stride: @stride,
+  }
 }
 
-// Returns who comes in the stream's next moment.
-fn Demand.next_traveler(self, period: Size, edit stream: Stream) -> Traveler {
-  stream.counter = stream.counter +% stream.stride
-  draw = draw_at(stream.counter)
-  @periods[period].first_where(band => draw < band.below)?.traveler else nobody
+// The draw of one of the stream's next moments, counting from 0.
+spec fn Stream.draw(self, moment: Int) -> u32 { draw_at(@after(moment + 1).counter) }
+
+spec fn traveler_at(bands: [Band], draw: u32) -> Traveler {
+  if bands.find_where(band => draw < band.below) is some(at) { bands[at].traveler } else { nobody }
+}
+
+// Who comes in some moments of a period, given the stream as their departure begins. Both `replay`
+// and the vector lanes are proved to meet these travelers, whom no method can affect.
+pub spec fn Demand.arrivals(
+  self,
+  stream: Stream,
+  period: Int,
+  first: Int,
+  moments: Int,
+) -> [Traveler] {
+  claim result.size == max(moments, 0)
+
+  bands = @periods.get(period) else []
+  range_list(0, moments).map(at => traveler_at(bands, stream.draw(period * @moments + first + at)))
+}
+
+// Returns who comes in each moment of a period, given the stream as their departure begins.
+pub fn Demand.travelers(self, period: Size, stream: Stream) -> List<Traveler> {
+  claim result == @arrivals(stream, period, 0, @moments)
+
+  bands = @periods[period]
+  draws_of_period = List.filled_by(@moments, at => stream.draw_in(period * @moments + at))
+  draws_of_period.map(draw => bands.first_where(band => draw < band.below)?.traveler else nobody)
+}
+
+inline fn Stream.draw_in(self, moment: Size) -> u32 {
+  claim result == @draw(moment)
+
+  proof a_counter_wraps(self, moment + 1)
+  draw_at(@counter +% @stride *% u32.wrap(moment + 1))
 }

@@ -5,9 +5,7 @@ fn market_after(from: Str, to: Str) -> Market {
 }
 
 fn first_period(demand: Demand, seed: u64, lane: u32, departure: u32) -> List<Traveler> {
-  var stream = Stream(seed, lane, departure), travelers = List<Traveler>()
-  for _ in 0..demand.moments { travelers.push(demand.next_traveler(0, edit stream)) }
-  travelers
+  demand.travelers(0, Stream(seed, lane, departure))
 }
 
 test "travelers come as often as the scenario says" {
@@ -102,7 +100,7 @@ test "a period can be full, but no more" {
 fn expect_same_as_alone(demand: Demand, seed: u64, block: u32, departure: u32) {
   first_lane = block - block % lanes
   streams = Streams(seed, first_lane, departure)
-  var alone = List.filled_by(lanes, k => Stream(seed, first_lane + u32(k), departure))
+  alone = List.filled_by(lanes, k => Stream(seed, first_lane + u32(k), departure))
 
   // Whatever was there before has to be replaced.
   stale = Marks { through: [[9; lanes]; 4], bits: [[9; lanes]; rows] }
@@ -112,9 +110,9 @@ fn expect_same_as_alone(demand: Demand, seed: u64, block: u32, departure: u32) {
     stretch = demand.stretch(span, drawn)
     var affords = List.filled(demand.fares, Marks.empty())
     var insists = List.filled(stretch.floors.size, Marks.empty())
-    for k, edit stream in alone {
-      for moment in 0..Int(span.moments) {
-        traveler = demand.next_traveler(span.period, edit stream)
+    for k, stream in alone {
+      travelers = demand.travelers(span.period, stream)
+      for moment, traveler in travelers[span.first..span.first + span.moments] {
         bit = u8(1) << (moment % 8)
         for edit set in affords[..traveler.reach] { set.bits[moment / 8][k] |= bit }
         for at, floor in stretch.floors {

@@ -3,7 +3,7 @@ import ./cabin { Cabin, Traveler }
 import ./figures { money }
 import ./forecast { Forecast, Plan }
 import ./market { Demand, Market, Stream }
-import ./model { Sale }
+import ./model { Record, Sale }
 import ./sales { Sales }
 import ./scenario { Method, Scenario }
 import ./tables
@@ -25,8 +25,8 @@ pub fn run(
   for season, demand in market.seasons {
     var totals = Totals(scenario.fares.size)
     for at in 0..scenario.departures_per_season {
-      var stream = Stream(lane.seed, lane.number, scenario.departure_number(season, at))
-      departure = sell(scenario, demand, edit stream, forecast.plan())
+      stream = Stream(lane.seed, lane.number, scenario.departure_number(season, at))
+      departure = sell(scenario, demand, stream, forecast.plan())
       forecast.learn(lane.method, departure.sales)
 
       totals.revenue += departure.cabin.revenue
@@ -44,7 +44,62 @@ pub fn run(
   seasons
 }
 
-fn sell(scenario: Scenario, demand: Demand, edit stream: Stream, plan: Plan<1>) -> Departure {
+// The model's sale of one period, after it has sold the earlier ones. Only the `holds` come from
+// the forecast.
+spec fn sale_of(
+  seats: Int,
+  demand: Demand,
+  stream: Stream,
+  holds: [List<u16>],
+  period: Int,
+) -> Sale {
+  decreases period
+
+  var left = seats
+  if period > 0 {
+    earlier = sale_of(seats, demand, stream, holds, period - 1)
+    left = earlier.left(earlier.travelers.size)
+  }
+
+  Sale {
+    holds: holds.get(period) else [],
+    seats: left,
+    travelers: demand.arrivals(stream, period, 0, demand.moments),
+  }
+}
+
+spec fn Departure.has_sold(self, demand: Demand, stream: Stream, periods: Int) -> Bool {
+  every period, fares in @sales.periods {
+    sale = sale_of(@cabin.seats, demand, stream, @holds, period)
+    every fare, sales in fares {
+      sales.record(0)
+        == if period < periods { sale.record(fare, demand.moments) } else { Record.blank() }
+    }
+  }
+}
+
+proof fn later_holds_come_later(
+  seats: Int,
+  demand: Demand,
+  stream: Stream,
+  holds: [List<u16>],
+  more: [List<u16>],
+  period: Int,
+) {
+  require 0 <= period < holds.size, holds.is_prefix_of(more)
+  claim sale_of(seats, demand, stream, more, period)
+    == sale_of(seats, demand, stream, holds, period)
+  decreases period
+
+  if period > 0 {
+    later_holds_come_later(seats, demand, stream, holds, more, period - 1)
+  }
+}
+
+fn sell(scenario: Scenario, demand: Demand, stream: Stream, plan: Plan<1>) -> Departure {
+  claim result.cabin.seats == scenario.seats and result.cabin.prices == scenario.prices()
+  claim result.has_sold(demand, stream, result.sales.periods.size)
+
   moments = u16(scenario.moments_per_period)
   var departure = Departure {
     cabin: Cabin(u16(scenario.seats), scenario.prices()),
@@ -53,8 +108,22 @@ fn sell(scenario: Scenario, demand: Demand, edit stream: Stream, plan: Plan<1>) 
   }
 
   for period in 0..scenario.periods() {
+    invariant departure.holds.size == period and departure.sales.periods.size == scenario.periods()
+    invariant departure.cabin.seats == scenario.seats
+      and departure.cabin.prices == scenario.prices()
+    invariant departure.has_sold(demand, stream, period)
+    invariant departure.cabin.seats - departure.cabin.tickets.size
+      == sale_of(scenario.seats, demand, stream, departure.holds, period).seats
+
+    spec before = departure.holds
     holds = departure.holds_of(plan, period)
-    departure.sell_period(period, holds, demand.travelers(period, edit stream))
+    departure.sell_period(period, holds, demand.travelers(period, stream))
+    prove every earlier in 0..period {
+      sale_of(scenario.seats, demand, stream, departure.holds, earlier)
+        == sale_of(scenario.seats, demand, stream, before, earlier)
+    } by {
+      later_holds_come_later(scenario.seats, demand, stream, before, departure.holds, earlier)
+    }
   }
 
   departure

@@ -126,7 +126,7 @@ inline fn Sorter.sort(self, streams: Streams, edit slots: [Bytes]) {
       moment = first + masks.first_set_bit(moments)
       while ties[moment] != 0 {
         lane = masks.first_set_bit(ties[moment])
-        slots[moment][lane] = @exact_slot(streams.draw(lane, u32(moment)))
+        slots[moment][lane] = @exact_slot(streams.draw(lane, moment))
         ties[moment] = masks.clear_first_set_bit(ties[moment])
       }
 
