@@ -137,6 +137,9 @@ pub inline fn Demand.stretch(self, span: Span, marks: [Marks]) -> Stretch {
 
 fn floors_of(bands: [Band]) -> List<u8> {
   claim booking.are_in_order(result)
+  claim every band in bands {
+    band.traveler.cheapest == 0 or result.has(band.traveler.cheapest)
+  }
 
   Set.of(bands.map(band => band.traveler.cheapest)).keys().filter(fare => fare > 0).sorted()
 }

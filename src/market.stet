@@ -2,7 +2,7 @@
 //
 // Who comes in a moment depends only on the seed, the lane, the departure and the moment. So every
 // method meets the same people, and a lane doesn't need the lanes before it.
-part crowd, sorter, proofs/streams
+part crowd, sorter, proofs/streams, proofs/slots
 
 import masks
 import cpu/simd512
@@ -27,7 +27,12 @@ pub type Demand {
   floors: List<List<u8>>,         // By period, as in a `Stretch`.
   pub readonly high_payers: F64,  // How many per departure would pay more than the cheapest fare.
 }
+  claim @periods.size == @sorters.size == @floors.size and @fares <= scenario.max_fares
   claim every floors in @floors { booking.are_in_order(floors) }
+  claim every period, bands in @periods {
+    are_bands(bands, @fares, @floors[period])
+      and sort_like(@sorters[period], bands, @fares, @floors[period])
+  }
 
 pub type Market {
   pub readonly calm: Frozen<Demand>,           // With no shock.
@@ -76,10 +81,24 @@ fn Demand.of(scenario: Scenario, season: Int?) -> Demand {
     periods.push(bands)
   }
 
-  fares = scenario.fares.size
+  Demand(scenario.moments_per_period, scenario.fares.size, periods, high_payers)
+}
+
+fn Demand.new(
+  moments: Size,
+  fares: Size,
+  take periods: List<List<Band>>,
+  high_payers: F64,
+) -> Demand {
+  require fares <= scenario.max_fares
+  require periods.all(
+    bands => bands.all(band => band.below <= draws and band.traveler.reach <= fares)
+  )
+  require periods.all(bands => bands.map(band => band.below).is_sorted())
+
   floors = periods.map(bands => floors_of(bands))
   sorters = List.filled_by(periods.size, at => sorters_of(periods[at], fares, floors[at]))
-  Demand { moments: scenario.moments_per_period, fares, periods, sorters, floors, high_payers }
+  Demand { moments, fares, periods, sorters, floors, high_payers }
 }
 
 fn too_crowded(crowd: F64, period: Int, season: Int?) -> Invalid {
@@ -225,8 +244,8 @@ pub fn Demand.travelers(self, period: Size, stream: Stream) -> List<Traveler> {
   claim result == @arrivals(stream, period, 0, @moments)
 
   bands = @periods[period]
-  draws_of_period = List.filled_by(@moments, at => stream.draw_in(period * @moments + at))
-  draws_of_period.map(draw => bands.first_where(band => draw < band.below)?.traveler else nobody)
+  coming = List.filled_by(@moments, at => stream.draw_in(period * @moments + at))
+  coming.map(draw => bands.first_where(band => draw < band.below)?.traveler else nobody)
 }
 
 inline fn Stream.draw_in(self, moment: Size) -> u32 {

@@ -160,15 +160,5 @@ test "a draw at the very edge of a band is placed exactly" {
     }
   })
 
-  floors = floors_of(bands)
-  demand = Demand {
-    moments: 75,
-    fares: 6,
-    periods: [bands],
-    sorters: [sorters_of(bands, 6, floors)],
-    floors: [floors],
-    high_payers: 0.0,
-  }
-
-  expect_same_as_alone(demand, 1, 0, 0)
+  expect_same_as_alone(Demand(75, 6, [bands], 0.0), 1, 0, 0)
 }

@@ -23,7 +23,11 @@ type Sorter {
   rounds: Size,
   pivots: [[u8; max_slots]; 6],  // Above `pivots[round][slot]`, a search moves up 2^round slots.
   lookups: List<Lookup>,
+  slots: ProofOnly<List<Slot>>,
 }
+  claim are_laid_out(@slots) and @last_draws == @slots.map(slot => slot.last_draw)
+  claim has_first_slots(@slots, @first_slots, 256)
+  claim has_pivots(@slots, @pivots, @slots.size) and has_enough_rounds(@slots, @rounds, @slots.size)
 
 // By slot, a bit for each of four sets that its travelers are in. `late` has the same bits as
 // `early`, in the high half of the byte.
@@ -37,8 +41,23 @@ inline fn second_byte(byte: u8) -> u8 { min(byte, no_pivot - 1) }
 data Slot { last_draw: u32, traveler: Traveler, ends_band: Bool }
 
 fn sorters_of(bands: [Band], fares: Size, floors: [u8]) -> List<Sorter> {
+  proved require are_bands(bands, fares, floors)
+  claim sort_like(result, bands, fares, floors)
+
   var sorters = List<Sorter>(), slots = List<Slot>(), start: u32 = 0
-  for band in bands {
+  for at, band in bands {
+    invariant are_laid_out(slots) and end_of(slots) == start
+    invariant start == if at == 0 { 0 } else { bands[at - 1].below }
+    invariant every sorter in sorters { sorter.has_sets(fares, floors) }
+    invariant every draw: Draw {
+      is_shared_out(
+        sorters,
+        slots,
+        draw,
+        if draw < start { traveler_at(bands, draw) } else { nobody },
+      )
+    }
+
     if band.below == start { continue }
 
     // A later sorter has nobody below its first band, and an earlier one has nobody after its last.
@@ -46,6 +65,10 @@ fn sorters_of(bands: [Band], fares: Size, floors: [u8]) -> List<Sorter> {
       sorters.push(Sorter(slots, fares, floors))
       slots.clear()
       add_band(edit slots, Band { below: start, traveler: nobody })
+    }
+
+    prove every draw: Draw {
+      if start <= draw < band.below { traveler_at(bands, draw) == band.traveler }
     }
 
     add_band(edit slots, band)
@@ -57,6 +80,14 @@ fn sorters_of(bands: [Band], fares: Size, floors: [u8]) -> List<Sorter> {
 }
 
 fn add_band(edit slots: List<Slot>, band: Band) {
+  proved require are_laid_out(slots), slots.size + 3 <= max_slots
+  proved require end_of(slots) < band.below <= draws
+  claim are_laid_out(slots) and end_of(slots) == band.below and slots.size <= (old slots).size + 2
+  claim every draw: Draw {
+    is_new = end_of(old slots) <= draw < band.below
+    traveler_in(slots, draw) == if is_new { band.traveler } else { traveler_in(old slots, draw) }
+  }
+
   slot = Slot { last_draw: band.below - 1, traveler: band.traveler, ends_band: true }
   bucket = bucket_of(slot.last_draw)
   if bucket > bucket_of(slots.last()?.last_draw else 0) {
@@ -68,43 +99,98 @@ fn add_band(edit slots: List<Slot>, band: Band) {
 
 // The slot after `slots` has nobody.
 fn Sorter.new(slots: [Slot], fares: Size, floors: [u8]) -> Sorter {
-  no_sets = Lookup { early: [0; max_slots], late: [0; max_slots] }
-  var sorter = Sorter {
-    first_slots: [[0; 128]; 2],
-    last_draws: slots.map(slot => slot.last_draw),
-    rounds: 1,
-    pivots: [[no_pivot; max_slots]; 6],
-    lookups: List.filled((fares + floors.size).ceil_div(sets_per_lookup), no_sets),
-  }
+  proved require are_laid_out(slots)
+  claim result.slots == slots and result.has_sets(fares, floors)
 
+  last_draws = slots.map(slot => slot.last_draw)
+  var first_slots: [[SlotNumber; 128]; 2] = [[0; 128]; 2]
   for bucket in 0..256 {
-    sorter.first_slots[bucket / 128][bucket % 128] = sorter.exact_slot(u32(bucket << 23))
+    invariant has_first_slots(slots, first_slots, bucket)
+
+    first_slots[bucket / 128][bucket % 128] = exact_slot(last_draws, u32(bucket << 23))
   }
 
+  var rounds: Size = 1, pivots = [[no_pivot; max_slots]; 6]
   for at, slot in slots {
-    for fare in 0..Int(slot.traveler.reach) { sorter.mark(at, fare) }
-    for number, floor in floors {
-      if slot.traveler.cheapest >= floor { sorter.mark(at, fares + number) }
-    }
+    invariant has_pivots(slots, pivots, at) and has_enough_rounds(slots, rounds, at)
 
     if not slot.ends_band { continue }
-    earlier = at - sorter.exact_slot(u32(bucket_of(slot.last_draw) << 23))
-    sorter.rounds = max(sorter.rounds, (earlier + 1).bit_width())
+    earlier = at - exact_slot(last_draws, u32(bucket_of(slot.last_draw) << 23))
+    rounds = max(rounds, (earlier + 1).bit_width())
     for round in 0..(earlier + 1).bit_width() {
-      sorter.pivots[round][at + 1 - (1 << round)] = second_byte(u8.wrap(slot.last_draw >> 15))
+      invariant every other in 0..6 {
+        has_round(slots, pivots[other], other, if other < round { at + 1 } else { at })
+      }
+
+      pivots[round][at + 1 - (1 << round)] = second_byte(u8.wrap(slot.last_draw >> 15))
     }
   }
 
-  sorter
+  lookups = lookups_of(slots, fares, floors)
+  Sorter { first_slots, last_draws, rounds, pivots, lookups, slots: proof_only(slots) }
 }
 
-fn Sorter.mark(edit self, slot: Size, set: Size) {
-  edit lookup = @lookups[set / sets_per_lookup]
-  lookup.early[slot] |= u8(1) << (set % sets_per_lookup)
-  lookup.late[slot] |= u8(16) << (set % sets_per_lookup)
+fn lookups_of(slots: [Slot], fares: Size, floors: [u8]) -> List<Lookup> {
+  require slots.size < max_slots
+  claim are_lookups(result, slots, fares, floors, slots.size)
+
+  no_sets = Lookup { early: [0; max_slots], late: [0; max_slots] }
+  var lookups = List.filled((fares + floors.size).ceil_div(sets_per_lookup), no_sets)
+  for at, slot in slots {
+    invariant are_lookups(lookups, slots, fares, floors, at)
+
+    spec before = lookups
+    for set in 0..fares + floors.size {
+      invariant lookups.size == before.size and every lookup in lookups { lookup.is_mirrored() }
+      invariant every other in 0..fares + floors.size {
+        every place in 0..max_slots {
+          is_marked(lookups, other, place)
+            == if place == at and other < set {
+              is_in(slot.traveler, other, fares, floors)
+            } else {
+              is_marked(before, other, place)
+            }
+        }
+      }
+
+      is_member = if set < fares {
+        slot.traveler.reach > set
+      } else {
+        slot.traveler.cheapest >= floors[set - fares]
+      }
+
+      if is_member {
+        lookups[set / sets_per_lookup].mark(at, set % sets_per_lookup)
+      }
+    }
+  }
+
+  lookups
 }
 
-fn Sorter.exact_slot(self, draw: u32) -> u8 { u8(@last_draws.partition_point(last => last < draw)) }
+fn Lookup.mark(edit self, slot: Size, set: Size) {
+  require slot < max_slots, set < sets_per_lookup
+  claim if (old self).is_mirrored() { @is_mirrored() }
+  claim every place in 0..max_slots {
+    every bit in 0..sets_per_lookup {
+      has_bit(@early[place], bit)
+        == (has_bit((old @early)[place], bit) or place == slot and bit == set)
+    }
+  }
+
+  @early[slot] |= u8(1) << set
+  @late[slot] |= u8(16) << set
+}
+
+fn exact_slot(last_draws: [u32], draw: u32) -> u8 {
+  claim every slots: List<Slot> {
+    if are_laid_out(slots) and last_draws == slots.map(slot => slot.last_draw) {
+      result == slot_of(slots, draw)
+    }
+  }
+
+  u8(last_draws.partition_point(last => last < draw))
+}
 
 // Fills `slots` from the next moments of `streams`.
 inline fn Sorter.sort(self, streams: Streams, edit slots: [Bytes]) {
@@ -126,7 +212,7 @@ inline fn Sorter.sort(self, streams: Streams, edit slots: [Bytes]) {
       moment = first + masks.first_set_bit(moments)
       while ties[moment] != 0 {
         lane = masks.first_set_bit(ties[moment])
-        slots[moment][lane] = @exact_slot(streams.draw(lane, moment))
+        slots[moment][lane] = exact_slot(@last_draws, streams.draw(lane, moment))
         ties[moment] = masks.clear_first_set_bit(ties[moment])
       }
 
