@@ -194,6 +194,10 @@ fn exact_slot(last_draws: [u32], draw: u32) -> u8 {
 
 // Fills `slots` from the next moments of `streams`.
 inline fn Sorter.sort(self, streams: Streams, edit slots: [Bytes]) {
+  claim every moment, row in slots {
+    every k in 0..lanes { row[k] == slot_of(@slots, streams.lane(k).draw(moment)) }
+  }
+
   var ties = [u64(0); 128]
   is_sparse = @first_slots[1][0] == @last_draws.size
   match (@rounds, is_sparse) {
@@ -207,10 +211,23 @@ inline fn Sorter.sort(self, streams: Streams, edit slots: [Bytes]) {
   }
 
   for first in 0..ties.size by 64 {
+    invariant @has_placed(streams, slots, ties, slots.size)
+    invariant every moment in 0..min(first, ties.size) { ties[moment] == 0 }
+
     var moments = masks.bitmask_x64(k => ties[first + k] != 0)
     while moments != 0 {
+      invariant @has_placed(streams, slots, ties, slots.size)
+      invariant every moment in 0..first + 64 {
+        ties[moment] == 0 or has_bit(moments, moment - first)
+      }
+
       moment = first + masks.first_set_bit(moments)
       while ties[moment] != 0 {
+        invariant @has_placed(streams, slots, ties, slots.size)
+        invariant every other in 0..first + 64 {
+          ties[other] == 0 or has_bit(moments, other - first)
+        }
+
         lane = masks.first_set_bit(ties[moment])
         slots[moment][lane] = exact_slot(@last_draws, streams.draw(lane, moment))
         ties[moment] = masks.clear_first_set_bit(ties[moment])
@@ -229,6 +246,8 @@ simd fn Sorter.search<rounds, buckets>(
   edit ties: [u64; 128],
 ) {
   require slots.size <= max_moments
+  proved require @can_search(rounds, buckets)
+  claim @has_placed(streams, slots, ties, slots.size)
 
   simd512.enable()
 
@@ -236,34 +255,93 @@ simd fn Sorter.search<rounds, buckets>(
   var moving = copy streams
   var coming = Keys.of(moving.start_hashes())
   var started = moving.start_hashes()
+  prove every k in 0..lanes { moving.lane(k) == streams.lane(k).after(2) } by {
+    moments_add_up(streams.lane(k), 1, 1)
+  }
+
   for moment in 0..slots.size {
+    invariant @has_placed(streams, slots, ties, moment)
+    invariant every k in 0..lanes {
+      stream = streams.lane(k)
+      coming.are_of(k, stream.draw(moment))
+        and moving.lane(k) == stream.after(moment + 2)
+        and started[k % 4][k / 4] == start_hash(stream.after(moment + 2).counter)
+    }
+
+    prove every k in 0..lanes { moving.lane(k).after(1) == streams.lane(k).after(moment + 3) } by {
+      moments_add_up(streams.lane(k), moment + 2, 1)
+    }
+
     key = copy coming
     coming = Keys.of(started)
     started = moving.start_hashes()
+    (slot, tied) = @place<rounds, buckets>(key)
+    ties[moment] = tied
+    slots[moment] = slot
+  }
+}
 
-    var slot = [u8(0); lanes]
-    for k in 0..lanes {
-      at = Int(key.first[k] & 127)
-      high = if buckets > 128 { @first_slots[1][at] } else { @first_slots[1][0] }
-      slot[k] = if key.first[k] < 128 { @first_slots[0][at] } else { high }
+// Returns each lane's slot, and a mask of the lanes that tie, whose slots may be wrong.
+inline fn Sorter.place<rounds, buckets>(self, key: Keys) -> (Bytes, u64) {
+  proved require @can_search(rounds, buckets)
+  claim every k in 0..lanes {
+    every draw: Draw {
+      if key.are_of(k, draw) and not has_bit(result.1, k) { result.0[k] == slot_of(@slots, draw) }
     }
+  }
 
-    var pivot = [u8(0); lanes]
-    for round in reverse 0..rounds {
-      for k in 0..lanes {
-        pivot[k] = @pivots[round][Int(slot[k] & 63)]
-        slot[k] = if key.second[k] > pivot[k] { slot[k] + (u8(1) << round) } else { slot[k] }
+  var slot = [u8(0); lanes]
+  for k in 0..lanes {
+    at = Int(key.first[k] & 127)
+    high = if buckets > 128 { @first_slots[1][at] } else { @first_slots[1][0] }
+    slot[k] = if key.first[k] < 128 { @first_slots[0][at] } else { high }
+  }
+
+  prove every k in 0..lanes {
+    is_near(@slots, key.first[k], key.second[k], slot[k], rounds)
+  } by {
+    a_search_starts(self, key.first[k], key.second[k], slot[k], rounds, buckets)
+  }
+
+  spec start = slot
+  var pivot = [u8(0); lanes]
+  for round in reverse 0..rounds {
+    invariant every k in 0..lanes { is_near(@slots, key.first[k], key.second[k], slot[k], round) }
+    invariant every k in 0..lanes {
+      if round == rounds {
+        slot[k] == start[k]
+      } else if rounds == 1 {
+        pivot[k] == @pivots[0][start[k]] and slot[k] == start[k] + Int(key.second[k] > pivot[k])
+      } else {
+        true
       }
     }
 
-    // Only the pivot just above a draw's slot can tie with it.
-    if rounds > 1 {
-      for k in 0..lanes { pivot[k] = @pivots[0][Int(slot[k] & 63)] }
+    spec before = slot
+    for k in 0..lanes {
+      pivot[k] = @pivots[round][Int(slot[k] & 63)]
+      slot[k] = if key.second[k] > pivot[k] { slot[k] + (u8(1) << round) } else { slot[k] }
     }
 
-    ties[moment] = masks.bitmask_x64(k => key.second[k] == pivot[k])
-    slots[moment] = slot
+    prove every k in 0..lanes { is_near(@slots, key.first[k], key.second[k], slot[k], round) } by {
+      a_round_halves(self, key.first[k], key.second[k], before[k], round)
+    }
   }
+
+  // Only the pivot just above a draw's slot can tie with it.
+  if rounds > 1 {
+    for k in 0..lanes { pivot[k] = @pivots[0][Int(slot[k] & 63)] }
+  }
+
+  prove every k in 0..lanes {
+    every draw: Draw {
+      if key.are_of(k, draw) and key.second[k] != pivot[k] { slot[k] == slot_of(@slots, draw) }
+    }
+  } by {
+    a_search_ends(self, draw, slot[k])
+  }
+
+  (slot, masks.bitmask_x64(k => key.second[k] == pivot[k]))
 }
 
 // Writes the first `count` of the lookup's sets, or with `adds`, adds to what's in them.

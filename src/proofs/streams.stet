@@ -8,3 +8,8 @@ proof fn a_counter_wraps(stream: Stream, moments: Int) {
     stride: stream.stride,
   }
 }
+
+proof fn moments_add_up(stream: Stream, first: Int, second: Int) {
+  require first >= 0, second >= 0
+  claim stream.after(first).after(second) == stream.after(first + second)
+}
