@@ -149,6 +149,13 @@ pub type Draws { slots: [Bytes; max_moments] }
 
 pub fn Draws.new() -> Draws { Draws { slots: [[0; lanes]; max_moments] } }
 
+// Whether a lane of `marks` stands for the travelers that a stream brings in a stretch.
+pub spec fn Demand.shows(self, span: Span, marks: [Marks], lane: Int, stream: Stream) -> Bool {
+  span.period < @periods.size
+    and @fares <= marks.size
+    and @stretch(span, marks).shows(lane, @arrivals(stream, span.period, span.first, span.moments))
+}
+
 // Fills `marks` with the travelers of one stretch.
 pub simd fn Demand.draw(
   self,
@@ -157,26 +164,55 @@ pub simd fn Demand.draw(
   edit space: Draws,
   edit marks: [Marks],
 ) {
+  // Each lane gets the travelers that it would alone, whatever was in `space` and `marks` before.
+  claim every k in 0..lanes { @shows(span, marks, k, streams.lane(k)) }
+
   simd512.enable()
 
   moments = Int(span.moments)
   edit sets = marks[..@fares + @floors[span.period].size]
   coming = streams.after(span.period * @moments + span.first)
+  spec floors = @floors[span.period]
+  spec sorters = @sorters[span.period]
   for at, sorter in @sorters[span.period] {
+    invariant at == 0 or every set, drawn in sets {
+      has_drawn(drawn, sorters[..at], coming, moments, set, @fares, floors)
+    }
+
     sorter.sort(coming, edit space.slots[..moments])
 
     // Nobody comes after the stretch's end, as nobody does after a sorter's last slot.
     space.slots[moments..].fill([u8(sorter.last_draws.size); lanes])
-    for number, lookup in sorter.lookups {
-      edit group = sets.chunk_up_to(number, sets_per_lookup)
-      match group.size {
-        1 => lookup.write<1>(space.slots, at > 0, edit group)
-        2 => lookup.write<2>(space.slots, at > 0, edit group)
-        3 => lookup.write<3>(space.slots, at > 0, edit group)
-        else => lookup.write<4>(space.slots, at > 0, edit group)
-      }
+    spec before = sets
+    sorter.write(space.slots, at > 0, edit sets)
+    prove every set, drawn in sets {
+      has_drawn(drawn, sorters[..at + 1], coming, moments, set, @fares, floors)
+    } by {
+      a_sorter_adds_its_share(
+        sorters,
+        at,
+        coming,
+        space.slots,
+        moments,
+        before[set],
+        drawn,
+        set,
+        @fares,
+        floors,
+      )
     }
   }
 
-  for edit set in sets { set.recount() }
+  for at, edit set in sets {
+    invariant every other, drawn in sets {
+      has_drawn(drawn, sorters, coming, moments, other, @fares, floors)
+        and (other >= at or every k in 0..lanes { drawn.is_counted(k) })
+    }
+
+    set.recount()
+  }
+
+  prove every k in 0..lanes { @shows(span, marks, k, streams.lane(k)) } by {
+    the_marks_show_the_arrivals(self, span, marks, coming, k, streams.lane(k))
+  }
 }

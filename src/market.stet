@@ -2,7 +2,7 @@
 //
 // Who comes in a moment depends only on the seed, the lane, the departure and the moment. So every
 // method meets the same people, and a lane doesn't need the lanes before it.
-part crowd, sorter, proofs/streams, proofs/slots, proofs/search
+part crowd, sorter, proofs/streams, proofs/slots, proofs/search, proofs/drawing
 
 import masks
 import cpu/simd512

@@ -344,14 +344,55 @@ inline fn Sorter.place<rounds, buckets>(self, key: Keys) -> (Bytes, u64) {
   (slot, masks.bitmask_x64(k => key.second[k] == pivot[k]))
 }
 
+// Marks each moment in the sets that its slot's traveler is in. With `adds`, it keeps their old
+// marks.
+inline fn Sorter.write(self, slots: [Bytes; max_moments], adds: Bool, edit sets: [Marks]) {
+  proved require every lookup in @lookups { lookup.is_mirrored() }
+  proved require @lookups.size == (sets.size + sets_per_lookup - 1) / sets_per_lookup
+  claim every set, marks in sets { @has_written(slots, adds, (old sets)[set], marks, set) }
+
+  for number, lookup in @lookups {
+    invariant every set, marks in sets {
+      if set < sets_per_lookup * number {
+        @has_written(slots, adds, (old sets)[set], marks, set)
+      } else {
+        marks == (old sets)[set]
+      }
+    }
+
+    edit group = sets.chunk_up_to(number, sets_per_lookup)
+    match group.size {
+      1 => lookup.write<1>(slots, adds, edit group)
+      2 => lookup.write<2>(slots, adds, edit group)
+      3 => lookup.write<3>(slots, adds, edit group)
+      else => lookup.write<4>(slots, adds, edit group)
+    }
+  }
+}
+
 // Writes the first `count` of the lookup's sets, or with `adds`, adds to what's in them.
 simd fn Lookup.write<count>(self, slots: [Bytes; max_moments], adds: Bool, edit sets: [Marks]) {
   require sets.size == count, count <= sets_per_lookup
+  proved require @is_mirrored()
+  claim @has_written(slots, adds, old sets, sets, max_moments)
 
   simd512.enable()
   for first in 0..max_moments by 8 {
+    invariant @has_written(slots, adds, old sets, sets, first)
+
     bits = @rows(slots[first..first + 8])
+    spec before = sets
     for set in 0..count {
+      invariant every other, marks in sets {
+        every row in 0..rows {
+          every k in 0..lanes {
+            (had, new) = (before[other].bits[row][k], bits[other][k])
+            marks.bits[row][k]
+              == if other >= set or row != first / 8 { had } else if adds { had | new } else { new }
+          }
+        }
+      }
+
       edit into = sets[set].bits[first / 8]
       for k in 0..lanes {
         into[k] = if adds { into[k] | bits[set][k] } else { bits[set][k] }
@@ -363,6 +404,14 @@ simd fn Lookup.write<count>(self, slots: [Bytes; max_moments], adds: Bool, edit 
 // Turns eight moments' slots into a row of bits for each of the lookup's sets.
 inline fn Lookup.rows(self, slots: [Bytes]) -> [Bytes; sets_per_lookup] {
   require slots.size == 8
+  proved require @is_mirrored()
+  claim every set in 0..sets_per_lookup {
+    every k in 0..lanes {
+      every moment in 0..8 {
+        has_bit(result[set][k], moment) == @has(slots[moment][k], set)
+      }
+    }
+  }
 
   // Row i starts with moments i and i + 4, by set, and each half of a byte is then transposed.
   var bits = [[u8(0); lanes]; 4]
@@ -372,15 +421,42 @@ inline fn Lookup.rows(self, slots: [Bytes]) -> [Bytes; sets_per_lookup] {
     }
   }
 
+  prove every k in 0..lanes {
+    every i in 0..4 {
+      every set in 0..sets_per_lookup {
+        has_bit(bits[i][k], set) == @has(slots[i][k], set)
+          and has_bit(bits[i][k], set + 4) == @has(slots[i + 4][k], set)
+      }
+    }
+  } by {
+    joins_two_halves(self, slots[i][k], slots[i + 4][k], set)
+  }
+
   (a, c) = exchange(bits[0], bits[2], 2, 0x33)
   (b, d) = exchange(bits[1], bits[3], 2, 0x33)
   (first, second) = exchange(a, b, 1, 0x55)
   (third, fourth) = exchange(c, d, 1, 0x55)
+  prove every k in 0..lanes {
+    every set in 0..sets_per_lookup {
+      every moment in 0..8 {
+        has_bit([first[k], second[k], third[k], fourth[k]][set], moment)
+          == has_bit(bits[moment % 4][k], set + 4 * (moment / 4))
+      }
+    }
+  } by {
+    transposes([bits[0][k], bits[1][k], bits[2][k], bits[3][k]], set, moment)
+  }
+
   [first, second, third, fourth]
 }
 
 // Swaps the bits of `b` that are in `low` with the bits of `a` that are `shift` above those.
 inline fn exchange(a: Bytes, b: Bytes, shift: Int, low: u8) -> (Bytes, Bytes) {
+  require 0 < shift <= 2
+  claim every k in 0..lanes {
+    (result.0[k], result.1[k]) == exchanged(a[k], b[k], shift, low)
+  }
+
   var new_a = [u8(0); lanes], new_b = [u8(0); lanes]
   for k in 0..lanes {
     new_a[k] = (a[k] & low) | ((b[k] <<% shift) & ~low)
