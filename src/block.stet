@@ -4,7 +4,7 @@ part proofs/block
 import masks
 import ./booking
 import ./ledger { Ledger, flown }
-import ./market { Demand, Draws, Span, Streams }
+import ./market { Demand, Draws, Span, Stream, Streams }
 import ./marks { Marks, lanes }
 import ./outlook { Limits, Outlook }
 import ./scenario { Scenario }
@@ -53,7 +53,36 @@ pub fn Workspace.new(scenario: Scenario) -> Workspace {
 }
 
 // Some of a departure's stretches, in a row, and their travelers.
-data Leg { spans: [Span], marks: [Marks], is_first: Bool, is_last: Bool }
+data Leg {
+  spans: [Span],
+  sets: Size,  // How many of the marks each stretch has.
+  marks: [Marks],
+  is_first: Bool,
+  is_last: Bool,
+}
+
+// Whether the first `count` stretches have the travelers that each lane of a block meets in one
+// departure. Nothing about the methods comes into it.
+spec fn Block.meets(
+  self,
+  demand: Demand,
+  departure: u32,
+  spans: [Span],
+  sets: Int,
+  marks: [Marks],
+  count: Int,
+) -> Bool {
+  0 <= sets
+    and count <= spans.size
+    and count * sets <= marks.size
+    and @first_lane <= (1 << 32) - lanes
+    and every at in 0..count {
+      every k in 0..lanes {
+        stream = Stream(@seed, u32(@first_lane + k), departure)
+        demand.shows(spans[at], marks[at * sets..(at + 1) * sets], k, stream)
+      }
+    }
+}
 
 // Each departure's travelers are drawn once, and every airline sells to them.
 pub fn Block.fly_season(
@@ -85,7 +114,8 @@ pub fn Block.fly_season(
     invariant every desk in space.desks { desk.seats == scenario.seats }
     invariant every counts in sold { fits(counts, scenario.seats * departure) }
 
-    streams = Streams(@seed, @first_lane, scenario.departure_number(season, departure))
+    number = scenario.departure_number(season, departure)
+    streams = Streams(@seed, @first_lane, number)
     for from in 0..spans.size by leg_size {
       invariant every desk in space.desks { desk.seats == scenario.seats }
       invariant every counts in sold {
@@ -97,11 +127,14 @@ pub fn Block.fly_season(
 
       to = min(from + leg_size, spans.size)
       for at, span in spans[from..to] {
+        invariant @meets(demand, number, spans[from..to], sets, space.marks, at)
+
         demand.draw(streams, span, edit space.draws, edit space.marks.chunk(at, sets))
       }
 
       leg = Leg {
         spans: spans[from..to],
+        sets,
         marks: space.marks[..(to - from) * sets],
         is_first: from == 0,
         is_last: to == spans.size,
@@ -117,7 +150,8 @@ pub fn Block.fly_season(
           )
         }
 
-        space.desks[min(at, desks - 1)].sell(edit airline, demand, leg, edit sold[at])
+        edit desk = space.desks[min(at, desks - 1)]
+        desk.sell(edit airline, demand, leg, edit sold[at], proof_only(self), proof_only(number))
       }
     }
   }
@@ -144,7 +178,12 @@ simd fn Desk.sell(
   demand: Demand,
   leg: Leg,
   edit sold: [[u32; lanes]],
+  block: ProofOnly<Block>,
+  departure: ProofOnly<u32>,
 ) {
+  // Every method meets the same travelers.
+  proved require block.meets(demand, departure, leg.spans, leg.sets, leg.marks, leg.spans.size)
+
   claim @seats == old @seats
   claim every k in 0..lanes {
     flown(sold, k) <= flown(old sold, k) + if leg.is_last { @seats } else { 0 }
@@ -152,13 +191,19 @@ simd fn Desk.sell(
 
   if leg.is_first { @limits.start_departure(outlook) }
 
-  sets = leg.marks.size / leg.spans.size
   for at, span in leg.spans {
     invariant every k in 0..lanes { @ledger.aboard(k) + @left[k] == @seats }
 
     if has_seats(@left) {
       if span.first == 0 { @limits.start_period(outlook, span.period, @left) }
-      stretch = demand.stretch(span, leg.marks.chunk(at, sets))
+      stretch = demand.stretch(span, leg.marks.chunk(at, leg.sets))
+
+      // So the claims of `sell_stretch` are about those travelers.
+      prove every k in 0..lanes {
+        stream = Stream(block.seed, u32(block.first_lane + k), departure)
+        stretch.shows(k, demand.arrivals(stream, span.period, span.first, span.moments))
+      }
+
       _ = booking.sell_stretch(
         stretch,
         edit @left,

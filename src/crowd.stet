@@ -111,15 +111,39 @@ pub data Span { period: Size, first: Size, moments: u8, ends_period: Bool }
 
 // Cuts a departure into stretches.
 pub fn Demand.spans(self) -> List<Span> {
+  // Each starts where the one before it ended, and the last ends the last period.
+  claim if @moments > 0 { @run_up_to(result, @periods.size, 0) }
+
   var spans = List<Span>()
   for period in 0..@periods.size {
+    invariant if @moments > 0 { @run_up_to(spans, period, 0) }
+
     for first in 0..@moments by max_moments {
+      invariant if first < @moments {
+        @run_up_to(spans, period, first)
+      } else {
+        @moments == 0 or @run_up_to(spans, period + 1, 0)
+      }
+
       moments = u8(min(max_moments, @moments - first))
       spans.push(Span { period, first, moments, ends_period: first + moments == @moments })
     }
   }
 
   spans
+}
+
+spec fn Span.next(self) -> (Int, Int) {
+  if @ends_period { (@period + 1, 0) } else { (@period, @first + @moments) }
+}
+
+spec fn Demand.run_up_to(self, spans: [Span], period: Int, first: Int) -> Bool {
+  (spans.last()?.next() else (0, 0)) == (period, first) and every at, span in spans {
+    (span.period, span.first) == (if at == 0 { (0, 0) } else { spans[at - 1].next() })
+      and span.moments > 0
+      and span.first + span.moments <= @moments
+      and span.ends_period == (span.first + span.moments == @moments)
+  }
 }
 
 // How many sets of marks a stretch can need.
