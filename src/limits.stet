@@ -283,12 +283,28 @@ inline fn Limits.is_surely_closed(self, weighing: Weighing, has_buy_down: Bool) 
 
 // Whether a fare would have all the `seats` kept back from it, by a bound that needs no root or
 // division. `normal_quantile` is `q` times a number from 1.298 to 2.642, and both sides of the test
-// are squared with their signs kept.
+// are squared with their signs kept. The thousandth to spare keeps the proof clear of tiny numbers.
 inline fn surely_keeps(seats: F32, demand: F32, unsold: F32) -> Bool {
-  q = unsold.mul_add(2.0, -1.0)
+  claim if result and are_in_range(seats, demand, unsold) {
+    unsold > 0.0 and seats <= demand + demand.sqrt() * normal_quantile(unsold)
+  }
+
+  q = 2.0 * unsold - 1.0
   shortfall = seats - demand
-  (unsold > 0.0)
-    & (q * q * demand * (if q > 0.0 { 1.68 } else { -7.0 }) >= shortfall * shortfall.abs())
+  is_covered = q * q * demand * (if q > 0.0 { 1.68 } else { -7.0 })
+    >= shortfall.mul_add(shortfall.abs(), 0.001)
+  prove if unsold > 0.0 and is_covered and are_in_range(seats, demand, unsold) {
+    seats <= demand + demand.sqrt() * normal_quantile(unsold)
+  } by {
+    the_quantile_is_bounded(unsold)
+    if q > 0.0 {
+      a_high_chance_covers(seats, demand, q, normal_quantile(unsold))
+    } else {
+      a_low_chance_covers(seats, demand, q, normal_quantile(unsold))
+    }
+  }
+
+  (unsold > 0.0) & is_covered
 }
 
 inline fn normal_quantile(chance: F32) -> F32 {
