@@ -14,17 +14,9 @@ data Weighing {
   worth: Row,    // What each extra passenger brings in if it's open.
 }
 
-// A fare's price, the floats on either side of it, and half the way to the one above.
-data Price { cents: F32, below: F32, above: F32, half_step: F32 }
-
-fn Price.new(cents: F32) -> Price {
-  above = cents.nextafter(F32.infinity())
-  Price { cents, below: cents.nextafter(0.0), above, half_step: (above - cents) / 2.0 }
-}
-
 // The space in which a departure's limits are worked out.
 pub type Limits {
-  prices: List<Price>,
+  prices: List<F32>,
   opening: Plan<1>,         // Every lane has this plan until it has learned something.
   later_buyers: List<Row>,  // By group and then by fare, the sum over all later groups.
   later_loyal: List<Row>,
@@ -46,7 +38,7 @@ pub fn Limits.new(fares: [Fare]) -> Limits {
   sums = List.filled(fares[0].opening_forecast.size.ceil_div(group_size) * fares.size, zeros)
   blank = Weighing { demand: zeros, revenue: zeros, dearer: zeros, worth: zeros }
   Limits {
-    prices: fares.map(fare => Price(F32(fare.price.units))),
+    prices: fares.map(fare => F32(fare.price.units)),
     opening: Forecast.new<1>(fares).plan(),
     later_buyers: sums,
     later_loyal: sums,
@@ -112,10 +104,10 @@ pub inline fn Limits.start_period(edit self, outlook: Outlook, period: Size, lef
 data Ahead { periods: [Row], later: [Row] }
 
 // With no buy-down, every fare is worth opening, and its seats are worth its price.
-simd fn weigh_loyal_buyers(prices: [Price], buyers: Ahead, edit weighings: [Weighing]) {
+simd fn weigh_loyal_buyers(prices: [F32], buyers: Ahead, edit weighings: [Weighing]) {
   var demand = [F32(0); lanes], revenue = [F32(0); lanes], dearer = [F32(0); lanes]
   for fare, edit weighing in reverse weighings {
-    (next, next_price) = (buyers.periods[fare + 1], prices[fare + 1].cents)
+    (next, next_price) = (buyers.periods[fare + 1], prices[fare + 1])
     var ahead = [F32(0); lanes]
     for k in 0..lanes { ahead[k] = buyers.later[fare + 1][k] }
     add_periods(buyers.periods, prices.size, fare + 1, edit ahead)
@@ -134,7 +126,7 @@ simd fn weigh_loyal_buyers(prices: [Price], buyers: Ahead, edit weighings: [Weig
 // This is one period of `Forecast.plan`, as far as it has to go from the dearest fare down. It's
 // faster as one loop than as two, since the sums load while the divider works.
 simd fn weigh_with_buy_down(
-  prices: [Price],
+  prices: [F32],
   buyers: Ahead,
   loyal: Ahead,
   edit weighings: [Weighing],
@@ -142,7 +134,7 @@ simd fn weigh_with_buy_down(
   var demand = [F32(0); lanes], revenue = [F32(0); lanes]
   var loyal_now = [F32(0); lanes], passengers = [F32(0); lanes], gain = [F32(0); lanes]
   for fare, edit weighing in reverse weighings {
-    (price, next_price) = (prices[fare].cents, prices[fare + 1].cents)
+    (price, next_price) = (prices[fare], prices[fare + 1])
     here = buyers.periods[fare]
     next = buyers.periods[fare + 1]
     next_loyal = loyal.periods[fare + 1]
@@ -214,14 +206,9 @@ inline fn Limits.look_ahead(edit self, outlook: Outlook, fare: Size, has_buy_dow
   }
 }
 
-// Returns `buyers * price / buyers`, or the price if there are none, without dividing. Rounding the
-// product can only move the quotient to the next float on either side. `buyers` has to be a belief
-// that was learned, so that nothing underflows.
-inline fn average_price(buyers: F32, price: Price) -> F32 {
-  error = (-buyers).mul_add(price.cents, buyers * price.cents)
-  is_moved = error.abs() > buyers * price.half_step
-  moved = if error > 0.0 { price.above } else { price.below }
-  if is_moved { moved } else { price.cents }
+// Rounding can move this off the price, and it has to round as `Forecast.plan` does.
+inline fn average_price(buyers: F32, price: F32) -> F32 {
+  if buyers > 0.0 { buyers * price / buyers } else { price }
 }
 
 // Fares that are closed from the start, in every lane, take no time and no seats. So they need no

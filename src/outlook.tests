@@ -8,8 +8,8 @@ test "an average price is the one that dividing gives" (seed: u64) {
     near_power = (2 << rng.below(29)) + rng.below(3) - 1
     cents = F32(if rng.below(4) == 0 { near_power } else { 1 + rng.below(1 << rng.below(31)) })
     buyers = F32(1.0 + rng.float()).ldexp(rng.below(60) - 19)
-    expect average_price(buyers, Price(cents)) == buyers * cents / buyers
-    expect average_price(0.0, Price(cents)) == cents
+    expect average_price(buyers, cents) == buyers * cents / buyers
+    expect average_price(0.0, cents) == cents
   }
 }
 
