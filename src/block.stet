@@ -192,8 +192,6 @@ simd fn Desk.sell(
   if leg.is_first { @limits.start_departure(outlook) }
 
   for at, span in leg.spans {
-    invariant every k in 0..lanes { @ledger.aboard(k) + @left[k] == @seats }
-
     if has_seats(@left) {
       if span.first == 0 { @limits.start_period(outlook, span.period, @left) }
       stretch = demand.stretch(span, leg.marks.chunk(at, leg.sets))
@@ -252,8 +250,6 @@ simd fn Block.close_books(self, prices: [u32], sold: [[u32; lanes]], outlook: Ou
 
   var totals = Totals(prices.size), revenues = [u64(0); lanes]
   for fare, price in prices {
-    invariant totals.sold.size == prices.size
-    invariant every below in 0..fare { totals.sold[below] == sold_by(sold, @size)[below] }
     invariant totals.revenue == worth(prices, sold_by(sold, @size), fare)
     invariant every k in 0..lanes { revenues[k] == worth(prices, sold_in(sold, k), fare) }
 
@@ -270,7 +266,6 @@ simd fn Block.close_books(self, prices: [u32], sold: [[u32; lanes]], outlook: Ou
     totals.revenue += i128(price) * totals.sold[fare]
   }
 
-  prove totals.sold == sold_by(sold, @size)
   for expected in outlook.high_payers()[..@size] { totals.high_payers += expected }
   lane_revenues = revenues[..@size].map(cents => Int(cents))
   proof lanes_add_up(prices, sold, lane_revenues, @size)

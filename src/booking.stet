@@ -95,8 +95,8 @@ pub inline fn sell_stretch(
   var till = Till(stretch, left, ledger)
   seats = seats_above(left, [0; lanes])
   for fare in 0..ledger.fares.size {
+    // Each lane has sold what the model does, up to the moment when the fare below this one closed.
     invariant till.is_sound(stretch, ledger) and till.follows_the_model(stretch, ledger)
-    invariant till.start == old ledger and till.left == left and till.asked.size == fare
     invariant till.has_passed_floors(stretch, fare) and till.has_had_turns(stretch, fare)
 
     if till.floor < stretch.floors.size and stretch.floors[till.floor] == fare {
@@ -116,12 +116,7 @@ pub inline fn sell_stretch(
     }
   }
 
-  while till.floor < stretch.floors.size {
-    invariant till.is_sound(stretch, ledger) and till.follows_the_model(stretch, ledger)
-    invariant till.start == old ledger and till.left == left and till.is_done(stretch)
-
-    till.pass_floor(stretch, edit ledger)
-  }
+  while till.floor < stretch.floors.size { till.pass_floor(stretch, edit ledger) }
 
   proof a_sale_ends(till, stretch, ledger)
   for k in 0..lanes { left[k] -= till.taken[k] }

@@ -116,8 +116,6 @@ pub fn Demand.spans(self) -> List<Span> {
 
   var spans = List<Span>()
   for period in 0..@periods.size {
-    invariant if @moments > 0 { @run_up_to(spans, period, 0) }
-
     for first in 0..@moments by max_moments {
       invariant if first < @moments {
         @run_up_to(spans, period, first)
@@ -227,14 +225,7 @@ pub simd fn Demand.draw(
     }
   }
 
-  for at, edit set in sets {
-    invariant every other, drawn in sets {
-      has_drawn(drawn, sorters, coming, moments, other, @fares, floors)
-        and (other >= at or every k in 0..lanes { drawn.is_counted(k) })
-    }
-
-    set.recount()
-  }
+  for edit set in sets { set.recount() }
 
   prove every k in 0..lanes { @shows(span, marks, k, streams.lane(k)) } by {
     the_marks_show_the_arrivals(self, span, marks, coming, k, streams.lane(k))

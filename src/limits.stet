@@ -283,7 +283,6 @@ inline fn surely_keeps(seats: F32, demand: F32, unsold: F32) -> Bool {
   prove if unsold > 0.0 and is_covered and are_in_range(seats, demand, unsold) {
     seats <= demand + demand.sqrt() * normal_quantile(unsold)
   } by {
-    the_quantile_is_bounded(unsold)
     if q > 0.0 {
       a_high_chance_covers(seats, demand, q, normal_quantile(unsold))
     } else {

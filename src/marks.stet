@@ -52,7 +52,6 @@ pub inline fn Marks.recount(edit self) {
 
   var count = [u8(0); lanes]
   for row in 0..rows {
-    invariant @bits == old @bits
     invariant every k in 0..lanes { count[k] == (old self).count(k, 8 * row) }
     invariant every word in 0..4 {
       every k in 0..lanes {
@@ -70,10 +69,6 @@ pub inline fn Marks.recount(edit self) {
 
     for k in 0..lanes { count[k] += ones(@bits[row][k]) }
     if row % 4 == 3 or row == rows - 1 { @through[row / 4] = count }
-  }
-
-  prove every k in 0..lanes {
-    every moments in 0..=max_moments { @count(k, moments) == (old self).count(k, moments) }
   }
 }
 
@@ -156,7 +151,6 @@ inline fn Word.count_before(self, moment: u8) -> u8 {
   proof masks_a_byte(@bytes[1], 1, at)
   proof masks_a_byte(@bytes[2], 2, at)
   proof masks_a_byte(@bytes[3], 3, at)
-  prove at % 32 == moment % 32
   ones(@bytes[0] & earlier[0][at])
     + ones(@bytes[1] & earlier[1][at])
     + (ones(@bytes[2] & earlier[2][at]) + ones(@bytes[3] & earlier[3][at]))

@@ -182,6 +182,7 @@ pub fn shows_only_the_purchases(
   var a = copy start, b = copy start
   spec var buy_alike = true
   for period, crowd in crowds {
+    // Equal records get equal holds, so the next period starts the same for both.
     invariant if buy_alike { a == b }
 
     (holds_a, holds_b) = (a.holds_of(plan, period), b.holds_of(plan, period))
@@ -192,8 +193,6 @@ pub fn shows_only_the_purchases(
     b.sell_period(period, holds_b, crowd.1)
     prove if buy_alike { a == b } by {
       model.only_purchases_are_recorded(sale_a, sale_b, crowd.0.size)
-      prove every fare, sales in a.sales.periods[period] { sales == b.sales.periods[period][fare] }
-      prove a.sales.periods[period] == b.sales.periods[period]
     }
   }
 

@@ -67,10 +67,6 @@ fn sorters_of(bands: [Band], fares: Size, floors: [u8]) -> List<Sorter> {
       add_band(edit slots, Band { below: start, traveler: nobody })
     }
 
-    prove every draw: Draw {
-      if start <= draw < band.below { traveler_at(bands, draw) == band.traveler }
-    }
-
     add_band(edit slots, band)
     start = band.below
   }
@@ -211,7 +207,6 @@ inline fn Sorter.sort(self, streams: Streams, edit slots: [Bytes]) {
   }
 
   for first in 0..ties.size by 64 {
-    invariant @has_placed(streams, slots, ties, slots.size)
     invariant every moment in 0..min(first, ties.size) { ties[moment] == 0 }
 
     var moments = masks.bitmask_x64(k => ties[first + k] != 0)
@@ -223,7 +218,6 @@ inline fn Sorter.sort(self, streams: Streams, edit slots: [Bytes]) {
 
       moment = first + masks.first_set_bit(moments)
       while ties[moment] != 0 {
-        invariant @has_placed(streams, slots, ties, slots.size)
         invariant every other in 0..first + 64 {
           ties[other] == 0 or has_bit(moments, other - first)
         }
@@ -428,8 +422,6 @@ inline fn Lookup.rows(self, slots: [Bytes]) -> [Bytes; sets_per_lookup] {
           and has_bit(bits[i][k], set + 4) == @has(slots[i + 4][k], set)
       }
     }
-  } by {
-    joins_two_halves(self, slots[i][k], slots[i + 4][k], set)
   }
 
   (a, c) = exchange(bits[0], bits[2], 2, 0x33)

@@ -17,8 +17,6 @@ proof fn lanes_add_up(prices: [u32], sold: [[u32; lanes]], revenues: [Int], coun
       sold_by(sold, count),
       prices.size,
     )
-  } else {
-    totals.worth_adds_up(prices, sold_by(sold, 0), sold_by(sold, 0), sold_by(sold, 0), prices.size)
   }
 }
 

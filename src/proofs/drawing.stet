@@ -3,12 +3,6 @@ part of market
 
 spec fn Lookup.has(self, slot: u8, set: Int) -> Bool { has_bit(@early[slot % max_slots], set) }
 
-proof fn joins_two_halves(lookup: Lookup, early: u8, late: u8, set: Int) {
-  require lookup.is_mirrored(), 0 <= set < sets_per_lookup
-  claim has_bit(lookup.early[early & 63] | lookup.late[late & 63], set) == lookup.has(early, set)
-  claim has_bit(lookup.early[early & 63] | lookup.late[late & 63], set + 4) == lookup.has(late, set)
-}
-
 spec fn exchanged(a: u8, b: u8, shift: Int, low: u8) -> (u8, u8) {
   require 0 < shift <= 2
 

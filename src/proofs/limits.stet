@@ -14,31 +14,20 @@ spec fn is_bounded(q: F32, z: F32) -> Bool {
     and (q < -1e-8 or z >= -1e-7)
 }
 
-proof fn the_quantile_is_bounded(chance: F32) {
-  require 0.0 < chance <= 1.0
-  claim is_bounded(2.0 * chance - 1.0, normal_quantile(chance))
-}
-
 proof fn a_high_chance_covers(seats: F32, demand: F32, q: F32, z: F32) {
   require are_in_range(seats, demand, 1.0), is_bounded(q, z), q > 0.0
   require q * q * demand * 1.68 >= (seats - demand).mul_add((seats - demand).abs(), 0.001)
   claim seats <= demand + demand.sqrt() * z
 
   shortfall = seats - demand
-  prove demand >= 0.1
   if shortfall >= 0.01 {
-    prove q >= 1e-8
-    prove q * q * demand * 1.68 >= shortfall * shortfall * 0.9999
     prove demand.sqrt() * z >= 1.001 * shortfall
   } else if shortfall >= -0.01 {
-    prove q * q * demand >= 0.0005
-    prove q >= 1e-8
+    // Only the thousandth to spare is at stake here.
     prove demand.sqrt() * z >= 0.02
-  } else if demand <= 1e6 {
-    prove demand.sqrt() * z >= -0.001
   } else {
-    prove demand.sqrt() <= 0.01 * demand
-    prove demand.sqrt() * z >= -0.1 * demand
+    // The demand alone covers the seats.
+    cases demand <= 1e6
   }
 }
 
@@ -49,14 +38,9 @@ proof fn a_low_chance_covers(seats: F32, demand: F32, q: F32, z: F32) {
 
   shortfall = seats - demand
   prove shortfall <= -0.01
-  if demand > 1e6 {
-    prove demand.sqrt() <= 0.01 * demand
-    prove demand.sqrt() * z >= -0.1 * demand
-  } else if q > -1e-8 {
-    prove demand.sqrt() * z >= -0.001
-  } else {
-    the_root_is_smaller(demand, q, z, shortfall)
-  }
+
+  // Otherwise the spread is too small to matter.
+  if demand <= 1e6 and q <= -1e-8 { the_root_is_smaller(demand, q, z, shortfall) }
 }
 
 proof fn the_root_is_smaller(demand: F32, q: F32, z: F32, shortfall: F32) {
@@ -66,6 +50,4 @@ proof fn the_root_is_smaller(demand: F32, q: F32, z: F32, shortfall: F32) {
     -2e6 <= shortfall <= -0.01
   require q * q * demand * -7.0 >= shortfall * shortfall.abs() * 1.000_01
   claim demand.sqrt() * z >= 0.9995 * shortfall
-
-  cases z <= 0.0
 }

@@ -33,7 +33,7 @@ proof fn a_byte_has_eight_bits(byte: u8, bits: Int) {
 
 proof fn masks_a_byte(byte: u8, place: Int, at: Int) {
   require 0 <= place < 4, 0 <= at < 64
-  claim ones(byte & earlier[place][at]) == low_ones(byte, at % 32 - 8 * place) by { cases place }
+  claim ones(byte & earlier[place][at]) == low_ones(byte, at % 32 - 8 * place)
 }
 
 // A row after the last one has no marks.
@@ -60,10 +60,6 @@ proof fn counts_in_a_word(marks: Marks, k: Lane, is_late: Bool, is_odd: Bool, mo
       + marks.word(k, is_late, is_odd).count(moments)
 
   first = 8 * Int(is_late) + 4 * Int(is_odd)
-  word = marks.word(k, is_late, is_odd)
-  prove every place in 0..4 {
-    word.bytes[place] == if first + place < rows { marks.bits[first + place][k] } else { 0 }
-  }
 
   counts_in_a_row(marks, k, first, moments.clamp(0, 8))
   counts_in_a_row(marks, k, first + 1, (moments - 8).clamp(0, 8))

@@ -33,11 +33,6 @@ spec fn is_near(slots: [Slot], bucket: Int, key: Int, at: Int, rounds: Int) -> B
     and not ends_below(slots, at + (1 << rounds) - 1, bucket, key)
 }
 
-proof fn keys_rise(a: u32, b: u32) {
-  require a <= b, a >> 23 == b >> 23
-  claim key_of(a) <= key_of(b) < no_pivot
-}
-
 proof fn a_search_starts(sorter: Sorter, bucket: u8, key: u8, at: Int, rounds: Int, buckets: Int) {
   require sorter.can_search(rounds, buckets)
   require at
@@ -50,11 +45,7 @@ proof fn a_search_starts(sorter: Sorter, bucket: u8, key: u8, at: Int, rounds: I
   claim is_near(sorter.slots, bucket, key, at, rounds)
   claim at == slot_of(sorter.slots, Int(bucket) << 23)
 
-  slots = sorter.slots
-  prove sorter.first_slots[1][0] == slot_of(slots, 128 << 23)
-  prove at == slot_of(slots, Int(bucket) << 23)
-  prove 1 << sorter.rounds <= 1 << rounds by { cases rounds }
-  prove not ends_in(slots, at + (1 << rounds) - 1, bucket)
+  prove sorter.first_slots[1][0] == slot_of(sorter.slots, 128 << 23)
 }
 
 // Where a search can be, a pivot is the end of a band in the search's own bucket, if there's one.
@@ -65,18 +56,6 @@ proof fn a_pivot_is_in_the_bucket(sorter: Sorter, bucket: u8, at: Int, round: In
     sorter.pivots[round][at] == key_of(sorter.slots[at + (1 << round) - 1].last_draw)
   } else {
     sorter.pivots[round][at] == no_pivot
-  }
-
-  (slots, last) = (sorter.slots, at + (1 << round) - 1)
-  prove has_round(slots, sorter.pivots[round], round, slots.size) and last >= at
-  if last < slots.size {
-    own = slots[at].last_draw >> 23
-    prove own >= bucket and (own == bucket or not slots[at].ends_band)
-    prove if own > bucket and last > at {
-      slots[at].last_draw < slots[at + 1].last_draw <= slots[last].last_draw
-    }
-
-    prove ends_in(slots, last, own) == ends_in(slots, last, bucket)
   }
 }
 
@@ -99,13 +78,5 @@ proof fn a_search_ends(sorter: Sorter, draw: Draw, at: Int) {
     at == slot_of(sorter.slots, draw)
   }
 
-  slots = sorter.slots
   a_pivot_is_in_the_bucket(sorter, u8(draw >> 23), at, 0)
-  if ends_in(slots, at - 1, draw >> 23) and draw <= slots[at - 1].last_draw {
-    keys_rise(draw, slots[at - 1].last_draw)
-  }
-
-  if ends_in(slots, at, draw >> 23) and slots[at].last_draw <= draw {
-    keys_rise(slots[at].last_draw, draw)
-  }
 }

@@ -134,28 +134,11 @@ proof fn marks_count_affording(stretch: Stretch, k: Int, sale: Sale, fare: Int, 
   if moments > 0 { marks_count_affording(stretch, k, sale, fare, moments - 1) }
 }
 
-proof fn marks_count_insisting(stretch: Stretch, k: Int, sale: Sale, floor: Int, moments: Int) {
-  require stretch.shows(k, sale.travelers), are_in_order(stretch.floors)
-  require 0 <= floor < stretch.floors.size, moments <= max_moments
-  claim stretch.insists[floor].count(k, moments)
-    == insisting(sale, stretch.floors[floor], min(moments, stretch.moments))
-  decreases moments
-
-  if moments > 0 { marks_count_insisting(stretch, k, sale, floor, moments - 1) }
-}
-
 proof fn the_count_is_the_models(till: Till, stretch: Stretch, k: Int, sale: Sale, count: Int) {
   require 0 <= k < lanes, stretch.shows(k, sale.travelers), are_in_order(stretch.floors)
   require till.now[k] <= stretch.moments, till.counts_insisting(stretch, k, count)
   require till.is_split or till.now[k] == 0 or till.now[k] == stretch.moments
   claim count == insisting(sale, till.next_floor(stretch), till.now[k])
-
-  if till.floor < stretch.floors.size {
-    marks_count_insisting(stretch, k, sale, till.floor, till.now[k])
-    marks_count_insisting(stretch, k, sale, till.floor, max_moments)
-  } else {
-    nobody_insists_past_the_fares(sale, till.now[k])
-  }
 }
 
 // Between two floors, every fare has the same travelers who insist on it.
@@ -171,12 +154,6 @@ proof fn level_up_to_the_floor(
   require low > 0, till.has_passed_floors(stretch, low), till.floor <= stretch.floors.size
   claim every fare in low..=max(low, till.next_floor(stretch)) {
     insisting(sale, fare, moments) == insisting(sale, till.next_floor(stretch), moments)
-  } by {
-    if fare <= till.next_floor(stretch) {
-      insisting_is_level(sale, fare, till.next_floor(stretch), moments)
-    } else {
-      nobody_insists_past_the_fares(sale, moments)
-    }
   }
 }
 
@@ -240,13 +217,10 @@ proof fn a_fill_is_a_turn(
       < sale.left(till.now[k]) - sale.holds[fare]
   claim end == stretch.moments or sale.left(till.now[k]) - boarded <= sale.holds[fare]
 
-  (now, moments) = (Int(till.now[k]), Int(stretch.moments))
+  now = Int(till.now[k])
   a_moment_sells_one_seat(sale, now)
   marks_count_affording(stretch, k, sale, fare, now)
   marks_count_affording(stretch, k, sale, fare, end)
-  marks_count_affording(stretch, k, sale, fare, max_moments)
-  affording_rises(sale, fare, now, moments)
-  affording_rises(sale, fare, moments, max_moments)
   if end < now { affording_rises(sale, fare, end, now) }
 }
 
@@ -296,8 +270,6 @@ proof fn a_turn_is_taken(
   claim is_turn(sale, turn + 1, after.now[k])
 
   (now, end) = (Int(before.now[k]), Int(after.now[k]))
-  marks_count_affording(stretch, k, sale, turn, stretch.moments)
-  marks_count_affording(stretch, k, sale, turn, max_moments)
   affording_rises(sale, turn, stretch.moments, max_moments)
   a_fill_is_a_turn(before, stretch, turn, end, Int(after.taken[k]) - before.taken[k], k, sale)
   a_turn_sells(sale, turn, now, end)

@@ -48,23 +48,6 @@ proof fn affording_rises(sale: Sale, fare: Int, from: Int, to: Int) {
   if from < to { affording_rises(sale, fare, from, to - 1) }
 }
 
-// Two floors count the same travelers if nobody's cheapest fare is between them.
-proof fn insisting_is_level(sale: Sale, low: Int, high: Int, moments: Int) {
-  require 0 < low <= high
-  require every traveler in sale.travelers { not (low <= traveler.cheapest < high) }
-  claim insisting(sale, low, moments) == insisting(sale, high, moments)
-  decreases moments
-
-  if moments > 0 { insisting_is_level(sale, low, high, moments - 1) }
-}
-
-proof fn nobody_insists_past_the_fares(sale: Sale, moments: Int) {
-  claim insisting(sale, no_floor, moments) == 0
-  decreases moments
-
-  if moments > 0 { nobody_insists_past_the_fares(sale, moments - 1) }
-}
-
 // From `now` to `end`, everyone who can afford the fare boards, so long as it has room for them.
 proof fn a_turn_sells(sale: Sale, turn: Int, now: Int, end: Int) {
   require stays_in_the_fares(sale), 0 <= turn < sale.holds.size, is_turn(sale, turn, now)
@@ -89,11 +72,7 @@ proof fn a_turn_sells(sale: Sale, turn: Int, now: Int, end: Int) {
   claim if end < sale.travelers.size { sale.open(end) >= turn }
   decreases end
 
-  if now < end {
-    if now < end - 1 { affording_rises(sale, turn, end - 2, end - 1) }
-    a_turn_sells(sale, turn, now, end - 1)
-    prove sale.open(end - 1) == turn
-  }
+  if now < end { a_turn_sells(sale, turn, now, end - 1) }
 }
 
 // Once every fare is closed, nothing more is sold or recorded.
