@@ -224,6 +224,8 @@ simd fn Desk.sell(
 }
 
 inline fn has_seats(left: [u16; lanes]) -> Bool {
+  claim result == any k in 0..lanes { left[k] > 0 }
+
   masks.bitmask_x32(k => left[k] | left[k + 32] != 0) != 0
 }
 

@@ -1,5 +1,6 @@
 // These tests run the real main on a simulated machine.
 import server/scenarios { CommandResult, run_command, write_file }
+import ./figures { money }
 import ./samples
 
 const rivals: Text = samples.certain.replace("2}]", `2}, {"name": "still", "forecast": "fixed"}]`)
@@ -147,5 +148,26 @@ test "each mistake has its message and exit code" with scenarios {
 
     expect run_command("replay small raw 0 --season 5")
       == CommandResult { exit_code: 2, stderr: "spiral: the last season is 4\n" }
+  })
+}
+
+fn replayed_revenues(seed: u64, number: u32) -> List<i128> {
+  small = samples.read(samples.small)
+  lane = replay.Lane { seed, number, method: small.methods[0] }
+  replay.run(small, Market(small), lane, (_, _) => {}).map(totals => totals.revenue)
+}
+
+fn total_of(revenues: [i128]) -> Text { money(revenues.sum(cents => Int(cents))) }
+
+test "each command uses the seed and the lane that it's given" with scenarios {
+  with_tool(() => {
+    first = replayed_revenues(9, 0)
+    expect total_of(first) != total_of(replayed_revenues(1, 0))
+    expect run_command("run small --lanes 1 --seed 9").stdout.contains(total_of(first))
+    rows = run_command("csv small --lanes 1 --seed 9").stdout
+    for season, cents in first { expect rows.contains("raw,{season + 1},3,{cents},") }
+
+    last = total_of(replayed_revenues(9, u32.max_value()))
+    expect run_command("replay small raw 4294967295 --seed 9").stdout.ends_with("{last}\n")
   })
 }

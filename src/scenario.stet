@@ -94,6 +94,17 @@ pub fn Scenario.departure_number(self, season: Int, departure: Int) -> u32 {
   u32(season * @departures_per_season + departure)
 }
 
+// A departure's number chooses its travelers, so no two of a lane's may share one.
+pub proof fn later_departures_have_higher_numbers(
+  scenario: Scenario,
+  a: (Size, Size),
+  b: (Size, Size),
+) {
+  require a < b, b.0 < scenario.seasons
+  require a.1 < scenario.departures_per_season, b.1 < scenario.departures_per_season
+  claim scenario.departure_number(a.0, a.1) < scenario.departure_number(b.0, b.1)
+}
+
 pub fn Scenario.has_shock(self, season: Int) -> Bool { @shocks.any(shock => shock.covers(season)) }
 
 // The file counts seasons from 1, and the code from 0.

@@ -52,6 +52,18 @@ test "every lane counts once, when a part has several blocks and the last has fe
     == [180_000, 0, 140_000, 140_000].map(cents => cents * lane_count)
 }
 
+test "a lane far into a run earns what it does alone" {
+  scenario = samples.read(samples.small)
+  number = 65 * lanes + 40
+  (before, after) = (study_of(scenario, 2, number), study_of(scenario, 2, number + 1))
+  for method, outcome in after.outcomes {
+    for season, totals in replayed(scenario, method, 2, number) {
+      expect outcome.seasons[season].revenue - before.outcomes[method].seasons[season].revenue
+        == totals.revenue
+    }
+  }
+}
+
 test "a method's results don't depend on the other methods" (seed: u64) {
   all = samples.generated(seed)
   at = Int(seed % u64(all.methods.size))
