@@ -77,6 +77,4 @@ proof fn a_search_ends(sorter: Sorter, draw: Draw, at: Int) {
   claim if not ends_in(sorter.slots, at, draw >> 23) or key_of(draw) != sorter.pivots[0][at] {
     at == slot_of(sorter.slots, draw)
   }
-
-  a_pivot_is_in_the_bucket(sorter, u8(draw >> 23), at, 0)
 }

@@ -221,7 +221,6 @@ proof fn a_fill_is_a_turn(
   a_moment_sells_one_seat(sale, now)
   marks_count_affording(stretch, k, sale, fare, now)
   marks_count_affording(stretch, k, sale, fare, end)
-  if end < now { affording_rises(sale, fare, end, now) }
 }
 
 proof fn a_turn_is_taken(
@@ -270,7 +269,6 @@ proof fn a_turn_is_taken(
   claim is_turn(sale, turn + 1, after.now[k])
 
   (now, end) = (Int(before.now[k]), Int(after.now[k]))
-  affording_rises(sale, turn, stretch.moments, max_moments)
   a_fill_is_a_turn(before, stretch, turn, end, Int(after.taken[k]) - before.taken[k], k, sale)
   a_turn_sells(sale, turn, now, end)
   the_count_is_the_models(after, stretch, k, sale, after.insisted[k])

@@ -36,18 +36,6 @@ spec fn stays_in_the_fares(sale: Sale) -> Bool {
   every traveler in sale.travelers { traveler.reach <= sale.holds.size }
 }
 
-proof fn affording_rises(sale: Sale, fare: Int, from: Int, to: Int) {
-  require 0 <= from <= to
-  claim 0 <= affording(sale, fare, to) - affording(sale, fare, from) <= to - from
-  claim if from >= sale.travelers.size and fare >= 0 {
-    affording(sale, fare, to) == affording(sale, fare, from)
-  }
-
-  decreases to
-
-  if from < to { affording_rises(sale, fare, from, to - 1) }
-}
-
 // From `now` to `end`, everyone who can afford the fare boards, so long as it has room for them.
 proof fn a_turn_sells(sale: Sale, turn: Int, now: Int, end: Int) {
   require stays_in_the_fares(sale), 0 <= turn < sale.holds.size, is_turn(sale, turn, now)
