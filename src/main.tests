@@ -104,6 +104,9 @@ test "a method that was already at the bottom isn't said to recover" with scenar
       doubting.replace(`"seasons": 4`, `"seasons": 9`).replace(`_season": 2`, `_season": 7`),
     )
     expect run_command("run late --lanes 2").stdout.contains("raw     rejoins its spiral at once")
+
+    // One lane can't show that it's a spiral, but that doesn't make it a recovery.
+    expect not run_command("run late --lanes 1").stdout.contains("raw     recovers")
   })
 }
 
