@@ -6,7 +6,7 @@ import ./scenario { Scenario }
 import ./study { Study }
 import ./tables
 import ./totals { Totals }
-import ./verdict { Drift, Episode }
+import ./verdict { Drift, Episode, Recovery }
 
 pub fn text(scenario: Scenario, market: Market, study: Study) -> Text {
   shocked = List.filled_by(scenario.seasons, season => scenario.has_shock(season))
@@ -87,7 +87,7 @@ fn recoveries(scenario: Scenario, study: Study, episode: Episode) -> Text {
   for at in study.ranking() {
     actual = study.outcomes[at].seasons[end..next].map(totals => totals.revenue)
     calm = study.outcomes[at].calm_seasons[end..next].map(totals => totals.revenue)
-    recovery = recovery_text(verdict.seasons_to_recover(actual, calm), drift_of(study, at))
+    recovery = recovery_text(verdict.recovery(actual, calm, drift_of(study, at)))
     var row: List<Text> = [scenario.methods[at].name, recovery, change(actual[0], calm[0])]
     if next > end + 1 {
       row.push(change(actual[actual.size - 1], calm[calm.size - 1]))
@@ -100,11 +100,16 @@ fn recoveries(scenario: Scenario, study: Study, episode: Episode) -> Text {
   "{title}\n{tables.layout(rows, word_columns: 2)}"
 }
 
-// Catching up with a twin that has spiraled down is no recovery.
-fn recovery_text(seasons: Size?, drift: Drift) -> Text {
-  count = seasons else return "hasn't recovered"
-  when = if count == 0 { "at once" } else { "after {count.with_noun("season", "seasons")}" }
-  if drift is :spirals { "rejoins its spiral {when}" } else { "recovers {when}" }
+fn recovery_text(recovery: Recovery) -> Text {
+  match recovery {
+    :still_behind => "hasn't recovered"
+    :recovers(seasons) => "recovers {delay_text(seasons)}"
+    :rejoins_spiral(seasons) => "rejoins its spiral {delay_text(seasons)}"
+  }
+}
+
+fn delay_text(seasons: Size) -> Text {
+  if seasons == 0 { "at once" } else { "after {seasons.with_noun("season", "seasons")}" }
 }
 
 fn ranking(scenario: Scenario, study: Study) -> Text {

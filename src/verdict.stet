@@ -48,9 +48,22 @@ pub fn episodes(shocked: [Bool]) -> List<Episode> {
   found
 }
 
-// Takes the revenue of each season since a shock ended, and what the method's twin earned without
-// shocks. Returns how many seasons it took to recover for good, or none if it hadn't by the last.
-pub fn seasons_to_recover(actual: [i128], calm: [i128]) -> Size? {
+// Where a method has caught up with its twin, this says how many seasons that took.
+pub type Recovery = still_behind | recovers(Size) | rejoins_spiral(Size)
+
+// Takes the revenue of each season since a shock ended, what the method's twin earned without
+// shocks, and the verdict on that twin.
+pub fn recovery(actual: [i128], calm: [i128], twin: Drift) -> Recovery {
+  // Catching up is only called a recovery, or a spiral, if the twin is known to be just that.
+  claim if result is :recovers(_) { twin is :steady | :improves | :overprotects }
+  claim if result is :rejoins_spiral(_) { twin is :spirals }
+
+  seasons = seasons_to_recover(actual, calm) else return :still_behind
+  if twin is :spirals { :rejoins_spiral(seasons) } else { :recovers(seasons) }
+}
+
+// Returns how many seasons it took to recover for good, or none if it hadn't by the last.
+fn seasons_to_recover(actual: [i128], calm: [i128]) -> Size? {
   require actual.size == calm.size, actual.size > 0
 
   for season in reverse 0..actual.size {
