@@ -105,6 +105,7 @@ fn recovery_text(recovery: Recovery) -> Text {
     :still_behind => "hasn't recovered"
     :recovers(seasons) => "recovers {delay_text(seasons)}"
     :rejoins_spiral(seasons) => "rejoins its spiral {delay_text(seasons)}"
+    :rejoins_path(seasons) => "rejoins its path {delay_text(seasons)}"
   }
 }
 

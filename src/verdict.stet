@@ -49,7 +49,7 @@ pub fn episodes(shocked: [Bool]) -> List<Episode> {
 }
 
 // Where a method has caught up with its twin, this says how many seasons that took.
-pub type Recovery = still_behind | recovers(Size) | rejoins_spiral(Size)
+pub type Recovery = still_behind | recovers(Size) | rejoins_spiral(Size) | rejoins_path(Size)
 
 // Takes the revenue of each season since a shock ended, what the method's twin earned without
 // shocks, and the verdict on that twin.
@@ -59,7 +59,11 @@ pub fn recovery(actual: [i128], calm: [i128], twin: Drift) -> Recovery {
   claim if result is :rejoins_spiral(_) { twin is :spirals }
 
   seasons = seasons_to_recover(actual, calm) else return :still_behind
-  if twin is :spirals { :rejoins_spiral(seasons) } else { :recovers(seasons) }
+  match twin {
+    :steady | :improves | :overprotects => :recovers(seasons)
+    :spirals => :rejoins_spiral(seasons)
+    :unclear => :rejoins_path(seasons)
+  }
 }
 
 // Returns how many seasons it took to recover for good, or none if it hadn't by the last.

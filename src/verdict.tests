@@ -42,3 +42,16 @@ test "a recovery counts only if it lasts" {
   expect seasons_to_recover([800, 1000, 800, 1000], calm) == 3
   expect seasons_to_recover([1000, 1000, 1000, 989], calm) is none
 }
+
+test "catching up is named after the path that's rejoined" {
+  (twin, expected) = each(
+    (Drift.steady, Recovery.recovers(1)),
+    (Drift.improves, Recovery.recovers(1)),
+    (Drift.overprotects, Recovery.recovers(1)),
+    (Drift.spirals, Recovery.rejoins_spiral(1)),
+    (Drift.unclear, Recovery.rejoins_path(1)),
+  )
+
+  expect recovery([800, 1000], [1000, 1000], twin) == expected
+  expect recovery([1000, 800], [1000, 1000], twin) == :still_behind
+}
