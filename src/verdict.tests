@@ -26,6 +26,12 @@ test "luck isn't taken for a verdict" {
   expect drift_of([5000, 6000], 100) == :spirals
 }
 
+test "nor is it when the change is close to 2%" {
+  // These average 2.1% down, 1.9% down and 2.1% up, and luck could move each by 0.2%.
+  cents = each(9790, 9810, 10_210)
+  expect drift_of(List.filled(50, cents - 100) + List.filled(50, cents + 100), 100) == :unclear
+}
+
 test "shocks that touch are one episode, which is followed until the next" {
   expect episodes([false, false]) == []
   expect episodes([true, true, false, false, true, false, true]) == [
