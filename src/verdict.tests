@@ -1,3 +1,5 @@
+import random
+
 // The opening limits earned 10,000 from 100 passengers in each lane.
 fn drift_of(lane_revenues: [Int], passengers: Int) -> Drift {
   var gap = Gap()
@@ -30,6 +32,41 @@ test "nor is it when the change is close to 2%" {
   // These average 2.1% down, 1.9% down and 2.1% up, and luck could move each by 0.2%.
   cents = each(9790, 9810, 10_210)
   expect drift_of(List.filled(50, cents - 100) + List.filled(50, cents + 100), 100) == :unclear
+}
+
+// A lane's revenue, which is `mean` on average.
+fn lucky(edit rng: random.Rng, mean: Int, spread: F64) -> Int {
+  mean + (spread * rng.normal()).round().to_int_clamped(-5000, 5000)
+}
+
+// Judges 400 runs whose right verdict is known. A run may say that it needs more lanes, but at most
+// one in twenty may be wrong.
+fn expect_seldom_wrong(right: Drift, judge: fn(edit random.Rng) -> Drift) {
+  var rng = random.new(1), wrong = 0
+  for _ in 0..400 {
+    verdict = judge(edit rng)
+    wrong += Int(verdict != right and verdict != :unclear)
+  }
+
+  expect wrong <= 20
+}
+
+test "a verdict on revenue is seldom wrong, however close it is and however few the lanes" {
+  (mean, right) = each(
+    (9790, Drift.spirals),
+    (9810, Drift.steady),
+    (10_190, Drift.steady),
+    (10_210, Drift.improves),
+  )
+
+  (lanes, spread) = (each(2, 3, 8, 64), each(30.0, 300.0))
+  expect_seldom_wrong(right, (edit rng) => {
+    drift_of(List.filled_by(lanes, _ => lucky(edit rng, mean, spread)), 100)
+  })
+
+  // Enough lanes do settle it.
+  var rng = random.new(2)
+  expect drift_of(List.filled_by(1000, _ => lucky(edit rng, mean, 30.0)), 100) == right
 }
 
 test "shocks that touch are one episode, which is followed until the next" {
