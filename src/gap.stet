@@ -26,6 +26,24 @@ pub fn Gap.margin(self) -> F64? {
   2.0 * (spread / F64(@lanes - 1) / F64(@lanes)).sqrt()
 }
 
+// Whether luck could have put the mean on the wrong side of `level`.
+pub fn Gap.could_cross(self, level: F64) -> Bool {
+  margin = @margin() else return true
+  (@mean() - level).abs() < margin * widening(@lanes)
+}
+
+// A margin that's worked out from a few lanes is itself a matter of luck. This factor makes it as
+// sure as one from many. It's a fit to Student's t, and is at most 7% too large.
+fn widening(lanes: Int) -> F64 {
+  x = 1.0 / F64(lanes - 1)
+  1.0 + x * (1.25 + x * (1.54 + x * 3.2))
+}
+
+test "the widening is as close to Student's t as its comment says" {
+  (lanes, t) = each((2, 13.97), (3, 4.527), (4, 3.307), (6, 2.649), (11, 2.284), (101, 2.025))
+  expect t <= 2.0 * widening(lanes) <= 1.07 * t
+}
+
 test "a gap's mean and margin" {
   var gap = Gap()
   gap.add_lane(-700)

@@ -16,9 +16,8 @@ pub table Drift | text: Str {
 // Compares the last season of a method that met no shocks with what the opening limits earn from
 // the same travelers. Its own first season wouldn't do, since a quick method falls within that one.
 pub fn drift(last: Totals, opening: Totals, gap: Gap) -> Drift {
-  margin = gap.margin() else return :unclear
   threshold = F64(opening.revenue) * F64(drift_percent) / 100.0 / F64(gap.lanes)
-  if margin > threshold and margin >= gap.mean().abs() { return :unclear }
+  if gap.could_cross(-threshold) or gap.could_cross(threshold) { return :unclear }
 
   change = last.revenue - opening.revenue
   if change.abs() * 100 <= opening.revenue * drift_percent { return :steady }

@@ -11,9 +11,9 @@ fn drift_of(lane_revenues: [Int], passengers: Int) -> Drift {
 
 test "a change has to pass 2% to count" {
   expect drift_of([9800, 9800], 100) == :steady
-  expect drift_of([9800, 9799], 100) == :spirals
+  expect drift_of([9799, 9799], 100) == :spirals
   expect drift_of([10_200, 10_200], 100) == :steady
-  expect drift_of([10_200, 10_201], 100) == :improves
+  expect drift_of([10_201, 10_201], 100) == :improves
 }
 
 test "losing money on empty seats isn't a spiral" {
@@ -25,7 +25,10 @@ test "luck isn't taken for a verdict" {
   expect drift_of([5000], 100) == :unclear
   expect drift_of([7000, 11_000], 100) == :unclear
   expect drift_of([9000, 11_000], 100) == :unclear
-  expect drift_of([5000, 6000], 100) == :spirals
+  expect drift_of([9800, 9799], 100) == :unclear
+  expect drift_of([10_200, 10_201], 100) == :unclear
+  expect drift_of([5000, 6000], 100) == :unclear
+  expect drift_of([5000, 6000, 5000, 6000], 100) == :spirals
 }
 
 test "nor is it when the change is close to 2%" {
