@@ -1,12 +1,15 @@
 import random
 
-// The opening limits earned 10,000 from 100 passengers in each lane.
-fn drift_of(lane_revenues: [Int], passengers: Int) -> Drift {
+// Takes each lane's revenue and passengers. The opening limits earned 10,000 from 100 in each.
+fn drift_of_lanes(lanes: [(Int, Int)]) -> Drift {
   var gap = Gap()
-  for cents in lane_revenues { gap.add_lane(cents - 10_000) }
-  lanes = lane_revenues.size
-  last = Totals { revenue: lane_revenues.sum(), sold: [passengers * lanes] }
-  drift(last, Totals { revenue: 10_000 * lanes, sold: [100 * lanes] }, gap)
+  for (cents, _) in lanes { gap.add_lane(cents - 10_000) }
+  last = Totals { revenue: lanes.sum(lane => lane.0), sold: [lanes.sum(lane => lane.1)] }
+  drift(last, Totals { revenue: 10_000 * lanes.size, sold: [100 * lanes.size] }, gap)
+}
+
+fn drift_of(lane_revenues: [Int], passengers: Int) -> Drift {
+  drift_of_lanes(lane_revenues.map(cents => (cents, passengers)))
 }
 
 test "a change has to pass 2% to count" {
@@ -35,6 +38,14 @@ test "nor is it when the change is close to 2%" {
   // These average 2.1% down, 1.9% down and 2.1% up, and luck could move each by 0.2%.
   cents = each(9790, 9810, 10_210)
   expect drift_of(List.filled(50, cents - 100) + List.filled(50, cents + 100), 100) == :unclear
+}
+
+test "nor is it when a clear loss could be at a lower fare or a higher one" {
+  expect drift_of_lanes([(9000, 85), (9000, 96), (9000, 85), (9000, 96)]) == :unclear
+  expect drift_of_lanes([(9000, 84), (9000, 95), (9000, 84), (9000, 95)]) == :unclear
+
+  // Where every ticket has one price, the average fare owes nothing to luck.
+  expect drift_of_lanes([(7000, 70), (7100, 71), (6900, 69)]) == :overprotects
 }
 
 // A lane's revenue, which is `mean` on average.
@@ -70,6 +81,17 @@ test "a verdict on revenue is seldom wrong, however close it is and however few 
   // Enough lanes do settle it.
   var rng = random.new(2)
   expect drift_of(List.filled_by(1000, _ => lucky(edit rng, mean, 30.0)), 100) == right
+}
+
+test "so is a verdict on the average fare" {
+  (mean, right) = each((7990, Drift.spirals), (8010, Drift.overprotects))
+  (lanes, spread) = (each(2, 3, 8, 64), each(30.0, 300.0))
+  expect_seldom_wrong(right, (edit rng) => {
+    drift_of(List.filled_by(lanes, _ => lucky(edit rng, mean, spread)), 80)
+  })
+
+  var rng = random.new(2)
+  expect drift_of(List.filled_by(1000, _ => lucky(edit rng, mean, 30.0)), 80) == right
 }
 
 test "shocks that touch are one episode, which is followed until the next" {
