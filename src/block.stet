@@ -3,6 +3,7 @@ part proofs/block
 
 import masks
 import ./booking
+import ./fare_gap { Takings }
 import ./ledger { Ledger, flown }
 import ./market { Demand, Draws, Span, Stream, Streams }
 import ./marks { Marks, lanes }
@@ -14,7 +15,11 @@ import ./totals { Totals, worth }
 pub data Block { seed: u64, first_lane: u32, size: Size } where size <= lanes
 
 // One airline's season.
-pub data Season { totals: Totals, lane_revenues: List<Int> }
+pub data Season { totals: Totals, lane_revenues: List<Int>, lane_passengers: List<u32> }
+
+pub fn Season.takings(self, lane: Size) -> Takings {
+  Takings { cents: @lane_revenues[lane], passengers: @lane_passengers[lane] }
+}
 
 // Whether its revenue is the sum of its tickets, and also the sum of its lanes' revenues.
 pub spec fn Season.is_exact(self, prices: [u32]) -> Bool {
@@ -250,13 +255,14 @@ simd fn Block.close_books(self, prices: [u32], sold: [[u32; lanes]], outlook: Ou
   claim result.totals.sold == sold_by(sold, @size)
   claim result.is_exact(prices)
 
-  var totals = Totals(prices.size), revenues = [u64(0); lanes]
+  var totals = Totals(prices.size), revenues = [u64(0); lanes], passengers = [u32(0); lanes]
   for fare, price in prices {
     invariant totals.revenue == worth(prices, sold_by(sold, @size), fare)
     invariant every k in 0..lanes { revenues[k] == worth(prices, sold_in(sold, k), fare) }
 
     counts = sold[fare]
     for k in 0..lanes { revenues[k] += u64(price) * counts[k] }
+    for k in 0..lanes { passengers[k] += counts[k] }
     var count = 0
     for k in 0..lanes {
       invariant count == counts[..min(k, @size)].sum()
@@ -271,5 +277,5 @@ simd fn Block.close_books(self, prices: [u32], sold: [[u32; lanes]], outlook: Ou
   for expected in outlook.high_payers()[..@size] { totals.high_payers += expected }
   lane_revenues = revenues[..@size].map(cents => Int(cents))
   proof lanes_add_up(prices, sold, lane_revenues, @size)
-  Season { totals, lane_revenues }
+  Season { totals, lane_revenues, lane_passengers: passengers[..@size] }
 }

@@ -34,7 +34,7 @@ pub fn Gap.could_cross(self, level: F64) -> Bool {
 
 // A margin that's worked out from a few lanes is itself a matter of luck. This factor makes it as
 // sure as one from many. It's a fit to Student's t, and is at most 7% too large.
-fn widening(lanes: Int) -> F64 {
+pub fn widening(lanes: Int) -> F64 {
   x = 1.0 / F64(lanes - 1)
   1.0 + x * (1.25 + x * (1.54 + x * 3.2))
 }

@@ -65,7 +65,8 @@ fn drifts(scenario: Scenario, market: Market, study: Study) -> Text {
 
 fn drift_of(study: Study, method: Size) -> Drift {
   outcome = study.outcomes[method]
-  verdict.drift(outcome.calm_seasons[outcome.calm_seasons.size - 1], study.opening, outcome.drift)
+  last = outcome.calm_seasons[outcome.calm_seasons.size - 1]
+  verdict.drift(last, study.opening, outcome.drift, outcome.fare_drift)
 }
 
 // The two signs of a spiral: cheaper seats sold, and fewer high payers expected.

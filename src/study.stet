@@ -1,6 +1,7 @@
 // Runs every method in every lane, on all cores, and adds up what happened.
 import parallel
 import ./block { Block, Season }
+import ./fare_gap { FareGap }
 import ./fleet { Fleet, Flown }
 import ./gap { Gap }
 import ./market { Market }
@@ -19,6 +20,7 @@ pub data Outcome {
   calm_seasons: List<Totals>,  // What the same lanes would have done with no shocks.
   leads: List<Gap>,            // How far it's ahead of each method, over all seasons.
   drift: Gap,                  // How far its last calm season is ahead of the opening limits.
+  fare_drift: FareGap,         // The same, for its average fare.
   worst: LaneRevenue,          // The lane that earned least, or the first of them.
 }
 
@@ -165,6 +167,7 @@ fn Study.empty(scenario: Scenario, seed: u64, lane_count: LaneCount) -> Study {
     calm_seasons: List.filled(scenario.seasons, Totals(scenario.fares.size)),
     leads: List.filled(scenario.methods.size, Gap()),
     drift: Gap(),
+    fare_drift: FareGap(),
     worst: LaneRevenue { cents: i128.max_value(), number: 0 },
   })
 
@@ -223,6 +226,7 @@ fn Study.add_drift(edit self, last: Flown, opening: Season) {
   for at, edit outcome in @outcomes {
     for lane, cents in last.calm(at).lane_revenues {
       outcome.drift.add_lane(cents - opening.lane_revenues[lane])
+      outcome.fare_drift.add_lane(last.calm(at).takings(lane), opening.takings(lane))
     }
   }
 }
@@ -272,6 +276,7 @@ fn Outcome.merge(edit self, part: Outcome) {
   for season, totals in part.calm_seasons { @calm_seasons[season].add(totals) }
   for rival, lead in part.leads { @leads[rival].merge(lead) }
   @drift.merge(part.drift)
+  @fare_drift.merge(part.fare_drift)
   @keep_if_worst(part.worst)
 }
 

@@ -1,5 +1,7 @@
+import ./fare_gap { Takings }
 import ./replay
 import ./samples
+import ./scenario { Method }
 
 fn study_of(scenario: Scenario, seed: u64, lane_count: LaneCount) -> Study {
   run(scenario, Market(scenario), seed, lane_count)
@@ -103,6 +105,26 @@ test "the worst lane and the leads agree with the lanes replayed alone" {
   var lead = Gap()
   for number, cents in earned[0] { lead.add_lane(cents - earned[1][number]) }
   expect study.outcomes[0].leads[1] == lead
+}
+
+fn takings(totals: Totals) -> Takings {
+  Takings { cents: Int(totals.revenue), passengers: totals.passengers() }
+}
+
+test "so do the gaps that a spiral is judged by" {
+  scenario = samples.read(samples.small)
+  still = Method { name: "still", forecast: :fixed }
+  calm = Scenario { ..scenario, shocks: [], methods: scenario.methods + [still] }
+  for method, outcome in study_of(scenario, 3, 70).outcomes {
+    var drift = Gap(), fare_drift = FareGap()
+    for number in 0..70 {
+      (last, opening) = (replayed(calm, method, 3, number)[3], replayed(calm, 2, 3, number)[3])
+      drift.add_lane(last.revenue - opening.revenue)
+      fare_drift.add_lane(takings(last), takings(opening))
+    }
+
+    expect outcome.drift == drift and outcome.fare_drift == fare_drift
+  }
 }
 
 test "two copies of a method tie to the cent in every lane" {

@@ -1,4 +1,5 @@
 // Judges whether a method spirals down, and whether it recovers after a shock.
+import ./fare_gap { FareGap }
 import ./gap { Gap }
 import ./totals { Totals }
 
@@ -15,7 +16,7 @@ pub table Drift | text: Str {
 
 // Compares the last season of a method that met no shocks with what the opening limits earn from
 // the same travelers. Its own first season wouldn't do, since a quick method falls within that one.
-pub fn drift(last: Totals, opening: Totals, gap: Gap) -> Drift {
+pub fn drift(last: Totals, opening: Totals, gap: Gap, fare_gap: FareGap) -> Drift {
   threshold = F64(opening.revenue) * F64(drift_percent) / 100.0 / F64(gap.lanes)
   if gap.could_cross(-threshold) or gap.could_cross(threshold) { return :unclear }
 
@@ -24,6 +25,7 @@ pub fn drift(last: Totals, opening: Totals, gap: Gap) -> Drift {
   if change > 0 { return :improves }
 
   // A spiral loses money by selling too cheaply, and not by selling too little.
+  if fare_gap.is_in_doubt() { return :unclear }
   is_cheaper =
     F64(last.revenue) * F64(opening.passengers()) < F64(opening.revenue) * F64(last.passengers())
   if is_cheaper { :spirals } else { :overprotects }

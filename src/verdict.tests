@@ -1,11 +1,16 @@
 import random
+import ./fare_gap { Takings }
 
 // Takes each lane's revenue and passengers. The opening limits earned 10,000 from 100 in each.
 fn drift_of_lanes(lanes: [(Int, Int)]) -> Drift {
-  var gap = Gap()
-  for (cents, _) in lanes { gap.add_lane(cents - 10_000) }
+  var gap = Gap(), fares = FareGap()
+  for (cents, passengers) in lanes {
+    gap.add_lane(cents - 10_000)
+    fares.add_lane(Takings { cents, passengers }, Takings { cents: 10_000, passengers: 100 })
+  }
+
   last = Totals { revenue: lanes.sum(lane => lane.0), sold: [lanes.sum(lane => lane.1)] }
-  drift(last, Totals { revenue: 10_000 * lanes.size, sold: [100 * lanes.size] }, gap)
+  drift(last, Totals { revenue: 10_000 * lanes.size, sold: [100 * lanes.size] }, gap, fares)
 }
 
 fn drift_of(lane_revenues: [Int], passengers: Int) -> Drift {
