@@ -103,6 +103,7 @@ fn recoveries(scenario: Scenario, study: Study, episode: Episode) -> Text {
 
 fn recovery_text(recovery: Recovery) -> Text {
   match recovery {
+    :unclear => Drift.unclear.text
     :still_behind => "hasn't recovered"
     :recovers(seasons) => "recovers {delay_text(seasons)}"
     :rejoins_spiral(seasons) => "rejoins its spiral {delay_text(seasons)}"

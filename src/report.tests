@@ -8,3 +8,14 @@ test "any scenario gets a report that names each method in each section" (seed: 
   for method in scenario.methods { expect report.count(method.name) == sections }
   expect not report.contains("NaN")
 }
+
+const slump: Str = embed "../examples/slump.json"
+
+test "a few lucky lanes don't make a recovery" {
+  // Over many lanes, this method ends 1.4% behind its twin.
+  all = samples.read(slump)
+  scenario = Scenario { ..all, methods: all.methods.filter(method => method.name == "measured") }
+  market = Market(scenario)
+  report = text(scenario, market, study.run(scenario, market, u64(each(1..=6)), 16))
+  expect not report.contains("recovers") and not report.contains("rejoins")
+}

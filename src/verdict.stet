@@ -50,7 +50,12 @@ pub fn episodes(shocked: [Bool]) -> List<Episode> {
 }
 
 // Where a method has caught up with its twin, this says how many seasons that took.
-pub type Recovery = still_behind | recovers(Size) | rejoins_spiral(Size) | rejoins_path(Size)
+pub type Recovery =
+  | unclear
+  | still_behind
+  | recovers(Size)
+  | rejoins_spiral(Size)
+  | rejoins_path(Size)
 
 // Takes the revenue of each season since a shock ended, what the method's twin earned without
 // shocks, and the verdict on that twin.

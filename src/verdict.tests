@@ -60,11 +60,11 @@ fn lucky(edit rng: random.Rng, mean: Int, spread: F64) -> Int {
 
 // Judges 400 runs whose right verdict is known. A run may say that it needs more lanes, but at most
 // one in twenty may be wrong.
-fn expect_seldom_wrong(right: Drift, judge: fn(edit random.Rng) -> Drift) {
+fn expect_seldom_wrong<T: Equal>(right: T, unclear: T, judge: fn(edit random.Rng) -> T) {
   var rng = random.new(1), wrong = 0
   for _ in 0..400 {
     verdict = judge(edit rng)
-    wrong += Int(verdict != right and verdict != :unclear)
+    wrong += Int(verdict != right and verdict != unclear)
   }
 
   expect wrong <= 20
@@ -79,7 +79,7 @@ test "a verdict on revenue is seldom wrong, however close it is and however few 
   )
 
   (lanes, spread) = (each(2, 3, 8, 64), each(30.0, 300.0))
-  expect_seldom_wrong(right, (edit rng) => {
+  expect_seldom_wrong(right, Drift.unclear, (edit rng) => {
     drift_of(List.filled_by(lanes, _ => lucky(edit rng, mean, spread)), 100)
   })
 
@@ -91,7 +91,7 @@ test "a verdict on revenue is seldom wrong, however close it is and however few 
 test "so is a verdict on the average fare" {
   (mean, right) = each((7990, Drift.spirals), (8010, Drift.overprotects))
   (lanes, spread) = (each(2, 3, 8, 64), each(30.0, 300.0))
-  expect_seldom_wrong(right, (edit rng) => {
+  expect_seldom_wrong(right, Drift.unclear, (edit rng) => {
     drift_of(List.filled_by(lanes, _ => lucky(edit rng, mean, spread)), 80)
   })
 
@@ -127,4 +127,20 @@ test "catching up is named after the path that's rejoined" {
 
   expect recovery([800, 1000], [1000, 1000], twin) == expected
   expect recovery([1000, 800], [1000, 1000], twin) == :still_behind
+}
+
+// One season follows the shock, and in it the twin earned 10,000 in each lane.
+fn recovery_of(lane_revenues: [Int]) -> Recovery {
+  recovery([lane_revenues.sum()], [10_000 * lane_revenues.size], :steady)
+}
+
+test "a verdict on recovery is seldom wrong" {
+  (mean, right) = each((9890, Recovery.still_behind), (9910, Recovery.recovers(0)))
+  (lanes, spread) = (each(1, 2, 3, 8, 64), each(30.0, 300.0))
+  expect_seldom_wrong(right, Recovery.unclear, (edit rng) => {
+    recovery_of(List.filled_by(lanes, _ => lucky(edit rng, mean, spread)))
+  })
+
+  var rng = random.new(2)
+  expect recovery_of(List.filled_by(1000, _ => lucky(edit rng, mean, 30.0))) == right
 }
