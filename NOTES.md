@@ -25,7 +25,9 @@
 - The dearest fare is open while any seat is left. A closed fare can reopen when a period starts.
 - Overlapping shocks multiply. Shocks that touch or overlap get one verdict, which looks only at the
   seasons before the next shock.
-- A recovery is judged on the lanes' total with no margin for luck, so with few lanes it's noisy.
+- Luck could decide a verdict if a threshold is within two standard errors, or more with few lanes,
+  or if there's just one lane. For a recovery, that's asked only of the last season that's judged, so
+  the number of seasons that it took is an estimate.
 - The ranking is by revenue over all seasons, shocks included. Exact ties share a rank.
 - Totals are exact. Averages are rounded only for display.
 - Lanes count from 0, and seasons from 1. A lane's travelers don't depend on how many lanes there are.

@@ -8,6 +8,11 @@ pub fn Gap.add_lane(edit self, cents: i128) {
   @merge(Gap { lanes: 1, cents, squares: F64(cents) * F64(cents) })
 }
 
+// Takes each policy's revenue in each lane of a block.
+pub fn Gap.add_lanes(edit self, ours: [Int], theirs: [Int]) {
+  for lane, cents in ours { @add_lane(cents - theirs[lane]) }
+}
+
 pub fn Gap.merge(edit self, other: Gap) {
   @lanes += other.lanes
   @cents += other.cents

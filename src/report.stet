@@ -88,7 +88,8 @@ fn recoveries(scenario: Scenario, study: Study, episode: Episode) -> Text {
   for at in study.ranking() {
     actual = study.outcomes[at].seasons[end..next].map(totals => totals.revenue)
     calm = study.outcomes[at].calm_seasons[end..next].map(totals => totals.revenue)
-    recovery = recovery_text(verdict.recovery(actual, calm, drift_of(study, at)))
+    last_gap = study.outcomes[at].twin_gaps[next - 1]
+    recovery = recovery_text(verdict.recovery(actual, calm, last_gap, drift_of(study, at)))
     var row: List<Text> = [scenario.methods[at].name, recovery, change(actual[0], calm[0])]
     if next > end + 1 {
       row.push(change(actual[actual.size - 1], calm[calm.size - 1]))

@@ -18,6 +18,7 @@ pub data LaneRevenue { cents: i128, number: u32 }
 pub data Outcome {
   seasons: List<Totals>,
   calm_seasons: List<Totals>,  // What the same lanes would have done with no shocks.
+  twin_gaps: List<Gap>,        // By season, how far it's ahead of that.
   leads: List<Gap>,            // How far it's ahead of each method, over all seasons.
   drift: Gap,                  // How far its last calm season is ahead of the opening limits.
   fare_drift: FareGap,         // The same, for its average fare.
@@ -165,6 +166,7 @@ fn Study.empty(scenario: Scenario, seed: u64, lane_count: LaneCount) -> Study {
   outcomes = scenario.methods.map(_ => Outcome {
     seasons: List.filled(scenario.seasons, Totals(scenario.fares.size)),
     calm_seasons: List.filled(scenario.seasons, Totals(scenario.fares.size)),
+    twin_gaps: List.filled(scenario.seasons, Gap()),
     leads: List.filled(scenario.methods.size, Gap()),
     drift: Gap(),
     fare_drift: FareGap(),
@@ -209,6 +211,10 @@ fn Study.add_season(edit self, season: Size, flown: Flown) {
   for at, edit outcome in @outcomes {
     outcome.seasons[season].add(flown.actual(at).totals)
     outcome.calm_seasons[season].add(flown.calm(at).totals)
+    outcome.twin_gaps[season].add_lanes(
+      flown.actual(at).lane_revenues,
+      flown.calm(at).lane_revenues,
+    )
   }
 }
 
@@ -224,9 +230,10 @@ fn Study.add_drift(edit self, last: Flown, opening: Season) {
 
   @opening.add(opening.totals)
   for at, edit outcome in @outcomes {
-    for lane, cents in last.calm(at).lane_revenues {
-      outcome.drift.add_lane(cents - opening.lane_revenues[lane])
-      outcome.fare_drift.add_lane(last.calm(at).takings(lane), opening.takings(lane))
+    calm = last.calm(at)
+    outcome.drift.add_lanes(calm.lane_revenues, opening.lane_revenues)
+    for lane in 0..calm.lane_revenues.size {
+      outcome.fare_drift.add_lane(calm.takings(lane), opening.takings(lane))
     }
   }
 }
@@ -274,6 +281,7 @@ fn Outcome.merge(edit self, part: Outcome) {
 
   for season, totals in part.seasons { @seasons[season].add(totals) }
   for season, totals in part.calm_seasons { @calm_seasons[season].add(totals) }
+  for season, gap in part.twin_gaps { @twin_gaps[season].merge(gap) }
   for rival, lead in part.leads { @leads[rival].merge(lead) }
   @drift.merge(part.drift)
   @fare_drift.merge(part.fare_drift)

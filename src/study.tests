@@ -111,19 +111,25 @@ fn takings(totals: Totals) -> Takings {
   Takings { cents: Int(totals.revenue), passengers: totals.passengers() }
 }
 
-test "so do the gaps that a spiral is judged by" {
+test "so do the gaps that the verdicts are judged by" {
   scenario = samples.read(samples.small)
   still = Method { name: "still", forecast: :fixed }
   calm = Scenario { ..scenario, shocks: [], methods: scenario.methods + [still] }
   for method, outcome in study_of(scenario, 3, 70).outcomes {
-    var drift = Gap(), fare_drift = FareGap()
+    var drift = Gap(), fare_drift = FareGap(), twin_gaps = List.filled(4, Gap())
     for number in 0..70 {
-      (last, opening) = (replayed(calm, method, 3, number)[3], replayed(calm, 2, 3, number)[3])
+      twin = replayed(calm, method, 3, number)
+      for season, totals in replayed(scenario, method, 3, number) {
+        twin_gaps[season].add_lane(totals.revenue - twin[season].revenue)
+      }
+
+      (last, opening) = (twin[3], replayed(calm, 2, 3, number)[3])
       drift.add_lane(last.revenue - opening.revenue)
       fare_drift.add_lane(takings(last), takings(opening))
     }
 
     expect outcome.drift == drift and outcome.fare_drift == fare_drift
+    expect outcome.twin_gaps == twin_gaps
   }
 }
 

@@ -17,7 +17,7 @@ pub table Drift | text: Str {
 // Compares the last season of a method that met no shocks with what the opening limits earn from
 // the same travelers. Its own first season wouldn't do, since a quick method falls within that one.
 pub fn drift(last: Totals, opening: Totals, gap: Gap, fare_gap: FareGap) -> Drift {
-  threshold = F64(opening.revenue) * F64(drift_percent) / 100.0 / F64(gap.lanes)
+  threshold = per_lane(drift_percent, opening.revenue, gap)
   if gap.could_cross(-threshold) or gap.could_cross(threshold) { return :unclear }
 
   change = last.revenue - opening.revenue
@@ -29,6 +29,11 @@ pub fn drift(last: Totals, opening: Totals, gap: Gap, fare_gap: FareGap) -> Drif
   is_cheaper =
     F64(last.revenue) * F64(opening.passengers()) < F64(opening.revenue) * F64(last.passengers())
   if is_cheaper { :spirals } else { :overprotects }
+}
+
+// Some percent of a total over a gap's lanes, as an average for one lane.
+fn per_lane(percent: Int, cents: i128, gap: Gap) -> F64 {
+  F64(cents) * F64(percent) / 100.0 / F64(gap.lanes)
 }
 
 // A method has recovered once it stays within this much of its twin.
@@ -58,11 +63,14 @@ pub type Recovery =
   | rejoins_path(Size)
 
 // Takes the revenue of each season since a shock ended, what the method's twin earned without
-// shocks, and the verdict on that twin.
-pub fn recovery(actual: [i128], calm: [i128], twin: Drift) -> Recovery {
+// shocks, the gap between the two in the last of those seasons, and the verdict on that twin.
+pub fn recovery(actual: [i128], calm: [i128], last_gap: Gap, twin: Drift) -> Recovery {
   // Catching up is only called a recovery, or a spiral, if the twin is known to be just that.
   claim if result is :recovers(_) { twin is :steady | :improves | :overprotects }
   claim if result is :rejoins_spiral(_) { twin is :spirals }
+
+  threshold = per_lane(recovery_percent, calm[calm.size - 1], last_gap)
+  if last_gap.could_cross(-threshold) { return :unclear }
 
   seasons = seasons_to_recover(actual, calm) else return :still_behind
   match twin {

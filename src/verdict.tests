@@ -125,13 +125,18 @@ test "catching up is named after the path that's rejoined" {
     (Drift.unclear, Recovery.rejoins_path(1)),
   )
 
-  expect recovery([800, 1000], [1000, 1000], twin) == expected
-  expect recovery([1000, 800], [1000, 1000], twin) == :still_behind
+  var level = Gap(), behind = Gap()
+  level.add_lanes([500, 500], [500, 500])
+  behind.add_lanes([400, 400], [500, 500])
+  expect recovery([800, 1000], [1000, 1000], level, twin) == expected
+  expect recovery([1000, 800], [1000, 1000], behind, twin) == :still_behind
 }
 
 // One season follows the shock, and in it the twin earned 10,000 in each lane.
 fn recovery_of(lane_revenues: [Int]) -> Recovery {
-  recovery([lane_revenues.sum()], [10_000 * lane_revenues.size], :steady)
+  var gap = Gap()
+  for cents in lane_revenues { gap.add_lane(cents - 10_000) }
+  recovery([lane_revenues.sum()], [10_000 * lane_revenues.size], gap, :steady)
 }
 
 test "a verdict on recovery is seldom wrong" {
