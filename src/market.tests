@@ -97,6 +97,17 @@ test "a period can be full, but no more" {
   }
 }
 
+// The small sample with no shock, and a type of holidaymaker for each number in its first period.
+fn scenario_with_crowd(moments: Int, travelers: [F64]) -> Scenario {
+  small = samples.read(samples.small)
+  customers = travelers.map(count => Customer { ..small.customers[0], travelers: [count, 0.0] })
+  Scenario { ..small, moments_per_period: moments, customers, shocks: [] }
+}
+
+test "a period is full, and no more, when its travelers' decimals add up to its moments" {
+  expect Market(scenario_with_crowd(120, [53.6, 51.2, 15.2])) succeeds
+}
+
 fn expect_same_as_alone(demand: Demand, seed: u64, block: u32, departure: u32) {
   first_lane = block - block % lanes
   streams = Streams(seed, first_lane, departure)
