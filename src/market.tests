@@ -1,4 +1,6 @@
+import random
 import ./samples
+import ./scenario { Shock }
 
 fn market_after(from: Str, to: Str) -> Market {
   Market(samples.read(samples.small.replace(from, to)))
@@ -106,6 +108,30 @@ fn scenario_with_crowd(moments: Int, travelers: [F64]) -> Scenario {
 
 test "a period is full, and no more, when its travelers' decimals add up to its moments" {
   expect Market(scenario_with_crowd(120, [53.6, 51.2, 15.2])) succeeds
+}
+
+test "a period is refused just when an exact count has more travelers than moments" (seed: u64) {
+  var rng = random.new(seed), hundredths = List<Int>()
+  (moments, percent) = (1 + rng.below(65_000), [100, 125, 200, 250][rng.below(4)])
+  var room = moments * 100 * 100 / percent
+  for _ in 0..rng.below(8) {
+    count = rng.below(room + 1)
+    hundredths.push(count)
+    room -= count
+  }
+
+  extra = each(0, 1)
+  hundredths.push(room + extra)
+  crowded = Scenario {
+    ..scenario_with_crowd(moments, hundredths.map(count => F64(count) / 100.0)),
+    shocks: [Shock { from_season: 1, to_season: 1, demand_percent: percent, customer: none }],
+  }
+
+  if extra == 0 {
+    expect Market(crowded).seasons[0].periods[0].last()?.below == draws
+  } else {
+    expect Market(crowded) fails Invalid { .. }
+  }
 }
 
 fn expect_same_as_alone(demand: Demand, seed: u64, block: u32, departure: u32) {
