@@ -14,6 +14,10 @@ import ./scenario { Customer, Invalid, Scenario }
 // A moment's draw is an even chance of each number below this.
 const draws = 1 << 31
 
+// Decimals that add up to a full period can come to a hair more as floats. This share of a period
+// is under half a draw, so the last band still ends within the draws.
+const rounding_slack = 1e-10
+
 // A moment brings the traveler of the first band that its draw is below, or else nobody. People who
 // can't afford any fare that they accept have no band, since they could never buy.
 data Band { below: u32, traveler: Traveler }
@@ -67,7 +71,7 @@ fn Demand.of(scenario: Scenario, season: Int?) -> Demand {
       }
     }
 
-    if not (crowd <= moments) { fail too_crowded(crowd, period, season) }
+    if not (crowd <= moments * (1.0 + rounding_slack)) { fail too_crowded(crowd, period, season) }
 
     var bands = List<Band>(), so_far = 0.0
     for traveler, count in kinds {
