@@ -83,6 +83,15 @@ test "run shows a forecast that talks itself down" with scenarios {
   })
 }
 
+test "a shock in the last season isn't taken for a spiral" with scenarios {
+  with_tool(() => {
+    write_file("endless", doubting.replace(`"to_season": 2`, `"to_season": 4`))
+    report = run_command("run endless --lanes 2").stdout
+    expect report.contains("still             holds steady    +0.0%")
+    expect report.contains("raw               spirals down   -10.9%")
+  })
+}
+
 test "run says who recovers from each shock" with scenarios {
   with_tool(() => {
     expect run_command("run rivals --lanes 2").stdout.contains("""

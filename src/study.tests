@@ -1,7 +1,7 @@
 import ./fare_gap { Takings }
 import ./replay
 import ./samples
-import ./scenario { Method }
+import ./scenario { Method, Shock }
 
 fn study_of(scenario: Scenario, seed: u64, lane_count: LaneCount) -> Study {
   run(scenario, Market(scenario), seed, lane_count)
@@ -35,6 +35,15 @@ test "a run is the sum of its lanes replayed alone, however they fill their bloc
 
 test "so is a run of any scenario" (seed: u64) {
   expect_sum_of_replays(samples.generated(seed), seed, 3)
+}
+
+test "so is one whose every season has a different demand" {
+  small = samples.read(samples.small)
+  shocks = [
+    Shock { from_season: 2, to_season: 3, demand_percent: 50, customer: "holiday" },
+    Shock { from_season: 3, to_season: 4, demand_percent: 150, customer: none },
+  ]
+  expect_sum_of_replays(Scenario { ..small, shocks }, 5, 3)
 }
 
 test "so is one with a long ladder of fares, or with long periods" {
