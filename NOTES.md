@@ -9,6 +9,18 @@
   customer types would show it what people would pay, so the analyst supplies an opening forecast.
 - SPEC.md doesn't say what a shock is. Here it's a change in how many travelers come, and never in
   their budgets or in the fares.
+- Should a spiral need a forecast of fewer high payers, as in SPEC.md's story? Today lower revenue at
+  a lower fare is enough. In slump.json, `unconstrained` spirals down while it expects 117 high
+  payers, against 113.5 at first.
+- Should a method that's well ahead of its twin count as caught up? Today it does. In ladder.json,
+  `raw-sales` "rejoins its spiral at once" in a season when it's 30% ahead.
+- Should a verdict need some least number of lanes? Today two can do, and so few can all miss a rare
+  stuck forecast. With 2 to 4 lanes of slump.json, up to one seed in six has `measured` catch up after
+  the shock, which over many lanes it doesn't.
+- Should a nearly full period bring a warning? Today it doesn't, though demand then varies too little.
+  In slump.json, `measured` improves with 120 or 1,200 moments, and only holds steady with 65.
+- Should a method retest a fare that it has closed? None does, so a shock can leave `measured` or
+  `sell_up` stuck for good. We take that as a result to show.
 
 ## Rules that must always hold
 1. A forecast never sees who was turned away, or what anyone would have paid.
