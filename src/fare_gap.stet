@@ -1,6 +1,5 @@
 // How far luck could move the difference in average fare between two policies that met the same
 // travelers. An average fare is a ratio of totals, so a `Gap` can't measure that.
-import arrays
 import ./gap
 
 // What one policy sold in one lane.
@@ -18,7 +17,12 @@ pub fn FareGap.new() -> FareGap { FareGap {} }
 
 pub fn FareGap.add_lane(edit self, ours: Takings, theirs: Takings) {
   sums = [F64(ours.cents), F64(ours.passengers), F64(theirs.cents), F64(theirs.passengers)]
-  @merge(FareGap { lanes: 1, sums, products: arrays.map(sums, a => arrays.map(sums, b => a * b)) })
+  var lane = FareGap { lanes: 1, sums }
+  for i in 0..4 {
+    for j in 0..4 { lane.products[i][j] = sums[i] * sums[j] }
+  }
+
+  @merge(lane)
 }
 
 pub fn FareGap.merge(edit self, other: FareGap) {
