@@ -119,6 +119,102 @@ test "a method that was already at the bottom isn't said to recover" with scenar
   })
 }
 
+// Each moment has a traveler, so all lanes are alike. A season without the holiday crowd teaches
+// `raw` to keep every seat for the full fare, and it takes many seasons to sink back.
+const windfall: Str = `
+  {
+    "seats": 50, "seasons": 19, "departures_per_season": 1, "moments_per_period": 50,
+    "fares": [
+      {"name": "Cheap", "price": 100, "opening_forecast": [50, 0]},
+      {"name": "Full", "price": 125, "opening_forecast": [0, 8]}
+    ],
+    "customers": [
+      {"name": "holiday", "travelers": [50, 0], "pays_from": 100, "pays_up_to": 100},
+      {"name": "business", "travelers": [0, 50], "pays_from": 200, "pays_up_to": 200,
+        "cheapest_fare": "Full"}
+    ],
+    "shocks": [{"from_season": 6, "to_season": 6, "demand_percent": 0, "customer": "holiday"}],
+    "methods": [
+      {"name": "raw", "forecast": "sales", "memory": 1}, {"name": "still", "forecast": "fixed"}
+    ]
+  }
+  `
+
+const raw_windfall: Text = windfall.replace(`, {"name": "still", "forecast": "fixed"}`, "")
+
+// The same with half-full periods, so that the lanes differ.
+const chancy_windfall: Text = raw_windfall
+  .replace(`1, "moments_per_period": 50`, `2, "moments_per_period": 120`)
+  .replace("[50, 0]", "[60, 0]")
+
+fn lasting(flight: Str, seasons: Int) -> Text {
+  flight.replace(`"seasons": 19`, "\"seasons\": {seasons}")
+}
+
+fn report_on(flight: Str, options: Str) -> Text {
+  write_file("flight", flight)
+  ran = run_command("run flight {options}")
+  expect ran.exit_code == 0
+  ran.stdout
+}
+
+test "a method rejoins its spiral only once it has sunk back to 101% of it" with scenarios {
+  with_tool(() => {
+    expect report_on(windfall, "--lanes 16").contains("""
+      Method  Verdict                              Season 7  Season 19
+      raw     rejoins its spiral after 12 seasons    +22.0%      +1.0%
+      still   recovers at once                        +0.0%      +0.0%
+      """)
+    expect report_on(lasting(raw_windfall, 18), "--lanes 16").contains("""
+      Method  Verdict     Season 7  Season 18
+      raw     ends ahead    +22.0%      +1.5%
+      """)
+  })
+}
+
+test "a method can end ahead before one shock, and rejoin its spiral after it" with scenarios {
+  with_tool(() => {
+    second = `{"from_season": 10, "to_season": 10, "demand_percent": 0, "customer": "holiday"}`
+    flight = lasting(windfall, 24).replace(`"holiday"}]`, "\"holiday\"}, {second}]")
+    expect report_on(flight, "--lanes 16").contains("""
+      Method  Verdict           Season 7  Season 9
+      raw     ends ahead          +22.0%    +16.5%
+      still   recovers at once     +0.0%     +0.0%
+
+      SHOCK in season 10: revenue after it, against the same run with no shocks
+      Method  Verdict                              Season 11  Season 24
+      raw     rejoins its spiral after 12 seasons     +22.0%      +0.5%
+      still   recovers at once                         +0.0%      +0.0%
+      """)
+  })
+}
+
+test "a method that holds steady has recovered, however far ahead it is" with scenarios {
+  with_tool(() => {
+    report = report_on(lasting(raw_windfall, 10).replace("[0, 8]", "[0, 6]"), "--lanes 16")
+    expect report.contains("raw               holds steady    -2.0%")
+    expect report.contains("raw     recovers at once    +22.0%     +14.0%")
+  })
+}
+
+test "luck doesn't decide whether a method has sunk back to its spiral" with scenarios {
+  with_tool(() => {
+    flight = lasting(chancy_windfall, 11).replace("[0, 8]", "[0, 9]").replace("[0, 50]", "[0, 31]")
+    report = report_on(flight, "--lanes 16")
+    expect report.contains("raw               spirals down    -2.9%")
+    expect report.contains("raw     needs more lanes    +10.4%      +0.8%")
+  })
+}
+
+test "a method that may be in a spiral has to sink back to its path too" with scenarios {
+  with_tool(() => {
+    flight = lasting(chancy_windfall, 12).replace("[0, 8]", "[0, 6]").replace("[0, 50]", "[0, 30]")
+    report = report_on(flight.replace(`"seats": 50`, `"seats": 48`), "--lanes 16 --seed 4")
+    expect report.contains("raw               needs more lanes    -2.0%")
+    expect report.contains("raw     rejoins its path after 4 seasons    +10.2%      +0.0%")
+  })
+}
+
 test "a market with no travelers, one fare and one season still gets a report" with scenarios {
   with_tool(() => {
     write_file(

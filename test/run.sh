@@ -13,6 +13,10 @@ grep -q '^sell-up  *holds steady' report
 grep -q '^raw-sales  *spirals down' report
 grep -q '^sell-up  *recovers after' report
 
+# The first shock lifts raw-sales far above its spiral, and it takes a while to sink back.
+"$PROGRAM" run "$examples/ladder.json" > ladder
+grep -q '^raw-sales  *rejoins its spiral after 4 seasons  *+30\.2%' ladder
+
 # A seed gives the same output every time, and another seed doesn't.
 "$PROGRAM" run "$examples/slump.json" --lanes 128 | cmp - report
 "$PROGRAM" run "$examples/slump.json" --lanes 128 --seed 2 > other
