@@ -106,6 +106,7 @@ fn recovery_text(recovery: Recovery) -> Text {
   match recovery {
     :unclear => Drift.unclear.text
     :still_behind => "hasn't recovered"
+    :ends_ahead => "ends ahead"
     :recovers(seasons) => "recovers {delay_text(seasons)}"
     :rejoins_spiral(seasons) => "rejoins its spiral {delay_text(seasons)}"
     :rejoins_path(seasons) => "rejoins its path {delay_text(seasons)}"

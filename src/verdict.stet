@@ -58,9 +58,14 @@ pub fn episodes(shocked: [Bool]) -> List<Episode> {
 pub type Recovery =
   | unclear
   | still_behind
+  | ends_ahead
   | recovers(Size)
   | rejoins_spiral(Size)
   | rejoins_path(Size)
+
+spec fn is_behind(cents: Int, twin: Int) -> Bool { 100 * cents < 99 * twin }
+spec fn is_ahead(cents: Int, twin: Int) -> Bool { 100 * cents > 101 * twin }
+spec fn is_level(cents: Int, twin: Int) -> Bool { 99 * twin <= 100 * cents <= 101 * twin }
 
 // Takes the revenue of each season since a shock ended, what the method's twin earned without
 // shocks, the gap between the two in the last of those seasons, and the verdict on that twin.
@@ -68,6 +73,26 @@ pub fn recovery(actual: [i128], calm: [i128], last_gap: Gap, twin: Drift) -> Rec
   // Catching up is only called a recovery, or a spiral, if the twin is known to be just that.
   claim if result is :recovers(_) { twin is :steady | :improves | :overprotects }
   claim if result is :rejoins_spiral(_) { twin is :spirals }
+
+  // It's counted from the first season after which the method stays with its twin.
+  claim if result is :rejoins_spiral(from) | :rejoins_path(from) {
+    from < calm.size
+      and (every at in from..calm.size { is_level(actual[at], calm[at]) })
+      and (from == 0 or not is_level(actual[from - 1], calm[from - 1]))
+  }
+
+  claim if result is :recovers(from) {
+    from < calm.size
+      and (every at in from..calm.size { not is_behind(actual[at], calm[at]) })
+      and (from == 0 or is_behind(actual[from - 1], calm[from - 1]))
+  }
+
+  // A method that hasn't come back is put on the side where it really ends.
+  spec last = calm.size - 1
+  claim if result is :still_behind { is_behind(actual[last], calm[last]) }
+  claim if result is :ends_ahead {
+    is_ahead(actual[last], calm[last]) and twin is :spirals | :unclear
+  }
 
   threshold = per_lane(recovery_percent, calm[calm.size - 1], last_gap)
   if last_gap.could_cross(-threshold) { return :unclear }

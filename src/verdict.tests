@@ -133,10 +133,10 @@ test "catching up is named after the path that's rejoined" {
 }
 
 // One season follows the shock, and in it the twin earned 10,000 in each lane.
-fn recovery_of(lane_revenues: [Int]) -> Recovery {
+fn recovery_of(lane_revenues: [Int], twin: Drift = :steady) -> Recovery {
   var gap = Gap()
   for cents in lane_revenues { gap.add_lane(cents - 10_000) }
-  recovery([lane_revenues.sum()], [10_000 * lane_revenues.size], gap, :steady)
+  recovery([lane_revenues.sum()], [10_000 * lane_revenues.size], gap, twin)
 }
 
 test "a verdict on recovery is seldom wrong" {
@@ -148,4 +148,24 @@ test "a verdict on recovery is seldom wrong" {
 
   var rng = random.new(2)
   expect recovery_of(List.filled_by(1000, _ => lucky(edit rng, mean, 30.0))) == right
+}
+
+test "so is a verdict on rejoining, from either side" {
+  (twin, rejoins) =
+    each((Drift.spirals, Recovery.rejoins_spiral(0)), (Drift.unclear, Recovery.rejoins_path(0)))
+
+  (mean, right) = each(
+    (9890, Recovery.still_behind),
+    (9910, rejoins),
+    (10_090, rejoins),
+    (10_110, Recovery.ends_ahead),
+  )
+
+  (lanes, spread) = (each(16, 64), each(30.0, 300.0))
+  expect_seldom_wrong(right, Recovery.unclear, (edit rng) => {
+    recovery_of(List.filled_by(lanes, _ => lucky(edit rng, mean, spread)), twin)
+  })
+
+  var rng = random.new(2)
+  expect recovery_of(List.filled_by(1000, _ => lucky(edit rng, mean, 30.0)), twin) == right
 }
