@@ -12,8 +12,6 @@
 - Should a spiral need a forecast of fewer high payers, as in SPEC.md's story? Today lower revenue at
   a lower fare is enough. In slump.json, `unconstrained` spirals down while it expects 117 high
   payers, against 113.5 at first.
-- Should a method that's well ahead of its twin count as caught up? Today it does. In ladder.json,
-  `raw-sales` "rejoins its spiral at once" in a season when it's 30% ahead.
 - Should a verdict need some least number of lanes? Today two can do, and so few can all miss a rare
   stuck forecast. With 2 to 4 lanes of slump.json, up to one seed in six has `measured` catch up after
   the shock, which over many lanes it doesn't.
@@ -29,6 +27,8 @@
 4. A traveler buys the cheapest open fare that they accept, and never pays more than they would.
 5. Every method meets the same travelers, so adding or reordering methods changes nobody's revenue.
 6. A lane that's replayed alone does exactly what it did in the full run.
+7. A method is only said to rejoin from a season after which it stays within 1% of its twin, on
+   either side, in every season that's judged.
 
 ## Other rules
 - A forecast sees, for each period and fare, how long it was the cheapest one open, and what it sold
@@ -39,7 +39,10 @@
   seasons before the next shock.
 - Luck could decide a verdict if a threshold is within two standard errors, or more with few lanes,
   or if there's just one lane. For a recovery, that's asked only of the last season that's judged, so
-  the number of seasons that it took is an estimate.
+  the number of seasons that it took is an estimate. It's asked of 99%, and also of 101% if the method
+  spirals down or may do so.
+- Where a twin earns nothing in a season, earning nothing is level with it, and anything more is
+  ahead. In the last season that's judged, luck can still leave that in doubt.
 - The ranking is by revenue over all seasons, shocks included. Exact ties share a rank.
 - Totals are exact. Averages are rounded only for display.
 - Lanes count from 0, and seasons from 1. A lane's travelers don't depend on how many lanes there are.

@@ -36,7 +36,7 @@ fn per_lane(percent: Int, cents: i128, gap: Gap) -> F64 {
   F64(cents) * F64(percent) / 100.0 / F64(gap.lanes)
 }
 
-// A method has recovered once it stays within this much of its twin.
+// A method within this much of its twin is level with it.
 pub const recovery_percent = 1
 
 // The seasons `start..end` all have a shock, and the seasons `end..next` have none.
@@ -70,6 +70,8 @@ spec fn is_level(cents: Int, twin: Int) -> Bool { 99 * twin <= 100 * cents <= 10
 // Takes the revenue of each season since a shock ended, what the method's twin earned without
 // shocks, the gap between the two in the last of those seasons, and the verdict on that twin.
 pub fn recovery(actual: [i128], calm: [i128], last_gap: Gap, twin: Drift) -> Recovery {
+  require calm.all(cents => cents >= 0)
+
   // Catching up is only called a recovery, or a spiral, if the twin is known to be just that.
   claim if result is :recovers(_) { twin is :steady | :improves | :overprotects }
   claim if result is :rejoins_spiral(_) { twin is :spirals }
@@ -88,16 +90,22 @@ pub fn recovery(actual: [i128], calm: [i128], last_gap: Gap, twin: Drift) -> Rec
   }
 
   // A method that hasn't come back is put on the side where it really ends.
-  spec last = calm.size - 1
-  claim if result is :still_behind { is_behind(actual[last], calm[last]) }
+  claim if result is :still_behind { is_behind(actual[actual.size - 1], calm[calm.size - 1]) }
   claim if result is :ends_ahead {
-    is_ahead(actual[last], calm[last]) and twin is :spirals | :unclear
+    is_ahead(actual[actual.size - 1], calm[calm.size - 1]) and twin is :spirals | :unclear
   }
 
-  threshold = per_lane(recovery_percent, calm[calm.size - 1], last_gap)
+  // A method that's ahead of a sound twin has recovered, but one above a spiral hasn't rejoined it.
+  must_be_level = twin is :spirals | :unclear
+  last = calm.size - 1
+  threshold = per_lane(recovery_percent, calm[last], last_gap)
   if last_gap.could_cross(-threshold) { return :unclear }
+  if must_be_level and last_gap.could_cross(threshold) { return :unclear }
 
-  seasons = seasons_to_recover(actual, calm) else return :still_behind
+  seasons = seasons_to_recover(actual, calm, must_be_level) else {
+    return if actual[last] > calm[last] { :ends_ahead } else { :still_behind }
+  }
+
   match twin {
     :steady | :improves | :overprotects => :recovers(seasons)
     :spirals => :rejoins_spiral(seasons)
@@ -106,11 +114,13 @@ pub fn recovery(actual: [i128], calm: [i128], last_gap: Gap, twin: Drift) -> Rec
 }
 
 // Returns how many seasons it took to recover for good, or none if it hadn't by the last.
-fn seasons_to_recover(actual: [i128], calm: [i128]) -> Size? {
+fn seasons_to_recover(actual: [i128], calm: [i128], must_be_level: Bool) -> Size? {
   require actual.size == calm.size, actual.size > 0
 
   for season in reverse 0..actual.size {
-    if actual[season] * 100 < calm[season] * (100 - recovery_percent) {
+    lead = actual[season] - calm[season]
+    distance = if must_be_level { lead.abs() } else { -lead }
+    if distance * 100 > calm[season] * recovery_percent {
       return if season == actual.size - 1 { none } else { season + 1 }
     }
   }

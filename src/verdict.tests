@@ -110,10 +110,33 @@ test "shocks that touch are one episode, which is followed until the next" {
 
 test "a recovery counts only if it lasts" {
   calm = [i128(1000); 4]
-  expect seasons_to_recover([990, 1000, 1200, 990], calm) == 0
-  expect seasons_to_recover([800, 989, 990, 1000], calm) == 2
-  expect seasons_to_recover([800, 1000, 800, 1000], calm) == 3
-  expect seasons_to_recover([1000, 1000, 1000, 989], calm) is none
+  expect seasons_to_recover([990, 1000, 1200, 990], calm, must_be_level: false) == 0
+  expect seasons_to_recover([800, 989, 990, 1000], calm, must_be_level: false) == 2
+  expect seasons_to_recover([800, 1000, 800, 1000], calm, must_be_level: false) == 3
+  expect seasons_to_recover([1000, 1000, 1000, 989], calm, must_be_level: false) is none
+}
+
+test "so does being level, which is from 99% to 101% with both ends included" {
+  calm = [i128(1000); 4]
+  expect seasons_to_recover([990, 1010, 1000, 1010], calm, must_be_level: true) == 0
+  expect seasons_to_recover([1011, 989, 990, 1010], calm, must_be_level: true) == 2
+  expect seasons_to_recover([800, 1000, 1011, 1000], calm, must_be_level: true) == 3
+  expect seasons_to_recover([1000, 1000, 1000, 1011], calm, must_be_level: true) is none
+  expect seasons_to_recover([1000, 1000, 1000, 989], calm, must_be_level: true) is none
+}
+
+// Every one of 16 lanes is ahead of its twin by this much.
+fn even_gap(cents: Int) -> Gap {
+  var gap = Gap()
+  for _ in 0..16 { gap.add_lane(cents) }
+  gap
+}
+
+test "where the twin earns nothing, nothing is level and anything more is ahead" {
+  expect recovery([0, 0], [0, 0], even_gap(0), :spirals) == :rejoins_spiral(0)
+  expect recovery([1, 0], [0, 0], even_gap(0), :spirals) == :rejoins_spiral(1)
+  expect recovery([0, 16], [0, 0], even_gap(1), :spirals) == :ends_ahead
+  expect recovery([0, 16], [0, 0], even_gap(1), :steady) == :recovers(0)
 }
 
 test "catching up is named after the path that's rejoined" {
@@ -168,4 +191,10 @@ test "so is a verdict on rejoining, from either side" {
 
   var rng = random.new(2)
   expect recovery_of(List.filled_by(1000, _ => lucky(edit rng, mean, 30.0)), twin) == right
+}
+
+test "luck near 101% is no matter to a method that isn't in a spiral" {
+  lanes = List.filled(8, 10_050) + List.filled(8, 10_150)
+  expect recovery_of(lanes, each(Drift.spirals, Drift.unclear)) == :unclear
+  expect recovery_of(lanes, each(Drift.steady, Drift.improves, Drift.overprotects)) == :recovers(0)
 }
