@@ -72,7 +72,7 @@ test "run ranks the methods by exact revenue" with scenarios {
 
 test "run shows a forecast that talks itself down" with scenarios {
   with_tool(() => {
-    report = run_command("run doubting --lanes 2").stdout
+    report = run_command("run doubting --lanes 16").stdout
     expect report.contains("""
       Method            Verdict       Revenue  Average fare  High payers
       (opening limits)                              $184.00          8.0
@@ -86,7 +86,7 @@ test "run shows a forecast that talks itself down" with scenarios {
 test "a shock in the last season isn't taken for a spiral" with scenarios {
   with_tool(() => {
     write_file("endless", doubting.replace(`"to_season": 2`, `"to_season": 4`))
-    report = run_command("run endless --lanes 2").stdout
+    report = run_command("run endless --lanes 16").stdout
     expect report.contains("still             holds steady    +0.0%")
     expect report.contains("raw               spirals down   -10.9%")
   })
@@ -94,7 +94,7 @@ test "a shock in the last season isn't taken for a spiral" with scenarios {
 
 test "run says who recovers from each shock" with scenarios {
   with_tool(() => {
-    expect run_command("run rivals --lanes 2").stdout.contains("""
+    expect run_command("run rivals --lanes 16").stdout.contains("""
       SHOCK in season 2: revenue after it, against the same run with no shocks
       Method  Verdict           Season 3  Season 4
       still   recovers at once     +0.0%     +0.0%
@@ -102,7 +102,7 @@ test "run says who recovers from each shock" with scenarios {
       """)
 
     write_file("endless", rivals.replace(`"to_season": 2`, `"to_season": 4`))
-    expect run_command("run endless --lanes 2").stdout.contains("2 to 4: no season follows it")
+    expect run_command("run endless --lanes 16").stdout.contains("2 to 4: no season follows it")
   })
 }
 
@@ -112,7 +112,7 @@ test "a method that was already at the bottom isn't said to recover" with scenar
       "late",
       doubting.replace(`"seasons": 4`, `"seasons": 9`).replace(`_season": 2`, `_season": 7`),
     )
-    expect run_command("run late --lanes 2").stdout.contains("raw     rejoins its spiral at once")
+    expect run_command("run late --lanes 16").stdout.contains("raw     rejoins its spiral at once")
 
     // One lane can't show that it's a spiral, but that doesn't make it a recovery.
     expect not run_command("run late --lanes 1").stdout.contains("raw     recovers")
@@ -227,7 +227,7 @@ test "a market with no travelers, one fare and one season still gets a report" w
         `,
     )
     expect run_command("run empty --lanes 1").stdout.contains("needs more lanes      n/a")
-    expect run_command("run empty --lanes 2").stdout.contains("holds steady      n/a")
+    expect run_command("run empty --lanes 16").stdout.contains("holds steady      n/a")
   })
 }
 

@@ -4,7 +4,8 @@ import ./scenario { Shock }
 test "any scenario gets a report that names each method in each section" (seed: u64) {
   scenario = samples.generated(seed)
   market = Market(scenario)
-  report = text(scenario, market, study.run(scenario, market, seed, Int(1 + seed % 3)))
+  lanes = each(1, 16) + Int(seed % 3)
+  report = text(scenario, market, study.run(scenario, market, seed, lanes))
   sections = if scenario.has_shock(scenario.seasons - 1) { 3 } else { 4 }
   for method in scenario.methods { expect report.count(method.name) == sections }
   expect not report.contains("NaN")
@@ -22,15 +23,20 @@ test "a few lucky lanes don't make a recovery" {
 }
 
 test "the luck that counts for a recovery is in the last season before the next shock" {
-  // The lanes differ widely just after the first shock and in the second, but the first is
-  // forgotten in between. Two lanes can't tell whether the method spirals.
+  // The first shock is forgotten well before the second.
   small = samples.read(samples.small)
-  slumps = [2, 20].map(season => {
-    Shock { from_season: season, to_season: season, demand_percent: 30, customer: none }
+  slumps = [(2, 50), (20, 98)].map(((season, demand_percent)) => {
+    Shock { from_season: season, to_season: season, demand_percent, customer: none }
   })
 
   scenario = Scenario { ..small, seasons: 20, shocks: slumps, methods: [small.methods[0]] }
   market = Market(scenario)
-  report = text(scenario, market, study.run(scenario, market, 1, 2))
-  expect report.contains("raw     rejoins its path after 6 seasons")
+  results = study.run(scenario, market, 1, 16)
+  expect text(scenario, market, results).contains("raw     rejoins its spiral after 1 season ")
+
+  // Luck could have decided it just after the first shock, and in the second.
+  outcome = results.outcomes[0]
+  one_percent = F64(outcome.calm_seasons[18].revenue) / 100.0 / 16.0
+  expect outcome.twin_gaps[2].could_cross(-one_percent)
+  expect outcome.twin_gaps[19].could_cross(one_percent)
 }

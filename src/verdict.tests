@@ -17,26 +17,32 @@ fn drift_of(lane_revenues: [Int], passengers: Int) -> Drift {
   drift_of_lanes(lane_revenues.map(cents => (cents, passengers)))
 }
 
+// Repeats some lanes until there are `count` of them.
+fn repeated<T: Copy>(lanes: [T], count: Size = 16) -> List<T> {
+  List.filled_by(count, at => lanes[at % lanes.size])
+}
+
 test "a change has to pass 2% to count" {
-  expect drift_of([9800, 9800], 100) == :steady
-  expect drift_of([9799, 9799], 100) == :spirals
-  expect drift_of([10_200, 10_200], 100) == :steady
-  expect drift_of([10_201, 10_201], 100) == :improves
+  expect drift_of(repeated([9800]), 100) == :steady
+  expect drift_of(repeated([9799]), 100) == :spirals
+  expect drift_of(repeated([10_200]), 100) == :steady
+  expect drift_of(repeated([10_201]), 100) == :improves
 }
 
 test "losing money on empty seats isn't a spiral" {
-  expect drift_of([9000, 9000], 60) == :overprotects
-  expect drift_of([0, 0], 0) == :overprotects
+  expect drift_of(repeated([9000]), 60) == :overprotects
+  expect drift_of(repeated([0]), 0) == :overprotects
 }
 
 test "luck isn't taken for a verdict" {
-  expect drift_of([5000], 100) == :unclear
-  expect drift_of([7000, 11_000], 100) == :unclear
-  expect drift_of([9000, 11_000], 100) == :unclear
-  expect drift_of([9800, 9799], 100) == :unclear
-  expect drift_of([10_200, 10_201], 100) == :unclear
-  expect drift_of([5000, 6000], 100) == :unclear
-  expect drift_of([5000, 6000, 5000, 6000], 100) == :spirals
+  expect drift_of(repeated([7000, 11_000]), 100) == :unclear
+  expect drift_of(repeated([9000, 11_000]), 100) == :unclear
+  expect drift_of(List.filled(15, 9800) + [9799], 100) == :unclear
+  expect drift_of(List.filled(15, 10_200) + [10_201], 100) == :unclear
+
+  // With 16 lanes this is 2.1 standard errors past 2%, which isn't enough for so few.
+  expect drift_of(repeated([8260, 10_260]), 100) == :unclear
+  expect drift_of(repeated([8260, 10_260], 32), 100) == :spirals
 }
 
 test "nor is it when the change is close to 2%" {
@@ -46,11 +52,15 @@ test "nor is it when the change is close to 2%" {
 }
 
 test "nor is it when a clear loss could be at a lower fare or a higher one" {
-  expect drift_of_lanes([(9000, 85), (9000, 96), (9000, 85), (9000, 96)]) == :unclear
-  expect drift_of_lanes([(9000, 84), (9000, 95), (9000, 84), (9000, 95)]) == :unclear
+  expect drift_of_lanes(repeated([(9000, 85), (9000, 96)])) == :unclear
+  expect drift_of_lanes(repeated([(9000, 84), (9000, 95)])) == :unclear
+
+  // With 16 lanes these fares are 2.1 standard errors lower, which isn't enough for so few.
+  expect drift_of_lanes(repeated([(9060, 88), (9060, 99)])) == :unclear
+  expect drift_of_lanes(repeated([(9060, 88), (9060, 99)], 32)) == :spirals
 
   // Where every ticket has one price, the average fare owes nothing to luck.
-  expect drift_of_lanes([(7000, 70), (7100, 71), (6900, 69)]) == :overprotects
+  expect drift_of_lanes(repeated([(7000, 70), (7100, 71), (6900, 69)])) == :overprotects
 }
 
 // A lane's revenue, which is `mean` on average.
@@ -70,7 +80,26 @@ fn expect_seldom_wrong<T: Equal>(right: T, unclear: T, judge: fn(edit random.Rng
   expect wrong <= 20
 }
 
-test "a verdict on revenue is seldom wrong, however close it is and however few the lanes" {
+test "the allowance for luck is seldom too small, however few the lanes" {
+  (lanes, spread) = (each(1, 2, 3, 8), each(30.0, 300.0))
+  var rng = random.new(1), wrong_revenues = 0, wrong_fares = 0
+  for _ in 0..400 {
+    // Over many lanes, ours would be a little ahead.
+    var gap = Gap(), fares = FareGap()
+    for _ in 0..lanes {
+      cents = lucky(edit rng, 10_010, spread)
+      gap.add_lane(cents - 10_000)
+      fares.add_lane(Takings { cents, passengers: 100 }, Takings { cents: 10_000, passengers: 100 })
+    }
+
+    wrong_revenues += Int(gap.mean() < 0.0 and not gap.could_cross(0.0))
+    wrong_fares += Int(gap.mean() < 0.0 and not fares.is_in_doubt())
+  }
+
+  expect wrong_revenues <= 20 and wrong_fares <= 20
+}
+
+test "a verdict on revenue is seldom wrong, however close it is" {
   (mean, right) = each(
     (9790, Drift.spirals),
     (9810, Drift.steady),
@@ -78,7 +107,7 @@ test "a verdict on revenue is seldom wrong, however close it is and however few 
     (10_210, Drift.improves),
   )
 
-  (lanes, spread) = (each(2, 3, 8, 64), each(30.0, 300.0))
+  (lanes, spread) = (each(16, 17, 24, 64), each(30.0, 300.0))
   expect_seldom_wrong(right, Drift.unclear, (edit rng) => {
     drift_of(List.filled_by(lanes, _ => lucky(edit rng, mean, spread)), 100)
   })
@@ -90,7 +119,7 @@ test "a verdict on revenue is seldom wrong, however close it is and however few 
 
 test "so is a verdict on the average fare" {
   (mean, right) = each((7990, Drift.spirals), (8010, Drift.overprotects))
-  (lanes, spread) = (each(2, 3, 8, 64), each(30.0, 300.0))
+  (lanes, spread) = (each(16, 17, 24, 64), each(30.0, 300.0))
   expect_seldom_wrong(right, Drift.unclear, (edit rng) => {
     drift_of(List.filled_by(lanes, _ => lucky(edit rng, mean, spread)), 80)
   })
@@ -148,11 +177,8 @@ test "catching up is named after the path that's rejoined" {
     (Drift.unclear, Recovery.rejoins_path(1)),
   )
 
-  var level = Gap(), behind = Gap()
-  level.add_lanes([500, 500], [500, 500])
-  behind.add_lanes([400, 400], [500, 500])
-  expect recovery([800, 1000], [1000, 1000], level, twin) == expected
-  expect recovery([1000, 800], [1000, 1000], behind, twin) == :still_behind
+  expect recovery([6400, 8000], [8000, 8000], even_gap(0), twin) == expected
+  expect recovery([8000, 6400], [8000, 8000], even_gap(-100), twin) == :still_behind
 }
 
 // One season follows the shock, and in it the twin earned 10,000 in each lane.
@@ -164,7 +190,7 @@ fn recovery_of(lane_revenues: [Int], twin: Drift = :steady) -> Recovery {
 
 test "a verdict on recovery is seldom wrong" {
   (mean, right) = each((9890, Recovery.still_behind), (9910, Recovery.recovers(0)))
-  (lanes, spread) = (each(1, 2, 3, 8, 64), each(30.0, 300.0))
+  (lanes, spread) = (each(16, 17, 24, 64), each(30.0, 300.0))
   expect_seldom_wrong(right, Recovery.unclear, (edit rng) => {
     recovery_of(List.filled_by(lanes, _ => lucky(edit rng, mean, spread)))
   })
@@ -194,7 +220,7 @@ test "so is a verdict on rejoining, from either side" {
 }
 
 test "luck near 101% is no matter to a method that isn't in a spiral" {
-  lanes = List.filled(8, 10_050) + List.filled(8, 10_150)
+  lanes = repeated([10_050, 10_150])
   expect recovery_of(lanes, each(Drift.spirals, Drift.unclear)) == :unclear
   expect recovery_of(lanes, each(Drift.steady, Drift.improves, Drift.overprotects)) == :recovers(0)
 }
