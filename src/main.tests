@@ -215,6 +215,50 @@ test "a method that may be in a spiral has to sink back to its path too" with sc
   })
 }
 
+test "15 lanes get a whole report but no verdict, even if they all agree" with scenarios {
+  with_tool(() => {
+    expect report_on(windfall, "--lanes 15") == """
+      15 lanes, each with 19 seasons of 1 departure. Seed 1.
+
+      REVENUE per departure (╧ marks a shock, and ░ the revenue that it cost)
+               raw                   still
+      $6,250  ┤     █▁              ┤     █             
+              │     ██▂             │     █             
+      $5,906  ┤     ███▄            ┤     █             
+              │     ████▆▂          │     █             
+      $5,563  ┤     ██████▅         ┤     █             
+              │     ████████▅▁      │     █             
+      $5,219  ┤▅▂   ██████████▆▄▁   ┤▅▅▅▅▅█▅▅▅▅▅▅▅▅▅▅▅▅▅
+              │███▇▆██████████████  │███████████████████
+      $4,875  └─────╧─────────────  └─────╧─────────────
+      season   1                19   1                19
+
+      SPIRALS: the last season with no shocks, against the opening limits
+      Method            Verdict           Revenue  Average fare  High payers
+      (opening limits)                                  $103.00          8.0
+      raw               needs more lanes    -2.9%       $100.00          0.0
+      still             needs more lanes    +0.0%       $103.00          8.0
+
+      "High payers" is how many travelers the forecast thinks would pay more than the
+      cheapest fare. There are really 50.0.
+
+      SHOCK in season 6: revenue after it, against the same run with no shocks
+      Method  Verdict           Season 7  Season 19
+      raw     needs more lanes    +22.0%      +1.0%
+      still   needs more lanes     +0.0%      +0.0%
+
+      RANKING: all seasons, on identical travelers (± is two standard errors)
+      Method    Total revenue  Per departure     Gap to above  Worst lane
+      1. raw    $1,539,750.00         $5,403                            0
+      2. still  $1,484,250.00         $5,208  $194.74 ± $0.00           0
+
+      """
+
+    expect report_on(lasting(windfall, 6), "--lanes 15")
+      .contains("SHOCK in season 6: no season follows it, so there's no recovery to judge")
+  })
+}
+
 test "a market with no travelers, one fare and one season still gets a report" with scenarios {
   with_tool(() => {
     write_file(

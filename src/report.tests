@@ -22,6 +22,14 @@ test "a few lucky lanes don't make a recovery" {
   expect not report.contains("recovers") and not report.contains("rejoins")
 }
 
+test "nor do four lanes that all miss the stuck forecast" {
+  all = samples.read(slump)
+  scenario = Scenario { ..all, methods: all.methods.filter(method => method.name == "measured") }
+  market = Market(scenario)
+  report = text(scenario, market, study.run(scenario, market, 9, 4))
+  expect report.contains("\nmeasured  needs more lanes")
+}
+
 test "the luck that counts for a recovery is in the last season before the next shock" {
   // The first shock is forgotten well before the second.
   small = samples.read(samples.small)
