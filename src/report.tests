@@ -11,6 +11,14 @@ test "any scenario gets a report that names each method in each section" (seed: 
   expect not report.contains("NaN")
 }
 
+test "with fewer than 16 lanes, every verdict in any report asks for more" (seed: u64) {
+  scenario = samples.generated(seed)
+  market = Market(scenario)
+  report = text(scenario, market, study.run(scenario, market, seed, each(1, 2, 4, 8, 15)))
+  tables_of_verdicts = if scenario.has_shock(scenario.seasons - 1) { 1 } else { 2 }
+  expect report.count("needs more lanes") == tables_of_verdicts * scenario.methods.size
+}
+
 const slump: Str = embed "../examples/slump.json"
 
 test "a few lucky lanes don't make a recovery" {

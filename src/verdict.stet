@@ -17,6 +17,8 @@ pub table Drift | text: Str {
 // Compares the last season of a method that met no shocks with what the opening limits earn from
 // the same travelers. Its own first season wouldn't do, since a quick method falls within that one.
 pub fn drift(last: Totals, opening: Totals, gap: Gap, fare_gap: FareGap) -> Drift {
+  claim if gap.lanes < 16 { result is :unclear }
+
   threshold = per_lane(drift_percent, opening.revenue, gap)
   if gap.could_cross(-threshold) or gap.could_cross(threshold) { return :unclear }
 
@@ -71,6 +73,8 @@ spec fn is_level(cents: Int, twin: Int) -> Bool { 99 * twin <= 100 * cents <= 10
 // shocks, the gap between the two in the last of those seasons, and the verdict on that twin.
 pub fn recovery(actual: [i128], calm: [i128], last_gap: Gap, twin: Drift) -> Recovery {
   require calm.all(cents => cents >= 0)
+
+  claim if last_gap.lanes < 16 { result is :unclear }
 
   // Catching up is only called a recovery, or a spiral, if the twin is known to be just that.
   claim if result is :recovers(_) { twin is :steady | :improves | :overprotects }
