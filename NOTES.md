@@ -12,9 +12,6 @@
 - Should a spiral need a forecast of fewer high payers, as in SPEC.md's story? Today lower revenue at
   a lower fare is enough. In slump.json, `unconstrained` spirals down while it expects 117 high
   payers, against 113.5 at first.
-- Should a verdict need some least number of lanes? Today two can do, and so few can all miss a rare
-  stuck forecast. With 2 to 4 lanes of slump.json, up to one seed in six has `measured` catch up after
-  the shock, which over many lanes it doesn't.
 - Should a nearly full period bring a warning? Today it doesn't, though demand then varies too little.
   In slump.json, `measured` improves with 120 or 1,200 moments, and only holds steady with 65.
 - Should a method retest a fare that it has closed? None does, so a shock can leave `measured` or
@@ -29,6 +26,7 @@
 6. A lane that's replayed alone does exactly what it did in the full run.
 7. A method is only said to rejoin from a season after which it stays within 1% of its twin, on
    either side, in every season that's judged.
+8. A run of fewer than 16 lanes gives no verdict but "needs more lanes".
 
 ## Other rules
 - A forecast sees, for each period and fare, how long it was the cheapest one open, and what it sold
@@ -37,10 +35,11 @@
 - The dearest fare is open while any seat is left. A closed fare can reopen when a period starts.
 - Overlapping shocks multiply. Shocks that touch or overlap get one verdict, which looks only at the
   seasons before the next shock.
-- Luck could decide a verdict if a threshold is within two standard errors, or more with few lanes,
-  or if there's just one lane. For a recovery, that's asked only of the last season that's judged, so
-  the number of seasons that it took is an estimate. It's asked of 99%, and also of 101% if the method
-  spirals down or may do so.
+- Luck could decide a verdict if a threshold is within two standard errors, or a little more with few
+  lanes. For a recovery, that's asked only of the last season that's judged, so the number of seasons
+  that it took is an estimate. It's asked of 99%, and also of 101% if the method spirals down or may
+  do so.
+- A shock in the last season says that there's no recovery to judge, however few the lanes.
 - Where a twin earns nothing in a season, earning nothing is level with it, and anything more is
   ahead. In the last season that's judged, luck can still leave that in doubt.
 - The ranking is by revenue over all seasons, shocks included. Exact ties share a rank.

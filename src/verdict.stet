@@ -3,6 +3,9 @@ import ./fare_gap { FareGap }
 import ./gap { Gap }
 import ./totals { Totals }
 
+// Fewer lanes than this get no verdict. However well they agree, they can all miss something rare.
+const min_lanes = 16
+
 // A smaller change in revenue than this counts as steady.
 pub const drift_percent = 2
 
@@ -18,6 +21,8 @@ pub table Drift | text: Str {
 // the same travelers. Its own first season wouldn't do, since a quick method falls within that one.
 pub fn drift(last: Totals, opening: Totals, gap: Gap, fare_gap: FareGap) -> Drift {
   claim if gap.lanes < 16 { result is :unclear }
+
+  if gap.lanes < min_lanes { return :unclear }
 
   threshold = per_lane(drift_percent, opening.revenue, gap)
   if gap.could_cross(-threshold) or gap.could_cross(threshold) { return :unclear }
@@ -98,6 +103,8 @@ pub fn recovery(actual: [i128], calm: [i128], last_gap: Gap, twin: Drift) -> Rec
   claim if result is :ends_ahead {
     is_ahead(actual[actual.size - 1], calm[calm.size - 1]) and twin is :spirals | :unclear
   }
+
+  if last_gap.lanes < min_lanes { return :unclear }
 
   // A method that's ahead of a sound twin has recovered, but one above a spiral hasn't rejoined it.
   must_be_level = twin is :spirals | :unclear
