@@ -9,13 +9,6 @@
   customer types would show it what people would pay, so the analyst supplies an opening forecast.
 - SPEC.md doesn't say what a shock is. Here it's a change in how many travelers come, and never in
   their budgets or in the fares.
-- Should a spiral need a forecast of fewer high payers, as in SPEC.md's story? Today lower revenue at
-  a lower fare is enough. In slump.json, `unconstrained` spirals down while it expects 117 high
-  payers, against 113.5 at first.
-- Should a nearly full period bring a warning? Today it doesn't, though demand then varies too little.
-  In slump.json, `measured` improves with 120 or 1,200 moments, and only holds steady with 65.
-- Should a method retest a fare that it has closed? None does, so a shock can leave `measured` or
-  `sell_up` stuck for good. We take that as a result to show.
 
 ## Rules that must always hold
 1. A forecast never sees who was turned away, or what anyone would have paid.
@@ -33,6 +26,13 @@
   with and without a cheaper one open. It learns after every departure.
 - Nobody cancels, fails to show up, or comes back after being turned away.
 - The dearest fare is open while any seat is left. A closed fare can reopen when a period starts.
+- None of today's methods retests a fare that it has closed, so a shock can leave `measured` or
+  `sell_up` stuck for good. That's a result to show.
+- A spiral needn't expect fewer high payers. That count lumps all of the dearer fares together, and so
+  hides buy-down among them: in slump.json with no shocks, `unconstrained` ends up selling 2 Main
+  seats a departure, where the opening limits sell 16.
+- A nearly full period brings no warning, though demand then varies too little. The advice in
+  README.md is enough.
 - Overlapping shocks multiply. Shocks that touch or overlap get one verdict, which looks only at the
   seasons before the next shock.
 - Luck could decide a verdict if a threshold is within two standard errors, or a little more with few
