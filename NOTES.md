@@ -20,6 +20,10 @@
 7. A method is only said to rejoin from a season after which it stays within 1% of its twin, on
    either side, in every season that's judged.
 8. A run of fewer than 16 lanes gives no verdict but "needs more lanes".
+9. In every departure, and so in every total, revenue and the three losses add up to the ceiling, to
+   the cent. None is negative.
+10. Looking back changes no sale: each revenue in `losses` is the one that `csv` or `replay` gives.
+11. The ceiling and all open don't depend on any method or opening forecast.
 
 ## Other rules
 - A forecast sees, for each period and fare, how long it was the cheapest one open, and what it sold
@@ -44,6 +48,14 @@
   ahead. In the last season that's judged, luck can still leave that in doubt.
 - The ranking is by revenue over all seasons, shocks included. Exact ties share a rank.
 - Totals are exact. Averages are rounded only for display.
+- `losses` shows money as the average for a departure. Each figure is rounded alone from its exact
+  total, to the nearest cent with halves going up, so a row can miss the ceiling by a cent or two.
+- Captured comes from the exact totals, and has one decimal. Halves go away from zero, and it's never
+  "-0.0%". It has no lower limit.
+- `losses` puts the highest exact revenue over the seasons shown first, and ties keep the scenario's
+  order. With `--csv`, the methods are in the scenario's order.
+- `losses` refuses `--only-lane` with `--lanes`, even with the default number. With `--season`, it
+  still refuses a scenario whose mistake is in a later season.
 - Lanes count from 0, and seasons from 1. A lane's travelers don't depend on how many lanes there are.
 - The lanes' widths set these limits: 65,535 each of seats, seasons, departures in a season and
   moments in a period, 255 fares, a price or budget of $10,000,000, and 2^32 lanes.
