@@ -4,6 +4,7 @@ part proofs/block
 import masks
 import ./booking
 import ./fare_gap { Takings }
+import ./hindsight { Hindsight }
 import ./ledger { Ledger, flown }
 import ./market { Demand, Draws, Span, Stream, Streams }
 import ./marks { Marks, lanes }
@@ -49,7 +50,13 @@ pub proof fn a_new_desk_knows_no_customers(a: Scenario, b: Scenario) {
 }
 
 // The space in which a block's seasons are flown.
-pub type Workspace { max_sets: Size, desks: List<Desk> = [], draws: Draws, marks: List<Marks> = [] }
+pub type Workspace {
+  max_sets: Size,
+  desks: List<Desk> = [],
+  draws: Draws,
+  marks: List<Marks> = [],
+  pub hindsight: Hindsight? = none,  // If there is one, it's shown every traveler and every sale.
+}
 
 // A departure whose marks would be more than `max_sets` is drawn and sold a *leg* at a time. Each
 // airline then needs a desk of its own, which is about as large as two sets for each fare.
@@ -135,6 +142,9 @@ pub fn Block.fly_season(
         invariant @meets(demand, number, spans[from..to], sets, space.marks, at)
 
         demand.draw(streams, span, edit space.draws, edit space.marks.chunk(at, sets))
+        if edit space.hindsight is some(hindsight) {
+          hindsight.see_travelers(demand.stretch(span, space.marks.chunk(at, sets)))
+        }
       }
 
       leg = Leg {
@@ -156,9 +166,20 @@ pub fn Block.fly_season(
         }
 
         edit desk = space.desks[min(at, desks - 1)]
-        desk.sell(edit airline, demand, leg, edit sold[at], proof_only(self), proof_only(number))
+        desk.sell(
+          edit airline,
+          demand,
+          leg,
+          edit sold[at],
+          edit space.hindsight,
+          at,
+          proof_only(self),
+          proof_only(number),
+        )
       }
     }
+
+    if edit space.hindsight is some(hindsight) { hindsight.end_departure() }
   }
 
   prove every counts in sold {
@@ -183,6 +204,8 @@ simd fn Desk.sell(
   demand: Demand,
   leg: Leg,
   edit sold: [[u32; lanes]],
+  edit hindsight: Hindsight?,
+  method: Size,
   block: ProofOnly<Block>,
   departure: ProofOnly<u32>,
 ) {
@@ -213,6 +236,10 @@ simd fn Desk.sell(
         edit @ledger,
         fare => @limits.hold(outlook, fare),
       )
+
+      if edit hindsight is some(watching) {
+        watching.see_sale(method, stretch, u16(span.first), @ledger)
+      }
     }
 
     if span.ends_period {

@@ -1,3 +1,4 @@
+import ./losses { Flight }
 import ./market { Market }
 import ./samples
 
@@ -16,4 +17,32 @@ test "a departure that's sold in legs comes out as it does whole" {
   }
 
   expect cut == whole and roomy.desks.size == 1 and cramped.desks.size == cut.size
+}
+
+test "so do its losses, and looking back at it changes nothing that's sold or learned" {
+  seed = u64(each(1..=3))
+  scenario =
+    samples.generated(seed, samples.Limits { periods: 5, customers: 9, seats: 60, moments: 250 })
+  demand = Market(scenario).calm
+  block = Block { seed, first_lane: 0, size: lanes }
+  opening = scenario.methods.map(method => Outlook(scenario.fares, 250, method))
+  var unwatched = copy opening, space = Workspace(scenario)
+  expected = block.fly_season(scenario, demand, 0, edit unwatched, edit space)
+
+  flight = Flight { seats: u16(scenario.seats), prices: scenario.prices() }
+  var found = List<losses.Losses>()
+  for max_sets in [space.max_sets, 0, 2 * demand.sets()] {
+    var airlines = copy opening
+    var watched = Workspace {
+      ..space,
+      max_sets,
+      hindsight: Hindsight(flight, airlines.size, 0, lanes),
+    }
+
+    expect block.fly_season(scenario, demand, 0, edit airlines, edit watched) == expected
+    expect airlines == unwatched
+    if edit watched.hindsight is some(hindsight) { found.push(hindsight.end_season()) }
+  }
+
+  expect found == [found[0], found[0], found[0]]
 }

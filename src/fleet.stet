@@ -23,7 +23,7 @@ pub fn Fleet.new(scenario: Scenario) -> Fleet {
   }
 }
 
-fn new_airline(scenario: Scenario, method: Method) -> Outlook {
+pub fn new_airline(scenario: Scenario, method: Method) -> Outlook {
   Outlook(scenario.fares, scenario.moments_per_period, method)
 }
 

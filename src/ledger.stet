@@ -16,7 +16,7 @@ pub type Ledger {
   pub readonly entries: List<Entry>,
   pub readonly first: Size,                    // The entries before this one are blank.
   pub readonly fares: List<FareSales<lanes>>,  // A blank entry's counts are left from before.
-  sold: List<[u16; lanes]>,                    // By fare, the whole departure's passengers.
+  pub readonly sold: List<[u16; lanes]>,       // By fare, the whole departure's passengers.
 }
   claim @entries.size == @fares.size == @sold.size
   claim every fare, entry in @entries { fare >= @first or entry.is_blank() }

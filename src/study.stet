@@ -105,7 +105,7 @@ pub proof fn each_lane_is_in_one_block(lane_count: LaneCount, most_parts: Int, s
 
 // The work is split the same way on any machine, so that sums of floats come out the same. Each
 // part holds totals for every method and season, so a very long run gets fewer of them.
-fn max_parts(scenario: Scenario) -> Int {
+pub fn max_parts(scenario: Scenario) -> Int {
   if scenario.seasons * scenario.methods.size <= 50_000 { 64 } else { 8 }
 }
 
