@@ -67,6 +67,11 @@ pub fn Losses.add(edit self, other: Losses) {
   for method, edit account in @accounts { account.add(other.accounts[method]) }
 }
 
+// Returns the methods' positions, with the one that earned most first. Ties keep their order.
+pub fn Losses.ranking(self) -> List<Int> {
+  List.filled_by(@accounts.size, at => at).sorted_by(at => -@accounts[at].revenue)
+}
+
 // Adds one lane's departure, which has a manifest for each method.
 pub fn Losses.add_departure(
   edit self,

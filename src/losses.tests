@@ -77,3 +77,9 @@ test "departures are worked out alone, so one's empty seat is no use to another"
     accounts: [Account { revenue: 100, crowded_out: 150 }],
   }
 }
+
+test "a cent decides the ranking, and ties keep their order" {
+  revenues = [5, i128(1) << 70, 5, (i128(1) << 70) + 1, 5]
+  expect Losses { accounts: revenues.map(revenue => Account { revenue }) }.ranking()
+    == [3, 1, 0, 2, 4]
+}

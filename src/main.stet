@@ -2,7 +2,9 @@
 import cli
 import io
 import system
+import ./audit { Scope }
 import ./export
+import ./loss_report
 import ./market { Market }
 import ./replay
 import ./report
@@ -14,6 +16,7 @@ type Command =
   | run(scenario: cli.File, Run)                      // chart, judge and rank the methods
   | csv(scenario: cli.File, Run)                      // print each method's seasons as CSV
   | replay(scenario: cli.File, method: Text, Replay)  // live through one lane alone
+  | losses(scenario: cli.File, LookBack)              // show the ceiling, and the losses
 
 data Run {
   lanes: LaneCount = 1024,  // how many separate histories to simulate
@@ -24,6 +27,11 @@ data Replay {
   lane: u32,       // which lane, counting from 0
   seed: u64 = 1,   // the seed of the run that it was in
   season: Count?,  // show each departure of this season
+}
+
+data LookBack {
+  lanes: LaneCount = 1024,  // how many separate histories to simulate
+  seed: u64 = 1,            // chooses the travelers
 }
 
 Command is cli.Cli
@@ -58,6 +66,17 @@ fn replay_lane(scenario: Scenario, method_name: Str, options: Replay) -> Text {
   "{title}, in season {season}\n{replay.departures_text(scenario, market, lane, season - 1)}"
 }
 
+fn look_back(scenario: Scenario, options: LookBack) -> Text {
+  scope = Scope {
+    seed: options.seed,
+    lanes: :first(options.lanes),
+    from_season: 1,
+    to_season: scenario.seasons,
+  }
+
+  loss_report.text(scenario, scope, audit.run(scenario, Market(scenario), scope))
+}
+
 fn load(file: cli.File) -> Scenario { scenario.read(io.read(file.path())) }
 
 fn output_of(command: Command) -> Text {
@@ -65,6 +84,7 @@ fn output_of(command: Command) -> Text {
     :run(file, options) => report_study(load(file), options)
     :csv(file, options) => export_study(load(file), options)
     :replay(file, method, options) => replay_lane(load(file), method, options)
+    :losses(file, options) => look_back(load(file), options)
   }
 }
 

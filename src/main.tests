@@ -323,3 +323,97 @@ test "each command uses the seed and the lane that it's given" with scenarios {
     expect run_command("replay small raw 4294967295 --seed 9").stdout.ends_with("{last}\n")
   })
 }
+
+fn losses_on(flight: Str, options: Str) -> Text {
+  write_file("flight", flight)
+  ran = run_command("losses flight {options}")
+  expect ran.exit_code == 0 and ran.stderr == ""
+  ran.stdout
+}
+
+// The families are a cent short of the full fare, and the students a cent short of any.
+const cent_short: Str = `
+  {
+    "seats": 6, "seasons": 1, "departures_per_season": 1, "moments_per_period": 4,
+    "fares": [
+      {"name": "Cheap", "price": 100, "opening_forecast": [4, 4, 0]},
+      {"name": "Mid", "price": 150, "opening_forecast": [0, 0, 0]},
+      {"name": "Full", "price": 400, "opening_forecast": [0, 0, 2]}
+    ],
+    "customers": [
+      {"name": "holiday", "travelers": [4, 0, 0], "pays_from": 120, "pays_up_to": 120},
+      {"name": "family", "travelers": [0, 4, 0], "pays_from": 399.99, "pays_up_to": 399.99},
+      {"name": "student", "travelers": [0, 0, 4], "pays_from": 99.99, "pays_up_to": 99.99}
+    ],
+    "methods": [{"name": "still", "forecast": "fixed"}]
+  }
+  `
+
+test "losses shows a method that earns less than it would with no limits" with scenarios {
+  with_tool(() => {
+    expect losses_on(cent_short, "") == """
+      1,024 lanes, season 1. Seed 1.
+      Per departure, the ceiling is $800.00 and all open earns $600.00.
+
+      Method  Revenue  Buy-down  Empty seats  Crowded out  Captured
+      still   $450.00     $0.00      $300.00       $50.00    -75.0%
+
+      """
+  })
+}
+
+const one_fare: Str = `
+  {
+    "seats": 5, "seasons": 2, "departures_per_season": 2, "moments_per_period": 12,
+    "fares": [{"name": "Only", "price": 99.99, "opening_forecast": [4]}],
+    "customers": [{"name": "all", "travelers": [8], "pays_from": 50, "pays_up_to": 150}],
+    "methods": [
+      {"name": "zed", "forecast": "fixed"}, {"name": "abe", "forecast": "sales", "memory": 2}
+    ]
+  }
+  `
+
+test "with one fare there's nothing to capture, and the methods tie" with scenarios {
+  with_tool(() => {
+    expect losses_on(one_fare, "--lanes 2") == """
+      2 lanes, seasons 1 to 2. Seed 1.
+      Per departure, the ceiling is $324.97 and all open earns $324.97.
+
+      Method  Revenue  Buy-down  Empty seats  Crowded out  Captured
+      zed     $324.97     $0.00        $0.00        $0.00       n/a
+      abe     $324.97     $0.00        $0.00        $0.00       n/a
+
+      """
+
+    expect losses_on(one_fare, "--lanes 1 --seed 8")
+      .starts_with("1 lane, seasons 1 to 2. Seed 8.\n")
+  })
+}
+
+const two_fares: Str = embed "../examples/two-fares.json"
+
+test "losses puts the method that earned most first" with scenarios {
+  with_tool(() => {
+    expect losses_on(two_fares, "--lanes 16") == """
+      16 lanes, seasons 1 to 32. Seed 1.
+      Per departure, the ceiling is $20,968.38 and all open earns $14,999.00.
+
+      Method            Revenue   Buy-down  Empty seats  Crowded out  Captured
+      measured       $17,698.19  $2,466.21      $659.94      $144.04     45.2%
+      sell-up        $17,649.13  $2,356.25      $859.15      $103.86     44.4%
+      unconstrained  $15,155.98  $3,916.65        $3.37    $1,892.38      2.6%
+      raw-sales      $15,050.34  $3,958.98        $2.86    $1,956.20      0.9%
+
+      """
+  })
+}
+
+test "losses treats a bad scenario or file as run does" with scenarios {
+  with_tool(() => {
+    write_file("crowded", samples.certain.replace(`"demand_percent": 0`, `"demand_percent": 200`))
+    (arguments, exit_code) = each(("broken", 1), ("crowded", 1), ("x", 2))
+    ran = run_command("losses {arguments}")
+    expect ran == run_command("run {arguments}") and ran.exit_code == exit_code
+    expect run_command("losses small --lanes 0").exit_code == 2
+  })
+}
