@@ -18,9 +18,11 @@ type Command =
   | replay(scenario: cli.File, method: Text, Replay)  // live through one lane alone
   | losses(scenario: cli.File, LookBack)              // show the ceiling, and the losses
 
+const default_lanes = 1024
+
 data Run {
-  lanes: LaneCount = 1024,  // how many separate histories to simulate
-  seed: u64 = 1,            // chooses the travelers
+  lanes: LaneCount = default_lanes,  // how many separate histories to simulate
+  seed: u64 = 1,                     // chooses the travelers
 }
 
 data Replay {
@@ -30,9 +32,11 @@ data Replay {
 }
 
 data LookBack {
-  lanes: LaneCount = 1024,  // how many separate histories to simulate
-  seed: u64 = 1,            // chooses the travelers
-}
+  lanes: LaneCount?,  // how many separate histories to simulate, 1024 by default
+  seed: u64 = 1,      // chooses the travelers
+  season: Count?,     // show this season alone
+  only_lane: u32?,    // fly this lane alone, counting from 0
+} where lanes is none or only_lane is none, "--only-lane can't be used with --lanes"
 
 Command is cli.Cli
 Replay is cli.Cli { lane as "LANE" }
@@ -49,6 +53,12 @@ fn export_study(scenario: Scenario, options: Run) -> Text {
   export.csv_text(scenario, study.run(scenario, Market(scenario), options.seed, options.lanes))
 }
 
+fn check_season(scenario: Scenario, season: Count) {
+  if season > scenario.seasons {
+    fail Misuse { reason: "the last season is {scenario.seasons}" }
+  }
+}
+
 fn replay_lane(scenario: Scenario, method_name: Str, options: Replay) -> Text {
   market = Market(scenario)
   method = scenario.methods.first_where(each => each.name == method_name) else {
@@ -59,22 +69,27 @@ fn replay_lane(scenario: Scenario, method_name: Str, options: Replay) -> Text {
   lane = replay.Lane { seed: options.seed, number: options.lane, method }
   title = "Lane {lane.number} of {method.name}, with seed {lane.seed}"
   season = options.season else return "{title}\n{replay.seasons_text(scenario, market, lane)}"
-  if season > scenario.seasons {
-    fail Misuse { reason: "the last season is {scenario.seasons}" }
-  }
+  check_season(scenario, season)
 
   "{title}, in season {season}\n{replay.departures_text(scenario, market, lane, season - 1)}"
 }
 
 fn look_back(scenario: Scenario, options: LookBack) -> Text {
+  market = Market(scenario)
+  if options.season is some(season) { check_season(scenario, season) }
+
   scope = Scope {
     seed: options.seed,
-    lanes: :first(options.lanes),
-    from_season: 1,
-    to_season: scenario.seasons,
+    lanes: if options.only_lane is some(lane) {
+      :only(lane)
+    } else {
+      :first(options.lanes else default_lanes)
+    },
+    from_season: options.season else 1,
+    to_season: options.season else scenario.seasons,
   }
 
-  loss_report.text(scenario, scope, audit.run(scenario, Market(scenario), scope))
+  loss_report.text(scenario, scope, audit.run(scenario, market, scope))
 }
 
 fn load(file: cli.File) -> Scenario { scenario.read(io.read(file.path())) }

@@ -414,6 +414,86 @@ test "losses treats a bad scenario or file as run does" with scenarios {
     (arguments, exit_code) = each(("broken", 1), ("crowded", 1), ("x", 2))
     ran = run_command("losses {arguments}")
     expect ran == run_command("run {arguments}") and ran.exit_code == exit_code
+    expect run_command("losses {arguments} --season 1") == ran
     expect run_command("losses small --lanes 0").exit_code == 2
+  })
+}
+
+const slump: Str = embed "../examples/slump.json"
+
+test "losses shows one season of one lane" with scenarios {
+  with_tool(() => {
+    expect losses_on(slump, "--only-lane 910 --season 30") == """
+      Lane 910, season 30. Seed 1.
+      Per departure, the ceiling is $41,865.38 and all open earns $20,642.31.
+
+      Method             Revenue   Buy-down  Empty seats  Crowded out  Captured
+      never-learn     $31,364.08  $8,853.08      $789.77      $858.46     50.5%
+      unconstrained   $30,538.77  $9,953.08      $138.92    $1,234.62     46.6%
+      sell-up         $30,380.92  $8,993.85    $2,258.31      $232.31     45.9%
+      measured        $29,678.46  $4,418.46    $6,880.00      $888.46     42.6%
+      raw-sales       $20,810.77  $8,886.92        $0.00   $12,167.69      0.8%
+      raw-sales-fast  $20,768.46  $8,860.00        $0.00   $12,236.92      0.6%
+
+      """
+  })
+}
+
+// Families, then holidaymakers, then business travelers, who stay away in the second season.
+const three_waves: Str = `
+  {
+    "seats": 6, "seasons": 3, "departures_per_season": 1, "moments_per_period": 4,
+    "fares": [
+      {"name": "Cheap", "price": 100, "opening_forecast": [4, 4, 0]},
+      {"name": "Mid", "price": 200, "opening_forecast": [0, 0, 0]},
+      {"name": "Full", "price": 400, "opening_forecast": [0, 0, 2]}
+    ],
+    "customers": [
+      {"name": "family", "travelers": [4, 0, 0], "pays_from": 250, "pays_up_to": 250},
+      {"name": "holiday", "travelers": [0, 4, 0], "pays_from": 120, "pays_up_to": 120},
+      {"name": "business", "travelers": [0, 0, 4], "pays_from": 500, "pays_up_to": 500}
+    ],
+    "shocks": [{"from_season": 2, "to_season": 2, "demand_percent": 0, "customer": "business"}],
+    "methods": [
+      {"name": "raw", "forecast": "sales", "memory": 1}, {"name": "still", "forecast": "fixed"}
+    ]
+  }
+  `
+
+test "losses ranks the methods by the seasons that it shows" with scenarios {
+  with_tool(() => {
+    expect losses_on(three_waves, "--only-lane 4294967295 --season 2") == """
+      Lane 4294967295, season 2. Seed 1.
+      Per departure, the ceiling is $1,000.00 and all open earns $600.00.
+
+      Method  Revenue  Buy-down  Empty seats  Crowded out  Captured
+      raw     $500.00   $300.00      $200.00        $0.00    -25.0%
+      still   $500.00   $300.00      $200.00        $0.00    -25.0%
+
+      """
+
+    expect losses_on(three_waves, "--lanes 3 --season 3") == """
+      3 lanes, season 3. Seed 1.
+      Per departure, the ceiling is $2,000.00 and all open earns $600.00.
+
+      Method    Revenue  Buy-down  Empty seats  Crowded out  Captured
+      still   $1,300.00   $300.00        $0.00      $400.00     50.0%
+      raw       $600.00   $400.00        $0.00    $1,000.00      0.0%
+
+      """
+  })
+}
+
+test "losses refuses a season after the last, and one lane with many" with scenarios {
+  with_tool(() => {
+    write_file("flight", three_waves)
+    expect run_command("losses flight --season 4")
+      == CommandResult { exit_code: 2, stderr: "spiral: the last season is 3\n" }
+    expect run_command("losses flight --season 0").exit_code == 2
+    expect run_command("losses flight --only-lane 4294967296").exit_code == 2
+
+    both = run_command("losses flight --only-lane 3 --lanes 1024")
+    expect both.exit_code == 2 and both.stdout == ""
+    expect both.stderr.contains("--only-lane can't be used with --lanes")
   })
 }
