@@ -1,5 +1,7 @@
-// A study's numbers as CSV, for analysts who want their own charts.
+// A study's numbers or a flight's losses as CSV, for analysts who want their own charts.
 import csv
+import ./audit { Scope }
+import ./losses { Losses }
 import ./scenario { Scenario }
 import ./study { Study }
 
@@ -12,10 +14,27 @@ const columns: List<Text> = [
   "high_payers_expected",
 ]
 
+const loss_columns: List<Text> = [
+  "method",
+  "season",
+  "departures",
+  "revenue_cents",
+  "buy_down_cents",
+  "empty_seats_cents",
+  "crowded_out_cents",
+  "ceiling_cents",
+  "all_open_cents",
+]
+
+fn start(header: [Text]) -> csv.Writer {
+  var writer = csv.Writer.for_people(',', line_ending: :lf)
+  writer.write_row(header)
+  writer
+}
+
 // There's a row for each method and season, and its amounts are totals over all lanes.
 pub fn csv_text(scenario: Scenario, study: Study) -> Text {
-  var writer = csv.Writer.for_people(',', line_ending: :lf)
-  writer.write_row(columns + scenario.fares.map(fare => "sold_{fare.name}"))
+  var writer = start(columns + scenario.fares.map(fare => "sold_{fare.name}"))
   for at, outcome in study.outcomes {
     for season, totals in outcome.seasons {
       cells: List<Text> = [
@@ -28,6 +47,31 @@ pub fn csv_text(scenario: Scenario, study: Study) -> Text {
       ]
 
       writer.write_row(cells + totals.sold.map(count => "{count}"))
+    }
+  }
+
+  writer.take_text()
+}
+
+// The same, for the seasons and lanes that are in scope.
+pub fn losses_text(scenario: Scenario, scope: Scope, seasons: [Losses]) -> Text {
+  var writer = start(loss_columns)
+  for number, method in scenario.methods {
+    for at, season in seasons {
+      account = season.accounts[number]
+      cells: List<Text> = [
+        method.name,
+        "{scope.from_season + at}",
+        "{season.departures}",
+        "{account.revenue}",
+        "{account.buy_down}",
+        "{account.empty_seats}",
+        "{account.crowded_out}",
+        "{season.ceiling}",
+        "{season.all_open}",
+      ]
+
+      writer.write_row(cells)
     }
   }
 

@@ -36,6 +36,7 @@ data LookBack {
   seed: u64 = 1,      // chooses the travelers
   season: Count?,     // show this season alone
   only_lane: u32?,    // fly this lane alone, counting from 0
+  csv: Bool,          // print each season's exact totals as CSV
 } where lanes is none or only_lane is none, "--only-lane can't be used with --lanes"
 
 Command is cli.Cli
@@ -89,7 +90,9 @@ fn look_back(scenario: Scenario, options: LookBack) -> Text {
     to_season: options.season else scenario.seasons,
   }
 
-  loss_report.text(scenario, scope, audit.run(scenario, market, scope))
+  seasons = audit.run(scenario, market, scope)
+  if options.csv { return export.losses_text(scenario, scope, seasons) }
+  loss_report.text(scenario, scope, seasons)
 }
 
 fn load(file: cli.File) -> Scenario { scenario.read(io.read(file.path())) }

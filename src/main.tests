@@ -497,3 +497,77 @@ test "losses refuses a season after the last, and one lane with many" with scena
     expect both.stderr.contains("--only-lane can't be used with --lanes")
   })
 }
+
+const losses_header: Text = "method,season,departures,revenue_cents,buy_down_cents,"
+  + "empty_seats_cents,crowded_out_cents,ceiling_cents,all_open_cents\n"
+
+test "losses prints each method's seasons as CSV, in the scenario's order" with scenarios {
+  with_tool(() => {
+    expect losses_on(three_waves, "--lanes 1 --csv") == losses_header + """
+      raw,1,1,130000,30000,0,40000,200000,60000
+      raw,2,1,50000,30000,20000,0,100000,60000
+      raw,3,1,60000,40000,0,100000,200000,60000
+      still,1,1,130000,30000,0,40000,200000,60000
+      still,2,1,50000,30000,20000,0,100000,60000
+      still,3,1,130000,30000,0,40000,200000,60000
+
+      """
+
+    expect losses_on(three_waves, "--only-lane 70 --season 3 --csv") == losses_header + """
+      raw,3,1,60000,40000,0,100000,200000,60000
+      still,3,1,130000,30000,0,40000,200000,60000
+
+      """
+  })
+}
+
+// Its periods have two stretches, and some of its travelers won't take the cheapest fare.
+const long_periods: Str = `
+  {
+    "seats": 14, "seasons": 3, "departures_per_season": 2, "moments_per_period": 130,
+    "fares": [
+      {"name": "Flex", "price": 410.55, "opening_forecast": [1, 4]},
+      {"name": "Saver", "price": 89.99, "opening_forecast": [9, 4]},
+      {"name": "Main", "price": 199.01, "opening_forecast": [3, 4]}
+    ],
+    "customers": [
+      {"name": "holiday", "travelers": [11, 4], "pays_from": 60, "pays_up_to": 240},
+      {"name": "business", "travelers": [1, 5], "pays_from": 180, "pays_up_to": 600},
+      {"name": "corporate", "travelers": [1, 3], "pays_from": 150, "pays_up_to": 500,
+        "cheapest_fare": "Main"}
+    ],
+    "shocks": [{"from_season": 2, "to_season": 2, "demand_percent": 50}],
+    "methods": [
+      {"name": "raw", "forecast": "sales", "memory": 2},
+      {"name": "sell-up", "forecast": "sell_up", "memory": 2, "sell_up_percent": [40, 60]},
+      {"name": "measured", "forecast": "measured", "memory": 2}
+    ]
+  }
+  `
+
+test "losses prints exact totals over all lanes" with scenarios {
+  with_tool(() => {
+    expect losses_on(long_periods, "--lanes 70 --seed 7 --csv") == losses_header + """
+      raw,1,140,30024375,12284006,1766223,2056134,46130738,20164014
+      raw,2,140,16501871,11256296,548939,398824,28705930,15764374
+      raw,3,140,22576291,10804410,8999,12849140,46238840,19816182
+      sell-up,1,140,31923540,10439116,3244284,523798,46130738,20164014
+      sell-up,2,140,17574070,6033588,5098272,0,28705930,15764374
+      sell-up,3,140,33174992,9233544,2850070,980234,46238840,19816182
+      measured,1,140,31735370,9750134,3987362,657872,46130738,20164014
+      measured,2,140,16539549,6197208,5860153,109020,28705930,15764374
+      measured,3,140,30494146,7346526,5238834,3159334,46238840,19816182
+
+      """
+  })
+}
+
+test "losses quotes a method's name as csv does" with scenarios {
+  with_tool(() => {
+    (name, cell) = each((`a, \"b\"`, `"a, ""b"""`), ("=1+1", `"'=1+1"`))
+    row = losses_on(cent_short.replace("still", name), "--lanes 1 --csv").lines()[1]
+    plain_row = run_command("csv flight --lanes 1").stdout.lines()[1]
+    expect row.cut_text("45000").0 == plain_row.cut_text("45000").0
+    expect row.starts_with(cell)
+  })
+}
