@@ -68,6 +68,9 @@ pub simd fn Hindsight.see_sale(
   first: u16,
   ledger: Ledger,
 ) {
+  // No method's sale reaches the crowd, from which the ceiling and all open are worked out.
+  claim identical(self, Hindsight { ..old self, manifests: @manifests })
+
   edit manifest = @manifests[method]
   var open_for = [u16(0); lanes], closed_at: Bytes = [0; lanes]
   for fare in ledger.first..ledger.fares.size {
