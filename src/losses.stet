@@ -157,12 +157,7 @@ inline fn Flight.price_of(self, counts: [[u16; lanes]], lane: Size) -> Int {
   claim result >= 0 and result == @worth_of(counts, lane)
 
   var cents = 0
-  for fare, price in @prices {
-    invariant cents >= 0 and cents == worth(@prices, in_lane(counts, lane), fare)
-
-    cents += Int(price) * counts[fare][lane]
-  }
-
+  for fare, price in @prices { cents += Int(price) * counts[fare][lane] }
   cents
 }
 
