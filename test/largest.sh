@@ -16,16 +16,24 @@ top='{"name": "top", "price": 9999999.99, "opening_forecast": [65535]}'
 # The largest cabin fills at the highest price. slow/huge_total.sh takes this much further.
 scenario 65535 1 10 65535 "$top" > cabin.json
 "$PROGRAM" run cabin.json --lanes 128 | grep -qF '$838,847,999,161,152.00'
+"$PROGRAM" losses cabin.json --lanes 128 | grep -qF 'the ceiling is $655,349,999,344.65 and'
 
 scenario 2 65535 1 3 "$top" > seasons.json
 "$PROGRAM" run seasons.json --lanes 128 | grep -qF '$167,769,599,832,230.40'
 "$PROGRAM" replay seasons.json m 4294967295 | grep -qF 'Total revenue: $1,310,699,998,689.30'
+"$PROGRAM" losses seasons.json --only-lane 4294967295 --csv | tail -n 1 |
+  grep -qx 'm,65535,1,1999999998,0,0,0,1999999998,1999999998'
 
 scenario 2 1 65535 3 "$top" > departures.json
 "$PROGRAM" run departures.json --lanes 128 | grep -qF '$167,769,599,832,230.40'
+"$PROGRAM" losses departures.json --lanes 128 --csv | grep -q '^m,1,8388480,16776959983223040,0,0,0,'
 
 # With the most fares, lane 0 still earns the same in a vector as it does alone.
 fares=$(for n in $(seq 254); do printf '{"name": "f%s", "price": %s, "opening_forecast": [1]},' "$n" "$n"; done)
 scenario 400 3 20 600 "$fares $top" > fares.json
 alone=$("$PROGRAM" replay fares.json m 0 | tail -n 1 | cut -d' ' -f3)
 "$PROGRAM" run fares.json --lanes 1 | grep -qF "$alone"
+
+# Everyone there would pay the top fare, and with no limits they'd all pay the cheapest.
+"$PROGRAM" losses fares.json --lanes 1 |
+  grep -qF 'the ceiling is $3,999,999,996.00 and all open earns $400.00.'
