@@ -1,14 +1,19 @@
 # Notes
 
 ## Open questions
+- Nothing says what happens when a shock's price reaches or passes another fare's. It isn't among
+  the mistakes, so we allow it, and sell that season's fares in order of that season's prices, which
+  keeps rule 4. `cheapest_fare` and "high payers" then go by that order, as if those prices were
+  listed, and each forecast stays with the fare that it's about. Fares at one price keep their
+  listed order, and the first counts as the cheaper. Should such a price be refused instead?
 - SPEC.md doesn't say what counts as a spiral or a recovery. We compare each method with controls
   that meet the same travelers: the opening limits for a spiral, and the same method without the
   shocks for a recovery. The thresholds of 2% and 1% are ours. If the opening limits already give
   every seat away, there's nowhere to fall, and a method that stays there holds steady.
 - SPEC.md doesn't say what a forecast knows before its first departure. Working that out from the
   customer types would show it what people would pay, so the analyst supplies an opening forecast.
-- SPEC.md doesn't say what a shock is. Here it's a change in how many travelers come, and never in
-  their budgets or in the fares.
+- SPEC.md doesn't say what a shock is. Here it's a change in how many travelers come, in a fare's
+  price or in both, and never in their budgets.
 
 ## Rules that must always hold
 1. A forecast never sees who was turned away, or what anyone would have paid.
@@ -24,6 +29,9 @@
    the cent. None is negative.
 10. Looking back changes no sale: each revenue in `losses` is the one that `csv` or `replay` gives.
 11. The ceiling and all open don't depend on any method or opening forecast.
+12. Every ticket is counted at the price that its fare had in that season.
+13. A scenario in which no shock has a price prints what it did before shocks had prices, and runs no
+    slower.
 
 ## Other rules
 - A forecast sees, for each period and fare, how long it was the cheapest one open, and what it sold
@@ -37,8 +45,10 @@
   seats a departure, where the opening limits sell 16.
 - A nearly full period brings no warning, though demand then varies too little. The advice in
   README.md is enough.
-- Overlapping shocks multiply. Shocks that touch or overlap get one verdict, which looks only at the
-  seasons before the next shock.
+- Overlapping changes in demand multiply. Shocks that touch or overlap get one verdict, which looks
+  only at the seasons before the next shock.
+- A shock that gives a fare its listed price is still marked and judged.
+- Columns of fares are always in the order of their listed prices, whatever a season's are.
 - Luck could decide a verdict if a threshold is within two standard errors, or a little more with few
   lanes. For a recovery, that's asked only of the last season that's judged, so the number of seasons
   that it took is an estimate. It's asked of 99%, and also of 101% if the method spirals down or may
@@ -59,8 +69,8 @@
 - Lanes count from 0, and seasons from 1. A lane's travelers don't depend on how many lanes there are.
 - The lanes' widths set these limits: 65,535 each of seats, seasons, departures in a season and
   moments in a period, 255 fares, a price or budget of $10,000,000, and 2^32 lanes.
-- A scenario is refused if it has an unknown field, a repeated name or price, or a period that
-  expects more travelers than it has moments.
+- A scenario is refused if it has an unknown field, a repeated name or listed price, or a period
+  that expects more travelers than it has moments.
 - A chart has at most 32 columns, and averages the seasons that share one. Its scale needn't start at
   zero.
 - The exit code is 1 for a mistake in the scenario, 2 for a wrong argument or a file that can't be
