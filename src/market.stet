@@ -117,7 +117,7 @@ fn expected_count(scenario: Scenario, customer: Customer, period: Int, season: I
   at = season else return count
   for shock in scenario.shocks {
     if shock.covers(at) and (shock.customer is none or shock.customer == customer.name) {
-      count = count * F64(shock.demand_percent) / 100.0
+      if shock.demand_percent is some(percent) { count = count * F64(percent) / 100.0 }
     }
   }
 

@@ -33,9 +33,15 @@ pub data Customer {
 pub data Shock {
   from_season: Count,
   to_season: Count,
-  demand_percent: Size,
-  customer: Name?,  // With none, it hits every type of customer.
-} where from_season <= to_season, "from_season is after to_season"
+  demand_percent: Size? = none,
+  customer: Name? = none,  // With none, the change in demand hits every type of customer.
+  fare: Name? = none,
+  price: Price? = none,  // What that fare costs everyone in these seasons.
+}
+  where from_season <= to_season, "from_season is after to_season",
+    (fare is none) == (price is none), "fare and price go together",
+    price is not none or demand_percent is not none, "a shock needs a price or a demand_percent",
+    customer is none or demand_percent is not none, "customer goes with demand_percent"
 
 pub type Rule = fixed | sales | unconstrained | sell_up | measured
 
@@ -74,6 +80,7 @@ pub fn read(source: [u8]) -> Scenario {
   scenario.check_fares()
   scenario.check_customers()
   scenario.check_shocks()
+  scenario.check_repricings()
   scenario.check_methods()
   scenario
 }
@@ -165,6 +172,21 @@ fn Scenario.check_shocks(self) {
     check(shock.to_season <= @seasons, "a shock goes past the last season, which is {@seasons}")
     if shock.customer is some(name) {
       check(@customers.any(each => each.name == name), "shocks: no customer is named {name}")
+    }
+
+    if shock.fare is some(name) {
+      check(@find_fare(name) is not none, "shocks: no fare is named {name}")
+    }
+  }
+}
+
+// A fare has one price in a season.
+fn Scenario.check_repricings(self) {
+  for fare in @fares {
+    shocks = @shocks.filter(shock => shock.fare == fare.name).sorted_by(shock => shock.from_season)
+    for at in 1..shocks.size {
+      season = shocks[at].from_season
+      check(shocks[at - 1].to_season < season, "two shocks price {fare.name} in season {season}")
     }
   }
 }

@@ -1,3 +1,4 @@
+import random
 import ./samples
 
 // Returns why the small sample is refused after one edit.
@@ -43,6 +44,56 @@ test "parts that don't fit together are refused" {
   expect refusal("350", "50").contains("pays_from is above pays_up_to")
   expect refusal(`, "sell_up_percent": [20, 60]`, "").contains("sell_up_percent goes with")
   expect refusal(`"memory": 2`, `"sell_up_percent": [1, 2]`).contains("sell_up_percent goes with")
+}
+
+// Returns why the small sample is refused if its shock has these fields beside its seasons.
+fn shock_refusal(fields: Str) -> Text {
+  refusal(`, "demand_percent": 50, "customer": "holiday"`, fields)
+}
+
+test "a shock's price has the form and range of a listed one" {
+  for price in ["0.01", "99.99", "300.01", "10000000"] {
+    expect shock_refusal(`, "fare": "Saver", "price": ` + price) == "accepted"
+  }
+
+  for price in ["0", "-1", "79.995", "10000000.01"] {
+    expect shock_refusal(`, "fare": "Saver", "price": ` + price).contains("shocks[0].price")
+  }
+}
+
+test "a shock's fields have to fit together" {
+  sale = `, "fare": "Saver", "price": 80`
+  expect shock_refusal(sale + `, "demand_percent": 50, "customer": "work"`) == "accepted"
+  expect shock_refusal(`, "fare": "Saver", "demand_percent": 50`).contains("fare and price go")
+  expect shock_refusal(`, "price": 80, "demand_percent": 50`).contains("fare and price go")
+  expect shock_refusal("").contains("needs a price or a demand_percent")
+  expect shock_refusal(sale + `, "customer": "work"`).contains("customer goes with demand_percent")
+  expect shock_refusal(`, "fare": "Flex", "price": 80`) == "shocks: no fare is named Flex"
+}
+
+test "shocks are refused just when two price the same fare in the same season" (seed: u64) {
+  var rng = random.new(seed), shocks = List<Shock>()
+  for _ in 0..1 + rng.below(5) {
+    from_season = 1 + rng.below(12)
+    fare = ["Saver", "Full"][rng.below(2)]
+    shocks.push(Shock { from_season, to_season: from_season + rng.below(4), fare, price: 80 })
+  }
+
+  var clashes = List<Text>()
+  for name in ["Saver", "Full"] {
+    for season in 0..15 {
+      if shocks.count(shock => shock.fare == name and shock.covers(season)) > 1 {
+        clashes.push("two shocks price {name} in season {season + 1}")
+      }
+    }
+  }
+
+  source = json.encode(Scenario { ..read(samples.small), seasons: 15, shocks })
+  if clashes.first() is some(clash) {
+    expect read(source) fails Invalid { reason: clash }
+  } else {
+    expect read(source).shocks == shocks
+  }
 }
 
 test "a damaged file is read or refused, without a panic" (position: u16, new_byte: u8?) {
