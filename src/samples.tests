@@ -110,6 +110,44 @@ pub fn generated(seed: u64, limits: Limits = Limits {}) -> Scenario {
   }
 }
 
+// The same, with shocks that change prices. Many take a fare to another's price, or past it.
+pub fn repriced(seed: u64, limits: Limits = Limits {}) -> Scenario {
+  var scenario = generated(seed, limits), rng = random.new(~seed)
+  listed = scenario.prices()
+  for at, fare in scenario.fares {
+    var from_season = 1 + rng.below(4)
+    while from_season <= scenario.seasons {
+      to_season = from_season + rng.below(scenario.seasons + 1 - from_season)
+      near = listed[if rng.below(2) == 0 { at } else { rng.below(listed.size) }]
+      cents = if rng.below(3) == 0 { Int(near) } else { 1 + rng.below(2 * Int(near)) }
+      price = Money.units(cents)
+      scenario.shocks.push(Shock { from_season, to_season, fare: fare.name, price })
+      from_season = to_season + 1 + rng.below(3)
+    }
+  }
+
+  scenario
+}
+
+// A scenario that lists one season's prices, and whose shocks only change demand.
+pub fn as_if_listed(scenario: Scenario, season: Int) -> Scenario {
+  var plain = Scenario { ..scenario, shocks: [] }
+  for shock in scenario.shocks {
+    if shock.demand_percent is not none {
+      plain.shocks.push(Shock { ..shock, fare: none, price: none })
+    }
+
+    for edit fare in plain.fares {
+      if shock.fare == fare.name and shock.from_season <= season + 1 <= shock.to_season {
+        fare.price = shock.price else panic("a fare comes with a price")
+      }
+    }
+  }
+
+  plain.fares.sort_by(fare => fare.price.units)
+  plain
+}
+
 fn counts(edit rng: random.Rng, periods: Size) -> List<People> {
   var list = List<People>()
   for _ in 0..periods { list.push(F64(rng.below(7)) / 2.0) }
