@@ -10,6 +10,7 @@ import ./booking { Stretch }
 import ./cabin { Traveler, nobody }
 import ./marks { Bytes, Marks, lanes, max_moments, rows }
 import ./scenario { Customer, Invalid, Scenario }
+import ./tariff { Ladder, Tariff }
 
 // A moment's draw is an even chance of each number below this.
 const draws = 1 << 31
@@ -41,24 +42,26 @@ pub type Demand {
 pub type Market {
   pub readonly calm: Frozen<Demand>,           // With no shock.
   pub readonly seasons: List<Frozen<Demand>>,  // With each season's shocks.
+  pub readonly tariff: Frozen<Tariff>,         // The prices at which those travelers are drawn.
 }
 
 pub fn Market.new(scenario: Scenario) -> Market {
-  calm = Frozen.of(Demand.of(scenario, none))
+  tariff = Frozen.of(Tariff(scenario.fares, scenario.shocks, scenario.seasons))
+  calm = Frozen.of(Demand.of(scenario, tariff.listed, none))
   var seasons = List<Frozen<Demand>>(), current = calm
   for season in 0..scenario.seasons {
     if scenario.shocks.any(shock => shock.covers(season) != shock.covers(season - 1)) {
-      current = Frozen.of(Demand.of(scenario, season))
+      current = Frozen.of(Demand.of(scenario, tariff.seasons[season], season))
     }
 
     seasons.push(current)
   }
 
-  Market { calm, seasons }
+  Market { calm, seasons, tariff }
 }
 
 // With no season, this leaves out the shocks.
-fn Demand.of(scenario: Scenario, season: Int?) -> Demand {
+fn Demand.of(scenario: Scenario, ladder: Ladder, season: Int?) -> Demand {
   moments = F64(scenario.moments_per_period)
   var periods = List<List<Band>>(), high_payers = 0.0
   for period in 0..scenario.periods() {
@@ -66,7 +69,7 @@ fn Demand.of(scenario: Scenario, season: Int?) -> Demand {
     for customer in scenario.customers {
       count = expected_count(scenario, customer, period, season)
       crowd += count
-      for (traveler, share) in split_by_reach(scenario, customer) {
+      for (traveler, share) in split_by_reach(scenario, ladder, customer) {
         kinds.get_or_insert(traveler, 0.0) += count * share
       }
     }
@@ -125,15 +128,15 @@ fn expected_count(scenario: Scenario, customer: Customer, period: Int, season: I
 }
 
 // Splits a type of customer by the dearest fare that they can afford, and gives each part's share.
-fn split_by_reach(scenario: Scenario, customer: Customer) -> List<(Traveler, F64)> {
+fn split_by_reach(scenario: Scenario, ladder: Ladder, customer: Customer) -> List<(Traveler, F64)> {
   cheapest = if customer.cheapest_fare is some(name) {
-    scenario.find_fare(name) else panic("the scenario's names were checked")
+    ladder.rungs[scenario.find_fare(name) else panic("the scenario's names were checked")]
   } else {
     0
   }
 
   budgets = Budgets { from: customer.pays_from.units, end: customer.pays_up_to.units + 1 }
-  group_budgets(scenario.prices(), u8(cheapest), budgets).map(group => {
+  group_budgets(ladder.prices, u8(cheapest), budgets).map(group => {
     (group.traveler, F64(group.budgets.size()) / F64(budgets.size()))
   })
 }

@@ -49,7 +49,7 @@ test "a budget that equals a price buys it, and one cent less doesn't" {
   (budget, reaches) = each(("99.98", 0), ("99.99", 1), ("300.00", 1), ("300.01", 2))
   cents = scenario.Money.read(budget) else panic("that's an amount")
   customer = Customer { ..small.customers[0], pays_from: cents, pays_up_to: cents }
-  parts = split_by_reach(small, customer)
+  parts = split_by_reach(small, Market(small).tariff.listed, customer)
   expect parts.map(part => Int(part.0.reach)) == if reaches == 0 { [] } else { [reaches] }
   expect parts.all(part => part.1 == 1.0)
 }
@@ -68,7 +68,7 @@ test "each reach has the share of budgets that a count of them gives" (seed: u64
       }
     }
 
-    expect split_by_reach(scenario, customer)
+    expect split_by_reach(scenario, Market(scenario).tariff.listed, customer)
       == counts.map((traveler, count) => (traveler, F64(count) / F64(high + 1 - low)))
   }
 }
@@ -82,6 +82,23 @@ test "a shock changes only its own seasons and customers, and overlapping shocks
   expect market.seasons.map(demand => demand.high_payers.to_fixed(1))
     == ["6.8", "8.1", "10.2", "6.8"]
   expect market.seasons[3].periods == market.calm.periods
+}
+
+test "a season's travelers are drawn as if the scenario listed its prices" (seed: u64) {
+  scenario = samples.repriced(seed)
+  market = Market(scenario)
+  for season, demand in market.seasons {
+    expect demand.periods == Market(samples.as_if_listed(scenario, season)).seasons[season].periods
+  }
+
+  expect market.calm.periods == Market(Scenario { ..scenario, shocks: [] }).calm.periods
+}
+
+test "a shock's customer limits its change in demand, but not its price" {
+  // The holidaymakers stay away, and the work travelers can't afford the one fare that they accept.
+  market = market_after(`"demand_percent": 50`, `"demand_percent": 0, "fare": "Full", "price": 401`)
+  expect first_period(market.seasons[1], 1, 0, 0).all(traveler => traveler == nobody)
+  expect market.seasons[2].periods == market.calm.periods
 }
 
 test "a shock can start in the first season" {
