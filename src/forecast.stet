@@ -6,6 +6,7 @@ part learning, pacing
 
 import ./sales { FareSales, Sales }
 import ./scenario { Fare, Method }
+import ./tariff { Ladder }
 
 // What's expected of one fare in one booking period. The gap between the two is buy-down: people
 // who would pay this fare, but take a cheaper one when it's open.
@@ -36,6 +37,12 @@ pub fn Forecast.new<n>(fares: [Fare]) -> Forecast<n> {
   })
 
   Forecast<n> { prices: fares.map(fare => F32(fare.price.units)), periods }
+}
+
+// Plans at new prices from now on. What's believed of each fare stays as it is.
+pub fn Forecast.reprice(edit self, from: Ladder, to: Ladder) {
+  @prices = to.prices.map(cents => F32(cents))
+  for edit beliefs in @periods { to.rearrange(edit beliefs, from.rungs) }
 }
 
 // Returns how many travelers a departure is expected to have who'd pay more than the cheapest fare.

@@ -571,3 +571,81 @@ test "losses quotes a method's name as csv does" with scenarios {
     expect row.starts_with(cell)
   })
 }
+
+fn output_on(flight: Str, command: Str) -> Text {
+  write_file("flight", flight)
+  ran = run_command(command)
+  expect ran.exit_code == 0 and ran.stderr == ""
+  ran.stdout
+}
+
+// A sale that also brings more holidaymakers, a surcharge and a slump, each overlapping the next.
+const mixed_shocks: Str = `
+  {
+    "seats": 40, "seasons": 5, "departures_per_season": 3, "moments_per_period": 80,
+    "fares": [
+      {"name": "Saver", "price": 129, "opening_forecast": [20, 8]},
+      {"name": "Value", "price": 199, "opening_forecast": [7, 7]},
+      {"name": "Flex", "price": 429, "opening_forecast": [1, 9]}
+    ],
+    "customers": [
+      {"name": "holiday", "travelers": [28, 10], "pays_from": 110, "pays_up_to": 240},
+      {"name": "business", "travelers": [3, 12], "pays_from": 190, "pays_up_to": 750},
+      {"name": "corporate", "travelers": [0, 3], "pays_from": 400, "pays_up_to": 900,
+        "cheapest_fare": "Flex"}
+    ],
+    "shocks": [
+      {"from_season": 2, "to_season": 3, "fare": "Saver", "price": 99.5, "demand_percent": 150,
+        "customer": "holiday"},
+      {"from_season": 3, "to_season": 4, "fare": "Flex", "price": 549.99},
+      {"from_season": 4, "to_season": 4, "demand_percent": 70}
+    ],
+    "methods": [
+      {"name": "never-learn", "forecast": "fixed"},
+      {"name": "unconstrained", "forecast": "unconstrained", "memory": 3},
+      {"name": "measured", "forecast": "measured", "memory": 4}
+    ]
+  }
+  `
+
+test "replay sets limits and counts revenue at the season's prices" with scenarios {
+  with_tool(() => {
+    expect output_on(mixed_shocks, "replay flight never-learn 69 --seed 7 --season 3") == """
+      Lane 69 of never-learn, with seed 7, in season 3
+      Seats sold at each fare, and in brackets how many passengers close it
+
+      Departure  Period    Saver    Value    Flex    Revenue
+              1       1  19 (19)   9 (30)  0 (40)
+                      2   0 (21)   3 (32)  4 (40)  $6,478.46
+              2       1  19 (19)   9 (30)  0 (40)
+                      2   0 (21)   4 (32)  3 (40)  $6,127.47
+              3       1  19 (19)   6 (30)  0 (40)
+                      2   0 (21)  10 (36)  1 (40)  $5,624.49
+
+      Season's revenue: $18,230.42
+
+      """
+  })
+}
+
+// For one season the full fare is the cheaper, so the holidaymakers take it and fill the cabin.
+const undercut: Text = samples.certain.replace(`"demand_percent": 0`, `"fare": "Full", "price": 90`)
+
+test "an undercutting fare is sold first, and keeps its column and forecast" with scenarios {
+  with_tool(() => {
+    // It expects 2 at the saver fare, but at these prices they aren't worth keeping a seat for.
+    expect output_on(undercut, "replay flight raw 0 --season 2").contains("""
+      Departure  Period   Saver     Full  Revenue
+              1       1  0 (10)  10 (10)
+                      2  0 (10)   0 (10)  $900.00
+      """)
+
+    // That halves the late full fares that it expects, from 8 to 4, and adds 5 early ones.
+    expect output_on(undercut, "replay flight raw 0").contains("""
+      Season  Saver  Full  High payers expected    Revenue
+           1      2     8                   8.0  $1,800.00
+           2      0    10                   1.0    $900.00
+           3      6     4                   6.5  $1,400.00
+      """)
+  })
+}

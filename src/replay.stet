@@ -7,11 +7,12 @@ import ./model { Record, Sale }
 import ./sales { Sales }
 import ./scenario { Method, Scenario }
 import ./tables
+import ./tariff { Ladder }
 import ./totals { Totals }
 
 pub data Lane { seed: u64, number: u32, method: Method }
 
-// `holds` has the seats that were kept back, by period and then by fare.
+// `holds` has the seats that were kept back, by period and then by rung.
 pub data Departure { cabin: Cabin, holds: List<List<u16>>, sales: Sales<1> }
 
 // Returns each season's totals, and passes each departure to `watch`, after its season.
@@ -23,10 +24,14 @@ pub fn run(
 ) -> List<Totals> {
   var forecast = Forecast.new<1>(scenario.fares), seasons = List<Totals>()
   for season, demand in market.seasons {
+    ladder = market.tariff.seasons[season]
+    before = if season == 0 { market.tariff.listed } else { market.tariff.seasons[season - 1] }
+    if ladder != before { forecast.reprice(before, ladder) }
+
     var totals = Totals(scenario.fares.size)
     for at in 0..scenario.departures_per_season {
       stream = Stream(lane.seed, lane.number, scenario.departure_number(season, at))
-      departure = sell(scenario, demand, stream, forecast.plan())
+      departure = sell(scenario, ladder, demand, stream, forecast.plan())
       forecast.learn(lane.method, departure.sales)
 
       totals.revenue += departure.cabin.revenue
@@ -96,21 +101,26 @@ proof fn later_holds_come_later(
   }
 }
 
-fn sell(scenario: Scenario, demand: Demand, stream: Stream, plan: Plan<1>) -> Departure {
-  claim result.cabin.seats == scenario.seats and result.cabin.prices == scenario.prices()
+fn sell(
+  scenario: Scenario,
+  ladder: Ladder,
+  demand: Demand,
+  stream: Stream,
+  plan: Plan<1>,
+) -> Departure {
+  claim result.cabin.seats == scenario.seats and result.cabin.prices == ladder.prices
   claim result.has_sold(demand, stream, result.sales.periods.size)
 
   moments = u16(scenario.moments_per_period)
   var departure = Departure {
-    cabin: Cabin(u16(scenario.seats), scenario.prices()),
+    cabin: Cabin(u16(scenario.seats), ladder.prices),
     holds: [],
     sales: Sales.new<1>(scenario.periods(), scenario.fares.size, moments),
   }
 
   for period in 0..scenario.periods() {
     invariant departure.holds.size == period and departure.sales.periods.size == scenario.periods()
-    invariant departure.cabin.seats == scenario.seats
-      and departure.cabin.prices == scenario.prices()
+    invariant departure.cabin.seats == scenario.seats and departure.cabin.prices == ladder.prices
     invariant departure.has_sold(demand, stream, period)
     invariant departure.cabin.seats - departure.cabin.tickets.size
       == sale_of(scenario.seats, demand, stream, departure.holds, period).seats
@@ -206,7 +216,7 @@ pub fn seasons_text(scenario: Scenario, market: Market, lane: Lane) -> Text {
   ]
   var revenue: i128 = 0
   for season, totals in run(scenario, market, lane, (_, _) => {}) {
-    sold = totals.sold.map(count => count.with_commas())
+    sold = market.tariff.seasons[season].as_listed(totals.sold).map(count => count.with_commas())
     rows.push(["{season + 1}"] + sold + [totals.high_payers.to_fixed(1), money(totals.revenue)])
     revenue += totals.revenue
   }
@@ -224,7 +234,8 @@ pub fn departures_text(scenario: Scenario, market: Market, lane: Lane, season: I
     for period in 0..scenario.periods() {
       label = if period == 0 { "{number}" } else { "" }
       revenue = if period == scenario.periods() - 1 { money(departure.cabin.revenue) } else { "" }
-      cells = period_cells(scenario.seats, departure, period)
+      cells =
+        market.tariff.seasons[season].as_listed(period_cells(scenario.seats, departure, period))
       rows.push([label, "{period + 1}"] + cells + [revenue])
     }
   })

@@ -88,3 +88,35 @@ test "a forecast that knows about buy-down nears the best revenue, and the other
     }
   }
 }
+
+test "each ticket costs what its fare did in that season" (seed: u64) {
+  scenario = samples.repriced(seed)
+  lane = Lane { seed, number: 0, method: scenario.methods[Int(seed % 5)] }
+  for season, totals in run(scenario, Market(scenario), lane, (_, _) => {}) {
+    var cents = 0
+    for rung, price in samples.as_if_listed(scenario, season).prices() {
+      cents += price * totals.sold[rung]
+    }
+
+    expect totals.revenue == cents
+  }
+}
+
+test "a method that never learns flies each season as if its prices were listed" (seed: u64) {
+  scenario = samples.repriced(seed)
+  lane = Lane { seed, number: 0, method: Method { name: "still", forecast: :fixed } }
+  for season, totals in run(scenario, Market(scenario), lane, (_, _) => {}) {
+    listed = samples.as_if_listed(scenario, season)
+    expect totals == run(listed, Market(listed), lane, (_, _) => {})[season]
+  }
+}
+
+test "any method flies as if they were listed, if they last the whole run" (seed: u64) {
+  var scenario = samples.repriced(seed)
+  scenario.shocks.retain(shock => shock.covers(0))
+  for edit shock in scenario.shocks { shock.to_season = scenario.seasons }
+  listed = samples.as_if_listed(scenario, 0)
+  lane = Lane { seed, number: 0, method: scenario.methods[Int(seed % 5)] }
+  expect run(scenario, Market(scenario), lane, (_, _) => {})
+    == run(listed, Market(listed), lane, (_, _) => {})
+}

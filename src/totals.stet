@@ -1,7 +1,7 @@
 // What one method did in one season, added up over any number of lanes.
 pub data Totals {
   revenue: i128 = 0,       // In cents.
-  sold: List<Int>,         // By fare.
+  sold: List<Int>,         // By fare, on that season's ladder.
   high_payers: F64 = 0.0,  // How many the forecasts expected of a departure, as the season ended.
 }
 
