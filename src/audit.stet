@@ -47,12 +47,20 @@ fn add_block(edit totals: [Losses], scenario: Scenario, market: Market, scope: S
   var airlines = scenario.methods.map(method => fleet.new_airline(scenario, method))
   var space = Workspace(scenario)
   for season in 0..scope.to_season {
+    ladder = market.tariff.seasons[season]
     at = season + 1 - scope.from_season
     if at == 0 {
       space.hindsight = Hindsight(flight, airlines.size, max(from - first_lane, 0), block.size)
     }
 
-    _ = block.fly_season(scenario, market.seasons[season], season, edit airlines, edit space)
+    _ = block.fly_season(
+      scenario,
+      ladder,
+      market.seasons[season],
+      season,
+      edit airlines,
+      edit space,
+    )
     if edit space.hindsight is some(hindsight) { totals[at].add(hindsight.end_season()) }
   }
 }

@@ -10,6 +10,7 @@ import ./market { Demand, Draws, Span, Stream, Streams }
 import ./marks { Marks, lanes }
 import ./outlook { Limits, Outlook }
 import ./scenario { Scenario }
+import ./tariff { Ladder }
 import ./totals { Totals, worth }
 
 // The last block of a run may use only its first `size` lanes.
@@ -32,27 +33,30 @@ type Desk { seats: u16, limits: Limits, ledger: Ledger, left: [u16; lanes] }
   // No lane ever has more passengers than seats.
   claim every k in 0..lanes { @ledger.aboard(k) + @left[k] == @seats }
 
-fn Desk.new(scenario: Scenario) -> Desk {
+fn Desk.new(scenario: Scenario, ladder: Ladder) -> Desk {
   claim result.seats == scenario.seats
 
   Desk {
     seats: u16(scenario.seats),
-    limits: Limits(scenario.fares),
+    limits: Limits(ladder.fares(scenario.fares)),
     ledger: Ledger(scenario.fares.size),
     left: [u16(scenario.seats); lanes],
   }
 }
 
-// An airline's first limits owe nothing to the customers or the shocks.
-pub proof fn a_new_desk_knows_no_customers(a: Scenario, b: Scenario) {
+// An airline's first limits owe nothing to the customers, or to the shocks but for their prices.
+pub proof fn a_new_desk_knows_no_customers(a: Scenario, b: Scenario, ladder: Ladder) {
   require a.seats == b.seats, identical(a.fares, b.fares)
-  claim if Desk(a) returns first and Desk(b) returns second { identical(first, second) }
+  claim if Desk(a, ladder) returns first and Desk(b, ladder) returns second {
+    identical(first, second)
+  }
 }
 
 // The space in which a block's seasons are flown.
 pub type Workspace {
   max_sets: Size,
   desks: List<Desk> = [],
+  ladder: Ladder? = none,  // The desks set their limits from this one.
   draws: Draws,
   marks: List<Marks> = [],
   pub hindsight: Hindsight? = none,  // If there is one, it's shown every traveler and every sale.
@@ -100,6 +104,7 @@ spec fn Block.meets(
 pub fn Block.fly_season(
   self,
   scenario: Scenario,
+  ladder: Ladder,
   demand: Demand,
   season: Int,
   edit airlines: [Outlook],
@@ -112,13 +117,16 @@ pub fn Block.fly_season(
   }
 
   claim every books in result {
-    books.is_exact(scenario.prices()) and books.lane_revenues.size == @size
+    books.is_exact(ladder.prices) and books.lane_revenues.size == @size
   }
+
+  for edit airline in airlines { airline.follow(ladder, scenario.fares) }
+  if space.ladder != ladder { (space.ladder, space.desks) = (ladder, []) }
 
   (spans, sets) = (demand.spans(), demand.sets())
   leg_size = (space.max_sets / sets).clamp(1, spans.size)
   desks = if leg_size == spans.size { 1 } else { airlines.size }
-  while space.desks.size < desks { space.desks.push(Desk(scenario)) }
+  while space.desks.size < desks { space.desks.push(Desk(scenario, ladder)) }
   space.marks.grow_to(leg_size * sets, Marks.empty())
   var sold = List.filled(airlines.size, List.filled(scenario.fares.size, [u32(0); lanes]))
 
@@ -188,8 +196,7 @@ pub fn Block.fly_season(
     lanes_fit(counts, scenario.seats * scenario.departures_per_season, @size)
   }
 
-  prices = scenario.prices()
-  List.filled_by(airlines.size, at => @close_books(prices, sold[at], airlines[at]))
+  List.filled_by(airlines.size, at => @close_books(ladder.prices, sold[at], airlines[at]))
 }
 
 spec fn fits(sold: [[u32; lanes]], seats: Int) -> Bool {

@@ -6,14 +6,15 @@ test "a departure that's sold in legs comes out as it does whole" {
   seed = u64(each(1..=3))
   scenario =
     samples.generated(seed, samples.Limits { periods: 5, customers: 9, seats: 60, moments: 250 })
-  demand = Market(scenario).calm
+  market = Market(scenario)
+  (ladder, demand) = (market.tariff.listed, market.calm)
   block = Block { seed, first_lane: 0, size: lanes }
   var whole = scenario.methods.map(method => Outlook(scenario.fares, 250, method)), cut = copy whole
   var roomy = Workspace(scenario)
   var cramped = Workspace { ..roomy, max_sets: each(0, 2 * demand.sets()) }
   for season in 0..2 {
-    expected = block.fly_season(scenario, demand, season, edit whole, edit roomy)
-    expect block.fly_season(scenario, demand, season, edit cut, edit cramped) == expected
+    expected = block.fly_season(scenario, ladder, demand, season, edit whole, edit roomy)
+    expect block.fly_season(scenario, ladder, demand, season, edit cut, edit cramped) == expected
   }
 
   expect cut == whole and roomy.desks.size == 1 and cramped.desks.size == cut.size
@@ -23,11 +24,12 @@ test "so do its losses, and looking back at it changes nothing that's sold or le
   seed = u64(each(1..=3))
   scenario =
     samples.generated(seed, samples.Limits { periods: 5, customers: 9, seats: 60, moments: 250 })
-  demand = Market(scenario).calm
+  market = Market(scenario)
+  (ladder, demand) = (market.tariff.listed, market.calm)
   block = Block { seed, first_lane: 0, size: lanes }
   opening = scenario.methods.map(method => Outlook(scenario.fares, 250, method))
   var unwatched = copy opening, space = Workspace(scenario)
-  expected = block.fly_season(scenario, demand, 0, edit unwatched, edit space)
+  expected = block.fly_season(scenario, ladder, demand, 0, edit unwatched, edit space)
 
   flight = Flight { seats: u16(scenario.seats), prices: scenario.prices() }
   var found = List<losses.Losses>()
@@ -39,7 +41,7 @@ test "so do its losses, and looking back at it changes nothing that's sold or le
       hindsight: Hindsight(flight, airlines.size, 0, lanes),
     }
 
-    expect block.fly_season(scenario, demand, 0, edit airlines, edit watched) == expected
+    expect block.fly_season(scenario, ladder, demand, 0, edit airlines, edit watched) == expected
     expect airlines == unwatched
     if edit watched.hindsight is some(hindsight) { found.push(hindsight.end_season()) }
   }

@@ -46,7 +46,8 @@ pub fn csv_text(scenario: Scenario, study: Study) -> Text {
         (totals.high_payers / F64(study.lane_count)).to_fixed(2),
       ]
 
-      writer.write_row(cells + totals.sold.map(count => "{count}"))
+      sold = study.tariff.seasons[season].as_listed(totals.sold)
+      writer.write_row(cells + sold.map(count => "{count}"))
     }
   }
 

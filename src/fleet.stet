@@ -42,9 +42,13 @@ pub type Flown {
   pub readonly opening: Season?,  // In the last season, what the opening limits did with no shocks.
 }
 
-pub spec fn Flown.is_exact(self, prices: [u32]) -> Bool {
-  (every season in @seasons { season.is_exact(prices) })
-    and if @opening is some(season) { season.is_exact(prices) } else { true }
+// Whether the methods' tickets are counted at the season's prices, and the controls' as listed.
+pub spec fn Flown.is_exact(self, prices: [u32], listed: [u32]) -> Bool {
+  (every method, calm in @calm_airlines {
+    every at, season in @seasons {
+      (at != method or season.is_exact(prices)) and (at != calm or season.is_exact(listed))
+    }
+  }) and if @opening is some(season) { season.is_exact(listed) } else { true }
 }
 
 pub fn Flown.actual(self, method: Size) -> read Season { @seasons[method] }
@@ -59,7 +63,8 @@ pub fn Fleet.fly(
   block: Block,
   season: Size,
 ) -> Flown {
-  claim result.is_exact(scenario.prices())
+  require market.tariff.seasons[season] == market.tariff.listed or scenario.has_shock(season)
+  claim result.is_exact(market.tariff.seasons[season].prices, market.tariff.listed.prices)
 
   (methods, has_shock) = (scenario.methods.size, scenario.has_shock(season))
   if has_shock { @add_twins(methods) } else { @drop_needless_twins(methods) }
@@ -69,12 +74,15 @@ pub fn Fleet.fly(
   // In a season with no shock, they can all share one draw of the travelers.
   var seasons = List<Season>()
   if has_shock {
+    ladder = market.tariff.seasons[season]
     demand = market.seasons[season]
-    seasons = block.fly_season(scenario, demand, season, edit @airlines[..methods], edit @space)
+    seasons =
+      block.fly_season(scenario, ladder, demand, season, edit @airlines[..methods], edit @space)
   }
 
+  listed = market.tariff.listed
   edit calm = @airlines[seasons.size..]
-  seasons.append(block.fly_season(scenario, market.calm, season, edit calm, edit @space))
+  seasons.append(block.fly_season(scenario, listed, market.calm, season, edit calm, edit @space))
 
   var calm_airlines = List.filled_by(methods, method => Size(method))
   for twin, method in @twinned { calm_airlines[method] = methods + twin }

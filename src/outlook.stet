@@ -10,6 +10,7 @@ import ./ledger { Ledger }
 import ./marks { lanes }
 import ./sales { FareSales }
 import ./scenario { Count, Fare, Method }
+import ./tariff { Ladder }
 
 type Row = [F32; lanes]
 
@@ -17,6 +18,7 @@ pub type Outlook {
   method: Method,
   pace: Pace,
   fares: Size,
+  rungs: List<Size>,  // Where each of the scenario's fares comes in a period's beliefs.
   buyers: List<Row>,  // By period, and then by fare. It's empty if the method never learns.
   loyal: List<Row>,   // The same. It's empty if the method takes all buyers to be loyal.
   opening_high_payers: F64,
@@ -33,7 +35,21 @@ pub fn Outlook.new(fares: [Fare], moments_per_period: Count, take method: Method
   loyal = if method.forecast is :measured | :sell_up { copy buyers } else { List<Row>() }
   pace = Pace { gain: 1.0 / F32(method.memory), per_moment: 1.0 / F32(moments_per_period) }
   opening_high_payers = Forecast.new<1>(fares).high_payers(0)
-  Outlook { method, pace, fares: fares.size, buyers, loyal, opening_high_payers }
+  rungs = List.filled_by(fares.size, at => Size(at))
+  Outlook { method, pace, fares: fares.size, rungs, buyers, loyal, opening_high_payers }
+}
+
+// Call this as each season starts. What's believed of each fare moves with it, and stays as it is.
+pub fn Outlook.follow(edit self, ladder: Ladder, listed: [Fare]) {
+  if @rungs == ladder.rungs { return }
+
+  for period in 0..@buyers.size / @fares {
+    ladder.rearrange(edit @buyers.chunk(period, @fares), @rungs)
+    if not @loyal.is_empty() { ladder.rearrange(edit @loyal.chunk(period, @fares), @rungs) }
+  }
+
+  @rungs = ladder.rungs
+  @opening_high_payers = Forecast.new<1>(ladder.fares(listed)).high_payers(0)
 }
 
 // Returns how many travelers a departure is expected to have who'd pay more than the cheapest fare.

@@ -7,6 +7,7 @@ import ./gap { Gap }
 import ./market { Market }
 import ./marks { lanes }
 import ./scenario { Scenario }
+import ./tariff { Tariff }
 import ./totals { Totals }
 
 pub type LaneCount = Int where 1 <= it <= 1 << 32
@@ -31,14 +32,17 @@ pub type Study {
   pub readonly outcomes: List<Outcome>,  // In the order of the scenario's methods.
   // What the opening limits would do in the last season, with no shocks.
   pub readonly opening: Totals,
-  prices: List<u32>,
+  pub readonly tariff: Frozen<Tariff>,
 }
-  // Every revenue in it is exactly the sum of its tickets.
-  claim @opening.is_exact(@prices) and every outcome in @outcomes { outcome.is_exact(@prices) }
+  // Every revenue in it is exactly the sum of its tickets, at their season's prices. With no
+  // shocks, those are the listed ones.
+  claim @opening.is_exact(@tariff.listed.prices)
+  claim every outcome in @outcomes { outcome.is_exact(@tariff) }
 
-spec fn Outcome.is_exact(self, prices: [u32]) -> Bool {
-  (every totals in @seasons { totals.is_exact(prices) })
-    and every totals in @calm_seasons { totals.is_exact(prices) }
+spec fn Outcome.is_exact(self, tariff: Tariff) -> Bool {
+  @seasons.size == tariff.seasons.size
+    and (every season, totals in @seasons { totals.is_exact(tariff.seasons[season].prices) })
+    and every totals in @calm_seasons { totals.is_exact(tariff.listed.prices) }
 }
 
 pub fn run(scenario: Scenario, market: Market, seed: u64, lane_count: LaneCount) -> Study {
@@ -48,7 +52,7 @@ pub fn run(scenario: Scenario, market: Market, seed: u64, lane_count: LaneCount)
     at_once: split.parts,
     next: (edit all) => all.start_next(),
     run: (take number) => {
-      var study = Study.empty(scenario, seed, lane_count)
+      var study = Study.empty(scenario, market.tariff, seed, lane_count)
       for at in split.first_block(number)..split.first_block(number + 1) {
         study.add_block(scenario, market, split.block(seed, at))
       }
@@ -160,12 +164,17 @@ fn Parts.finish(edit self, number: Int, take part: Study) {
   }
 }
 
-fn Study.empty(scenario: Scenario, seed: u64, lane_count: LaneCount) -> Study {
-  claim result.prices == scenario.prices()
+fn Study.empty(
+  scenario: Scenario,
+  tariff: Frozen<Tariff>,
+  seed: u64,
+  lane_count: LaneCount,
+) -> Study {
+  claim result.tariff == tariff
 
   outcomes = scenario.methods.map(_ => Outcome {
-    seasons: List.filled(scenario.seasons, Totals(scenario.fares.size)),
-    calm_seasons: List.filled(scenario.seasons, Totals(scenario.fares.size)),
+    seasons: tariff.seasons.map(ladder => Totals(ladder.prices.size)),
+    calm_seasons: List.filled(scenario.seasons, Totals(tariff.listed.prices.size)),
     twin_gaps: List.filled(scenario.seasons, Gap()),
     leads: List.filled(scenario.methods.size, Gap()),
     drift: Gap(),
@@ -173,17 +182,12 @@ fn Study.empty(scenario: Scenario, seed: u64, lane_count: LaneCount) -> Study {
     worst: LaneRevenue { cents: i128.max_value(), number: 0 },
   })
 
-  Study {
-    seed,
-    lane_count,
-    outcomes,
-    opening: Totals(scenario.fares.size),
-    prices: scenario.prices(),
-  }
+  Study { seed, lane_count, outcomes, opening: Totals(tariff.listed.prices.size), tariff }
 }
 
 fn Study.add_block(edit self, scenario: Scenario, market: Market, block: Block) {
-  require @prices == scenario.prices()
+  proved require @tariff == market.tariff
+  claim @tariff == old @tariff
 
   var fleet = Fleet(scenario)
   var earned = List.filled(scenario.methods.size, List.filled(block.size, i128(0)))
@@ -201,7 +205,8 @@ fn Study.add_block(edit self, scenario: Scenario, market: Market, block: Block) 
 }
 
 fn Study.add_season(edit self, season: Size, flown: Flown) {
-  proved require flown.is_exact(@prices)
+  require season < @tariff.seasons.size
+  proved require flown.is_exact(@tariff.seasons[season].prices, @tariff.listed.prices)
   claim @outcomes.size == (old @outcomes).size and every at, outcome in @outcomes {
     before = (old @outcomes)[at]
     has_gained(outcome.seasons, before.seasons, season, flown.actual(at).totals)
@@ -226,7 +231,7 @@ spec fn has_gained(seasons: [Totals], before: [Totals], season: Int, more: Total
 }
 
 fn Study.add_drift(edit self, last: Flown, opening: Season) {
-  proved require opening.is_exact(@prices)
+  proved require opening.is_exact(@tariff.listed.prices)
 
   @opening.add(opening.totals)
   for at, edit outcome in @outcomes {
@@ -253,7 +258,7 @@ fn Outcome.keep_if_worst(edit self, lane: LaneRevenue) {
 }
 
 fn Study.merge(edit self, part: Study) {
-  require part.prices == @prices, part.outcomes.size == @outcomes.size
+  require part.tariff == @tariff, part.outcomes.size == @outcomes.size
   claim @opening.is_sum_of(old @opening, part.opening)
   claim @outcomes.size == part.outcomes.size
     and every at, outcome in @outcomes { outcome.is_sum_of((old @outcomes)[at], part.outcomes[at]) }
@@ -275,8 +280,8 @@ spec fn Outcome.is_sum_of(self, a: Outcome, b: Outcome) -> Bool {
 fn Outcome.merge(edit self, part: Outcome) {
   require part.seasons.size == @seasons.size, part.calm_seasons.size == @calm_seasons.size
   claim @is_sum_of(old self, part)
-  claim every prices: List<u32> {
-    if (old self).is_exact(prices) and part.is_exact(prices) { @is_exact(prices) }
+  claim every tariff: Tariff {
+    if (old self).is_exact(tariff) and part.is_exact(tariff) { @is_exact(tariff) }
   }
 
   for season, totals in part.seasons { @seasons[season].add(totals) }

@@ -37,6 +37,10 @@ test "so is a run of any scenario" (seed: u64) {
   expect_sum_of_replays(samples.generated(seed), seed, 3)
 }
 
+test "so is one whose shocks change prices" (seed: u64) {
+  expect_sum_of_replays(samples.repriced(seed), seed, 3)
+}
+
 test "so is one whose every season has a different demand" {
   small = samples.read(samples.small)
   shocks = [
@@ -54,6 +58,7 @@ test "so is one with a long ladder of fares, or with long periods" {
 
   seed = u64(each(1..=4))
   expect_sum_of_replays(samples.generated(seed, limits), seed, 3)
+  expect_sum_of_replays(samples.repriced(seed, limits), seed, 3)
 }
 
 test "every lane counts once, when a part has several blocks and the last has fewer" {
@@ -95,6 +100,15 @@ test "the twins do what the scenario would without its shocks" (seed: u64) {
   expect study_of(shocked, seed, 3).outcomes.map(outcome => outcome.calm_seasons)
     == study_of(Scenario { ..shocked, shocks: [] }, seed, 3).outcomes
       .map(outcome => outcome.seasons)
+}
+
+test "the twins and the opening limits keep the listed prices" (seed: u64) {
+  shocked = samples.repriced(seed)
+  (study, calm) =
+    (study_of(shocked, seed, 3), study_of(Scenario { ..shocked, shocks: [] }, seed, 3))
+  expect study.outcomes.map(outcome => outcome.calm_seasons)
+    == calm.outcomes.map(outcome => outcome.seasons)
+  expect study.opening == calm.opening
 }
 
 test "the worst lane and the leads agree with the lanes replayed alone" {
@@ -173,7 +187,7 @@ test "parts add up the same in whatever order they finish" {
   var parts = Parts { count: 3 }
   while parts.start_next() is not none {}
   for number in each([0, 1, 2], [0, 2, 1], [1, 0, 2], [1, 2, 0], [2, 0, 1], [2, 1, 0]) {
-    var part = Study.empty(scenario, 1, 3 * lanes)
+    var part = Study.empty(scenario, Market(scenario).tariff, 1, 3 * lanes)
     part.add_block(scenario, Market(scenario), Block {
       seed: 1,
       first_lane: u32(number * lanes),

@@ -97,6 +97,9 @@ simd fn learn_measured(edit buyers: [Row], edit loyal: [Row], ledger: Ledger, pa
   }
 }
 
+const nobody: Row = [0.0; lanes]
+
+// Nobody counts as loyal to the cheapest fare. Its belief is kept, since a shock may undercut it.
 simd fn learn_sell_up(
   edit buyers: [Row],
   edit loyal: [Row],
@@ -104,9 +107,6 @@ simd fn learn_sell_up(
   pace: Pace,
   sell_up: F32,
 ) {
-  // Nobody is loyal to the cheapest fare, and nothing else reads what the opening forecast said.
-  loyal[0] = [0.0; lanes]
-
   var undercut = Undercut { moments: [0.0; lanes], share: [0.0; lanes] }
   var surprise = [F32(0); lanes], willing = F32(1)
   for _ in 0..ledger.first { willing *= sell_up }
@@ -114,7 +114,8 @@ simd fn learn_sell_up(
   for fare in ledger.first..buyers.size {
     undercut.learn_loyal(edit loyal[fare], ledger, fare, pace)
     if ledger.entries[fare].was_cheapest {
-      (sales, steady) = (ledger.fares[fare], loyal[fare])
+      sales = ledger.fares[fare]
+      steady = if fare == 0 { nobody[..] } else { loyal[fare][..] }
       for k in 0..lanes {
         moments = F32(sales.moments_cheapest[k])
         undercut.add(k, moments, pace)
@@ -131,7 +132,7 @@ simd fn learn_sell_up(
 
   willing = 1.0
   for fare, edit belief in buyers {
-    steady = loyal[fare]
+    steady = if fare == 0 { nobody[..] } else { loyal[fare][..] }
     for k in 0..lanes {
       belief[k] = pace.corrected(belief[k], shoppers[k] * willing + steady[k] - belief[k])
     }
