@@ -42,14 +42,14 @@ fn add_block(edit totals: [Losses], scenario: Scenario, market: Market, scope: S
   (from, to) = scope.lanes.range()
   first_lane = number * lanes
   block = Block { seed: scope.seed, first_lane: u32(first_lane), size: min(to - first_lane, lanes) }
-  flight = Flight { seats: u16(scenario.seats), prices: scenario.prices() }
 
   var airlines = scenario.methods.map(method => fleet.new_airline(scenario, method))
   var space = Workspace(scenario)
   for season in 0..scope.to_season {
     ladder = market.tariff.seasons[season]
     at = season + 1 - scope.from_season
-    if at == 0 {
+    if at == 0 or at > 0 and ladder != market.tariff.seasons[season - 1] {
+      flight = Flight { seats: u16(scenario.seats), prices: ladder.prices }
       space.hindsight = Hindsight(flight, airlines.size, max(from - first_lane, 0), block.size)
     }
 

@@ -13,12 +13,13 @@ fn audit_of(scenario: Scenario, seed: u64, chosen: Lanes) -> List<Losses> {
 // Adds to each season's amounts what the plain model makes of one lane's replay. The amounts are
 // those of `amounts_of`.
 fn add_replay(edit seasons: [List<i128>], scenario: Scenario, lane: replay.Lane) {
-  (market, seats, prices) = (Market(scenario), scenario.seats, scenario.prices())
+  (market, seats) = (Market(scenario), scenario.seats)
   var number: u32 = 0
   _ = replay.run(scenario, market, lane, (season, departure) => {
     stream = Stream(lane.seed, lane.number, number)
     number += 1
 
+    prices = samples.as_if_listed(scenario, season).prices()
     var cabin = Cabin(u16(seats), prices), visits = List<Visit>()
     for period, holds in departure.holds {
       for traveler in market.seasons[season].travelers(period, stream) {
@@ -72,6 +73,10 @@ test "so are those of any scenario" (seed: u64) {
   expect_plain_losses(samples.generated(seed), seed, :first(3))
 }
 
+test "so are those of one whose shocks change prices" (seed: u64) {
+  expect_plain_losses(samples.repriced(seed), seed, :first(3))
+}
+
 test "so are those of a long ladder of fares, or of periods with several stretches" {
   limits = each(
     samples.Limits { periods: 9, fares: 14, customers: 8, seats: 60, moments: 33 },
@@ -99,7 +104,7 @@ test "so are those of any lane alone" {
 }
 
 test "a season that's shown alone has learned from the earlier ones" (seed: u64) {
-  scenario = samples.generated(seed)
+  scenario = each(samples.generated(seed), samples.repriced(seed))
   season = 1 + Int(seed % 3)
   scope = Scope { seed, lanes: :first(3), from_season: season, to_season: season }
   expect run(scenario, Market(scenario), scope) == [audit_of(scenario, seed, :first(3))[season - 1]]
@@ -114,7 +119,7 @@ fn expect_revenues_of_study(scenario: Scenario, seed: u64, lane_count: LaneCount
 }
 
 test "looking back changes no sale" (seed: u64) {
-  expect_revenues_of_study(samples.generated(seed), seed, 66)
+  expect_revenues_of_study(each(samples.generated(seed), samples.repriced(seed)), seed, 66)
 }
 
 test "every lane counts once, when there are more blocks than parts" {
@@ -122,7 +127,7 @@ test "every lane counts once, when there are more blocks than parts" {
 }
 
 test "no method or opening forecast moves the ceiling or all open" (seed: u64) {
-  scenario = samples.generated(seed)
+  scenario = each(samples.generated(seed), samples.repriced(seed))
   var other = Scenario { ..scenario, methods: [scenario.methods[Int(seed % 5)]] }
 
   // This can fill the cabin as early as it can be, or keep most of it empty.

@@ -808,3 +808,39 @@ test "a price for an unknown fare, or a second one in a season, is a mistake" wi
       == CommandResult { exit_code: 1, stderr: "spiral: two shocks price Value in season 4\n" }
   })
 }
+
+test "a season's price decides, to the cent, whose top fare it is" with scenarios {
+  with_tool(() => {
+    shocks = `
+      {"from_season": 2, "to_season": 2, "fare": "Full", "price": 150},
+      {"from_season": 3, "to_season": 3, "fare": "Full", "price": 150.01},
+      {"from_season": 4, "to_season": 4, "fare": "Cheap", "price": 150.01}
+      `
+    flight = seat_sale
+      .replace(`"seasons": 3`, `"seasons": 4`)
+      .replace(`{"from_season": 2, "to_season": 2, "fare": "Cheap", "price": 79.99}`, shocks)
+
+    expect losses_on(flight, "--lanes 1 --csv") == losses_header + """
+      never-learn,1,1,30000,0,0,0,30000,30000
+      never-learn,2,1,30000,15000,0,0,45000,30000
+      never-learn,3,1,30000,0,0,0,30000,30000
+      never-learn,4,1,0,0,0,0,0,0
+
+      """
+  })
+}
+
+test "losses adds up seasons that have different prices" with scenarios {
+  with_tool(() => {
+    expect losses_on(mixed_shocks, "--lanes 70 --seed 7") == """
+      70 lanes, seasons 1 to 5. Seed 7.
+      Per departure, the ceiling is $9,492.44 and all open earns $4,866.73.
+
+      Method           Revenue   Buy-down  Empty seats  Crowded out  Captured
+      measured       $6,821.88  $1,758.52      $620.69      $291.35     42.3%
+      never-learn    $6,735.61  $2,013.62      $229.78      $513.42     40.4%
+      unconstrained  $6,467.27  $2,203.10      $105.25      $716.82     34.6%
+
+      """
+  })
+}
