@@ -46,8 +46,8 @@ pub fn csv_text(scenario: Scenario, study: Study) -> Text {
         (totals.high_payers / F64(study.lane_count)).to_fixed(2),
       ]
 
-      sold = study.tariff.seasons[season].as_listed(totals.sold)
-      writer.write_row(cells + sold.map(count => "{count}"))
+      rungs = study.tariff.seasons[season].rungs
+      writer.write_row(cells + rungs.map(rung => "{totals.sold[rung]}"))
     }
   }
 

@@ -63,7 +63,7 @@ pub fn Fleet.fly(
   block: Block,
   season: Size,
 ) -> Flown {
-  require market.tariff.seasons[season] == market.tariff.listed or scenario.has_shock(season)
+  proved require market.tariff.follows(scenario)
   claim result.is_exact(market.tariff.seasons[season].prices, market.tariff.listed.prices)
 
   (methods, has_shock) = (scenario.methods.size, scenario.has_shock(season))

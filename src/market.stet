@@ -46,6 +46,8 @@ pub type Market {
 }
 
 pub fn Market.new(scenario: Scenario) -> Market {
+  claim if succeeds { result.tariff.follows(scenario) }
+
   tariff = Frozen.of(Tariff(scenario.fares, scenario.shocks, scenario.seasons))
   calm = Frozen.of(Demand.of(scenario, tariff.listed, none))
   var seasons = List<Frozen<Demand>>(), current = calm

@@ -216,7 +216,7 @@ pub fn seasons_text(scenario: Scenario, market: Market, lane: Lane) -> Text {
   ]
   var revenue: i128 = 0
   for season, totals in run(scenario, market, lane, (_, _) => {}) {
-    sold = market.tariff.seasons[season].as_listed(totals.sold).map(count => count.with_commas())
+    sold = market.tariff.seasons[season].rungs.map(rung => totals.sold[rung].with_commas())
     rows.push(["{season + 1}"] + sold + [totals.high_payers.to_fixed(1), money(totals.revenue)])
     revenue += totals.revenue
   }
@@ -234,8 +234,8 @@ pub fn departures_text(scenario: Scenario, market: Market, lane: Lane, season: I
     for period in 0..scenario.periods() {
       label = if period == 0 { "{number}" } else { "" }
       revenue = if period == scenario.periods() - 1 { money(departure.cabin.revenue) } else { "" }
-      cells =
-        market.tariff.seasons[season].as_listed(period_cells(scenario.seats, departure, period))
+      by_rung = period_cells(scenario.seats, departure, period)
+      cells = market.tariff.seasons[season].rungs.map(rung => by_rung[rung])
       rows.push([label, "{period + 1}"] + cells + [revenue])
     }
   })

@@ -20,7 +20,7 @@ test "a fare has a shock's price in just its seasons, and shocks on different fa
 
 test "a fare that passes others changes its rung, and a tie keeps the listed order" {
   tariff = tariff_of([(1, 1, "f3", 99), (2, 2, "f3", 100), (3, 3, "f1", 300), (4, 4, "f1", 301)])
-  expect tariff.seasons.map(ladder => ladder.order) == [[2, 0, 1], [0, 2, 1], [1, 0, 2], [1, 2, 0]]
+  expect tariff.seasons.map(ladder => ladder.rungs) == [[1, 2, 0], [0, 2, 1], [1, 0, 2], [2, 0, 1]]
   expect tariff.seasons[0].prices == [99, 100, 200]
 }
 
@@ -29,9 +29,11 @@ test "what's known of a fare follows it from one ladder to another" {
   (sale, surcharge) = (tariff.seasons[0], tariff.seasons[1])
   var items = [10, 20, 30]
   sale.rearrange(edit items, tariff.listed.rungs)
-  expect items == [30, 10, 20] and sale.as_listed(items) == [10, 20, 30]
+  expect items == [30, 10, 20]
   surcharge.rearrange(edit items, sale.rungs)
-  expect items == [20, 30, 10] and surcharge.as_listed(items) == [10, 20, 30]
+  expect items == [20, 30, 10]
+  tariff.listed.rearrange(edit items, surcharge.rungs)
+  expect items == [10, 20, 30]
 }
 
 test "each season has the fares of a scenario that lists its prices" (seed: u64) {
