@@ -63,6 +63,7 @@ pub fn Fleet.fly(
   block: Block,
   season: Size,
 ) -> Flown {
+  require season < scenario.seasons, @airlines.size >= scenario.methods.size
   proved require market.tariff.follows(scenario)
   claim result.is_exact(market.tariff.seasons[season].prices, market.tariff.listed.prices)
 
@@ -85,12 +86,20 @@ pub fn Fleet.fly(
   seasons.append(block.fly_season(scenario, listed, market.calm, season, edit calm, edit @space))
 
   var calm_airlines = List.filled_by(methods, method => Size(method))
-  for twin, method in @twinned { calm_airlines[method] = methods + twin }
+  for twin, method in @twinned {
+    invariant every done in @twinned[..twin] { calm_airlines[done] >= methods }
+
+    calm_airlines[method] = methods + twin
+  }
+
   opening = if is_last { seasons.pop() } else { none }
   Flown { seasons, calm_airlines, opening }
 }
 
 fn Fleet.add_twins(edit self, methods: Size) {
+  claim @airlines.size >= (old @airlines).size
+  claim every method in 0..methods { @twinned.has(method) }
+
   for method in 0..methods {
     if not @twinned.has(method) {
       @airlines.push(@airlines[method])
