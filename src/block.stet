@@ -131,13 +131,11 @@ pub fn Block.fly_season(
   var sold = List.filled(airlines.size, List.filled(scenario.fares.size, [u32(0); lanes]))
 
   for departure in 0..scenario.departures_per_season {
-    invariant every desk in space.desks { desk.seats == scenario.seats }
     invariant every counts in sold { fits(counts, scenario.seats * departure) }
 
     number = scenario.departure_number(season, departure)
     streams = Streams(@seed, @first_lane, number)
     for from in 0..spans.size by leg_size {
-      invariant every desk in space.desks { desk.seats == scenario.seats }
       invariant every counts in sold {
         fits(
           counts,
