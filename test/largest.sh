@@ -37,3 +37,23 @@ alone=$("$PROGRAM" replay fares.json m 0 | tail -n 1 | cut -d' ' -f3)
 # Everyone there would pay the top fare, and with no limits they'd all pay the cheapest.
 "$PROGRAM" losses fares.json --lanes 1 |
   grep -qF 'the ceiling is $3,999,999,996.00 and all open earns $400.00.'
+
+# Adds some shocks to the scenario on standard input.
+with_shocks() { printf '{"shocks": [%s],' "$1"; tail -c +2; }
+
+# The largest cabin fills at the highest price that a shock can set.
+surcharge='{"from_season": 1, "to_season": 1, "fare": "top", "price": 10000000}'
+with_shocks "$surcharge" < cabin.json > surcharge.json
+"$PROGRAM" run surcharge.json --lanes 128 | grep -qF '$838,848,000,000,000.00'
+"$PROGRAM" losses surcharge.json --lanes 128 | grep -qF 'the ceiling is $655,350,000,000.00 and'
+
+# For one season, the most fares are in reverse order.
+reversed=$(for n in $(seq 254); do
+  printf '{"from_season": 2, "to_season": 2, "fare": "f%s", "price": %s},' "$n" $((256 - n))
+done)
+with_shocks "$reversed"'{"from_season": 2, "to_season": 2, "fare": "top", "price": 0.01}' \
+  < fares.json > reversed.json
+alone=$("$PROGRAM" replay reversed.json m 0 | tail -n 1 | cut -d' ' -f3)
+"$PROGRAM" run reversed.json --lanes 1 | grep -qF "$alone"
+"$PROGRAM" losses reversed.json --lanes 1 --season 2 |
+  grep -qF 'the ceiling is $102,000.00 and all open earns $4.00.'

@@ -39,3 +39,10 @@ compare_with_replays() {
 
 compare_with_replays "$examples/slump.json" 66
 compare_with_replays "$examples/ladder.json" 5
+
+# So it is when a sale and a surcharge take fares past others, and to another's price.
+prices='{"from_season": 4, "to_season": 9, "fare": "Main", "price": 119.99},'
+prices=$prices'{"from_season": 8, "to_season": 14, "fare": "Saver", "price": 199},'
+sed "s/\"shocks\": \[/&$prices/" "$examples/slump.json" > priced.json
+"$PROGRAM" run priced.json --lanes 16 | grep -q '^SHOCK in seasons 4 to 15'
+compare_with_replays priced.json 5
