@@ -9,7 +9,7 @@ import cpu/simd512
 import ./booking { Stretch }
 import ./cabin { Traveler, nobody }
 import ./marks { Bytes, Marks, lanes, max_moments, rows }
-import ./scenario { Customer, Invalid, Scenario }
+import ./scenario { Customer, Invalid, Scenario, turning_points }
 import ./tariff { Ladder, Tariff }
 
 // A moment's draw is an even chance of each number below this.
@@ -51,8 +51,8 @@ pub fn Market.new(scenario: Scenario) -> Market {
   tariff = Frozen.of(Tariff(scenario.fares, scenario.shocks, scenario.seasons))
   calm = Frozen.of(Demand.of(scenario, tariff.listed, none))
   var seasons = List<Frozen<Demand>>(), current = calm
-  for season in 0..scenario.seasons {
-    if scenario.shocks.any(shock => shock.covers(season) != shock.covers(season - 1)) {
+  for season, is_turning in turning_points(scenario.shocks, scenario.seasons) {
+    if is_turning {
       current = Frozen.of(Demand.of(scenario, tariff.seasons[season], season))
     }
 

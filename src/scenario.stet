@@ -117,6 +117,21 @@ pub fn Scenario.has_shock(self, season: Int) -> Bool { @shocks.any(shock => shoc
 // The file counts seasons from 1, and the code from 0.
 pub fn Shock.covers(self, season: Int) -> Bool { @from_season - 1 <= season < @to_season }
 
+// By season, whether one of the shocks has just started or ended.
+pub fn turning_points(shocks: [Shock], seasons: Count) -> List<Bool> {
+  claim result.size == seasons and every season, is_turning in result {
+    is_turning == any shock in shocks { shock.covers(season) != shock.covers(season - 1) }
+  }
+
+  var marks = List.filled(seasons, false)
+  for shock in shocks {
+    marks[shock.from_season - 1] = true
+    if shock.to_season < seasons { marks[shock.to_season] = true }
+  }
+
+  marks
+}
+
 fn check(holds: Bool, reason: Str) {
   if not holds { fail Invalid { reason } }
 }

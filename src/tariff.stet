@@ -2,7 +2,7 @@
 //
 // The market, the sale and the forecasts all number the fares from the cheapest. A shock can move a
 // fare past another, so a fare's number, its *rung*, only holds for one season's ladder.
-import ./scenario { Count, Fare, Money, Scenario, Shock }
+import ./scenario { Count, Fare, Money, Scenario, Shock, turning_points }
 
 // The fares at one season's prices, cheapest first. Ties keep their listed order.
 pub type Ladder {
@@ -105,12 +105,12 @@ pub fn Tariff.new(fares: [Fare], shocks: [Shock], season_count: Count) -> Tariff
   listed = Frozen.of(Ladder(prices_in(fares, [], 0)))
   priced = shocks.filter(shock => shock.price is not none)
   var seasons = List<Frozen<Ladder>>(), current = listed
-  for season in 0..season_count {
+  for season, is_turning in turning_points(priced, season_count) {
     invariant seasons.size == season and Tariff { listed, seasons }.is_set_by(fares, shocks)
     invariant current.charges(fares, shocks, season - 1)
     invariant current == listed or any shock in priced { shock.covers(season - 1) }
 
-    if priced.any(shock => shock.covers(season) != shock.covers(season - 1)) {
+    if is_turning {
       is_priced = priced.any(shock => shock.covers(season))
       current = if is_priced { Frozen.of(Ladder(prices_in(fares, priced, season))) } else { listed }
     }
