@@ -30,8 +30,8 @@
 10. Looking back changes no sale: each revenue in `losses` is the one that `csv` or `replay` gives.
 11. The ceiling and all open don't depend on any method or opening forecast.
 12. Every ticket is counted at the price that its fare had in that season.
-13. A scenario in which no shock has a price prints what it did before shocks had prices, and runs no
-    slower.
+13. A scenario in which no shock has a price prints what it did before shocks had prices, and runs
+    no slower.
 
 ## Other rules
 - A forecast sees, for each period and fare, how long it was the cheapest one open, and what it sold

@@ -64,10 +64,10 @@ pub fn Fleet.fly(
   season: Size,
 ) -> Flown {
   require season < scenario.seasons, @airlines.size >= scenario.methods.size
-  proved require market.tariff.follows(scenario)
+  proved require market.follows(scenario)
   claim result.is_exact(market.tariff.seasons[season].prices, market.tariff.listed.prices)
 
-  (methods, has_shock) = (scenario.methods.size, scenario.has_shock(season))
+  (methods, has_shock) = (scenario.methods.size, market.shocked[season])
   if has_shock { @add_twins(methods) } else { @drop_needless_twins(methods) }
   is_last = season == scenario.seasons - 1
   if is_last { @airlines.push(new_airline(scenario, opening_limits)) }

@@ -9,7 +9,7 @@ import cpu/simd512
 import ./booking { Stretch }
 import ./cabin { Traveler, nobody }
 import ./marks { Bytes, Marks, lanes, max_moments, rows }
-import ./scenario { Customer, Invalid, Scenario, turning_points }
+import ./scenario { Customer, Invalid, Scenario, Shock, turning_points }
 import ./tariff { Ladder, Tariff }
 
 // A moment's draw is an even chance of each number below this.
@@ -42,34 +42,45 @@ pub type Demand {
 pub type Market {
   pub readonly calm: Frozen<Demand>,           // With no shock.
   pub readonly seasons: List<Frozen<Demand>>,  // With each season's shocks.
+  pub readonly shocked: List<Bool>,            // Whether it has any.
   pub readonly tariff: Frozen<Tariff>,         // The prices at which those travelers are drawn.
 }
 
+pub spec fn Market.follows(self, scenario: Scenario) -> Bool {
+  @tariff.follows(scenario)
+    and every season, has_shock in @shocked { has_shock == scenario.has_shock(season) }
+}
+
 pub fn Market.new(scenario: Scenario) -> Market {
-  claim if succeeds { result.tariff.follows(scenario) }
+  claim if succeeds { result.follows(scenario) }
 
   tariff = Frozen.of(Tariff(scenario.fares, scenario.shocks, scenario.seasons))
-  calm = Frozen.of(Demand.of(scenario, tariff.listed, none))
-  var seasons = List<Frozen<Demand>>(), current = calm
+  calm = Frozen.of(Demand.of(scenario, tariff.listed, [], none))
+  var seasons = List<Frozen<Demand>>(), current = calm, shocked = List<Bool>(), has_shock = false
   for season, is_turning in turning_points(scenario.shocks, scenario.seasons) {
+    invariant shocked.size == season and has_shock == scenario.has_shock(season - 1)
+
     if is_turning {
-      current = Frozen.of(Demand.of(scenario, tariff.seasons[season], season))
+      shocks = scenario.shocks.filter(shock => shock.covers(season))
+      current = Frozen.of(Demand.of(scenario, tariff.seasons[season], shocks, season))
+      has_shock = not shocks.is_empty()
     }
 
     seasons.push(current)
+    shocked.push(has_shock)
   }
 
-  Market { calm, seasons, tariff }
+  Market { calm, seasons, shocked, tariff }
 }
 
-// With no season, this leaves out the shocks.
-fn Demand.of(scenario: Scenario, ladder: Ladder, season: Int?) -> Demand {
+// The ladder and the shocks are the season's. There's no season for the demand with no shocks.
+fn Demand.of(scenario: Scenario, ladder: Ladder, shocks: [Shock], season: Int?) -> Demand {
   moments = F64(scenario.moments_per_period)
   var periods = List<List<Band>>(), high_payers = 0.0
   for period in 0..scenario.periods() {
     var kinds = Map<Traveler, F64>(), crowd = 0.0
     for customer in scenario.customers {
-      count = expected_count(scenario, customer, period, season)
+      count = expected_count(customer, period, shocks)
       crowd += count
       for (traveler, share) in split_by_reach(scenario, ladder, customer) {
         kinds.get_or_insert(traveler, 0.0) += count * share
@@ -117,11 +128,10 @@ fn too_crowded(crowd: F64, period: Int, season: Int?) -> Invalid {
   Invalid { reason }
 }
 
-fn expected_count(scenario: Scenario, customer: Customer, period: Int, season: Int?) -> F64 {
+fn expected_count(customer: Customer, period: Int, shocks: [Shock]) -> F64 {
   var count: F64 = customer.travelers[period]
-  at = season else return count
-  for shock in scenario.shocks {
-    if shock.covers(at) and (shock.customer is none or shock.customer == customer.name) {
+  for shock in shocks {
+    if shock.customer is none or shock.customer == customer.name {
       if shock.demand_percent is some(percent) { count = count * F64(percent) / 100.0 }
     }
   }

@@ -9,13 +9,15 @@ import ./totals { Totals }
 import ./verdict { Drift, Episode, Recovery }
 
 pub fn text(scenario: Scenario, market: Market, study: Study) -> Text {
-  shocked = List.filled_by(scenario.seasons, season => scenario.has_shock(season))
   var sections: List<Text> = [
     heading(scenario, study),
-    charts(scenario, study, shocked),
+    charts(scenario, study, market.shocked),
     drifts(scenario, market, study),
   ]
-  for episode in verdict.episodes(shocked) { sections.push(recoveries(scenario, study, episode)) }
+  for episode in verdict.episodes(market.shocked) {
+    sections.push(recoveries(scenario, study, episode))
+  }
+
   sections.push(ranking(scenario, study))
   sections.join("\n")
 }

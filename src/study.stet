@@ -46,7 +46,7 @@ spec fn Outcome.is_exact(self, tariff: Tariff) -> Bool {
 }
 
 pub fn run(scenario: Scenario, market: Market, seed: u64, lane_count: LaneCount) -> Study {
-  proved require market.tariff.follows(scenario)
+  proved require market.follows(scenario)
 
   split = Split(lane_count, max_parts(scenario))
   finished = parallel.work_through(
@@ -188,7 +188,7 @@ fn Study.empty(
 }
 
 fn Study.add_block(edit self, scenario: Scenario, market: Market, block: Block) {
-  proved require @tariff == market.tariff, market.tariff.follows(scenario)
+  proved require @tariff == market.tariff, market.follows(scenario)
   claim @tariff == old @tariff
 
   var fleet = Fleet(scenario)
