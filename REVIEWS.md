@@ -72,3 +72,85 @@ recovered", as `--seed 5` does. Both cases were tuned to lie very near a thresho
    a new price in each of 365 seasons takes 3 GB, even in `replay`. And `replay --season 1` is as slow
    as a whole replay: 8 seconds for ladder.json with 1,000 seasons of 365 departures, where
    `losses --only-lane 0 --season 1` takes 0.03.
+
+## 2027-01-09, of 8f80f0e
+This looked where the last review didn't: at the forecasts, limits, draws and charts, and at what the
+verdicts mean. It found two bugs, both narrow. No wrong amount, panic or overfull cabin was seen.
+
+### What was tried
+- The limits of 3,000 random opening forecasts, against textbook EMSR-b. All but 26 of 11,806 were
+  within a seat. The worst were 4 to 7 seats out in cabins of over 1,000, with fares a few dollars apart.
+- Markets with a known answer, and examples with one more fare. `unconstrained` finds the true demand
+  where nobody buys down, and `sell_up` finds it from a cold start where its percentage is right.
+- 8,000 random scenarios with every price and budget multiplied by 3.19, which should change no sale.
+  In 31, a season's revenue moved by over 1%. See the second bug, and the second question.
+- The draws' means, variances and correlations between departures and lanes, with 7 to 65,535 moments.
+- 2,000 random charts, whose bars and marks all matched `csv`.
+- 1,500 scenarios with no price shocks, against the program from before those (a7ec370). Every command
+  printed the same, and slump.json and ladder.json ran no slower. Another 1,500 printed the same with
+  `--no-avx512`.
+- 65,535 seasons with a shock in every other one, which took 12 seconds for 16 lanes.
+
+### Bug 1: a method that flies nearly empty "spirals down"
+Add a fare that nobody can afford to examples/two-fares.json, and `run` it:
+
+    {"name": "Flex", "price": 999, "opening_forecast": [0]}
+
+**The right answer** for `sell-up` is "keeps too many seats". It keeps nearly every seat for Flex. In
+the last season it sells 5 of 100 seats a departure, all Cheap, where the opening limits sell 70 Cheap
+and 28 Full. `losses --season 32` puts $19,906 of its $20,194 loss down to empty seats, and
+`replay` of lane 0 shows Cheap and Full closed from the start. SPEC.md's spiral is a policy that
+teaches itself "to offer too many cheap fares", and this one does the opposite.
+
+**What it did,** with the same verdict for each of seeds 1 to 50:
+
+    sell-up           spirals down   -95.6%       $149.99         14.2
+
+That does follow README.md's test, since the few tickets have a lower average fare, so README.md is
+wrong here too. With 200 seats, or one traveler a departure who's forecast to buy Flex and does, the
+same failure is called "keeps too many seats".
+
+### Bug 2: when a shock makes two fares cost the same, rounding closes one, and can turn a verdict
+    {"seats": 100, "seasons": 3, "departures_per_season": 13,
+     "fares": [{"name": "Cheap", "price": 319, "opening_forecast": [90.3, 0]},
+               {"name": "Full", "price": 638, "opening_forecast": [0, 80]}],
+     "customers": [
+       {"name": "leisure", "travelers": [90, 0], "pays_from": 319, "pays_up_to": 319},
+       {"name": "business", "travelers": [0, 80], "pays_from": 638, "pays_up_to": 638,
+        "cheapest_fare": "Full"}],
+     "shocks": [{"from_season": 2, "to_season": 2, "fare": "Full", "price": 319}],
+     "methods": [{"name": "fixed", "forecast": "fixed"},
+                 {"name": "measured", "forecast": "measured", "memory": 4}]}
+
+**The right answer:** in season 2, Cheap's limit is all 100 seats, since EMSR-b keeps none for a fare
+that pays no more. README.md allows the tie. And `measured` "recovers at once". The program gives
+both answers for the same market in other money, with 100 for each 319 and 200 for each 638.
+
+**What it did:** `replay FILE fixed 0 --season 2` closes Cheap at 44 passengers. With 90.2 in place of
+90.3, it's 100. For `measured`, it jumps between 100 and about 44 from one departure to the next, with
+either forecast. The season's revenue is right, but its tickets go to the wrong fare, and the forecast
+learns from that:
+
+| Prices | `run` on `measured`, for each of seeds 1 to 100, and for 200,000 lanes |
+|-|-|
+| $100 and $200 | recovers at once, at about +0.0% |
+| $319 and $638 | hasn't recovered, at about -1.5% |
+
+With 8 seasons, the second "recovers after 1 season". It shows in slump.json too, by 3 seats, with
+Flex at 319 in seasons 13 to 15: see the last departure of `replay FILE unconstrained 0 --season 13`.
+
+### For the owner to decide
+1. **A middle fare that never sells makes `measured` spiral.** Add
+   `{"name": "Mid", "price": 249.98, "opening_forecast": [0]}` to two-fares.json. The opening limits
+   earn the same, but `measured` goes from "holds steady" at +0.5% to "spirals down" at -12.6%, and its
+   high payers from 59.4 to 7.1. It learns that Full's buyers buy down, but doesn't count them as
+   buyers of Mid, so it sells 96 Cheap seats. README.md only warns of a fare that it has closed. Is
+   this the method that's meant?
+2. **Rounding also decides for `sell_up`, where its percentage exactly breaks even,** as 75 does with
+   $600 and $800. Take those fares, opening forecasts of 0, 100 seats, 10 seasons of 3 departures, 300
+   moments, and 80 travelers who pay just $600. It loses 82.9%, and 86.3% with the money multiplied by
+   3.19. Opening or closing is as good by its forecast, so neither is wrong. Should a tie go one way?
+3. **A method that surely doesn't spiral can be denied "recovers".** In slump.json, replace the shock
+   by Main at 529.01 in seasons 13 to 15. With 64 lanes, `measured` is at +2.3%, in doubt only between
+   "holds steady" and "improves", and it "rejoins its path". README.md's Verdicts keeps that for doubt
+   over whether the twin spirals. That section also doesn't define "holds steady" or "improves".
