@@ -83,7 +83,8 @@ verdicts mean. It found two bugs, both narrow. No wrong amount, panic or overful
 - Markets with a known answer, and examples with one more fare. `unconstrained` finds the true demand
   where nobody buys down, and `sell_up` finds it from a cold start where its percentage is right.
 - 8,000 random scenarios with every price and budget multiplied by 3.19, which should change no sale.
-  In 31, a season's revenue moved by over 1%. See the second bug, and the second question.
+  In 31, a season's revenue moved by over 1%. The worst few had tied fares, or a `sell_up` that just
+  breaks even, both as below. The rest weren't traced.
 - The draws' means, variances and correlations between departures and lanes, with 7 to 65,535 moments.
 - 2,000 random charts, whose bars and marks all matched `csv`.
 - 1,500 scenarios with no price shocks, against the program from before those (a7ec370). Every command
@@ -127,9 +128,9 @@ that pays no more. README.md allows the tie. And `measured` "recovers at once". 
 both answers for the same market in other money, with 100 for each 319 and 200 for each 638.
 
 **What it did:** `replay FILE fixed 0 --season 2` closes Cheap at 44 passengers. With 90.2 in place of
-90.3, it's 100. For `measured`, it jumps between 100 and about 44 from one departure to the next, with
-either forecast. The season's revenue is right, but its tickets go to the wrong fare, and the forecast
-learns from that:
+90.3, it's 100. For `measured` in lane 1, it goes 100, 45, 100, 100, 100, 39 from one departure to the
+next, and gets as low as 9. The season's revenue is right, but its tickets go to the wrong fare, and
+the forecast learns from that:
 
 | Prices | `run` on `measured`, for each of seeds 1 to 100, and for 200,000 lanes |
 |-|-|
