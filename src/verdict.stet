@@ -17,10 +17,32 @@ pub table Drift | text: Str {
   unclear       | "needs more lanes"
 }
 
+spec fn loses(last: Totals, opening: Totals) -> Bool { 100 * last.revenue < 98 * opening.revenue }
+
+// Whether a smaller share is left of the average fare than of the passengers, with the divisions
+// multiplied out: (revenue / passengers) / (its opening value) < passengers / (its opening value).
+spec fn is_fare_down_more(last: Totals, opening: Totals) -> Bool {
+  (ours, theirs) = (last.sold.sum(), opening.sold.sum())
+  last.revenue * theirs * theirs < opening.revenue * ours * ours
+}
+
 // Compares the last season of a method that met no shocks with what the opening limits earn from
 // the same travelers. Its own first season wouldn't do, since a quick method falls within that one.
 pub fn drift(last: Totals, opening: Totals, gap: Gap, fare_gap: FareGap) -> Drift {
+  require last.revenue >= 0, last.passengers() >= 0, opening.passengers() >= 0
+
   claim if gap.lanes < 16 { result is :unclear }
+
+  // A loss of over 2% is put down to whichever fell by the larger share.
+  claim if result is :spirals { loses(last, opening) and is_fare_down_more(last, opening) }
+  claim if result is :overprotects {
+    loses(last, opening) and not is_fare_down_more(last, opening)
+  }
+
+  // Nobody is told to protect more seats from a method that carries no one, or sells no cheaper.
+  claim if result is :spirals {
+    last.sold.sum() > 0 and last.revenue * opening.sold.sum() < opening.revenue * last.sold.sum()
+  }
 
   if gap.lanes < min_lanes { return :unclear }
 

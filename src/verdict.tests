@@ -1,16 +1,23 @@
 import random
 import ./fare_gap { Takings }
 
-// Takes each lane's revenue and passengers. The opening limits earned 10,000 from 100 in each.
-fn drift_of_lanes(lanes: [(Int, Int)]) -> Drift {
-  var gap = Gap(), fares = FareGap()
-  for (cents, passengers) in lanes {
-    gap.add_lane(cents - 10_000)
-    fares.add_lane(Takings { cents, passengers }, Takings { cents: 10_000, passengers: 100 })
+// Takes what a method sold in each lane, and what the opening limits did.
+fn drift_of_pairs(lanes: [(Takings, Takings)]) -> Drift {
+  var gap = Gap(), fares = FareGap(), last = Totals(1), opening = Totals(1)
+  for (ours, theirs) in lanes {
+    gap.add_lane(ours.cents - theirs.cents)
+    fares.add_lane(ours, theirs)
+    last.add(Totals { revenue: ours.cents, sold: [ours.passengers] })
+    opening.add(Totals { revenue: theirs.cents, sold: [theirs.passengers] })
   }
 
-  last = Totals { revenue: lanes.sum(lane => lane.0), sold: [lanes.sum(lane => lane.1)] }
-  drift(last, Totals { revenue: 10_000 * lanes.size, sold: [100 * lanes.size] }, gap, fares)
+  drift(last, opening, gap, fares)
+}
+
+// Takes each lane's revenue and passengers. The opening limits earned 10,000 from 100 in each.
+fn drift_of_lanes(lanes: [(Int, Int)]) -> Drift {
+  opening = Takings { cents: 10_000, passengers: 100 }
+  drift_of_pairs(lanes.map(((cents, passengers)) => (Takings { cents, passengers }, opening)))
 }
 
 fn drift_of(lane_revenues: [Int], passengers: Int) -> Drift {
@@ -32,6 +39,26 @@ test "a change has to pass 2% to count" {
 test "losing money on empty seats isn't a spiral" {
   expect drift_of(repeated([9000]), 60) == :overprotects
   expect drift_of(repeated([0]), 0) == :overprotects
+}
+
+test "a loss is put down to whichever fell by the larger share, on a flight of any size" (
+  seed: u64,
+) {
+  var rng = random.new(seed)
+
+  // These are 1% of the opening limits' passengers, and of their average fare.
+  (people, cents) = (1 + rng.below(1 << rng.below(25)), 1 + rng.below(1 << rng.below(23)))
+  opening = Takings { cents: 100 * people * 100 * cents, passengers: 100 * people }
+  for _ in 0..50 {
+    percent_flown = rng.below(150)
+    percent_paid = if rng.below(3) == 0 { percent_flown } else { 1 + rng.below(150) }
+    if percent_flown * percent_paid >= 98 * 100 { continue }
+
+    passengers = percent_flown * people
+    last = Takings { cents: passengers * percent_paid * cents, passengers }
+    right = if 100 - percent_paid > 100 - percent_flown { Drift.spirals } else { :overprotects }
+    expect drift_of_pairs(repeated([(last, opening)], 16 + rng.below(50))) == right
+  }
 }
 
 test "luck isn't taken for a verdict" {
