@@ -32,6 +32,8 @@
 12. Every ticket is counted at the price that its fare had in that season.
 13. A scenario in which no shock has a price prints what it did before shocks had prices, and runs
     no slower.
+14. A method is only said to spiral down if its average fare fell by a larger share than its
+    passengers did.
 
 ## Other rules
 - A forecast sees, for each period and fare, how long it was the cheapest one open, and what it sold

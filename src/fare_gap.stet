@@ -1,5 +1,6 @@
-// How far luck could move the difference in average fare between two policies that met the same
-// travelers. An average fare is a ratio of totals, so a `Gap` can't measure that.
+// How far luck could move the gap between a policy's fall in average fare and its fall in
+// passengers, against another policy that met the same travelers. Each fall is a ratio of totals,
+// so a `Gap` can't measure that.
 import ./gap
 
 // What one policy sold in one lane.
@@ -33,19 +34,27 @@ pub fn FareGap.merge(edit self, other: FareGap) {
   }
 }
 
-// Whether luck could have decided whose average fare is lower. It can't if one has no passengers.
+// Whether luck could have decided which fell further. It can't if one policy sold nothing.
 pub fn FareGap.is_in_doubt(self) -> Bool {
   if @lanes < 2 { return true }
   if @sums[1] == 0.0 or @sums[3] == 0.0 { return false }
 
-  (@sums[0] / @sums[1] - @sums[2] / @sums[3]).abs() < @margin() * gap.widening(@lanes)
+  (fare, flown) = @shares()
+  (fare - flown).abs() < @margin() * gap.widening(@lanes)
 }
 
-// Two standard errors of the difference, by the delta method. A lane moves an average fare by its
-// cents, less what its passengers would have paid at that average, over all the passengers.
+// Our average fare as a share of theirs, and our passengers as a share of theirs.
+fn FareGap.shares(self) -> (F64, F64) {
+  flown = @sums[1] / @sums[3]
+  (@sums[0] / @sums[2] / flown, flown)
+}
+
+// Two standard errors of the difference between the shares, by the delta method. Each weight is how
+// far that difference moves for one more cent or passenger in its sum.
 fn FareGap.margin(self) -> F64 {
-  (ours, theirs) = (@sums[0] / @sums[1], @sums[2] / @sums[3])
-  weights = [1.0 / @sums[1], -ours / @sums[1], -1.0 / @sums[3], theirs / @sums[3]]
+  (fare, flown) = @shares()
+  both = fare + flown
+  weights = [fare / @sums[0], -both / @sums[1], -fare / @sums[2], both / @sums[3]]
   var spread = 0.0, scale = 0.0
   for i in 0..4 {
     for j in 0..4 {
@@ -55,7 +64,7 @@ fn FareGap.margin(self) -> F64 {
     }
   }
 
-  // When every ticket has the same price, the terms cancel but for their rounding.
+  // When every lane has the same shares, the terms cancel but for their rounding.
   if spread < 1e-9 * scale { return 0.0 }
   2.0 * (spread * F64(@lanes) / F64(@lanes - 1)).sqrt()
 }

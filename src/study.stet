@@ -22,7 +22,7 @@ pub data Outcome {
   twin_gaps: List<Gap>,        // By season, how far it's ahead of that.
   leads: List<Gap>,            // How far it's ahead of each method, over all seasons.
   drift: Gap,                  // How far its last calm season is ahead of the opening limits.
-  fare_drift: FareGap,         // The same, for its average fare.
+  fare_drift: FareGap,         // Whether its average fare or its passengers fell further.
   worst: LaneRevenue,          // The lane that earned least, or the first of them.
 }
 

@@ -1,4 +1,5 @@
 // Judges whether a method spirals down, and whether it recovers after a shock.
+import big { Integer }
 import ./fare_gap { FareGap }
 import ./gap { Gap }
 import ./totals { Totals }
@@ -53,11 +54,18 @@ pub fn drift(last: Totals, opening: Totals, gap: Gap, fare_gap: FareGap) -> Drif
   if change.abs() * 100 <= opening.revenue * drift_percent { return :steady }
   if change > 0 { return :improves }
 
-  // A spiral loses money by selling too cheaply, and not by selling too little.
+  // A spiral loses more by selling too cheaply than by selling too little.
   if fare_gap.is_in_doubt() { return :unclear }
-  is_cheaper =
-    F64(last.revenue) * F64(opening.passengers()) < F64(opening.revenue) * F64(last.passengers())
-  if is_cheaper { :spirals } else { :overprotects }
+  ours = times_square(last.revenue, opening.passengers())
+  theirs = times_square(opening.revenue, last.passengers())
+  if ours.compare(theirs) < 0 { :spirals } else { :overprotects }
+}
+
+// A large run takes this past 128 bits, and a float would split an exact tie.
+fn times_square(cents: i128, passengers: Int) -> Integer {
+  claim result.value() == cents * passengers * passengers
+
+  Integer.from_i128(cents).mul_int(passengers).mul_int(passengers)
 }
 
 // Some percent of a total over a gap's lanes, as an average for one lane.

@@ -78,15 +78,19 @@ test "nor is it when the change is close to 2%" {
   expect drift_of(List.filled(50, cents - 100) + List.filled(50, cents + 100), 100) == :unclear
 }
 
-test "nor is it when a clear loss could be at a lower fare or a higher one" {
-  expect drift_of_lanes(repeated([(9000, 85), (9000, 96)])) == :unclear
-  expect drift_of_lanes(repeated([(9000, 84), (9000, 95)])) == :unclear
+test "nor is it when a clear loss could owe more to the average fare or to the passengers" {
+  expect drift_of_lanes(repeated([(8100, 85), (8100, 96)])) == :unclear
+  expect drift_of_lanes(repeated([(8100, 84), (8100, 95)])) == :unclear
 
-  // With 16 lanes these fares are 2.1 standard errors lower, which isn't enough for so few.
-  expect drift_of_lanes(repeated([(9060, 88), (9060, 99)])) == :unclear
-  expect drift_of_lanes(repeated([(9060, 88), (9060, 99)], 32)) == :spirals
+  // With 16 lanes the fare fell 2.1 standard errors further, which isn't enough for so few.
+  expect drift_of_lanes(repeated([(8205, 88), (8205, 99)])) == :unclear
+  expect drift_of_lanes(repeated([(8205, 88), (8205, 99)], 32)) == :spirals
 
-  // Where every ticket has one price, the average fare owes nothing to luck.
+  // Luck in the passengers counts, even where every ticket has one price.
+  expect drift_of_lanes(repeated([(6000, 75), (6880, 86)])) == :unclear
+
+  // It's no matter whether the average fare rose or fell, if the passengers surely fell further.
+  expect drift_of_lanes(repeated([(7000, 65), (7000, 76)])) == :overprotects
   expect drift_of_lanes(repeated([(7000, 70), (7100, 71), (6900, 69)])) == :overprotects
 }
 
@@ -145,7 +149,7 @@ test "a verdict on revenue is seldom wrong, however close it is" {
 }
 
 test "so is a verdict on the average fare" {
-  (mean, right) = each((7990, Drift.spirals), (8010, Drift.overprotects))
+  (mean, right) = each((6390, Drift.spirals), (6410, Drift.overprotects))
   (lanes, spread) = (each(16, 17, 24, 64), each(30.0, 300.0))
   expect_seldom_wrong(right, Drift.unclear, (edit rng) => {
     drift_of(List.filled_by(lanes, _ => lucky(edit rng, mean, spread)), 80)
