@@ -913,3 +913,125 @@ test "it isn't a spiral if they fall by the same share" with scenarios {
       """)
   })
 }
+
+// For one season, a sale brings the full fare down to the cheap one's price.
+const tied_at_top: Str = `
+  {
+    "seats": 100, "seasons": 3, "departures_per_season": 13,
+    "fares": [
+      {"name": "Cheap", "price": 319, "opening_forecast": [90.3, 0]},
+      {"name": "Full", "price": 638, "opening_forecast": [0, 80]}
+    ],
+    "customers": [
+      {"name": "leisure", "travelers": [90, 0], "pays_from": 319, "pays_up_to": 319},
+      {"name": "business", "travelers": [0, 80], "pays_from": 638, "pays_up_to": 638,
+        "cheapest_fare": "Full"}
+    ],
+    "shocks": [{"from_season": 2, "to_season": 2, "fare": "Full", "price": 319}],
+    "methods": [
+      {"name": "fixed", "forecast": "fixed"},
+      {"name": "measured", "forecast": "measured", "memory": 4}
+    ]
+  }
+  `
+
+test "fares that share the top price are open while any seat is left" with scenarios {
+  with_tool(() => {
+    expect output_on(tied_at_top, "replay flight measured 1 --season 2") == """
+      Lane 1 of measured, with seed 1, in season 2
+      Seats sold at each fare, and in brackets how many passengers close it
+
+      Departure  Period      Cheap      Full     Revenue
+              1       1   86 (100)   0 (100)
+                      2    0 (100)  14 (100)  $31,900.00
+              2       1   90 (100)   0 (100)
+                      2    0 (100)  10 (100)  $31,900.00
+              3       1   86 (100)   0 (100)
+                      2    0 (100)  14 (100)  $31,900.00
+              4       1   85 (100)   0 (100)
+                      2    0 (100)  15 (100)  $31,900.00
+              5       1   82 (100)   0 (100)
+                      2    0 (100)  18 (100)  $31,900.00
+              6       1   83 (100)   0 (100)
+                      2    0 (100)  17 (100)  $31,900.00
+              7       1   95 (100)   0 (100)
+                      2    0 (100)   5 (100)  $31,900.00
+              8       1  100 (100)   0 (100)
+                      2    0 (100)   0 (100)  $31,900.00
+              9       1   89 (100)   0 (100)
+                      2    0 (100)  11 (100)  $31,900.00
+             10       1   91 (100)   0 (100)
+                      2    0 (100)   9 (100)  $31,900.00
+             11       1   95 (100)   0 (100)
+                      2    0 (100)   5 (100)  $31,900.00
+             12       1   90 (100)   0 (100)
+                      2    0 (100)  10 (100)  $31,900.00
+             13       1   86 (100)   0 (100)
+                      2    0 (100)  14 (100)  $31,900.00
+
+      Season's revenue: $414,700.00
+
+      """
+  })
+}
+
+test "so a method recovers from that sale, whatever the price" with scenarios {
+  with_tool(() => {
+    expect report_on(tied_at_top, "--lanes 128").ends_with("""
+      SHOCK in season 2: revenue after it, against the same run with no shocks
+      Method    Verdict           Season 3
+      fixed     recovers at once     +0.0%
+      measured  recovers at once     +0.0%
+
+      RANKING: all seasons, on identical travelers (± is two standard errors)
+      Method         Total revenue  Per departure     Gap to above  Worst lane
+      1. fixed     $239,978,596.00        $48,073                          127
+      2. measured  $239,672,675.00        $48,011  $61.28 ± $10.16         127
+
+      """)
+
+    in_other_money = tied_at_top.replace("319", "100").replace("638", "200")
+    expect report_on(in_other_money, "--lanes 128").contains("measured  recovers at once     +0.0%")
+  })
+}
+
+// For one season, a surcharge takes the saver fare up to the middle one's price.
+const tied_below: Str = `
+  {
+    "seats": 100, "seasons": 3, "departures_per_season": 3,
+    "fares": [
+      {"name": "Saver", "price": 129, "opening_forecast": [50, 0]},
+      {"name": "Value", "price": 199, "opening_forecast": [40, 0]},
+      {"name": "Full", "price": 499, "opening_forecast": [0, 30]}
+    ],
+    "customers": [
+      {"name": "holiday", "travelers": [70, 0], "pays_from": 129, "pays_up_to": 260},
+      {"name": "family", "travelers": [30, 0], "pays_from": 199, "pays_up_to": 300,
+        "cheapest_fare": "Value"},
+      {"name": "business", "travelers": [0, 30], "pays_from": 499, "pays_up_to": 900,
+        "cheapest_fare": "Full"}
+    ],
+    "shocks": [{"from_season": 2, "to_season": 2, "fare": "Saver", "price": 199}],
+    "methods": [{"name": "fixed", "forecast": "fixed"}]
+  }
+  `
+
+test "fares at one price share the limit of the last of them" with scenarios {
+  with_tool(() => {
+    expect output_on(tied_below, "replay flight fixed 0 --season 2") == """
+      Lane 0 of fixed, with seed 1, in season 2
+      Seats sold at each fare, and in brackets how many passengers close it
+
+      Departure  Period    Saver    Value      Full     Revenue
+              1       1  35 (69)  27 (69)   0 (100)
+                      2   0 (99)   0 (99)  27 (100)  $25,811.00
+              2       1  33 (69)  31 (69)   0 (100)
+                      2   0 (99)   0 (99)  23 (100)  $24,213.00
+              3       1  45 (69)  24 (69)   0 (100)
+                      2   0 (69)   0 (69)  23 (100)  $25,208.00
+
+      Season's revenue: $75,232.00
+
+      """
+  })
+}
