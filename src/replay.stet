@@ -101,6 +101,13 @@ proof fn later_holds_come_later(
   }
 }
 
+// Whether fares that cost the same have one hold, so that they open and close together.
+spec fn ties_agree(prices: [u32], holds: [u16]) -> Bool {
+  holds.size == prices.size and every fare, price in prices {
+    every other in 0..fare { prices[other] != price or holds[other] == holds[fare] }
+  }
+}
+
 fn sell(
   scenario: Scenario,
   ladder: Ladder,
@@ -110,6 +117,7 @@ fn sell(
 ) -> Departure {
   claim result.cabin.seats == scenario.seats and result.cabin.prices == ladder.prices
   claim result.has_sold(demand, stream, result.sales.periods.size)
+  claim every holds in result.holds { ties_agree(ladder.prices, holds) }
 
   moments = u16(scenario.moments_per_period)
   var departure = Departure {

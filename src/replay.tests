@@ -120,3 +120,22 @@ test "any method flies as if they were listed, if they last the whole run" (seed
   expect run(scenario, Market(scenario), lane, (_, _) => {})
     == run(listed, Market(listed), lane, (_, _) => {})
 }
+
+test "fares that cost the same open and close together, and the dearest never close" (seed: u64) {
+  scenario = samples.tied(seed)
+  market = Market(scenario)
+  for method in scenario.methods {
+    _ = run(scenario, market, Lane { seed, number: 0, method }, (season, departure) => {
+      prices = samples.as_if_listed(scenario, season).prices()
+      for period, holds in departure.holds {
+        for fare, price in prices {
+          if price == prices.max() { expect holds[fare] == 0 }
+          if fare > 0 and price == prices[fare - 1] {
+            expect holds[fare] == holds[fare - 1]
+            expect departure.sales.periods[period][fare].moments_cheapest == [0]
+          }
+        }
+      }
+    })
+  }
+}

@@ -129,6 +129,19 @@ pub fn repriced(seed: u64, limits: Limits = Limits {}) -> Scenario {
   scenario
 }
 
+// The same, but after its first season the fares share three prices, so that most of them are tied.
+pub fn tied(seed: u64) -> Scenario {
+  var scenario = generated(seed, Limits { fares: 7, seats: 25 }), rng = random.new(~seed)
+  listed = scenario.prices()
+  prices = List.filled_by(3, _ => Money.units(listed[rng.below(listed.size)]))
+  for fare in scenario.fares {
+    price = prices[rng.below(3)]
+    scenario.shocks.push(Shock { from_season: 2, to_season: 3, fare: fare.name, price })
+  }
+
+  scenario
+}
+
 // A scenario that lists one season's prices, and whose shocks only change demand.
 pub fn as_if_listed(scenario: Scenario, season: Int) -> Scenario {
   var plain = Scenario { ..scenario, shocks: [] }

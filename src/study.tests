@@ -41,6 +41,10 @@ test "so is one whose shocks change prices" (seed: u64) {
   expect_sum_of_replays(samples.repriced(seed), seed, 3)
 }
 
+test "so is one in which many fares cost the same" (seed: u64) {
+  expect_sum_of_replays(samples.tied(seed), seed, 3)
+}
+
 test "so is one whose every season has a different demand" {
   small = samples.read(samples.small)
   shocks = [
