@@ -34,6 +34,9 @@
     no slower.
 14. A method is only said to spiral down if its average fare fell by a larger share than its
     passengers did.
+15. Fares that cost the same in a season open and close together, in every command.
+16. A scenario in which no two fares ever cost the same sells and earns what it did before tied fares
+    shared a limit, and runs no slower.
 
 ## Other rules
 - A forecast sees, for each period and fare, how long it was the cheapest one open, and what it sold

@@ -15,7 +15,7 @@ data Belief<n> {
   loyal: [F32; n],   // How many buy it even when a cheaper one is open.
 }
 
-pub type Forecast<n> { prices: List<F32>, periods: List<List<Belief<n>>> }
+pub type Forecast<n> { prices: List<u32>, periods: List<List<Belief<n>>> }
 
 // What a forecast advises for one fare, as one booking period starts.
 pub data Target<n> {
@@ -25,7 +25,7 @@ pub data Target<n> {
 }
 
 // One departure's targets, by period and then by fare. The dearest fare has none.
-pub type Plan<n> { pub readonly periods: List<List<Target<n>>> }
+pub type Plan<n> { pub readonly prices: List<u32>, pub readonly periods: List<List<Target<n>>> }
 
 // The opening forecast expects no buy-down.
 pub fn Forecast.new<n>(fares: [Fare]) -> Forecast<n> {
@@ -36,12 +36,12 @@ pub fn Forecast.new<n>(fares: [Fare]) -> Forecast<n> {
     })
   })
 
-  Forecast<n> { prices: fares.map(fare => F32(fare.price.units)), periods }
+  Forecast<n> { prices: fares.map(fare => u32(fare.price.units)), periods }
 }
 
 // Plans at new prices from now on. What's believed of each fare stays as it is.
 pub fn Forecast.reprice(edit self, from: Ladder, to: Ladder) {
-  @prices = to.prices.map(cents => F32(cents))
+  @prices = to.prices
   for edit beliefs in @periods { to.rearrange(edit beliefs, from.rungs) }
 }
 
@@ -63,7 +63,11 @@ pub simd fn Forecast.plan(self) -> Plan<n> {
   fares = @prices.size
   zeros = [F32(0); n]
   blank = Target<n> { keep: zeros, dearer: zeros, extra: zeros }
-  var plan = Plan<n> { periods: List.filled(@periods.size, List.filled(fares - 1, blank)) }
+  var plan = Plan<n> {
+    prices: @prices,
+    periods: List.filled(@periods.size, List.filled(fares - 1, blank)),
+  }
+
   var to_come = List.filled(fares, Belief<n> { buyers: zeros, loyal: zeros })
 
   for period, beliefs in reverse @periods {
@@ -75,7 +79,7 @@ pub simd fn Forecast.plan(self) -> Plan<n> {
     var extra = [F32(0); n], extra_revenue = [F32(0); n]
 
     for fare in reverse 0..fares - 1 {
-      (price, next_price) = (@prices[fare], @prices[fare + 1])
+      (price, next_price) = (F32(@prices[fare]), F32(@prices[fare + 1]))
       here = beliefs[fare]
       next = beliefs[fare + 1]
       edit ahead = to_come[fare + 1]

@@ -88,8 +88,21 @@ test "no seat is kept for a high payer who will already have boarded" {
 test "each fare's hold allows for the time that the cheaper ones took" {
   // Half the period sells 58 of the 70 seats. Then 8 more go in a quarter, which leaves 4.
   target = Target<1> { keep: [28.0], dearer: [32.0], extra: [84.0] }
-  plan = Plan<1> { periods: [[target, Target<1> { keep: [16.0], dearer: [16.0], extra: [16.0] }]] }
+  next = Target<1> { keep: [16.0], dearer: [16.0], extra: [16.0] }
+  plan = Plan<1> { prices: [100, 200, 300], periods: [[target, next]] }
   expect plan.holds(0, [70]) == [[12], [4], [0]]
+}
+
+test "fares that cost the same to the cent all take the hold of the last of them" {
+  targets = [30, 20, 10].map(seats => Target<1> { keep: [F32(seats)], dearer: [0.0], extra: [1.0] })
+  (prices, holds): (List<u32>, List<u16>) = each(
+    ([100, 100, 100, 200], [10, 10, 10, 0]),
+    ([100, 100, 200, 200], [20, 20, 0, 0]),
+    ([100, 200, 200, 200], [30, 0, 0, 0]),
+    ([100, 999_999_998, 999_999_999, 1_000_000_000], [30, 20, 10, 0]),  // An F32 would tie these.
+  )
+
+  expect Plan<1> { prices, periods: [targets] }.holds(0, [99]).map(row => row[0]) == holds
 }
 
 test "a fare that loses money stays closed in the largest empty cabin" {

@@ -17,6 +17,8 @@ data Weighing {
 // The space in which a departure's limits are worked out.
 pub type Limits {
   prices: List<F32>,
+  cents: List<Int>,  // The same prices, exactly.
+  has_ties: Bool,
   opening: Plan<1>,         // Every lane has this plan until it has learned something.
   later_buyers: List<Row>,  // By group and then by fare, the sum over all later groups.
   later_loyal: List<Row>,
@@ -32,13 +34,28 @@ pub type Limits {
   seats: Row,  // The seats that are expected to be left when the last of those fares closes.
   passed: Row,  // The share of the period that will have passed by then.
 }
+  claim @has_ties == any fare in 1..@cents.size { @cents[fare - 1] == @cents[fare] }
+  claim @holds.size == @cents.size
+
+// Whether each fare that costs the same as the one below it has that one's hold, for good.
+spec fn Limits.ties_agree(self) -> Bool {
+  every fare in 1..@cents.size {
+    @cents[fare - 1] != @cents[fare]
+      or @holds[fare - 1] == @holds[fare] and @known >= @weighings.size
+  }
+}
 
 pub fn Limits.new(fares: [Fare]) -> Limits {
+  claim result.cents == fares.map(fare => fare.price.units)
+
+  cents = fares.map(fare => fare.price.units)
   zeros = [F32(0); lanes]
   sums = List.filled(fares[0].opening_forecast.size.ceil_div(group_size) * fares.size, zeros)
   blank = Weighing { demand: zeros, revenue: zeros, dearer: zeros, worth: zeros }
   Limits {
-    prices: fares.map(fare => F32(fare.price.units)),
+    prices: cents.map(price => F32(price)),
+    cents,
+    has_ties: List.filled_by(cents.size - 1, at => cents[at] == cents[at + 1]).has(true),
     opening: Forecast.new<1>(fares).plan(),
     later_buyers: sums,
     later_loyal: sums,
@@ -83,10 +100,24 @@ inline fn add_periods(periods: [Row], fares: Size, fare: Size, edit sum: Row) {
 // Starts a period that has `left` seats. An outlook mustn't yet have learned from it, or from any
 // later period of the departure.
 pub inline fn Limits.start_period(edit self, outlook: Outlook, period: Size, left: [u16; lanes]) {
+  claim @ties_agree()
+
   (@period, @known, @all_closed, @passed) = (period, 0, true, [0.0; lanes])
   for k in 0..lanes { @seats[k] = F32(left[k]) }
-  if not outlook.has_learned { return }
+  if outlook.has_learned { @weigh(outlook, period) }
+  if @has_ties { @share_holds(outlook) }
+}
 
+// Fares that cost the same all take the hold of the last of them. Few seasons have any, so those
+// that do work out every hold at once.
+simd fn Limits.share_holds(edit self, outlook: Outlook) {
+  for _ in 0..@weighings.size { @add_hold(outlook) }
+  for fare in reverse 1..@cents.size {
+    if @cents[fare - 1] == @cents[fare] { @holds[fare - 1] = @holds[fare] }
+  }
+}
+
+inline fn Limits.weigh(edit self, outlook: Outlook, period: Size) {
   (fares, group) = (outlook.fares, period / group_size)
   (from, to) = (period * fares, min((group + 1) * group_size * fares, outlook.buyers.size))
   buyers = Ahead { periods: outlook.buyers[from..to], later: @later_buyers.chunk(group, fares) }
@@ -172,6 +203,8 @@ simd fn weigh_with_buy_down(
 // Returns the seats to keep back from a fare. The fares below it have to have been asked for. A
 // hold that closes its fare for the whole period may be any number that does so.
 pub inline fn Limits.hold(edit self, outlook: Outlook, fare: Size) -> [u16; lanes] {
+  claim result == @holds[fare] and if (old self).ties_agree() { @ties_agree() }
+
   if fare == @known and fare < @weighings.size { @add_hold(outlook) }
   @holds[fare]
 }

@@ -1,6 +1,7 @@
 import random
 import ./sales { Sales }
 import ./samples
+import ./scenario { Money, Scenario }
 
 test "an average price is the one that dividing gives" (seed: u64) {
   var rng = random.new(seed)
@@ -27,10 +28,25 @@ test "a fare is only taken to be closed if its limit closes it" (seed: u64) {
   expect closed > 1000
 }
 
+test "each lane has the plain forecast's limits and high payers" (seed: u64) {
+  limits = samples.Limits { periods: 7, fares: 6, moments: 60 }
+  expect_plain_limits(samples.generated(seed, limits), seed)
+}
+
+test "so it does where fares cost the same, or so nearly that an F32 can't tell" (seed: u64) {
+  var scenario = samples.generated(seed, samples.Limits { periods: 7, fares: 6, moments: 60 })
+  var rng = random.new(~seed), cents = each(31_900, 999_000_000)
+  for edit fare in scenario.fares {
+    cents += [0, 0, 1, 20_000][rng.below(4)]
+    fare.price = Money.units(cents)
+  }
+
+  expect_plain_limits(scenario, seed)
+}
+
 // Each lane learns from random sales, which leave some fares blank, and starts each period with a
 // random number of seats. Limits that are no lower than those seats all mean the same.
-test "each lane has the plain forecast's limits and high payers" (seed: u64) {
-  scenario = samples.generated(seed, samples.Limits { periods: 7, fares: 6, moments: 60 })
+fn expect_plain_limits(scenario: Scenario, seed: u64) {
   method = scenario.methods[Int(seed % 5)]
   (periods, fares) = (scenario.periods(), scenario.fares.size)
   var rng = random.new(seed), plain = Forecast.new<lanes>(scenario.fares)

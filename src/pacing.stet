@@ -7,8 +7,13 @@ part of forecast
 // that. So this follows the period as it's forecast, and finds when the seats that are left will
 // fall to what's still needed. Nothing is ever kept back from the dearest fare.
 pub simd fn Plan.holds(self, period: Size, left: [u16; n]) -> List<[u16; n]> {
+  require @prices.is_sorted()
+  claim result.size == @prices.size and every fare, price in @prices {
+    every other in 0..fare { @prices[other] != price or result[other] == result[fare] }
+  }
+
   targets = @periods[period]
-  var holds = List.filled(targets.size + 1, [u16(0); n])
+  var holds = List.filled(@prices.size, [u16(0); n])
 
   // The seats that are expected to be left, and the share of the period that has passed.
   var seats = [F32(0); n], passed = [F32(0); n]
@@ -26,6 +31,15 @@ pub simd fn Plan.holds(self, period: Size, left: [u16; n]) -> List<[u16; n]> {
       needed = target.keep[k] - passed[k] * target.dearer[k]
       hold[k] = u16((needed + 0.5).to_int_clamped(0, 65_535))
     }
+  }
+
+  // Fares that cost the same all take the hold of the last of them, which is only for dearer fares.
+  for fare in reverse 1..holds.size {
+    invariant every at, price in @prices {
+      every other in fare - 1..at { @prices[other] != price or holds[other] == holds[at] }
+    }
+
+    if @prices[fare - 1] == @prices[fare] { holds[fare - 1] = holds[fare] }
   }
 
   holds

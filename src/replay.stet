@@ -115,6 +115,7 @@ fn sell(
   stream: Stream,
   plan: Plan<1>,
 ) -> Departure {
+  require plan.prices == ladder.prices
   claim result.cabin.seats == scenario.seats and result.cabin.prices == ladder.prices
   claim result.has_sold(demand, stream, result.sales.periods.size)
   claim every holds in result.holds { ties_agree(ladder.prices, holds) }
