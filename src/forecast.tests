@@ -1,3 +1,4 @@
+import random
 import ./scenario { Money, Rule }
 
 // Each fare is its price in dollars, and its opening forecast.
@@ -103,6 +104,19 @@ test "fares that cost the same to the cent all take the hold of the last of them
   )
 
   expect Plan<1> { prices, periods: [targets] }.holds(0, [99]).map(row => row[0]) == holds
+}
+
+test "a tied fare that nobody is expected to buy leaves the limit as it was" (seed: u64) {
+  var rng = random.new(seed)
+  for _ in 0..50 {
+    seats = 10 + rng.below(1 << rng.below(16))
+    cheap = (1 + rng.below(500), [F64(seats) * (1.0 + rng.float()) * 0.9])
+    dear = (cheap.0 + 1 + rng.below(500), [F64(seats) * rng.float()])
+    tied = (cheap.0, [[0.0, 0.000_002][rng.below(2)]])  // A belief can fade this far.
+    alone = opening([cheap, dear]).holds(0, u16(seats))[0]
+    shared = opening([cheap, tied, dear]).holds(0, u16(seats))[0]
+    expect (shared - alone).abs() <= 1  // Half a seat can round the other way.
+  }
 }
 
 test "a fare that loses money stays closed in the largest empty cabin" {
