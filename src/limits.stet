@@ -33,6 +33,7 @@ pub type Limits {
   spread: Row,  // The root of its demand. It isn't worked out while `all_closed`.
   seats: Row,  // The seats that are expected to be left when the last of those fares closes.
   passed: Row,  // The share of the period that will have passed by then.
+  least: Row,  // The surplus that it takes to open the next fare.
 }
   claim @has_ties == any fare in 1..@cents.size { @cents[fare - 1] == @cents[fare] }
   claim @holds.size == @cents.size
@@ -65,6 +66,7 @@ pub fn Limits.new(fares: [Fare]) -> Limits {
     spread: zeros,
     seats: zeros,
     passed: zeros,
+    least: zeros,
   }
 }
 
@@ -105,13 +107,18 @@ pub inline fn Limits.start_period(edit self, outlook: Outlook, period: Size, lef
   (@period, @known, @all_closed, @passed) = (period, 0, true, [0.0; lanes])
   for k in 0..lanes { @seats[k] = F32(left[k]) }
   if outlook.has_learned { @weigh(outlook, period) }
-  if @has_ties { @share_holds(outlook) }
+  if @has_ties { @share_holds(outlook, left) }
 }
 
 // Fares that cost the same all take the hold of the last of them. Few seasons have any, so those
 // that do work out every hold at once.
-simd fn Limits.share_holds(edit self, outlook: Outlook) {
-  for _ in 0..@weighings.size { @add_hold(outlook) }
+simd fn Limits.share_holds(edit self, outlook: Outlook, left: [u16; lanes]) {
+  for fare in 0..@weighings.size {
+    is_tied = fare > 0 and @cents[fare - 1] == @cents[fare]
+    for k in 0..lanes { @least[k] = forecast.least_surplus(is_tied, left[k]) }
+    @add_hold(outlook)
+  }
+
   for fare in reverse 1..@cents.size {
     if @cents[fare - 1] == @cents[fare] { @holds[fare - 1] = @holds[fare] }
   }
@@ -338,7 +345,7 @@ inline fn Limits.pace(edit self, fare: Size, keep: Row, dearer: Row, extra: Row)
     surplus = @seats[k] - (keep[k] - @passed[k] * dearer[k])
     rest = 1.0 - @passed[k]
     lasts = if surplus < rest * extra[k] { surplus / extra[k] } else { rest }
-    open_for = if surplus > 0.0 { lasts } else { 0.0 }
+    open_for = if surplus > @least[k] { lasts } else { 0.0 }
     @passed[k] += open_for
     @seats[k] -= open_for * (dearer[k] + extra[k])
     needed = keep[k] - @passed[k] * dearer[k]

@@ -20,12 +20,13 @@ pub simd fn Plan.holds(self, period: Size, left: [u16; n]) -> List<[u16; n]> {
   for k in 0..n { seats[k] = F32(left[k]) }
 
   for fare, target in targets {
+    is_tied = fare > 0 and @prices[fare - 1] == @prices[fare]
     edit hold = holds[fare]
     for k in 0..n {
       surplus = seats[k] - (target.keep[k] - passed[k] * target.dearer[k])
       rest = 1.0 - passed[k]
       lasts = if surplus < rest * target.extra[k] { surplus / target.extra[k] } else { rest }
-      open_for = if surplus > 0.0 { lasts } else { 0.0 }
+      open_for = if surplus > least_surplus(is_tied, left[k]) { lasts } else { 0.0 }
       passed[k] += open_for
       seats[k] -= open_for * (target.dearer[k] + target.extra[k])
       needed = target.keep[k] - passed[k] * target.dearer[k]
@@ -43,4 +44,10 @@ pub simd fn Plan.holds(self, period: Size, left: [u16; n]) -> List<[u16; n]> {
   }
 
   holds
+}
+
+// A fare that's tied with the one below, and adds no demand to it, closes at the same moment. Its
+// surplus is then only rounding, which mustn't keep it open for the rest of the period.
+pub inline fn least_surplus(is_tied: Bool, left: u16) -> F32 {
+  if is_tied { 0.000_01 * F32(left) } else { 0.0 }
 }
