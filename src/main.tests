@@ -1035,3 +1035,58 @@ test "fares at one price share the limit of the last of them" with scenarios {
       """
   })
 }
+
+// The method gives up three cheap seats, which is 1.996% of the average revenue.
+const barely_steady: Str = `
+  {
+    "seats": 60, "seasons": 10, "departures_per_season": 4,
+    "fares": [
+      {"name": "Cheap", "price": 99, "opening_forecast": [30, 0]},
+      {"name": "Full", "price": 486, "opening_forecast": [0, 51]}
+    ],
+    "customers": [
+      {"name": "leisure", "travelers": [30, 0], "pays_from": 99, "pays_up_to": 200},
+      {"name": "business", "travelers": [0, 30], "pays_from": 486, "pays_up_to": 900,
+        "cheapest_fare": "Full"}
+    ],
+    "methods": [
+      {"name": "sell-up", "forecast": "sell_up", "memory": 4, "sell_up_percent": [50, 50]}
+    ]
+  }
+  `
+
+test "luck in the opening limits' revenue doesn't decide that a method loses 2%" with scenarios {
+  with_tool(() => {
+    expect report_on(barely_steady, "--seed 8").contains("""
+      (opening limits)                                  $450.73         51.0
+      sell-up           needs more lanes    -2.0%       $486.00         45.8
+      """)
+  })
+}
+
+// After the shock the method gives up one cheap seat, which is just under 1% of the average
+// revenue.
+const barely_recovers: Str = `
+  {
+    "seats": 60, "seasons": 6, "departures_per_season": 4,
+    "fares": [
+      {"name": "Cheap", "price": 155, "opening_forecast": [30, 0]},
+      {"name": "Full", "price": 486, "opening_forecast": [0, 50]}
+    ],
+    "customers": [
+      {"name": "leisure", "travelers": [30, 0], "pays_from": 155, "pays_up_to": 200},
+      {"name": "business", "travelers": [0, 30], "pays_from": 486, "pays_up_to": 900,
+        "cheapest_fare": "Full"}
+    ],
+    "shocks": [{"from_season": 1, "to_season": 5, "customer": "business", "demand_percent": 200}],
+    "methods": [{"name": "slow", "forecast": "unconstrained", "memory": 600}]
+  }
+  `
+
+test "nor does luck in its twin's revenue decide that it hasn't recovered" with scenarios {
+  with_tool(() => {
+    report = report_on(barely_recovers, "--lanes 64 --seed 5")
+    expect report.contains("slow              holds steady    +0.0%       $422.50         49.2")
+    expect report.contains("slow    needs more lanes     -1.0%")
+  })
+}
