@@ -212,11 +212,16 @@ test "catching up is named after the path that's rejoined" {
   expect recovery([8000, 6400], [8000, 8000], even_gap(-100), twin) == :still_behind
 }
 
-// One season follows the shock, and in it the twin earned 10,000 in each lane.
-fn recovery_of(lane_revenues: [Int], twin: Drift = :steady) -> Recovery {
+// One season follows the shock. This takes what a method and its twin earned in each lane.
+fn recovery_of_pairs(lanes: [(Int, Int)], twin: Drift) -> Recovery {
   var gap = Gap()
-  for cents in lane_revenues { gap.add_lane(cents - 10_000) }
-  recovery([lane_revenues.sum()], [10_000 * lane_revenues.size], gap, twin)
+  for (ours, theirs) in lanes { gap.add_lane(ours - theirs) }
+  recovery([lanes.sum(lane => lane.0)], [lanes.sum(lane => lane.1)], gap, twin)
+}
+
+// The same, where the twin earned 10,000 in each.
+fn recovery_of(lane_revenues: [Int], twin: Drift = :steady) -> Recovery {
+  recovery_of_pairs(lane_revenues.map(cents => (cents, 10_000)), twin)
 }
 
 test "a verdict on recovery is seldom wrong" {
@@ -254,4 +259,79 @@ test "luck near 101% is no matter to a method that isn't in a spiral" {
   lanes = repeated([10_050, 10_150])
   expect recovery_of(lanes, each(Drift.spirals, Drift.unclear)) == :unclear
   expect recovery_of(lanes, each(Drift.steady, Drift.improves, Drift.overprotects)) == :recovers(0)
+}
+
+// Draws each lane's revenue and its control's, which average `mean` and 100,000. The gap between
+// them has a little luck of its own, and takes on `percent` of the control's.
+fn lucky_pairs(edit rng: random.Rng, lanes: Size, mean: Int, percent: Int) -> List<(Int, Int)> {
+  List.filled_by(lanes, _ => {
+    luck = 10 * lucky(edit rng, 0, 1000.0)
+    (lucky(edit rng, mean + luck + luck * percent / 100, 10.0), 100_000 + luck)
+  })
+}
+
+// Both carry as many passengers, so any loss is a spiral.
+fn drift_of_revenues(lanes: [(Int, Int)]) -> Drift {
+  drift_of_pairs(lanes.map(((ours, theirs)) => {
+    (Takings { cents: ours, passengers: 100 }, Takings { cents: theirs, passengers: 100 })
+  }))
+}
+
+test "at 2% either way, a verdict is seldom wrong when the control has luck too" {
+  (mean, right) = each(
+    (97_995, Drift.spirals),
+    (98_005, Drift.steady),
+    (101_995, Drift.steady),
+    (102_005, Drift.improves),
+  )
+
+  (lanes, percent) = (each(16, 64), each(-2, -1, 0, 1, 2))
+  expect_seldom_wrong(right, Drift.unclear, (edit rng) => {
+    drift_of_revenues(lucky_pairs(edit rng, lanes, mean, percent))
+  })
+}
+
+test "at 1% either way, so is a verdict on recovery" {
+  (mean, right) = each(
+    (98_995, Recovery.still_behind),
+    (99_005, Recovery.rejoins_spiral(0)),
+    (100_995, Recovery.rejoins_spiral(0)),
+    (101_005, Recovery.ends_ahead),
+  )
+
+  (lanes, percent) = (each(16, 64), each(-2, -1, 0, 1, 2))
+  expect_seldom_wrong(right, Recovery.unclear, (edit rng) => {
+    recovery_of_pairs(lucky_pairs(edit rng, lanes, mean, percent), :spirals)
+  })
+}
+
+test "luck that leaves the percentage the same in every lane casts no doubt on it" (seed: u64) {
+  var rng = random.new(seed)
+  hundredths = List.filled_by(16 + rng.below(50), _ => (1 << 30) + rng.below(1 << 30))
+  (percent, drifted, recovered) = each(
+    (97, Drift.spirals, Recovery.still_behind),
+    (98, Drift.steady, Recovery.still_behind),
+    (99, Drift.steady, Recovery.rejoins_spiral(0)),
+    (101, Drift.steady, Recovery.rejoins_spiral(0)),
+    (102, Drift.steady, Recovery.ends_ahead),
+    (103, Drift.improves, Recovery.ends_ahead),
+  )
+
+  lanes = hundredths.map(cents => (percent * cents, 100 * cents))
+  expect drift_of_revenues(lanes) == drifted and recovery_of_pairs(lanes, :spirals) == recovered
+}
+
+test "nor does a lucky sale, if a method and its control earn the same in every lane" {
+  lanes = List.filled(15, (0, 0)) + [(500, 500)]
+  expect drift_of_revenues(lanes) == :steady and recovery_of_pairs(lanes, :steady) == :recovers(0)
+}
+
+test "the slight luck of a very large flight still counts between its fare and its passengers" {
+  (mean, right) = each((63_999_999_000, Drift.spirals), (64_000_001_000, Drift.overprotects))
+  opening = Takings { cents: 100_000_000_000, passengers: 10_000_000 }
+  expect_seldom_wrong(right, Drift.unclear, (edit rng) => {
+    drift_of_pairs(List.filled_by(16, _ => {
+      (Takings { cents: mean + 1000 * lucky(edit rng, 0, 1000.0), passengers: 8_000_000 }, opening)
+    }))
+  })
 }
