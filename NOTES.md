@@ -55,9 +55,9 @@
 - A shock that gives a fare its listed price is still marked and judged.
 - Columns of fares are always in the order of their listed prices, whatever a season's are.
 - Luck could decide a verdict if a threshold is within two standard errors, or a little more with few
-  lanes. For a recovery, that's asked only of the last season that's judged, so the number of seasons
-  that it took is an estimate. It's asked of 99%, and also of 101% if the method spirals down or may
-  do so.
+  lanes. That counts the luck in the revenue that the percentage is taken of, unless the method earns
+  exactly that revenue in every lane. For a recovery, it's asked only of the last season that's
+  judged: of 99%, and also of 101% if the method spirals down or may do so.
 - A shock in the last season says that there's no recovery to judge, however few the lanes.
 - Where a twin earns nothing in a season, earning nothing is level with it, and anything more is
   ahead. In the last season that's judged, luck can still leave that in doubt.

@@ -64,7 +64,8 @@ fn FareGap.margin(self) -> F64 {
     }
   }
 
-  // When every lane has the same shares, the terms cancel but for their rounding.
-  if spread < 1e-9 * scale { return 0.0 }
+  // When every lane has the same shares, the terms cancel but for their rounding, which grows with
+  // the number of lanes that were added up.
+  if spread < F64(@lanes + 16) * F64.epsilon() * scale { return 0.0 }
   2.0 * (spread * F64(@lanes) / F64(@lanes - 1)).sqrt()
 }

@@ -1,16 +1,11 @@
 // The difference in revenue between two policies that met the same travelers, over many lanes.
 // Pairing them lane by lane cancels most of the luck.
-pub type Gap { pub readonly lanes: Int = 0, cents: i128 = 0, squares: F64 = 0.0 }
+pub type Gap { lanes: Int = 0, cents: i128 = 0, squares: F64 = 0.0 }
 
 pub fn Gap.new() -> Gap { Gap {} }
 
 pub fn Gap.add_lane(edit self, cents: i128) {
   @merge(Gap { lanes: 1, cents, squares: F64(cents) * F64(cents) })
-}
-
-// Takes each policy's revenue in each lane of a block.
-pub fn Gap.add_lanes(edit self, ours: [Int], theirs: [Int]) {
-  for lane, cents in ours { @add_lane(cents - theirs[lane]) }
 }
 
 pub fn Gap.merge(edit self, other: Gap) {
@@ -31,10 +26,10 @@ pub fn Gap.margin(self) -> F64? {
   2.0 * (spread / F64(@lanes - 1) / F64(@lanes)).sqrt()
 }
 
-// Whether luck could have put the mean on the wrong side of `level`.
-pub fn Gap.could_cross(self, level: F64) -> Bool {
+// Whether luck could have put the mean on the wrong side of zero.
+pub fn Gap.is_in_doubt(self) -> Bool {
   margin = @margin() else return true
-  (@mean() - level).abs() < margin * widening(@lanes)
+  @mean().abs() < margin * widening(@lanes)
 }
 
 // A margin that's worked out from a few lanes is itself a matter of luck. This factor makes it as

@@ -1,3 +1,5 @@
+import ./band { Band }
+import ./replay
 import ./samples
 import ./scenario { Shock }
 
@@ -51,8 +53,15 @@ test "the luck that counts for a recovery is in the last season before the next 
   expect text(scenario, market, results).contains("raw     rejoins its spiral after 1 season ")
 
   // Luck could have decided it just after the first shock, and in the second.
-  outcome = results.outcomes[0]
-  one_percent = F64(outcome.calm_seasons[18].revenue) / 100.0 / 16.0
-  expect outcome.twin_gaps[2].could_cross(-one_percent)
-  expect outcome.twin_gaps[19].could_cross(one_percent)
+  calm = Scenario { ..scenario, shocks: [] }
+  var gaps = List.filled(20, Band.new<verdict.recovery_percent>())
+  for number in 0..16 {
+    lane = replay.Lane { seed: 1, number: u32(number), method: scenario.methods[0] }
+    twin = replay.run(calm, Market(calm), lane, (_, _) => {})
+    for season, totals in replay.run(scenario, market, lane, (_, _) => {}) {
+      gaps[season].add_lane(totals.revenue, twin[season].revenue)
+    }
+  }
+
+  expect gaps[2].could_cross_low() and gaps[19].could_cross_high()
 }

@@ -1,5 +1,6 @@
 // Runs every method in every lane, on all cores, and adds up what happened.
 import parallel
+import ./band { Band }
 import ./block { Block, Season }
 import ./fare_gap { FareGap }
 import ./fleet { Fleet, Flown }
@@ -9,6 +10,7 @@ import ./marks { lanes }
 import ./scenario { Scenario }
 import ./tariff { Tariff }
 import ./totals { Totals }
+import ./verdict { drift_percent, recovery_percent }
 
 pub type LaneCount = Int where 1 <= it <= 1 << 32
 
@@ -19,9 +21,10 @@ pub data LaneRevenue { cents: i128, number: u32 }
 pub data Outcome {
   seasons: List<Totals>,
   calm_seasons: List<Totals>,  // What the same lanes would have done with no shocks.
-  twin_gaps: List<Gap>,        // By season, how far it's ahead of that.
+  // How far it's ahead of that, in each season that ends a calm spell. No other's luck is judged.
+  twin_gaps: Map<Size, Band<recovery_percent>>,
   leads: List<Gap>,            // How far it's ahead of each method, over all seasons.
-  drift: Gap,                  // How far its last calm season is ahead of the opening limits.
+  drift: Band<drift_percent>,  // How far its last calm season is ahead of the opening limits.
   fare_drift: FareGap,         // Whether its average fare or its passengers fell further.
   worst: LaneRevenue,          // The lane that earned least, or the first of them.
 }
@@ -177,9 +180,9 @@ fn Study.empty(
   outcomes = scenario.methods.map(_ => Outcome {
     seasons: tariff.seasons.map(ladder => Totals(ladder.prices.size)),
     calm_seasons: List.filled(scenario.seasons, Totals(tariff.listed.prices.size)),
-    twin_gaps: List.filled(scenario.seasons, Gap()),
+    twin_gaps: Map(),
     leads: List.filled(scenario.methods.size, Gap()),
-    drift: Gap(),
+    drift: Band.new<drift_percent>(),
     fare_drift: FareGap(),
     worst: LaneRevenue { cents: i128.max_value(), number: 0 },
   })
@@ -196,6 +199,7 @@ fn Study.add_block(edit self, scenario: Scenario, market: Market, block: Block) 
   for season in 0..scenario.seasons {
     flown = fleet.fly(scenario, market, block, season)
     @add_season(season, flown)
+    if verdict.ends_calm_spell(market.shocked, season) { @add_twin_gaps(season, flown) }
     for at, edit revenues in earned {
       for lane, cents in flown.actual(at).lane_revenues { revenues[lane] += cents }
     }
@@ -218,10 +222,6 @@ fn Study.add_season(edit self, season: Size, flown: Flown) {
   for at, edit outcome in @outcomes {
     outcome.seasons[season].add(flown.actual(at).totals)
     outcome.calm_seasons[season].add(flown.calm(at).totals)
-    outcome.twin_gaps[season].add_lanes(
-      flown.actual(at).lane_revenues,
-      flown.calm(at).lane_revenues,
-    )
   }
 }
 
@@ -229,6 +229,13 @@ fn Study.add_season(edit self, season: Size, flown: Flown) {
 spec fn has_gained(seasons: [Totals], before: [Totals], season: Int, more: Totals) -> Bool {
   seasons.size == before.size and every at, totals in seasons {
     if at == season { totals.is_sum_of(before[at], more) } else { identical(totals, before[at]) }
+  }
+}
+
+fn Study.add_twin_gaps(edit self, season: Size, flown: Flown) {
+  for at, edit outcome in @outcomes {
+    edit gap = outcome.twin_gaps.get_or_insert(season, Band.new<recovery_percent>())
+    gap.add_lanes(flown.actual(at).lane_revenues, flown.calm(at).lane_revenues)
   }
 }
 

@@ -1,7 +1,7 @@
 // Judges whether a method spirals down, and whether it recovers after a shock.
 import big { Integer }
+import ./band { Band }
 import ./fare_gap { FareGap }
-import ./gap { Gap }
 import ./totals { Totals }
 
 // Fewer lanes than this get no verdict. However well they agree, they can all miss something rare.
@@ -29,7 +29,7 @@ spec fn is_fare_down_more(last: Totals, opening: Totals) -> Bool {
 
 // Compares the last season of a method that met no shocks with what the opening limits earn from
 // the same travelers. Its own first season wouldn't do, since a quick method falls within that one.
-pub fn drift(last: Totals, opening: Totals, gap: Gap, fare_gap: FareGap) -> Drift {
+pub fn drift(last: Totals, opening: Totals, gap: Band<drift_percent>, fare_gap: FareGap) -> Drift {
   require last.revenue >= 0, last.passengers() >= 0, opening.passengers() >= 0
 
   claim if gap.lanes < 16 { result is :unclear }
@@ -46,9 +46,7 @@ pub fn drift(last: Totals, opening: Totals, gap: Gap, fare_gap: FareGap) -> Drif
   }
 
   if gap.lanes < min_lanes { return :unclear }
-
-  threshold = per_lane(drift_percent, opening.revenue, gap)
-  if gap.could_cross(-threshold) or gap.could_cross(threshold) { return :unclear }
+  if gap.could_cross_low() or gap.could_cross_high() { return :unclear }
 
   change = last.revenue - opening.revenue
   if change.abs() * 100 <= opening.revenue * drift_percent { return :steady }
@@ -66,11 +64,6 @@ fn times_square(cents: i128, passengers: Int) -> Integer {
   claim result.value() == cents * passengers * passengers
 
   Integer.from_i128(cents).mul_int(passengers).mul_int(passengers)
-}
-
-// Some percent of a total over a gap's lanes, as an average for one lane.
-fn per_lane(percent: Int, cents: i128, gap: Gap) -> F64 {
-  F64(cents) * F64(percent) / 100.0 / F64(gap.lanes)
 }
 
 // A method within this much of its twin is level with it.
@@ -91,6 +84,11 @@ pub fn episodes(shocked: [Bool]) -> List<Episode> {
   found
 }
 
+// Whether a season has no shock, and is the last before one or before the end.
+pub fn ends_calm_spell(shocked: [Bool], season: Size) -> Bool {
+  not shocked[season] and (season + 1 == shocked.size or shocked[season + 1])
+}
+
 // Where a method has caught up with its twin, this says how many seasons that took.
 pub type Recovery =
   | unclear
@@ -106,7 +104,12 @@ spec fn is_level(cents: Int, twin: Int) -> Bool { 99 * twin <= 100 * cents <= 10
 
 // Takes the revenue of each season since a shock ended, what the method's twin earned without
 // shocks, the gap between the two in the last of those seasons, and the verdict on that twin.
-pub fn recovery(actual: [i128], calm: [i128], last_gap: Gap, twin: Drift) -> Recovery {
+pub fn recovery(
+  actual: [i128],
+  calm: [i128],
+  last_gap: Band<recovery_percent>,
+  twin: Drift,
+) -> Recovery {
   require calm.all(cents => cents >= 0)
 
   claim if last_gap.lanes < 16 { result is :unclear }
@@ -138,11 +141,10 @@ pub fn recovery(actual: [i128], calm: [i128], last_gap: Gap, twin: Drift) -> Rec
 
   // A method that's ahead of a sound twin has recovered, but one above a spiral hasn't rejoined it.
   must_be_level = twin is :spirals | :unclear
-  last = calm.size - 1
-  threshold = per_lane(recovery_percent, calm[last], last_gap)
-  if last_gap.could_cross(-threshold) { return :unclear }
-  if must_be_level and last_gap.could_cross(threshold) { return :unclear }
+  if last_gap.could_cross_low() { return :unclear }
+  if must_be_level and last_gap.could_cross_high() { return :unclear }
 
+  last = calm.size - 1
   seasons = seasons_to_recover(actual, calm, must_be_level) else {
     return if actual[last] > calm[last] { :ends_ahead } else { :still_behind }
   }

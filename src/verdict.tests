@@ -1,11 +1,12 @@
 import random
 import ./fare_gap { Takings }
+import ./gap { Gap }
 
 // Takes what a method sold in each lane, and what the opening limits did.
 fn drift_of_pairs(lanes: [(Takings, Takings)]) -> Drift {
-  var gap = Gap(), fares = FareGap(), last = Totals(1), opening = Totals(1)
+  var gap = Band.new<drift_percent>(), fares = FareGap(), last = Totals(1), opening = Totals(1)
   for (ours, theirs) in lanes {
-    gap.add_lane(ours.cents - theirs.cents)
+    gap.add_lane(ours.cents, theirs.cents)
     fares.add_lane(ours, theirs)
     last.add(Totals { revenue: ours.cents, sold: [ours.passengers] })
     opening.add(Totals { revenue: theirs.cents, sold: [theirs.passengers] })
@@ -123,7 +124,7 @@ test "the allowance for luck is seldom too small, however few the lanes" {
       fares.add_lane(Takings { cents, passengers: 100 }, Takings { cents: 10_000, passengers: 100 })
     }
 
-    wrong_revenues += Int(gap.mean() < 0.0 and not gap.could_cross(0.0))
+    wrong_revenues += Int(gap.mean() < 0.0 and not gap.is_in_doubt())
     wrong_fares += Int(gap.mean() < 0.0 and not fares.is_in_doubt())
   }
 
@@ -168,6 +169,14 @@ test "shocks that touch are one episode, which is followed until the next" {
   ]
 }
 
+test "every recovery is judged in a season that ends a calm spell" (shocked: List<Bool>) {
+  for episode in episodes(shocked) {
+    for season in episode.start..episode.next {
+      expect ends_calm_spell(shocked, season) == (episode.end <= season == episode.next - 1)
+    }
+  }
+}
+
 test "a recovery counts only if it lasts" {
   calm = [i128(1000); 4]
   expect seasons_to_recover([990, 1000, 1200, 990], calm, must_be_level: false) == 0
@@ -185,18 +194,18 @@ test "so does being level, which is from 99% to 101% with both ends included" {
   expect seasons_to_recover([1000, 1000, 1000, 989], calm, must_be_level: true) is none
 }
 
-// Every one of 16 lanes is ahead of its twin by this much.
-fn even_gap(cents: Int) -> Gap {
-  var gap = Gap()
-  for _ in 0..16 { gap.add_lane(cents) }
+// A method and its twin earn these amounts in every one of 16 lanes.
+fn even_gap(cents: Int, twin: Int) -> Band<recovery_percent> {
+  var gap = Band.new<recovery_percent>()
+  for _ in 0..16 { gap.add_lane(cents, twin) }
   gap
 }
 
 test "where the twin earns nothing, nothing is level and anything more is ahead" {
-  expect recovery([0, 0], [0, 0], even_gap(0), :spirals) == :rejoins_spiral(0)
-  expect recovery([1, 0], [0, 0], even_gap(0), :spirals) == :rejoins_spiral(1)
-  expect recovery([0, 16], [0, 0], even_gap(1), :spirals) == :ends_ahead
-  expect recovery([0, 16], [0, 0], even_gap(1), :steady) == :recovers(0)
+  expect recovery([0, 0], [0, 0], even_gap(0, 0), :spirals) == :rejoins_spiral(0)
+  expect recovery([1, 0], [0, 0], even_gap(0, 0), :spirals) == :rejoins_spiral(1)
+  expect recovery([0, 16], [0, 0], even_gap(1, 0), :spirals) == :ends_ahead
+  expect recovery([0, 16], [0, 0], even_gap(1, 0), :steady) == :recovers(0)
 }
 
 test "catching up is named after the path that's rejoined" {
@@ -208,14 +217,14 @@ test "catching up is named after the path that's rejoined" {
     (Drift.unclear, Recovery.rejoins_path(1)),
   )
 
-  expect recovery([6400, 8000], [8000, 8000], even_gap(0), twin) == expected
-  expect recovery([8000, 6400], [8000, 8000], even_gap(-100), twin) == :still_behind
+  expect recovery([6400, 8000], [8000, 8000], even_gap(500, 500), twin) == expected
+  expect recovery([8000, 6400], [8000, 8000], even_gap(400, 500), twin) == :still_behind
 }
 
 // One season follows the shock. This takes what a method and its twin earned in each lane.
 fn recovery_of_pairs(lanes: [(Int, Int)], twin: Drift) -> Recovery {
-  var gap = Gap()
-  for (ours, theirs) in lanes { gap.add_lane(ours - theirs) }
+  var gap = Band.new<recovery_percent>()
+  for (ours, theirs) in lanes { gap.add_lane(ours, theirs) }
   recovery([lanes.sum(lane => lane.0)], [lanes.sum(lane => lane.1)], gap, twin)
 }
 
