@@ -216,7 +216,7 @@ pub inline fn Limits.hold(edit self, outlook: Outlook, fare: Size) -> [u16; lane
   @holds[fare]
 }
 
-simd fn Limits.add_hold(edit self, outlook: Outlook) {
+inline fn Limits.add_hold(edit self, outlook: Outlook) {
   fare = @known
   @known += 1
   if not outlook.has_learned {

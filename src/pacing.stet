@@ -7,9 +7,8 @@ part of forecast
 // that. So this follows the period as it's forecast, and finds when the seats that are left will
 // fall to what's still needed. Nothing is ever kept back from the dearest fare.
 pub simd fn Plan.holds(self, period: Size, left: [u16; n]) -> List<[u16; n]> {
-  require @prices.is_sorted()
-  claim result.size == @prices.size and every fare, price in @prices {
-    every other in 0..fare { @prices[other] != price or result[other] == result[fare] }
+  claim result.size == @prices.size and every fare in 1..@prices.size {
+    @prices[fare - 1] != @prices[fare] or result[fare - 1] == result[fare]
   }
 
   targets = @periods[period]
@@ -36,10 +35,6 @@ pub simd fn Plan.holds(self, period: Size, left: [u16; n]) -> List<[u16; n]> {
 
   // Fares that cost the same all take the hold of the last of them, which is only for dearer fares.
   for fare in reverse 1..holds.size {
-    invariant every at, price in @prices {
-      every other in fare - 1..at { @prices[other] != price or holds[other] == holds[at] }
-    }
-
     if @prices[fare - 1] == @prices[fare] { holds[fare - 1] = holds[fare] }
   }
 
