@@ -120,6 +120,10 @@ simd fn Limits.share_holds(edit self, outlook: Outlook, left: [u16; lanes]) {
   }
 
   for fare in reverse 1..@cents.size {
+    invariant every at in fare..@cents.size {
+      @cents[at - 1] != @cents[at] or @holds[at - 1] == @holds[at]
+    }
+
     if @cents[fare - 1] == @cents[fare] { @holds[fare - 1] = @holds[fare] }
   }
 }

@@ -19,6 +19,7 @@ pub table Drift | text: Str {
 }
 
 spec fn loses(last: Totals, opening: Totals) -> Bool { 100 * last.revenue < 98 * opening.revenue }
+spec fn gains(last: Totals, opening: Totals) -> Bool { 100 * last.revenue > 102 * opening.revenue }
 
 // Whether a smaller share is left of the average fare than of the passengers, with the divisions
 // multiplied out: (revenue / passengers) / (its opening value) < passengers / (its opening value).
@@ -30,9 +31,21 @@ spec fn is_fare_down_more(last: Totals, opening: Totals) -> Bool {
 // Compares the last season of a method that met no shocks with what the opening limits earn from
 // the same travelers. Its own first season wouldn't do, since a quick method falls within that one.
 pub fn drift(last: Totals, opening: Totals, gap: Band<drift_percent>, fare_gap: FareGap) -> Drift {
-  require last.revenue >= 0, last.passengers() >= 0, opening.passengers() >= 0
+  require last.revenue >= 0, opening.revenue >= 0
+  require last.passengers() >= 0, opening.passengers() >= 0
 
   claim if gap.lanes < 16 { result is :unclear }
+
+  // With more lanes, a verdict is held back just when luck could have decided it.
+  claim if gap.lanes >= 16 {
+    (result is :unclear)
+      == (gap.could_cross_low()
+        or gap.could_cross_high()
+        or loses(last, opening) and fare_gap.is_in_doubt())
+  }
+
+  claim if result is :steady { not loses(last, opening) and not gains(last, opening) }
+  claim if result is :improves { gains(last, opening) }
 
   // A loss of over 2% is put down to whichever fell by the larger share.
   claim if result is :spirals { loses(last, opening) and is_fare_down_more(last, opening) }
