@@ -7,8 +7,11 @@ part of forecast
 // that. So this follows the period as it's forecast, and finds when the seats that are left will
 // fall to what's still needed. Nothing is ever kept back from the dearest fare.
 pub simd fn Plan.holds(self, period: Size, left: [u16; n]) -> List<[u16; n]> {
-  claim result.size == @prices.size and every fare in 1..@prices.size {
-    @prices[fare - 1] != @prices[fare] or result[fare - 1] == result[fare]
+  claim result.size == @prices.size
+  claim if @prices.is_sorted() {
+    every fare, price in @prices {
+      every other in 0..fare { @prices[other] != price or result[other] == result[fare] }
+    }
   }
 
   targets = @periods[period]
@@ -35,6 +38,13 @@ pub simd fn Plan.holds(self, period: Size, left: [u16; n]) -> List<[u16; n]> {
 
   // Fares that cost the same all take the hold of the last of them, which is only for dearer fares.
   for fare in reverse 1..holds.size {
+    // The fares from `fare - 1` up already agree.
+    invariant if @prices.is_sorted() {
+      every at, price in @prices {
+        every other in fare - 1..at { @prices[other] != price or holds[other] == holds[at] }
+      }
+    }
+
     if @prices[fare - 1] == @prices[fare] { holds[fare - 1] = holds[fare] }
   }
 

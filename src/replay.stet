@@ -83,6 +83,7 @@ spec fn Departure.has_sold(self, demand: Demand, stream: Stream, periods: Int) -
   }
 }
 
+// A period's sale doesn't depend on the holds of later periods.
 proof fn later_holds_come_later(
   seats: Int,
   demand: Demand,
@@ -149,6 +150,8 @@ fn sell(
 }
 
 fn Departure.holds_of(self, plan: Plan<1>, period: Size) -> List<u16> {
+  claim if plan.prices.is_sorted() { ties_agree(plan.prices, result) }
+
   plan.holds(period, [u16(@cabin.seats - @cabin.tickets.size)]).map(row => row[0])
 }
 
