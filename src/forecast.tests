@@ -86,6 +86,12 @@ test "no seat is kept for a high payer who will already have boarded" {
   expect forecast.holds(0, 500) == [0, 0]
 }
 
+test "so a low forecast for a cheap fare loosens its limit, where EMSR-b keeps as many seats" {
+  (cheap, hold) = each((90.0, 80), (30.0, 60), (5.0, 0))
+  forecast = opening([(100, [cheap]), (200, [90.0])])
+  expect forecast.kept(100, 0) == [90, 0] and forecast.holds(0, 100) == [hold, 0]
+}
+
 test "each fare's hold allows for the time that the cheaper ones took" {
   // Half the period sells 58 of the 70 seats. Then 8 more go in a quarter, which leaves 4.
   target = Target<1> { keep: [28.0], dearer: [32.0], extra: [84.0] }

@@ -46,3 +46,8 @@ prices=$prices'{"from_season": 8, "to_season": 14, "fare": "Saver", "price": 199
 sed "s/\"shocks\": \[/&$prices/" "$examples/slump.json" > priced.json
 "$PROGRAM" run priced.json --lanes 16 | grep -q '^SHOCK in seasons 4 to 15'
 compare_with_replays priced.json 5
+
+# As README.md warns, a middle fare that never sells makes `measured` spiral.
+sed 's/"fares": \[/&{"name": "Mid", "price": 249.98, "opening_forecast": [0]},/' \
+  "$examples/two-fares.json" > middle.json
+"$PROGRAM" run middle.json | grep -q '^measured  *spirals down  *-12\.6%'
