@@ -1,11 +1,10 @@
 # Notes
 
 ## Open questions
-- Nothing says what happens when a shock's price reaches or passes another fare's. It isn't among
-  the mistakes, so we allow it, and sell that season's fares in order of that season's prices, which
-  keeps rule 4. `cheapest_fare` and "high payers" then go by that order, as if those prices were
-  listed, and each forecast stays with the fare that it's about. Fares at one price keep their
-  listed order, and the first counts as the cheaper. Should such a price be refused instead?
+- Tied fares take the limit that the last of them would have had, as the owner asked. That limit is
+  still worked out as if the earlier ones closed first, so it can be much looser than that of one fare
+  with all of their demand. With 100 seats, and forecasts of 80 and 10 at $199 and 60 at $499 in one
+  period, it's 94, where one $199 fare forecast at 90 gets 63. Should they be planned as one fare?
 - SPEC.md doesn't say what counts as a spiral or a recovery. We compare each method with controls
   that meet the same travelers: the opening limits for a spiral, and the same method without the
   shocks for a recovery. The thresholds of 2% and 1% are ours. If the opening limits already give
@@ -30,8 +29,8 @@
 10. Looking back changes no sale: each revenue in `losses` is the one that `csv` or `replay` gives.
 11. The ceiling and all open don't depend on any method or opening forecast.
 12. Every ticket is counted at the price that its fare had in that season.
-13. A scenario in which no shock has a price prints what it did before shocks had prices, and runs
-    no slower.
+13. A scenario in which no shock has a price prints what it did before shocks had prices, but for the
+    verdicts that rule 14 and the control's luck change, and runs no slower.
 14. A method is only said to spiral down if its average fare fell by a larger share than its
     passengers did.
 15. Fares that cost the same in a season open and close together, in every command.
@@ -53,6 +52,10 @@
 - Overlapping changes in demand multiply. Shocks that touch or overlap get one verdict, which looks
   only at the seasons before the next shock.
 - A shock that gives a fare its listed price is still marked and judged.
+- "Listed order" is the order of the listed prices. Of fares at one price, the first counts as the
+  cheaper, for `cheapest_fare` and "high payers" too.
+- If the last of some tied fares isn't worth opening, by its method's forecast, none of them opens
+  unless a cheaper fare does.
 - Columns of fares are always in the order of their listed prices, whatever a season's are.
 - Luck could decide a verdict if a threshold is within two standard errors, or a little more with few
   lanes. That counts the luck in the revenue that the percentage is taken of, unless the method earns
