@@ -57,3 +57,12 @@ alone=$("$PROGRAM" replay reversed.json m 0 | tail -n 1 | cut -d' ' -f3)
 "$PROGRAM" run reversed.json --lanes 1 | grep -qF "$alone"
 "$PROGRAM" losses reversed.json --lanes 1 --season 2 |
   grep -qF 'the ceiling is $102,000.00 and all open earns $4.00.'
+
+# For one season, the most fares all cost the same, so the first of them never closes.
+tied=$(for n in $(seq 254); do
+  printf '{"from_season": 2, "to_season": 2, "fare": "f%s", "price": 1},' "$n"
+done)
+with_shocks "$tied"'{"from_season": 2, "to_season": 2, "fare": "top", "price": 1}' \
+  < fares.json > tied.json
+"$PROGRAM" csv tied.json --lanes 2 | grep -q '^m,2,40,1600000,[0-9]*,[0-9.]*,16000,0,'
+"$PROGRAM" replay tied.json m 0 | grep -qE '^ +2 +8,000 +0 '
