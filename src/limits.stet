@@ -33,7 +33,7 @@ pub type Limits {
   spread: Row,  // The root of its demand. It isn't worked out while `all_closed`.
   seats: Row,  // The seats that are expected to be left when the last of those fares closes.
   passed: Row,  // The share of the period that will have passed by then.
-  least: Row,  // The surplus that it takes to open the next fare.
+  least: Row,  // The surplus that it takes to open the next fare, as in `least_surplus`.
 }
   claim @has_ties == any fare in 1..@cents.size { @cents[fare - 1] == @cents[fare] }
   claim @holds.size == @cents.size
@@ -115,7 +115,10 @@ pub inline fn Limits.start_period(edit self, outlook: Outlook, period: Size, lef
 simd fn Limits.share_holds(edit self, outlook: Outlook, left: [u16; lanes]) {
   for fare in 0..@weighings.size {
     is_tied = fare > 0 and @cents[fare - 1] == @cents[fare]
-    for k in 0..lanes { @least[k] = forecast.least_surplus(is_tied, left[k]) }
+    for k in 0..lanes {
+      @least[k] = if is_tied { 0.000_01 * F32(left[k]) } else { 0.0 }
+    }
+
     @add_hold(outlook)
   }
 

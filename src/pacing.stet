@@ -53,6 +53,6 @@ pub simd fn Plan.holds(self, period: Size, left: [u16; n]) -> List<[u16; n]> {
 
 // A fare that's tied with the one below, and adds no demand to it, closes at the same moment. Its
 // surplus is then only rounding, which mustn't keep it open for the rest of the period.
-pub inline fn least_surplus(is_tied: Bool, left: u16) -> F32 {
+inline fn least_surplus(is_tied: Bool, left: u16) -> F32 {
   if is_tied { 0.000_01 * F32(left) } else { 0.0 }
 }
