@@ -50,4 +50,4 @@ compare_with_replays priced.json 5
 # As README.md warns, a middle fare that never sells makes `measured` spiral.
 sed 's/"fares": \[/&{"name": "Mid", "price": 249.98, "opening_forecast": [0]},/' \
   "$examples/two-fares.json" > middle.json
-"$PROGRAM" run middle.json | grep -q '^measured  *spirals down  *-12\.6%'
+"$PROGRAM" run middle.json --lanes 128 | grep -q '^measured  *spirals down  *-12\.6%'
