@@ -125,6 +125,69 @@ test "a tied fare that nobody is expected to buy leaves the limit as it was" (se
   }
 }
 
+// Beliefs are drawn in quarters, which an F32 adds up exactly.
+fn quarters_up_to(edit rng: random.Rng, most: F32) -> F32 {
+  quarters = (4.0 * most).to_int() else panic("a belief is finite")
+  F32(rng.below(quarters + 1)) / 4.0
+}
+
+fn any_belief(edit rng: random.Rng) -> Belief<1> {
+  buyers = quarters_up_to(edit rng, 60.0)
+  loyal = if rng.below(3) == 0 { buyers } else { quarters_up_to(edit rng, 20.0) }
+  Belief<1> { buyers: [buyers], loyal: [loyal] }
+}
+
+// Hands some of a fare's loyal buyers to a new fare just above it. How many would buy that one if
+// it were the cheapest open can be anything, since it never is.
+fn split_fare(edit forecast: Forecast<1>, fare: Size, edit rng: random.Rng) {
+  forecast.prices.insert(fare, forecast.prices[fare])
+  for edit beliefs in forecast.periods {
+    moved = quarters_up_to(edit rng, min(beliefs[fare].buyers[0], beliefs[fare].loyal[0]))
+    beliefs[fare].buyers[0] -= moved
+    beliefs[fare].loyal[0] -= moved
+    beliefs.insert(fare + 1, Belief<1> { ..any_belief(edit rng), loyal: [moved] })
+  }
+}
+
+test "splitting fares into several at the same price changes no limit" (seed: u64) {
+  var rng = random.new(seed), prices = List<u32>(), cents = 0
+  for _ in 0..1 + rng.below(5) {
+    cents += 1 + rng.below(20_000)
+    prices.push(u32(cents))
+  }
+
+  var whole = Forecast<1> { prices, periods: List.filled(1 + rng.below(4), List<Belief<1>>()) }
+  for edit beliefs in whole.periods {
+    for _ in prices { beliefs.push(any_belief(edit rng)) }
+  }
+
+  var split = copy whole
+  for _ in 0..6 {
+    split_fare(edit split, rng.below(split.prices.size), edit rng)
+    (period, left) = (rng.below(whole.periods.size), u16(rng.below(300)))
+    holds = whole.holds(period, left)
+    expect split.holds(period, left)
+      == split.prices.map(price => holds[prices.count(other => other < price)])
+  }
+}
+
+test "with seats to spare, tied fares are open if that earns more, and closed if less" (seed: u64) {
+  var rng = random.new(seed)
+  for _ in 0..50 {
+    (cheap, dear) = (1 + rng.below(300), 301 + rng.below(300))
+    var forecast = opening([(cheap, [0.0]), (cheap, [0.0]), (dear, [0.0])])
+    for edit belief in forecast.periods[0] { belief = any_belief(edit rng) }
+    [first, second, full] = forecast.periods[0] else panic("there are three fares")
+
+    stay_at_full = min(full.loyal[0], full.buyers[0])
+    if_open = (first.buyers[0] + second.loyal[0]) * F32(cheap) + stay_at_full * F32(dear)
+    if_closed = full.buyers[0] * F32(dear)
+    for hold in forecast.holds(0, 1000)[..2] {
+      if if_open != if_closed { expect (hold < 1000) == (if_open > if_closed) }
+    }
+  }
+}
+
 test "a fare that loses money stays closed in the largest empty cabin" {
   var forecast = opening([(100, [30.0]), (200, [36.0])])
   forecast.periods[0][1].loyal = [0.0]

@@ -139,3 +139,33 @@ test "fares that cost the same open and close together, and the dearest never cl
     })
   }
 }
+
+// The holds with which each season's first departure starts.
+fn first_holds(scenario: Scenario) -> List<List<u16>> {
+  var holds = List<List<u16>>()
+  lane = Lane { seed: 1, number: 0, method: Method { name: "still", forecast: :fixed } }
+  _ = run(scenario, Market(scenario), lane, (season, departure) => {
+    if season == holds.size { holds.push(departure.holds[0]) }
+  })
+
+  holds
+}
+
+test "a season's tied fares get the limit of one listed fare with all their demand" (seed: u64) {
+  scenario = samples.tied(seed)
+  for season, holds in first_holds(scenario) {
+    listed = samples.as_if_listed(scenario, season)
+    var merged = Scenario { ..listed, fares: [], customers: [], shocks: [] }
+    for fare in listed.fares {
+      if edit merged.fares.first_where(other => other.price == fare.price) is some(one) {
+        for period, buyers in fare.opening_forecast { one.opening_forecast[period] += buyers }
+      } else {
+        merged.fares.push(fare)
+      }
+    }
+
+    expected = first_holds(merged)[0]
+    expect holds
+      == listed.prices().map(price => expected[merged.prices().count(other => other < price)])
+  }
+}
