@@ -8,7 +8,7 @@ import ./hindsight { Hindsight }
 import ./ledger { Ledger, flown }
 import ./market { Demand, Draws, Span, Stream, Streams }
 import ./marks { Marks, lanes }
-import ./outlook { Limits, Outlook }
+import ./outlook { FareLimits, Outlook }
 import ./scenario { Scenario }
 import ./tariff { Ladder }
 import ./totals { Totals, worth }
@@ -29,7 +29,7 @@ pub spec fn Season.is_exact(self, prices: [u32]) -> Bool {
 }
 
 // The space in which an airline sells a departure.
-type Desk { seats: u16, limits: Limits, ledger: Ledger, left: [u16; lanes] }
+type Desk { seats: u16, limits: FareLimits, ledger: Ledger, left: [u16; lanes] }
   // No lane ever has more passengers than seats.
   claim every k in 0..lanes { @ledger.aboard(k) + @left[k] == @seats }
 
@@ -38,7 +38,7 @@ fn Desk.new(scenario: Scenario, ladder: Ladder) -> Desk {
 
   Desk {
     seats: u16(scenario.seats),
-    limits: Limits(ladder.fares(scenario.fares)),
+    limits: FareLimits(ladder.fares(scenario.fares)),
     ledger: Ledger(scenario.fares.size),
     left: [u16(scenario.seats); lanes],
   }

@@ -24,7 +24,8 @@ pub data Target<n> {
   extra: [F32; n],   // How many more the period has if it's open.
 }
 
-// One departure's targets, by period and then by fare. The dearest fare has none.
+// One departure's targets, by period and then by fare. Fares that cost the same have one between
+// them, and the dearest have none. `prices` still has every fare's.
 pub type Plan<n> { pub readonly prices: List<u32>, pub readonly periods: List<List<Target<n>>> }
 
 // The opening forecast expects no buy-down.
@@ -57,17 +58,44 @@ pub fn Forecast.high_payers(self, lane: Size) -> F64 {
   total
 }
 
-// Plans a departure by EMSR-b. In each period, a fare is weighed against the dearer demand that's
-// still to come.
-pub simd fn Forecast.plan(self) -> Plan<n> {
+// Plans a departure. Fares that cost the same are planned as one fare.
+pub fn Forecast.plan(self) -> Plan<n> {
+  has_ties = any fare in 1..@prices.size { @prices[fare - 1] == @prices[fare] }
+  Plan<n> { prices: @prices, periods: if has_ties { @merged().targets() } else { @targets() } }
+}
+
+// Returns the forecast with one fare for each price. Tied fares open together, so a later one is
+// never the cheapest one open, and sells only to those who are loyal to it.
+fn Forecast.merged(self) -> Forecast<n> {
+  var merged = Forecast<n> { prices: [], periods: List.filled(@periods.size, List<Belief<n>>()) }
+  for fare, price in @prices {
+    is_tied = merged.prices.last() == price
+    if not is_tied { merged.prices.push(price) }
+
+    for period, edit beliefs in merged.periods {
+      belief = @periods[period][fare]
+      if is_tied {
+        edit shared = beliefs[beliefs.size - 1]
+        for k in 0..n {
+          shared.buyers[k] += belief.loyal[k]
+          shared.loyal[k] += belief.loyal[k]
+        }
+      } else {
+        beliefs.push(belief)
+      }
+    }
+  }
+
+  merged
+}
+
+// This is EMSR-b, for fares that all differ in price. In each period, a fare is weighed against the
+// dearer demand that's still to come.
+simd fn Forecast.targets(self) -> List<List<Target<n>>> {
   fares = @prices.size
   zeros = [F32(0); n]
   blank = Target<n> { keep: zeros, dearer: zeros, extra: zeros }
-  var plan = Plan<n> {
-    prices: @prices,
-    periods: List.filled(@periods.size, List.filled(fares - 1, blank)),
-  }
-
+  var targets = List.filled(@periods.size, List.filled(fares - 1, blank))
   var to_come = List.filled(fares, Belief<n> { buyers: zeros, loyal: zeros })
 
   for period, beliefs in reverse @periods {
@@ -83,7 +111,7 @@ pub simd fn Forecast.plan(self) -> Plan<n> {
       here = beliefs[fare]
       next = beliefs[fare + 1]
       edit ahead = to_come[fare + 1]
-      edit target = plan.periods[period][fare]
+      edit target = targets[period][fare]
       for k in 0..n {
         ahead.buyers[k] += next.buyers[k]
         ahead.loyal[k] += next.loyal[k]
@@ -108,7 +136,7 @@ pub simd fn Forecast.plan(self) -> Plan<n> {
     }
   }
 
-  plan
+  targets
 }
 
 // What each extra passenger brings in when a fare is opened, after the loss from buy-down. A fare

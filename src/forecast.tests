@@ -100,16 +100,22 @@ test "each fare's hold allows for the time that the cheaper ones took" {
   expect plan.holds(0, [70]) == [[12], [4], [0]]
 }
 
-test "fares that cost the same to the cent all take the hold of the last of them" {
-  targets = [30, 20, 10].map(seats => Target<1> { keep: [F32(seats)], dearer: [0.0], extra: [1.0] })
+test "fares that cost the same to the cent have one target, and all take its hold" {
   (prices, holds): (List<u32>, List<u16>) = each(
-    ([100, 100, 100, 200], [10, 10, 10, 0]),
-    ([100, 100, 200, 200], [20, 20, 0, 0]),
+    ([100, 100, 100, 200], [30, 30, 30, 0]),
+    ([100, 100, 200, 200], [30, 30, 0, 0]),
     ([100, 200, 200, 200], [30, 0, 0, 0]),
+    ([100, 200, 200, 300], [30, 20, 20, 0]),
+    ([100, 100, 100, 100], [0, 0, 0, 0]),
     ([100, 999_999_998, 999_999_999, 1_000_000_000], [30, 20, 10, 0]),  // An F32 would tie these.
   )
 
-  expect Plan<1> { prices, periods: [targets] }.holds(0, [99]).map(row => row[0]) == holds
+  beliefs = List.filled(4, Belief<1> { buyers: [1.0], loyal: [1.0] })
+  count = Forecast<1> { prices, periods: [beliefs] }.plan().periods[0].size
+  expect count == Set.of(prices).size - 1
+
+  targets = [30, 20, 10].map(seats => Target<1> { keep: [F32(seats)], dearer: [0.0], extra: [1.0] })
+  expect Plan<1> { prices, periods: [targets[..count]] }.holds(0, [99]).map(row => row[0]) == holds
 }
 
 test "a tied fare that nobody is expected to buy leaves the limit as it was" (seed: u64) {

@@ -14,11 +14,9 @@ data Weighing {
   worth: Row,    // What each extra passenger brings in if it's open.
 }
 
-// The space in which a departure's limits are worked out.
-pub type Limits {
+// The space in which a departure's limits are worked out, for fares that all differ in price.
+type Limits {
   prices: List<F32>,
-  cents: List<Int>,  // The same prices, exactly.
-  has_ties: Bool,
   opening: Plan<1>,         // Every lane has this plan until it has learned something.
   later_buyers: List<Row>,  // By group and then by fare, the sum over all later groups.
   later_loyal: List<Row>,
@@ -33,44 +31,37 @@ pub type Limits {
   spread: Row,  // The root of its demand. It isn't worked out while `all_closed`.
   seats: Row,  // The seats that are expected to be left when the last of those fares closes.
   passed: Row,  // The share of the period that will have passed by then.
-  least: Row,  // The surplus that it takes to open the next fare, as in `least_surplus`.
-}
-  claim @has_ties == any fare in 1..@cents.size { @cents[fare - 1] == @cents[fare] }
-  claim @holds.size == @cents.size
-
-// Whether each fare that costs the same as the one below it has that one's hold, for good.
-spec fn Limits.ties_agree(self) -> Bool {
-  every fare in 1..@cents.size {
-    @cents[fare - 1] != @cents[fare]
-      or @holds[fare - 1] == @holds[fare] and @known >= @weighings.size
-  }
 }
 
-pub fn Limits.new(fares: [Fare]) -> Limits {
-  claim result.cents == fares.map(fare => fare.price.units)
+// Whether this is a fare's hold for the rest of the period.
+spec fn Limits.has_hold(self, fare: Int, hold: [u16; lanes]) -> Bool {
+  (fare < @known or fare >= @weighings.size) and @holds.get(fare) == hold
+}
 
-  cents = fares.map(fare => fare.price.units)
+// Whether every hold that `before` had for the rest of the period still stands.
+spec fn Limits.keeps_holds(self, before: Limits) -> Bool {
+  every fare, hold in before.holds { not before.has_hold(fare, hold) or @has_hold(fare, hold) }
+}
+
+fn Limits.new(prices: [u32], take opening: Plan<1>) -> Limits {
   zeros = [F32(0); lanes]
-  sums = List.filled(fares[0].opening_forecast.size.ceil_div(group_size) * fares.size, zeros)
+  sums = List.filled(opening.periods.size.ceil_div(group_size) * prices.size, zeros)
   blank = Weighing { demand: zeros, revenue: zeros, dearer: zeros, worth: zeros }
   Limits {
-    prices: cents.map(price => F32(price)),
-    cents,
-    has_ties: List.filled_by(cents.size - 1, at => cents[at] == cents[at + 1]).has(true),
-    opening: Forecast.new<1>(fares).plan(),
+    prices: prices.map(price => F32(price)),
+    opening,
     later_buyers: sums,
     later_loyal: sums,
-    weighings: List.filled(fares.size - 1, blank),
-    holds: List.filled(fares.size, [u16(0); lanes]),
+    weighings: List.filled(prices.size - 1, blank),
+    holds: List.filled(prices.size, [u16(0); lanes]),
     unsold: zeros,
     spread: zeros,
     seats: zeros,
     passed: zeros,
-    least: zeros,
   }
 }
 
-pub inline fn Limits.start_departure(edit self, outlook: Outlook) {
+inline fn Limits.start_departure(edit self, outlook: Outlook) {
   if not outlook.has_learned { return }
   add_up_groups(outlook.buyers, outlook.fares, edit @later_buyers)
   add_up_groups(outlook.loyal, outlook.fares, edit @later_loyal)
@@ -101,34 +92,10 @@ inline fn add_periods(periods: [Row], fares: Size, fare: Size, edit sum: Row) {
 
 // Starts a period that has `left` seats. An outlook mustn't yet have learned from it, or from any
 // later period of the departure.
-pub inline fn Limits.start_period(edit self, outlook: Outlook, period: Size, left: [u16; lanes]) {
-  claim @ties_agree()
-
+inline fn Limits.start_period(edit self, outlook: Outlook, period: Size, left: [u16; lanes]) {
   (@period, @known, @all_closed, @passed) = (period, 0, true, [0.0; lanes])
   for k in 0..lanes { @seats[k] = F32(left[k]) }
   if outlook.has_learned { @weigh(outlook, period) }
-  if @has_ties { @share_holds(outlook, left) }
-}
-
-// Fares that cost the same all take the hold of the last of them. Few seasons have any, so those
-// that do work out every hold at once.
-simd fn Limits.share_holds(edit self, outlook: Outlook, left: [u16; lanes]) {
-  for fare in 0..@weighings.size {
-    is_tied = fare > 0 and @cents[fare - 1] == @cents[fare]
-    for k in 0..lanes {
-      @least[k] = if is_tied { 0.000_01 * F32(left[k]) } else { 0.0 }
-    }
-
-    @add_hold(outlook)
-  }
-
-  for fare in reverse 1..@cents.size {
-    invariant every at in fare..@cents.size {
-      @cents[at - 1] != @cents[at] or @holds[at - 1] == @holds[at]
-    }
-
-    if @cents[fare - 1] == @cents[fare] { @holds[fare - 1] = @holds[fare] }
-  }
 }
 
 inline fn Limits.weigh(edit self, outlook: Outlook, period: Size) {
@@ -168,7 +135,7 @@ simd fn weigh_loyal_buyers(prices: [F32], buyers: Ahead, edit weighings: [Weighi
   }
 }
 
-// This is one period of `Forecast.plan`, as far as it has to go from the dearest fare down. It's
+// This is one period of `Forecast.targets`, as far as it has to go from the dearest fare down. It's
 // faster as one loop than as two, since the sums load while the divider works.
 simd fn weigh_with_buy_down(
   prices: [F32],
@@ -216,8 +183,9 @@ simd fn weigh_with_buy_down(
 
 // Returns the seats to keep back from a fare. The fares below it have to have been asked for. A
 // hold that closes its fare for the whole period may be any number that does so.
-pub inline fn Limits.hold(edit self, outlook: Outlook, fare: Size) -> [u16; lanes] {
-  claim result == @holds[fare] and if (old self).ties_agree() { @ties_agree() }
+inline fn Limits.hold(edit self, outlook: Outlook, fare: Size) -> [u16; lanes] {
+  require fare <= @known
+  claim @has_hold(fare, result) and @keeps_holds(old self)
 
   if fare == @known and fare < @weighings.size { @add_hold(outlook) }
   @holds[fare]
@@ -253,7 +221,7 @@ inline fn Limits.look_ahead(edit self, outlook: Outlook, fare: Size, has_buy_dow
   }
 }
 
-// Rounding can move this off the price, and it has to round as `Forecast.plan` does.
+// Rounding can move this off the price, and it has to round as `Forecast.targets` does.
 inline fn average_price(buyers: F32, price: F32) -> F32 {
   if buyers > 0.0 { buyers * price / buyers } else { price }
 }
@@ -352,7 +320,7 @@ inline fn Limits.pace(edit self, fare: Size, keep: Row, dearer: Row, extra: Row)
     surplus = @seats[k] - (keep[k] - @passed[k] * dearer[k])
     rest = 1.0 - @passed[k]
     lasts = if surplus < rest * extra[k] { surplus / extra[k] } else { rest }
-    open_for = if surplus > @least[k] { lasts } else { 0.0 }
+    open_for = if surplus > 0.0 { lasts } else { 0.0 }
     @passed[k] += open_for
     @seats[k] -= open_for * (dearer[k] + extra[k])
     needed = keep[k] - @passed[k] * dearer[k]

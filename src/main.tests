@@ -1016,7 +1016,7 @@ const tied_below: Str = `
   }
   `
 
-test "fares at one price share the limit of the last of them" with scenarios {
+test "fares at one price share a limit, which keeps seats only for dearer ones" with scenarios {
   with_tool(() => {
     expect output_on(tied_below, "replay flight fixed 0 --season 2") == """
       Lane 0 of fixed, with seed 1, in season 2

@@ -2,7 +2,7 @@
 //
 // It gives exactly the answers of forecast.stet, which explains the methods, but skips the work
 // that can't change them. Floats are computed in the same order here as there.
-part updating, limits, proofs/limits
+part updating, ties, limits, proofs/limits
 
 import masks
 import ./forecast { Forecast, Plan }

@@ -50,7 +50,7 @@ fn expect_plain_limits(scenario: Scenario, seed: u64) {
   method = scenario.methods[Int(seed % 5)]
   (periods, fares) = (scenario.periods(), scenario.fares.size)
   var rng = random.new(seed), plain = Forecast.new<lanes>(scenario.fares)
-  var outlook = Outlook(scenario.fares, 60, method), limits = Limits(scenario.fares)
+  var outlook = Outlook(scenario.fares, 60, method), limits = FareLimits(scenario.fares)
   var ledger = Ledger(fares)
   for _ in 0..3 {
     plan = plain.plan()

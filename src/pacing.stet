@@ -21,14 +21,28 @@ pub simd fn Plan.holds(self, period: Size, left: [u16; n]) -> List<[u16; n]> {
   var seats = [F32(0); n], passed = [F32(0); n]
   for k in 0..n { seats[k] = F32(left[k]) }
 
-  for fare, target in targets {
-    is_tied = fare > 0 and @prices[fare - 1] == @prices[fare]
+  var next = 0
+  for fare, price in @prices {
+    // The fares below this one already agree.
+    invariant if @prices.is_sorted() {
+      every at in 0..fare {
+        every other in 0..at { @prices[other] != @prices[at] or holds[other] == holds[at] }
+      }
+    }
+
+    if fare > 0 and price == @prices[fare - 1] {
+      holds[fare] = holds[fare - 1]
+      continue
+    }
+
+    target = targets.get(next) else continue  // The dearest fares have none.
+    next += 1
     edit hold = holds[fare]
     for k in 0..n {
       surplus = seats[k] - (target.keep[k] - passed[k] * target.dearer[k])
       rest = 1.0 - passed[k]
       lasts = if surplus < rest * target.extra[k] { surplus / target.extra[k] } else { rest }
-      open_for = if surplus > least_surplus(is_tied, left[k]) { lasts } else { 0.0 }
+      open_for = if surplus > 0.0 { lasts } else { 0.0 }
       passed[k] += open_for
       seats[k] -= open_for * (target.dearer[k] + target.extra[k])
       needed = target.keep[k] - passed[k] * target.dearer[k]
@@ -36,23 +50,5 @@ pub simd fn Plan.holds(self, period: Size, left: [u16; n]) -> List<[u16; n]> {
     }
   }
 
-  // Fares that cost the same all take the hold of the last of them, which is only for dearer fares.
-  for fare in reverse 1..holds.size {
-    // The fares from `fare - 1` up already agree.
-    invariant if @prices.is_sorted() {
-      every at, price in @prices {
-        every other in fare - 1..at { @prices[other] != price or holds[other] == holds[at] }
-      }
-    }
-
-    if @prices[fare - 1] == @prices[fare] { holds[fare - 1] = holds[fare] }
-  }
-
   holds
-}
-
-// A fare that's tied with the one below, and adds no demand to it, closes at the same moment. Its
-// surplus is then only rounding, which mustn't keep it open for the rest of the period.
-inline fn least_surplus(is_tied: Bool, left: u16) -> F32 {
-  if is_tied { 0.000_01 * F32(left) } else { 0.0 }
 }
