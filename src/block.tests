@@ -48,3 +48,18 @@ test "so do its losses, and looking back at it changes nothing that's sold or le
 
   expect found == [found[0], found[0], found[0]]
 }
+
+test "legs change nothing as ties between fares come and go" (seed: u64) {
+  scenario = samples.tied(seed)
+  market = Market(scenario)
+  block = Block { seed, first_lane: 0, size: 2 }
+  moments = scenario.moments_per_period
+  var whole = scenario.methods.map(method => Outlook(scenario.fares, moments, method))
+  var cut = copy whole, roomy = Workspace(scenario)
+  var cramped = Workspace { ..roomy, max_sets: 0 }
+  for season in [0, 1, 0] {
+    (ladder, demand) = (market.tariff.seasons[season], market.seasons[season])
+    expected = block.fly_season(scenario, ladder, demand, season, edit whole, edit roomy)
+    expect block.fly_season(scenario, ladder, demand, season, edit cut, edit cramped) == expected
+  }
+}

@@ -66,3 +66,12 @@ with_shocks "$tied"'{"from_season": 2, "to_season": 2, "fare": "top", "price": 1
   < fares.json > tied.json
 "$PROGRAM" csv tied.json --lanes 2 | grep -q '^m,2,40,1600000,[0-9]*,[0-9.]*,16000,0,'
 "$PROGRAM" replay tied.json m 0 | grep -qE '^ +2 +8,000 +0 '
+
+# For one season, they make the most separate ties, and a lane earns the same in a vector as alone.
+pairs=$(for n in $(seq 2 2 252); do
+  printf '{"from_season": 2, "to_season": 2, "fare": "f%s", "price": %s},' "$n" $((n - 1))
+done)
+with_shocks "$pairs"'{"from_season": 2, "to_season": 2, "fare": "f254", "price": 253}' \
+  < fares.json > pairs.json
+alone=$("$PROGRAM" replay pairs.json m 0 | tail -n 1 | cut -d' ' -f3)
+"$PROGRAM" run pairs.json --lanes 1 | grep -qF "$alone"
