@@ -1,10 +1,6 @@
 # Notes
 
 ## Open questions
-- Tied fares take the limit that the last of them would have had, as the owner asked. That limit is
-  still worked out as if the earlier ones closed first, so it can be much looser than that of one fare
-  with all of their demand. With 100 seats, and forecasts of 80 and 10 at $199 and 60 at $499 in one
-  period, it's 94, where one $199 fare forecast at 90 gets 63. Should they be planned as one fare?
 - SPEC.md doesn't say what counts as a spiral or a recovery. We compare each method with controls
   that meet the same travelers: the opening limits for a spiral, and the same method without the
   shocks for a recovery. The thresholds of 2% and 1% are ours. If the opening limits already give
@@ -33,9 +29,10 @@
     verdicts that rule 14 and the control's luck change, and runs no slower.
 14. A method is only said to spiral down if its average fare fell by a larger share than its
     passengers did.
-15. Fares that cost the same in a season open and close together, in every command.
-16. A scenario in which no two fares ever cost the same sells and earns what it did before tied fares
-    shared a limit, and runs no slower.
+15. Fares that cost the same in a season open and close together, at the limit that one fare with all
+    of their demand would get, for every method and in every command.
+16. A scenario in which no two fares ever cost the same prints what it did before tied fares were
+    planned as one, and runs no slower.
 
 ## Other rules
 - A forecast sees, for each period and fare, how long it was the cheapest one open, and what it sold
@@ -54,8 +51,7 @@
 - A shock that gives a fare its listed price is still marked and judged.
 - "Listed order" is the order of the listed prices. Of fares at one price, the first counts as the
   cheaper, for `cheapest_fare` and "high payers" too.
-- If the last of some tied fares isn't worth opening, by its method's forecast, none of them opens
-  unless a cheaper fare does.
+- Tied fares that aren't worth opening are still open while a cheaper fare is, as any fare is.
 - Columns of fares are always in the order of their listed prices, whatever a season's are.
 - Luck could decide a verdict if a threshold is within two standard errors, or a little more with few
   lanes. That counts the luck in the revenue that the percentage is taken of, unless the method earns
