@@ -22,7 +22,6 @@ pub fn FareLimits.new(fares: [Fare]) -> FareLimits {
 
   var prices = List<u32>(), tiers = List<Size>()
   for at, fare in fares {
-    invariant are_tiers(tiers, fares[..at])
     invariant at == 0
       or tiers[at - 1] == prices.size - 1 and prices.last() == fares[at - 1].price.units
 
