@@ -1,7 +1,7 @@
 // These tests run the real main on a simulated machine.
 import server/scenarios { CommandResult, run_command }
 import ./figures { money }
-import ./samples
+import ./samples { slump, two_fares }
 
 // Runs a command on a new machine, whose only file is named `flight`.
 fn result_on(flight: Str, command: Str) -> CommandResult {
@@ -335,8 +335,6 @@ test "with one fare there's nothing to capture, and the methods tie" with scenar
     .starts_with("1 lane, seasons 1 to 2. Seed 8.\n")
 }
 
-const two_fares: Str = embed "../examples/two-fares.json"
-
 test "losses puts the method that earned most first" with scenarios {
   expect output_on(two_fares, "losses flight --lanes 16") == """
     16 lanes, seasons 1 to 32. Seed 1.
@@ -359,8 +357,6 @@ test "losses treats a bad scenario or file as run does" with scenarios {
   expect result_on(flight, "losses {file} --season 1") == ran
   expect result_on(samples.small, "losses flight --lanes 0").exit_code == 2
 }
-
-const slump: Str = embed "../examples/slump.json"
 
 test "losses shows one season of one lane" with scenarios {
   expect output_on(slump, "losses flight --only-lane 910 --season 30") == """
@@ -502,10 +498,10 @@ test "losses quotes a method's name as csv does" with scenarios {
   expect row.starts_with(cell)
 }
 
-// A sale that also brings more holidaymakers, a surcharge and a slump, each overlapping the next.
-const mixed_shocks: Str = `
-  {
-    "seats": 40, "seasons": 5, "departures_per_season": 3, "moments_per_period": 80,
+// A flight with three fares and three types of customer. It takes its lists as JSON.
+fn three_fares(seasons: Int, shocks: Str, methods: Str) -> Text {
+  flight = `
+    "seats": 40, "departures_per_season": 3, "moments_per_period": 80,
     "fares": [
       {"name": "Saver", "price": 129, "opening_forecast": [20, 8]},
       {"name": "Value", "price": 199, "opening_forecast": [7, 7]},
@@ -516,20 +512,26 @@ const mixed_shocks: Str = `
       {"name": "business", "travelers": [3, 12], "pays_from": 190, "pays_up_to": 750},
       {"name": "corporate", "travelers": [0, 3], "pays_from": 400, "pays_up_to": 900,
         "cheapest_fare": "Flex"}
-    ],
-    "shocks": [
-      {"from_season": 2, "to_season": 3, "fare": "Saver", "price": 99.5, "demand_percent": 150,
-        "customer": "holiday"},
-      {"from_season": 3, "to_season": 4, "fare": "Flex", "price": 549.99},
-      {"from_season": 4, "to_season": 4, "demand_percent": 70}
-    ],
-    "methods": [
-      {"name": "never-learn", "forecast": "fixed"},
-      {"name": "unconstrained", "forecast": "unconstrained", "memory": 3},
-      {"name": "measured", "forecast": "measured", "memory": 4}
     ]
-  }
-  `
+    `
+  "\{{flight}, \"seasons\": {seasons}, \"shocks\": [{shocks}], \"methods\": [{methods}]}"
+}
+
+// A sale that also brings more holidaymakers, a surcharge and a slump, each overlapping the next.
+const mixed_shocks: Text = three_fares(
+  seasons: 5,
+  shocks: `
+    {"from_season": 2, "to_season": 3, "fare": "Saver", "price": 99.5, "demand_percent": 150,
+      "customer": "holiday"},
+    {"from_season": 3, "to_season": 4, "fare": "Flex", "price": 549.99},
+    {"from_season": 4, "to_season": 4, "demand_percent": 70}
+    `,
+  methods: `
+    {"name": "never-learn", "forecast": "fixed"},
+    {"name": "unconstrained", "forecast": "unconstrained", "memory": 3},
+    {"name": "measured", "forecast": "measured", "memory": 4}
+    `,
+)
 
 test "replay sets limits and counts revenue at the season's prices" with scenarios {
   expect output_on(mixed_shocks, "replay flight never-learn 69 --seed 7 --season 3") == """
@@ -626,29 +628,16 @@ test "forecasts carry over through changes in price and demand" with scenarios {
     """
 }
 
-const value_sale: Str = `
-  {
-    "seats": 40, "seasons": 8, "departures_per_season": 3, "moments_per_period": 80,
-    "fares": [
-      {"name": "Saver", "price": 129, "opening_forecast": [20, 8]},
-      {"name": "Value", "price": 199, "opening_forecast": [7, 7]},
-      {"name": "Flex", "price": 429, "opening_forecast": [1, 9]}
-    ],
-    "customers": [
-      {"name": "holiday", "travelers": [28, 10], "pays_from": 110, "pays_up_to": 240},
-      {"name": "business", "travelers": [3, 12], "pays_from": 190, "pays_up_to": 750},
-      {"name": "corporate", "travelers": [0, 3], "pays_from": 400, "pays_up_to": 900,
-        "cheapest_fare": "Flex"}
-    ],
-    "shocks": [{"from_season": 3, "to_season": 4, "fare": "Value", "price": 149}],
-    "methods": [
-      {"name": "never-learn", "forecast": "fixed"},
-      {"name": "raw-sales", "forecast": "sales", "memory": 2},
-      {"name": "sell-up", "forecast": "sell_up", "memory": 4, "sell_up_percent": [40, 55]},
-      {"name": "measured", "forecast": "measured", "memory": 4}
-    ]
-  }
-  `
+const value_sale: Text = three_fares(
+  seasons: 8,
+  shocks: `{"from_season": 3, "to_season": 4, "fare": "Value", "price": 149}`,
+  methods: `
+    {"name": "never-learn", "forecast": "fixed"},
+    {"name": "raw-sales", "forecast": "sales", "memory": 2},
+    {"name": "sell-up", "forecast": "sell_up", "memory": 4, "sell_up_percent": [40, 55]},
+    {"name": "measured", "forecast": "measured", "memory": 4}
+    `,
+)
 
 test "run marks and judges a change in price like any other shock" with scenarios {
   expect output_on(value_sale, "run flight --lanes 128") == """

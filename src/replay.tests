@@ -72,12 +72,10 @@ test "a departure's record adds up to its revenue, and fits the cabin" (seed: u6
   })
 }
 
-const two_fares: Str = embed "../examples/two-fares.json"
-
 // 150 shoppers come, and 60 would pay the full fare. With no luck involved, the best is to sell 67
 // cheap ones in the first four ninths of the period, and 33 dear ones after: about $18,300.
 test "a forecast that knows about buy-down nears the best revenue, and the others hit bottom" {
-  scenario = samples.read(two_fares)
+  scenario = samples.read(samples.two_fares)
   for method in scenario.methods {
     late = run(scenario, Market(scenario), Lane { seed: 1, number: 0, method }, (_, _) => {})[16..]
     dollars = late.sum(totals => Int(totals.revenue)) / (16 * 4 * 100)

@@ -21,11 +21,9 @@ test "with fewer than 16 lanes, every verdict in any report asks for more" (seed
   expect report.count("needs more lanes") == tables_of_verdicts * scenario.methods.size
 }
 
-const slump: Str = embed "../examples/slump.json"
-
 test "a few lucky lanes don't make a recovery" {
   // Over many lanes, this method ends 1.4% behind its twin.
-  all = samples.read(slump)
+  all = samples.read(samples.slump)
   scenario = Scenario { ..all, methods: all.methods.filter(method => method.name == "measured") }
   market = Market(scenario)
   report = text(scenario, market, study.run(scenario, market, u64(each(1..=6)), 16))
@@ -33,7 +31,7 @@ test "a few lucky lanes don't make a recovery" {
 }
 
 test "nor do four lanes that all miss the stuck forecast" {
-  all = samples.read(slump)
+  all = samples.read(samples.slump)
   scenario = Scenario { ..all, methods: all.methods.filter(method => method.name == "measured") }
   market = Market(scenario)
   report = text(scenario, market, study.run(scenario, market, 9, 4))

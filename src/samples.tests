@@ -3,6 +3,9 @@ import random
 import ./cabin { Sighting, Traveler, nobody }
 import ./scenario { Customer, Fare, Method, Money, People, Percent, Rule, Scenario, Shock }
 
+pub const two_fares: Str = embed "../examples/two-fares.json"
+pub const slump: Str = embed "../examples/slump.json"
+
 pub const small = `
   {
     "seats": 12, "seasons": 4, "departures_per_season": 3, "moments_per_period": 20,
