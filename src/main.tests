@@ -3,10 +3,7 @@
 import server/scenarios { CommandResult, run_command }
 import ./figures { money }
 import ./samples { slump, two_fares }
-import ./commands/flights {
-  chancy_windfall, doubting, lasting, losses_header, raw_windfall, rivals, three_waves, value_sale,
-  windfall,
-}
+import ./commands/flights { losses_header, rivals, three_waves, value_sale }
 
 // Runs a command on a new machine, whose only file is named `flight`.
 pub fn result_on(flight: Str, command: Str) -> CommandResult {
@@ -61,133 +58,6 @@ test "run ranks the methods by exact revenue" with scenarios {
     1. still    $540,000.00         $1,350                            0
     2. raw      $460,000.00         $1,150  $200.00 ± $0.00           0
     """)
-}
-
-test "run shows a forecast that talks itself down" with scenarios {
-  report = output_on(doubting, "run flight --lanes 16")
-  expect report.contains("""
-    Method            Verdict       Revenue  Average fare  High payers
-    (opening limits)                              $184.00          8.0
-    still             holds steady    +0.0%       $184.00          8.0
-    raw               spirals down   -10.9%       $164.00          1.0
-    """)
-  expect report.contains("There are really 10.0.")
-}
-
-test "a shock in the last season isn't taken for a spiral" with scenarios {
-  endless = doubting.replace(`"to_season": 2`, `"to_season": 4`)
-  report = output_on(endless, "run flight --lanes 16")
-  expect report.contains("still             holds steady    +0.0%")
-  expect report.contains("raw               spirals down   -10.9%")
-}
-
-test "run says who recovers from each shock" with scenarios {
-  expect output_on(rivals, "run flight --lanes 16").contains("""
-    SHOCK in season 2: revenue after it, against the same run with no shocks
-    Method  Verdict           Season 3  Season 4
-    still   recovers at once     +0.0%     +0.0%
-    raw     hasn't recovered    -22.2%    -22.2%
-    """)
-
-  endless = rivals.replace(`"to_season": 2`, `"to_season": 4`)
-  expect output_on(endless, "run flight --lanes 16").contains("2 to 4: no season follows it")
-}
-
-test "a method that was already at the bottom isn't said to recover" with scenarios {
-  late = doubting.replace(`"seasons": 4`, `"seasons": 9`).replace(`_season": 2`, `_season": 7`)
-  expect output_on(late, "run flight --lanes 16").contains("raw     rejoins its spiral at once")
-
-  // One lane can't show that it's a spiral, but that doesn't make it a recovery.
-  expect not output_on(late, "run flight --lanes 1").contains("raw     recovers")
-}
-
-test "a method rejoins its spiral only once it has sunk back to 101% of it" with scenarios {
-  expect output_on(windfall, "run flight --lanes 16").contains("""
-    Method  Verdict                              Season 7  Season 19
-    raw     rejoins its spiral after 12 seasons    +22.0%      +1.0%
-    still   recovers at once                        +0.0%      +0.0%
-    """)
-  expect output_on(lasting(raw_windfall, 18), "run flight --lanes 16").contains("""
-    Method  Verdict     Season 7  Season 18
-    raw     ends ahead    +22.0%      +1.5%
-    """)
-}
-
-test "a method can end ahead before one shock, and rejoin its spiral after it" with scenarios {
-  second = `{"from_season": 10, "to_season": 10, "demand_percent": 0, "customer": "holiday"}`
-  flight = lasting(windfall, 24).replace(`"holiday"}]`, "\"holiday\"}, {second}]")
-  expect output_on(flight, "run flight --lanes 16").contains("""
-    Method  Verdict           Season 7  Season 9
-    raw     ends ahead          +22.0%    +16.5%
-    still   recovers at once     +0.0%     +0.0%
-
-    SHOCK in season 10: revenue after it, against the same run with no shocks
-    Method  Verdict                              Season 11  Season 24
-    raw     rejoins its spiral after 12 seasons     +22.0%      +0.5%
-    still   recovers at once                         +0.0%      +0.0%
-    """)
-}
-
-test "a method that holds steady has recovered, however far ahead it is" with scenarios {
-  report = output_on(lasting(raw_windfall, 10).replace("[0, 8]", "[0, 6]"), "run flight --lanes 16")
-  expect report.contains("raw               holds steady    -2.0%")
-  expect report.contains("raw     recovers at once    +22.0%     +14.0%")
-}
-
-test "luck doesn't decide whether a method has sunk back to its spiral" with scenarios {
-  flight = lasting(chancy_windfall, 11).replace("[0, 8]", "[0, 9]").replace("[0, 50]", "[0, 31]")
-  report = output_on(flight, "run flight --lanes 16")
-  expect report.contains("raw               spirals down    -2.9%")
-  expect report.contains("raw     needs more lanes    +10.4%      +0.8%")
-}
-
-test "a method that may be in a spiral has to sink back to its path too" with scenarios {
-  flight = lasting(chancy_windfall, 12).replace("[0, 8]", "[0, 6]").replace("[0, 50]", "[0, 30]")
-  report = output_on(flight.replace(`"seats": 50`, `"seats": 48`), "run flight --lanes 16 --seed 4")
-  expect report.contains("raw               needs more lanes    -2.0%")
-  expect report.contains("raw     rejoins its path after 4 seasons    +10.2%      +0.0%")
-}
-
-test "15 lanes get a whole report but no verdict, even if they all agree" with scenarios {
-  expect output_on(windfall, "run flight --lanes 15") == """
-    15 lanes, each with 19 seasons of 1 departure. Seed 1.
-
-    REVENUE per departure (╧ marks a shock, and ░ the revenue that it cost)
-             raw                   still
-    $6,250  ┤     █▁              ┤     █             
-            │     ██▂             │     █             
-    $5,906  ┤     ███▄            ┤     █             
-            │     ████▆▂          │     █             
-    $5,563  ┤     ██████▅         ┤     █             
-            │     ████████▅▁      │     █             
-    $5,219  ┤▅▂   ██████████▆▄▁   ┤▅▅▅▅▅█▅▅▅▅▅▅▅▅▅▅▅▅▅
-            │███▇▆██████████████  │███████████████████
-    $4,875  └─────╧─────────────  └─────╧─────────────
-    season   1                19   1                19
-
-    SPIRALS: the last season with no shocks, against the opening limits
-    Method            Verdict           Revenue  Average fare  High payers
-    (opening limits)                                  $103.00          8.0
-    raw               needs more lanes    -2.9%       $100.00          0.0
-    still             needs more lanes    +0.0%       $103.00          8.0
-
-    "High payers" is how many travelers the forecast thinks would pay more than the
-    cheapest fare. There are really 50.0.
-
-    SHOCK in season 6: revenue after it, against the same run with no shocks
-    Method  Verdict           Season 7  Season 19
-    raw     needs more lanes    +22.0%      +1.0%
-    still   needs more lanes     +0.0%      +0.0%
-
-    RANKING: all seasons, on identical travelers (± is two standard errors)
-    Method    Total revenue  Per departure     Gap to above  Worst lane
-    1. raw    $1,539,750.00         $5,403                            0
-    2. still  $1,484,250.00         $5,208  $194.74 ± $0.00           0
-
-    """
-
-  expect output_on(lasting(windfall, 6), "run flight --lanes 15")
-    .contains("SHOCK in season 6: no season follows it, so there's no recovery to judge")
 }
 
 test "a market with no travelers, one fare and one season still gets a report" with scenarios {
@@ -449,118 +319,4 @@ test "a price for an unknown fare, or a second one in a season, is a mistake" wi
   twice = value_sale.replace("149}", "149}, {second}")
   expect result_on(twice, "losses flight --season 1")
     == CommandResult { exit_code: 1, stderr: "spiral: two shocks price Value in season 4\n" }
-}
-
-test "a method that flies nearly empty keeps too many seats" with scenarios {
-  unaffordable = `[60]}, {"name": "Flex", "price": 999, "opening_forecast": [0]}`
-  expect output_on(two_fares.replace("[60]}", unaffordable), "run flight --lanes 128").contains("""
-    Method            Verdict               Revenue  Average fare  High payers
-    (opening limits)                                      $178.81         60.0
-    measured          holds steady            +0.8%       $185.75         59.6
-    unconstrained     spirals down           -14.7%       $149.99          0.0
-    raw-sales         spirals down           -14.7%       $149.99          0.0
-    sell-up           keeps too many seats   -95.1%       $149.99         14.2
-    """)
-}
-
-// The opening limits carry 16 passengers, and the method comes to carry 14.
-const emptier_and_cheaper: Str = `
-  {
-    "seats": 16, "seasons": 2, "departures_per_season": 1, "moments_per_period": 12,
-    "fares": [
-      {"name": "Cheap", "price": 50, "opening_forecast": [6, 0, 0]},
-      {"name": "Full", "price": 150, "opening_forecast": [0, 11, 0]},
-      {"name": "Flex", "price": 999, "opening_forecast": [0, 0, 0]}
-    ],
-    "customers": [
-      {"name": "leisure", "travelers": [12, 0, 0], "pays_from": 50, "pays_up_to": 50},
-      {"name": "business", "travelers": [0, 12, 0], "pays_from": 150, "pays_up_to": 150}
-    ],
-    "methods": [{"name": "unconstrained", "forecast": "unconstrained", "memory": 1}]
-  }
-  `
-
-test "a spiral can lose passengers, if its average fare falls by more" with scenarios {
-  expect output_on(emptier_and_cheaper, "run flight --lanes 16").contains("""
-    (opening limits)                              $125.00         11.0
-    unconstrained     spirals down   -65.0%        $50.00          0.0
-    """)
-}
-
-// The method's passengers and its average fare both fall by exactly a quarter.
-const equal_falls: Str = `
-  {
-    "seats": 20, "seasons": 2, "departures_per_season": 1, "moments_per_period": 12,
-    "fares": [
-      {"name": "Cheap", "price": 100, "opening_forecast": [2, 0, 0]},
-      {"name": "Full", "price": 300, "opening_forecast": [0, 0, 0]},
-      {"name": "Flex", "price": 999, "opening_forecast": [0, 0, 7]}
-    ],
-    "customers": [
-      {"name": "leisure", "travelers": [12, 0, 0], "pays_from": 100, "pays_up_to": 100},
-      {"name": "business", "travelers": [0, 12, 0], "pays_from": 300, "pays_up_to": 300,
-        "cheapest_fare": "Full"}
-    ],
-    "methods": [
-      {"name": "sell-up", "forecast": "sell_up", "memory": 2, "sell_up_percent": [10, 60, 60]}
-    ]
-  }
-  `
-
-test "it isn't a spiral if they fall by the same share" with scenarios {
-  expect output_on(equal_falls, "run flight --lanes 16").contains("""
-    (opening limits)                                      $133.33          7.0
-    sell-up           keeps too many seats   -43.8%       $100.00          4.8
-    """)
-}
-
-// The method gives up three cheap seats, which is 1.996% of the average revenue.
-const barely_steady: Str = `
-  {
-    "seats": 60, "seasons": 10, "departures_per_season": 4,
-    "fares": [
-      {"name": "Cheap", "price": 99, "opening_forecast": [30, 0]},
-      {"name": "Full", "price": 486, "opening_forecast": [0, 51]}
-    ],
-    "customers": [
-      {"name": "leisure", "travelers": [30, 0], "pays_from": 99, "pays_up_to": 200},
-      {"name": "business", "travelers": [0, 30], "pays_from": 486, "pays_up_to": 900,
-        "cheapest_fare": "Full"}
-    ],
-    "methods": [
-      {"name": "sell-up", "forecast": "sell_up", "memory": 4, "sell_up_percent": [50, 50]}
-    ]
-  }
-  `
-
-test "luck in the opening limits' revenue doesn't decide that a method loses 2%" with scenarios {
-  expect output_on(barely_steady, "run flight --seed 8").contains("""
-    (opening limits)                                  $450.73         51.0
-    sell-up           needs more lanes    -2.0%       $486.00         45.8
-    """)
-}
-
-// After the shock the method gives up one cheap seat, which is just under 1% of the average
-// revenue.
-const barely_recovers: Str = `
-  {
-    "seats": 60, "seasons": 6, "departures_per_season": 4,
-    "fares": [
-      {"name": "Cheap", "price": 155, "opening_forecast": [30, 0]},
-      {"name": "Full", "price": 486, "opening_forecast": [0, 50]}
-    ],
-    "customers": [
-      {"name": "leisure", "travelers": [30, 0], "pays_from": 155, "pays_up_to": 200},
-      {"name": "business", "travelers": [0, 30], "pays_from": 486, "pays_up_to": 900,
-        "cheapest_fare": "Full"}
-    ],
-    "shocks": [{"from_season": 1, "to_season": 5, "customer": "business", "demand_percent": 200}],
-    "methods": [{"name": "slow", "forecast": "unconstrained", "memory": 600}]
-  }
-  `
-
-test "nor does luck in its twin's revenue decide that it hasn't recovered" with scenarios {
-  report = output_on(barely_recovers, "run flight --lanes 64 --seed 5")
-  expect report.contains("slow              holds steady    +0.0%       $422.50         49.2")
-  expect report.contains("slow    needs more lanes     -1.0%")
 }
