@@ -69,15 +69,15 @@ test "the losses are the plain model's, however the lanes fill their blocks" {
   expect_plain_losses(samples.read(samples.small), 5, :first(each(1, 64, 65, 130)))
 }
 
-test "so are those of any scenario" (seed: u64) {
+test "the losses of any scenario are the plain model's" (seed: u64) {
   expect_plain_losses(samples.generated(seed), seed, :first(3))
 }
 
-test "so are those of one whose shocks change prices" (seed: u64) {
+test "the losses are the plain model's when shocks change prices" (seed: u64) {
   expect_plain_losses(samples.repriced(seed), seed, :first(3))
 }
 
-test "so are those of a long ladder of fares, or of periods with several stretches" {
+test "the losses are the plain model's with many fares, or with periods of several stretches" {
   limits = each(
     samples.Limits { periods: 9, fares: 14, customers: 8, seats: 60, moments: 33 },
     samples.Limits { periods: 2, fares: 6, customers: 20, seats: 50, moments: 370 },
@@ -87,7 +87,7 @@ test "so are those of a long ladder of fares, or of periods with several stretch
   expect_plain_losses(samples.generated(seed, limits), seed, :first(3))
 }
 
-test "so are those of a cabin whose counts don't fit in a byte" {
+test "the losses are the plain model's in a cabin whose counts don't fit in a byte" {
   crowded = samples.small
     .replace(`"seats": 12`, `"seats": 700`)
     .replace(`"moments_per_period": 20`, `"moments_per_period": 700`)
@@ -98,7 +98,7 @@ test "so are those of a cabin whose counts don't fit in a byte" {
   expect_plain_losses(samples.read(crowded), 1, :first(2))
 }
 
-test "so are those of any lane alone" {
+test "the losses of any lane alone are the plain model's" {
   number = u32(each(0, 63, 64, 910, 4_294_967_232, 4_294_967_295))
   expect_plain_losses(samples.read(samples.small), 9, :only(number))
 }
@@ -122,7 +122,7 @@ test "looking back changes no sale" (seed: u64) {
   expect_revenues_of_study(each(samples.generated(seed), samples.repriced(seed)), seed, 66)
 }
 
-test "every lane counts once, when there are more blocks than parts" {
+test "the losses count every lane once, when there are more blocks than parts" {
   expect_revenues_of_study(samples.read(samples.small), 1, 67 * lanes + 5)
 }
 

@@ -20,7 +20,7 @@ test "a departure that's sold in legs comes out as it does whole" {
   expect cut == whole and roomy.desks.size == 1 and cramped.desks.size == cut.size
 }
 
-test "so do its losses, and looking back at it changes nothing that's sold or learned" {
+test "legs change no losses, and looking back changes nothing that's sold or learned" {
   seed = u64(each(1..=3))
   scenario =
     samples.generated(seed, samples.Limits { periods: 5, customers: 9, seats: 60, moments: 250 })

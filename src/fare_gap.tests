@@ -1,7 +1,7 @@
 import random
 import ./gap { Gap }
 
-test "where only our fare varies, the margin is that of the lanes' own shares" {
+test "where only our fare varies, a fare gap's margin is that of the lanes' own shares" {
   var fares = FareGap(), plain = Gap()
   for percent in [80, 104, 65, 100] {
     fares.add_lane(
@@ -26,7 +26,7 @@ fn average_fare(lanes: [Takings]) -> F64 {
   F64(lanes.sum(lane => lane.cents)) / F64(lanes.sum(lane => lane.passengers))
 }
 
-test "where everything varies, it's what leaving out each lane in turn shows" (seed: u64) {
+test "a fare gap's margin is what leaving out each lane in turn shows" (seed: u64) {
   var rng = random.new(seed), fares = FareGap()
   (most_ours, most_theirs) = (5 + rng.below(200), 5 + rng.below(200))
   lanes = List.filled_by(100, _ => {

@@ -86,7 +86,7 @@ test "no seat is kept for a high payer who will already have boarded" {
   expect forecast.holds(0, 500) == [0, 0]
 }
 
-test "so a low forecast for a cheap fare loosens its limit, where EMSR-b keeps as many seats" {
+test "a low forecast for a cheap fare loosens its limit, where EMSR-b keeps as many seats" {
   (cheap, hold) = each((90.0, 80), (30.0, 60), (5.0, 0))
   forecast = opening([(100, [cheap]), (200, [90.0])])
   expect forecast.kept(100, 0) == [90, 0] and forecast.holds(0, 100) == [hold, 0]

@@ -191,7 +191,7 @@ test "each of 64 lanes meets the travelers that it would alone" (
   expect_same_as_alone(Market(samples.read(samples.small)).calm, seed, block, departure)
 }
 
-test "so does each in a market with many kinds of traveler, and long periods" {
+test "each lane meets the travelers that it would alone, with many kinds and long periods" {
   seed = u64(each(1..=12))
   limits = samples.Limits { periods: 2, fares: 40, customers: 30, moments: 131 }
   expect_same_as_alone(Market(samples.generated(seed, limits)).calm, seed, u32.max_value(), 0)

@@ -1,7 +1,7 @@
 import random
 
 // Lane k has each moment marked with a chance of k in 63, so one is empty and one is full.
-test "a set's answers are those of a pass over its moments" {
+test "a set of marks counts the same as a pass over its moments" {
   var rng = random.new(u64(each(1..=3))), marks = Marks.empty()
   var running = List.filled(max_moments + 1, [u8(0); lanes])
   for moment in 0..max_moments {

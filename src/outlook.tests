@@ -33,7 +33,7 @@ test "each lane has the plain forecast's limits and high payers" (seed: u64) {
   expect_plain_limits(samples.generated(seed, limits), seed)
 }
 
-test "so it does where fares cost the same, or so nearly that an F32 can't tell" (seed: u64) {
+test "each lane has the plain limits where fares tie, or an F32 can't tell them apart" (seed: u64) {
   var scenario = samples.generated(seed, samples.Limits { periods: 7, fares: 6, moments: 60 })
   var rng = random.new(~seed), cents = each(31_900, 999_000_000)
   for edit fare in scenario.fares {

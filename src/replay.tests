@@ -109,7 +109,7 @@ test "a method that never learns flies each season as if its prices were listed"
   }
 }
 
-test "any method flies as if they were listed, if they last the whole run" (seed: u64) {
+test "any method flies as if a shock's prices were listed, if they last the whole run" (seed: u64) {
   var scenario = samples.repriced(seed)
   scenario.shocks.retain(shock => shock.covers(0))
   for edit shock in scenario.shocks { shock.to_season = scenario.seasons }

@@ -30,7 +30,7 @@ test "a few lucky lanes don't make a recovery" {
   expect not report.contains("recovers") and not report.contains("rejoins")
 }
 
-test "nor do four lanes that all miss the stuck forecast" {
+test "four lanes that all miss a stuck forecast don't make a recovery" {
   all = samples.read(samples.slump)
   scenario = Scenario { ..all, methods: all.methods.filter(method => method.name == "measured") }
   market = Market(scenario)

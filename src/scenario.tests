@@ -30,7 +30,7 @@ test "a value that's out of range is refused by its name" {
   expect refusal(`"raw"`, `"r\u001bw"`).contains("control characters")
 }
 
-test "parts that don't fit together are refused" {
+test "a scenario whose parts don't fit together is refused" {
   expect refusal("99.99", "300.01") == "two fares cost 300.01"
   expect refusal(`"aware"`, `"raw"`) == "two methods are named raw"
   expect refusal("[8, 3]", "[]") == "fare Saver: opening_forecast can't be empty"

@@ -33,19 +33,19 @@ test "a run is the sum of its lanes replayed alone, however they fill their bloc
   expect_sum_of_replays(samples.read(samples.small), 5, each(1, 64, 65, 130))
 }
 
-test "so is a run of any scenario" (seed: u64) {
+test "a run of any scenario is the sum of its lanes replayed alone" (seed: u64) {
   expect_sum_of_replays(samples.generated(seed), seed, 3)
 }
 
-test "so is one whose shocks change prices" (seed: u64) {
+test "a run is the sum of its replays when shocks change prices" (seed: u64) {
   expect_sum_of_replays(samples.repriced(seed), seed, 3)
 }
 
-test "so is one in which many fares cost the same" (seed: u64) {
+test "a run is the sum of its replays when many fares cost the same" (seed: u64) {
   expect_sum_of_replays(samples.tied(seed), seed, 3)
 }
 
-test "so is one whose every season has a different demand" {
+test "a run is the sum of its replays when every season has a different demand" {
   small = samples.read(samples.small)
   shocks = [
     Shock { from_season: 2, to_season: 3, demand_percent: 50, customer: "holiday" },
@@ -54,7 +54,7 @@ test "so is one whose every season has a different demand" {
   expect_sum_of_replays(Scenario { ..small, shocks }, 5, 3)
 }
 
-test "so is one with a long ladder of fares, or with long periods" {
+test "a run is the sum of its replays with a long ladder of fares, or with long periods" {
   limits = each(
     samples.Limits { periods: 9, fares: 14, customers: 8, seats: 60, moments: 33 },
     samples.Limits { periods: 2, fares: 6, customers: 20, seats: 50, moments: 250 },
@@ -138,7 +138,7 @@ fn takings(totals: Totals) -> Takings {
   Takings { cents: Int(totals.revenue), passengers: totals.passengers() }
 }
 
-test "so do the gaps that the verdicts are judged by" {
+test "the luck that the verdicts are judged by agrees with the lanes replayed alone" {
   scenario = samples.read(samples.small)
   still = Method { name: "still", forecast: :fixed }
   calm = Scenario { ..scenario, shocks: [], methods: scenario.methods + [still] }
@@ -196,7 +196,7 @@ test "an opening forecast can be as small as a float can be" {
   expect_sum_of_replays(scenario, 1, 3)
 }
 
-test "parts add up the same in whatever order they finish" {
+test "a run's parts add up the same in whatever order they finish" {
   scenario = samples.read(samples.small)
   var parts = Parts { count: 3 }
   while parts.start_next() is not none {}

@@ -30,7 +30,7 @@ fn repeated<T: Copy>(lanes: [T], count: Size = 16) -> List<T> {
   List.filled_by(count, at => lanes[at % lanes.size])
 }
 
-test "a change has to pass 2% to count" {
+test "a change in revenue has to pass 2% to be more than holding steady" {
   expect drift_of(repeated([9800]), 100) == :steady
   expect drift_of(repeated([9799]), 100) == :spirals
   expect drift_of(repeated([10_200]), 100) == :steady
@@ -73,13 +73,13 @@ test "luck isn't taken for a verdict" {
   expect drift_of(repeated([8260, 10_260], 32), 100) == :spirals
 }
 
-test "nor is it when the change is close to 2%" {
+test "luck isn't taken for a verdict when the change in revenue is close to 2%" {
   // These average 2.1% down, 1.9% down and 2.1% up, and luck could move each by 0.2%.
   cents = each(9790, 9810, 10_210)
   expect drift_of(List.filled(50, cents - 100) + List.filled(50, cents + 100), 100) == :unclear
 }
 
-test "nor is it when a clear loss could owe more to the average fare or to the passengers" {
+test "a clear loss gets no verdict if luck could decide whether fares or passengers fell more" {
   expect drift_of_lanes(repeated([(8100, 85), (8100, 96)])) == :unclear
   expect drift_of_lanes(repeated([(8100, 84), (8100, 95)])) == :unclear
 
@@ -149,7 +149,7 @@ test "a verdict on revenue is seldom wrong, however close it is" {
   expect drift_of(List.filled_by(1000, _ => lucky(edit rng, mean, 30.0)), 100) == right
 }
 
-test "so is a verdict on the average fare" {
+test "a verdict on the average fare is seldom wrong, however close it is" {
   (mean, right) = each((6390, Drift.spirals), (6410, Drift.overprotects))
   (lanes, spread) = (each(16, 17, 24, 64), each(30.0, 300.0))
   expect_seldom_wrong(right, Drift.unclear, (edit rng) => {
@@ -185,7 +185,7 @@ test "a recovery counts only if it lasts" {
   expect seasons_to_recover([1000, 1000, 1000, 989], calm, must_be_level: false) is none
 }
 
-test "so does being level, which is from 99% to 101% with both ends included" {
+test "being level, from 99% to 101% with both ends included, counts only if it lasts" {
   calm = [i128(1000); 4]
   expect seasons_to_recover([990, 1010, 1000, 1010], calm, must_be_level: true) == 0
   expect seasons_to_recover([1011, 989, 990, 1010], calm, must_be_level: true) == 2
@@ -244,7 +244,7 @@ test "a verdict on recovery is seldom wrong" {
   expect recovery_of(List.filled_by(1000, _ => lucky(edit rng, mean, 30.0))) == right
 }
 
-test "so is a verdict on rejoining, from either side" {
+test "a verdict on rejoining is seldom wrong, from either side" {
   (twin, rejoins) =
     each((Drift.spirals, Recovery.rejoins_spiral(0)), (Drift.unclear, Recovery.rejoins_path(0)))
 
@@ -300,7 +300,7 @@ test "at 2% either way, a verdict is seldom wrong when the control has luck too"
   })
 }
 
-test "at 1% either way, so is a verdict on recovery" {
+test "at 1% either way, a verdict on recovery is seldom wrong when the twin has luck too" {
   (mean, right) = each(
     (98_995, Recovery.still_behind),
     (99_005, Recovery.rejoins_spiral(0)),
@@ -330,7 +330,7 @@ test "luck that leaves the percentage the same in every lane casts no doubt on i
   expect drift_of_revenues(lanes) == drifted and recovery_of_pairs(lanes, :spirals) == recovered
 }
 
-test "nor does a lucky sale, if a method and its control earn the same in every lane" {
+test "a lucky sale casts no doubt if a method and its control earn the same in every lane" {
   lanes = List.filled(15, (0, 0)) + [(500, 500)]
   expect drift_of_revenues(lanes) == :steady and recovery_of_pairs(lanes, :steady) == :recovers(0)
 }

@@ -52,7 +52,7 @@ test "luck doesn't decide whether a method has sunk back to its spiral" with sce
   expect report.contains("raw     needs more lanes    +10.4%      +0.8%")
 }
 
-test "a method that may be in a spiral has to sink back to its path too" with scenarios {
+test "a method that may be in a spiral rejoins its path only by sinking back" with scenarios {
   flight = lasting(chancy_windfall, 12).replace("[0, 8]", "[0, 6]").replace("[0, 50]", "[0, 30]")
   report = output_on(flight.replace(`"seats": 50`, `"seats": 48`), "run flight --lanes 16 --seed 4")
   expect report.contains("raw               needs more lanes    -2.0%")
@@ -104,7 +104,7 @@ const barely_recovers: Str = `
   }
   `
 
-test "nor does luck in its twin's revenue decide that it hasn't recovered" with scenarios {
+test "luck in a twin's revenue doesn't decide that a method hasn't recovered" with scenarios {
   report = output_on(barely_recovers, "run flight --lanes 64 --seed 5")
   expect report.contains("slow              holds steady    +0.0%       $422.50         49.2")
   expect report.contains("slow    needs more lanes     -1.0%")

@@ -78,7 +78,7 @@ const equal_falls: Str = `
   }
   `
 
-test "it isn't a spiral if they fall by the same share" with scenarios {
+test "a loss isn't a spiral if fares and passengers fall by the same share" with scenarios {
   expect output_on(equal_falls, "run flight --lanes 16").contains("""
     (opening limits)                                      $133.33          7.0
     sell-up           keeps too many seats   -43.8%       $100.00          4.8

@@ -62,7 +62,7 @@ test "fares that share the top price are open while any seat is left" with scena
     """
 }
 
-test "so a method recovers from that sale, whatever the price" with scenarios {
+test "a method recovers at once from a tie at the top price, whatever that is" with scenarios {
   expect output_on(tied_at_top, "run flight --lanes 128").ends_with("""
     SHOCK in season 2: revenue after it, against the same run with no shocks
     Method    Verdict           Season 3
@@ -199,7 +199,7 @@ test "a sale that matches the next fare's price doesn't close them both" with sc
     """
 }
 
-test "so it doesn't leave the seats empty" with scenarios {
+test "a sale that matches the next fare's price doesn't leave seats empty" with scenarios {
   var flight = main_matches_value
   for name in ["never-learn", "raw-sales", "raw-sales-fast", "unconstrained"] {
     flight = without_method(flight, name)
@@ -377,7 +377,7 @@ const tied_at_a_loss: Str = `
   }
   `
 
-test "tied fares all stay closed if the one fare isn't worth opening" with scenarios {
+test "tied fares all stay closed if together they aren't worth opening" with scenarios {
   expect output_on(tied_at_a_loss, "replay flight sell-up 0 --season 2") == """
     Lane 0 of sell-up, with seed 1, in season 2
     Seats sold at each fare, and in brackets how many passengers close it
