@@ -65,9 +65,32 @@ pub const three_waves: Str = `
 pub const losses_header: Text = "method,season,departures,revenue_cents,buy_down_cents,"
   + "empty_seats_cents,crowded_out_cents,ceiling_cents,all_open_cents\n"
 
-// A flight with three fares and three types of customer. It takes its lists as JSON.
+// Completes a scenario's other `fields`. The shocks and the methods are the items of JSON lists.
+fn file_of(fields: Str, seasons: Int, shocks: Str, methods: Str) -> Text {
+  "\{{fields}, \"seasons\": {seasons}, \"shocks\": [{shocks}], \"methods\": [{methods}]}"
+}
+
+// Leisure travelers come early for the cheap fare, and business travelers late for the full one.
+pub fn two_crowds(seasons: Int, departures: Int, shocks: Str, methods: Str) -> Text {
+  fields = `
+    "seats": 20, "moments_per_period": 40,
+    "fares": [
+      {"name": "Cheap", "price": 100, "opening_forecast": [16, 0]},
+      {"name": "Full", "price": 250, "opening_forecast": [0, 10]}
+    ],
+    "customers": [
+      {"name": "leisure", "travelers": [16, 0], "pays_from": 100, "pays_up_to": 200},
+      {"name": "business", "travelers": [0, 10], "pays_from": 250, "pays_up_to": 500,
+        "cheapest_fare": "Full"}
+    ]
+    `
+  file_of("{fields}, \"departures_per_season\": {departures}", seasons, shocks, methods)
+}
+
+pub const raw_sales: Str = `{"name": "raw-sales", "forecast": "sales", "memory": 2}`
+
 pub fn three_fares(seasons: Int, shocks: Str, methods: Str) -> Text {
-  flight = `
+  fields = `
     "seats": 40, "departures_per_season": 3, "moments_per_period": 80,
     "fares": [
       {"name": "Saver", "price": 129, "opening_forecast": [20, 8]},
@@ -81,7 +104,7 @@ pub fn three_fares(seasons: Int, shocks: Str, methods: Str) -> Text {
         "cheapest_fare": "Flex"}
     ]
     `
-  "\{{flight}, \"seasons\": {seasons}, \"shocks\": [{shocks}], \"methods\": [{methods}]}"
+  file_of(fields, seasons, shocks, methods)
 }
 
 pub const value_sale: Text = three_fares(
@@ -94,3 +117,27 @@ pub const value_sale: Text = three_fares(
     {"name": "measured", "forecast": "measured", "memory": 4}
     `,
 )
+
+pub fn four_fares(seasons: Int, shocks: Str) -> Text {
+  fields = `
+    "seats": 40, "departures_per_season": 3, "moments_per_period": 80,
+    "fares": [
+      {"name": "Saver", "price": 129, "opening_forecast": [20, 8]},
+      {"name": "Value", "price": 199, "opening_forecast": [6, 5]},
+      {"name": "Main", "price": 319, "opening_forecast": [2, 4]},
+      {"name": "Flex", "price": 429, "opening_forecast": [1, 7]}
+    ],
+    "customers": [
+      {"name": "holiday", "travelers": [28, 10], "pays_from": 110, "pays_up_to": 240},
+      {"name": "business", "travelers": [3, 12], "pays_from": 190, "pays_up_to": 750},
+      {"name": "corporate", "travelers": [1, 3], "pays_from": 300, "pays_up_to": 900,
+        "cheapest_fare": "Main"}
+    ]
+    `
+  methods = `
+    {"name": "sell-up", "forecast": "sell_up", "memory": 4, "sell_up_percent": [40, 55]},
+    {"name": "measured", "forecast": "measured", "memory": 4},
+    {"name": "raw-sales", "forecast": "sales", "memory": 3}
+    `
+  file_of(fields, seasons, shocks, methods)
+}

@@ -1,7 +1,7 @@
 // When `run` holds back a verdict, because luck could have decided it.
 import server/scenarios
 import ../main { output_on }
-import ./flights { chancy_windfall, lasting, windfall }
+import ./flights { chancy_windfall, lasting, raw_sales, two_crowds, windfall }
 
 test "15 lanes get a whole report but no verdict, even if they all agree" with scenarios {
   expect output_on(windfall, "run flight --lanes 15") == """
@@ -108,4 +108,38 @@ test "luck in a twin's revenue doesn't decide that a method hasn't recovered" wi
   report = output_on(barely_recovers, "run flight --lanes 64 --seed 5")
   expect report.contains("slow              holds steady    +0.0%       $422.50         49.2")
   expect report.contains("slow    needs more lanes     -1.0%")
+}
+
+test "luck in one block of lanes counts, though the last block matches its control" with scenarios {
+  // Lane 64 is alone in its block, and earns just what the opening limits do.
+  flight = two_crowds(seasons: 3, departures: 1, shocks: "", methods: raw_sales)
+  expect output_on(flight, "run flight --lanes 65 --seed 7") == """
+    65 lanes, each with 3 seasons of 1 departure. Seed 7.
+
+    REVENUE per departure
+             raw-sales
+    $3,288  ┤██████████                    
+            │██████████          ▆▆▆▆▆▆▆▆▆▆
+    $3,206  ┤██████████████████████████████
+            │██████████████████████████████
+    $3,124  ┤██████████████████████████████
+            │██████████████████████████████
+    $3,042  ┤██████████████████████████████
+            │██████████████████████████████
+    $2,960  └──────────────────────────────
+    season   1                            3
+
+    SPIRALS: the last season with no shocks, against the opening limits
+    Method            Verdict           Revenue  Average fare  High payers
+    (opening limits)                                  $177.12         10.0
+    raw-sales         needs more lanes    -1.3%       $172.72          9.2
+
+    "High payers" is how many travelers the forecast thinks would pay more than the
+    cheapest fare. There are really 10.0.
+
+    RANKING: all seasons, on identical travelers (± is two standard errors)
+    Method        Total revenue  Per departure  Gap to above  Worst lane
+    1. raw-sales    $632,800.00         $3,245                         7
+
+    """
 }

@@ -2,7 +2,7 @@
 import server/scenarios { CommandResult }
 import ../main { result_on }
 import ../samples
-import ./flights { three_waves, value_sale }
+import ./flights { four_fares, raw_sales, three_waves, two_crowds, value_sale }
 
 const broken: Text = `{"seats": 0}`
 
@@ -49,4 +49,24 @@ test "losses refuses a season after the last, and one lane with many" with scena
   both = result_on(three_waves, "losses flight --only-lane 3 --lanes 1024")
   expect both.exit_code == 2 and both.stdout == ""
   expect both.stderr.contains("--only-lane can't be used with --lanes")
+}
+
+test "shocks that only overfill a period together are a mistake" with scenarios {
+  shocks = `
+    {"from_season": 1, "to_season": 2, "demand_percent": 200},
+    {"from_season": 2, "to_season": 3, "demand_percent": 150, "customer": "leisure"}
+    `
+  flight = two_crowds(seasons: 3, departures: 1, shocks: shocks, methods: raw_sales)
+  expect result_on(flight, "csv flight") == CommandResult {
+    exit_code: 1,
+    stderr: "spiral: booking period 1 of season 2 has more travelers than moments: "
+      + "raise moments_per_period well above 48\n",
+  }
+}
+
+test "replay names the scenario's methods in their order, if it's given another" with scenarios {
+  expect result_on(four_fares(7, ""), "replay flight best 0") == CommandResult {
+    exit_code: 2,
+    stderr: "spiral: no method is named best. The scenario has: sell-up, measured, raw-sales\n",
+  }
 }

@@ -2,7 +2,7 @@
 import server/scenarios
 import ../main { output_on }
 import ../samples
-import ./flights { losses_header, three_fares, value_sale }
+import ./flights { four_fares, losses_header, three_fares, value_sale }
 
 // A sale that also brings more holidaymakers, a surcharge and a slump, each overlapping the next.
 const mixed_shocks: Text = three_fares(
@@ -200,6 +200,85 @@ test "losses adds up seasons that have different prices" with scenarios {
     measured       $6,821.88  $1,758.52      $620.69      $291.35     42.3%
     never-learn    $6,735.61  $2,013.62      $229.78      $513.42     40.4%
     unconstrained  $6,467.27  $2,203.10      $105.25      $716.82     34.6%
+
+    """
+}
+
+// In each of seasons 2 to 5, the fares have another order or other ties.
+const reshuffles: Str = `
+  {"from_season": 2, "to_season": 3, "fare": "Main", "price": 119},
+  {"from_season": 3, "to_season": 5, "fare": "Flex", "price": 199},
+  {"from_season": 4, "to_season": 4, "fare": "Main", "price": 129},
+  {"from_season": 5, "to_season": 5, "fare": "Saver", "price": 349}
+  `
+
+test "replay keeps each forecast with its fare, as orders and ties keep changing" with scenarios {
+  expect output_on(four_fares(7, reshuffles), "replay flight measured 64 --seed 3") == """
+    Lane 64 of measured, with seed 3
+    Seats sold at each fare
+
+    Season  Saver  Value  Main  Flex  High payers expected     Revenue
+         1     60     37    23     0                  25.9  $22,440.00
+         2     74     15     1    17                  42.8  $19,943.00
+         3     78     39     0     0                  42.8  $17,823.00
+         4     67     52     1     0                  14.7  $19,120.00
+         5      3     66    10     0                  29.9  $17,371.00
+         6     27     74     5     3                  31.0  $21,091.00
+         7     32     66     6     4                  31.9  $20,892.00
+
+    Total revenue: $138,680.00
+
+    """
+}
+
+test "csv keeps each forecast with its fare, as orders and ties keep changing" with scenarios {
+  expect output_on(four_fares(7, reshuffles), "csv flight --lanes 65 --seed 3") == """
+    method,season,departures,revenue_cents,revenue_cents_without_shocks,high_payers_expected,sold_Saver,sold_Value,sold_Main,sold_Flex
+    sell-up,1,195,135032800,135032800,28.72,3918,2779,915,0
+    sell-up,2,195,129313200,133205500,46.64,5386,1293,144,755
+    sell-up,3,195,112327900,136266100,47.52,5743,1734,314,0
+    sell-up,4,195,112228100,136307900,32.65,5781,1697,301,0
+    sell-up,5,195,97218200,136442700,30.42,342,60,2636,0
+    sell-up,6,195,133010900,136340700,25.52,3616,1740,1595,20
+    sell-up,7,195,139633600,137352400,27.58,3713,2302,1437,2
+    measured,1,195,134738400,134738400,25.09,4045,2691,834,56
+    measured,2,195,134294700,136194700,42.99,4870,1042,316,1095
+    measured,3,195,117940500,140520200,41.84,4759,2627,359,0
+    measured,4,195,121888700,141077500,14.07,4262,3254,167,0
+    measured,5,195,113629600,139236000,28.72,272,3848,864,0
+    measured,6,195,138441800,140570000,29.32,2775,3190,796,321
+    measured,7,195,138737100,140077000,29.58,2723,3083,694,469
+    raw-sales,1,195,131300600,131300600,18.60,4482,2415,797,0
+    raw-sales,2,195,99974400,119670000,15.59,501,744,6513,28
+    raw-sales,3,195,93610000,114068200,5.39,182,76,7542,0
+    raw-sales,4,195,100558800,111589800,12.85,7266,6,520,0
+    raw-sales,5,195,126946500,110409700,14.62,0,5092,803,0
+    raw-sales,6,195,119186000,110691500,13.37,6093,1129,568,0
+    raw-sales,7,195,113405800,110321800,7.23,6825,457,510,0
+
+    """
+}
+
+test "losses follows changing orders and ties, in departures that are sold in legs" with scenarios {
+  flight = four_fares(5, reshuffles)
+    .replace(`3, "moments_per_period": 80`, `2, "moments_per_period": 13000`)
+  expect output_on(flight, "losses flight --only-lane 70 --csv") == """
+    method,season,departures,revenue_cents,buy_down_cents,empty_seats_cents,crowded_out_cents,ceiling_cents,all_open_cents
+    sell-up,1,2,1136800,563000,0,60000,1759800,1061800
+    sell-up,2,2,1258400,511000,79600,49000,1898000,952000
+    sell-up,3,2,1175000,219000,0,163000,1557000,952000
+    sell-up,4,2,1165000,224000,0,63000,1452000,1032000
+    sell-up,5,2,957000,87000,557200,0,1601200,1274200
+    measured,1,2,1136800,563000,0,60000,1759800,1061800
+    measured,2,2,1244300,538000,59700,56000,1898000,952000
+    measured,3,2,1139000,255000,0,163000,1557000,952000
+    measured,4,2,1221000,189000,0,42000,1452000,1032000
+    measured,5,2,898300,285000,417900,0,1601200,1274200
+    raw-sales,1,2,1136800,563000,0,60000,1759800,1061800
+    raw-sales,2,2,1008000,695000,0,195000,1898000,952000
+    raw-sales,3,2,975000,352000,0,230000,1557000,952000
+    raw-sales,4,2,1032000,322000,0,98000,1452000,1032000
+    raw-sales,5,2,1274200,327000,0,0,1601200,1274200
 
     """
 }

@@ -1,7 +1,7 @@
 // What `run` says of a method after a shock.
 import server/scenarios
 import ../main { output_on }
-import ./flights { doubting, lasting, raw_windfall, rivals, windfall }
+import ./flights { doubting, lasting, raw_windfall, rivals, two_crowds, windfall }
 
 test "run says who recovers from each shock" with scenarios {
   expect output_on(rivals, "run flight --lanes 16").contains("""
@@ -54,4 +54,72 @@ test "a method that holds steady has recovered, however far ahead it is" with sc
   report = output_on(lasting(raw_windfall, 10).replace("[0, 8]", "[0, 6]"), "run flight --lanes 16")
   expect report.contains("raw               holds steady    -2.0%")
   expect report.contains("raw     recovers at once    +22.0%     +14.0%")
+}
+
+test "shocks that overlap or touch get one verdict, and one at the end gets none" with scenarios {
+  shocks = `
+    {"from_season": 9, "to_season": 11, "demand_percent": 50},
+    {"from_season": 11, "to_season": 12, "demand_percent": 50, "customer": "business"},
+    {"from_season": 13, "to_season": 13, "fare": "Cheap", "price": 89},
+    {"from_season": 40, "to_season": 40, "demand_percent": 120}
+    `
+  methods = `
+    {"name": "raw-sales", "forecast": "sales", "memory": 4},
+    {"name": "still", "forecast": "fixed"},
+    {"name": "also-still", "forecast": "fixed", "memory": 3}
+    `
+  flight = two_crowds(seasons: 40, departures: 2, shocks: shocks, methods: methods)
+  expect output_on(flight, "run flight --lanes 32") == """
+    32 lanes, each with 40 seasons of 2 departures. Seed 1.
+
+    REVENUE per departure (╧ marks a shock, and ░ the revenue that it cost)
+             still                              also-still
+    $3,345  ┤▆▅▃▅█▄▅░ ░▃▄▆▅▄▅▅▃▅▇▅▂▄▇▃▄▃▄ ▅█▇  ┤▆▅▃▅█▄▅░ ░▃▄▆▅▄▅▅▃▅▇▅▂▄▇▃▄▃▄ ▅█▇
+            │███████░░░██████████████████████  │███████░░░██████████████████████
+    $2,774  ┤███████░░░██████████████████████  ┤███████░░░██████████████████████
+            │███████░░░██████████████████████  │███████░░░██████████████████████
+    $2,204  ┤███████▁░▄██████████████████████  ┤███████▁░▄██████████████████████
+            │████████░███████████████████████  │████████░███████████████████████
+    $1,633  ┤████████░███████████████████████  ┤████████░███████████████████████
+            │████████▆███████████████████████  │████████▆███████████████████████
+    $1,062  └───────╧╧╧╧────────────────────╧  └───────╧╧╧╧────────────────────╧
+    season   1                             40   1                             40
+
+             raw-sales
+    $3,345  ┤▅▆▂▄▆▄▃   ░ ░  ░▁▁▃▃▃▂▂▅▃▃▃▃▁▂▅▅
+            │███████░░░░▄▅▆▇█████████████████
+    $2,774  ┤███████░░░▆█████████████████████
+            │███████░░▇██████████████████████
+    $2,204  ┤███████▃░███████████████████████
+            │████████░███████████████████████
+    $1,633  ┤████████░███████████████████████
+            │████████▇███████████████████████
+    $1,062  └───────╧╧╧╧────────────────────╧
+    season   1                             40
+
+    SPIRALS: the last season with no shocks, against the opening limits
+    Method            Verdict           Revenue  Average fare  High payers
+    (opening limits)                                  $174.74         10.0
+    still             holds steady        +0.0%       $174.74         10.0
+    also-still        holds steady        +0.0%       $174.74         10.0
+    raw-sales         needs more lanes    -0.1%       $164.16          8.3
+
+    "High payers" is how many travelers the forecast thinks would pay more than the
+    cheapest fare. There are really 10.0.
+
+    SHOCK in seasons 9 to 13: revenue after it, against the same run with no shocks
+    Method      Verdict                            Season 14  Season 39
+    still       recovers at once                       +0.0%      +0.0%
+    also-still  recovers at once                       +0.0%      +0.0%
+    raw-sales   rejoins its path after 11 seasons      -6.8%      -0.1%
+
+    SHOCK in season 40: no season follows it, so there's no recovery to judge
+
+    RANKING: all seasons, on identical travelers (± is two standard errors)
+    Method         Total revenue  Per departure     Gap to above  Worst lane
+    1. still       $7,909,314.00         $3,090                            4
+    1. also-still  $7,909,314.00         $3,090    $0.00 ± $0.00           4
+    3. raw-sales   $7,718,511.00         $3,015  $74.53 ± $12.33           4
+
+    """
 }

@@ -2,6 +2,7 @@
 import server/scenarios
 import ../main { output_on }
 import ../samples { slump }
+import ./flights { four_fares }
 
 // For one season, a sale brings the full fare down to the cheap one's price.
 const tied_at_top: Str = `
@@ -390,6 +391,31 @@ test "tied fares all stay closed if together they aren't worth opening" with sce
             5       1  0 (0)  0 (0)  55 (100)  $13,695.00
 
     Season's revenue: $69,222.00
+
+    """
+}
+
+test "two ties in a season each have a limit, and a fare a cent dearer has its own" with scenarios {
+  shocks = `
+    {"from_season": 2, "to_season": 2, "fare": "Value", "price": 129},
+    {"from_season": 2, "to_season": 2, "fare": "Flex", "price": 319},
+    {"from_season": 2, "to_season": 2, "fare": "Top", "price": 319.01}
+    `
+  top = `[1, 7]}, {"name": "Top", "price": 599, "opening_forecast": [0, 2]}`
+  flight = four_fares(2, shocks).replace("[1, 7]}", top)
+  expect output_on(flight, "replay flight measured 0 --season 2") == """
+    Lane 0 of measured, with seed 1, in season 2
+    Seats sold at each fare, and in brackets how many passengers close it
+
+    Departure  Period    Saver   Value     Main    Flex     Top    Revenue
+            1       1  25 (26)  0 (26)   1 (40)  0 (40)  0 (40)
+                    2   0 (23)  0 (23)  14 (40)  0 (40)  0 (40)  $8,010.00
+            2       1  25 (26)  0 (26)   1 (40)  0 (40)  0 (40)
+                    2    0 (0)   0 (0)   7 (40)  0 (40)  0 (40)  $5,777.00
+            3       1  27 (27)  0 (27)   2 (40)  0 (40)  0 (40)
+                    2   0 (22)  0 (22)  11 (40)  0 (40)  0 (40)  $7,630.00
+
+    Season's revenue: $21,417.00
 
     """
 }
