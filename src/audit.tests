@@ -19,7 +19,7 @@ fn add_replay(edit seasons: [List<i128>], scenario: Scenario, lane: replay.Lane)
     stream = Stream(lane.seed, lane.number, number)
     number += 1
 
-    prices = samples.as_if_listed(scenario, season).prices()
+    prices = samples.prices_in(scenario, season)
     var cabin = Cabin(u16(seats), prices), visits = List<Visit>()
     for period, holds in departure.holds {
       for traveler in market.seasons[season].travelers(period, stream) {

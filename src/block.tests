@@ -31,7 +31,7 @@ test "legs change no losses, and looking back changes nothing that's sold or lea
   var unwatched = copy opening, space = Workspace(scenario)
   expected = block.fly_season(scenario, ladder, demand, 0, edit unwatched, edit space)
 
-  flight = Flight { seats: u16(scenario.seats), prices: scenario.prices() }
+  flight = Flight { seats: u16(scenario.seats), prices: samples.listed_prices(scenario) }
   var found = List<losses.Losses>()
   for max_sets in [space.max_sets, 0, 2 * demand.sets()] {
     var airlines = copy opening

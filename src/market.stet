@@ -1,4 +1,5 @@
-// The travelers. This is the only module that knows what people would pay.
+// The travelers. This module turns the scenario's budgets into the fares that each could afford.
+// A sale acts on that, and hindsight.stet keeps it for `losses`, but no forecast sees it.
 //
 // Who comes in a moment depends only on the seed, the lane, the departure and the moment. So every
 // method meets the same people, and a lane doesn't need the lanes before it.

@@ -56,7 +56,7 @@ test "a budget that equals a price buys it, and one cent less doesn't" {
 
 test "each reach has the share of budgets that a count of them gives" (seed: u64) {
   scenario = samples.generated(seed)
-  prices = scenario.prices()
+  prices = samples.listed_prices(scenario)
   for customer in scenario.customers {
     (low, high) = (customer.pays_from.units, customer.pays_up_to.units)
     cheapest = scenario.fares.find_where(fare => customer.cheapest_fare == fare.name) else 0

@@ -92,9 +92,7 @@ test "each ticket costs what its fare did in that season" (seed: u64) {
   lane = Lane { seed, number: 0, method: scenario.methods[Int(seed % 5)] }
   for season, totals in run(scenario, Market(scenario), lane, (_, _) => {}) {
     var cents = 0
-    for rung, price in samples.as_if_listed(scenario, season).prices() {
-      cents += price * totals.sold[rung]
-    }
+    for rung, price in samples.prices_in(scenario, season) { cents += price * totals.sold[rung] }
 
     expect totals.revenue == cents
   }
@@ -124,7 +122,7 @@ test "fares that cost the same open and close together, and the dearest never cl
   market = Market(scenario)
   for method in scenario.methods {
     _ = run(scenario, market, Lane { seed, number: 0, method }, (season, departure) => {
-      prices = samples.as_if_listed(scenario, season).prices()
+      prices = samples.prices_in(scenario, season)
       for period, holds in departure.holds {
         for fare, price in prices {
           if price == prices.max() { expect holds[fare] == 0 }
@@ -163,7 +161,7 @@ test "a season's tied fares get the limit of one listed fare with all their dema
     }
 
     expected = first_holds(merged)[0]
-    expect holds
-      == listed.prices().map(price => expected[merged.prices().count(other => other < price)])
+    expect holds == samples.listed_prices(listed)
+      .map(price => expected[samples.listed_prices(merged).count(other => other < price)])
   }
 }

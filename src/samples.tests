@@ -48,6 +48,11 @@ pub fn read(text: Str) -> Scenario {
   scenario.read(text) catch e { panic("{e.reason}") }
 }
 
+// In cents, and with no regard to shocks.
+pub fn listed_prices(scenario: Scenario) -> List<u32> {
+  scenario.fares.map(fare => u32(fare.price.units))
+}
+
 // The most that a generated scenario has of each thing, and the length of its periods.
 pub data Limits {
   periods: Size = 3,
@@ -116,7 +121,7 @@ pub fn generated(seed: u64, limits: Limits = Limits {}) -> Scenario {
 // The same, with shocks that change prices. Many take a fare to another's price, or past it.
 pub fn repriced(seed: u64, limits: Limits = Limits {}) -> Scenario {
   var scenario = generated(seed, limits), rng = random.new(~seed)
-  listed = scenario.prices()
+  listed = listed_prices(scenario)
   for at, fare in scenario.fares {
     var from_season = 1 + rng.below(4)
     while from_season <= scenario.seasons {
@@ -135,7 +140,7 @@ pub fn repriced(seed: u64, limits: Limits = Limits {}) -> Scenario {
 // The same, but after its first season the fares share three prices, so that most of them are tied.
 pub fn tied(seed: u64) -> Scenario {
   var scenario = generated(seed, Limits { fares: 7, seats: 25 }), rng = random.new(~seed)
-  listed = scenario.prices()
+  listed = listed_prices(scenario)
   prices = List.filled_by(3, _ => Money.units(listed[rng.below(listed.size)]))
   for fare in scenario.fares {
     price = prices[rng.below(3)]
@@ -162,6 +167,11 @@ pub fn as_if_listed(scenario: Scenario, season: Int) -> Scenario {
 
   plain.fares.sort_by(fare => fare.price.units)
   plain
+}
+
+// What the fares cost in a season, cheapest first.
+pub fn prices_in(scenario: Scenario, season: Int) -> List<u32> {
+  listed_prices(as_if_listed(scenario, season))
 }
 
 fn counts(edit rng: random.Rng, periods: Size) -> List<People> {

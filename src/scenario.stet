@@ -59,7 +59,7 @@ pub data Scenario {
   seasons: Count,
   departures_per_season: Count,
   moments_per_period: Count = 120,  // At most one traveler comes in each moment.
-  fares: List<Fare>,                // `read` puts the cheapest first.
+  fares: List<Fare>,                // `read` sorts them by their listed prices.
   customers: List<Customer>,
   shocks: List<Shock> = [],
   methods: List<Method>,
@@ -70,7 +70,8 @@ Scenario is Json
 pub data Invalid { reason: Text }
 
 pub fn read(source: [u8]) -> Scenario {
-  // Everything else takes a later fare to be a dearer one.
+  // The fares are in the order of their listed prices. A shock can give a season another order,
+  // which tariff.stet works out.
   claim if succeeds {
     every at in 1..result.fares.size { result.fares[at - 1].price < result.fares[at].price }
   }
@@ -86,13 +87,6 @@ pub fn read(source: [u8]) -> Scenario {
 }
 
 pub fn Scenario.periods(self) -> Size { @fares[0].opening_forecast.size }
-
-// Returns the fares' prices in cents.
-pub fn Scenario.prices(self) -> List<u32> {
-  claim result.size == @fares.size and every at, fare in @fares { result[at] == fare.price.units }
-
-  @fares.map(fare => u32(fare.price.units))
-}
 
 pub fn Scenario.find_fare(self, name: Str) -> Int? { @fares.find_where(fare => fare.name == name) }
 

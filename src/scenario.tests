@@ -9,7 +9,7 @@ fn refusal(from: Str, to: Str) -> Text {
 
 test "fares are put cheapest first, in exact cents" {
   small = read(samples.small)
-  expect small.prices() == [9999, 30001]
+  expect samples.listed_prices(small) == [9999, 30001]
   expect small.find_fare("Full") == 1
   expect small.periods() == 2
 }
