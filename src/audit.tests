@@ -78,13 +78,13 @@ test "the losses are the plain model's when shocks change prices" (seed: u64) {
 }
 
 test "the losses are the plain model's with many fares, or with periods of several stretches" {
-  limits = each(
-    samples.Limits { periods: 9, fares: 14, customers: 8, seats: 60, moments: 33 },
-    samples.Limits { periods: 2, fares: 6, customers: 20, seats: 50, moments: 370 },
+  sizes = each(
+    samples.Sizes { periods: 9, fares: 14, customers: 8, seats: 60, moments: 33 },
+    samples.Sizes { periods: 2, fares: 6, customers: 20, seats: 50, moments: 370 },
   )
 
   seed = u64(each(1..=4))
-  expect_plain_losses(samples.generated(seed, limits), seed, :first(3))
+  expect_plain_losses(samples.generated(seed, sizes), seed, :first(3))
 }
 
 test "the losses are the plain model's in a cabin whose counts don't fit in a byte" {

@@ -5,7 +5,7 @@ import ./samples
 test "a departure that's sold in legs comes out as it does whole" {
   seed = u64(each(1..=3))
   scenario =
-    samples.generated(seed, samples.Limits { periods: 5, customers: 9, seats: 60, moments: 250 })
+    samples.generated(seed, samples.Sizes { periods: 5, customers: 9, seats: 60, moments: 250 })
   market = Market(scenario)
   (ladder, demand) = (market.tariff.listed, market.calm)
   block = Block { seed, first_lane: 0, size: lanes }
@@ -23,7 +23,7 @@ test "a departure that's sold in legs comes out as it does whole" {
 test "legs change no losses, and looking back changes nothing that's sold or learned" {
   seed = u64(each(1..=3))
   scenario =
-    samples.generated(seed, samples.Limits { periods: 5, customers: 9, seats: 60, moments: 250 })
+    samples.generated(seed, samples.Sizes { periods: 5, customers: 9, seats: 60, moments: 250 })
   market = Market(scenario)
   (ladder, demand) = (market.tariff.listed, market.calm)
   block = Block { seed, first_lane: 0, size: lanes }

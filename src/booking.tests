@@ -156,8 +156,7 @@ fn lesson(scenario: Scenario, method: Size, ledger: Ledger) -> Outlook {
 // The cabin fills in some lanes, and fares close midway in most. The second crowd's floors include
 // every fare, as if some customers who never buy insisted on each.
 test "two crowds that buy the same tickets teach every method the same" (seed: u64) {
-  scenario =
-    samples.generated(seed, samples.Limits { periods: 1, fares: 6, seats: 30, moments: 40 })
+  scenario = samples.generated(seed, samples.Sizes { periods: 1, fares: 6, seats: 30, moments: 40 })
   (seats, fares) = (u16(scenario.seats), scenario.fares.size)
   var rng = random.new(seed), holds = List.filled(fares, [u16(0); lanes])
   var crowd = List.filled(40, Arrival { cheapest: [0; lanes], reach: [0; lanes] })

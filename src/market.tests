@@ -193,8 +193,8 @@ test "each of 64 lanes meets the travelers that it would alone" (
 
 test "each lane meets the travelers that it would alone, with many kinds and long periods" {
   seed = u64(each(1..=12))
-  limits = samples.Limits { periods: 2, fares: 40, customers: 30, moments: 131 }
-  expect_same_as_alone(Market(samples.generated(seed, limits)).calm, seed, u32.max_value(), 0)
+  sizes = samples.Sizes { periods: 2, fares: 40, customers: 30, moments: 131 }
+  expect_same_as_alone(Market(samples.generated(seed, sizes)).calm, seed, u32.max_value(), 0)
 }
 
 test "a draw at the very edge of a band is placed exactly" {

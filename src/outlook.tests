@@ -29,12 +29,12 @@ test "a fare is only taken to be closed if its limit closes it" (seed: u64) {
 }
 
 test "each lane has the plain forecast's limits and high payers" (seed: u64) {
-  limits = samples.Limits { periods: 7, fares: 6, moments: 60 }
-  expect_plain_limits(samples.generated(seed, limits), seed)
+  sizes = samples.Sizes { periods: 7, fares: 6, moments: 60 }
+  expect_plain_limits(samples.generated(seed, sizes), seed)
 }
 
 test "each lane has the plain limits where fares tie, or an F32 can't tell them apart" (seed: u64) {
-  var scenario = samples.generated(seed, samples.Limits { periods: 7, fares: 6, moments: 60 })
+  var scenario = samples.generated(seed, samples.Sizes { periods: 7, fares: 6, moments: 60 })
   var rng = random.new(~seed), cents = each(31_900, 999_000_000)
   for edit fare in scenario.fares {
     cents += [0, 0, 1, 20_000][rng.below(4)]

@@ -54,7 +54,7 @@ pub fn listed_prices(scenario: Scenario) -> List<u32> {
 }
 
 // The most that a generated scenario has of each thing, and the length of its periods.
-pub data Limits {
+pub data Sizes {
   periods: Size = 3,
   fares: Size = 4,
   customers: Size = 3,
@@ -63,16 +63,16 @@ pub data Limits {
 }
 
 // A random scenario, with every kind of forecast.
-pub fn generated(seed: u64, limits: Limits = Limits {}) -> Scenario {
+pub fn generated(seed: u64, sizes: Sizes = Sizes {}) -> Scenario {
   var rng = random.new(seed), fares = List<Fare>(), customers = List<Customer>(), cents = 0
-  periods = 1 + rng.below(limits.periods)
-  for at in 0..1 + rng.below(limits.fares) {
+  periods = 1 + rng.below(sizes.periods)
+  for at in 0..1 + rng.below(sizes.fares) {
     cents += 1 + rng.below(2) * rng.below(20_000)
     opening_forecast = counts(edit rng, periods)
     fares.push(Fare { name: "f{at}", price: Money.units(cents), opening_forecast })
   }
 
-  for at in 0..1 + rng.below(limits.customers) {
+  for at in 0..1 + rng.below(sizes.customers) {
     low = rng.below(cents + 1)
     customers.push(Customer {
       name: "c{at}",
@@ -107,10 +107,10 @@ pub fn generated(seed: u64, limits: Limits = Limits {}) -> Scenario {
   }
 
   Scenario {
-    seats: 1 + rng.below(limits.seats),
+    seats: 1 + rng.below(sizes.seats),
     seasons: 3,
     departures_per_season: 2,
-    moments_per_period: limits.moments,
+    moments_per_period: sizes.moments,
     fares,
     customers,
     shocks: [shock],
@@ -119,8 +119,8 @@ pub fn generated(seed: u64, limits: Limits = Limits {}) -> Scenario {
 }
 
 // The same, with shocks that change prices. Many take a fare to another's price, or past it.
-pub fn repriced(seed: u64, limits: Limits = Limits {}) -> Scenario {
-  var scenario = generated(seed, limits), rng = random.new(~seed)
+pub fn repriced(seed: u64, sizes: Sizes = Sizes {}) -> Scenario {
+  var scenario = generated(seed, sizes), rng = random.new(~seed)
   listed = listed_prices(scenario)
   for at, fare in scenario.fares {
     var from_season = 1 + rng.below(4)
@@ -139,7 +139,7 @@ pub fn repriced(seed: u64, limits: Limits = Limits {}) -> Scenario {
 
 // The same, but after its first season the fares share three prices, so that most of them are tied.
 pub fn tied(seed: u64) -> Scenario {
-  var scenario = generated(seed, Limits { fares: 7, seats: 25 }), rng = random.new(~seed)
+  var scenario = generated(seed, Sizes { fares: 7, seats: 25 }), rng = random.new(~seed)
   listed = listed_prices(scenario)
   prices = List.filled_by(3, _ => Money.units(listed[rng.below(listed.size)]))
   for fare in scenario.fares {

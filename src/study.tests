@@ -55,14 +55,14 @@ test "a run is the sum of its replays when every season has a different demand" 
 }
 
 test "a run is the sum of its replays with a long ladder of fares, or with long periods" {
-  limits = each(
-    samples.Limits { periods: 9, fares: 14, customers: 8, seats: 60, moments: 33 },
-    samples.Limits { periods: 2, fares: 6, customers: 20, seats: 50, moments: 250 },
+  sizes = each(
+    samples.Sizes { periods: 9, fares: 14, customers: 8, seats: 60, moments: 33 },
+    samples.Sizes { periods: 2, fares: 6, customers: 20, seats: 50, moments: 250 },
   )
 
   seed = u64(each(1..=4))
-  expect_sum_of_replays(samples.generated(seed, limits), seed, 3)
-  expect_sum_of_replays(samples.repriced(seed, limits), seed, 3)
+  expect_sum_of_replays(samples.generated(seed, sizes), seed, 3)
+  expect_sum_of_replays(samples.repriced(seed, sizes), seed, 3)
 }
 
 test "every lane counts once, when a part has several blocks and the last has fewer" {
@@ -186,7 +186,7 @@ test "the opening limits meet the same travelers as a method that never learns" 
 }
 
 test "an opening forecast can be as small as a float can be" {
-  var scenario = samples.generated(u64(each(1..=6)), samples.Limits { fares: 6, seats: 40 })
+  var scenario = samples.generated(u64(each(1..=6)), samples.Sizes { fares: 6, seats: 40 })
   for at, edit fare in scenario.fares {
     for period, edit expected in fare.opening_forecast {
       expected = [1e-44, 0.000_001, 65_535.0, 0.0, 1e-30][(at + 2 * period) % 5]
