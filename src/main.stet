@@ -7,6 +7,7 @@ import ./export
 import ./loss_report
 import ./market { Market }
 import ./replay
+import ./replay_report
 import ./report
 import ./scenario { Count, Invalid, Scenario }
 import ./study { LaneCount }
@@ -69,10 +70,12 @@ fn replay_lane(scenario: Scenario, method_name: Str, options: Replay) -> Text {
 
   lane = replay.Lane { seed: options.seed, number: options.lane, method }
   title = "Lane {lane.number} of {method.name}, with seed {lane.seed}"
-  season = options.season else return "{title}\n{replay.seasons_text(scenario, market, lane)}"
-  check_season(scenario, season)
+  season =
+    options.season else return "{title}\n{replay_report.seasons_text(scenario, market, lane)}"
 
-  "{title}, in season {season}\n{replay.departures_text(scenario, market, lane, season - 1)}"
+  check_season(scenario, season)
+  table = replay_report.departures_text(scenario, market, lane, season - 1)
+  "{title}, in season {season}\n{table}"
 }
 
 fn look_back(scenario: Scenario, options: LookBack) -> Text {
