@@ -1,28 +1,28 @@
-// The difference in revenue between two policies that met the same travelers, over many lanes.
-// Pairing them lane by lane cancels most of the luck.
-pub type Gap { lanes: Int = 0, cents: i128 = 0, squares: F64 = 0.0 }
+// The difference between two amounts that came from the same travelers, over many lanes. Pairing
+// them lane by lane cancels most of the luck. Its mean and margin are in the unit that it's given.
+pub type Gap { lanes: Int = 0, sum: i128 = 0, squares: F64 = 0.0 }
 
 pub fn Gap.new() -> Gap { Gap {} }
 
-pub fn Gap.add_lane(edit self, cents: i128) {
-  @merge(Gap { lanes: 1, cents, squares: F64(cents) * F64(cents) })
+pub fn Gap.add_lane(edit self, difference: i128) {
+  @merge(Gap { lanes: 1, sum: difference, squares: F64(difference) * F64(difference) })
 }
 
 pub fn Gap.merge(edit self, other: Gap) {
   @lanes += other.lanes
-  @cents += other.cents
+  @sum += other.sum
   @squares += other.squares
 }
 
-// The average gap in a lane, in cents.
-pub fn Gap.mean(self) -> F64 { F64(@cents) / F64(@lanes) }
+// The average gap in a lane.
+pub fn Gap.mean(self) -> F64 { F64(@sum) / F64(@lanes) }
 
 // Two standard errors of the mean, which one lane can't give.
 pub fn Gap.margin(self) -> F64? {
   if @lanes < 2 { return none }
 
   // Rounding can take this just below zero when every lane has the same gap.
-  spread = max(@squares - F64(@cents) * @mean(), 0.0)
+  spread = max(@squares - F64(@sum) * @mean(), 0.0)
   2.0 * (spread / F64(@lanes - 1) / F64(@lanes)).sqrt()
 }
 

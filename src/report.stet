@@ -68,7 +68,7 @@ fn drifts(scenario: Scenario, market: Market, study: Study) -> Text {
 fn drift_of(study: Study, method: Size) -> Drift {
   outcome = study.outcomes[method]
   last = outcome.calm_seasons[outcome.calm_seasons.size - 1]
-  verdict.drift(last, study.opening, outcome.drift, outcome.fare_drift)
+  verdict.drift(last, study.opening, outcome.drift_luck, outcome.fare_gap)
 }
 
 // The two signs of a spiral: cheaper seats sold, and fewer high payers expected.
@@ -90,8 +90,8 @@ fn recoveries(scenario: Scenario, study: Study, episode: Episode) -> Text {
   for at in study.ranking() {
     actual = study.outcomes[at].seasons[end..next].map(totals => totals.revenue)
     calm = study.outcomes[at].calm_seasons[end..next].map(totals => totals.revenue)
-    last_gap = study.outcomes[at].twin_gaps[next - 1]
-    recovery = recovery_text(verdict.recovery(actual, calm, last_gap, drift_of(study, at)))
+    last_luck = study.outcomes[at].recovery_luck[next - 1]
+    recovery = recovery_text(verdict.recovery(actual, calm, last_luck, drift_of(study, at)))
     var row: List<Text> = [scenario.methods[at].name, recovery, change(actual[0], calm[0])]
     if next > end + 1 {
       row.push(change(actual[actual.size - 1], calm[calm.size - 1]))

@@ -1,4 +1,4 @@
-import ./band { Band }
+import ./luck { Luck }
 import ./replay
 import ./samples
 import ./scenario { Shock }
@@ -52,14 +52,14 @@ test "the luck that counts for a recovery is in the last season before the next 
 
   // Luck could have decided it just after the first shock, and in the second.
   calm = Scenario { ..scenario, shocks: [] }
-  var gaps = List.filled(20, Band.new<verdict.recovery_percent>())
+  var luck_in = List.filled(20, Luck.new<verdict.recovery_percent>())
   for number in 0..16 {
     lane = replay.Lane { seed: 1, number: u32(number), method: scenario.methods[0] }
     twin = replay.run(calm, Market(calm), lane, (_, _) => {})
     for season, totals in replay.run(scenario, market, lane, (_, _) => {}) {
-      gaps[season].add_lane(totals.revenue, twin[season].revenue)
+      luck_in[season].add_lane(totals.revenue, twin[season].revenue)
     }
   }
 
-  expect gaps[2].could_cross_low() and gaps[19].could_cross_high()
+  expect luck_in[2].could_cross_low() and luck_in[19].could_cross_high()
 }

@@ -1,10 +1,10 @@
 // Runs every method in every lane, on all cores, and adds up what happened.
 import parallel
-import ./band { Band }
 import ./block { Block, Season }
 import ./fare_gap { FareGap }
 import ./fleet { Fleet, Flown }
 import ./gap { Gap }
+import ./luck { Luck }
 import ./market { Market }
 import ./marks { lanes }
 import ./scenario { Scenario }
@@ -21,12 +21,16 @@ pub data LaneRevenue { cents: i128, number: u32 }
 pub data Outcome {
   seasons: List<Totals>,
   calm_seasons: List<Totals>,  // What the same lanes would have done with no shocks.
-  // How far it's ahead of that, in each season that ends a calm spell. No other's luck is judged.
-  twin_gaps: Map<Size, Band<recovery_percent>>,
-  leads: List<Gap>,            // How far it's ahead of each method, over all seasons.
-  drift: Band<drift_percent>,  // How far its last calm season is ahead of the opening limits.
-  fare_drift: FareGap,         // Whether its average fare or its passengers fell further.
+  leads: List<Gap>,            // How many cents it's ahead of each method, over all seasons.
   worst: LaneRevenue,          // The lane that earned least, or the first of them.
+
+  // The luck in how it compares with its twin, in each season that ends a calm spell.
+  recovery_luck: Map<Size, Luck<recovery_percent>>,
+
+  // The luck in how its last calm season compares with the opening limits: in revenue, and in
+  // whether its average fare or its passengers fell further.
+  drift_luck: Luck<drift_percent>,
+  fare_gap: FareGap,
 }
 
 pub type Study {
@@ -68,7 +72,7 @@ pub fn run(scenario: Scenario, market: Market, seed: u64, lane_count: LaneCount)
   )
 
   total = (take finished.total) else panic("a run has a lane")
-  if total.outcomes.any(outcome => outcome.drift.lanes != lane_count) {
+  if total.outcomes.any(outcome => outcome.drift_luck.lanes != lane_count) {
     panic("a run's total doesn't have its number of lanes")
   }
 
@@ -180,11 +184,11 @@ fn Study.empty(
   outcomes = scenario.methods.map(_ => Outcome {
     seasons: tariff.seasons.map(ladder => Totals(ladder.prices.size)),
     calm_seasons: List.filled(scenario.seasons, Totals(tariff.listed.prices.size)),
-    twin_gaps: Map(),
     leads: List.filled(scenario.methods.size, Gap()),
-    drift: Band.new<drift_percent>(),
-    fare_drift: FareGap(),
     worst: LaneRevenue { cents: i128.max_value(), number: 0 },
+    recovery_luck: Map(),
+    drift_luck: Luck.new<drift_percent>(),
+    fare_gap: FareGap(),
   })
 
   Study { seed, lane_count, outcomes, opening: Totals(tariff.listed.prices.size), tariff }
@@ -199,7 +203,7 @@ fn Study.add_block(edit self, scenario: Scenario, market: Market, block: Block) 
   for season in 0..scenario.seasons {
     flown = fleet.fly(scenario, market, block, season)
     @add_season(season, flown)
-    if verdict.ends_calm_spell(market.shocked, season) { @add_twin_gaps(season, flown) }
+    if verdict.ends_calm_spell(market.shocked, season) { @add_recovery_luck(season, flown) }
     for at, edit revenues in earned {
       for lane, cents in flown.actual(at).lane_revenues { revenues[lane] += cents }
     }
@@ -232,10 +236,10 @@ spec fn has_gained(seasons: [Totals], before: [Totals], season: Int, more: Total
   }
 }
 
-fn Study.add_twin_gaps(edit self, season: Size, flown: Flown) {
+fn Study.add_recovery_luck(edit self, season: Size, flown: Flown) {
   for at, edit outcome in @outcomes {
-    edit gap = outcome.twin_gaps.get_or_insert(season, Band.new<recovery_percent>())
-    gap.add_lanes(flown.actual(at).lane_revenues, flown.calm(at).lane_revenues)
+    edit luck = outcome.recovery_luck.get_or_insert(season, Luck.new<recovery_percent>())
+    luck.add_lanes(flown.actual(at).lane_revenues, flown.calm(at).lane_revenues)
   }
 }
 
@@ -245,9 +249,9 @@ fn Study.add_drift(edit self, last: Flown, opening: Season) {
   @opening.add(opening.totals)
   for at, edit outcome in @outcomes {
     calm = last.calm(at)
-    outcome.drift.add_lanes(calm.lane_revenues, opening.lane_revenues)
+    outcome.drift_luck.add_lanes(calm.lane_revenues, opening.lane_revenues)
     for lane in 0..calm.lane_revenues.size {
-      outcome.fare_drift.add_lane(calm.takings(lane), opening.takings(lane))
+      outcome.fare_gap.add_lane(calm.takings(lane), opening.takings(lane))
     }
   }
 }
@@ -295,10 +299,10 @@ fn Outcome.merge(edit self, part: Outcome) {
 
   for season, totals in part.seasons { @seasons[season].add(totals) }
   for season, totals in part.calm_seasons { @calm_seasons[season].add(totals) }
-  for season, gap in part.twin_gaps { @twin_gaps[season].merge(gap) }
+  for season, luck in part.recovery_luck { @recovery_luck[season].merge(luck) }
   for rival, lead in part.leads { @leads[rival].merge(lead) }
-  @drift.merge(part.drift)
-  @fare_drift.merge(part.fare_drift)
+  @drift_luck.merge(part.drift_luck)
+  @fare_gap.merge(part.fare_gap)
   @keep_if_worst(part.worst)
 }
 

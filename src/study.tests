@@ -143,30 +143,30 @@ test "the luck that the verdicts are judged by agrees with the lanes replayed al
   still = Method { name: "still", forecast: :fixed }
   calm = Scenario { ..scenario, shocks: [], methods: scenario.methods + [still] }
   for method, outcome in study_of(scenario, 3, 70).outcomes {
-    var drift = Band.new<drift_percent>(), fare_drift = FareGap()
-    var twin_gaps = Map.of([Size(0), 3], season => (season, Band.new<recovery_percent>()))
+    var drift_luck = Luck.new<drift_percent>(), fare_gap = FareGap()
+    var recovery_luck = Map.of([Size(0), 3], season => (season, Luck.new<recovery_percent>()))
 
     // Each block is added up alone, as it is in the run, so that the floats round the same.
     for numbers in List.filled_by(70, number => number).chunks(lanes) {
-      var block_drift = Band.new<drift_percent>()
-      var block_gaps = List.filled(4, Band.new<recovery_percent>())
+      var block_drift_luck = Luck.new<drift_percent>()
+      var block_recovery_luck = List.filled(4, Luck.new<recovery_percent>())
       for number in numbers {
         twin = replayed(calm, method, 3, number)
         for season, totals in replayed(scenario, method, 3, number) {
-          block_gaps[season].add_lane(totals.revenue, twin[season].revenue)
+          block_recovery_luck[season].add_lane(totals.revenue, twin[season].revenue)
         }
 
         (last, opening) = (twin[3], replayed(calm, 2, 3, number)[3])
-        block_drift.add_lane(last.revenue, opening.revenue)
-        fare_drift.add_lane(takings(last), takings(opening))
+        block_drift_luck.add_lane(last.revenue, opening.revenue)
+        fare_gap.add_lane(takings(last), takings(opening))
       }
 
-      drift.merge(block_drift)
-      for season, edit gap in twin_gaps { gap.merge(block_gaps[season]) }
+      drift_luck.merge(block_drift_luck)
+      for season, edit luck in recovery_luck { luck.merge(block_recovery_luck[season]) }
     }
 
-    expect outcome.drift == drift and outcome.fare_drift == fare_drift
-    expect outcome.twin_gaps == twin_gaps
+    expect outcome.drift_luck == drift_luck and outcome.fare_gap == fare_gap
+    expect outcome.recovery_luck == recovery_luck
   }
 }
 
@@ -182,7 +182,7 @@ test "the opening limits meet the same travelers as a method that never learns" 
   study = study_of(scenario, seed, 3)
   expect scenario.methods[0].forecast is :fixed
   expect study.outcomes[0].calm_seasons.last() == study.opening
-  expect not study.outcomes[0].drift.differs
+  expect not study.outcomes[0].drift_luck.differs
 }
 
 test "an opening forecast can be as small as a float can be" {

@@ -1,7 +1,7 @@
 // Judges whether a method spirals down, and whether it recovers after a shock.
 import big { Integer }
-import ./band { Band }
 import ./fare_gap { FareGap }
+import ./luck { Luck }
 import ./totals { Totals }
 
 // Fewer lanes than this get no verdict. However well they agree, they can all miss something rare.
@@ -30,17 +30,17 @@ spec fn is_fare_down_more(last: Totals, opening: Totals) -> Bool {
 
 // Compares the last season of a method that met no shocks with what the opening limits earn from
 // the same travelers. Its own first season wouldn't do, since a quick method falls within that one.
-pub fn drift(last: Totals, opening: Totals, gap: Band<drift_percent>, fare_gap: FareGap) -> Drift {
+pub fn drift(last: Totals, opening: Totals, luck: Luck<drift_percent>, fare_gap: FareGap) -> Drift {
   require last.revenue >= 0, opening.revenue >= 0
   require last.passengers() >= 0, opening.passengers() >= 0
 
-  claim if gap.lanes < 16 { result is :unclear }
+  claim if luck.lanes < 16 { result is :unclear }
 
   // With more lanes, a verdict is held back just when luck could have decided it.
-  claim if gap.lanes >= 16 {
+  claim if luck.lanes >= 16 {
     (result is :unclear)
-      == (gap.could_cross_low()
-        or gap.could_cross_high()
+      == (luck.could_cross_low()
+        or luck.could_cross_high()
         or loses(last, opening) and fare_gap.is_in_doubt())
   }
 
@@ -58,8 +58,8 @@ pub fn drift(last: Totals, opening: Totals, gap: Band<drift_percent>, fare_gap: 
     last.sold.sum() > 0 and last.revenue * opening.sold.sum() < opening.revenue * last.sold.sum()
   }
 
-  if gap.lanes < min_lanes { return :unclear }
-  if gap.could_cross_low() or gap.could_cross_high() { return :unclear }
+  if luck.lanes < min_lanes { return :unclear }
+  if luck.could_cross_low() or luck.could_cross_high() { return :unclear }
 
   change = last.revenue - opening.revenue
   if change.abs() * 100 <= opening.revenue * drift_percent { return :steady }
@@ -116,16 +116,16 @@ spec fn is_ahead(cents: Int, twin: Int) -> Bool { 100 * cents > 101 * twin }
 spec fn is_level(cents: Int, twin: Int) -> Bool { 99 * twin <= 100 * cents <= 101 * twin }
 
 // Takes the revenue of each season since a shock ended, what the method's twin earned without
-// shocks, the gap between the two in the last of those seasons, and the verdict on that twin.
+// shocks, the luck between the two in the last of those seasons, and the verdict on that twin.
 pub fn recovery(
   actual: [i128],
   calm: [i128],
-  last_gap: Band<recovery_percent>,
+  last_luck: Luck<recovery_percent>,
   twin: Drift,
 ) -> Recovery {
   require calm.all(cents => cents >= 0)
 
-  claim if last_gap.lanes < 16 { result is :unclear }
+  claim if last_luck.lanes < 16 { result is :unclear }
 
   // Catching up is only called a recovery, or a spiral, if the twin is known to be just that.
   claim if result is :recovers(_) { twin is :steady | :improves | :overprotects }
@@ -150,12 +150,12 @@ pub fn recovery(
     is_ahead(actual[actual.size - 1], calm[calm.size - 1]) and twin is :spirals | :unclear
   }
 
-  if last_gap.lanes < min_lanes { return :unclear }
+  if last_luck.lanes < min_lanes { return :unclear }
 
   // A method that's ahead of a sound twin has recovered, but one above a spiral hasn't rejoined it.
   must_be_level = twin is :spirals | :unclear
-  if last_gap.could_cross_low() { return :unclear }
-  if must_be_level and last_gap.could_cross_high() { return :unclear }
+  if last_luck.could_cross_low() { return :unclear }
+  if must_be_level and last_luck.could_cross_high() { return :unclear }
 
   last = calm.size - 1
   seasons = seasons_to_recover(actual, calm, must_be_level) else {

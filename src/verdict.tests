@@ -4,15 +4,15 @@ import ./gap { Gap }
 
 // Takes what a method sold in each lane, and what the opening limits did.
 fn drift_of_pairs(lanes: [(Takings, Takings)]) -> Drift {
-  var gap = Band.new<drift_percent>(), fares = FareGap(), last = Totals(1), opening = Totals(1)
+  var luck = Luck.new<drift_percent>(), fares = FareGap(), last = Totals(1), opening = Totals(1)
   for (ours, theirs) in lanes {
-    gap.add_lane(ours.cents, theirs.cents)
+    luck.add_lane(ours.cents, theirs.cents)
     fares.add_lane(ours, theirs)
     last.add(Totals { revenue: ours.cents, sold: [ours.passengers] })
     opening.add(Totals { revenue: theirs.cents, sold: [theirs.passengers] })
   }
 
-  drift(last, opening, gap, fares)
+  drift(last, opening, luck, fares)
 }
 
 // Takes each lane's revenue and passengers. The opening limits earned 10,000 from 100 in each.
@@ -195,17 +195,17 @@ test "being level, from 99% to 101% with both ends included, counts only if it l
 }
 
 // A method and its twin earn these amounts in every one of 16 lanes.
-fn even_gap(cents: Int, twin: Int) -> Band<recovery_percent> {
-  var gap = Band.new<recovery_percent>()
-  for _ in 0..16 { gap.add_lane(cents, twin) }
-  gap
+fn even_lanes(cents: Int, twin: Int) -> Luck<recovery_percent> {
+  var luck = Luck.new<recovery_percent>()
+  for _ in 0..16 { luck.add_lane(cents, twin) }
+  luck
 }
 
 test "where the twin earns nothing, nothing is level and anything more is ahead" {
-  expect recovery([0, 0], [0, 0], even_gap(0, 0), :spirals) == :rejoins_spiral(0)
-  expect recovery([1, 0], [0, 0], even_gap(0, 0), :spirals) == :rejoins_spiral(1)
-  expect recovery([0, 16], [0, 0], even_gap(1, 0), :spirals) == :ends_ahead
-  expect recovery([0, 16], [0, 0], even_gap(1, 0), :steady) == :recovers(0)
+  expect recovery([0, 0], [0, 0], even_lanes(0, 0), :spirals) == :rejoins_spiral(0)
+  expect recovery([1, 0], [0, 0], even_lanes(0, 0), :spirals) == :rejoins_spiral(1)
+  expect recovery([0, 16], [0, 0], even_lanes(1, 0), :spirals) == :ends_ahead
+  expect recovery([0, 16], [0, 0], even_lanes(1, 0), :steady) == :recovers(0)
 }
 
 test "catching up is named after the path that's rejoined" {
@@ -217,15 +217,15 @@ test "catching up is named after the path that's rejoined" {
     (Drift.unclear, Recovery.rejoins_path(1)),
   )
 
-  expect recovery([6400, 8000], [8000, 8000], even_gap(500, 500), twin) == expected
-  expect recovery([8000, 6400], [8000, 8000], even_gap(400, 500), twin) == :still_behind
+  expect recovery([6400, 8000], [8000, 8000], even_lanes(500, 500), twin) == expected
+  expect recovery([8000, 6400], [8000, 8000], even_lanes(400, 500), twin) == :still_behind
 }
 
 // One season follows the shock. This takes what a method and its twin earned in each lane.
 fn recovery_of_pairs(lanes: [(Int, Int)], twin: Drift) -> Recovery {
-  var gap = Band.new<recovery_percent>()
-  for (ours, theirs) in lanes { gap.add_lane(ours, theirs) }
-  recovery([lanes.sum(lane => lane.0)], [lanes.sum(lane => lane.1)], gap, twin)
+  var luck = Luck.new<recovery_percent>()
+  for (ours, theirs) in lanes { luck.add_lane(ours, theirs) }
+  recovery([lanes.sum(lane => lane.0)], [lanes.sum(lane => lane.1)], luck, twin)
 }
 
 // The same, where the twin earned 10,000 in each.

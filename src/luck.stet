@@ -1,20 +1,22 @@
 // Whether luck could have decided if a policy earns within some `percent` of a control that met the
 // same travelers.
 //
-// The control has luck too, and moves each edge of the band with it. So every lane is measured from
-// its own edges, in hundredths of a cent.
+// The control has luck too, which moves the low and the high threshold with it. So every lane is
+// measured from its own thresholds.
 import ./gap { Gap }
 
-pub type Band<percent> {
+pub type Luck<percent> {
   pub readonly lanes: Int = 0,
   pub readonly differs: Bool = false,  // Luck is no matter if the two earn the same in every lane.
+
+  // How far the policy is above each threshold, in hundredths of a cent.
   over_low: Gap = Gap(),
   over_high: Gap = Gap(),
 }
 
-pub fn Band.new<percent>() -> Band<percent> { Band<percent> {} }
+pub fn Luck.new<percent>() -> Luck<percent> { Luck<percent> {} }
 
-pub fn Band.add_lane(edit self, ours: i128, control: i128) {
+pub fn Luck.add_lane(edit self, ours: i128, control: i128) {
   @lanes += 1
   @over_low.add_lane(100 * ours - (100 - percent) * control)
   @over_high.add_lane(100 * ours - (100 + percent) * control)
@@ -22,17 +24,17 @@ pub fn Band.add_lane(edit self, ours: i128, control: i128) {
 }
 
 // Takes each one's revenue in each lane of a block.
-pub fn Band.add_lanes(edit self, ours: [Int], control: [Int]) {
+pub fn Luck.add_lanes(edit self, ours: [Int], control: [Int]) {
   for lane, cents in ours { @add_lane(cents, control[lane]) }
 }
 
-pub fn Band.merge(edit self, other: Band<percent>) {
+pub fn Luck.merge(edit self, other: Luck<percent>) {
   @lanes += other.lanes
   @over_low.merge(other.over_low)
   @over_high.merge(other.over_high)
   @differs = @differs or other.differs
 }
 
-pub fn Band.could_cross_low(self) -> Bool { @differs and @over_low.is_in_doubt() }
+pub fn Luck.could_cross_low(self) -> Bool { @differs and @over_low.is_in_doubt() }
 
-pub fn Band.could_cross_high(self) -> Bool { @differs and @over_high.is_in_doubt() }
+pub fn Luck.could_cross_high(self) -> Bool { @differs and @over_high.is_in_doubt() }
