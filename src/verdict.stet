@@ -53,11 +53,6 @@ pub fn drift(last: Totals, opening: Totals, luck: Luck<drift_percent>, fare_gap:
     loses(last, opening) and not is_fare_down_more(last, opening)
   }
 
-  // Nobody is told to protect more seats from a method that carries no one, or sells no cheaper.
-  claim if result is :spirals {
-    last.sold.sum() > 0 and last.revenue * opening.sold.sum() < opening.revenue * last.sold.sum()
-  }
-
   if luck.lanes < min_lanes { return :unclear }
   if luck.could_cross_low() or luck.could_cross_high() { return :unclear }
 
