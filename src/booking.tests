@@ -45,25 +45,20 @@ fn ledger_of(
   ledger
 }
 
-fn sell_period(
-  period: [Arrival],
-  floors: [u8],
-  holds: [[u16; lanes]],
-  edit left: [u16; lanes],
-  edit fares: [FareSales<lanes>],
-) {
-  ledger = ledger_of(period, floors, holds, edit left)
-
-  // This keeps only what the entries say that a reader has to look at.
-  fares.fill(FareSales.empty<lanes>())
+// One lane's record of the period. It has only what the entries say that a reader has to look at.
+fn record_in(ledger: Ledger, k: Size) -> List<FareSales> {
+  var fares = List.filled(ledger.fares.size, FareSales {})
   for fare in ledger.first..fares.size {
     (entry, sales) = (ledger.entries[fare], ledger.fares[fare])
     if entry.was_cheapest {
-      fares[fare] = FareSales<lanes> { ..sales, over_cheaper: [0; lanes] }
+      fares[fare].moments_cheapest = sales.moments_cheapest[k]
+      fares[fare].as_cheapest = sales.as_cheapest[k]
     }
 
-    if entry.was_undercut { fares[fare].over_cheaper = sales.over_cheaper }
+    if entry.was_undercut { fares[fare].over_cheaper = sales.over_cheaper[k] }
   }
+
+  fares
 }
 
 data Shape { seats: u16, fares: Size, periods: Size, moments: u16, busy_percent: Int }
@@ -92,28 +87,24 @@ fn compare_with_cabins(shape: Shape, seed: u64) {
   }
 
   floors = floors_in(arrivals)
-  var fast = Sales.new<lanes>(shape.periods, shape.fares, shape.moments), plain = copy fast
-
-  // The second replaces the first.
-  for _ in 0..2 {
-    var left = [shape.seats; lanes]
-    for period, moments in arrivals.chunks(shape.moments) {
-      sell_period(moments, floors, holds[period], edit left, edit fast.periods[period])
-    }
+  var left = [shape.seats; lanes], ledgers = List<Ledger>()
+  for period, moments in arrivals.chunks(shape.moments) {
+    ledgers.push(ledger_of(moments, floors, holds[period], edit left))
   }
 
   for k in 0..lanes {
     var cabin = Cabin(shape.seats, List.filled(shape.fares, 1))
+    var plain = Sales(shape.periods, shape.fares, shape.moments)
     for period, rows in holds {
       kept = rows.map(row => row[k])
       for arrival in arrivals[period * shape.moments..(period + 1) * shape.moments] {
         traveler = Traveler { cheapest: arrival.cheapest[k], reach: arrival.reach[k] }
-        plain.record(k, period, cabin.serve(kept, traveler))
+        plain.record(period, cabin.serve(kept, traveler))
       }
     }
-  }
 
-  expect fast == plain
+    expect ledgers.map(ledger => record_in(ledger, k)) == plain.periods
+  }
 }
 
 test "each lane sells what a cabin would" (seats: u8, fares: u8, moments: u8, busy: u8, seed: u64) {

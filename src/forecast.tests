@@ -2,19 +2,19 @@ import random
 import ./scenario { Money, Rule }
 
 // Each fare is its price in dollars, and its opening forecast.
-fn opening(fares: [(Int, List<F64>)]) -> Forecast<1> {
-  Forecast.new<1>(fares.map(((dollars, expected)) => {
+fn opening(fares: [(Int, List<F64>)]) -> Forecast {
+  Forecast(fares.map(((dollars, expected)) => {
     Fare { name: "fare", price: Money.units(100 * dollars), opening_forecast: expected.map(x => x) }
   }))
 }
 
 // The seats that the plan keeps from each fare as a period starts, out of `seats`.
 fn Forecast.kept(self, seats: u16, period: Size) -> List<Int> {
-  @plan().periods[period].map(target => target.keep[0].round().to_int_clamped(0, seats)) + [0]
+  @plan().periods[period].map(target => target.keep.round().to_int_clamped(0, seats)) + [0]
 }
 
 fn Forecast.holds(self, period: Size, left: u16) -> List<Int> {
-  @plan().holds(period, [left; n]).map(row => Int(row[0]))
+  @plan().holds(period, left).map(hold => Int(hold))
 }
 
 fn normal_chance_below(z: F64) -> F64 { 0.5 * (1.0 + (z / F64(2).sqrt()).erf()) }
@@ -33,7 +33,7 @@ test "at half the price, the whole of the dearer demand is kept" {
 test "a period keeps seats only for the demand that's still to come" {
   forecast = opening([(100, [80.0, 10.0]), (200, [11.0, 25.0])])
   expect forecast.kept(100, 0) == [36, 0] and forecast.kept(100, 1) == [25, 0]
-  expect forecast.high_payers(0) == 36.0
+  expect forecast.high_payers() == 36.0
 }
 
 test "no demand keeps no seats, and a flood keeps no more than the cabin" {
@@ -67,14 +67,14 @@ test "limits match a seat-by-seat EMSR-b" (counts: [u8; 3], steps: [u8; 2]) {
 test "buy-down keeps more seats, and closes a fare that loses money" {
   (buyers, kept) = each((F32(108), 40), (F32(72), 100), (F32(30), 100))
   var forecast = opening([(100, [0.0]), (200, [36.0])])
-  forecast.periods[0][0].buyers = [buyers]
-  forecast.periods[0][1].loyal = [0.0]
+  forecast.periods[0][0].buyers = buyers
+  forecast.periods[0][1].loyal = 0.0
   expect forecast.kept(100, 0) == [kept, 0]
 }
 
 test "a fare that loses money doesn't close a cheaper one that pays" {
   var forecast = opening([(100, [108.0]), (190, [36.0]), (200, [36.0])])
-  for fare in 1..3 { forecast.periods[0][fare].loyal = [0.0] }
+  for fare in 1..3 { forecast.periods[0][fare].loyal = 0.0 }
   expect forecast.kept(100, 0) == [40, 100, 0]
 }
 
@@ -94,10 +94,10 @@ test "a low forecast for a cheap fare loosens its limit, where EMSR-b keeps as m
 
 test "each fare's hold allows for the time that the cheaper ones took" {
   // Half the period sells 58 of the 70 seats. Then 8 more go in a quarter, which leaves 4.
-  target = Target<1> { keep: [28.0], dearer: [32.0], extra: [84.0] }
-  next = Target<1> { keep: [16.0], dearer: [16.0], extra: [16.0] }
-  plan = Plan<1> { prices: [100, 200, 300], periods: [[target, next]] }
-  expect plan.holds(0, [70]) == [[12], [4], [0]]
+  target = Target { keep: 28.0, dearer: 32.0, extra: 84.0 }
+  next = Target { keep: 16.0, dearer: 16.0, extra: 16.0 }
+  plan = Plan { prices: [100, 200, 300], periods: [[target, next]] }
+  expect plan.holds(0, 70) == [12, 4, 0]
 }
 
 test "fares that cost the same to the cent have one target, and all take its hold" {
@@ -110,12 +110,12 @@ test "fares that cost the same to the cent have one target, and all take its hol
     ([100, 999_999_998, 999_999_999, 1_000_000_000], [30, 20, 10, 0]),  // An F32 would tie these.
   )
 
-  beliefs = List.filled(4, Belief<1> { buyers: [1.0], loyal: [1.0] })
-  count = Forecast<1> { prices, periods: [beliefs] }.plan().periods[0].size
+  beliefs = List.filled(4, Belief { buyers: 1.0, loyal: 1.0 })
+  count = Forecast { prices, periods: [beliefs] }.plan().periods[0].size
   expect count == Set.of(prices).size - 1
 
-  targets = [30, 20, 10].map(seats => Target<1> { keep: [F32(seats)], dearer: [0.0], extra: [1.0] })
-  expect Plan<1> { prices, periods: [targets[..count]] }.holds(0, [99]).map(row => row[0]) == holds
+  targets = [30, 20, 10].map(seats => Target { keep: F32(seats), dearer: 0.0, extra: 1.0 })
+  expect Plan { prices, periods: [targets[..count]] }.holds(0, 99) == holds
 }
 
 test "a tied fare that nobody is expected to buy leaves the limit as it was" (seed: u64) {
@@ -137,21 +137,21 @@ fn quarters_up_to(edit rng: random.Rng, most: F32) -> F32 {
   F32(rng.below(quarters + 1)) / 4.0
 }
 
-fn any_belief(edit rng: random.Rng) -> Belief<1> {
+fn any_belief(edit rng: random.Rng) -> Belief {
   buyers = quarters_up_to(edit rng, 60.0)
   loyal = if rng.below(3) == 0 { buyers } else { quarters_up_to(edit rng, 20.0) }
-  Belief<1> { buyers: [buyers], loyal: [loyal] }
+  Belief { buyers, loyal }
 }
 
 // Hands some of a fare's loyal buyers to a new fare just above it. How many would buy that one if
 // it were the cheapest open can be anything, since it never is.
-fn split_fare(edit forecast: Forecast<1>, fare: Size, edit rng: random.Rng) {
+fn split_fare(edit forecast: Forecast, fare: Size, edit rng: random.Rng) {
   forecast.prices.insert(fare, forecast.prices[fare])
   for edit beliefs in forecast.periods {
-    moved = quarters_up_to(edit rng, min(beliefs[fare].buyers[0], beliefs[fare].loyal[0]))
-    beliefs[fare].buyers[0] -= moved
-    beliefs[fare].loyal[0] -= moved
-    beliefs.insert(fare + 1, Belief<1> { ..any_belief(edit rng), loyal: [moved] })
+    moved = quarters_up_to(edit rng, min(beliefs[fare].buyers, beliefs[fare].loyal))
+    beliefs[fare].buyers -= moved
+    beliefs[fare].loyal -= moved
+    beliefs.insert(fare + 1, Belief { ..any_belief(edit rng), loyal: moved })
   }
 }
 
@@ -162,7 +162,7 @@ test "splitting fares into several at the same price changes no limit" (seed: u6
     prices.push(u32(cents))
   }
 
-  var whole = Forecast<1> { prices, periods: List.filled(1 + rng.below(4), List<Belief<1>>()) }
+  var whole = Forecast { prices, periods: List.filled(1 + rng.below(4), List<Belief>()) }
   for edit beliefs in whole.periods {
     for _ in prices { beliefs.push(any_belief(edit rng)) }
   }
@@ -185,9 +185,9 @@ test "with seats to spare, tied fares are open if that earns more, and closed if
     for edit belief in forecast.periods[0] { belief = any_belief(edit rng) }
     [first, second, full] = forecast.periods[0] else panic("there are three fares")
 
-    stay_at_full = min(full.loyal[0], full.buyers[0])
-    if_open = (first.buyers[0] + second.loyal[0]) * F32(cheap) + stay_at_full * F32(dear)
-    if_closed = full.buyers[0] * F32(dear)
+    stay_at_full = min(full.loyal, full.buyers)
+    if_open = (first.buyers + second.loyal) * F32(cheap) + stay_at_full * F32(dear)
+    if_closed = full.buyers * F32(dear)
     for hold in forecast.holds(0, 1000)[..2] {
       if if_open != if_closed { expect (hold < 1000) == (if_open > if_closed) }
     }
@@ -196,16 +196,16 @@ test "with seats to spare, tied fares are open if that earns more, and closed if
 
 test "a fare that loses money stays closed in the largest empty cabin" {
   var forecast = opening([(100, [30.0]), (200, [36.0])])
-  forecast.periods[0][1].loyal = [0.0]
+  forecast.periods[0][1].loyal = 0.0
   expect forecast.holds(0, 65_535) == [65_535, 0]
 }
 
 // A period of 64 moments. The cheap fare sold 20 in the first half, beside 2 at the dear fare. The
 // dear fare then sold 6 alone, and the cabin was full for the last quarter.
-fn busy_departure() -> Sales<1> {
-  cheap = FareSales<1> { moments_cheapest: [32], as_cheapest: [20], over_cheaper: [0] }
-  dear = FareSales<1> { moments_cheapest: [16], as_cheapest: [6], over_cheaper: [2] }
-  Sales<1> { moments: 64, periods: [[cheap, dear]] }
+fn busy_departure() -> Sales {
+  cheap = FareSales { moments_cheapest: 32, as_cheapest: 20, over_cheaper: 0 }
+  dear = FareSales { moments_cheapest: 16, as_cheapest: 6, over_cheaper: 2 }
+  Sales { moments: 64, periods: [[cheap, dear]] }
 }
 
 fn method(rule: Rule, memory: scenario.Count) -> Method {
@@ -222,7 +222,7 @@ fn after_busy_departures(rule: Rule, count: Int) -> [F32; 3] {
   var forecast = opening([(100, [32.0]), (200, [16.0])])
   for _ in 0..count { forecast.learn(method(rule, 2), busy_departure()) }
   beliefs = forecast.periods[0]
-  [beliefs[0].buyers[0], beliefs[1].buyers[0], beliefs[1].loyal[0]]
+  [beliefs[0].buyers, beliefs[1].buyers, beliefs[1].loyal]
 }
 
 test "each method's first step matches one worked by hand" {
@@ -248,13 +248,13 @@ test "each period has its own sell-up" {
   var forecast = opening([(100, [32.0, 32.0]), (200, [16.0, 16.0])]), sales = busy_departure()
   sales.periods.push(sales.periods[0])
   forecast.learn(Method { ..method(:sell_up, 2), sell_up_percent: [0, 50] }, sales)
-  expect forecast.periods.map(beliefs => beliefs[1].buyers[0]) == [14.5, 23.1875]
+  expect forecast.periods.map(beliefs => beliefs[1].buyers) == [14.5, 23.1875]
 }
 
 test "with no buyers, a forecast fades to exactly nothing" {
   rule = each(Rule.sales, Rule.unconstrained)
-  var forecast = opening([(100, [32.0]), (200, [16.0])]), empty = Sales.new<1>(1, 2, 64)
-  empty.periods[0][0].moments_cheapest = [64]
+  var forecast = opening([(100, [32.0]), (200, [16.0])]), empty = Sales(1, 2, 64)
+  empty.periods[0][0].moments_cheapest = 64
   for _ in 0..40 { forecast.learn(method(rule, 2), empty) }
-  expect forecast.high_payers(0) == 0.0 and forecast.kept(100, 0) == [0, 0]
+  expect forecast.high_payers() == 0.0 and forecast.kept(100, 0) == [0, 0]
 }

@@ -1,7 +1,7 @@
 // The forecasting methods. Each moves its beliefs toward what one departure's sales showed.
 part of forecast
 
-pub simd fn Forecast.learn(edit self, method: Method, sales: Sales<n>) {
+pub fn Forecast.learn(edit self, method: Method, sales: Sales) {
   pace = Pace { gain: 1.0 / F32(method.memory), per_moment: 1.0 / F32(sales.moments) }
   for period, edit beliefs in @periods {
     seen = sales.periods[period]
@@ -21,95 +21,76 @@ pub simd fn Forecast.learn(edit self, method: Method, sales: Sales<n>) {
 data Pace { gain: F32, per_moment: F32 }
 
 // Returns a belief after a departure that sold `surprise` more than it expected.
-inline fn Pace.corrected(self, belief: F32, surprise: F32) -> F32 {
+fn Pace.corrected(self, belief: F32, surprise: F32) -> F32 {
   moved = belief + @gain * surprise
 
   // A belief that fades forever would become a subnormal float, which is very slow.
   if moved > 0.000_001 { moved } else { 0.0 }
 }
 
-inline fn Pace.share_of_period(self, moments: u16) -> F32 { F32(moments) * @per_moment }
+fn Pace.share_of_period(self, moments: u16) -> F32 { F32(moments) * @per_moment }
 
 // Takes each fare's sales to be its demand.
-inline fn learn_sales<n>(edit beliefs: [Belief<n>], seen: [FareSales<n>], pace: Pace) {
+fn learn_sales(edit beliefs: [Belief], seen: [FareSales], pace: Pace) {
   for fare, edit belief in beliefs {
     sales = seen[fare]
-    for k in 0..n {
-      belief.buyers[k] = pace.corrected(belief.buyers[k], F32(sales.sold(k)) - belief.buyers[k])
-      belief.loyal[k] = belief.buyers[k]
-    }
+    belief.buyers = pace.corrected(belief.buyers, F32(sales.sold()) - belief.buyers)
+    belief.loyal = belief.buyers
   }
 }
 
 // Allows for the time that a fare was closed, but still takes each fare to have its own customers.
-inline fn learn_unconstrained<n>(edit beliefs: [Belief<n>], seen: [FareSales<n>], pace: Pace) {
-  var moments_open = [u16(0); n]
+fn learn_unconstrained(edit beliefs: [Belief], seen: [FareSales], pace: Pace) {
+  var moments_open = u16(0)
   for fare, edit belief in beliefs {
     sales = seen[fare]
-    for k in 0..n {
-      moments_open[k] += sales.moments_cheapest[k]
-      expected = belief.buyers[k] * pace.share_of_period(moments_open[k])
-      belief.buyers[k] = pace.corrected(belief.buyers[k], F32(sales.sold(k)) - expected)
-      belief.loyal[k] = belief.buyers[k]
-    }
+    moments_open += sales.moments_cheapest
+    expected = belief.buyers * pace.share_of_period(moments_open)
+    belief.buyers = pace.corrected(belief.buyers, F32(sales.sold()) - expected)
+    belief.loyal = belief.buyers
   }
 }
 
 // Measures buy-down, by comparing what a fare sells with and without a cheaper one beside it.
-inline fn learn_measured<n>(edit beliefs: [Belief<n>], seen: [FareSales<n>], pace: Pace) {
+fn learn_measured(edit beliefs: [Belief], seen: [FareSales], pace: Pace) {
   learn_loyal(edit beliefs, seen, pace)
   for fare, edit belief in beliefs {
     sales = seen[fare]
-    for k in 0..n {
-      expected = belief.buyers[k] * pace.share_of_period(sales.moments_cheapest[k])
-      belief.buyers[k] = pace.corrected(belief.buyers[k], F32(sales.as_cheapest[k]) - expected)
-    }
+    expected = belief.buyers * pace.share_of_period(sales.moments_cheapest)
+    belief.buyers = pace.corrected(belief.buyers, F32(sales.as_cheapest) - expected)
   }
 }
 
 // Forecasts one pool of shoppers who want the cheapest fare, and assumes that the share `sell_up`
 // of those who'd pay one fare would also pay the next. The pool is the cheapest fare's buyers.
-inline fn learn_sell_up<n>(
-  edit beliefs: [Belief<n>],
-  seen: [FareSales<n>],
-  pace: Pace,
-  sell_up: F32,
-) {
+fn learn_sell_up(edit beliefs: [Belief], seen: [FareSales], pace: Pace, sell_up: F32) {
   learn_loyal(edit beliefs, seen, pace)
 
   pool = beliefs[0].buyers
-  var surprise = [F32(0); n], willing = F32(1)
+  var surprise = F32(0), willing = F32(1)
   for fare, belief in beliefs {
     sales = seen[fare]
-    for k in 0..n {
-      buyers = pool[k] * willing + if fare == 0 { 0.0 } else { belief.loyal[k] }
-      expected = buyers * pace.share_of_period(sales.moments_cheapest[k])
-      surprise[k] += F32(sales.as_cheapest[k]) - expected
-    }
-
+    buyers = pool * willing + if fare == 0 { 0.0 } else { belief.loyal }
+    expected = buyers * pace.share_of_period(sales.moments_cheapest)
+    surprise += F32(sales.as_cheapest) - expected
     willing *= sell_up
   }
 
   willing = 1.0
   for fare, edit belief in beliefs {
-    for k in 0..n {
-      shoppers = at_least(pool[k] + surprise[k], 0.0) * willing
-      buyers = shoppers + if fare == 0 { 0.0 } else { belief.loyal[k] }
-      belief.buyers[k] = pace.corrected(belief.buyers[k], buyers - belief.buyers[k])
-    }
-
+    shoppers = at_least(pool + surprise, 0.0) * willing
+    buyers = shoppers + if fare == 0 { 0.0 } else { belief.loyal }
+    belief.buyers = pace.corrected(belief.buyers, buyers - belief.buyers)
     willing *= sell_up
   }
 }
 
-inline fn learn_loyal<n>(edit beliefs: [Belief<n>], seen: [FareSales<n>], pace: Pace) {
-  var moments_undercut = [u16(0); n]
+fn learn_loyal(edit beliefs: [Belief], seen: [FareSales], pace: Pace) {
+  var moments_undercut = u16(0)
   for fare, edit belief in beliefs {
     sales = seen[fare]
-    for k in 0..n {
-      expected = belief.loyal[k] * pace.share_of_period(moments_undercut[k])
-      belief.loyal[k] = pace.corrected(belief.loyal[k], F32(sales.over_cheaper[k]) - expected)
-      moments_undercut[k] += sales.moments_cheapest[k]
-    }
+    expected = belief.loyal * pace.share_of_period(moments_undercut)
+    belief.loyal = pace.corrected(belief.loyal, F32(sales.over_cheaper) - expected)
+    moments_undercut += sales.moments_cheapest
   }
 }

@@ -2,7 +2,27 @@
 import masks
 import ./marks { Bytes, lanes }
 import ./model { Record }
-import ./sales { FareSales }
+
+// One fare in one booking period. It has the counts of a `sales.FareSales` for each lane.
+pub data LaneSales {
+  moments_cheapest: [u16; lanes],
+  as_cheapest: [u16; lanes],
+  over_cheaper: [u16; lanes],
+}
+
+fn LaneSales.empty() -> LaneSales {
+  LaneSales { moments_cheapest: [0; lanes], as_cheapest: [0; lanes], over_cheaper: [0; lanes] }
+}
+
+spec fn LaneSales.record(self, lane: Int) -> Record {
+  require 0 <= lane < lanes
+
+  Record {
+    moments_cheapest: @moments_cheapest[lane],
+    as_cheapest: @as_cheapest[lane],
+    over_cheaper: @over_cheaper[lane],
+  }
+}
 
 // Which of a fare's counts might not be zero, in some lane.
 pub data Entry {
@@ -14,9 +34,9 @@ pub inline fn Entry.is_blank(self) -> Bool { not (@was_cheapest | @was_undercut)
 
 pub type Ledger {
   pub readonly entries: List<Entry>,
-  pub readonly first: Size,                    // The entries before this one are blank.
-  pub readonly fares: List<FareSales<lanes>>,  // A blank entry's counts are left from before.
-  pub readonly sold: List<[u16; lanes]>,       // By fare, the whole departure's passengers.
+  pub readonly first: Size,               // The entries before this one are blank.
+  pub readonly fares: List<LaneSales>,    // A blank entry's counts are left from before.
+  pub readonly sold: List<[u16; lanes]>,  // By fare, the whole departure's passengers.
 }
   claim @entries.size == @fares.size == @sold.size
   claim every fare, entry in @entries { fare >= @first or entry.is_blank() }
@@ -67,7 +87,7 @@ pub fn Ledger.new(fares: Size) -> Ledger {
   Ledger {
     entries: List.filled(fares, Entry {}),
     first: fares,
-    fares: List.filled(fares, FareSales.empty<lanes>()),
+    fares: List.filled(fares, LaneSales.empty()),
     sold: List.filled(fares, [u16(0); lanes]),
   }
 }
@@ -146,7 +166,7 @@ pub fn Ledger.show_all(edit self) {
   }
 
   for fare, edit entry in @entries {
-    if entry.is_blank() { @fares[fare] = FareSales.empty<lanes>() }
+    if entry.is_blank() { @fares[fare] = LaneSales.empty() }
     entry = Entry { was_cheapest: true, was_undercut: true }
   }
 

@@ -17,7 +17,7 @@ data Weighing {
 // The space in which a departure's limits are worked out, for fares that all differ in price.
 type Limits {
   prices: List<F32>,
-  opening: Plan<1>,         // Every lane has this plan until it has learned something.
+  opening: Plan,            // Every lane has this plan until it has learned something.
   later_buyers: List<Row>,  // By group and then by fare, the sum over all later groups.
   later_loyal: List<Row>,
   weighings: List<Weighing>,
@@ -43,7 +43,7 @@ spec fn Limits.keeps_holds(self, before: Limits) -> Bool {
   every fare, hold in before.holds { not before.has_hold(fare, hold) or @has_hold(fare, hold) }
 }
 
-fn Limits.new(prices: [u32], take opening: Plan<1>) -> Limits {
+fn Limits.new(prices: [u32], take opening: Plan) -> Limits {
   zeros = [F32(0); lanes]
   sums = List.filled(opening.periods.size.ceil_div(group_size) * prices.size, zeros)
   blank = Weighing { demand: zeros, revenue: zeros, dearer: zeros, worth: zeros }
@@ -196,7 +196,7 @@ inline fn Limits.add_hold(edit self, outlook: Outlook) {
   @known += 1
   if not outlook.has_learned {
     target = @opening.periods[@period][fare]
-    @pace(fare, [target.keep[0]; lanes], [target.dearer[0]; lanes], [target.extra[0]; lanes])
+    @pace(fare, [target.keep; lanes], [target.dearer; lanes], [target.extra; lanes])
   } else if outlook.loyal.is_empty() {
     @add_weighed_hold(outlook, fare, false)
   } else {

@@ -6,9 +6,8 @@ part updating, ties, limits, proofs/limits
 
 import masks
 import ./forecast { Forecast, Plan }
-import ./ledger { Ledger }
+import ./ledger { LaneSales, Ledger }
 import ./marks { lanes }
-import ./sales { FareSales }
 import ./scenario { Count, Fare, Method }
 import ./tariff { Ladder }
 
@@ -34,7 +33,7 @@ pub fn Outlook.new(fares: [Fare], moments_per_period: Count, take method: Method
 
   loyal = if method.forecast is :measured | :sell_up { copy buyers } else { List<Row>() }
   pace = Pace { gain: 1.0 / F32(method.memory), per_moment: 1.0 / F32(moments_per_period) }
-  opening_high_payers = Forecast.new<1>(fares).high_payers(0)
+  opening_high_payers = Forecast(fares).high_payers()
   rungs = List.filled_by(fares.size, at => Size(at))
   Outlook { method, pace, fares: fares.size, rungs, buyers, loyal, opening_high_payers }
 }
@@ -49,7 +48,7 @@ pub fn Outlook.follow(edit self, ladder: Ladder, listed: [Fare]) {
   }
 
   @rungs = ladder.rungs
-  @opening_high_payers = Forecast.new<1>(ladder.fares(listed)).high_payers(0)
+  @opening_high_payers = Forecast(ladder.fares(listed)).high_payers()
 }
 
 // Returns how many travelers a departure is expected to have who'd pay more than the cheapest fare.

@@ -49,49 +49,53 @@ test "each lane has the plain limits where fares tie, or an F32 can't tell them 
 fn expect_plain_limits(scenario: Scenario, seed: u64) {
   method = scenario.methods[Int(seed % 5)]
   (periods, fares) = (scenario.periods(), scenario.fares.size)
-  var rng = random.new(seed), plain = Forecast.new<lanes>(scenario.fares)
+  var rng = random.new(seed), plain = List.filled(lanes, Forecast(scenario.fares))
   var outlook = Outlook(scenario.fares, 60, method), limits = FareLimits(scenario.fares)
   var ledger = Ledger(fares)
   for _ in 0..3 {
-    plan = plain.plan()
-    var sales = Sales.new<lanes>(periods, fares, 60)
+    plans = plain.map(forecast => forecast.plan())
+    var sales = List.filled(lanes, Sales(periods, fares, 60))
     limits.start_departure(outlook)
     for period in 0..periods {
       var left = [u16(0); lanes]
       most = 1 + rng.below(20)
       for k in 0..lanes { left[k] = u16(rng.below(most + 1)) }
       limits.start_period(outlook, period, left)
-      for fare, expected in plan.holds(period, left) {
+      expected = List.filled_by(lanes, k => plans[k].holds(period, left[k]))
+      for fare in 0..fares {
         hold = limits.hold(outlook, fare)
-        for k in 0..lanes { expect min(hold[k], left[k]) == min(expected[k], left[k]) }
+        for k in 0..lanes {
+          expect min(hold[k], left[k]) == min(expected[k][fare], left[k])
+        }
       }
 
-      add_random_sales(edit rng, edit ledger, edit sales.periods[period])
+      add_random_sales(edit rng, edit ledger, edit sales, period)
       outlook.learn(period, edit ledger)
       ledger.end_period()
     }
 
     outlook.end_departure()
-    plain.learn(method, sales)
-    for k, expected in outlook.high_payers() { expect expected == plain.high_payers(k) }
+    for k, edit forecast in plain { forecast.learn(method, sales[k]) }
+    for k, expected in outlook.high_payers() { expect expected == plain[k].high_payers() }
   }
 }
 
-// Writes the same sales to a ledger and to a plain record.
-fn add_random_sales(edit rng: random.Rng, edit ledger: Ledger, edit plain: [FareSales<lanes>]) {
-  for fare, edit sales in plain {
+// Writes the same sales to a ledger and to each lane's plain record.
+fn add_random_sales(edit rng: random.Rng, edit ledger: Ledger, edit plain: [Sales], period: Size) {
+  for fare in 0..ledger.fares.size {
     var moments = [u8(0); lanes], bought = [u8(0); lanes]
     if ledger.first < fare and rng.below(2) == 0 {
       for k in 0..lanes { bought[k] = u8(rng.below(3)) }
       ledger.add_over_cheaper(fare, bought)
-      for k in 0..lanes { sales.over_cheaper[k] = bought[k] }
+      for k in 0..lanes { plain[k].periods[period][fare].over_cheaper = bought[k] }
     }
 
     if rng.below(2) == 0 { continue }
     for k in 0..lanes {
       moments[k] = u8(rng.below(11))
       bought[k] = u8(rng.below(Int(moments[k]) + 1))
-      (sales.moments_cheapest[k], sales.as_cheapest[k]) = (moments[k], bought[k])
+      edit sales = plain[k].periods[period][fare]
+      (sales.moments_cheapest, sales.as_cheapest) = (moments[k], bought[k])
     }
 
     ledger.add_as_cheapest(fare, moments, bought)

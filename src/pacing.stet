@@ -6,7 +6,7 @@ part of forecast
 // Some of the dearer demand boards while a cheaper fare is still open, and needs no seat kept after
 // that. So this follows the period as it's forecast, and finds when the seats that are left will
 // fall to what's still needed. Nothing is ever kept back from the dearest fare.
-pub simd fn Plan.holds(self, period: Size, left: [u16; n]) -> List<[u16; n]> {
+pub fn Plan.holds(self, period: Size, left: u16) -> List<u16> {
   claim result.size == @prices.size
   claim if @prices.is_sorted() {
     every fare, price in @prices {
@@ -15,11 +15,10 @@ pub simd fn Plan.holds(self, period: Size, left: [u16; n]) -> List<[u16; n]> {
   }
 
   targets = @periods[period]
-  var holds = List.filled(@prices.size, [u16(0); n])
+  var holds = List.filled(@prices.size, u16(0))
 
   // The seats that are expected to be left, and the share of the period that has passed.
-  var seats = [F32(0); n], passed = [F32(0); n]
-  for k in 0..n { seats[k] = F32(left[k]) }
+  var seats = F32(left), passed = F32(0)
 
   var next = 0
   for fare, price in @prices {
@@ -37,17 +36,14 @@ pub simd fn Plan.holds(self, period: Size, left: [u16; n]) -> List<[u16; n]> {
 
     target = targets.get(next) else continue  // The dearest fares have none.
     next += 1
-    edit hold = holds[fare]
-    for k in 0..n {
-      surplus = seats[k] - (target.keep[k] - passed[k] * target.dearer[k])
-      rest = 1.0 - passed[k]
-      lasts = if surplus < rest * target.extra[k] { surplus / target.extra[k] } else { rest }
-      open_for = if surplus > 0.0 { lasts } else { 0.0 }
-      passed[k] += open_for
-      seats[k] -= open_for * (target.dearer[k] + target.extra[k])
-      needed = target.keep[k] - passed[k] * target.dearer[k]
-      hold[k] = u16((needed + 0.5).to_int_clamped(0, 65_535))
-    }
+    surplus = seats - (target.keep - passed * target.dearer)
+    rest = 1.0 - passed
+    lasts = if surplus < rest * target.extra { surplus / target.extra } else { rest }
+    open_for = if surplus > 0.0 { lasts } else { 0.0 }
+    passed += open_for
+    seats -= open_for * (target.dearer + target.extra)
+    needed = target.keep - passed * target.dearer
+    holds[fare] = u16((needed + 0.5).to_int_clamped(0, 65_535))
   }
 
   holds

@@ -13,7 +13,7 @@ import ./totals { Totals }
 pub data Lane { seed: u64, number: u32, method: Method }
 
 // `holds` has the seats that were kept back, by period and then by rung.
-pub data Departure { cabin: Cabin, holds: List<List<u16>>, sales: Sales<1> }
+pub data Departure { cabin: Cabin, holds: List<List<u16>>, sales: Sales }
 
 // Returns each season's totals, and passes each departure to `watch`, after its season.
 pub fn run(
@@ -22,7 +22,7 @@ pub fn run(
   lane: Lane,
   watch: fn(Int, Departure),
 ) -> List<Totals> {
-  var forecast = Forecast.new<1>(scenario.fares), seasons = List<Totals>()
+  var forecast = Forecast(scenario.fares), seasons = List<Totals>()
   for season, demand in market.seasons {
     ladder = market.tariff.seasons[season]
     before = if season == 0 { market.tariff.listed } else { market.tariff.seasons[season - 1] }
@@ -36,13 +36,13 @@ pub fn run(
 
       totals.revenue += departure.cabin.revenue
       for fares in departure.sales.periods {
-        for fare, record in fares { totals.sold[fare] += record.sold(0) }
+        for fare, record in fares { totals.sold[fare] += record.sold() }
       }
 
       watch(season, departure)
     }
 
-    totals.high_payers = forecast.high_payers(0)
+    totals.high_payers = forecast.high_payers()
     seasons.push(totals)
   }
 
@@ -54,7 +54,7 @@ fn sell(
   ladder: Ladder,
   demand: Demand,
   stream: Stream,
-  plan: Plan<1>,
+  plan: Plan,
 ) -> Departure {
   require plan.prices == ladder.prices
   claim result.cabin.seats == scenario.seats and result.cabin.prices == ladder.prices
@@ -65,7 +65,7 @@ fn sell(
   var departure = Departure {
     cabin: Cabin(u16(scenario.seats), ladder.prices),
     holds: [],
-    sales: Sales.new<1>(scenario.periods(), scenario.fares.size, moments),
+    sales: Sales(scenario.periods(), scenario.fares.size, moments),
   }
 
   for period in 0..scenario.periods() {
@@ -89,10 +89,10 @@ fn sell(
   departure
 }
 
-fn Departure.holds_of(self, plan: Plan<1>, period: Size) -> List<u16> {
+fn Departure.holds_of(self, plan: Plan, period: Size) -> List<u16> {
   claim if plan.prices.is_sorted() { ties_agree(plan.prices, result) }
 
-  plan.holds(period, [u16(@cabin.seats - @cabin.tickets.size)]).map(row => row[0])
+  plan.holds(period, u16(@cabin.seats - @cabin.tickets.size))
 }
 
 fn Departure.sell_period(edit self, period: Size, holds: [u16], travelers: [Traveler]) {
@@ -106,7 +106,7 @@ fn Departure.sell_period(edit self, period: Size, holds: [u16], travelers: [Trav
 
     sighting = @cabin.serve(holds, traveler)
     prove sighting.bought == sale.bought(moment)
-    @sales.record(0, period, sighting)
+    @sales.record(period, sighting)
   }
 
   @holds.push(holds)

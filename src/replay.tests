@@ -27,7 +27,7 @@ fn sold_to(seats: u16, holds: [u16], travelers: [Traveler]) -> Departure {
   var departure = Departure {
     cabin: Cabin(seats, List.filled_by(holds.size, fare => u32(100 * (fare + 1)))),
     holds: [],
-    sales: Sales.new<1>(1, holds.size, u16(travelers.size)),
+    sales: Sales(1, holds.size, u16(travelers.size)),
   }
 
   departure.sell_period(0, holds, travelers)
@@ -42,7 +42,7 @@ test "a fare that closes midway and a full cabin hide who was turned away, and w
   expect busy == quiet and busy.cabin.tickets == [100, 200, 100, 200]
 
   counts = busy.sales.periods[0].map(fare => {
-    [fare.moments_cheapest[0], fare.as_cheapest[0], fare.over_cheaper[0]]
+    [fare.moments_cheapest, fare.as_cheapest, fare.over_cheaper]
   })
 
   expect counts == [[3, 2, 0], [3, 1, 1]]
@@ -66,7 +66,7 @@ test "a departure's record adds up to its revenue, and fits the cabin" (seed: u6
   scenario = samples.read(samples.small)
   lane = Lane { seed, number, method: scenario.methods[Int(number % 2)] }
   _ = run(scenario, Market(scenario), lane, (_, departure) => {
-    sold = [0, 1].map(fare => departure.sales.periods.sum(fares => Int(fares[fare].sold(0))))
+    sold = [0, 1].map(fare => departure.sales.periods.sum(fares => Int(fares[fare].sold())))
     expect departure.cabin.revenue == 9999 * sold[0] + 30_001 * sold[1]
     expect sold.sum() <= 12
   })
@@ -128,7 +128,7 @@ test "fares that cost the same open and close together, and the dearest never cl
           if price == prices.max() { expect holds[fare] == 0 }
           if fare > 0 and price == prices[fare - 1] {
             expect holds[fare] == holds[fare - 1]
-            expect departure.sales.periods[period][fare].moments_cheapest == [0]
+            expect departure.sales.periods[period][fare].moments_cheapest == 0
           }
         }
       }

@@ -49,7 +49,7 @@ fn period_cells(seats: Int, departure: Departure, period: Size) -> List<Text> {
   var cells = List<Text>(), limit = 0
   for fare, record in departure.sales.periods[period] {
     limit = max(limit, seats - departure.holds[period][fare])
-    cells.push("{record.sold(0)} ({limit})")
+    cells.push("{record.sold()} ({limit})")
   }
 
   cells

@@ -30,7 +30,7 @@ pub fn FareLimits.new(fares: [Fare]) -> FareLimits {
     tiers.push(prices.size - 1)
   }
 
-  FareLimits { tiers, by_tier: Limits(prices, Forecast.new<1>(fares).plan()) }
+  FareLimits { tiers, by_tier: Limits(prices, Forecast(fares).plan()) }
 }
 
 pub inline fn FareLimits.start_departure(edit self, outlook: Outlook) {

@@ -45,7 +45,7 @@ inline fn without_traces(belief: F32) -> F32 {
   if belief > least_belief { belief } else { 0.0 }
 }
 
-inline fn sold(sales: FareSales<lanes>, k: Size) -> F32 {
+inline fn sold(sales: LaneSales, k: Size) -> F32 {
   F32(u32(sales.as_cheapest[k]) + sales.over_cheaper[k])
 }
 

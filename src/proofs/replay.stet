@@ -29,7 +29,7 @@ spec fn Departure.has_sold(self, demand: Demand, stream: Stream, periods: Int) -
   every period, fares in @sales.periods {
     sale = sale_of(@cabin.seats, demand, stream, @holds, period)
     every fare, sales in fares {
-      sales.record(0)
+      sales.record()
         == if period < periods { sale.record(fare, demand.moments) } else { Record.blank() }
     }
   }
@@ -77,7 +77,7 @@ spec fn Departure.follows(self, before: Departure, period: Int, sale: Sale, mome
     and periods == earlier.with_item_at(period, periods[period])
     and periods[period].size == earlier[period].size
     and every fare, sales in periods[period] {
-      sales.record(0) == earlier[period][fare].record(0).plus(sale.record(fare, moments))
+      sales.record() == earlier[period][fare].record().plus(sale.record(fare, moments))
     }
 }
 
@@ -85,7 +85,7 @@ spec fn Departure.follows(self, before: Departure, period: Int, sale: Sale, mome
 // airline ends with the same record, and so learns the same. This is here for its claim.
 pub fn shows_only_the_purchases(
   start: Departure,
-  plan: Plan<1>,
+  plan: Plan,
   crowds: [(List<Traveler>, List<Traveler>)],
 ) -> ProofOnly<Bool> {
   claim result
