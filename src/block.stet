@@ -120,7 +120,7 @@ pub fn Block.fly_season(
     books.is_exact(ladder.prices) and books.lane_revenues.size == @size
   }
 
-  for edit airline in airlines { airline.follow(ladder, scenario.fares) }
+  for edit airline in airlines { airline.reprice(ladder, scenario.fares) }
   if space.ladder != ladder { (space.ladder, space.desks) = (ladder, []) }
 
   (spans, sets) = (demand.spans(), demand.sets())

@@ -39,7 +39,7 @@ pub fn Outlook.new(fares: [Fare], moments_per_period: Count, take method: Method
 }
 
 // Call this as each season starts. What's believed of each fare moves with it, and stays as it is.
-pub fn Outlook.follow(edit self, ladder: Ladder, listed: [Fare]) {
+pub fn Outlook.reprice(edit self, ladder: Ladder, listed: [Fare]) {
   if @rungs == ladder.rungs { return }
 
   for period in 0..@buyers.size / @fares {
