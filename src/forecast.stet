@@ -6,6 +6,7 @@ part learning, pacing
 import ./sales { FareSales, Sales }
 import ./scenario { Fare, Method }
 import ./tariff { Ladder }
+import ./tiers { Tiers }
 
 // What's expected of one fare in one booking period. The gap between the two is buy-down: people
 // who would pay this fare, but take a cheaper one when it's open.
@@ -14,20 +15,20 @@ data Belief {
   loyal: F32,   // How many buy it even when a cheaper one is open.
 }
 
-pub type Forecast { prices: List<u32>, periods: List<List<Belief>> }
+// Its beliefs are by period, and then by rung.
+pub type Forecast { tiers: Tiers, periods: List<List<Belief>> }
 
-// What a forecast advises for one fare, as one booking period starts.
+// What a forecast advises for one tier, as one booking period starts.
 pub data Target {
   keep: F32,    // The seats to keep back from it. That's infinite if it loses money.
   dearer: F32,  // The period's passengers if it's closed.
   extra: F32,   // How many more the period has if it's open.
 }
 
-// One departure's targets, by period and then by fare. Fares that cost the same have one between
-// them, and the dearest have none. `prices` still has every fare's.
-pub type Plan { pub readonly prices: List<u32>, pub readonly periods: List<List<Target>> }
+// One departure's targets, by period and then by tier. The dearest tier has none.
+pub type Plan { pub readonly tiers: Tiers, pub readonly periods: List<List<Target>> }
 
-// The opening forecast expects no buy-down.
+// Takes the fares cheapest first. The opening forecast expects no buy-down.
 pub fn Forecast.new(fares: [Fare]) -> Forecast {
   periods = List.filled_by(fares[0].opening_forecast.size, period => {
     fares.map(fare => {
@@ -36,12 +37,12 @@ pub fn Forecast.new(fares: [Fare]) -> Forecast {
     })
   })
 
-  Forecast { prices: fares.map(fare => u32(fare.price.units)), periods }
+  Forecast { tiers: Tiers(fares.map(fare => u32(fare.price.units))), periods }
 }
 
 // Plans at new prices from now on. What's believed of each fare stays as it is.
 pub fn Forecast.reprice(edit self, from: Ladder, to: Ladder) {
-  @prices = to.prices
+  @tiers = Tiers(to.prices)
   for edit beliefs in @periods { to.rearrange(edit beliefs, from.rungs) }
 }
 
@@ -49,8 +50,8 @@ pub fn Forecast.reprice(edit self, from: Ladder, to: Ladder) {
 pub fn Forecast.high_payers(self) -> F64 {
   var total = 0.0
   for beliefs in @periods {
-    for fare in 1..beliefs.size {
-      total += F64(if fare == 1 { beliefs[fare].buyers } else { beliefs[fare].loyal })
+    for rung in 1..beliefs.size {
+      total += F64(if rung == 1 { beliefs[rung].buyers } else { beliefs[rung].loyal })
     }
   }
 
@@ -59,55 +60,50 @@ pub fn Forecast.high_payers(self) -> F64 {
 
 // Plans a departure. Fares that cost the same are planned as one fare.
 pub fn Forecast.plan(self) -> Plan {
-  has_ties = any fare in 1..@prices.size { @prices[fare - 1] == @prices[fare] }
-  Plan { prices: @prices, periods: if has_ties { @merged().targets() } else { @targets() } }
+  periods = if @tiers.have_ties() {
+    targets(@tiers.prices, @periods.map(beliefs => merged(@tiers, beliefs)))
+  } else {
+    targets(@tiers.prices, @periods)
+  }
+
+  Plan { tiers: @tiers, periods }
 }
 
-// Returns the forecast with one fare for each price. Tied fares open together, so a later one is
-// never the cheapest one open, and sells only to those who are loyal to it.
-fn Forecast.merged(self) -> Forecast {
-  var merged = Forecast { prices: [], periods: List.filled(@periods.size, List<Belief>()) }
-  for fare, price in @prices {
-    is_tied = merged.prices.last() == price
-    if not is_tied { merged.prices.push(price) }
-
-    for period, edit beliefs in merged.periods {
-      belief = @periods[period][fare]
-      if is_tied {
-        edit shared = beliefs[beliefs.size - 1]
-        shared.buyers += belief.loyal
-        shared.loyal += belief.loyal
-      } else {
-        beliefs.push(belief)
-      }
+// Turns a period's beliefs by rung into beliefs by tier. Tied fares open together, so a later one
+// is never the cheapest one open, and sells only to those who are loyal to it.
+fn merged(tiers: Tiers, beliefs: [Belief]) -> List<Belief> {
+  var by_tier = List<Belief>()
+  for rung, belief in beliefs {
+    if edit by_tier.get(tiers.of_rung[rung]) is some(shared) {
+      shared.buyers += belief.loyal
+      shared.loyal += belief.loyal
+    } else {
+      by_tier.push(belief)
     }
   }
 
-  merged
+  by_tier
 }
 
-// This is EMSR-b, for fares that all differ in price. In each period, a fare is weighed against the
-// dearer demand that's still to come.
-fn Forecast.targets(self) -> List<List<Target>> {
-  fares = @prices.size
+// This is EMSR-b, for the tiers' prices and their beliefs by period. In each period, a tier is
+// weighed against the dearer demand that's still to come.
+fn targets(prices: [u32], periods: [List<Belief>]) -> List<List<Target>> {
   blank = Target { keep: 0.0, dearer: 0.0, extra: 0.0 }
-  var targets = List.filled(@periods.size, List.filled(fares - 1, blank))
-  var to_come = List.filled(fares, Belief { buyers: 0.0, loyal: 0.0 })
+  var planned = List.filled(periods.size, List.filled(prices.size - 1, blank))
+  var to_come = List.filled(prices.size, Belief { buyers: 0.0, loyal: 0.0 })
 
-  for period, beliefs in reverse @periods {
-    // The loyal demand for the fares above `fare + 1`: all that's to come, its revenue, and this
+  for period, beliefs in reverse periods {
+    // The loyal demand for the tiers above `tier + 1`: all that's to come, its revenue, and this
     // period's part.
     var loyal = F32(0), loyal_revenue = F32(0), loyal_now = F32(0)
 
-    // What opening `fare` adds to the nearest dearer fare that's worth opening.
+    // What opening `tier` adds to the nearest dearer tier that's worth opening.
     var extra = F32(0), extra_revenue = F32(0)
 
-    for fare in reverse 0..fares - 1 {
-      (price, next_price) = (F32(@prices[fare]), F32(@prices[fare + 1]))
-      here = beliefs[fare]
-      next = beliefs[fare + 1]
-      edit ahead = to_come[fare + 1]
-      edit target = targets[period][fare]
+    for tier, edit target in reverse planned[period] {
+      (price, next_price) = (F32(prices[tier]), F32(prices[tier + 1]))
+      (here, next) = (beliefs[tier], beliefs[tier + 1])
+      edit ahead = to_come[tier + 1]
       ahead.buyers += next.buyers
       ahead.loyal += next.loyal
       demand = ahead.buyers + loyal
@@ -132,10 +128,10 @@ fn Forecast.targets(self) -> List<List<Target>> {
     }
   }
 
-  targets
+  planned
 }
 
-// What each extra passenger brings in when a fare is opened, after the loss from buy-down. A fare
+// What each extra passenger brings in when a tier is opened, after the loss from buy-down. A tier
 // that's expected to change nothing is taken at its price.
 fn seat_worth(passengers: F32, revenue: F32, price: F32) -> F32 {
   if passengers > 0.0 { revenue / passengers } else if revenue == 0.0 { price } else { 0.0 }

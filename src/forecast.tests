@@ -96,7 +96,7 @@ test "each fare's hold allows for the time that the cheaper ones took" {
   // Half the period sells 58 of the 70 seats. Then 8 more go in a quarter, which leaves 4.
   target = Target { keep: 28.0, dearer: 32.0, extra: 84.0 }
   next = Target { keep: 16.0, dearer: 16.0, extra: 16.0 }
-  plan = Plan { prices: [100, 200, 300], periods: [[target, next]] }
+  plan = Plan { tiers: Tiers([100, 200, 300]), periods: [[target, next]] }
   expect plan.holds(0, 70) == [12, 4, 0]
 }
 
@@ -111,11 +111,12 @@ test "fares that cost the same to the cent have one target, and all take its hol
   )
 
   beliefs = List.filled(4, Belief { buyers: 1.0, loyal: 1.0 })
-  count = Forecast { prices, periods: [beliefs] }.plan().periods[0].size
+  tiers = Tiers(prices)
+  count = Forecast { tiers, periods: [beliefs] }.plan().periods[0].size
   expect count == Set.of(prices).size - 1
 
-  targets = [30, 20, 10].map(seats => Target { keep: F32(seats), dearer: 0.0, extra: 1.0 })
-  expect Plan { prices, periods: [targets[..count]] }.holds(0, 99) == holds
+  wanted = [30, 20, 10].map(seats => Target { keep: F32(seats), dearer: 0.0, extra: 1.0 })
+  expect Plan { tiers, periods: [wanted[..count]] }.holds(0, 99) == holds
 }
 
 test "a tied fare that nobody is expected to buy leaves the limit as it was" (seed: u64) {
@@ -143,15 +144,18 @@ fn any_belief(edit rng: random.Rng) -> Belief {
   Belief { buyers, loyal }
 }
 
+fn Forecast.prices_by_rung(self) -> List<u32> { @tiers.of_rung.map(tier => @tiers.prices[tier]) }
+
 // Hands some of a fare's loyal buyers to a new fare just above it. How many would buy that one if
 // it were the cheapest open can be anything, since it never is.
-fn split_fare(edit forecast: Forecast, fare: Size, edit rng: random.Rng) {
-  forecast.prices.insert(fare, forecast.prices[fare])
+fn split_fare(edit forecast: Forecast, rung: Size, edit rng: random.Rng) {
+  prices = forecast.prices_by_rung()
+  forecast.tiers = Tiers(prices[..rung + 1] + prices[rung..])
   for edit beliefs in forecast.periods {
-    moved = quarters_up_to(edit rng, min(beliefs[fare].buyers, beliefs[fare].loyal))
-    beliefs[fare].buyers -= moved
-    beliefs[fare].loyal -= moved
-    beliefs.insert(fare + 1, Belief { ..any_belief(edit rng), loyal: moved })
+    moved = quarters_up_to(edit rng, min(beliefs[rung].buyers, beliefs[rung].loyal))
+    beliefs[rung].buyers -= moved
+    beliefs[rung].loyal -= moved
+    beliefs.insert(rung + 1, Belief { ..any_belief(edit rng), loyal: moved })
   }
 }
 
@@ -162,18 +166,22 @@ test "splitting fares into several at the same price changes no limit" (seed: u6
     prices.push(u32(cents))
   }
 
-  var whole = Forecast { prices, periods: List.filled(1 + rng.below(4), List<Belief>()) }
+  var whole = Forecast {
+    tiers: Tiers(prices),
+    periods: List.filled(1 + rng.below(4), List<Belief>()),
+  }
+
   for edit beliefs in whole.periods {
     for _ in prices { beliefs.push(any_belief(edit rng)) }
   }
 
   var split = copy whole
   for _ in 0..6 {
-    split_fare(edit split, rng.below(split.prices.size), edit rng)
+    split_fare(edit split, rng.below(split.tiers.of_rung.size), edit rng)
     (period, left) = (rng.below(whole.periods.size), u16(rng.below(300)))
     holds = whole.holds(period, left)
     expect split.holds(period, left)
-      == split.prices.map(price => holds[prices.count(other => other < price)])
+      == split.prices_by_rung().map(price => holds[prices.count(other => other < price)])
   }
 }
 

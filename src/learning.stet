@@ -32,8 +32,8 @@ fn Pace.share_of_period(self, moments: u16) -> F32 { F32(moments) * @per_moment 
 
 // Takes each fare's sales to be its demand.
 fn learn_sales(edit beliefs: [Belief], seen: [FareSales], pace: Pace) {
-  for fare, edit belief in beliefs {
-    sales = seen[fare]
+  for rung, edit belief in beliefs {
+    sales = seen[rung]
     belief.buyers = pace.corrected(belief.buyers, F32(sales.sold()) - belief.buyers)
     belief.loyal = belief.buyers
   }
@@ -42,8 +42,8 @@ fn learn_sales(edit beliefs: [Belief], seen: [FareSales], pace: Pace) {
 // Allows for the time that a fare was closed, but still takes each fare to have its own customers.
 fn learn_unconstrained(edit beliefs: [Belief], seen: [FareSales], pace: Pace) {
   var moments_open = u16(0)
-  for fare, edit belief in beliefs {
-    sales = seen[fare]
+  for rung, edit belief in beliefs {
+    sales = seen[rung]
     moments_open += sales.moments_cheapest
     expected = belief.buyers * pace.share_of_period(moments_open)
     belief.buyers = pace.corrected(belief.buyers, F32(sales.sold()) - expected)
@@ -54,8 +54,8 @@ fn learn_unconstrained(edit beliefs: [Belief], seen: [FareSales], pace: Pace) {
 // Measures buy-down, by comparing what a fare sells with and without a cheaper one beside it.
 fn learn_measured(edit beliefs: [Belief], seen: [FareSales], pace: Pace) {
   learn_loyal(edit beliefs, seen, pace)
-  for fare, edit belief in beliefs {
-    sales = seen[fare]
+  for rung, edit belief in beliefs {
+    sales = seen[rung]
     expected = belief.buyers * pace.share_of_period(sales.moments_cheapest)
     belief.buyers = pace.corrected(belief.buyers, F32(sales.as_cheapest) - expected)
   }
@@ -68,18 +68,18 @@ fn learn_sell_up(edit beliefs: [Belief], seen: [FareSales], pace: Pace, sell_up:
 
   pool = beliefs[0].buyers
   var surprise = F32(0), willing = F32(1)
-  for fare, belief in beliefs {
-    sales = seen[fare]
-    buyers = pool * willing + if fare == 0 { 0.0 } else { belief.loyal }
+  for rung, belief in beliefs {
+    sales = seen[rung]
+    buyers = pool * willing + if rung == 0 { 0.0 } else { belief.loyal }
     expected = buyers * pace.share_of_period(sales.moments_cheapest)
     surprise += F32(sales.as_cheapest) - expected
     willing *= sell_up
   }
 
   willing = 1.0
-  for fare, edit belief in beliefs {
+  for rung, edit belief in beliefs {
     shoppers = at_least(pool + surprise, 0.0) * willing
-    buyers = shoppers + if fare == 0 { 0.0 } else { belief.loyal }
+    buyers = shoppers + if rung == 0 { 0.0 } else { belief.loyal }
     belief.buyers = pace.corrected(belief.buyers, buyers - belief.buyers)
     willing *= sell_up
   }
@@ -87,8 +87,8 @@ fn learn_sell_up(edit beliefs: [Belief], seen: [FareSales], pace: Pace, sell_up:
 
 fn learn_loyal(edit beliefs: [Belief], seen: [FareSales], pace: Pace) {
   var moments_undercut = u16(0)
-  for fare, edit belief in beliefs {
-    sales = seen[fare]
+  for rung, edit belief in beliefs {
+    sales = seen[rung]
     expected = belief.loyal * pace.share_of_period(moments_undercut)
     belief.loyal = pace.corrected(belief.loyal, F32(sales.over_cheaper) - expected)
     moments_undercut += sales.moments_cheapest

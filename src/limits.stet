@@ -135,7 +135,7 @@ simd fn weigh_loyal_buyers(prices: [F32], buyers: Ahead, edit weighings: [Weighi
   }
 }
 
-// This is one period of `Forecast.targets`, as far as it has to go from the dearest fare down. It's
+// This is one period of `forecast.targets`, as far as it has to go from the dearest fare down. It's
 // faster as one loop than as two, since the sums load while the divider works.
 simd fn weigh_with_buy_down(
   prices: [F32],
@@ -221,7 +221,7 @@ inline fn Limits.look_ahead(edit self, outlook: Outlook, fare: Size, has_buy_dow
   }
 }
 
-// Rounding can move this off the price, and it has to round as `Forecast.targets` does.
+// Rounding can move this off the price, and it has to round as `forecast.targets` does.
 inline fn average_price(buyers: F32, price: F32) -> F32 {
   if buyers > 0.0 { buyers * price / buyers } else { price }
 }

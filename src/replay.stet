@@ -56,7 +56,7 @@ fn sell(
   stream: Stream,
   plan: Plan,
 ) -> Departure {
-  require plan.prices == ladder.prices
+  require plan.tiers.fit(ladder.prices)
   claim result.cabin.seats == scenario.seats and result.cabin.prices == ladder.prices
   claim result.has_sold(demand, stream, result.sales.periods.size)
   claim every holds in result.holds { ties_agree(ladder.prices, holds) }
@@ -90,7 +90,9 @@ fn sell(
 }
 
 fn Departure.holds_of(self, plan: Plan, period: Size) -> List<u16> {
-  claim if plan.prices.is_sorted() { ties_agree(plan.prices, result) }
+  claim every prices: List<u32> {
+    if plan.tiers.fit(prices) { ties_agree(prices, result) }
+  }
 
   plan.holds(period, u16(@cabin.seats - @cabin.tickets.size))
 }

@@ -55,7 +55,7 @@ pub inline fn FareLimits.hold(edit self, outlook: Outlook, fare: Size) -> [u16; 
   @by_tier.hold(@merged else outlook, @tiers[fare])
 }
 
-// Returns an outlook with one fare for each of `count` tiers, as `Forecast.merged` does. It's only
+// Returns an outlook with one fare for each of `count` tiers, as `forecast.merged` does. It's only
 // for setting limits.
 fn Outlook.merged(self, tiers: [Size], count: Size) -> Outlook {
   loyal = if @loyal.is_empty() { @buyers[..] } else { @loyal[..] }
