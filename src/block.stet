@@ -8,9 +8,10 @@ import ./hindsight { Hindsight }
 import ./ledger { Ledger, flown }
 import ./market { Demand, Draws, Span, Stream, Streams }
 import ./marks { Marks, lanes }
-import ./outlook { FareLimits, Outlook }
+import ./outlook { Limits, Outlook, TierSums }
 import ./scenario { Scenario }
 import ./tariff { Ladder }
+import ./tiers { Tiers }
 import ./totals { Totals, worth }
 
 // The last block of a run may use only its first `size` lanes.
@@ -29,7 +30,7 @@ pub spec fn Season.is_exact(self, prices: [u32]) -> Bool {
 }
 
 // The space in which an airline sells a departure.
-type Desk { seats: u16, limits: FareLimits, ledger: Ledger, left: [u16; lanes] }
+type Desk { seats: u16, sums: TierSums, limits: Limits, ledger: Ledger, left: [u16; lanes] }
   // No lane ever has more passengers than seats.
   claim every k in 0..lanes { @ledger.aboard(k) + @left[k] == @seats }
 
@@ -38,7 +39,8 @@ fn Desk.new(scenario: Scenario, ladder: Ladder) -> Desk {
 
   Desk {
     seats: u16(scenario.seats),
-    limits: FareLimits(ladder.fares(scenario.fares)),
+    sums: TierSums(Tiers(ladder.prices)),
+    limits: Limits(ladder.fares(scenario.fares)),
     ledger: Ledger(scenario.fares.size),
     left: [u16(scenario.seats); lanes],
   }
@@ -222,11 +224,15 @@ simd fn Desk.sell(
     flown(sold, k) <= flown(old sold, k) + if leg.is_last { @seats } else { 0 }
   }
 
-  if leg.is_first { @limits.start_departure(outlook) }
+  if leg.is_first {
+    @sums.add_up(outlook)
+    @limits.start_departure(@sums.beliefs(outlook))
+  }
 
   for at, span in leg.spans {
     if has_seats(@left) {
-      if span.first == 0 { @limits.start_period(outlook, span.period, @left) }
+      beliefs = @sums.beliefs(outlook)
+      if span.first == 0 { @limits.start_period(beliefs, span.period, @left) }
       stretch = demand.stretch(span, leg.marks.chunk(at, leg.sets))
 
       // So the claims of `sell_stretch` are about those travelers.
@@ -239,7 +245,7 @@ simd fn Desk.sell(
         stretch,
         edit @left,
         edit @ledger,
-        fare => @limits.hold(outlook, fare),
+        rung => @limits.hold(beliefs, rung),
       )
 
       if edit hindsight is some(watching) {

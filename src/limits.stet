@@ -1,4 +1,4 @@
-// Works out a period's holds one fare at a time, as the sale reaches each. In most periods it never
+// Works out a period's holds one tier at a time, as the sale reaches each. In most periods it never
 // reaches the dearer ones.
 part of outlook
 
@@ -6,44 +6,50 @@ part of outlook
 // rest of a group's is added as it's needed. Saving it for every period would overflow the cache.
 const group_size = 4
 
-// What EMSR-b weighs for one fare. A method with no buy-down leaves out `worth`.
+// What EMSR-b weighs for one tier. A method with no buy-down leaves out `worth`.
 data Weighing {
   demand: Row,   // The dearer demand that's still to come.
   revenue: Row,  // What that would pay.
-  dearer: Row,   // The period's passengers if the fare is closed.
+  dearer: Row,   // The period's passengers if the tier is closed.
   worth: Row,    // What each extra passenger brings in if it's open.
 }
 
-// The space in which a departure's limits are worked out, for fares that all differ in price.
-type Limits {
+// The space in which a departure's limits are worked out. All that it keeps is by tier.
+pub type Limits {
   prices: List<F32>,
   opening: Plan,            // Every lane has this plan until it has learned something.
-  later_buyers: List<Row>,  // By group and then by fare, the sum over all later groups.
+  later_buyers: List<Row>,  // By group and then by tier, the sum over all later groups.
   later_loyal: List<Row>,
   weighings: List<Weighing>,
   holds: List<[u16; lanes]>,
   period: Size = 0,
 
   // How far the period has been worked out.
-  known: Size = 0,  // How many fares have their holds.
-  all_closed: Bool = true,  // Whether those fares are closed in every lane.
-  unsold: Row,  // For the next fare, the chance that the last seat worth keeping goes unsold.
+  known: Size = 0,  // How many tiers have their holds.
+  all_closed: Bool = true,  // Whether those tiers are closed in every lane.
+  unsold: Row,  // For the next tier, the chance that the last seat worth keeping goes unsold.
   spread: Row,  // The root of its demand. It isn't worked out while `all_closed`.
-  seats: Row,  // The seats that are expected to be left when the last of those fares closes.
+  seats: Row,  // The seats that are expected to be left when the last of those tiers closes.
   passed: Row,  // The share of the period that will have passed by then.
 }
+  claim every method { @opening.tiers == old @opening.tiers }
 
-// Whether this is a fare's hold for the rest of the period.
-spec fn Limits.has_hold(self, fare: Int, hold: [u16; lanes]) -> Bool {
-  (fare < @known or fare >= @weighings.size) and @holds.get(fare) == hold
+// Whether this is a tier's hold for the rest of the period.
+spec fn Limits.has_hold(self, tier: Int, hold: [u16; lanes]) -> Bool {
+  (tier < @known or tier >= @weighings.size) and @holds.get(tier) == hold
 }
 
 // Whether every hold that `before` had for the rest of the period still stands.
 spec fn Limits.keeps_holds(self, before: Limits) -> Bool {
-  every fare, hold in before.holds { not before.has_hold(fare, hold) or @has_hold(fare, hold) }
+  every tier, hold in before.holds { not before.has_hold(tier, hold) or @has_hold(tier, hold) }
 }
 
-fn Limits.new(prices: [u32], take opening: Plan) -> Limits {
+// Takes a season's fares, cheapest first.
+pub fn Limits.new(fares: [Fare]) -> Limits {
+  claim result.opening.tiers.fit(fares.map(fare => u32(fare.price.units)))
+
+  opening = Forecast(fares).plan()
+  prices = opening.tiers.prices
   zeros = [F32(0); lanes]
   sums = List.filled(opening.periods.size.ceil_div(group_size) * prices.size, zeros)
   blank = Weighing { demand: zeros, revenue: zeros, dearer: zeros, worth: zeros }
@@ -61,68 +67,73 @@ fn Limits.new(prices: [u32], take opening: Plan) -> Limits {
   }
 }
 
-inline fn Limits.start_departure(edit self, outlook: Outlook) {
-  if not outlook.has_learned { return }
-  add_up_groups(outlook.buyers, outlook.fares, edit @later_buyers)
-  add_up_groups(outlook.loyal, outlook.fares, edit @later_loyal)
+pub inline fn Limits.start_departure(edit self, beliefs: TierBeliefs) {
+  if not beliefs.has_learned { return }
+  add_up_groups(beliefs.buyers, @prices.size, edit @later_buyers)
+  add_up_groups(beliefs.loyal, @prices.size, edit @later_loyal)
 }
 
 // The last group's sums stay at zero.
-simd fn add_up_groups(beliefs: [Row], fares: Size, edit later: [Row]) {
-  for group in reverse 1..beliefs.size.ceil_div(group_size * fares) {
-    from = group * fares
-    for fare in 1..fares {
+simd fn add_up_groups(rows: [Row], tiers: Size, edit later: [Row]) {
+  for group in reverse 1..rows.size.ceil_div(group_size * tiers) {
+    from = group * tiers
+    for tier in 1..tiers {
       var sum = [F32(0); lanes]
-      for k in 0..lanes { sum[k] = later[from + fare][k] }
-      add_periods(beliefs.chunk_up_to(group, group_size * fares), fares, fare, edit sum)
-      for k in 0..lanes { later[from - fares + fare][k] = sum[k] }
+      for k in 0..lanes { sum[k] = later[from + tier][k] }
+      add_periods(rows.chunk_up_to(group, group_size * tiers), tiers, tier, edit sum)
+      for k in 0..lanes { later[from - tiers + tier][k] = sum[k] }
     }
   }
 }
 
-// Adds a fare's beliefs in some periods, with the latest first.
-inline fn add_periods(periods: [Row], fares: Size, fare: Size, edit sum: Row) {
-  var at = periods.size - fares + fare
+// Adds a tier's beliefs in some periods, with the latest first.
+inline fn add_periods(periods: [Row], tiers: Size, tier: Size, edit sum: Row) {
+  var at = periods.size - tiers + tier
   while at >= 0 {
     row = periods[at]
     for k in 0..lanes { sum[k] += row[k] }
-    at -= fares
+    at -= tiers
   }
 }
 
 // Starts a period that has `left` seats. An outlook mustn't yet have learned from it, or from any
 // later period of the departure.
-inline fn Limits.start_period(edit self, outlook: Outlook, period: Size, left: [u16; lanes]) {
+pub inline fn Limits.start_period(
+  edit self,
+  beliefs: TierBeliefs,
+  period: Size,
+  left: [u16; lanes],
+) {
   (@period, @known, @all_closed, @passed) = (period, 0, true, [0.0; lanes])
   for k in 0..lanes { @seats[k] = F32(left[k]) }
-  if outlook.has_learned { @weigh(outlook, period) }
+  if beliefs.has_learned { @weigh(beliefs, period) }
 }
 
-inline fn Limits.weigh(edit self, outlook: Outlook, period: Size) {
-  (fares, group) = (outlook.fares, period / group_size)
-  (from, to) = (period * fares, min((group + 1) * group_size * fares, outlook.buyers.size))
-  buyers = Ahead { periods: outlook.buyers[from..to], later: @later_buyers.chunk(group, fares) }
-  if outlook.loyal.is_empty() {
+inline fn Limits.weigh(edit self, beliefs: TierBeliefs, period: Size) {
+  (tiers, group) = (@prices.size, period / group_size)
+  (from, to) = (period * tiers, min((group + 1) * group_size * tiers, beliefs.buyers.size))
+  buyers = Ahead { periods: beliefs.buyers[from..to], later: @later_buyers.chunk(group, tiers) }
+  if beliefs.loyal.is_empty() {
     weigh_loyal_buyers(@prices, buyers, edit @weighings)
-    @look_ahead(outlook, 0, false)
+    @look_ahead(beliefs, 0, false)
   } else {
-    loyal = Ahead { periods: outlook.loyal[from..to], later: @later_loyal.chunk(group, fares) }
+    loyal = Ahead { periods: beliefs.loyal[from..to], later: @later_loyal.chunk(group, tiers) }
     weigh_with_buy_down(@prices, buyers, loyal, edit @weighings)
-    @look_ahead(outlook, 0, true)
+    @look_ahead(beliefs, 0, true)
   }
 }
 
 // The beliefs of the present period and the rest of its group, and the sums of the later groups.
 data Ahead { periods: [Row], later: [Row] }
 
-// With no buy-down, every fare is worth opening, and its seats are worth its price.
+// With no buy-down, every tier is worth opening, and its seats are worth its price.
 simd fn weigh_loyal_buyers(prices: [F32], buyers: Ahead, edit weighings: [Weighing]) {
   var demand = [F32(0); lanes], revenue = [F32(0); lanes], dearer = [F32(0); lanes]
-  for fare, edit weighing in reverse weighings {
-    (next, next_price) = (buyers.periods[fare + 1], prices[fare + 1])
+  for tier, edit weighing in reverse weighings {
+    (next, next_price) = (buyers.periods[tier + 1], prices[tier + 1])
     var ahead = [F32(0); lanes]
-    for k in 0..lanes { ahead[k] = buyers.later[fare + 1][k] }
-    add_periods(buyers.periods, prices.size, fare + 1, edit ahead)
+    for k in 0..lanes { ahead[k] = buyers.later[tier + 1][k] }
+    add_periods(buyers.periods, prices.size, tier + 1, edit ahead)
     for k in 0..lanes {
       demand[k] += ahead[k]
       revenue[k] += ahead[k] * next_price
@@ -135,7 +146,7 @@ simd fn weigh_loyal_buyers(prices: [F32], buyers: Ahead, edit weighings: [Weighi
   }
 }
 
-// This is one period of `forecast.targets`, as far as it has to go from the dearest fare down. It's
+// This is one period of `forecast.targets`, as far as it has to go from the dearest tier down. It's
 // faster as one loop than as two, since the sums load while the divider works.
 simd fn weigh_with_buy_down(
   prices: [F32],
@@ -145,11 +156,11 @@ simd fn weigh_with_buy_down(
 ) {
   var demand = [F32(0); lanes], revenue = [F32(0); lanes]
   var loyal_now = [F32(0); lanes], passengers = [F32(0); lanes], gain = [F32(0); lanes]
-  for fare, edit weighing in reverse weighings {
-    (price, next_price) = (prices[fare], prices[fare + 1])
-    here = buyers.periods[fare]
-    next = buyers.periods[fare + 1]
-    next_loyal = loyal.periods[fare + 1]
+  for tier, edit weighing in reverse weighings {
+    (price, next_price) = (prices[tier], prices[tier + 1])
+    here = buyers.periods[tier]
+    next = buyers.periods[tier + 1]
+    next_loyal = loyal.periods[tier + 1]
     for k in 0..lanes {
       buy_down = at_least(next[k] - next_loyal[k], 0.0)
       extra = here[k] - buy_down
@@ -165,15 +176,15 @@ simd fn weigh_with_buy_down(
     }
 
     var ahead = [F32(0); lanes]
-    for k in 0..lanes { ahead[k] = buyers.later[fare + 1][k] }
-    add_periods(buyers.periods, prices.size, fare + 1, edit ahead)
+    for k in 0..lanes { ahead[k] = buyers.later[tier + 1][k] }
+    add_periods(buyers.periods, prices.size, tier + 1, edit ahead)
     for k in 0..lanes {
       weighing.demand[k] = ahead[k] + demand[k]
       weighing.revenue[k] = ahead[k] * next_price + revenue[k]
     }
 
-    for k in 0..lanes { ahead[k] = loyal.later[fare + 1][k] }
-    add_periods(loyal.periods, prices.size, fare + 1, edit ahead)
+    for k in 0..lanes { ahead[k] = loyal.later[tier + 1][k] }
+    add_periods(loyal.periods, prices.size, tier + 1, edit ahead)
     for k in 0..lanes {
       demand[k] += ahead[k]
       revenue[k] += ahead[k] * next_price
@@ -181,40 +192,43 @@ simd fn weigh_with_buy_down(
   }
 }
 
-// Returns the seats to keep back from a fare. The fares below it have to have been asked for. A
-// hold that closes its fare for the whole period may be any number that does so.
-inline fn Limits.hold(edit self, outlook: Outlook, fare: Size) -> [u16; lanes] {
-  require fare <= @known
-  claim @has_hold(fare, result) and @keeps_holds(old self)
+// Returns the seats to keep back from the fare on a rung. Those below it have to have been asked
+// for. A hold that closes its fare for the whole period may be any number that does so.
+pub inline fn Limits.hold(edit self, beliefs: TierBeliefs, rung: Size) -> [u16; lanes] {
+  require @opening.tiers.of_rung[rung] <= @known
 
-  if fare == @known and fare < @weighings.size { @add_hold(outlook) }
-  @holds[fare]
+  // Every fare of the tier has this hold until the period ends.
+  claim @has_hold(@opening.tiers.of_rung[rung], result) and @keeps_holds(old self)
+
+  tier = @opening.tiers.of_rung[rung]
+  if tier == @known and tier < @weighings.size { @add_hold(beliefs) }
+  @holds[tier]
 }
 
-inline fn Limits.add_hold(edit self, outlook: Outlook) {
-  fare = @known
+inline fn Limits.add_hold(edit self, beliefs: TierBeliefs) {
+  tier = @known
   @known += 1
-  if not outlook.has_learned {
-    target = @opening.periods[@period][fare]
-    @pace(fare, [target.keep; lanes], [target.dearer; lanes], [target.extra; lanes])
-  } else if outlook.loyal.is_empty() {
-    @add_weighed_hold(outlook, fare, false)
+  if not beliefs.has_learned {
+    target = @opening.periods[@period][tier]
+    @pace(tier, [target.keep; lanes], [target.dearer; lanes], [target.extra; lanes])
+  } else if beliefs.loyal.is_empty() {
+    @add_weighed_hold(beliefs, tier, false)
   } else {
-    @add_weighed_hold(outlook, fare, true)
+    @add_weighed_hold(beliefs, tier, true)
   }
 }
 
-// Works out a fare's `unsold`, if there is such a fare. That's done a fare ahead, so that the
-// divider has work while the fare below is sold.
-inline fn Limits.look_ahead(edit self, outlook: Outlook, fare: Size, has_buy_down: Bool) {
-  if fare >= @weighings.size { return }
-  weighing = @weighings[fare]
+// Works out a tier's `unsold`, if there is such a tier. That's done a tier ahead, so that the
+// divider has work while the tier below is sold.
+inline fn Limits.look_ahead(edit self, beliefs: TierBeliefs, tier: Size, has_buy_down: Bool) {
+  if tier >= @weighings.size { return }
+  weighing = @weighings[tier]
   if has_buy_down {
     for k in 0..lanes {
       @unsold[k] = 1.0 - weighing.worth[k] * weighing.demand[k] / weighing.revenue[k]
     }
   } else {
-    (buyers, price) = (outlook.buyers[@period * outlook.fares + fare], @prices[fare])
+    (buyers, price) = (beliefs.buyers[@period * @prices.size + tier], @prices[tier])
     for k in 0..lanes {
       @unsold[k] = 1.0 - average_price(buyers[k], price) * weighing.demand[k] / weighing.revenue[k]
     }
@@ -226,22 +240,22 @@ inline fn average_price(buyers: F32, price: F32) -> F32 {
   if buyers > 0.0 { buyers * price / buyers } else { price }
 }
 
-// Fares that are closed from the start, in every lane, take no time and no seats. So they need no
+// Tiers that are closed from the start, in every lane, take no time and no seats. So they need no
 // exact hold.
-inline fn Limits.add_weighed_hold(edit self, outlook: Outlook, fare: Size, has_buy_down: Bool) {
+inline fn Limits.add_weighed_hold(edit self, beliefs: TierBeliefs, tier: Size, has_buy_down: Bool) {
   if @all_closed {
-    @all_closed = @is_surely_closed(@weighings[fare], has_buy_down)
+    @all_closed = @is_surely_closed(@weighings[tier], has_buy_down)
     if @all_closed {
-      @holds[fare] = [u16.max_value(); lanes]
-      @look_ahead(outlook, fare + 1, has_buy_down)
+      @holds[tier] = [u16.max_value(); lanes]
+      @look_ahead(beliefs, tier + 1, has_buy_down)
       return
     }
 
-    for k in 0..lanes { @spread[k] = @weighings[fare].demand[k].sqrt() }
+    for k in 0..lanes { @spread[k] = @weighings[tier].demand[k].sqrt() }
   }
 
   var keep = [F32(0); lanes]
-  weighing = @weighings[fare]
+  weighing = @weighings[tier]
   for k in 0..lanes {
     // With no demand, `unsold` is NaN, which isn't above 0.
     kept = weighing.demand[k] + @spread[k] * normal_quantile(@unsold[k])
@@ -250,18 +264,18 @@ inline fn Limits.add_weighed_hold(edit self, outlook: Outlook, fare: Size, has_b
   }
 
   if has_buy_down {
-    at = @period * outlook.fares + fare
-    (here, next, next_loyal) = (outlook.buyers[at], outlook.buyers[at + 1], outlook.loyal[at + 1])
+    at = @period * @prices.size + tier
+    (here, next, next_loyal) = (beliefs.buyers[at], beliefs.buyers[at + 1], beliefs.loyal[at + 1])
     var extra = [F32(0); lanes]
     for k in 0..lanes { extra[k] = here[k] - at_least(next[k] - next_loyal[k], 0.0) }
-    @pace(fare, keep, @weighings[fare].dearer, extra)
+    @pace(tier, keep, @weighings[tier].dearer, extra)
   } else {
-    @pace(fare, keep, @weighings[fare].dearer, outlook.buyers[@period * outlook.fares + fare])
+    @pace(tier, keep, @weighings[tier].dearer, beliefs.buyers[@period * @prices.size + tier])
   }
 
-  if fare + 1 < @weighings.size {
-    @look_ahead(outlook, fare + 1, has_buy_down)
-    for k in 0..lanes { @spread[k] = @weighings[fare + 1].demand[k].sqrt() }
+  if tier + 1 < @weighings.size {
+    @look_ahead(beliefs, tier + 1, has_buy_down)
+    for k in 0..lanes { @spread[k] = @weighings[tier + 1].demand[k].sqrt() }
   }
 }
 
@@ -276,14 +290,14 @@ inline fn Limits.is_surely_closed(self, weighing: Weighing, has_buy_down: Bool) 
       open[k] = if is_closed { open[k] } else { 1 }
     }
 
-    // A fare that's open in some lane usually is in one of the first.
+    // A tier that's open in some lane usually is in one of the first.
     if (row == 0 or row == 3) and masks.bitmask_x16(k => open[k] != 0) != 0 { return false }
   }
 
   true
 }
 
-// Whether a fare would have all the `seats` kept back from it, by a bound that needs no root or
+// Whether a tier would have all the `seats` kept back from it, by a bound that needs no root or
 // division. `normal_quantile` is `q` times a number from 1.298 to 2.642, and both sides of the test
 // are squared with their signs kept. The thousandth to spare keeps the proof clear of tiny numbers.
 inline fn surely_keeps(seats: F32, demand: F32, unsold: F32) -> Bool {
@@ -313,9 +327,9 @@ inline fn normal_quantile(chance: F32) -> F32 {
   q * (1.298_22 - 0.896_74 * q * q) / (1.0 - 0.848 * q * q)
 }
 
-// Follows the period, as pacing.stet does, until the next fare is expected to close.
-inline fn Limits.pace(edit self, fare: Size, keep: Row, dearer: Row, extra: Row) {
-  edit hold = @holds[fare]
+// Follows the period, as pacing.stet does, until the next tier is expected to close.
+inline fn Limits.pace(edit self, tier: Size, keep: Row, dearer: Row, extra: Row) {
+  edit hold = @holds[tier]
   for k in 0..lanes {
     surplus = @seats[k] - (keep[k] - @passed[k] * dearer[k])
     rest = 1.0 - @passed[k]

@@ -10,15 +10,16 @@ import ./ledger { LaneSales, Ledger }
 import ./marks { lanes }
 import ./scenario { Count, Fare, Method }
 import ./tariff { Ladder }
+import ./tiers { Tiers }
 
 type Row = [F32; lanes]
 
 pub type Outlook {
   method: Method,
   pace: Pace,
-  fares: Size,
-  rungs: List<Size>,  // Where each of the scenario's fares comes in a period's beliefs.
-  buyers: List<Row>,  // By period, and then by fare. It's empty if the method never learns.
+  fare_count: Size,
+  rungs: List<Size>,  // The rung of each of the scenario's fares, as in a `Ladder`.
+  buyers: List<Row>,  // By period, and then by rung. It's empty if the method never learns.
   loyal: List<Row>,   // The same. It's empty if the method takes all buyers to be loyal.
   opening_high_payers: F64,
   has_learned: Bool = false,
@@ -35,16 +36,18 @@ pub fn Outlook.new(fares: [Fare], moments_per_period: Count, take method: Method
   pace = Pace { gain: 1.0 / F32(method.memory), per_moment: 1.0 / F32(moments_per_period) }
   opening_high_payers = Forecast(fares).high_payers()
   rungs = List.filled_by(fares.size, at => Size(at))
-  Outlook { method, pace, fares: fares.size, rungs, buyers, loyal, opening_high_payers }
+  Outlook { method, pace, fare_count: fares.size, rungs, buyers, loyal, opening_high_payers }
 }
 
 // Call this as each season starts. What's believed of each fare moves with it, and stays as it is.
 pub fn Outlook.reprice(edit self, ladder: Ladder, listed: [Fare]) {
   if @rungs == ladder.rungs { return }
 
-  for period in 0..@buyers.size / @fares {
-    ladder.rearrange(edit @buyers.chunk(period, @fares), @rungs)
-    if not @loyal.is_empty() { ladder.rearrange(edit @loyal.chunk(period, @fares), @rungs) }
+  for period in 0..@buyers.size / @fare_count {
+    ladder.rearrange(edit @buyers.chunk(period, @fare_count), @rungs)
+    if not @loyal.is_empty() {
+      ladder.rearrange(edit @loyal.chunk(period, @fare_count), @rungs)
+    }
   }
 
   @rungs = ladder.rungs
@@ -55,16 +58,20 @@ pub fn Outlook.reprice(edit self, ladder: Ladder, listed: [Fare]) {
 pub simd fn Outlook.high_payers(self) -> [F64; lanes] {
   if not @has_learned { return [@opening_high_payers; lanes] }
 
-  loyal = if @loyal.is_empty() { @buyers[..] } else { @loyal[..] }
+  loyal = @loyal_buyers()
   var totals = [0.0; lanes]
-  for first in 0..@buyers.size by @fares {
-    for fare in 1..@fares {
-      row = if fare == 1 { @buyers[first + fare] } else { loyal[first + fare] }
+  for first in 0..@buyers.size by @fare_count {
+    for rung in 1..@fare_count {
+      row = if rung == 1 { @buyers[first + rung] } else { loyal[first + rung] }
       for k in 0..lanes { totals[k] += F64(row[k]) }
     }
   }
 
   totals
+}
+
+inline fn Outlook.loyal_buyers(self) -> [Row] {
+  if @loyal.is_empty() { @buyers[..] } else { @loyal[..] }
 }
 
 inline fn at_least(x: F32, low: F32) -> F32 {

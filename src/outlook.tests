@@ -50,22 +50,23 @@ fn expect_plain_limits(scenario: Scenario, seed: u64) {
   method = scenario.methods[Int(seed % 5)]
   (periods, fares) = (scenario.periods(), scenario.fares.size)
   var rng = random.new(seed), plain = List.filled(lanes, Forecast(scenario.fares))
-  var outlook = Outlook(scenario.fares, 60, method), limits = FareLimits(scenario.fares)
-  var ledger = Ledger(fares)
+  var outlook = Outlook(scenario.fares, 60, method), limits = Limits(scenario.fares)
+  var sums = TierSums(Tiers(samples.listed_prices(scenario))), ledger = Ledger(fares)
   for _ in 0..3 {
     plans = plain.map(forecast => forecast.plan())
     var sales = List.filled(lanes, Sales(periods, fares, 60))
-    limits.start_departure(outlook)
+    sums.add_up(outlook)
+    limits.start_departure(sums.beliefs(outlook))
     for period in 0..periods {
       var left = [u16(0); lanes]
       most = 1 + rng.below(20)
       for k in 0..lanes { left[k] = u16(rng.below(most + 1)) }
-      limits.start_period(outlook, period, left)
+      limits.start_period(sums.beliefs(outlook), period, left)
       expected = List.filled_by(lanes, k => plans[k].holds(period, left[k]))
-      for fare in 0..fares {
-        hold = limits.hold(outlook, fare)
+      for rung in 0..fares {
+        hold = limits.hold(sums.beliefs(outlook), rung)
         for k in 0..lanes {
-          expect min(hold[k], left[k]) == min(expected[k][fare], left[k])
+          expect min(hold[k], left[k]) == min(expected[k][rung], left[k])
         }
       }
 

@@ -1,87 +1,45 @@
-// Plans fares that cost the same as one fare. Those at one price make up a *tier*, and limits.stet
-// sees only the tiers.
+// Turns an outlook's beliefs by rung into beliefs by tier, as `forecast.merged` does.
 part of outlook
 
-// The limits of a season's fares, in the order of their prices.
-pub type FareLimits {
-  tiers: List<Size>,        // Each fare's tier.
-  merged: Outlook? = none,  // If any fares are tied, the departure's outlook by tier.
-  by_tier: Limits,
-}
-  claim every method { @tiers == old @tiers }
+// What an outlook expects, by period and then by tier. Limits are set from nothing else of it.
+pub data TierBeliefs { has_learned: Bool, buyers: [Row], loyal: [Row] }
 
-// Whether each fare shares a tier with the one below it just when it costs the same.
-spec fn are_tiers(tiers: [Size], fares: [Fare]) -> Bool {
-  tiers.size == fares.size and every at in 1..fares.size {
-    tiers[at] == tiers[at - 1] + Int(fares[at].price != fares[at - 1].price)
+// The space in which tied fares' beliefs are added up. It stays empty if there are no ties.
+pub type TierSums { tiers: Tiers, buyers: List<Row> = [], loyal: List<Row> = [] }
+
+pub fn TierSums.new(take tiers: Tiers) -> TierSums { TierSums { tiers } }
+
+// Call this as each departure starts.
+pub inline fn TierSums.add_up(edit self, outlook: Outlook) {
+  if not @tiers.have_ties() { return }
+  add_up_tiers(@tiers, outlook.buyers, outlook.loyal_buyers(), edit @buyers)
+  add_up_tiers(@tiers, outlook.loyal, outlook.loyal_buyers(), edit @loyal)
+}
+
+// Takes the outlook that was last added up. With no ties, its own rows are already by tier.
+pub inline fn TierSums.beliefs(self, outlook: Outlook) -> TierBeliefs {
+  has_learned = outlook.has_learned
+  if @tiers.have_ties() {
+    TierBeliefs { has_learned, buyers: @buyers, loyal: @loyal }
+  } else {
+    TierBeliefs { has_learned, buyers: outlook.buyers, loyal: outlook.loyal }
   }
 }
 
-pub fn FareLimits.new(fares: [Fare]) -> FareLimits {
-  claim are_tiers(result.tiers, fares)
-
-  var prices = List<u32>(), tiers = List<Size>()
-  for at, fare in fares {
-    invariant at == 0
-      or tiers[at - 1] == prices.size - 1 and prices.last() == fares[at - 1].price.units
-
-    price = u32(fare.price.units)
-    if prices.last() != price { prices.push(price) }
-    tiers.push(prices.size - 1)
-  }
-
-  FareLimits { tiers, by_tier: Limits(prices, Forecast(fares).plan()) }
-}
-
-pub inline fn FareLimits.start_departure(edit self, outlook: Outlook) {
-  count = @by_tier.prices.size
-  if count < @tiers.size { @merged = outlook.merged(@tiers, count) }
-  @by_tier.start_departure(@merged else outlook)
-}
-
-pub inline fn FareLimits.start_period(
-  edit self,
-  outlook: Outlook,
-  period: Size,
-  left: [u16; lanes],
-) {
-  @by_tier.start_period(@merged else outlook, period, left)
-}
-
-pub inline fn FareLimits.hold(edit self, outlook: Outlook, fare: Size) -> [u16; lanes] {
-  // Every fare of the tier has this hold until the period ends.
-  claim @by_tier.has_hold(@tiers[fare], result) and @by_tier.keeps_holds(old @by_tier)
-
-  @by_tier.hold(@merged else outlook, @tiers[fare])
-}
-
-// Returns an outlook with one fare for each of `count` tiers, as `forecast.merged` does. It's only
-// for setting limits.
-fn Outlook.merged(self, tiers: [Size], count: Size) -> Outlook {
-  loyal = if @loyal.is_empty() { @buyers[..] } else { @loyal[..] }
-  Outlook {
-    ..self,
-    fares: count,
-    buyers: add_up_tiers(tiers, @buyers, loyal),
-    loyal: add_up_tiers(tiers, @loyal, loyal),
-  }
-}
-
-// By period and then by tier, the first fare's row of `firsts` plus the others' rows of `others`.
-simd fn add_up_tiers(tiers: [Size], firsts: [Row], others: [Row]) -> List<Row> {
-  var sums = List<Row>()
-  sums.reserve(firsts.size)
-  for from in 0..firsts.size by tiers.size {
-    for fare, tier in tiers {
-      if fare > 0 and tier == tiers[fare - 1] {
-        row = others[from + fare]
-        edit sum = sums[sums.size - 1]
+// In each period, a tier's sum is its first fare's row of `firsts` plus the others' rows of
+// `others`.
+simd fn add_up_tiers(tiers: Tiers, firsts: [Row], others: [Row], edit sums: List<Row>) {
+  (rungs, periods) = (tiers.of_rung.size, firsts.size / tiers.of_rung.size)
+  sums.clear()
+  sums.reserve(periods * tiers.prices.size)
+  for period in 0..periods {
+    for rung, tier in tiers.of_rung {
+      if edit sums.get(period * tiers.prices.size + tier) is some(sum) {
+        row = others[period * rungs + rung]
         for k in 0..lanes { sum[k] += row[k] }
       } else {
-        sums.push(firsts[from + fare])
+        sums.push(firsts[period * rungs + rung])
       }
     }
   }
-
-  sums
 }

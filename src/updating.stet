@@ -12,15 +12,15 @@ pub inline fn Outlook.learn(edit self, period: Size, edit ledger: Ledger) {
   if not @has_learned { ledger.show_all() }
 
   pace = @pace
-  edit buyers = @buyers.chunk(period, @fares)
+  edit buyers = @buyers.chunk(period, @fare_count)
   match @method.forecast {
     :fixed => {}
     :sales => learn_sales(edit buyers, ledger, pace)
     :unconstrained => learn_unconstrained(edit buyers, ledger, pace)
-    :measured => learn_measured(edit buyers, edit @loyal.chunk(period, @fares), ledger, pace)
+    :measured => learn_measured(edit buyers, edit @loyal.chunk(period, @fare_count), ledger, pace)
     :sell_up => {
       sell_up = F32(@method.sell_up_percent[period]) / 100.0
-      learn_sell_up(edit buyers, edit @loyal.chunk(period, @fares), ledger, pace, sell_up)
+      learn_sell_up(edit buyers, edit @loyal.chunk(period, @fare_count), ledger, pace, sell_up)
     }
   }
 }
@@ -50,11 +50,11 @@ inline fn sold(sales: LaneSales, k: Size) -> F32 {
 }
 
 simd fn learn_sales(edit buyers: [Row], ledger: Ledger, pace: Pace) {
-  for fare, edit belief in buyers {
-    if ledger.entries[fare].is_blank() {
+  for rung, edit belief in buyers {
+    if ledger.entries[rung].is_blank() {
       for k in 0..lanes { belief[k] = pace.faded(belief[k], belief[k]) }
     } else {
-      sales = ledger.fares[fare]
+      sales = ledger.fares[rung]
       for k in 0..lanes {
         belief[k] = pace.corrected(belief[k], sold(sales, k) - belief[k])
       }
@@ -64,14 +64,14 @@ simd fn learn_sales(edit buyers: [Row], ledger: Ledger, pace: Pace) {
 
 simd fn learn_unconstrained(edit buyers: [Row], ledger: Ledger, pace: Pace) {
   var moments_open = [F32(0); lanes], share = [F32(0); lanes]
-  for fare in ledger.first..buyers.size {
-    edit belief = buyers[fare]
-    if ledger.entries[fare].is_blank() {
+  for rung in ledger.first..buyers.size {
+    edit belief = buyers[rung]
+    if ledger.entries[rung].is_blank() {
       for k in 0..lanes { belief[k] = pace.faded(belief[k], belief[k] * share[k]) }
       continue
     }
 
-    sales = ledger.fares[fare]
+    sales = ledger.fares[rung]
     for k in 0..lanes {
       moments_open[k] += F32(sales.moments_cheapest[k])
       share[k] = moments_open[k] * pace.per_moment
@@ -82,12 +82,12 @@ simd fn learn_unconstrained(edit buyers: [Row], ledger: Ledger, pace: Pace) {
 
 simd fn learn_measured(edit buyers: [Row], edit loyal: [Row], ledger: Ledger, pace: Pace) {
   var undercut = Undercut { moments: [0.0; lanes], share: [0.0; lanes] }
-  for fare in ledger.first..buyers.size {
-    undercut.learn_loyal(edit loyal[fare], ledger, fare, pace)
-    if not ledger.entries[fare].was_cheapest { continue }
+  for rung in ledger.first..buyers.size {
+    undercut.learn_loyal(edit loyal[rung], ledger, rung, pace)
+    if not ledger.entries[rung].was_cheapest { continue }
 
-    sales = ledger.fares[fare]
-    edit belief = buyers[fare]
+    sales = ledger.fares[rung]
+    edit belief = buyers[rung]
     for k in 0..lanes {
       moments = F32(sales.moments_cheapest[k])
       undercut.add(k, moments, pace)
@@ -111,11 +111,11 @@ simd fn learn_sell_up(
   var surprise = [F32(0); lanes], willing = F32(1)
   for _ in 0..ledger.first { willing *= sell_up }
   pool = buyers[0]
-  for fare in ledger.first..buyers.size {
-    undercut.learn_loyal(edit loyal[fare], ledger, fare, pace)
-    if ledger.entries[fare].was_cheapest {
-      sales = ledger.fares[fare]
-      steady = if fare == 0 { nobody[..] } else { loyal[fare][..] }
+  for rung in ledger.first..buyers.size {
+    undercut.learn_loyal(edit loyal[rung], ledger, rung, pace)
+    if ledger.entries[rung].was_cheapest {
+      sales = ledger.fares[rung]
+      steady = if rung == 0 { nobody[..] } else { loyal[rung][..] }
       for k in 0..lanes {
         moments = F32(sales.moments_cheapest[k])
         undercut.add(k, moments, pace)
@@ -131,8 +131,8 @@ simd fn learn_sell_up(
   for k in 0..lanes { shoppers[k] = at_least(pool[k] + surprise[k], 0.0) }
 
   willing = 1.0
-  for fare, edit belief in buyers {
-    steady = if fare == 0 { nobody[..] } else { loyal[fare][..] }
+  for rung, edit belief in buyers {
+    steady = if rung == 0 { nobody[..] } else { loyal[rung][..] }
     for k in 0..lanes {
       belief[k] = pace.corrected(belief[k], shoppers[k] * willing + steady[k] - belief[k])
     }
@@ -149,9 +149,9 @@ inline fn Undercut.add(edit self, k: Size, moments: F32, pace: Pace) {
   @share[k] = @moments[k] * pace.per_moment
 }
 
-inline fn Undercut.learn_loyal(self, edit loyal: Row, ledger: Ledger, fare: Size, pace: Pace) {
-  if ledger.entries[fare].was_undercut {
-    sales = ledger.fares[fare]
+inline fn Undercut.learn_loyal(self, edit loyal: Row, ledger: Ledger, rung: Size, pace: Pace) {
+  if ledger.entries[rung].was_undercut {
+    sales = ledger.fares[rung]
     for k in 0..lanes {
       loyal[k] = pace.corrected(loyal[k], F32(sales.over_cheaper[k]) - loyal[k] * @share[k])
     }
