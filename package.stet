@@ -7,5 +7,6 @@ limits src/main.stet
   // A forecast never sees who came or what they would pay, so its modules aren't on these lines.
   only src/main, src/block, src/replay may use src/market.stet
   only src/block, src/hindsight may use src/booking.stet
-  only src/block, src/audit may use src/hindsight.stet
+  only src/audit may use src/hindsight.stet
+  only src/audit may use src/block.Block.watch_season
   only src/replay may use src/cabin.stet

@@ -45,22 +45,27 @@ fn add_block(edit totals: [Losses], scenario: Scenario, market: Market, scope: S
 
   var airlines = scenario.methods.map(method => fleet.new_airline(scenario, method))
   var space = Workspace(scenario)
-  for season in 0..scope.to_season {
-    ladder = market.tariff.seasons[season]
-    at = season + 1 - scope.from_season
-    if at == 0 or at > 0 and ladder != market.tariff.seasons[season - 1] {
-      flight = Flight { seats: u16(scenario.seats), prices: ladder.prices }
-      space.hindsight = Hindsight(flight, airlines.size, max(from - first_lane, 0), block.size)
-    }
 
-    _ = block.fly_season(
+  // The seasons before the scope are only flown for the forecasts to learn from.
+  first_season = scope.from_season - 1
+  for season in 0..first_season {
+    (ladder, demand) = (market.tariff.seasons[season], market.seasons[season])
+    _ = block.fly_season(scenario, ladder, demand, season, edit airlines, edit space)
+  }
+
+  for season in first_season..scope.to_season {
+    (ladder, demand) = (market.tariff.seasons[season], market.seasons[season])
+    flight = Flight { seats: u16(scenario.seats), prices: ladder.prices }
+    var hindsight = Hindsight(flight, airlines.size, max(from - first_lane, 0), block.size)
+    _ = block.watch_season(
       scenario,
       ladder,
-      market.seasons[season],
+      demand,
       season,
       edit airlines,
       edit space,
+      edit hindsight,
     )
-    if edit space.hindsight is some(hindsight) { totals[at].add(hindsight.end_season()) }
+    totals[season - first_season].add(hindsight.losses)
   }
 }

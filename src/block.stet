@@ -2,9 +2,8 @@
 part proofs/block
 
 import masks
-import ./booking
+import ./booking { Stretch }
 import ./fare_gap { Takings }
-import ./hindsight { Hindsight }
 import ./ledger { Ledger, flown }
 import ./market { Demand, Draws, Span, Stream, Streams }
 import ./marks { Marks, lanes }
@@ -27,6 +26,28 @@ pub fn Season.takings(self, lane: Size) -> Takings {
 // Whether its revenue is the sum of its tickets, and also the sum of its lanes' revenues.
 pub spec fn Season.is_exact(self, prices: [u32]) -> Bool {
   @totals.is_exact(prices) and @totals.revenue == @lane_revenues.sum()
+}
+
+// Is shown every traveler and every sale of a season. It can only read them, so it changes no sale.
+pub trait Watcher {
+  // Called once for each stretch, even if every cabin is full.
+  see_travelers(edit self, stretch: Stretch)
+    proved require booking.are_in_order(stretch.floors)
+
+  // Called as soon as an airline has sold a stretch, which began `first` moments into its period.
+  see_sale(edit self, airline: Size, stretch: Stretch, first: u16, ledger: Ledger)
+
+  // Called once every airline has sold the whole departure.
+  end_departure(edit self)
+}
+
+// The watcher of a season that nobody looks back at.
+data Unwatched {}
+
+Unwatched is Watcher {
+  fn see_travelers(edit self, _stretch: Stretch) {}
+  fn see_sale(edit self, _airline: Size, _stretch: Stretch, _first: u16, _ledger: Ledger) {}
+  fn end_departure(edit self) {}
 }
 
 // The space in which an airline sells a departure.
@@ -61,7 +82,6 @@ pub type Workspace {
   ladder: Ladder? = none,  // The desks set their limits from this one.
   draws: Draws,
   marks: List<Marks> = [],
-  pub hindsight: Hindsight? = none,  // If there is one, it's shown every traveler and every sale.
 }
 
 // A departure whose marks would be more than `max_sets` is drawn and sold a *leg* at a time. Each
@@ -102,7 +122,6 @@ spec fn Block.meets(
     }
 }
 
-// Each departure's travelers are drawn once, and every airline sells to them.
 pub fn Block.fly_season(
   self,
   scenario: Scenario,
@@ -111,6 +130,22 @@ pub fn Block.fly_season(
   season: Int,
   edit airlines: [Outlook],
   edit space: Workspace,
+) -> List<Season> {
+  var nobody = Unwatched {}
+  @watch_season(scenario, ladder, demand, season, edit airlines, edit space, edit nobody)
+}
+
+// Flies a season, and shows it to a watcher. Each departure's travelers are drawn once, and every
+// airline sells to them.
+pub fn Block.watch_season(
+  self,
+  scenario: Scenario,
+  ladder: Ladder,
+  demand: Demand,
+  season: Int,
+  edit airlines: [Outlook],
+  edit space: Workspace,
+  edit watcher: any Watcher,
 ) -> List<Season> {
   require space.desks.all(desk => desk.seats == scenario.seats)
   claim result.size == airlines.size
@@ -150,9 +185,7 @@ pub fn Block.fly_season(
         invariant @meets(demand, number, spans[from..to], sets, space.marks, at)
 
         demand.draw(streams, span, edit space.draws, edit space.marks.chunk(at, sets))
-        if edit space.hindsight is some(hindsight) {
-          hindsight.see_travelers(demand.stretch(span, space.marks.chunk(at, sets)))
-        }
+        watcher.see_travelers(demand.stretch(span, space.marks.chunk(at, sets)))
       }
 
       leg = Leg {
@@ -179,15 +212,14 @@ pub fn Block.fly_season(
           demand,
           leg,
           edit sold[at],
-          edit space.hindsight,
-          at,
+          (stretch, first, ledger) => watcher.see_sale(at, stretch, first, ledger),
           proof_only(self),
           proof_only(number),
         )
       }
     }
 
-    if edit space.hindsight is some(hindsight) { hindsight.end_departure() }
+    watcher.end_departure()
   }
 
   prove every counts in sold {
@@ -211,8 +243,7 @@ simd fn Desk.sell(
   demand: Demand,
   leg: Leg,
   edit sold: [[u32; lanes]],
-  edit hindsight: Hindsight?,
-  method: Size,
+  see_sale: fn(Stretch, u16, Ledger),
   block: ProofOnly<Block>,
   departure: ProofOnly<u32>,
 ) {
@@ -248,9 +279,7 @@ simd fn Desk.sell(
         rung => @limits.hold(beliefs, rung),
       )
 
-      if edit hindsight is some(watching) {
-        watching.see_sale(method, stretch, u16(span.first), @ledger)
-      }
+      see_sale(stretch, u16(span.first), @ledger)
     }
 
     if span.ends_period {

@@ -1,3 +1,4 @@
+import ./hindsight { Hindsight }
 import ./losses { Flight }
 import ./market { Market }
 import ./samples
@@ -35,15 +36,12 @@ test "legs change no losses, and looking back changes nothing that's sold or lea
   var found = List<losses.Losses>()
   for max_sets in [space.max_sets, 0, 2 * demand.sets()] {
     var airlines = copy opening
-    var watched = Workspace {
-      ..space,
-      max_sets,
-      hindsight: Hindsight(flight, airlines.size, 0, lanes),
-    }
-
-    expect block.fly_season(scenario, ladder, demand, 0, edit airlines, edit watched) == expected
+    var sized = Workspace { ..space, max_sets }
+    var hindsight = Hindsight(flight, airlines.size, 0, lanes)
+    expect expected
+      == block.watch_season(scenario, ladder, demand, 0, edit airlines, edit sized, edit hindsight)
     expect airlines == unwatched
-    if edit watched.hindsight is some(hindsight) { found.push(hindsight.end_season()) }
+    found.push(hindsight.losses)
   }
 
   expect found == [found[0], found[0], found[0]]

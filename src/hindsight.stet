@@ -1,6 +1,5 @@
-// Watches a block's sales, and keeps what no forecast may see: the top fare of everyone who came.
-//
-// It only ever reads the airlines' ledgers, so looking back can't change a sale.
+// Watches a block's season, and keeps what no forecast may see: the top fare of everyone who came.
+import ./block { Watcher }
 import ./booking { Stretch }
 import ./ledger { Ledger }
 import ./losses { Flight, Losses, Manifest, Turnout }
@@ -10,7 +9,7 @@ pub type Hindsight {
   flight: Flight,
   from_lane: Size,  // Only the block's lanes in this range count.
   to_lane: Size,
-  losses: Losses,  // Of the season so far.
+  pub readonly losses: Losses,  // Of the season so far.
 
   // The departure that's on sale.
   crowd: Crowd,
@@ -36,13 +35,6 @@ fn Crowd.new(flight: Flight) -> Crowd {
   Crowd { turnout: Turnout(fares), ledger: Ledger(fares), left: [flight.seats; lanes] }
 }
 
-// Call this once for each stretch, even if every cabin is full.
-pub fn Hindsight.see_travelers(edit self, stretch: Stretch) {
-  proved require booking.are_in_order(stretch.floors)
-
-  @crowd.add(stretch)
-}
-
 simd fn Crowd.add(edit self, stretch: Stretch) {
   proved require booking.are_in_order(stretch.floors)
 
@@ -56,50 +48,43 @@ simd fn Crowd.add(edit self, stretch: Stretch) {
   for fare, edit tickets in @turnout.all_open { tickets = @ledger.sold[fare] }
 }
 
-// Call this as soon as a method has sold a stretch, which began `first` moments into its period.
-//
-// A traveler flies just if they come before their top fare closes. Within a period the cheapest
-// open fare only rises, so a fare closes once it and those below it have had their time as the
-// cheapest.
-pub simd fn Hindsight.see_sale(
-  edit self,
-  method: Size,
-  stretch: Stretch,
-  first: u16,
-  ledger: Ledger,
-) {
-  // No method's sale reaches the crowd, from which the ceiling and all open are worked out.
-  claim identical(self, Hindsight { ..old self, manifests: @manifests })
+pub Hindsight is Watcher {
+  fn see_travelers(edit self, stretch: Stretch) { @crowd.add(stretch) }
 
-  edit manifest = @manifests[method]
-  var open_for = [u16(0); lanes], closed_at: Bytes = [0; lanes]
-  for fare in ledger.first..ledger.fares.size {
-    if ledger.entries[fare].was_cheapest {
-      moments = ledger.fares[fare].moments_cheapest
-      for k in 0..lanes { open_for[k] += moments[k] }
-      for k in 0..lanes { closed_at[k] = u8(open_for[k].saturating_sub(first)) }
+  // A traveler flies just if they come before their top fare closes. Within a period the cheapest
+  // open fare only rises, so a fare closes once it and those below it have had their time as the
+  // cheapest.
+  simd fn see_sale(edit self, method: Size, stretch: Stretch, first: u16, ledger: Ledger) {
+    // No method's sale reaches the crowd, from which the ceiling and all open are worked out.
+    claim identical(self, Hindsight { ..old self, manifests: @manifests })
+
+    edit manifest = @manifests[method]
+    var open_for = [u16(0); lanes], closed_at: Bytes = [0; lanes]
+    for fare in ledger.first..ledger.fares.size {
+      if ledger.entries[fare].was_cheapest {
+        moments = ledger.fares[fare].moments_cheapest
+        for k in 0..lanes { open_for[k] += moments[k] }
+        for k in 0..lanes { closed_at[k] = u8(open_for[k].saturating_sub(first)) }
+      }
+
+      var flew = stretch.affords[fare].count_before(closed_at)
+      if stretch.affords.get(fare + 1) is some(dearer) {
+        richer = dearer.count_before(closed_at)
+        for k in 0..lanes { flew[k] -= richer[k] }
+      }
+
+      edit passengers = manifest.top_fares[fare]
+      for k in 0..lanes { passengers[k] += flew[k] }
+      manifest.tickets[fare] = ledger.sold[fare]
     }
-
-    var flew = stretch.affords[fare].count_before(closed_at)
-    if stretch.affords.get(fare + 1) is some(dearer) {
-      richer = dearer.count_before(closed_at)
-      for k in 0..lanes { flew[k] -= richer[k] }
-    }
-
-    edit passengers = manifest.top_fares[fare]
-    for k in 0..lanes { passengers[k] += flew[k] }
-    manifest.tickets[fare] = ledger.sold[fare]
-  }
-}
-
-// Call this once every method has sold the whole departure.
-pub fn Hindsight.end_departure(edit self) {
-  for lane in @from_lane..@to_lane {
-    @losses.add_departure(@flight, @crowd.turnout, @manifests, lane)
   }
 
-  @crowd = Crowd(@flight)
-  @manifests.fill(Manifest(@flight.prices.size))
-}
+  fn end_departure(edit self) {
+    for lane in @from_lane..@to_lane {
+      @losses.add_departure(@flight, @crowd.turnout, @manifests, lane)
+    }
 
-pub fn Hindsight.end_season(edit self) -> Losses { replace(edit @losses, Losses(@manifests.size)) }
+    @crowd = Crowd(@flight)
+    @manifests.fill(Manifest(@flight.prices.size))
+  }
+}
