@@ -1,5 +1,5 @@
 // Flies 64 lanes through a season, under several methods at once.
-part proofs/block
+part legs, desk, proofs/block
 
 import masks
 import ./booking { Stretch }
@@ -50,31 +50,6 @@ Unwatched is Watcher {
   fn end_departure(edit self) {}
 }
 
-// The space in which an airline sells a departure.
-type Desk { seats: u16, sums: TierSums, limits: Limits, ledger: Ledger, left: [u16; lanes] }
-  // No lane ever has more passengers than seats.
-  claim every k in 0..lanes { @ledger.aboard(k) + @left[k] == @seats }
-
-fn Desk.new(scenario: Scenario, ladder: Ladder) -> Desk {
-  claim result.seats == scenario.seats
-
-  Desk {
-    seats: u16(scenario.seats),
-    sums: TierSums(Tiers(ladder.prices)),
-    limits: Limits(ladder.fares(scenario.fares)),
-    ledger: Ledger(scenario.fares.size),
-    left: [u16(scenario.seats); lanes],
-  }
-}
-
-// An airline's first limits owe nothing to the customers, or to the shocks but for their prices.
-pub proof fn a_new_desk_knows_no_customers(a: Scenario, b: Scenario, ladder: Ladder) {
-  require a.seats == b.seats, identical(a.fares, b.fares)
-  claim if Desk(a, ladder) returns first and Desk(b, ladder) returns second {
-    identical(first, second)
-  }
-}
-
 // The space in which a block's seasons are flown.
 pub type Workspace {
   max_sets: Size,
@@ -88,38 +63,6 @@ pub type Workspace {
 // airline then needs a desk of its own, which is about as large as two sets for each fare.
 pub fn Workspace.new(scenario: Scenario) -> Workspace {
   Workspace { max_sets: max(2 * scenario.methods.size * scenario.fares.size, 1024), draws: Draws() }
-}
-
-// Some of a departure's stretches, in a row, and their travelers.
-data Leg {
-  spans: [Span],
-  sets: Size,  // How many of the marks each stretch has.
-  marks: [Marks],
-  is_first: Bool,
-  is_last: Bool,
-}
-
-// Whether the first `count` stretches have the travelers that each lane of a block meets in one
-// departure. Nothing about the methods comes into it.
-spec fn Block.meets(
-  self,
-  demand: Demand,
-  departure: u32,
-  spans: [Span],
-  sets: Int,
-  marks: [Marks],
-  count: Int,
-) -> Bool {
-  0 <= sets
-    and count <= spans.size
-    and count * sets <= marks.size
-    and @first_lane <= (1 << 32) - lanes
-    and every at in 0..count {
-      every k in 0..lanes {
-        stream = Stream(@seed, u32(@first_lane + k), departure)
-        demand.shows(spans[at], marks[at * sets..(at + 1) * sets], k, stream)
-      }
-    }
 }
 
 pub fn Block.fly_season(
@@ -233,72 +176,6 @@ pub fn Block.watch_season(
 
 spec fn fits(sold: [[u32; lanes]], seats: Int) -> Bool {
   every k in 0..lanes { flown(sold, k) <= seats }
-}
-
-// Sells a leg, and learns from each period as it ends. That can't change the departure's later
-// limits, which don't depend on what was expected of an earlier period.
-simd fn Desk.sell(
-  edit self,
-  edit outlook: Outlook,
-  demand: Demand,
-  leg: Leg,
-  edit sold: [[u32; lanes]],
-  see_sale: fn(Stretch, u16, Ledger),
-  block: ProofOnly<Block>,
-  departure: ProofOnly<u32>,
-) {
-  // Every method meets the same travelers.
-  proved require block.meets(demand, departure, leg.spans, leg.sets, leg.marks, leg.spans.size)
-
-  claim @seats == old @seats
-  claim every k in 0..lanes {
-    flown(sold, k) <= flown(old sold, k) + if leg.is_last { @seats } else { 0 }
-  }
-
-  if leg.is_first {
-    @sums.add_up(outlook)
-    @limits.start_departure(@sums.beliefs(outlook))
-  }
-
-  for at, span in leg.spans {
-    if has_seats(@left) {
-      beliefs = @sums.beliefs(outlook)
-      if span.first == 0 { @limits.start_period(beliefs, span.period, @left) }
-      stretch = demand.stretch(span, leg.marks.chunk(at, leg.sets))
-
-      // So the claims of `sell_stretch` are about those travelers.
-      prove every k in 0..lanes {
-        stream = Stream(block.seed, u32(block.first_lane + k), departure)
-        stretch.shows(k, demand.arrivals(stream, span.period, span.first, span.moments))
-      }
-
-      _ = booking.sell_stretch(
-        stretch,
-        edit @left,
-        edit @ledger,
-        rung => @limits.hold(beliefs, rung),
-      )
-
-      see_sale(stretch, u16(span.first), @ledger)
-    }
-
-    if span.ends_period {
-      outlook.learn(span.period, edit @ledger)
-      @ledger.end_period()
-    }
-  }
-
-  if leg.is_last {
-    outlook.end_departure()
-    @ledger.end_departure(@seats, edit sold)
-    @left = [@seats; lanes]
-  }
-}
-
-inline fn has_seats(left: [u16; lanes]) -> Bool {
-  claim result == any k in 0..lanes { left[k] > 0 }
-
-  masks.bitmask_x32(k => left[k] | left[k + 32] != 0) != 0
 }
 
 // By fare, what one lane sold, and what the first `count` lanes sold together.
