@@ -52,17 +52,31 @@ Unwatched is Watcher {
 
 // The space in which a block's seasons are flown.
 pub type Workspace {
-  max_sets: Size,
+  max_sets: Size,  // The most marks that a leg should have.
   desks: List<Desk> = [],
   ladder: Ladder? = none,  // The desks set their limits from this one.
   draws: Draws,
   marks: List<Marks> = [],
 }
 
-// A departure whose marks would be more than `max_sets` is drawn and sold a *leg* at a time. Each
-// airline then needs a desk of its own, which is about as large as two sets for each fare.
+// A departure that's sold in legs needs a desk for each airline, and a desk is about as large as
+// two sets of marks for each fare. So a leg may be that large too.
 pub fn Workspace.new(scenario: Scenario) -> Workspace {
   Workspace { max_sets: max(2 * scenario.methods.size * scenario.fares.size, 1024), draws: Draws() }
+}
+
+// Makes room for a season. The airlines can share a desk if each sells a departure in one go.
+fn Workspace.prepare(edit self, scenario: Scenario, ladder: Ladder, legs: Legs, airlines: Size) {
+  claim if have_seats(old @desks, scenario.seats) { have_seats(@desks, scenario.seats) }
+
+  if @ladder != ladder { (@ladder, @desks) = (ladder, []) }
+  desks = if legs.size == legs.spans.size { 1 } else { airlines }
+  while @desks.size < desks { @desks.push(Desk(scenario, ladder)) }
+  @marks.grow_to(legs.size * legs.sets, Marks.empty())
+}
+
+spec fn have_seats(desks: [Desk], seats: Int) -> Bool {
+  every desk in desks { desk.seats == seats }
 }
 
 pub fn Block.fly_season(
@@ -78,8 +92,7 @@ pub fn Block.fly_season(
   @watch_season(scenario, ladder, demand, season, edit airlines, edit space, edit nobody)
 }
 
-// Flies a season, and shows it to a watcher. Each departure's travelers are drawn once, and every
-// airline sells to them.
+// Flies a season, and shows it to a watcher.
 pub fn Block.watch_season(
   self,
   scenario: Scenario,
@@ -101,68 +114,16 @@ pub fn Block.watch_season(
   }
 
   for edit airline in airlines { airline.reprice(ladder, scenario.fares) }
-  if space.ladder != ladder { (space.ladder, space.desks) = (ladder, []) }
+  legs = Legs(demand, space.max_sets)
+  space.prepare(scenario, ladder, legs, airlines.size)
 
-  (spans, sets) = (demand.spans(), demand.sets())
-  leg_size = (space.max_sets / sets).clamp(1, spans.size)
-  desks = if leg_size == spans.size { 1 } else { airlines.size }
-  while space.desks.size < desks { space.desks.push(Desk(scenario, ladder)) }
-  space.marks.grow_to(leg_size * sets, Marks.empty())
   var sold = List.filled(airlines.size, List.filled(scenario.fares.size, [u32(0); lanes]))
-
   for departure in 0..scenario.departures_per_season {
+    invariant have_seats(space.desks, scenario.seats)
     invariant every counts in sold { fits(counts, scenario.seats * departure) }
 
     number = scenario.departure_number(season, departure)
-    streams = Streams(@seed, @first_lane, number)
-    for from in 0..spans.size by leg_size {
-      invariant every counts in sold {
-        fits(
-          counts,
-          scenario.seats * departure + if from < spans.size { 0 } else { scenario.seats },
-        )
-      }
-
-      to = min(from + leg_size, spans.size)
-      for at, span in spans[from..to] {
-        invariant @meets(demand, number, spans[from..to], sets, space.marks, at)
-
-        demand.draw(streams, span, edit space.draws, edit space.marks.chunk(at, sets))
-        watcher.see_travelers(demand.stretch(span, space.marks.chunk(at, sets)))
-      }
-
-      leg = Leg {
-        spans: spans[from..to],
-        sets,
-        marks: space.marks[..(to - from) * sets],
-        is_first: from == 0,
-        is_last: to == spans.size,
-      }
-
-      for at, edit airline in airlines {
-        invariant every desk in space.desks { desk.seats == scenario.seats }
-        invariant every other, counts in sold {
-          fits(
-            counts,
-            scenario.seats * departure
-              + if leg.is_last and other < at { scenario.seats } else { 0 },
-          )
-        }
-
-        edit desk = space.desks[min(at, desks - 1)]
-        desk.sell(
-          edit airline,
-          demand,
-          leg,
-          edit sold[at],
-          (stretch, first, ledger) => watcher.see_sale(at, stretch, first, ledger),
-          proof_only(self),
-          proof_only(number),
-        )
-      }
-    }
-
-    watcher.end_departure()
+    @fly_departure(legs, number, edit airlines, edit sold, edit space, edit watcher)
   }
 
   prove every counts in sold {
@@ -176,6 +137,56 @@ pub fn Block.watch_season(
 
 spec fn fits(sold: [[u32; lanes]], seats: Int) -> Bool {
   every k in 0..lanes { flown(sold, k) <= seats }
+}
+
+// The travelers are drawn once, and every airline sells to them. `sold` has each one's tickets so
+// far in the season, by fare.
+fn Block.fly_departure(
+  self,
+  legs: Legs,
+  departure: u32,
+  edit airlines: [Outlook],
+  edit sold: [List<[u32; lanes]>],
+  edit space: Workspace,
+  edit watcher: any Watcher,
+) {
+  claim every seats: Int {
+    if have_seats(old space.desks, seats) {
+      have_seats(space.desks, seats) and has_gained(sold, old sold, seats)
+    }
+  }
+
+  for first in 0..legs.spans.size by legs.size {
+    @draw_leg(legs, departure, first, edit space.draws, edit space.marks, edit watcher)
+    leg = @leg(legs, departure, first, space.marks)
+    sell_leg(leg, edit space.desks, edit airlines, edit sold, edit watcher)
+  }
+
+  watcher.end_departure()
+}
+
+// Whether no airline has gained more than `most` passengers in any lane.
+spec fn has_gained(sold: [List<[u32; lanes]>], before: [List<[u32; lanes]>], most: Int) -> Bool {
+  sold.size == before.size and every at, counts in sold {
+    every k in 0..lanes { flown(counts, k) <= flown(before[at], k) + most }
+  }
+}
+
+fn sell_leg(
+  leg: Leg,
+  edit desks: [Desk],
+  edit airlines: [Outlook],
+  edit sold: [List<[u32; lanes]>],
+  edit watcher: any Watcher,
+) {
+  proved require leg.is_drawn()
+
+  for at, edit airline in airlines {
+    edit desk = desks[if leg.is_first and leg.is_last { 0 } else { at }]
+    desk.sell(edit airline, leg, edit sold[at], (stretch, first, ledger) => {
+      watcher.see_sale(at, stretch, first, ledger)
+    })
+  }
 }
 
 // By fare, what one lane sold, and what the first `count` lanes sold together.

@@ -31,15 +31,12 @@ pub proof fn a_new_desk_knows_no_customers(a: Scenario, b: Scenario, ladder: Lad
 simd fn Desk.sell(
   edit self,
   edit outlook: Outlook,
-  demand: Demand,
   leg: Leg,
   edit sold: [[u32; lanes]],
   see_sale: fn(Stretch, u16, Ledger),
-  block: ProofOnly<Block>,
-  departure: ProofOnly<u32>,
 ) {
   // Every method meets the same travelers.
-  proved require block.meets(demand, departure, leg.spans, leg.sets, leg.marks, leg.spans.size)
+  proved require leg.is_drawn()
 
   claim @seats == old @seats
   claim every k in 0..lanes {
@@ -55,12 +52,12 @@ simd fn Desk.sell(
     if has_seats(@left) {
       beliefs = @sums.beliefs(outlook)
       if span.first == 0 { @limits.start_period(beliefs, span.period, @left) }
-      stretch = demand.stretch(span, leg.marks.chunk(at, leg.sets))
+      stretch = leg.demand.stretch(span, leg.marks.chunk(at, leg.sets))
 
       // So the claims of `sell_stretch` are about those travelers.
       prove every k in 0..lanes {
-        stream = Stream(block.seed, u32(block.first_lane + k), departure)
-        stretch.shows(k, demand.arrivals(stream, span.period, span.first, span.moments))
+        stream = Stream(leg.block.seed, u32(leg.block.first_lane + k), leg.departure)
+        stretch.shows(k, leg.demand.arrivals(stream, span.period, span.first, span.moments))
       }
 
       _ = booking.sell_stretch(
