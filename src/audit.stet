@@ -53,10 +53,11 @@ fn add_block(edit totals: [Losses], scenario: Scenario, market: Market, scope: S
     _ = block.fly_season(scenario, ladder, demand, season, edit airlines, edit space)
   }
 
+  flight = Flight { seats: u16(scenario.seats), prices: market.tariff.listed.prices }
+  var hindsight = Hindsight(flight, airlines.size, max(from - first_lane, 0), block.size)
   for season in first_season..scope.to_season {
     (ladder, demand) = (market.tariff.seasons[season], market.seasons[season])
-    flight = Flight { seats: u16(scenario.seats), prices: ladder.prices }
-    var hindsight = Hindsight(flight, airlines.size, max(from - first_lane, 0), block.size)
+    hindsight.start_season(ladder.prices)
     _ = block.watch_season(
       scenario,
       ladder,

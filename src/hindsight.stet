@@ -1,4 +1,4 @@
-// Watches a block's season, and keeps what no forecast may see: the top fare of everyone who came.
+// Watches a block's sales, and keeps what no forecast may see: the top fare of everyone who came.
 import ./block { Watcher }
 import ./booking { Stretch }
 import ./ledger { Ledger }
@@ -25,6 +25,13 @@ pub fn Hindsight.new(
   crowd = Crowd(flight)
   manifests = List.filled(methods, Manifest(flight.prices.size))
   Hindsight { flight, from_lane, to_lane, losses: Losses(methods), crowd, manifests }
+}
+
+// Forgets the last season's losses, and takes the new one's prices.
+pub fn Hindsight.start_season(edit self, prices: [u32]) {
+  require prices.size == @flight.prices.size
+
+  (@flight.prices, @losses) = (prices, Losses(@manifests.size))
 }
 
 // A departure's travelers, and a cabin that sells to them with every fare open.
