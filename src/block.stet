@@ -150,13 +150,21 @@ fn Block.fly_departure(
   edit space: Workspace,
   edit watcher: any Watcher,
 ) {
-  claim every seats: Int {
+  claim every seats: Size {
     if have_seats(old space.desks, seats) {
       have_seats(space.desks, seats) and has_gained(sold, old sold, seats)
     }
   }
 
   for first in 0..legs.spans.size by legs.size {
+    // The passengers are only counted once the last leg is sold.
+    invariant every seats: Size {
+      if have_seats(old space.desks, seats) {
+        have_seats(space.desks, seats)
+          and has_gained(sold, old sold, if first < legs.spans.size { 0 } else { seats })
+      }
+    }
+
     @draw_leg(legs, departure, first, edit space.draws, edit space.marks, edit watcher)
     leg = @leg(legs, departure, first, space.marks)
     sell_leg(leg, edit space.desks, edit airlines, edit sold, edit watcher)
@@ -180,6 +188,11 @@ fn sell_leg(
   edit watcher: any Watcher,
 ) {
   proved require leg.is_drawn()
+  claim every seats: Size {
+    if have_seats(old desks, seats) {
+      have_seats(desks, seats) and has_gained(sold, old sold, if leg.is_last { seats } else { 0 })
+    }
+  }
 
   for at, edit airline in airlines {
     edit desk = desks[if leg.is_first and leg.is_last { 0 } else { at }]

@@ -68,8 +68,6 @@ fn Block.draw_leg(
   edit marks: [Marks],
   edit watcher: any Watcher,
 ) {
-  claim @leg(legs, departure, first, marks).is_drawn()
-
   (demand, spans, sets) = (legs.demand, legs.spans_from(first), legs.sets)
   streams = Streams(@seed, @first_lane, departure)
   for at, span in spans {
