@@ -74,7 +74,7 @@ pub inline fn Limits.start_departure(edit self, beliefs: TierBeliefs) {
 }
 
 // The last group's sums stay at zero.
-simd fn add_up_groups(rows: [Row], tiers: Size, edit later: [Row]) {
+inline fn add_up_groups(rows: [Row], tiers: Size, edit later: [Row]) {
   for group in reverse 1..rows.size.ceil_div(group_size * tiers) {
     from = group * tiers
     for tier in 1..tiers {
