@@ -35,6 +35,7 @@ pub trait Watcher {
     proved require booking.are_in_order(stretch.floors)
 
   // Called as soon as an airline has sold a stretch, which began `first` moments into its period.
+  // Nothing more is shown of a departure once that airline's cabins are all full.
   see_sale(edit self, airline: Size, stretch: Stretch, first: u16, ledger: Ledger)
 
   // Called once every airline has sold the whole departure.

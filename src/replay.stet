@@ -36,7 +36,7 @@ pub fn run(
 
       totals.revenue += departure.cabin.revenue
       for fares in departure.sales.periods {
-        for fare, record in fares { totals.sold[fare] += record.sold() }
+        for rung, record in fares { totals.sold[rung] += record.sold() }
       }
 
       watch(season, departure)

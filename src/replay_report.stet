@@ -47,8 +47,8 @@ pub fn departures_text(scenario: Scenario, market: Market, lane: Lane, season: I
 
 fn period_cells(seats: Int, departure: Departure, period: Size) -> List<Text> {
   var cells = List<Text>(), limit = 0
-  for fare, record in departure.sales.periods[period] {
-    limit = max(limit, seats - departure.holds[period][fare])
+  for rung, record in departure.sales.periods[period] {
+    limit = max(limit, seats - departure.holds[period][rung])
     cells.push("{record.sold()} ({limit})")
   }
 

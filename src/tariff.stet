@@ -1,7 +1,11 @@
 // What the fares cost in each season.
 //
-// The market, the sale and the forecasts all number the fares from the cheapest. A shock can move a
-// fare past another, so a fare's number, its *rung*, only holds for one season's ladder.
+// The fares are numbered in three ways:
+// - The scenario has them in the order of their listed prices, and so do printed columns.
+// - A shock can move a fare past another, so each season has a *ladder*, on which a fare's place
+//   from the cheapest is its *rung*. The forecasts go by rung. So do the market, the sale and the
+//   losses, which know no other order, and where "fare 2" always means the one on rung 2.
+// - Limits are set by *tier*, which is one number for all the fares at a price. See tiers.stet.
 import ./scenario { Count, Fare, Money, Scenario, Shock, turning_points }
 
 // The fares at one season's prices, cheapest first. Ties keep their listed order.

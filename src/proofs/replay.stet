@@ -56,8 +56,8 @@ proof fn later_holds_come_later(
 
 // Whether fares that cost the same have one hold, so that they open and close together.
 spec fn ties_agree(prices: [u32], holds: [u16]) -> Bool {
-  holds.size == prices.size and every fare, price in prices {
-    every other in 0..fare { prices[other] != price or holds[other] == holds[fare] }
+  holds.size == prices.size and every rung, price in prices {
+    every other in 0..rung { prices[other] != price or holds[other] == holds[rung] }
   }
 }
 
