@@ -50,7 +50,7 @@ These are the ones that neither SPEC.md nor README.md gives.
   ahead. In the last season that's judged, luck can still leave that in doubt.
 
 ### What's printed
-- The ranking of `run` includes the seasons with shocks. Exact ties share a rank.
+- In the ranking of `run`, exact ties share a rank.
 - A chart has at most 32 columns, and averages the seasons that share one. Its scale needn't start at
   zero.
 - `losses` orders its table by exact revenue over the seasons shown. With `--csv`, the methods are in
